@@ -1,4 +1,8 @@
 // What a catalog knows about one species of fish.
+import csv
+import unicode
+
+pub type Name = Text where is_printable_name(it), "can't be blank or have control characters"
 
 pub type Tenths = Decimal(1)
 pub type Length = Tenths where 0.1 <= it <= 2000, "must be from 0.1 to 2000"
@@ -13,7 +17,7 @@ pub type Zone = top | middle | bottom
 pub type Salinity = fresh | brackish | marine
 
 pub data Species {
-  name: Text,
+  name: Name,
   length_cm: Length,
   temperament: Temperament,
   diet: Diet,
@@ -30,6 +34,12 @@ pub data Species {
   where min_temp_c <= max_temp_c, "min_temp_c is above max_temp_c",
     min_ph <= max_ph, "min_ph is above max_ph",
     min_dgh <= max_dgh, "min_dgh is above max_dgh"
+
+pub Species is csv.Csv
+
+fn is_printable_name(name: Str) -> Bool {
+  not unicode.trim(name).is_empty() and not name.chars.any(char => char.is_unsafe_to_print())
+}
 
 // The measurements of the water that a species needs to be within a range.
 pub type Measure = temperature | ph | hardness

@@ -1,0 +1,47 @@
+import ./samples { fish }
+
+const header = "name,length_cm,temperament,diet,fins,zone,salinity,"
+  + "min_temp_c,max_temp_c,min_ph,max_ph,min_dgh,max_dgh\n"
+
+const row = "Tetra,5,peaceful,herbivore,short,middle,fresh,22,26,6,7.5,4,12\n"
+
+fn problem(rows: Str) -> Text {
+  _ = Catalog.from_csv(header + rows) catch e { return "{e}" }
+  "no problem"
+}
+
+test "a row is read as a species" {
+  expect Catalog.from_csv(header + row).species == [fish("Tetra")]
+  expect Catalog.from_csv(header + "  " + row).species == [fish("Tetra")]
+  expect Catalog.from_csv(header).species.is_empty()
+}
+
+test "species are sorted and found by name, whatever its case" {
+  catalog = Catalog.of([fish("Zebra"), fish("Émeraude"), fish("angel"), fish("Barb")])
+  expect catalog.species.map(one => "{one.name}") == ["angel", "Barb", "Zebra", "Émeraude"]
+  expect catalog.find(" BARB ") == 1
+  expect catalog.find("émeraude") == 3
+  expect catalog.find("Bar") is none
+}
+
+test "a catalog that's written reads back the same" {
+  catalog = Catalog.of([fish("Plain"), fish("Barb, \"golden\"")])
+  expect Catalog.from_csv(catalog.to_csv()).species == catalog.species
+}
+
+test "a faulty catalog is refused, with the reason" {
+  expect problem(row + row.replace("Tetra", "TETRA ")) == "more than one species is named \"TETRA\""
+  expect problem(row.replace("Tetra", each(" ", "Te\u{1b}tra")))
+    == "name: can't be blank or have control characters, on line 2"
+  expect problem(row.replace("Tetra,5", "Tetra,0"))
+    == "length_cm: must be from 0.1 to 2000, on line 2"
+  expect problem(row.replace("22,26", "26,22")) == "min_temp_c is above max_temp_c, on line 2"
+  expect problem(row.replace("6,7.5", "8,7.5")) == "min_ph is above max_ph, on line 2"
+  expect problem(row.replace("4,12", "13,12")) == "min_dgh is above max_dgh, on line 2"
+  expect problem(row.replace("7.5", "14.1")) == "max_ph: must be from 0 to 14, on line 2"
+  expect problem(row.replace("7.5", "7.55"))
+    == "max_ph: must be a number with at most 1 decimal places, on line 2"
+  expect problem(row + "Barb,5\n")
+    == "a row has a different number of cells than the header, on line 3"
+  expect problem(row.replace("peaceful", "grumpy")).starts_with("temperament: must be one of")
+}
