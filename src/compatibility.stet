@@ -2,15 +2,15 @@
 import ./species { Measure, Species, Temperament, Tenths }
 
 // The ways in which one species can hurt another. They needn't be mutual.
-pub type Harm = eats | bullies | nips_fins | fights_for_zone
+pub type Harm = eats | bullies | nips_fins
 
 // Which species of a pair does the harm.
 pub type Culprit = first | second
 
-pub type Clash = salinity | water(Measure) | harm(Harm, Culprit)
+pub type Clash = salinity | water(Measure) | harm(Harm, Culprit) | territory
 
 pub fn gets_along(a: Species, b: Species) -> Bool {
-  shares_water(a, b) and leaves_alone(a, b) and leaves_alone(b, a)
+  shares_water(a, b) and leaves_alone(a, b) and leaves_alone(b, a) and not are_rivals(a, b)
 }
 
 // Returns every reason why the two can't live together.
@@ -28,6 +28,7 @@ pub fn clashes(a: Species, b: Species) -> List<Clash> {
     if does_harm(b, harm, a) { found.push(:harm(harm, :second)) }
   }
 
+  if are_rivals(a, b) { found.push(:territory) }
   found
 }
 
@@ -45,7 +46,6 @@ fn does_harm(fish: Species, harm: Harm, other: Species) -> Bool {
     :eats => can_swallow(fish, other)
     :bullies => bullies(fish.temperament, other.temperament)
     :nips_fins => fish.temperament is :nippy and other.fins is :long
-    :fights_for_zone => holds_ground(fish) and holds_ground(other) and fish.zone == other.zone
   }
 }
 
@@ -61,6 +61,10 @@ table bullies(fish: Temperament, other: Temperament) -> Bool {
   :aggressive            | :timid or :peaceful => true
   :territorial or :nippy | :timid              => true
   _                      | _                   => false
+}
+
+fn are_rivals(a: Species, b: Species) -> Bool {
+  holds_ground(a) and holds_ground(b) and a.zone == b.zone
 }
 
 fn holds_ground(fish: Species) -> Bool { fish.temperament is :territorial | :aggressive }

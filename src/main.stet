@@ -3,6 +3,7 @@ import cli
 import io
 import system
 import ./catalog { Catalog }
+import ./explanation
 import ./invented
 
 // Finds the largest groups of fish species in which every pair can share an aquarium.
@@ -12,7 +13,8 @@ data Options {
 }
 
 type Command =
-  | catalog  // print the catalog as CSV
+  | explain(species: Text, other: Text)  // say why two species clash, if they do
+  | catalog                              // print the catalog as CSV
 
 Options is cli.Cli { catalog as "-c --catalog FILE", command as "COMMAND" }
 
@@ -36,6 +38,15 @@ fn main() -> u8 {
 fn run(options: Options) -> Exit {
   catalog = if options.catalog is some(file) { read_catalog(file) } else { invented.catalog() }
   match options.command {
+    :explain(name, other_name) => {
+      (first, second) = (look_up(catalog, name), look_up(catalog, other_name))
+      if first == second {
+        fail Failure { exit: :bad_input, message: "name two different species" }
+      }
+
+      print(explanation.explain(catalog.species[first], catalog.species[second]))
+      :done
+    }
     :catalog => {
       print(catalog.to_csv())
       :done
@@ -46,6 +57,11 @@ fn run(options: Options) -> Exit {
 fn read_catalog(file: cli.File) -> Catalog {
   text = io.read_text(file.path()) catch e { fail Failure { exit: :bad_input, message: "{e}" } }
   Catalog.from_csv(text) catch e { fail Failure { exit: :bad_input, message: "{file}: {e}" } }
+}
+
+fn look_up(catalog: Catalog, name: Str) -> Int {
+  catalog.find(name)
+    else fail Failure { exit: :bad_input, message: "the catalog has no species named \"{name}\"" }
 }
 
 fn print(text: Str) {

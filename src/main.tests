@@ -28,6 +28,21 @@ test "a catalog that's missing or faulty is refused" with scenarios {
   })
 }
 
+test "explain says whether a pair gets along, and why not" with scenarios {
+  with_tool(() => {
+    expect run_command("explain -c small.csv glimmerfin SUNSKIPPER")
+      == CommandResult { stdout: "Glimmerfin and Sunskipper get along.\n" }
+    expect run_command("explain -c small.csv Tigerjib Sunskipper") == CommandResult {
+      stdout: "Tigerjib and Sunskipper clash:\n- Tigerjib would nip the long fins of Sunskipper.\n",
+    }
+
+    expect run_command("explain -c small.csv Tigerjib Nemo")
+      == refusal("the catalog has no species named \"Nemo\"")
+    expect run_command("explain -c small.csv Tigerjib tigerjib")
+      == refusal("name two different species")
+  })
+}
+
 test "a reader that goes away ends the tool with 141" with scenarios {
   with_tool(() => {
     process = start_command("catalog -c small.csv")

@@ -58,3 +58,18 @@ pub fn Species.range(self, measure: Measure) -> Range {
     :hardness => Range { low: @min_dgh, high: @max_dgh }
   }
 }
+
+pub fn Measure.describe(self, range: Range) -> Text {
+  match self {
+    :temperature => "{range} °C"
+    :ph => "pH {range}"
+    :hardness => "{range} dGH"
+  }
+}
+
+pub Range is Shown {
+  fn text(self) -> Text {
+    low = @low.text().without_trailing_zeros()
+    if @low == @high { low } else { "{low} to {@high.text().without_trailing_zeros()}" }
+  }
+}
