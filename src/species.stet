@@ -47,8 +47,6 @@ pub type Measure = temperature | ph | hardness
 // Both ends are included.
 pub data Range { low: Tenths, high: Tenths }
 
-pub fn Range.has(self, value: Tenths) -> Bool { @low <= value <= @high }
-
 pub fn Range.overlaps(self, other: Range) -> Bool { @low <= other.high and other.low <= @high }
 
 pub fn Species.range(self, measure: Measure) -> Range {
