@@ -4,7 +4,9 @@ import io
 import system
 import ./catalog { Catalog }
 import ./explanation
+import ./find
 import ./invented
+import ./ranking { Top }
 
 // Finds the largest groups of fish species in which every pair can share an aquarium.
 data Options {
@@ -13,9 +15,15 @@ data Options {
 }
 
 type Command =
+  | find(Find)                           // list the largest communities
   | explain(species: Text, other: Text)  // say why two species clash, if they do
   | catalog                              // print the catalog as CSV
 
+data Find {
+  top: Top = 10,  // how many communities to list
+}
+
+Find is cli.Cli { top as "-n --top N" }
 Options is cli.Cli { catalog as "-c --catalog FILE", command as "COMMAND" }
 
 table Exit    | code: u8 {
@@ -38,6 +46,10 @@ fn main() -> u8 {
 fn run(options: Options) -> Exit {
   catalog = if options.catalog is some(file) { read_catalog(file) } else { invented.catalog() }
   match options.command {
+    :find(request) => {
+      print(find.largest(catalog.species, request.top).text(catalog.species))
+      :done
+    }
     :explain(name, other_name) => {
       (first, second) = (look_up(catalog, name), look_up(catalog, other_name))
       if first == second {

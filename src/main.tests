@@ -28,6 +28,61 @@ test "a catalog that's missing or faulty is refused" with scenarios {
   })
 }
 
+// The number of steps depends on how the search is tuned, so most tests leave out the first line.
+fn completed_listing(arguments: Str) -> Text {
+  result = run_command(arguments)
+  expect result.exit_code == 0 and result.stderr == ""
+  (heading, listing) = result.stdout.cut('\n')
+  expect heading.starts_with("Search complete after ")
+  (listing else "").trim()
+}
+
+test "find lists the communities from the largest down" with scenarios {
+  with_tool(() => {
+    expect completed_listing("find -c small.csv") == """
+      1. 4 species in fresh water at 23 to 24 °C, pH 6.5 to 7, 8 to 10 dGH
+         Glimmerfin, Stoneclinger, Sunskipper, Whiskerling
+
+      2. 3 species in fresh water at 23 to 27 °C, pH 6.5 to 7.5, 6 to 15 dGH
+         Barkrasper, Sunskipper, Whiskerling
+
+      3. 3 species in fresh water at 23 to 27 °C, pH 6 to 7.5, 4 to 12 dGH
+         Barkrasper, Tigerjib, Whiskerling
+
+      4. 1 species in marine water at 24 to 27 °C, pH 8.1 to 8.4, 25 to 35 dGH
+         Coralsprite
+
+      5. 1 species in fresh water at 27 to 30 °C, pH 6 to 7.5, 4 to 15 dGH
+         Gulpmaw
+      """
+  })
+}
+
+test "find says when --top leaves out a tie" with scenarios {
+  with_tool(() => {
+    expect completed_listing("find -c small.csv --top 2").ends_with(
+      "Sunskipper, Whiskerling\n\nNot listed: 1 more community of 3 species. Raise --top to see more."
+    )
+    expect completed_listing("find -c small.csv --top 3").ends_with("Tigerjib, Whiskerling")
+    expect run_command("find --top 0").exit_code == 2
+  })
+}
+
+test "the order of a catalog's rows makes no difference" with scenarios {
+  with_tool(() => {
+    lines = small.lines()
+    write_file("reversed.csv", "{lines[0]}\n{lines[1..].reversed().join("\n")}")
+    expect run_command("find -c reversed.csv") == run_command("find -c small.csv")
+  })
+}
+
+test "an empty catalog has no community" with scenarios {
+  with_tool(() => {
+    write_file("empty.csv", small.lines()[0])
+    expect completed_listing("find -c empty.csv") == "No community was found."
+  })
+}
+
 test "explain says whether a pair gets along, and why not" with scenarios {
   with_tool(() => {
     expect run_command("explain -c small.csv glimmerfin SUNSKIPPER")

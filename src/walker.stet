@@ -39,7 +39,12 @@ pub fn Walker.is_done(self) -> Bool { @depth == 0 }
 
 // Adds the communities that it meets to `found`, and returns how many steps it took. A step tries
 // adding one species to a partial community.
-pub simd fn Walker.walk(edit self, graph: Graph, max_steps: Int, edit found: List<Community>) -> Int {
+pub simd fn Walker.walk(
+  edit self,
+  graph: Graph,
+  max_steps: Int,
+  edit found: List<Community>,
+) -> Int {
   var steps = 0
   while steps < max_steps and not @is_done() {
     steps += 1

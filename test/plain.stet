@@ -16,7 +16,10 @@ pub fn largest(pairs: Pairs, top: Int) -> Answer {
 
 pub fn all_communities(pairs: Pairs) -> List<List<Size>> {
   var found = List<List<Size>>()
-  if pairs.size > 0 { grow(pairs, [], List.filled_by(pairs.size, at => Size(at)), [], edit found) }
+  if pairs.size > 0 {
+    grow(pairs, [], List.filled_by(pairs.size, at => Size(at)), [], edit found)
+  }
+
   found
 }
 
@@ -28,7 +31,9 @@ fn grow(
   edit found: List<List<Size>>,
 ) {
   joiners = candidates + tried
-  pivot = joiners.max_by(joiner => candidates.count(other => are_mates(pairs, joiner, other))) else {
+  pivot = joiners.max_by(
+    joiner => candidates.count(other => are_mates(pairs, joiner, other))
+  ) else {
     found.push(members.sorted())
     return
   }
