@@ -6,8 +6,10 @@ pub type Pairs = List<List<Bool>>
 
 pub data Answer { communities: List<List<Size>>, unlisted_ties: Int }
 
-pub fn largest(pairs: Pairs, top: Int) -> Answer {
-  all = all_communities(pairs).sorted().sorted_by(community => -community.size)
+pub fn largest(pairs: Pairs, top: Int) -> Answer { best_of(all_communities(pairs), top) }
+
+pub fn best_of(found: [List<Size>], top: Int) -> Answer {
+  all = found.sorted().sorted_by(community => -community.size)
   communities = copy all.first_items(top)
   last = communities.last() else return Answer { communities, unlisted_ties: 0 }
   unlisted_ties = all[communities.size..].count(community => community.size == last.size)
