@@ -20,16 +20,18 @@ type Command =
   | catalog                              // print the catalog as CSV
 
 data Find {
-  top: Top = 10,  // how many communities to list
+  favorites: List<Text>,  // a species that every community has to have
+  top: Top = 10,          // how many communities to list
 }
 
-Find is cli.Cli { top as "-n --top N" }
+Find is cli.Cli { favorites as "-w --with SPECIES", top as "-n --top N" }
 Options is cli.Cli { catalog as "-c --catalog FILE", command as "COMMAND" }
 
-table Exit    | code: u8 {
-  done        | 0
-  bad_input   | 2
-  output_lost | 4
+table Exit        | code: u8 {
+  done            | 0
+  favorites_clash | 1
+  bad_input       | 2
+  output_lost     | 4
 }
 
 data Failure { exit: Exit, message: Text }
@@ -46,24 +48,36 @@ fn main() -> u8 {
 fn run(options: Options) -> Exit {
   catalog = if options.catalog is some(file) { read_catalog(file) } else { invented.catalog() }
   match options.command {
-    :find(request) => {
-      print(find.largest(catalog.species, request.top).text(catalog.species))
-      :done
-    }
-    :explain(name, other_name) => {
-      (first, second) = (look_up(catalog, name), look_up(catalog, other_name))
-      if first == second {
-        fail Failure { exit: :bad_input, message: "name two different species" }
-      }
-
-      print(explanation.explain(catalog.species[first], catalog.species[second]))
-      :done
-    }
-    :catalog => {
-      print(catalog.to_csv())
-      :done
-    }
+    :find(request) => return run_find(catalog, request)
+    :explain(name, other_name) => run_explain(catalog, name, other_name)
+    :catalog => print(catalog.to_csv())
   }
+
+  :done
+}
+
+fn run_find(catalog: Catalog, request: Find) -> Exit {
+  var favorites = List<Size>()
+  for name in request.favorites { favorites.push_unique(look_up(catalog, name)) }
+
+  species = catalog.species
+  report = find.largest(species, favorites, request.top) catch clash {
+    reasons = clash.pairs.map(((a, b)) => explanation.explain(species[a], species[b]))
+    print("No community can have all of these favorites.\n\n{reasons.join("\n")}")
+    return :favorites_clash
+  }
+
+  print(report.text(species))
+  :done
+}
+
+fn run_explain(catalog: Catalog, name: Str, other_name: Str) {
+  (first, second) = (look_up(catalog, name), look_up(catalog, other_name))
+  if first == second {
+    fail Failure { exit: :bad_input, message: "name two different species" }
+  }
+
+  print(explanation.explain(catalog.species[first], catalog.species[second]))
 }
 
 fn read_catalog(file: cli.File) -> Catalog {
@@ -71,7 +85,7 @@ fn read_catalog(file: cli.File) -> Catalog {
   Catalog.from_csv(text) catch e { fail Failure { exit: :bad_input, message: "{file}: {e}" } }
 }
 
-fn look_up(catalog: Catalog, name: Str) -> Int {
+fn look_up(catalog: Catalog, name: Str) -> Size {
   catalog.find(name)
     else fail Failure { exit: :bad_input, message: "the catalog has no species named \"{name}\"" }
 }

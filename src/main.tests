@@ -68,6 +68,38 @@ test "find says when --top leaves out a tie" with scenarios {
   })
 }
 
+test "every community has the favorites" with scenarios {
+  with_tool(() => {
+    expect completed_listing("find -c small.csv -w tigerjib -w Whiskerling -w TIGERJIB") == """
+      1. 3 species in fresh water at 23 to 27 °C, pH 6 to 7.5, 4 to 12 dGH
+         Barkrasper, Tigerjib, Whiskerling
+      """
+    expect completed_listing("find -c small.csv --with Gulpmaw") == """
+      1. 1 species in fresh water at 27 to 30 °C, pH 6 to 7.5, 4 to 15 dGH
+         Gulpmaw
+      """
+    expect run_command("find -c small.csv --with Nemo")
+      == refusal("the catalog has no species named \"Nemo\"")
+  })
+}
+
+test "favorites that clash are explained" with scenarios {
+  with_tool(() => {
+    stdout = """
+      No community can have all of these favorites.
+
+      Sunskipper and Tigerjib clash:
+      - Tigerjib would nip the long fins of Sunskipper.
+
+      Tigerjib and Glimmerfin clash:
+      - Tigerjib (nippy) would bully Glimmerfin (timid).
+
+      """
+    expect run_command("find -c small.csv -w Sunskipper -w Tigerjib -w Glimmerfin")
+      == CommandResult { exit_code: 1, stdout }
+  })
+}
+
 test "the order of a catalog's rows makes no difference" with scenarios {
   with_tool(() => {
     lines = small.lines()

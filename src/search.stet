@@ -7,15 +7,26 @@ const steps_per_round = 1024
 
 pub type Search { graph: Graph, walker: Walker, ranking: Ranking, pub readonly steps: Int = 0 }
 
-// `gets_along` takes two positions in the catalog, and has to ignore their order.
+// Species are positions in the catalog. `gets_along` has to ignore the order of its two, and the
+// favorites have to be different species that all get along.
 pub fn Search.new(
   species_count: Size,
+  favorites: [Size],
   top: Top,
   gets_along: pure fn(Size, Size) -> Bool,
 ) -> Search {
-  graph = Graph.of(List.filled_by(species_count, at => Size(at)), gets_along)
-  walker = Walker.at_root(graph)
-  Search { graph, walker, ranking: Ranking.new(top) }
+  // A species that clashes with a favorite can't join any community, so the graph leaves it out.
+  var companions = List.filled_by(species_count, at => Size(at))
+  companions.retain(
+    other => favorites.all(favorite => other != favorite and gets_along(other, favorite))
+  )
+
+  var ranking = Ranking.new(top)
+  if companions.is_empty() and not favorites.is_empty() { ranking.offer(favorites.sorted()) }
+
+  graph = Graph.of(companions, gets_along)
+  walker = Walker.at_root(graph, favorites)
+  Search { graph, walker, ranking }
 }
 
 pub fn Search.is_complete(self) -> Bool { @walker.is_done() }

@@ -18,7 +18,9 @@ fn random_pairs(seed: Int, count: Size, percent: Percent) -> Pairs {
   pairs_where(count, (a, b) => draws[min(a, b)][max(a, b)])
 }
 
-fn start(pairs: Pairs, top: Top) -> Search { Search.new(pairs.size, top, (a, b) => pairs[a][b]) }
+fn start(pairs: Pairs, top: Top, favorites: [Size] = []) -> Search {
+  Search.new(pairs.size, favorites, top, (a, b) => pairs[a][b])
+}
 
 fn complete(take search: Search) -> Answer {
   while not search.is_complete() { search.advance() }
@@ -56,6 +58,24 @@ test "the search agrees with the plain one" (
   pairs = random_pairs(seed, count, percent)
   expect complete(start(pairs, top)) == plain.largest(pairs, top)
   expect complete(start(pairs, everything)) == plain.largest(pairs, everything)
+}
+
+test "the search agrees with the plain one about favorites" (
+  seed: Int,
+  count: Small,
+  percent: Percent,
+  top: SmallTop,
+  wishes: List<Small>,
+) {
+  pairs = random_pairs(seed, count, percent)
+  var favorites = List<Size>()
+  for wish in wishes {
+    if wish < count and favorites.all(favorite => pairs[favorite][wish]) {
+      favorites.push_unique(wish)
+    }
+  }
+
+  expect complete(start(pairs, top, favorites)) == plain.largest(pairs, top, favorites)
 }
 
 test "the search agrees with the plain one at the edges of words and blocks" {

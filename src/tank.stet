@@ -38,12 +38,14 @@ spec fn suits(range: Range, catalog: [Species], members: [Size], measure: Measur
   }
 }
 
-// Returns none unless the members are a community.
-pub fn Tank.of(catalog: [Species], members: [Size]) -> Tank? {
+// Returns none unless the members are a community that has all of the favorites.
+pub fn Tank.of(catalog: [Species], favorites: [Size], members: [Size]) -> Tank? {
   require members.size > 0, members.all(member => member < catalog.size)
 
   claim (result is not none)
-    == (all_get_along(catalog, members) and nobody_could_join(catalog, members))
+    == (all_get_along(catalog, members)
+      and nobody_could_join(catalog, members)
+      and favorites.all(favorite => members.has(favorite)))
   claim if result is some(tank) {
     tank.members == members
       and members.all(member => catalog[member].salinity == tank.salinity)
@@ -52,6 +54,7 @@ pub fn Tank.of(catalog: [Species], members: [Size]) -> Tank? {
       and suits(tank.hardness, catalog, members, :hardness)
   }
 
+  if not favorites.all(favorite => members.has(favorite)) { return none }
   if not is_peaceful(catalog, members) or has_room(catalog, members) { return none }
 
   Tank {

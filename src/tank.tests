@@ -8,7 +8,7 @@ const catalog = [
 ]
 
 test "a community gets the widest ranges that suit all of it" {
-  expect Tank.of(catalog, [0, 1, 3]) == Tank {
+  expect Tank.of(catalog, [], [0, 1, 3]) == Tank {
     members: [0, 1, 3],
     salinity: :fresh,
     temperature: Range { low: 25, high: 26 },
@@ -18,6 +18,11 @@ test "a community gets the widest ranges that suit all of it" {
 }
 
 test "a group with a clash, or with room for another species, isn't a community" {
-  expect Tank.of(catalog, [0, 1, 2, 3]) is none
-  expect Tank.of(catalog, [0, 1]) is none
+  expect Tank.of(catalog, [], [0, 1, 2, 3]) is none
+  expect Tank.of(catalog, [], [0, 1]) is none
+}
+
+test "a community has to have the favorites" {
+  expect Tank.of(catalog, [3, 1], [0, 1, 3]) is not none
+  expect Tank.of(catalog, [3, 2], [0, 1, 3]) is none
 }

@@ -26,11 +26,11 @@ fn Frame.new(graph: Graph) -> Frame {
   Frame { candidates: empty, excluded: empty, branches: empty }
 }
 
-// Returns a walker that has the whole graph to search.
-pub fn Walker.at_root(graph: Graph) -> Walker {
+// Returns a walker that has the whole graph to search, and starts each community with `favorites`.
+pub fn Walker.at_root(graph: Graph, favorites: [Size]) -> Walker {
   all = BitSet.of(graph.size(), _ => true)
   root = Frame { ..Frame.new(graph), candidates: all, branches: all }
-  var walker = Walker { frames: [root], depth: 1, members: [] }
+  var walker = Walker { frames: [root], depth: 1, members: favorites }
   walker.leave_finished_frames()
   walker
 }

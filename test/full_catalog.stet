@@ -11,12 +11,21 @@ fn main() {
   catalog = invented.catalog().species
   pairs = catalog.map(a => catalog.map(b => gets_along(a, b)))
   all = plain.all_communities(pairs)
-  for top in [1, 10, 20_000] { compare(catalog, top, plain.best_of(all, top)) }
+  for top in [1, 10, 20_000] { compare(catalog, all, top, favorite: none) }
+  for favorite in 0..catalog.size by 83 { compare(catalog, all, 100, favorite) }
 }
 
-fn compare(catalog: [Species], top: Int, expected: Answer) {
+fn compare(catalog: [Species], all: [List<Size>], top: Int, favorite: Size?) {
   program = Env.get("PROGRAM") else fail error.other("PROGRAM isn't set")
-  output = exec.output("{program} find --top {top}", timeout: 5m, max_output_bytes: 1 << 28)
+  command: Command = if favorite is some(at) {
+    "{program} find --top {top} --with {exec.any_argument(catalog[at].name)}"
+  } else {
+    "{program} find --top {top}"
+  }
+
+  favorites: List<Size> = if favorite is some(at) { [at] } else { [] }
+  expected = plain.best_of(all, top, favorites)
+  output = exec.output(command, timeout: 5m, max_output_bytes: 1 << 28)
   if not output.starts_with("Search complete") or read_answer(catalog, output) != expected {
     fail error.other("the program and the plain search differ")
   }

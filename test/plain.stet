@@ -6,10 +6,13 @@ pub type Pairs = List<List<Bool>>
 
 pub data Answer { communities: List<List<Size>>, unlisted_ties: Int }
 
-pub fn largest(pairs: Pairs, top: Int) -> Answer { best_of(all_communities(pairs), top) }
+pub fn largest(pairs: Pairs, top: Int, favorites: [Size] = []) -> Answer {
+  best_of(all_communities(pairs), top, favorites)
+}
 
-pub fn best_of(found: [List<Size>], top: Int) -> Answer {
-  all = found.sorted().sorted_by(community => -community.size)
+pub fn best_of(found: [List<Size>], top: Int, favorites: [Size]) -> Answer {
+  wanted = found.filter(community => favorites.all(favorite => community.has(favorite)))
+  all = wanted.sorted().sorted_by(community => -community.size)
   communities = copy all.first_items(top)
   last = communities.last() else return Answer { communities, unlisted_ties: 0 }
   unlisted_ties = all[communities.size..].count(community => community.size == last.size)
@@ -43,7 +46,7 @@ fn grow(
   for next in candidates.filter(other => not are_mates(pairs, pivot, other)) {
     grow(
       pairs,
-      members + [next],
+      (copy members) + [next],
       candidates.filter(other => are_mates(pairs, next, other)),
       tried.filter(other => are_mates(pairs, next, other)),
       edit found,
