@@ -1,22 +1,27 @@
 // The `find` command: runs the search on a catalog, and checks what it found.
 import parallel
+import sockets
 import ./compatibility { gets_along }
 import ./ranking { Top }
-import ./report { Report }
+import ./report { Cutoff, Report }
 import ./search { Search }
 import ./species { Species }
 import ./tank { Tank }
 
+pub data Limits { max_steps: Int?, time: Duration }
+
 pub data FavoritesClash { pairs: List<(Size, Size)> }
 
 // The favorites are different positions in the catalog.
-pub fn largest(catalog: [Species], favorites: [Size], top: Top) -> Report {
+pub fn largest(catalog: [Species], favorites: [Size], top: Top, limits: Limits) -> Report {
   pairs = clashing_pairs(catalog, favorites)
   if not pairs.is_empty() { fail FavoritesClash { pairs } }
 
   var search =
     Search.new(catalog.size, favorites, top, (a, b) => gets_along(catalog[a], catalog[b]))
-  while not search.is_complete() { search.advance() }
+  cutoff = sockets.receive_signals([:int], signals => {
+    run(edit search, limits, () => signals.next(wait: 0s) is not none)
+  })
 
   steps = search.steps
   found = search.finish()
@@ -25,7 +30,22 @@ pub fn largest(catalog: [Species], favorites: [Size], top: Top) -> Report {
       else panic("the search found a group that isn't a community")
   })
 
-  Report { tanks, unlisted_ties: found.unlisted_ties, steps }
+  Report { cutoff, tanks, unlisted_ties: found.unlisted_ties, steps }
+}
+
+fn run(edit search: Search, limits: Limits, is_interrupted: fn() -> Bool) -> Cutoff? {
+  claim (result is none) == search.is_complete()
+
+  start = Clock.monotonic()
+  while not search.is_complete() {
+    steps_left = (limits.max_steps else Int.max_value()) - search.steps
+    if steps_left <= 0 { return :step_limit }
+    if Clock.monotonic() - start >= limits.time { return :time_limit }
+    if is_interrupted() { return :interrupt }
+    search.advance(steps_left)
+  }
+
+  none
 }
 
 fn clashing_pairs(catalog: [Species], group: [Size]) -> List<(Size, Size)> {

@@ -20,17 +20,25 @@ type Command =
   | catalog                              // print the catalog as CSV
 
 data Find {
-  favorites: List<Text>,  // a species that every community has to have
-  top: Top = 10,          // how many communities to list
+  favorites: List<Text>,       // a species that every community has to have
+  top: Top = 10,               // how many communities to list
+  time_limit: Duration = 30s,  // cut the search short after this long
+  max_steps: Steps?,           // cut it short after this many steps, which is repeatable
 }
 
-Find is cli.Cli { favorites as "-w --with SPECIES", top as "-n --top N" }
+type Steps = Int where it >= 0, "can't be negative"
+
+Find is cli.Cli {
+  favorites as "-w --with SPECIES", top as "-n --top N", max_steps as "--max-steps N"
+}
+
 Options is cli.Cli { catalog as "-c --catalog FILE", command as "COMMAND" }
 
 table Exit        | code: u8 {
   done            | 0
   favorites_clash | 1
   bad_input       | 2
+  cut_short       | 3
   output_lost     | 4
 }
 
@@ -61,14 +69,15 @@ fn run_find(catalog: Catalog, request: Find) -> Exit {
   for name in request.favorites { favorites.push_unique(look_up(catalog, name)) }
 
   species = catalog.species
-  report = find.largest(species, favorites, request.top) catch clash {
+  limits = find.Limits { max_steps: request.max_steps, time: request.time_limit }
+  report = find.largest(species, favorites, request.top, limits) catch clash {
     reasons = clash.pairs.map(((a, b)) => explanation.explain(species[a], species[b]))
     print("No community can have all of these favorites.\n\n{reasons.join("\n")}")
     return :favorites_clash
   }
 
   print(report.text(species))
-  :done
+  if report.cutoff is none { :done } else { :cut_short }
 }
 
 fn run_explain(catalog: Catalog, name: Str, other_name: Str) {

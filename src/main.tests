@@ -100,6 +100,37 @@ test "favorites that clash are explained" with scenarios {
   })
 }
 
+test "every step limit that's too low is reported, and one that's just enough isn't"
+    with scenarios {
+  with_tool(() => {
+    complete = run_command("find -c small.csv")
+    needed = complete.stdout.words().get(3)?.to_int() else panic("the heading has the steps")
+    expect run_command("find -c small.csv --max-steps {needed}") == complete
+
+    for steps in 0..needed {
+      result = run_command("find -c small.csv --max-steps {steps}")
+      expect result.exit_code == 3
+      expect result.stdout.starts_with("Search CUT SHORT by the step limit after {steps} step")
+      expect result.stdout.ends_with("Raise --max-steps, or narrow the search with --with.\n")
+    }
+  })
+}
+
+test "a search that has no time says so" with scenarios {
+  with_tool(() => {
+    stdout = """
+      Search CUT SHORT by the time limit after 0 steps.
+      No community was found.
+
+      The search was cut short, so it may have missed larger or equal communities.
+      Raise --time-limit, or narrow the search with --with.
+
+      """
+    expect run_command("find -c small.csv --time-limit 0s")
+      == CommandResult { exit_code: 3, stdout }
+  })
+}
+
 test "the order of a catalog's rows makes no difference" with scenarios {
   with_tool(() => {
     lines = small.lines()

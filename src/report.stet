@@ -5,10 +5,17 @@ import ./tank { Tank }
 const line_width = 80
 const indent = "   "
 
-pub data Report { tanks: List<Tank>, unlisted_ties: Int, steps: Int }
+// What stopped a search that had more to look at.
+pub table Cutoff | cause: Str       | advice: Str {
+  step_limit     | "the step limit" | "Raise --max-steps"
+  time_limit     | "the time limit" | "Raise --time-limit"
+  interrupt      | "Ctrl-C"         | "Let it run longer"
+}
+
+pub data Report { cutoff: Cutoff?, tanks: List<Tank>, unlisted_ties: Int, steps: Int }
 
 pub fn Report.text(self, catalog: [Species]) -> Text {
-  var text = "Search complete after {count_of(@steps, "step", "steps")}.\n"
+  var text = "{@heading()}\n"
   if @tanks.is_empty() { text.add("No community was found.\n") }
 
   for at, tank in @tanks {
@@ -18,10 +25,25 @@ pub fn Report.text(self, catalog: [Species]) -> Text {
 
   if @tanks.last() is some(last) and @unlisted_ties > 0 {
     more = count_of(@unlisted_ties, "more community", "more communities")
-    text.add("\nNot listed: {more} of {last.members.size} species. Raise --top to see more.\n")
+    bound = if @cutoff is none { "" } else { "at least " }
+    text.add(
+      "\nNot listed: {bound}{more} of {last.members.size} species. Raise --top to see more.\n"
+    )
+  }
+
+  // A long list pushes the heading off the screen, so the warning comes last too.
+  if @cutoff is some(cutoff) {
+    text.add("\nThe search was cut short, so it may have missed larger or equal communities.\n")
+    text.add("{cutoff.advice}, or narrow the search with --with.\n")
   }
 
   text
+}
+
+fn Report.heading(self) -> Text {
+  steps = count_of(@steps, "step", "steps")
+  cutoff = @cutoff else return "Search complete after {steps}."
+  "Search CUT SHORT by {cutoff.cause} after {steps}."
 }
 
 fn count_of(count: Int, one: Str, many: Str) -> Text {

@@ -96,3 +96,24 @@ test "seven trios of rivals make 3^7 communities that all tie" {
   expect complete(start(pairs_where(21, (a, b) => a / 3 != b / 3), 1))
     == Answer { communities: [[0, 3, 6, 9, 12, 15, 18]], unlisted_ties: 2186 }
 }
+
+test "a search that's stopped early has only real communities, each once" (
+  seed: Int,
+  count: Small,
+  percent: Percent,
+  max_steps: u8,
+) {
+  pairs = random_pairs(seed, count, percent)
+  var search = start(pairs, everything)
+  while not search.is_complete() and search.steps < max_steps {
+    search.advance(max_steps - search.steps)
+  }
+
+  expect search.steps <= max_steps
+
+  is_complete = search.is_complete()
+  found = search.finish().communities
+  expect found.all(community => is_community(pairs, community))
+  expect Set.of(found).size == found.size
+  if is_complete { expect found == plain.largest(pairs, everything).communities }
+}

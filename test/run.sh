@@ -28,3 +28,31 @@ expect_text err 'no such file or folder'
 
 expect_exit 0 "$PROGRAM" --help
 expect_text out usage
+
+# An easygoing catalog of 1,000 species, with 1.6 billion communities that all tie for largest. Each
+# has one of the 200 rivals for each zone, and the 200 others that like one of 201 temperatures.
+head -n 1 built-in.csv > easygoing.csv
+awk 'BEGIN {
+  split("top middle bottom", zones)
+  row = "%s %d,5,%s,herbivore,short,%s,fresh,%d.%d,%d.%d,6,8,4,12\n"
+  for (i = 0; i < 200; i++) {
+    for (z = 1; z <= 3; z++) printf row, zones[z], i, "territorial", zones[z], 0, 0, 50, 0
+    printf row, "cool", i, "peaceful", "top", 0, 0, i / 10, i % 10
+    printf row, "warm", i, "peaceful", "top", (i + 1) / 10, (i + 1) % 10, 50, 0
+  }
+}' >> easygoing.csv
+
+expect_exit 3 "$PROGRAM" find --catalog easygoing.csv --time-limit 2s
+expect_text out 'Search CUT SHORT by the time limit'
+expect_text out '10. 203 species'
+expect_text out 'Not listed: at least'
+
+expect_exit 3 "$PROGRAM" find --catalog easygoing.csv --max-steps 100000
+expect_text out 'Search CUT SHORT by the step limit after 100,000 steps.'
+mv out first-run
+expect_exit 3 "$PROGRAM" find --catalog easygoing.csv --max-steps 100000
+diff first-run out
+
+expect_exit 3 timeout --preserve-status --signal INT 3 "$PROGRAM" find --catalog easygoing.csv
+expect_text out 'Search CUT SHORT by Ctrl-C'
+expect_text out '10. 203 species'
