@@ -61,6 +61,18 @@ pub inline fn BitSet.overlap(self, other: BitSet) -> Int {
   total
 }
 
+pub inline fn BitSet.set_to(edit self, other: BitSet) { @combine(other, other, (x, _) => x) }
+
+pub inline fn BitSet.remove_all(edit self, other: BitSet) {
+  require other.blocks.size == @blocks.size
+
+  for at in 0..@blocks.size {
+    var block = [u64(0); lanes]
+    for lane in 0..lanes { block[lane] = @blocks[at][lane] & ~other.blocks[at][lane] }
+    @blocks[at] = block
+  }
+}
+
 // Makes this the set of the numbers that are in both `a` and `b`.
 pub inline fn BitSet.set_to_intersection(edit self, a: BitSet, b: BitSet) {
   @combine(a, b, (x, y) => x & y)
@@ -82,6 +94,17 @@ inline fn BitSet.combine(edit self, a: BitSet, b: BitSet, operation: fn(u64, u64
 
     @blocks[at] = block
   }
+}
+
+pub inline fn BitSet.first(self) -> Size? {
+  for at, block in @blocks {
+    occupied = occupied_lanes(block)
+    if occupied == 0 { continue }
+    lane = occupied.trailing_zeros()
+    return at * block_bits + lane * 64 + block[lane].trailing_zeros()
+  }
+
+  none
 }
 
 pub inline fn BitSet.last(self) -> Size? {

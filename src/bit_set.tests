@@ -26,6 +26,7 @@ test "sets agree with plain lists" (
   expect a.members() == members
   expect a.count() == members.size
   expect a.is_empty() == members.is_empty()
+  expect a.first() == members.first()
   expect a.last() == members.last()
 
   var result = BitSet.of(capacity, _ => true)
@@ -34,13 +35,17 @@ test "sets agree with plain lists" (
   expect a.overlap(b) == result.members().size
   result.set_to_difference(a, b)
   expect result.members() == numbers_where(n => xs.has(n) and not ys.has(n))
+  result.set_to(b)
+  result.remove_all(a)
+  expect result.members() == numbers_where(n => ys.has(n) and not xs.has(n))
 }
 
 test "every position can be added, found and removed" {
   var set = BitSet.new(capacity)
   for number in 0..capacity {
     set.add(number)
-    expect set.members() == [number] and set.last() == number and set.count() == 1
+    expect set.members() == [number] and set.count() == 1
+    expect set.first() == number and set.last() == number
     set.remove(number)
     expect set.is_empty()
   }

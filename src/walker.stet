@@ -1,5 +1,6 @@
 // Bron-Kerbosch with pivots. It has a stack of its own, so it can pause after any step.
 import ./bit_set { BitSet }
+import ./coloring { Coloring }
 import ./graph { Graph }
 import ./ranking { Community }
 
@@ -9,7 +10,7 @@ type Frame {
   candidates: BitSet,
   // Those that get along with every member, but whose communities another branch finds.
   excluded: BitSet,
-  // The candidates that are still to be tried. Each community that's left has one of them.
+  // The candidates that are still to be tried. Each large enough community has one of them.
   branches: BitSet,
 }
 
@@ -19,6 +20,7 @@ pub type Walker {
   depth: Size,
   // The species of the deepest frame's partial community. Each frame but the first added one.
   members: List<Size>,
+  coloring: Coloring,
 }
 
 fn Frame.new(graph: Graph) -> Frame {
@@ -30,18 +32,26 @@ fn Frame.new(graph: Graph) -> Frame {
 pub fn Walker.at_root(graph: Graph, favorites: [Size]) -> Walker {
   all = BitSet.of(graph.size(), _ => true)
   root = Frame { ..Frame.new(graph), candidates: all, branches: all }
-  var walker = Walker { frames: [root], depth: 1, members: favorites }
+  var walker = Walker {
+    frames: [root],
+    depth: 1,
+    members: favorites,
+    coloring: Coloring.new(graph),
+  }
+
   walker.leave_finished_frames()
   walker
 }
 
 pub fn Walker.is_done(self) -> Bool { @depth == 0 }
 
-// Adds the communities that it meets to `found`, and returns how many steps it took. A step tries
-// adding one species to a partial community.
+// Adds the communities of at least `min_size` that it meets to `found`, and returns how many steps
+// it took. A step tries adding one species to a partial community. `min_size` mustn't fall from one
+// call to the next, since what it ruled out has been dropped.
 pub simd fn Walker.walk(
   edit self,
   graph: Graph,
+  min_size: Size,
   max_steps: Int,
   edit found: List<Community>,
 ) -> Int {
@@ -54,8 +64,8 @@ pub simd fn Walker.walk(
     @members.push(graph.species[vertex])
     edit frame = @frames[@depth]
     if not frame.candidates.is_empty() {
-      frame.choose_branches(graph)
-    } else if frame.excluded.is_empty() {
+      frame.choose_branches(graph, min_size - @members.size, edit @coloring)
+    } else if @members.size >= min_size and frame.excluded.is_empty() {
       found.push(@members.sorted())
     }
 
@@ -84,10 +94,20 @@ inline fn branch(edit parent: Frame, edit child: Frame, graph: Graph) -> Size {
   vertex
 }
 
-// The pivot could join any community that's made only of its neighbors, so it's enough to try the
-// other candidates.
-inline fn Frame.choose_branches(edit self, graph: Graph) {
+// Chooses few branches, or none, for a partial community that needs `needed` more members.
+//
+// There are two sets that every such community has a member of, and either will do. One is the
+// candidates that aren't the pivot's neighbors, since the pivot could join a community of its
+// neighbors. The other is what's left uncolored by `needed - 1` colors.
+inline fn Frame.choose_branches(edit self, graph: Graph, needed: Int, edit coloring: Coloring) {
+  if @candidates.count() < needed { return }
+
+  coloring.paint(@candidates, needed - 1, graph)
+  uncolored_count = coloring.uncolored.count()
+  if uncolored_count == 0 { return }
+
   @branches.set_to_difference(@candidates, graph.neighbors[@pivot(graph)])
+  if uncolored_count < @branches.count() { @branches.set_to(coloring.uncolored) }
 }
 
 // Returns a vertex that gets along with as many of the candidates as any does.
