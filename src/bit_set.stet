@@ -1,18 +1,20 @@
 // Sets of small numbers, with a bit for each. The loops over a block's lanes become vector
 // instructions once they're inlined into a `simd fn`.
 
-const lanes = 8
-const block_bits = 64 * lanes
+// With 64-bit lanes, counting bits would be vector code only on AVX-512, and not on AVX2.
+const lane_bits = 32
+const lanes = 16
+const block_bits = lane_bits * lanes
 
 // 512 numbers, which is one AVX-512 vector or two of AVX2's.
-type Block = [u64; lanes]
+type Block = [u32; lanes]
 
 // Sets that are used together have to have been made with the same capacity.
 pub type BitSet { blocks: List<Block> }
 
 // Returns an empty set with room for the numbers below `capacity`.
 pub fn BitSet.new(capacity: Size) -> BitSet {
-  BitSet { blocks: List.filled(capacity.ceil_div(block_bits), [u64(0); lanes]) }
+  BitSet { blocks: List.filled(capacity.ceil_div(block_bits), [u32(0); lanes]) }
 }
 
 // Returns the set of the numbers below `capacity` that pass the test.
@@ -26,15 +28,15 @@ pub fn BitSet.of(capacity: Size, is_member: fn(Size) -> Bool) -> BitSet {
 }
 
 pub inline fn BitSet.add(edit self, number: Size) {
-  @blocks[number / block_bits][number / 64 % lanes] |= u64(1) << (number % 64)
+  @blocks[number / block_bits][number / lane_bits % lanes] |= u32(1) << (number % lane_bits)
 }
 
 pub inline fn BitSet.remove(edit self, number: Size) {
-  @blocks[number / block_bits][number / 64 % lanes] &= ~(u64(1) << (number % 64))
+  @blocks[number / block_bits][number / lane_bits % lanes] &= ~(u32(1) << (number % lane_bits))
 }
 
 pub inline fn BitSet.is_empty(self) -> Bool {
-  var bits: u64 = 0
+  var bits: u32 = 0
   for block in @blocks {
     for lane in 0..lanes { bits |= block[lane] }
   }
@@ -48,15 +50,15 @@ pub inline fn BitSet.count(self) -> Int { @overlap(self) }
 pub inline fn BitSet.overlap(self, other: BitSet) -> Int {
   require @blocks.size == other.blocks.size
 
-  // These sums can't wrap, since they count bits that are in memory.
-  var counts = [0; lanes]
+  // These sums could wrap only with 2^32 species, whose graph no memory could hold.
+  var counts = [u32(0); lanes]
   for at, block in @blocks {
     for lane in 0..lanes {
-      counts[lane] = counts[lane] +% (block[lane] & other.blocks[at][lane]).count_ones()
+      counts[lane] = counts[lane] +% u32((block[lane] & other.blocks[at][lane]).count_ones())
     }
   }
 
-  var total = 0
+  var total: u32 = 0
   for lane in 0..lanes { total = total +% counts[lane] }
   total
 }
@@ -67,7 +69,7 @@ pub inline fn BitSet.remove_all(edit self, other: BitSet) {
   require other.blocks.size == @blocks.size
 
   for at in 0..@blocks.size {
-    var block = [u64(0); lanes]
+    var block = [u32(0); lanes]
     for lane in 0..lanes { block[lane] = @blocks[at][lane] & ~other.blocks[at][lane] }
     @blocks[at] = block
   }
@@ -83,11 +85,11 @@ pub inline fn BitSet.set_to_difference(edit self, a: BitSet, b: BitSet) {
   @combine(a, b, (x, y) => x & ~y)
 }
 
-inline fn BitSet.combine(edit self, a: BitSet, b: BitSet, operation: fn(u64, u64) -> u64) {
+inline fn BitSet.combine(edit self, a: BitSet, b: BitSet, operation: fn(u32, u32) -> u32) {
   require a.blocks.size == @blocks.size, b.blocks.size == @blocks.size
 
   for at in 0..@blocks.size {
-    var block = [u64(0); lanes]
+    var block = [u32(0); lanes]
     for lane in 0..lanes {
       block[lane] = operation(a.blocks[at][lane], b.blocks[at][lane])
     }
@@ -101,7 +103,7 @@ pub inline fn BitSet.first(self) -> Size? {
     occupied = occupied_lanes(block)
     if occupied == 0 { continue }
     lane = occupied.trailing_zeros()
-    return at * block_bits + lane * 64 + block[lane].trailing_zeros()
+    return at * block_bits + lane * lane_bits + block[lane].trailing_zeros()
   }
 
   none
@@ -112,7 +114,7 @@ pub inline fn BitSet.last(self) -> Size? {
     occupied = occupied_lanes(block)
     if occupied == 0 { continue }
     lane = occupied.bit_width() - 1
-    return at * block_bits + lane * 64 + block[lane].bit_width() - 1
+    return at * block_bits + lane * lane_bits + block[lane].bit_width() - 1
   }
 
   none
@@ -127,7 +129,7 @@ pub inline fn BitSet.visit_while(self, visit: fn(Size) -> Bool) {
       occupied &= occupied - 1
       var word = block[lane]
       while word != 0 {
-        if not visit(at * block_bits + lane * 64 + word.trailing_zeros()) { return }
+        if not visit(at * block_bits + lane * lane_bits + word.trailing_zeros()) { return }
         word &= word - 1
       }
     }
@@ -145,10 +147,10 @@ pub fn BitSet.members(self) -> List<Size> {
 }
 
 // Returns a bit for each lane that isn't 0, so that the empty parts of a sparse set cost nothing.
-inline fn occupied_lanes(block: Block) -> u8 {
-  var occupied: u8 = 0
+inline fn occupied_lanes(block: Block) -> u16 {
+  var occupied: u16 = 0
   for lane in 0..lanes {
-    occupied |= if block[lane] != 0 { u8(1) << lane } else { 0 }
+    occupied |= if block[lane] != 0 { u16(1) << lane } else { 0 }
   }
 
   occupied

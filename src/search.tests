@@ -79,7 +79,7 @@ test "the search agrees with the plain one about favorites" (
 }
 
 test "the search agrees with the plain one at the edges of words and blocks" {
-  count = each(63, 64, 65, 511, 512, 513, 1025)
+  count = each(31, 32, 33, 63, 64, 65, 511, 512, 513, 1025)
   pairs = random_pairs(count, count, if count < 100 { 50 } else { 4 })
   expect complete(start(pairs, 10)) == plain.largest(pairs, 10)
   expect complete(start(pairs, everything)) == plain.largest(pairs, everything)
