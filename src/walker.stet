@@ -12,14 +12,16 @@ type Frame {
   excluded: BitSet,
   // The candidates that are still to be tried. Each large enough community has one of them.
   branches: BitSet,
+  // Where the species that this frame added is among the walker's members.
+  member_at: Size = 0,
 }
 
 pub type Walker {
   // The frames from `depth` on aren't in use, and are kept so that a step needn't allocate.
   frames: List<Frame>,
   depth: Size,
-  // The species of the deepest frame's partial community. Each frame but the first added one.
-  members: List<Size>,
+  // The deepest frame's partial community. Each frame but the first added one of its species.
+  members: Community,
   coloring: Coloring,
 }
 
@@ -35,7 +37,7 @@ pub fn Walker.at_root(graph: Graph, favorites: [Size]) -> Walker {
   var walker = Walker {
     frames: [root],
     depth: 1,
-    members: favorites,
+    members: favorites.sorted(),
     coloring: Coloring.new(graph),
   }
 
@@ -61,12 +63,17 @@ pub simd fn Walker.walk(
     if @frames.size == @depth { @frames.push(Frame.new(graph)) }
 
     vertex = branch(edit @frames[@depth - 1], edit @frames[@depth], graph)
-    @members.push(graph.species[vertex])
     edit frame = @frames[@depth]
+
+    // Keeping the members in order is much quicker than sorting each of millions of ties.
+    species = graph.species[vertex]
+    frame.member_at = @members.partition_point(member => member < species)
+    @members.insert(frame.member_at, species)
+
     if not frame.candidates.is_empty() {
       frame.choose_branches(graph, min_size - @members.size, edit @coloring)
     } else if @members.size >= min_size and frame.excluded.is_empty() {
-      found.push(@members.sorted())
+      found.push(copy @members)
     }
 
     @depth += 1
@@ -79,7 +86,7 @@ pub simd fn Walker.walk(
 inline fn Walker.leave_finished_frames(edit self) {
   while @depth > 0 and @frames[@depth - 1].branches.is_empty() {
     @depth -= 1
-    if @depth > 0 { _ = @members.pop() }
+    if @depth > 0 { _ = @members.remove(@frames[@depth].member_at) }
   }
 }
 
