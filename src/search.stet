@@ -32,7 +32,7 @@ pub fn Search.new(
 pub fn Search.is_complete(self) -> Bool { @walker.is_done() }
 
 // Searches for a short while, and for no more than `max_steps` steps.
-pub fn Search.advance(edit self, max_steps: Int = Int.max_value()) {
+pub fn Search.advance(edit self, max_steps: Int) {
   var found = List<Community>()
   @steps += @walker.walk(@graph, @ranking.min_size, min(max_steps, steps_per_round), edit found)
   for community in take found { @ranking.offer(community) }

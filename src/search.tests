@@ -22,8 +22,10 @@ fn start(pairs: Pairs, top: Top, favorites: [Size] = []) -> Search {
   Search.new(pairs.size, favorites, top, (a, b) => pairs[a][b])
 }
 
+// The search learns how large a community has to be only between rounds. With rounds of their usual
+// length, it would be through a small graph before it had skipped anything.
 fn complete(take search: Search) -> Answer {
-  while not search.is_complete() { search.advance() }
+  while not search.is_complete() { search.advance(max_steps: 3) }
   Largest { communities, unlisted_ties } = search.finish()
   Answer { communities, unlisted_ties }
 }
@@ -83,6 +85,21 @@ test "the search agrees with the plain one at the edges of words and blocks" {
   pairs = random_pairs(count, count, if count < 100 { 50 } else { 4 })
   expect complete(start(pairs, 10)) == plain.largest(pairs, 10)
   expect complete(start(pairs, everything)) == plain.largest(pairs, everything)
+}
+
+test "the search agrees with the plain one on dense graphs that span two blocks" (seed: Int) {
+  set_time_limit(120s)
+
+  // The first 36 species mix at random. The other 492 form 12 closed groups, and have more
+  // neighbors, so the 36 become the vertices on both sides of 512.
+  sociable = random_pairs(seed, 36, 75)
+  pairs = pairs_where(528, (a, b) => if max(a, b) < 36 {
+    sociable[a][b]
+  } else {
+    min(a, b) >= 36 and (a - 36) / 41 == (b - 36) / 41
+  })
+
+  expect complete(start(pairs, 20)) == plain.largest(pairs, 20)
 }
 
 test "if everyone gets along there's one community, and if nobody does each is alone" {
