@@ -26,6 +26,7 @@ pub fn largest(catalog: [Species], favorites: [Size], top: Top, limits: Limits) 
   steps = search.steps
   found = search.finish()
   tanks = parallel.map(found.communities, members => {
+    // allow(slow-guard): it's a small part of the check
     Tank.of(catalog, favorites, members)
       else panic("the search found a group that isn't a community")
   })

@@ -15,6 +15,8 @@ pub table Cutoff | cause: Str       | advice: Str {
 pub data Report { cutoff: Cutoff?, tanks: List<Tank>, unlisted_ties: Int, steps: Int }
 
 pub fn Report.text(self, catalog: [Species]) -> Text {
+  claim result.starts_with(if @cutoff is none { "Search complete" } else { "Search CUT SHORT" })
+
   var text = "{@heading()}\n"
   if @tanks.is_empty() { text.add("No community was found.\n") }
 
