@@ -54,6 +54,19 @@ pub fn Tank.of(catalog: [Species], favorites: [Size], members: [Size]) -> Tank? 
       and suits(tank.hardness, catalog, members, :hardness)
   }
 
+  // The same from the catalog's columns, in case `Species.range` mixes them up.
+  claim if result is some(tank) {
+    every member in members {
+      fish = catalog[member]
+      fish.min_temp_c <= tank.temperature.low
+        and tank.temperature.high <= fish.max_temp_c
+        and fish.min_ph <= tank.ph.low
+        and tank.ph.high <= fish.max_ph
+        and fish.min_dgh <= tank.hardness.low
+        and tank.hardness.high <= fish.max_dgh
+    }
+  }
+
   if not favorites.all(favorite => members.has(favorite)) { return none }
   if not is_peaceful(catalog, members) or has_room(catalog, members) { return none }
 
