@@ -26,6 +26,11 @@ diff built-in.csv out
 expect_exit 2 "$PROGRAM" catalog --catalog missing
 expect_text err 'no such file or folder'
 
+if [ -w /dev/full ]; then
+  expect_exit 4 sh -c '"$PROGRAM" find > /dev/full'
+  expect_text err 'the output is incomplete'
+fi
+
 expect_exit 0 "$PROGRAM" --help
 expect_text out usage
 
