@@ -17,3 +17,17 @@
 6. When I ask about a pair, I'm given a reason exactly when the search would keep the two apart,
    whichever I name first.
 7. No community has a fish that would eat another, and there's always water that suits all of it.
+
+## Other rules
+- Names match whatever their case and any spaces around them. A name can't be blank or have control
+  characters. "Alphabetical" means by the code points of the name in lower case, so É comes after Z.
+- The order of a catalog's rows changes nothing, and columns that aren't known are ignored.
+- Naming a favorite twice is the same as naming it once. `explain` refuses one species named twice.
+- A species that gets along with no other is a community by itself. An empty catalog has none.
+- A step tries adding one species to a partial community. A step limit gives the same output on
+  every run, and a search that needs exactly that many steps is complete.
+- The time limit covers the search alone, and is looked at every 1,024 steps. It leaves out comparing
+  every pair beforehand, and checking and printing the communities afterward. In those parts Ctrl-C
+  ends the program as it does any other.
+- There's no limit on a catalog's size or on `--top`. The pairs of n species take n²/4 bytes, and the
+  communities to be listed are held in memory.
