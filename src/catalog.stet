@@ -44,5 +44,6 @@ pub fn Catalog.to_csv(self) -> Text {
 // Returns the position of the species with this name, in any mix of cases.
 pub fn Catalog.find(self, name: Str) -> Size? {
   key = unicode.name_key(name)
-  @species.find_where(one => unicode.name_key(one.name) == key)
+  at = @species.partition_point(one => unicode.name_key(one.name) < key)
+  if unicode.name_key((try @species.get(at)).name) == key { at } else { none }
 }

@@ -21,7 +21,8 @@ test "species are sorted and found by name, whatever its case" {
   expect catalog.species.map(one => "{one.name}") == ["angel", "Barb", "Zebra", "Émeraude"]
   expect catalog.find(" BARB ") == 1
   expect catalog.find("émeraude") == 3
-  expect catalog.find("Bar") is none
+  expect catalog.find("angel") == 0
+  expect catalog.find(each("", "Bar", "Barbs", "Ünknown")) is none
 }
 
 test "a catalog that's written reads back the same" {

@@ -49,7 +49,10 @@ const varieties = "Amber Ashen Azure Banded Blushing Bronze Cobalt Copper Crimso
   + "Misty Neon Opal Painted Pearl Royal Ruby Rusty Saffron Scarlet Silver Smoky Starry Twilight "
   + "Velvet Violet"
 
-pub fn catalog() -> Catalog {
+// It's invented as the program is built, so a run doesn't wait for it.
+pub const built_in = invent_catalog()
+
+fn invent_catalog() -> Catalog {
   var rng = random.new(seed), species = List<Species>()
   for family in Family.all {
     for variety in varieties.words() { species.push(invent(edit rng, variety, family)) }

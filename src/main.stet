@@ -54,8 +54,12 @@ fn main() -> u8 {
 }
 
 fn run(options: Options) -> Exit {
-  catalog = if options.catalog is some(file) { read_catalog(file) } else { invented.catalog() }
-  match options.command {
+  file = options.catalog else return obey(invented.built_in, options.command)
+  obey(read_catalog(file), options.command)
+}
+
+fn obey(catalog: Catalog, command: Command) -> Exit {
+  match command {
     :find(request) => return run_find(catalog, request)
     :explain(name, other_name) => run_explain(catalog, name, other_name)
     :catalog => print(catalog.to_csv())
