@@ -1,11 +1,12 @@
 // A catalog of species, and its CSV form.
 import csv
 import unicode
+import ./niche { Niches }
 import ./species { Species }
 
 // The species are in alphabetical order, and everything else refers to one by its position here.
 // That makes every result independent of the order of the file's rows.
-pub type Catalog { pub readonly species: List<Species> }
+pub type Catalog { pub readonly species: List<Species>, pub readonly niches: Niches }
 
 pub data RepeatedName { name: Text }
 
@@ -20,7 +21,7 @@ pub fn Catalog.of(take species: List<Species>) -> Catalog {
   }
 
   species.sort_by(one => unicode.name_key(one.name))
-  Catalog { species }
+  Catalog { species, niches: Niches.of(species) }
 }
 
 pub fn Catalog.from_csv(text: Str) -> Catalog {

@@ -1,6 +1,7 @@
 // The `find` command: runs the search on a catalog, and checks what it found.
 import parallel
 import sockets
+import ./catalog { Catalog }
 import ./compatibility { gets_along }
 import ./ranking { Top }
 import ./report { Cutoff, Report }
@@ -13,12 +14,12 @@ pub data Limits { max_steps: Int?, time: Duration }
 pub data FavoritesClash { pairs: List<(Size, Size)> }
 
 // The favorites are different positions in the catalog.
-pub fn largest(catalog: [Species], favorites: [Size], top: Top, limits: Limits) -> Report {
-  pairs = clashing_pairs(catalog, favorites)
+pub fn largest(catalog: Catalog, favorites: [Size], top: Top, limits: Limits) -> Report {
+  pairs = clashing_pairs(catalog.species, favorites)
   if not pairs.is_empty() { fail FavoritesClash { pairs } }
 
-  var search =
-    Search.new(catalog.size, favorites, top, (a, b) => gets_along(catalog[a], catalog[b]))
+  niches = catalog.niches.each
+  var search = Search.new(niches.size, favorites, top, (a, b) => niches[a].fits(niches[b]))
   cutoff = sockets.receive_signals([:int], signals => {
     run(edit search, limits, () => signals.next(wait: 0s) is not none)
   })
@@ -27,7 +28,7 @@ pub fn largest(catalog: [Species], favorites: [Size], top: Top, limits: Limits) 
   found = search.finish()
   tanks = parallel.map(found.communities, members => {
     // allow(slow-guard): it's a small part of the check
-    Tank.of(catalog, favorites, members)
+    Tank.of(catalog.species, favorites, members)
       else panic("the search found a group that isn't a community")
   })
 

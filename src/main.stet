@@ -74,7 +74,7 @@ fn run_find(catalog: Catalog, request: Find) -> Exit {
 
   species = catalog.species
   limits = find.Limits { max_steps: request.max_steps, time: request.time_limit }
-  report = find.largest(species, favorites, request.top, limits) catch clash {
+  report = find.largest(catalog, favorites, request.top, limits) catch clash {
     reasons = clash.pairs.map(((a, b)) => explanation.explain(species[a], species[b]))
     print("No community can have all of these favorites.\n\n{reasons.join("\n")}")
     return :favorites_clash

@@ -1,5 +1,7 @@
 // Species that several modules' tests share.
-import ./species { Species }
+import random { Rng }
+import ./catalog { Catalog }
+import ./species { Diet, Fins, Salinity, Species, Temperament, Tenths, Zone }
 
 // An easygoing fish. Tests change the fields that they're about.
 pub fn fish(name: Str) -> Species {
@@ -18,4 +20,46 @@ pub fn fish(name: Str) -> Species {
     min_dgh: 4,
     max_dgh: 12,
   }
+}
+
+// Returns random species, in the order in which they were drawn. The lower their `variety`, the
+// more of their numbers tie or just touch.
+pub fn random_catalog(seed: Int, count: Size, variety: Int = 8) -> Catalog {
+  var rng = random.new(seed)
+  species = List.filled_by(count, at => random_fish(edit rng, "Fish {at.zero_pad(6)}", variety))
+  Catalog.of(species) catch _ { panic("the names differ") }
+}
+
+fn random_fish(edit rng: Rng, name: Str, variety: Int) -> Species {
+  (min_temp_c, max_temp_c) = random_range(edit rng, variety)
+  (min_ph, max_ph) = random_range(edit rng, min(variety, 60))
+  (min_dgh, max_dgh) = random_range(edit rng, variety)
+  Species {
+    name,
+    length_cm: Tenths.units(rng.between(1, variety + 1)),
+    temperament: mostly(edit rng, Temperament.peaceful, Temperament.all),
+    diet: mostly(edit rng, Diet.herbivore, Diet.all),
+    fins: mostly(edit rng, Fins.short, Fins.all),
+    zone: mostly(edit rng, Zone.middle, Zone.all),
+    salinity: if rng.chance(0.8) {
+      :fresh
+    } else {
+      mostly(edit rng, Salinity.marine, Salinity.all)
+    },
+    min_temp_c,
+    max_temp_c,
+    min_ph,
+    max_ph,
+    min_dgh,
+    max_dgh,
+  }
+}
+
+fn random_range(edit rng: Rng, variety: Int) -> (Tenths, Tenths) {
+  low = rng.between(0, variety)
+  (Tenths.units(low), Tenths.units(low + rng.between(0, variety)))
+}
+
+fn mostly<T: Copy + Owned>(edit rng: Rng, usual: T, all: [T]) -> T {
+  if rng.chance(0.4) { usual } else { all[rng.below(all.size)] }
 }

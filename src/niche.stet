@@ -1,0 +1,193 @@
+// The rules of compatibility.stet as a few small numbers, which vectors can compare and which add
+// up: a whole group has one niche, and a species fits it if it gets along with every member.
+import masks
+import ./compatibility { gets_along }
+import ./species { Measure, Range, Salinity, Species, Temperament, Tenths, Zone }
+
+// Temperature, pH and hardness, numbered as in `Measure`, and then length.
+pub const range_count = 4
+pub const length_range = 3
+
+// Two niches fit if each of their ranges overlap, and neither shuns a trait of the other's.
+pub data Niche { low: [i16; range_count], high: [i16; range_count], traits: u16, shuns: u16 }
+
+pub const fresh: u16 = 1 << 0
+pub const brackish: u16 = 1 << 1
+pub const marine: u16 = 1 << 2
+pub const timid: u16 = 1 << 3
+pub const peaceful: u16 = 1 << 4
+pub const nippy: u16 = 1 << 5
+pub const territorial: u16 = 1 << 6
+pub const aggressive: u16 = 1 << 7
+pub const long_fins: u16 = 1 << 8
+pub const holds_top: u16 = 1 << 9
+pub const holds_middle: u16 = 1 << 10
+pub const holds_bottom: u16 = 1 << 11
+
+// The niche of a group with no members, which every species fits.
+pub const vacant = Niche { low: [0; range_count], high: [32_767; range_count], traits: 0, shuns: 0 }
+
+// A species fits its own niche unless it would clash with its twin.
+pub fn Niche.of(fish: Species) -> Niche {
+  length = fish.length_cm.units
+
+  // The range of length runs from the shortest fish that it can't swallow up to its own length.
+  shortest_safe = match fish.diet {
+    :herbivore => 0
+    :omnivore => length / 4 + 1
+    :predator => length / 2 + 1
+  }
+
+  water = salinity_trait(fish.salinity)
+  ground = if fish.temperament is :territorial | :aggressive { zone_trait(fish.zone) } else { 0 }
+  (fins, nippers) = if fish.fins is :long { (long_fins, nippy) } else { (u16(0), u16(0)) }
+  Niche {
+    low: [
+      i16(fish.min_temp_c.units),
+      i16(fish.min_ph.units),
+      i16(fish.min_dgh.units),
+      i16(shortest_safe),
+    ],
+    high: [
+      i16(fish.max_temp_c.units),
+      i16(fish.max_ph.units),
+      i16(fish.max_dgh.units),
+      i16(length),
+    ],
+    traits: water | temperament_trait(fish.temperament) | fins | ground,
+    shuns: ((fresh | brackish | marine) ^ water) | shunned_by(fish.temperament) | nippers | ground,
+  }
+}
+
+table salinity_trait(salinity: Salinity) -> u16 {
+  :fresh    => fresh
+  :brackish => brackish
+  :marine   => marine
+}
+
+table zone_trait(zone: Zone) -> u16 {
+  :top    => holds_top
+  :middle => holds_middle
+  :bottom => holds_bottom
+}
+
+table temperament_trait(temperament: Temperament) -> u16 {
+  :timid       => timid
+  :peaceful    => peaceful
+  :nippy       => nippy
+  :territorial => territorial
+  :aggressive  => aggressive
+}
+
+// A bully shuns its victims as they shun it, so that a pair need only be compared one way.
+fn shunned_by(temperament: Temperament) -> u16 {
+  match temperament {
+    :timid => nippy | territorial | aggressive
+    :peaceful => aggressive
+    :nippy => timid | long_fins
+    :territorial => timid
+    :aggressive => timid | peaceful
+  }
+}
+
+pub inline fn Niche.fits(self, other: Niche) -> Bool {
+  var fits = (@traits & other.shuns) == 0
+  for range in 0..range_count {
+    fits = fits & (@low[range] <= other.high[range]) & (other.low[range] <= @high[range])
+  }
+
+  fits
+}
+
+// Returns the niche of both together.
+pub inline fn Niche.joined(self, other: Niche) -> Niche {
+  var both = Niche { ..self, traits: @traits | other.traits, shuns: @shuns | other.shuns }
+  for range in 0..range_count {
+    both.low[range] = max(@low[range], other.low[range])
+    both.high[range] = min(@high[range], other.high[range])
+  }
+
+  both
+}
+
+pub inline fn Niche.range(self, measure: Measure) -> Range {
+  Range { low: Tenths.units(@low[Int(measure)]), high: Tenths.units(@high[Int(measure)]) }
+}
+
+// This is for a group that gets along, and so has just one salinity.
+pub inline fn Niche.salinity(self) -> Salinity {
+  if (@traits & fresh) != 0 {
+    :fresh
+  } else if (@traits & marine) != 0 {
+    :marine
+  } else {
+    :brackish
+  }
+}
+
+pub proof fn fitting_is_getting_along(a: Species, b: Species) {
+  claim Niche.of(a).fits(Niche.of(b)) == gets_along(a, b)
+}
+
+pub proof fn joining_keeps_both(a: Niche, b: Niche, other: Niche) {
+  claim other.fits(a.joined(b)) == (other.fits(a) and other.fits(b))
+}
+
+pub const shoal_size = 32
+
+// 32 niches, with each of their numbers side by side in a vector.
+pub type Shoal {
+  low: [[i16; shoal_size]; range_count],
+  high: [[i16; shoal_size]; range_count],
+  traits: [u16; shoal_size],
+}
+
+// Its ranges end below 0, so nothing fits them.
+const empty_shoal = Shoal {
+  low: [[0; shoal_size]; range_count],
+  high: [[-1; shoal_size]; range_count],
+  traits: [0; shoal_size],
+}
+
+// Returns a bit for each of the 32 that fits.
+pub inline fn Shoal.fitting(self, niche: Niche) -> u32 {
+  masks.bitmask_x32(k => {
+    var fits = (@traits[k] & niche.shuns) == 0
+    for range in 0..range_count {
+      fits = fits & (@low[range][k] <= niche.high[range]) & (niche.low[range] <= @high[range][k])
+    }
+
+    fits
+  })
+}
+
+// A list of niches, which is kept both ways: to read one, and to compare many.
+pub type Niches { pub readonly each: List<Niche> = [], pub readonly shoals: List<Shoal> = [] }
+
+pub fn Niches.of(species: [Species]) -> Niches {
+  var niches = Niches {}
+  niches.each.reserve_exact(species.size)
+  niches.shoals.reserve_exact(species.size.ceil_div(shoal_size))
+  for one in species { niches.push(Niche.of(one)) }
+  niches
+}
+
+pub inline fn Niches.push(edit self, niche: Niche) {
+  k = @each.size % shoal_size
+  if k == 0 { @shoals.push(empty_shoal) }
+
+  edit shoal = @shoals[@each.size / shoal_size]
+  shoal.traits[k] = niche.traits
+  for range in 0..range_count {
+    shoal.low[range][k] = niche.low[range]
+    shoal.high[range][k] = niche.high[range]
+  }
+
+  @each.push(niche)
+}
+
+pub inline fn Niches.count_fitting(self, niche: Niche) -> Int {
+  var count = 0
+  for shoal in @shoals { count += shoal.fitting(niche).count_ones() }
+  count
+}
