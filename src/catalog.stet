@@ -7,6 +7,9 @@ import ./species { Species }
 // The species are in alphabetical order, and everything else refers to one by its position here.
 // That makes every result independent of the order of the file's rows.
 pub type Catalog { pub readonly species: List<Species>, pub readonly niches: Niches }
+  tested claim @niches == Niches.of(@species)
+
+pub type Position = u32
 
 pub data RepeatedName { name: Text }
 
@@ -43,8 +46,8 @@ pub fn Catalog.to_csv(self) -> Text {
 }
 
 // Returns the position of the species with this name, in any mix of cases.
-pub fn Catalog.find(self, name: Str) -> Size? {
+pub fn Catalog.find(self, name: Str) -> Position? {
   key = unicode.name_key(name)
   at = @species.partition_point(one => unicode.name_key(one.name) < key)
-  if unicode.name_key((try @species.get(at)).name) == key { at } else { none }
+  if unicode.name_key((try @species.get(at)).name) == key { Position(at) } else { none }
 }

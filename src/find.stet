@@ -1,7 +1,7 @@
 // The `find` command: runs the search on a catalog, and checks what it found.
 import parallel
 import sockets
-import ./catalog { Catalog }
+import ./catalog { Catalog, Position }
 import ./compatibility { gets_along }
 import ./ranking { Top }
 import ./report { Cutoff, Report }
@@ -11,28 +11,29 @@ import ./tank { Tank }
 
 pub data Limits { max_steps: Int?, time: Duration }
 
-pub data FavoritesClash { pairs: List<(Size, Size)> }
+pub data FavoritesClash { pairs: List<(Position, Position)> }
 
 // The favorites are different positions in the catalog.
-pub fn largest(catalog: Catalog, favorites: [Size], top: Top, limits: Limits) -> Report {
+pub fn largest(catalog: Catalog, favorites: [Position], top: Top, limits: Limits) -> Report {
   pairs = clashing_pairs(catalog.species, favorites)
   if not pairs.is_empty() { fail FavoritesClash { pairs } }
 
   niches = catalog.niches.each
-  var search = Search.new(niches.size, favorites, top, (a, b) => niches[a].fits(niches[b]))
+  var search =
+    Search.new(niches.size, favorites.map(at => Size(at)), top, (a, b) => niches[a].fits(niches[b]))
   cutoff = sockets.receive_signals([:int], signals => {
     run(edit search, limits, () => signals.next(wait: 0s) is not none)
   })
 
   steps = search.steps
   found = search.finish()
-  tanks = parallel.map(found.communities, members => {
-    // allow(slow-guard): it's a small part of the check
-    Tank.of(catalog.species, favorites, members)
-      else panic("the search found a group that isn't a community")
-  })
+  communities = found.communities.map(members => members.map(at => Position(at)))
+  tanks = parallel.map(communities, members => checked_tank(catalog, favorites, members))
+  Report { cutoff, communities, tanks, unlisted_ties: found.unlisted_ties, steps }
+}
 
-  Report { cutoff, tanks, unlisted_ties: found.unlisted_ties, steps }
+simd fn checked_tank(catalog: Catalog, favorites: [Position], members: [Position]) -> Tank {
+  Tank.of(catalog, favorites, members) else panic("the search found a group that isn't a community")
 }
 
 fn run(edit search: Search, limits: Limits, is_interrupted: fn() -> Bool) -> Cutoff? {
@@ -50,8 +51,8 @@ fn run(edit search: Search, limits: Limits, is_interrupted: fn() -> Bool) -> Cut
   none
 }
 
-fn clashing_pairs(catalog: [Species], group: [Size]) -> List<(Size, Size)> {
-  var pairs = List<(Size, Size)>()
+fn clashing_pairs(catalog: [Species], group: [Position]) -> List<(Position, Position)> {
+  var pairs = List<(Position, Position)>()
   for at, a in group {
     for b in group[at + 1..] {
       if not gets_along(catalog[a], catalog[b]) { pairs.push((a, b)) }

@@ -2,7 +2,7 @@
 import cli
 import io
 import system
-import ./catalog { Catalog }
+import ./catalog { Catalog, Position }
 import ./explanation
 import ./find
 import ./invented
@@ -69,7 +69,7 @@ fn obey(catalog: Catalog, command: Command) -> Exit {
 }
 
 fn run_find(catalog: Catalog, request: Find) -> Exit {
-  var favorites = List<Size>()
+  var favorites = List<Position>()
   for name in request.favorites { favorites.push_unique(look_up(catalog, name)) }
 
   species = catalog.species
@@ -98,7 +98,7 @@ fn read_catalog(file: cli.File) -> Catalog {
   Catalog.from_csv(text) catch e { fail Failure { exit: :bad_input, message: "{file}: {e}" } }
 }
 
-fn look_up(catalog: Catalog, name: Str) -> Size {
+fn look_up(catalog: Catalog, name: Str) -> Position {
   catalog.find(name)
     else fail Failure { exit: :bad_input, message: "the catalog has no species named \"{name}\"" }
 }

@@ -90,8 +90,16 @@ fn shunned_by(temperament: Temperament) -> u16 {
   }
 }
 
+pub inline fn Niche.shuns_any_of(self, other: Niche) -> Bool { (@shuns & other.traits) != 0 }
+
+pub inline fn Niche.has_empty_range(self) -> Bool {
+  var is_empty = false
+  for range in 0..range_count { is_empty = is_empty | (@low[range] > @high[range]) }
+  is_empty
+}
+
 pub inline fn Niche.fits(self, other: Niche) -> Bool {
-  var fits = (@traits & other.shuns) == 0
+  var fits = not other.shuns_any_of(self)
   for range in 0..range_count {
     fits = fits & (@low[range] <= other.high[range]) & (other.low[range] <= @high[range])
   }

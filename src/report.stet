@@ -1,4 +1,5 @@
 // The text that `find` prints.
+import ./catalog { Position }
 import ./species { Measure, Species }
 import ./tank { Tank }
 
@@ -12,7 +13,13 @@ pub table Cutoff | cause: Str       | advice: Str {
   interrupt      | "Ctrl-C"         | "Let it run longer"
 }
 
-pub data Report { cutoff: Cutoff?, tanks: List<Tank>, unlisted_ties: Int, steps: Int }
+pub data Report {
+  cutoff: Cutoff?,
+  communities: List<List<Position>>,
+  tanks: List<Tank>,
+  unlisted_ties: Int,
+  steps: Int,
+}
 
 pub fn Report.text(self, catalog: [Species]) -> Text {
   claim result.starts_with(if @cutoff is none { "Search complete" } else { "Search CUT SHORT" })
@@ -21,16 +28,15 @@ pub fn Report.text(self, catalog: [Species]) -> Text {
   if @tanks.is_empty() { text.add("No community was found.\n") }
 
   for at, tank in @tanks {
-    text.add("\n{at + 1}. {count_of(tank.members.size, "species", "species")} in {water(tank)}\n")
-    add_names(edit text, catalog, tank.members)
+    members = @communities[at]
+    text.add("\n{at + 1}. {count_of(members.size, "species", "species")} in {water(tank)}\n")
+    add_names(edit text, catalog, members)
   }
 
-  if @tanks.last() is some(last) and @unlisted_ties > 0 {
+  if @communities.last() is some(last) and @unlisted_ties > 0 {
     more = count_of(@unlisted_ties, "more community", "more communities")
     bound = if @cutoff is none { "" } else { "at least " }
-    text.add(
-      "\nNot listed: {bound}{more} of {last.members.size} species. Raise --top to see more.\n"
-    )
+    text.add("\nNot listed: {bound}{more} of {last.size} species. Raise --top to see more.\n")
   }
 
   // A long list pushes the heading off the screen, so the warning comes last too.
@@ -60,7 +66,7 @@ fn water(tank: Tank) -> Text {
 }
 
 // Lines break only between names, so that a search of the output finds a whole name.
-fn add_names(edit text: Text, catalog: [Species], members: [Size]) {
+fn add_names(edit text: Text, catalog: [Species], members: [Position]) {
   var column = 0
   for at, member in members {
     item = if at + 1 < members.size { "{catalog[member].name}," } else { "{catalog[member].name}" }

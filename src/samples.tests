@@ -22,12 +22,14 @@ pub fn fish(name: Str) -> Species {
   }
 }
 
-// Returns random species, in the order in which they were drawn. The lower their `variety`, the
-// more of their numbers tie or just touch.
+pub fn catalog_of(species: [Species]) -> Catalog {
+  Catalog.of(species) catch _ { panic("the names differ") }
+}
+
+// The lower the `variety`, the more of the species' numbers tie or just touch.
 pub fn random_catalog(seed: Int, count: Size, variety: Int = 8) -> Catalog {
   var rng = random.new(seed)
-  species = List.filled_by(count, at => random_fish(edit rng, "Fish {at.zero_pad(6)}", variety))
-  Catalog.of(species) catch _ { panic("the names differ") }
+  catalog_of(List.filled_by(count, at => random_fish(edit rng, "Fish {at.zero_pad(6)}", variety)))
 }
 
 fn random_fish(edit rng: Rng, name: Str, variety: Int) -> Species {
