@@ -27,7 +27,7 @@ pub fn largest(catalog: Catalog, favorites: [Position], top: Top, limits: Limits
 
   steps = search.steps
   found = search.finish()
-  communities = found.communities.map(members => members.map(at => Position(at)))
+  communities = found.list()
   tanks = parallel.map(communities, members => checked_tank(catalog, favorites, members))
   Report { cutoff, communities, tanks, unlisted_ties: found.unlisted_ties, steps }
 }

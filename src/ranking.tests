@@ -1,24 +1,46 @@
 type SmallTop = Int where 1 <= it <= 6
 
+type Community = List<Position>
+
 fn rank(communities: [Community], top: Top) -> Ranking {
-  var ranking = Ranking.new(top)
-  for community in communities { ranking.offer(community) }
+  var ranking = Ranking.new(top, species_count: 16), trail = Trail.new()
+  for community in communities {
+    trail.truncate(trail.members[..].common_prefix(community).size)
+    for member in community[trail.members.size..] { trail.push(member) }
+    ranking.offer(edit trail)
+  }
+
   ranking
+}
+
+fn outcome(take ranking: Ranking) -> (List<Community>, Int) {
+  largest = ranking.finish()
+  (largest.list(), largest.unlisted_ties)
+}
+
+fn bits_of(mask: Int) -> Community {
+  List.filled_by(16, bit => Position(bit)).filter(bit => ((mask >> bit) & 1) == 1)
 }
 
 test "larger communities come first, and ties go by their members" {
   offered: List<Community> = [[5], [2, 3], [1, 9], [4, 6, 7], [1, 8]]
-  expect rank(offered, 3).finish()
-    == Largest { communities: [[4, 6, 7], [1, 8], [1, 9]], unlisted_ties: 1 }
-  expect rank(offered, 1).finish() == Largest { communities: [[4, 6, 7]], unlisted_ties: 0 }
-  expect rank(offered, Int.max_value()).finish().communities.size == 5
+  expect outcome(rank(offered, 3)) == ([[4, 6, 7], [1, 8], [1, 9]], 1)
+  expect outcome(rank(offered, 1)) == ([[4, 6, 7]], 0)
+  expect outcome(rank(offered, Int.max_value())).0.size == 5
+}
+
+test "many ties are weeded out, and still counted" {
+  offered =
+    List.filled_by(1 << 15, mask => mask).filter(mask => mask.count_ones() == 7).map(bits_of)
+  ranking = rank(offered, 40)
+  expect ranking.archive.count < 2 * 40 + weeding_slack
+  expect outcome(ranking) == (copy offered.sorted()[..40], 6435 - 40)
 }
 
 test "a ranking agrees with sorting everything" (masks: List<u8>, top: SmallTop) {
   var offered = List<Community>()
   for mask in masks {
-    members = List.filled_by(8, bit => Size(bit)).filter(bit => ((mask >> bit) & 1) == 1)
-    if mask != 0 { offered.push_unique(members) }
+    if mask != 0 { offered.push_unique(bits_of(mask)) }
   }
 
   best = copy offered.sorted().sorted_by(community => -community.size).first_items(top)
@@ -26,6 +48,6 @@ test "a ranking agrees with sorting everything" (masks: List<u8>, top: SmallTop)
   unlisted_ties = offered.count(other => other.size == last_size and not best.has(other))
 
   ranking = rank(offered, top)
-  expect ranking.min_size == if best.size == top { last_size } else { 1 }
-  expect ranking.finish() == Largest { communities: best, unlisted_ties }
+  expect ranking.min_size() == if best.size == top { last_size } else { 1 }
+  expect outcome(ranking) == (best, unlisted_ties)
 }

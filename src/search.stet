@@ -1,6 +1,8 @@
 // The search for the largest communities, which goes a round at a time.
+import ./archive { Trail }
+import ./catalog { Position }
 import ./graph { Graph }
-import ./ranking { Community, Largest, Ranking, Top }
+import ./ranking { Largest, Ranking, Top }
 import ./walker { Walker }
 
 const steps_per_round = 1024
@@ -21,8 +23,12 @@ pub fn Search.new(
     other => favorites.all(favorite => other != favorite and gets_along(other, favorite))
   )
 
-  var ranking = Ranking.new(top)
-  if companions.is_empty() and not favorites.is_empty() { ranking.offer(favorites.sorted()) }
+  var ranking = Ranking.new(top, species_count)
+  if companions.is_empty() and not favorites.is_empty() {
+    var trail = Trail.new()
+    for favorite in favorites { trail.push(Position(favorite)) }
+    ranking.offer(edit trail)
+  }
 
   graph = Graph.of(companions, gets_along)
   walker = Walker.at_root(graph, favorites)
@@ -33,9 +39,7 @@ pub fn Search.is_complete(self) -> Bool { @walker.is_done() }
 
 // Searches for a short while, and for no more than `max_steps` steps.
 pub fn Search.advance(edit self, max_steps: Int) {
-  var found = List<Community>()
-  @steps += @walker.walk(@graph, @ranking.min_size, min(max_steps, steps_per_round), edit found)
-  for community in take found { @ranking.offer(community) }
+  @steps += @walker.walk(@graph, min(max_steps, steps_per_round), edit @ranking)
 }
 
 pub fn Search.finish(take self) -> Largest { @ranking.finish() }

@@ -22,12 +22,14 @@ fn start(pairs: Pairs, top: Top, favorites: [Size] = []) -> Search {
   Search.new(pairs.size, favorites, top, (a, b) => pairs[a][b])
 }
 
-// The search learns how large a community has to be only between rounds. With rounds of their usual
-// length, it would be through a small graph before it had skipped anything.
 fn complete(take search: Search) -> Answer {
   while not search.is_complete() { search.advance(max_steps: 3) }
-  Largest { communities, unlisted_ties } = search.finish()
-  Answer { communities, unlisted_ties }
+  answer(search.finish())
+}
+
+fn answer(found: Largest) -> Answer {
+  communities = found.list().map(members => members.map(member => Size(member)))
+  Answer { communities, unlisted_ties: found.unlisted_ties }
 }
 
 // The spec's words: every pair gets along, and no other species could join.
@@ -129,7 +131,7 @@ test "a search that's stopped early has only real communities, each once" (
   expect search.steps <= max_steps
 
   is_complete = search.is_complete()
-  found = search.finish().communities
+  found = answer(search.finish()).communities
   expect found.all(community => is_community(pairs, community))
   expect Set.of(found).size == found.size
   if is_complete { expect found == plain.largest(pairs, everything).communities }

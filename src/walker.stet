@@ -1,8 +1,10 @@
 // Bron-Kerbosch with pivots. It has a stack of its own, so it can pause after any step.
+import ./archive { Trail }
 import ./bit_set { BitSet }
+import ./catalog { Position }
 import ./coloring { Coloring }
 import ./graph { Graph }
-import ./ranking { Community }
+import ./ranking { Ranking }
 
 // What's left to try for one partial community.
 type Frame {
@@ -12,8 +14,6 @@ type Frame {
   excluded: BitSet,
   // The candidates that are still to be tried. Each large enough community has one of them.
   branches: BitSet,
-  // Where the species that this frame added is among the walker's members.
-  member_at: Size = 0,
 }
 
 pub type Walker {
@@ -21,7 +21,7 @@ pub type Walker {
   frames: List<Frame>,
   depth: Size,
   // The deepest frame's partial community. Each frame but the first added one of its species.
-  members: Community,
+  trail: Trail,
   coloring: Coloring,
 }
 
@@ -37,26 +37,20 @@ pub fn Walker.at_root(graph: Graph, favorites: [Size]) -> Walker {
   var walker = Walker {
     frames: [root],
     depth: 1,
-    members: favorites.sorted(),
+    trail: Trail.new(),
     coloring: Coloring.new(graph),
   }
 
+  for favorite in favorites { walker.trail.push(Position(favorite)) }
   walker.leave_finished_frames()
   walker
 }
 
 pub fn Walker.is_done(self) -> Bool { @depth == 0 }
 
-// Adds the communities of at least `min_size` that it meets to `found`, and returns how many steps
-// it took. A step tries adding one species to a partial community. `min_size` mustn't fall from one
-// call to the next, since what it ruled out has been dropped.
-pub simd fn Walker.walk(
-  edit self,
-  graph: Graph,
-  min_size: Size,
-  max_steps: Int,
-  edit found: List<Community>,
-) -> Int {
+// Offers the communities that it meets to the ranking, and returns how many steps it took. A step
+// tries adding one species to a partial community.
+pub simd fn Walker.walk(edit self, graph: Graph, max_steps: Int, edit ranking: Ranking) -> Int {
   var steps = 0
   while steps < max_steps and not @is_done() {
     steps += 1
@@ -65,15 +59,11 @@ pub simd fn Walker.walk(
     vertex = branch(edit @frames[@depth - 1], edit @frames[@depth], graph)
     edit frame = @frames[@depth]
 
-    // Keeping the members in order is much quicker than sorting each of millions of ties.
-    species = graph.species[vertex]
-    frame.member_at = @members.partition_point(member => member < species)
-    @members.insert(frame.member_at, species)
-
+    @trail.push(Position(graph.species[vertex]))
     if not frame.candidates.is_empty() {
-      frame.choose_branches(graph, min_size - @members.size, edit @coloring)
-    } else if @members.size >= min_size and frame.excluded.is_empty() {
-      found.push(copy @members)
+      frame.choose_branches(graph, ranking.min_size() - @trail.members.size, edit @coloring)
+    } else if frame.excluded.is_empty() {
+      ranking.offer(edit @trail)
     }
 
     @depth += 1
@@ -86,7 +76,7 @@ pub simd fn Walker.walk(
 inline fn Walker.leave_finished_frames(edit self) {
   while @depth > 0 and @frames[@depth - 1].branches.is_empty() {
     @depth -= 1
-    if @depth > 0 { _ = @members.remove(@frames[@depth].member_at) }
+    if @depth > 0 { @trail.truncate(@trail.members.size - 1) }
   }
 }
 

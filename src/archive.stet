@@ -1,0 +1,93 @@
+// Holds many communities in little memory. One that a search finds has most of its members in
+// common with the one before, so they're kept as a tree, and each costs about 18 bytes.
+import ./catalog { Position }
+
+// A partial community, whose members are in the order in which a search added them.
+pub type Trail {
+  pub readonly members: List<Position> = [],
+  // How many members have stayed since an archive last saw it.
+  unchanged: Size = 0,
+}
+
+pub fn Trail.new() -> Trail { Trail {} }
+
+pub inline fn Trail.push(edit self, member: Position) { @members.push(member) }
+
+pub inline fn Trail.truncate(edit self, size: Size) {
+  @members.truncate(size)
+  @unchanged = min(@unchanged, size)
+}
+
+pub data Entry {
+  // The first bits of its members in ascending order. Of two communities of one size, that with the
+  // lower key is listed first.
+  key: u32,
+  // Where its chain of links starts.
+  link: u32,
+}
+
+// The lowest three positions in a group, in ascending order.
+type Lowest = [Position; 3]
+
+// A member of the last community that was added, with the lowest of those up to it.
+type Mark { link: u32, lowest: Lowest }
+
+pub type PositionBits = Int where 1 <= it <= 31
+
+pub type Archive {
+  pub readonly position_bits: PositionBits,
+  // Each has a member in its low bits, and above those, how far back the link of the one before is.
+  links: List<u32> = [],
+  entries_by_size: List<List<Entry>> = [],
+  pub readonly count: Int = 0,
+  marks: List<Mark> = [],
+}
+
+pub fn Archive.new(position_bits: PositionBits) -> Archive { Archive { position_bits } }
+
+// The trail has to be the one that was last added, or a new one.
+pub inline fn Archive.add(edit self, edit trail: Trail) {
+  @marks.truncate(trail.unchanged)
+  if @marks.last() is some(last) and ((@links.size - last.link) >> (32 - @position_bits)) != 0 {
+    @marks.clear()  // It's too far back for a link to reach, so the chain starts afresh.
+  }
+
+  var mark = @marks.last() else Mark { link: u32(@links.size), lowest: [u32.max_value(); 3] }
+  for member in trail.members[@marks.size..] {
+    link = u32(@links.size)
+    @links.push(((link - mark.link) << @position_bits) | member)
+    [a, b, c] = mark.lowest
+    mark = Mark { link, lowest: [min(a, member), min(b, max(a, member)), min(c, max(b, member))] }
+    @marks.push(mark)
+  }
+
+  size = trail.members.size
+  trail.unchanged = size
+  if size >= @entries_by_size.size { @entries_by_size.grow_to(size + 1, []) }
+  @entries_by_size[size].push(Entry { key: @key_of(mark.lowest), link: mark.link })
+  @count += 1
+}
+
+// Lets the next trail be any trail.
+pub fn Archive.forget_trail(edit self) { @marks.clear() }
+
+inline fn Archive.key_of(self, lowest: Lowest) -> u32 {
+  var key: u32 = 0
+  for position in reverse lowest {
+    key = (position <<% (32 - @position_bits)) | (key >> @position_bits)
+  }
+
+  key
+}
+
+pub fn Archive.largest_size(self) -> Size { max(@entries_by_size.size - 1, 0) }
+
+pub fn Archive.entries(self, size: Size) -> [Entry] {
+  if size < @entries_by_size.size { @entries_by_size[size] } else { [] }
+}
+
+// Returns a link's member, and the next link of its chain.
+pub inline fn Archive.follow(self, link: u32) -> (Position, u32) {
+  bits = @links[link]
+  (bits & ((u32(1) << @position_bits) - 1), link - (bits >> @position_bits))
+}

@@ -1,0 +1,165 @@
+// Reads communities back from archives in the order in which they're listed, a batch at a time.
+// Larger communities come first, and ties go by the catalog's order, which is alphabetical.
+import ./archive { Archive }
+import ./catalog { Position }
+
+// A batch has about this many members in all, so that its text fits in a core's cache.
+pub const batch_members = 12_288
+
+const lanes = 16
+
+type Reference { key: u32, link: u32, archive: u32 }
+
+// Communities of one size that are next to each other in the listing, and are yet to be unpacked.
+pub type Batch {
+  // How many communities come before it.
+  pub readonly rank: Int,
+  pub readonly size: Size,
+  references: List<Reference>,
+}
+
+pub type Listing {
+  count: Int,
+  batch_members: Size,
+  rank: Int = 0,
+  // The communities of the size that's being listed, by their keys. Those before `at` are done.
+  size: Size,
+  references: List<Reference> = [],
+  at: Size = 0,
+  // Up to here they're in their final order, so a batch can end anywhere.
+  sorted_end: Size = 0,
+}
+
+// The archives have to hold at least `count` communities.
+pub fn Listing.new(archives: [Archive], count: Int, batch_size: Size = batch_members) -> Listing {
+  largest_size = archives.map(archive => archive.largest_size()).max() else 0
+  Listing { count, batch_members: batch_size, size: largest_size + 1 }
+}
+
+// This leaves most of the sorting to `Batch.unpack`, which other cores can do.
+pub fn Listing.next(edit self, archives: [Archive]) -> Batch? {
+  if @rank == @count { return none }
+  while @at == @references.size { @load_next_size(archives) }
+
+  wanted = max(@batch_members / @size / lanes, 1) * lanes
+  limit = @at + min(@count - @rank, @references.size - @at)
+  var end = min(@at + wanted, limit)
+
+  // Those with equal keys go in one batch, unless there are too many, and they're put in order now.
+  if end > @sorted_end {
+    key = @references[end - 1].key
+    ties_end = @references.partition_point(other => other.key <= key)
+    if ties_end <= min(end + wanted / 2, limit) {
+      end = ties_end
+    } else {
+      ties_start = @references.partition_point(other => other.key < key)
+      sort_fully(edit @references[ties_start..ties_end], @size, archives)
+      @sorted_end = ties_end
+    }
+  }
+
+  batch = Batch { rank: @rank, size: @size, references: copy @references[@at..end] }
+  @rank += end - @at
+  @at = end
+  batch
+}
+
+fn Listing.load_next_size(edit self, archives: [Archive]) {
+  @size -= 1
+  (@at, @sorted_end) = (0, 0)
+  @references.clear()
+  for number, archive in archives {
+    for entry in archive.entries(@size) {
+      @references.push(Reference { key: entry.key, link: entry.link, archive: u32(number) })
+    }
+  }
+
+  @references.sort_by_int(reference => reference.key)
+}
+
+fn sort_fully(edit references: [Reference], size: Size, archives: [Archive]) {
+  order = Communities.of(references, size, archives).order
+  references.copy_from(order.map(at => references[at]))
+}
+
+pub fn Batch.unpack(self, archives: [Archive]) -> Communities {
+  Communities.of(@references, @size, archives)
+}
+
+// Communities of one size, each with its members in ascending order.
+pub type Communities { size: Size, members: List<Position>, order: List<u32> }
+
+fn Communities.of(references: [Reference], size: Size, archives: [Archive]) -> Communities {
+  members = members_of(references, size, archives)
+  var order = List.filled_by(references.size, at => u32(at)), start = 0
+  for ties in references.chunks_by(reference => reference.key) {
+    order[start..start + ties.size].sort_with(
+      (a, b) => members.chunk(a, size) < members.chunk(b, size)
+    )
+    start += ties.size
+  }
+
+  Communities { size, members, order }
+}
+
+pub fn Communities.count(self) -> Size { @order.size }
+
+pub inline fn Communities.get(self, at: Size) -> [Position] { @members.chunk(@order[at], @size) }
+
+// It works on 16 communities side by side, so that their reads overlap and a vector can sort them.
+simd fn members_of(references: [Reference], size: Size, archives: [Archive]) -> List<Position> {
+  var members = List.filled(references.size * size, Position(0))
+  var columns = List.filled(size, [Position(0); lanes])
+  for start in 0..references.size by lanes {
+    group = references[start..].first_items(lanes)
+    var links = [u32(0); lanes]
+    for lane, reference in group { links[lane] = reference.link }
+    for edit column in columns {
+      for lane, reference in group {
+        (column[lane], links[lane]) = archives[reference.archive].follow(links[lane])
+      }
+    }
+
+    sort_lanes(edit columns)
+    for lane in 0..group.size {
+      for at, edit member in members.chunk(start + lane, size) { member = columns[at][lane] }
+    }
+  }
+
+  members
+}
+
+// Sorts each lane by Batcher's merge exchange (Knuth's Algorithm 5.2.2M), whose comparisons don't
+// depend on the values.
+inline fn sort_lanes(edit columns: [[Position; lanes]]) {
+  if columns.size < 2 { return }
+
+  widest = 1 << ((columns.size - 1).bit_width() - 1)
+  var run = widest
+  while run > 0 {
+    exchange_runs(edit columns, first: 0, run, distance: run)
+    var span = widest
+    while span > run {
+      exchange_runs(edit columns, first: run, run, distance: span - run)
+      span /= 2
+    }
+
+    run /= 2
+  }
+}
+
+// Orders each column of every other run with the one that's `distance` after it.
+inline fn exchange_runs(edit columns: [[Position; lanes]], first: Size, run: Size, distance: Size) {
+  var at = first
+  while at + distance < columns.size {
+    (a, b) = (columns[at], columns[at + distance])
+    var low = [Position(0); lanes], high = [Position(0); lanes]
+    for lane in 0..lanes {
+      (low[lane], high[lane]) = (min(a[lane], b[lane]), max(a[lane], b[lane]))
+    }
+
+    (columns[at], columns[at + distance]) = (low, high)
+    at += 1
+    at += (at ^ first) & run
+  }
+}

@@ -1,0 +1,57 @@
+import random
+import ./archive { PositionBits, Trail }
+
+type Count = Int where 0 <= it <= 150
+
+fn listed(archives: [Archive], count: Int, batch_size: Size) -> List<List<Position>> {
+  var listing = Listing.new(archives, count, batch_size), all = List<List<Position>>()
+  while listing.next(archives) is some(batch) {
+    expect batch.rank == all.size
+    communities = batch.unpack(archives)
+    for at in 0..communities.count() { all.push(communities.get(at)) }
+  }
+
+  all
+}
+
+// With many bits for a position, keys tie more often and links can't reach as far.
+test "archives give back what was added, in order" (
+  seed: Int,
+  bits: PositionBits,
+  count: Count,
+  top: Count,
+  batch_size: u8,
+) {
+  var rng = random.new(seed), added = List<List<Position>>()
+  var archives = List.filled(2, Archive.new(bits))
+  for edit archive in archives {
+    var trail = Trail.new()
+    for _ in 0..count {
+      trail.truncate(rng.below(4))
+      for _ in 0..=rng.below(3) {
+        member = Position(rng.below(min(1 << bits, 9)) << rng.below(max(bits - 3, 1)))
+        if not trail.members.has(member) { trail.push(member) }
+      }
+
+      archive.add(edit trail)
+      added.push(trail.members.sorted())
+    }
+  }
+
+  expected = copy added.sorted().sorted_by(members => -members.size).first_items(top)
+  expect listed(archives, expected.size, batch_size) == expected
+}
+
+test "members are sorted, however many there are" {
+  size = each(1, 2, 3, 5, 16, 17, 31, 32, 33, 47, 100, 589)
+  ascending = List.filled_by(size, at => Position(at))
+  var rng = random.new(size), archive = Archive.new(10)
+  for _ in 0..17 {
+    var members = copy ascending, trail = Trail.new()
+    rng.shuffle(edit members)
+    for member in members { trail.push(member) }
+    archive.add(edit trail)
+  }
+
+  expect listed([archive], 17, batch_members) == List.filled(17, ascending)
+}
