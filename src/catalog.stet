@@ -1,13 +1,16 @@
 // A catalog of species, and its CSV form.
 import csv
 import unicode
+import ./names { Names }
 import ./niche { Niches }
-import ./species { Species }
+import ./species { Profile, Species }
 
 // The species are in alphabetical order, and everything else refers to one by its position here.
 // That makes every result independent of the order of the file's rows.
-pub type Catalog { pub readonly species: List<Species>, pub readonly niches: Niches }
-  tested claim @niches == Niches.of(@species)
+//
+// No list here has a pointer for each species, so the built-in catalog needs no work at startup.
+pub type Catalog { pub readonly names: Names, profiles: List<Profile>, pub readonly niches: Niches }
+  tested claim @niches == Niches.of(@profiles)
 
 pub type Position = u32
 
@@ -24,8 +27,19 @@ pub fn Catalog.of(take species: List<Species>) -> Catalog {
   }
 
   species.sort_by(one => unicode.name_key(one.name))
-  Catalog { species, niches: Niches.of(species) }
+  profiles = species.map(one => one.profile())
+  Catalog {
+    names: Names.of(species.map(one => one.name[..])),
+    profiles,
+    niches: Niches.of(profiles),
+  }
 }
+
+pub fn Catalog.size(self) -> Size { @profiles.size }
+
+pub fn Catalog.species(self, at: Size) -> Species { @profiles[at].named(@names.get(at)) }
+
+pub fn Catalog.all_species(self) -> List<Species> { List.filled_by(@size(), at => @species(at)) }
 
 pub fn Catalog.from_csv(text: Str) -> Catalog {
   var species = csv.decode<Species>(text, ',')
@@ -38,7 +52,7 @@ pub fn Catalog.from_csv(text: Str) -> Catalog {
 pub fn Catalog.to_csv(self) -> Text {
   var writer = csv.Writer.for_programs(',', line_ending: :lf)
   writer.write_header<Species>()
-  for one in @species {
+  for one in @all_species() {
     writer.write_record(one) catch _ { panic("every field of a species fits in a cell") }
   }
 
@@ -48,6 +62,13 @@ pub fn Catalog.to_csv(self) -> Text {
 // Returns the position of the species with this name, in any mix of cases.
 pub fn Catalog.find(self, name: Str) -> Position? {
   key = unicode.name_key(name)
-  at = @species.partition_point(one => unicode.name_key(one.name) < key)
-  if unicode.name_key((try @species.get(at)).name) == key { Position(at) } else { none }
+  var low = 0, high = @size()
+  while low < high {
+    middle = (low + high) / 2
+    middle_key = unicode.name_key(@names.get(middle))
+    if middle_key == key { return Position(middle) }
+    if middle_key < key { low = middle + 1 } else { high = middle }
+  }
+
+  none
 }

@@ -11,14 +11,14 @@ fn problem(rows: Str) -> Text {
 }
 
 test "a row is read as a species" {
-  expect Catalog.from_csv(header + row).species == [fish("Tetra")]
-  expect Catalog.from_csv(header + "  " + row).species == [fish("Tetra")]
-  expect Catalog.from_csv(header).species.is_empty()
+  expect Catalog.from_csv(header + row).all_species() == [fish("Tetra")]
+  expect Catalog.from_csv(header + "  " + row).all_species() == [fish("Tetra")]
+  expect Catalog.from_csv(header).all_species().is_empty()
 }
 
 test "species are sorted and found by name, whatever its case" {
   catalog = Catalog.of([fish("Zebra"), fish("Émeraude"), fish("angel"), fish("Barb")])
-  expect catalog.species.map(one => "{one.name}") == ["angel", "Barb", "Zebra", "Émeraude"]
+  expect catalog.all_species().map(one => "{one.name}") == ["angel", "Barb", "Zebra", "Émeraude"]
   expect catalog.find(" BARB ") == 1
   expect catalog.find("émeraude") == 3
   expect catalog.find("angel") == 0
@@ -27,7 +27,7 @@ test "species are sorted and found by name, whatever its case" {
 
 test "a catalog that's written reads back the same" {
   catalog = Catalog.of([fish("Plain"), fish("Barb, \"golden\"")])
-  expect Catalog.from_csv(catalog.to_csv()).species == catalog.species
+  expect Catalog.from_csv(catalog.to_csv()).all_species() == catalog.all_species()
 }
 
 test "a faulty catalog is refused, with the reason" {

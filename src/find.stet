@@ -6,7 +6,6 @@ import ./compatibility { gets_along }
 import ./ranking { Top }
 import ./report { Cutoff, Report }
 import ./search { Search }
-import ./species { Species }
 import ./tank { Tank }
 
 pub data Limits { max_steps: Int?, time: Duration }
@@ -15,7 +14,7 @@ pub data FavoritesClash { pairs: List<(Position, Position)> }
 
 // The favorites are different positions in the catalog.
 pub fn largest(catalog: Catalog, favorites: [Position], top: Top, limits: Limits) -> Report {
-  pairs = clashing_pairs(catalog.species, favorites)
+  pairs = clashing_pairs(catalog, favorites)
   if not pairs.is_empty() { fail FavoritesClash { pairs } }
 
   niches = catalog.niches.each
@@ -51,11 +50,11 @@ fn run(edit search: Search, limits: Limits, is_interrupted: fn() -> Bool) -> Cut
   none
 }
 
-fn clashing_pairs(catalog: [Species], group: [Position]) -> List<(Position, Position)> {
+fn clashing_pairs(catalog: Catalog, group: [Position]) -> List<(Position, Position)> {
   var pairs = List<(Position, Position)>()
   for at, a in group {
     for b in group[at + 1..] {
-      if not gets_along(catalog[a], catalog[b]) { pairs.push((a, b)) }
+      if not gets_along(catalog.species(a), catalog.species(b)) { pairs.push((a, b)) }
     }
   }
 

@@ -72,15 +72,15 @@ fn run_find(catalog: Catalog, request: Find) -> Exit {
   var favorites = List<Position>()
   for name in request.favorites { favorites.push_unique(look_up(catalog, name)) }
 
-  species = catalog.species
   limits = find.Limits { max_steps: request.max_steps, time: request.time_limit }
   report = find.largest(catalog, favorites, request.top, limits) catch clash {
-    reasons = clash.pairs.map(((a, b)) => explanation.explain(species[a], species[b]))
+    reasons =
+      clash.pairs.map(((a, b)) => explanation.explain(catalog.species(a), catalog.species(b)))
     print("No community can have all of these favorites.\n\n{reasons.join("\n")}")
     return :favorites_clash
   }
 
-  print(report.text(species))
+  print(report.text(catalog.names))
   if report.cutoff is none { :done } else { :cut_short }
 }
 
@@ -90,7 +90,7 @@ fn run_explain(catalog: Catalog, name: Str, other_name: Str) {
     fail Failure { exit: :bad_input, message: "name two different species" }
   }
 
-  print(explanation.explain(catalog.species[first], catalog.species[second]))
+  print(explanation.explain(catalog.species(first), catalog.species(second)))
 }
 
 fn read_catalog(file: cli.File) -> Catalog {

@@ -2,7 +2,7 @@
 // up: a whole group has one niche, and a species fits it if it gets along with every member.
 import masks
 import ./compatibility { gets_along }
-import ./species { Measure, Range, Salinity, Species, Temperament, Tenths, Zone }
+import ./species { Measure, Profile, Range, Salinity, Species, Temperament, Tenths, Zone }
 
 // Temperature, pH and hardness, numbered as in `Measure`, and then length.
 pub const range_count = 4
@@ -28,32 +28,20 @@ pub const holds_bottom: u16 = 1 << 11
 pub const vacant = Niche { low: [0; range_count], high: [32_767; range_count], traits: 0, shuns: 0 }
 
 // A species fits its own niche unless it would clash with its twin.
-pub fn Niche.of(fish: Species) -> Niche {
-  length = fish.length_cm.units
-
+pub fn Niche.of(fish: Profile) -> Niche {
   // The range of length runs from the shortest fish that it can't swallow up to its own length.
-  shortest_safe = match fish.diet {
+  shortest_safe: i16 = match fish.diet {
     :herbivore => 0
-    :omnivore => length / 4 + 1
-    :predator => length / 2 + 1
+    :omnivore => fish.length / 4 + 1
+    :predator => fish.length / 2 + 1
   }
 
   water = salinity_trait(fish.salinity)
   ground = if fish.temperament is :territorial | :aggressive { zone_trait(fish.zone) } else { 0 }
   (fins, nippers) = if fish.fins is :long { (long_fins, nippy) } else { (u16(0), u16(0)) }
   Niche {
-    low: [
-      i16(fish.min_temp_c.units),
-      i16(fish.min_ph.units),
-      i16(fish.min_dgh.units),
-      i16(shortest_safe),
-    ],
-    high: [
-      i16(fish.max_temp_c.units),
-      i16(fish.max_ph.units),
-      i16(fish.max_dgh.units),
-      i16(length),
-    ],
+    low: [fish.low[0], fish.low[1], fish.low[2], shortest_safe],
+    high: [fish.high[0], fish.high[1], fish.high[2], fish.length],
     traits: water | temperament_trait(fish.temperament) | fins | ground,
     shuns: ((fresh | brackish | marine) ^ water) | shunned_by(fish.temperament) | nippers | ground,
   }
@@ -134,7 +122,7 @@ pub inline fn Niche.salinity(self) -> Salinity {
 }
 
 pub proof fn fitting_is_getting_along(a: Species, b: Species) {
-  claim Niche.of(a).fits(Niche.of(b)) == gets_along(a, b)
+  claim Niche.of(a.profile()).fits(Niche.of(b.profile())) == gets_along(a, b)
 }
 
 pub proof fn joining_keeps_both(a: Niche, b: Niche, other: Niche) {
@@ -172,7 +160,7 @@ pub inline fn Shoal.fitting(self, niche: Niche) -> u32 {
 // A list of niches, which is kept both ways: to read one, and to compare many.
 pub type Niches { pub readonly each: List<Niche> = [], pub readonly shoals: List<Shoal> = [] }
 
-pub fn Niches.of(species: [Species]) -> Niches {
+pub fn Niches.of(species: [Profile]) -> Niches {
   var niches = Niches {}
   niches.each.reserve_exact(species.size)
   niches.shoals.reserve_exact(species.size.ceil_div(shoal_size))

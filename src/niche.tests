@@ -1,8 +1,8 @@
 import ./samples { fish, random_catalog }
 
 test "niches fit exactly when their species get along, one at a time and in shoals" (seed: Int) {
-  species = random_catalog(seed, 40).species
-  niches = Niches.of(species)
+  catalog = random_catalog(seed, 40)
+  (species, niches) = (catalog.all_species(), catalog.niches)
   for a, niche in niches.each {
     expect niches.count_fitting(niche) == species.count(other => gets_along(species[a], other))
     for b, other in niches.each {
@@ -24,5 +24,5 @@ test "a vacant niche fits the most extreme species, and no empty place in a shoa
   }
 
   speck = Species { ..fish("Speck"), length_cm: 0.1, min_temp_c: 0, max_temp_c: 0 }
-  expect Niches.of([giant, speck]).count_fitting(vacant) == 2
+  expect Niches.of([giant.profile(), speck.profile()]).count_fitting(vacant) == 2
 }

@@ -1,6 +1,7 @@
 // The text that `find` prints.
 import ./catalog { Position }
-import ./species { Measure, Species }
+import ./names { Names }
+import ./species { Measure }
 import ./tank { Tank }
 
 const line_width = 80
@@ -21,7 +22,7 @@ pub data Report {
   steps: Int,
 }
 
-pub fn Report.text(self, catalog: [Species]) -> Text {
+pub fn Report.text(self, names: Names) -> Text {
   claim result.starts_with(if @cutoff is none { "Search complete" } else { "Search CUT SHORT" })
 
   var text = "{@heading()}\n"
@@ -30,7 +31,7 @@ pub fn Report.text(self, catalog: [Species]) -> Text {
   for at, tank in @tanks {
     members = @communities[at]
     text.add("\n{at + 1}. {count_of(members.size, "species", "species")} in {water(tank)}\n")
-    add_names(edit text, catalog, members)
+    add_names(edit text, names, members)
   }
 
   if @communities.last() is some(last) and @unlisted_ties > 0 {
@@ -66,10 +67,10 @@ fn water(tank: Tank) -> Text {
 }
 
 // Lines break only between names, so that a search of the output finds a whole name.
-fn add_names(edit text: Text, catalog: [Species], members: [Position]) {
+fn add_names(edit text: Text, names: Names, members: [Position]) {
   var column = 0
   for at, member in members {
-    item = if at + 1 < members.size { "{catalog[member].name}," } else { "{catalog[member].name}" }
+    item = if at + 1 < members.size { "{names.get(member)}," } else { "{names.get(member)}" }
     width = item.char_count()
     if at > 0 and column + 1 + width <= line_width {
       text.add(" {item}")

@@ -1,9 +1,7 @@
-import ./samples { fish }
-
 test "names are wrapped at 80 columns, and never split" {
-  catalog = ["a".repeat(38), "b".repeat(36), "c c", "d".repeat(90), "e"].map(name => fish(name))
+  (a, b, d) = ("a".repeat(38), "b".repeat(36), "d".repeat(90))
   var text = ""
-  add_names(edit text, catalog, [0, 1, 2, 3, 4])
-  expect text == "   {catalog[0].name}, {catalog[1].name},\n   c c,\n   {catalog[3].name},\n   e\n"
+  add_names(edit text, Names.of([a, b, "c c", d, "e"]), [0, 1, 2, 3, 4])
+  expect text == "   {a}, {b},\n   c c,\n   {d},\n   e\n"
   expect text.lines()[0].size == line_width
 }

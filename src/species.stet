@@ -41,6 +41,50 @@ fn is_printable_name(name: Str) -> Bool {
   not unicode.trim(name).is_empty() and not name.chars.any(char => char.is_unsafe_to_print())
 }
 
+// All of a species but its name, packed small. Its numbers are in tenths.
+pub data Profile {
+  length: i16,
+  temperament: Temperament,
+  diet: Diet,
+  fins: Fins,
+  zone: Zone,
+  salinity: Salinity,
+  // These are numbered as in `Measure`.
+  low: [i16; 3],
+  high: [i16; 3],
+}
+
+pub fn Species.profile(self) -> Profile {
+  Profile {
+    length: i16(@length_cm.units),
+    temperament: @temperament,
+    diet: @diet,
+    fins: @fins,
+    zone: @zone,
+    salinity: @salinity,
+    low: [i16(@min_temp_c.units), i16(@min_ph.units), i16(@min_dgh.units)],
+    high: [i16(@max_temp_c.units), i16(@max_ph.units), i16(@max_dgh.units)],
+  }
+}
+
+pub fn Profile.named(self, name: Str) -> Species {
+  Species {
+    name,
+    length_cm: Tenths.units(@length),
+    temperament: @temperament,
+    diet: @diet,
+    fins: @fins,
+    zone: @zone,
+    salinity: @salinity,
+    min_temp_c: Tenths.units(@low[0]),
+    max_temp_c: Tenths.units(@high[0]),
+    min_ph: Tenths.units(@low[1]),
+    max_ph: Tenths.units(@high[1]),
+    min_dgh: Tenths.units(@low[2]),
+    max_dgh: Tenths.units(@high[2]),
+  }
+}
+
 // The measurements of the water that a species needs to be within a range.
 pub type Measure = temperature | ph | hardness
 

@@ -18,14 +18,14 @@ spec fn ascend(members: [Position]) -> Bool {
 
 spec fn all_get_along(catalog: Catalog, members: [Position]) -> Bool {
   every a in members {
-    every b in members { a == b or gets_along(catalog.species[a], catalog.species[b]) }
+    every b in members { a == b or gets_along(catalog.species(a), catalog.species(b)) }
   }
 }
 
 spec fn nobody_could_join(catalog: Catalog, members: [Position]) -> Bool {
-  every other in 0..catalog.species.size {
+  every other in 0..catalog.size() {
     any member in members {
-      member == other or not gets_along(catalog.species[other], catalog.species[member])
+      member == other or not gets_along(catalog.species(other), catalog.species(member))
     }
   }
 }
@@ -33,14 +33,14 @@ spec fn nobody_could_join(catalog: Catalog, members: [Position]) -> Bool {
 // Some water is in the range, and all of it suits every member.
 spec fn suits(range: Range, catalog: Catalog, members: [Position], measure: Measure) -> Bool {
   range.low <= range.high and every member in members {
-    catalog.species[member].range(measure).low <= range.low
-      and range.high <= catalog.species[member].range(measure).high
+    catalog.species(member).range(measure).low <= range.low
+      and range.high <= catalog.species(member).range(measure).high
   }
 }
 
 // Returns none unless the members are a community, in ascending order, that has all the favorites.
 pub inline fn Tank.of(catalog: Catalog, favorites: [Position], members: [Position]) -> Tank? {
-  require members.size > 0, members.all(member => member < catalog.niches.each.size)
+  require members.size > 0, members.all(member => member < catalog.size())
 
   tested claim (result is not none)
     == (ascend(members)
@@ -48,7 +48,7 @@ pub inline fn Tank.of(catalog: Catalog, favorites: [Position], members: [Positio
       and nobody_could_join(catalog, members)
       and favorites.all(favorite => members.has(favorite)))
   tested claim if result is some(tank) {
-    members.all(member => catalog.species[member].salinity == tank.salinity)
+    members.all(member => catalog.species(member).salinity == tank.salinity)
       and suits(tank.temperature, catalog, members, :temperature)
       and suits(tank.ph, catalog, members, :ph)
       and suits(tank.hardness, catalog, members, :hardness)
@@ -57,7 +57,7 @@ pub inline fn Tank.of(catalog: Catalog, favorites: [Position], members: [Positio
   // The same from the catalog's columns, in case `Species.range` mixes them up.
   tested claim if result is some(tank) {
     every member in members {
-      fish = catalog.species[member]
+      fish = catalog.species(member)
       fish.min_temp_c <= tank.temperature.low
         and tank.temperature.high <= fish.max_temp_c
         and fish.min_ph <= tank.ph.low

@@ -35,7 +35,8 @@ test "a member can't be listed twice, or out of order" {
 
 test "of all the subsets of a catalog, just the plain search's communities pass" (seed: Int) {
   catalog = random_catalog(seed, 7, variety: 3)
-  pairs = catalog.species.map(a => catalog.species.map(b => gets_along(a, b)))
+  species = catalog.all_species()
+  pairs = species.map(a => species.map(b => gets_along(a, b)))
   expected = plain.all_communities(pairs)
   for subset in 1..1 << 7 {
     group = List.filled_by(7, at => Size(at)).filter(at => ((subset >> at) & 1) == 1)

@@ -8,7 +8,7 @@ import /src/species { Species }
 import ./plain { Answer }
 
 fn main() {
-  catalog = invented.built_in.species
+  catalog = invented.built_in.all_species()
   pairs = catalog.map(a => catalog.map(b => gets_along(a, b)))
   all = plain.all_communities(pairs)
   for top in [1, 10, 20_000] { compare(catalog, all, top, favorite: none) }
