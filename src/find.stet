@@ -1,12 +1,10 @@
-// The `find` command: runs the search on a catalog, and checks what it found.
-import parallel
+// The `find` command: runs the search on a catalog.
 import sockets
 import ./catalog { Catalog, Position }
 import ./compatibility { gets_along }
 import ./ranking { Top }
 import ./report { Cutoff, Report }
 import ./search { Search }
-import ./tank { Tank }
 
 pub data Limits { max_steps: Int?, time: Duration }
 
@@ -24,15 +22,7 @@ pub fn largest(catalog: Catalog, favorites: [Position], top: Top, limits: Limits
     run(edit search, limits, () => signals.next(wait: 0s) is not none)
   })
 
-  steps = search.steps
-  found = search.finish()
-  communities = found.list()
-  tanks = parallel.map(communities, members => checked_tank(catalog, favorites, members))
-  Report { cutoff, communities, tanks, unlisted_ties: found.unlisted_ties, steps }
-}
-
-simd fn checked_tank(catalog: Catalog, favorites: [Position], members: [Position]) -> Tank {
-  Tank.of(catalog, favorites, members) else panic("the search found a group that isn't a community")
+  Report { cutoff, steps: search.steps, favorites, largest: search.finish() }
 }
 
 fn run(edit search: Search, limits: Limits, is_interrupted: fn() -> Bool) -> Cutoff? {

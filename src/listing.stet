@@ -36,6 +36,9 @@ pub fn Listing.new(archives: [Archive], count: Int, batch_size: Size = batch_mem
   Listing { count, batch_members: batch_size, size: largest_size + 1 }
 }
 
+// Says whether it's too short to be worth starting threads for.
+pub fn Listing.is_short(self) -> Bool { @count <= 2 * @batch_members / @size }
+
 // This leaves most of the sorting to `Batch.unpack`, which other cores can do.
 pub fn Listing.next(edit self, archives: [Archive]) -> Batch? {
   if @rank == @count { return none }

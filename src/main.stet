@@ -1,12 +1,15 @@
 // The command line: reads the arguments and the catalog, and prints the answer.
 import cli
+import cores
 import io
 import system
 import ./catalog { Catalog, Position }
 import ./explanation
 import ./find
 import ./invented
+import ./listing { Listing }
 import ./ranking { Top }
+import ./report { Report }
 
 // Finds the largest groups of fish species in which every pair can share an aquarium.
 data Options {
@@ -80,7 +83,7 @@ fn run_find(catalog: Catalog, request: Find) -> Exit {
     return :favorites_clash
   }
 
-  print(report.text(catalog.names))
+  print_report(report, catalog)
   if report.cutoff is none { :done } else { :cut_short }
 }
 
@@ -103,7 +106,30 @@ fn look_up(catalog: Catalog, name: Str) -> Position {
     else fail Failure { exit: :bad_input, message: "the catalog has no species named \"{name}\"" }
 }
 
-fn print(text: Str) {
+fn print_report(report: Report, catalog: Catalog) {
+  archives = report.largest.archives
+  var listing = Listing.new(archives, report.largest.count)
+  if listing.is_short() {
+    var text = report.opening().into_bytes()
+    while listing.next(archives) is some(batch) { text.append(report.describe(batch, catalog)) }
+    text.extend(report.ending())
+    return print(text)
+  }
+
+  // Only one core can write at a time, so the others sort, check and word the batches to come.
+  print(report.opening())
+  _ = cores.fold_stream(
+    listing,
+    (edit source) => source.next(archives),
+    :in_order,
+    (),
+    batch => report.describe(batch, catalog),
+    (edit _, take text) => print(text),
+  )
+  print(report.ending())
+}
+
+fn print(text: [u8]) {
   io.with_stdout(add => add(text)) catch e {
     fail Failure { exit: :output_lost, message: "the output is incomplete: {e}" }
   }

@@ -1,7 +1,7 @@
 // A catalog's names, end to end in one text.
 
 // A name of up to this many bytes can be copied as one vector.
-pub const window = 32
+const window = 32
 
 // `width` counts characters.
 type Span { start: Size, size: Size, width: Size }
@@ -28,4 +28,19 @@ pub fn Names.of(names: [Str]) -> Names {
 pub fn Names.get(self, at: Size) -> Str {
   span = @spans[at]
   @text[span.start..span.start + span.size]
+}
+
+pub inline fn Names.width(self, at: Size) -> Size { @spans[at].width }
+
+pub fn Names.mean_size(self) -> Size { @text.size / max(@spans.size, 1) }
+
+pub inline fn Names.add_to(self, edit text: List<u8>, at: Size) {
+  span = @spans[at]
+  if span.size <= window {
+    end = text.size + span.size
+    text.extend(@text.bytes[span.start..][..window])
+    text.truncate(end)
+  } else {
+    text.extend(@text.bytes[span.start..][..span.size])
+  }
 }

@@ -69,20 +69,19 @@ fn Ranking.weed(edit self) {
 
 // The best `count` communities in the archives are those to list. `unlisted_ties` counts those that
 // are as large as the last of them, but didn't fit.
-pub data Largest { archives: List<Archive>, count: Int, unlisted_ties: Int }
+pub data Largest { archives: List<Archive>, count: Int, unlisted_ties: Int, tie_size: Size }
 
 pub fn Ranking.finish(take self) -> Largest {
   count = min(@tally.count, @tally.top)
-  Largest { count, unlisted_ties: @tally.count - count, archives: [take @archive] }
+  Largest {
+    count,
+    unlisted_ties: @tally.count - count,
+    tie_size: @min_size(),
+    archives: [take @archive],
+  }
 }
 
-pub fn Largest.list(self) -> List<List<Position>> {
-  var all = List<List<Position>>()
-  each_community(@archives, @count, members => all.push(members))
-  all
-}
-
-fn each_community(archives: [Archive], count: Int, visit: fn([Position])) {
+pub fn each_community(archives: [Archive], count: Int, visit: fn([Position])) {
   var listing = Listing.new(archives, count)
   while listing.next(archives) is some(batch) {
     communities = batch.unpack(archives)

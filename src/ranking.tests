@@ -1,3 +1,5 @@
+import ./samples { communities_of }
+
 type SmallTop = Int where 1 <= it <= 6
 
 type Community = List<Position>
@@ -15,7 +17,7 @@ fn rank(communities: [Community], top: Top) -> Ranking {
 
 fn outcome(take ranking: Ranking) -> (List<Community>, Int) {
   largest = ranking.finish()
-  (largest.list(), largest.unlisted_ties)
+  (communities_of(largest), largest.unlisted_ties)
 }
 
 fn bits_of(mask: Int) -> Community {

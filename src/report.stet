@@ -1,11 +1,13 @@
 // The text that `find` prints.
-import ./catalog { Position }
+import ./catalog { Catalog, Position }
+import ./listing { Batch }
 import ./names { Names }
-import ./species { Measure }
+import ./ranking { Largest }
 import ./tank { Tank }
 
 const line_width = 80
 const indent = "   "
+const line_break = "\n" + indent
 
 // What stopped a search that had more to look at.
 pub table Cutoff | cause: Str       | advice: Str {
@@ -14,30 +16,31 @@ pub table Cutoff | cause: Str       | advice: Str {
   interrupt      | "Ctrl-C"         | "Let it run longer"
 }
 
-pub data Report {
-  cutoff: Cutoff?,
-  communities: List<List<Position>>,
-  tanks: List<Tank>,
-  unlisted_ties: Int,
-  steps: Int,
-}
+// Its text is the opening, then each batch of communities, and then the ending.
+pub data Report { cutoff: Cutoff?, steps: Int, favorites: List<Position>, largest: Largest }
 
-pub fn Report.text(self, names: Names) -> Text {
+pub fn Report.opening(self) -> Text {
   claim result.starts_with(if @cutoff is none { "Search complete" } else { "Search CUT SHORT" })
 
   var text = "{@heading()}\n"
-  if @tanks.is_empty() { text.add("No community was found.\n") }
+  if @largest.count == 0 { text.add("No community was found.\n") }
+  text
+}
 
-  for at, tank in @tanks {
-    members = @communities[at]
-    text.add("\n{at + 1}. {count_of(members.size, "species", "species")} in {water(tank)}\n")
-    add_names(edit text, names, members)
-  }
+fn Report.heading(self) -> Text {
+  steps = count_of(@steps, "step", "steps")
+  cutoff = @cutoff else return "Search complete after {steps}."
+  "Search CUT SHORT by {cutoff.cause} after {steps}."
+}
 
-  if @communities.last() is some(last) and @unlisted_ties > 0 {
-    more = count_of(@unlisted_ties, "more community", "more communities")
+pub fn Report.ending(self) -> Text {
+  var text = ""
+  if @largest.unlisted_ties > 0 {
+    more = count_of(@largest.unlisted_ties, "more community", "more communities")
     bound = if @cutoff is none { "" } else { "at least " }
-    text.add("\nNot listed: {bound}{more} of {last.size} species. Raise --top to see more.\n")
+    text.add(
+      "\nNot listed: {bound}{more} of {@largest.tie_size} species. Raise --top to see more.\n"
+    )
   }
 
   // A long list pushes the heading off the screen, so the warning comes last too.
@@ -49,37 +52,58 @@ pub fn Report.text(self, names: Names) -> Text {
   text
 }
 
-fn Report.heading(self) -> Text {
-  steps = count_of(@steps, "step", "steps")
-  cutoff = @cutoff else return "Search complete after {steps}."
-  "Search CUT SHORT by {cutoff.cause} after {steps}."
-}
-
 fn count_of(count: Int, one: Str, many: Str) -> Text {
   "{count.with_commas()} {if count == 1 { one } else { many }}"
 }
 
-fn water(tank: Tank) -> Text {
-  temperature = Measure.temperature.describe(tank.temperature)
-  ph = Measure.ph.describe(tank.ph)
-  hardness = Measure.hardness.describe(tank.hardness)
-  "{tank.salinity.name} water at {temperature}, {ph}, {hardness}"
-}
+// Checks each community of the batch, and returns their text.
+pub simd fn Report.describe(self, batch: Batch, catalog: Catalog) -> List<u8> {
+  communities = batch.unpack(@largest.archives)
+  size_phrase = ". {batch.size.with_commas()} species in "
+  var text = List<u8>()
+  text.reserve(communities.count() * (batch.size * (catalog.names.mean_size() + 5) + line_width))
+  for at in 0..communities.count() {
+    members = communities.get(at)
+    tank = Tank.of(catalog, @favorites, members)
+      else panic("the search found a group that isn't a community")
 
-// Lines break only between names, so that a search of the output finds a whole name.
-fn add_names(edit text: Text, names: Names, members: [Position]) {
-  var column = 0
-  for at, member in members {
-    item = if at + 1 < members.size { "{names.get(member)}," } else { "{names.get(member)}" }
-    width = item.char_count()
-    if at > 0 and column + 1 + width <= line_width {
-      text.add(" {item}")
-      column += 1 + width
-    } else {
-      text.add(if at > 0 { "\n{indent}{item}" } else { "{indent}{item}" })
-      column = indent.size + width
-    }
+    text.push('\n')
+    text.extend_number(batch.rank + at + 1, 10)
+    text.extend(size_phrase)
+    add_water(edit text, tank)
+    add_names(edit text, catalog.names, members)
   }
 
-  text.push('\n')
+  text
+}
+
+inline fn add_water(edit text: List<u8>, tank: Tank) {
+  text.extend(tank.salinity.name)
+  text.extend(" water at ")
+  tank.temperature.add_to(edit text)
+  text.extend(" °C, pH ")
+  tank.ph.add_to(edit text)
+  text.extend(", ")
+  tank.hardness.add_to(edit text)
+  text.extend(" dGH")
+}
+
+// Lines break only between names, so that a search of the output finds a whole name. A processor
+// can't guess where, so this writes a break before each name, and keeps it only if it's needed.
+inline fn add_names(edit text: List<u8>, names: Names, members: [Position]) {
+  var column = line_width
+  for at, member in members {
+    width = names.width(member) + Int(at + 1 < members.size)
+    fits = column + 1 + width <= line_width
+    column = width + if fits { column + 1 } else { indent.size }
+
+    start = text.size
+    text.extend(line_break)
+    text[start] = if fits { ' ' } else { '\n' }
+    text.truncate(start + if fits { 1 } else { line_break.size })
+    names.add_to(edit text, member)
+    text.push(',')
+  }
+
+  text[text.size - 1] = '\n'
 }

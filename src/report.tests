@@ -1,7 +1,27 @@
+import ./species { Range, Tenths }
+
+fn wrapped(names: [Str]) -> Text {
+  var text = List<u8>()
+  add_names(edit text, Names.of(names), List.filled_by(names.size, at => Position(at)))
+  text.into_text_lossy()
+}
+
 test "names are wrapped at 80 columns, and never split" {
   (a, b, d) = ("a".repeat(38), "b".repeat(36), "d".repeat(90))
-  var text = ""
-  add_names(edit text, Names.of([a, b, "c c", d, "e"]), [0, 1, 2, 3, 4])
-  expect text == "   {a}, {b},\n   c c,\n   {d},\n   e\n"
-  expect text.lines()[0].size == line_width
+  text = wrapped([a, b, "c c", d, "e"])
+  expect text == "\n   {a}, {b},\n   c c,\n   {d},\n   e\n"
+  expect text.lines()[1].size == line_width
+}
+
+test "a column is a character, and the last name needs none for a comma" {
+  (a, b, c) = ("é".repeat(16), "b".repeat(33), "c".repeat(24))
+  expect wrapped([a, b, c]) == "\n   {a}, {b}, {c}\n"
+  expect wrapped([a, b, c, "d"]) == "\n   {a}, {b},\n   {c}, d\n"
+}
+
+test "a range is worded as in an explanation" (low: u16, extra: u8) {
+  range = Range { low: Tenths.units(low), high: Tenths.units(Int(low) + extra) }
+  var text = List<u8>()
+  range.add_to(edit text)
+  expect text == "{range}".bytes
 }

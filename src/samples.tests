@@ -1,6 +1,7 @@
-// Species that several modules' tests share.
+// Species and helpers that several modules' tests share.
 import random { Rng }
-import ./catalog { Catalog }
+import ./catalog { Catalog, Position }
+import ./ranking { Largest, each_community }
 import ./species { Diet, Fins, Salinity, Species, Temperament, Tenths, Zone }
 
 // An easygoing fish. Tests change the fields that they're about.
@@ -64,4 +65,10 @@ fn random_range(edit rng: Rng, variety: Int) -> (Tenths, Tenths) {
 
 fn mostly<T: Copy + Owned>(edit rng: Rng, usual: T, all: [T]) -> T {
   if rng.chance(0.4) { usual } else { all[rng.below(all.size)] }
+}
+
+pub fn communities_of(largest: Largest) -> List<List<Position>> {
+  var all = List<List<Position>>()
+  each_community(largest.archives, largest.count, members => all.push(members))
+  all
 }

@@ -1,5 +1,6 @@
 import random
 import /test/plain { Answer, Pairs }
+import ./samples { communities_of }
 
 type Percent = Int where 0 <= it <= 100
 type Tiny = Int where 0 <= it <= 9
@@ -28,7 +29,7 @@ fn complete(take search: Search) -> Answer {
 }
 
 fn answer(found: Largest) -> Answer {
-  communities = found.list().map(members => members.map(member => Size(member)))
+  communities = communities_of(found).map(members => members.map(member => Size(member)))
   Answer { communities, unlisted_ties: found.unlisted_ties }
 }
 

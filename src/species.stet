@@ -115,3 +115,17 @@ pub Range is Shown {
     if @low == @high { low } else { "{low} to {@high.text().without_trailing_zeros()}" }
   }
 }
+
+// Adds the same text without allocating, for a range that isn't below 0.
+pub inline fn Range.add_to(self, edit text: List<u8>) {
+  add_tenths(edit text, @low)
+  if @low != @high {
+    text.extend(" to ")
+    add_tenths(edit text, @high)
+  }
+}
+
+inline fn add_tenths(edit text: List<u8>, number: Tenths) {
+  text.extend_number(number.units / 10, 10)
+  if number.units % 10 != 0 { text.extend(['.', '0' + u8(number.units % 10)]) }
+}
