@@ -1,60 +1,64 @@
-// Sets of small numbers, with a bit for each. The loops over a block's lanes become vector
-// instructions once they're inlined into a `simd fn`.
+// Sets of small numbers, with a bit for each. A set is a slice of blocks, so that many can lie side
+// by side in one list, and those that are used together have the same number of blocks. The loops
+// over a block's lanes become vector instructions once they're inlined into a `simd fn`.
+import masks
 
 // With 64-bit lanes, counting bits would be vector code only on AVX-512, and not on AVX2.
-const lane_bits = 32
-const lanes = 16
+pub const lane_bits = 32
+pub const lanes = 16
 const block_bits = lane_bits * lanes
 
 // 512 numbers, which is one AVX-512 vector or two of AVX2's.
-type Block = [u32; lanes]
+pub type Block = [u32; lanes]
 
-// Sets that are used together have to have been made with the same capacity.
-pub type BitSet { blocks: List<Block> }
+pub const empty_block = [u32(0); lanes]
 
-// Returns an empty set with room for the numbers below `capacity`.
-pub fn BitSet.new(capacity: Size) -> BitSet {
-  BitSet { blocks: List.filled(capacity.ceil_div(block_bits), [u32(0); lanes]) }
+// Returns how many blocks a set needs for the numbers below `capacity`.
+pub fn width_for(capacity: Size) -> Size { capacity.ceil_div(block_bits) }
+
+// Makes this a set of numbers below `capacity`, given a lane of 32 of them at a time.
+pub inline fn fill(edit set: [Block], capacity: Size, lane_at: fn(Size) -> u32) {
+  set.fill(empty_block)
+  for at in 0..capacity.ceil_div(lane_bits) { set[at / lanes][at % lanes] = lane_at(at) }
 }
 
-// Returns the set of the numbers below `capacity` that pass the test.
-pub fn BitSet.of(capacity: Size, is_member: fn(Size) -> Bool) -> BitSet {
-  var set = BitSet.new(capacity)
-  for number in 0..capacity {
-    if is_member(number) { set.add(number) }
+// Makes this the set of all the numbers below `count`.
+pub inline fn fill_below(edit set: [Block], count: Size) {
+  fill(edit set, count, at => u32.max_value() >> max((at + 1) * lane_bits - count, 0))
+}
+
+// Adds a number that's missing, or removes one that's there. It writes a whole block, because a
+// vector that's read just after one of its lanes was written has to wait for it.
+pub inline fn flip(edit set: [Block], number: Size) {
+  (own_lane, bit) = (u32(number / lane_bits % lanes), u32(1) << (number % lane_bits))
+  var block = set[number / block_bits]
+  for lane in 0..lanes {
+    block[lane] ^= if u32(lane) == own_lane { bit } else { 0 }
   }
 
-  set
+  set[number / block_bits] = block
 }
 
-pub inline fn BitSet.add(edit self, number: Size) {
-  @blocks[number / block_bits][number / lane_bits % lanes] |= u32(1) << (number % lane_bits)
-}
-
-pub inline fn BitSet.remove(edit self, number: Size) {
-  @blocks[number / block_bits][number / lane_bits % lanes] &= ~(u32(1) << (number % lane_bits))
-}
-
-pub inline fn BitSet.is_empty(self) -> Bool {
-  var bits: u32 = 0
-  for block in @blocks {
-    for lane in 0..lanes { bits |= block[lane] }
+pub inline fn is_empty(set: [Block]) -> Bool {
+  var bits = empty_block
+  for block in set {
+    for lane in 0..lanes { bits[lane] |= block[lane] }
   }
 
-  bits == 0
+  occupied_lanes(bits) == 0
 }
 
-pub inline fn BitSet.count(self) -> Int { @overlap(self) }
+pub inline fn count(set: [Block]) -> Size { overlap(set, set) }
 
 // Returns how many numbers are in both sets.
-pub inline fn BitSet.overlap(self, other: BitSet) -> Int {
-  require @blocks.size == other.blocks.size
+pub inline fn overlap(a: [Block], b: [Block]) -> Size {
+  require a.size == b.size
 
-  // These sums could wrap only with 2^32 species, whose graph no memory could hold.
-  var counts = [u32(0); lanes]
-  for at, block in @blocks {
+  // These sums could wrap only with 2^32 species, which is more than a `Position` can number.
+  var counts = empty_block
+  for at, block in a {
     for lane in 0..lanes {
-      counts[lane] = counts[lane] +% u32((block[lane] & other.blocks[at][lane]).count_ones())
+      counts[lane] = counts[lane] +% u32((block[lane] & b[at][lane]).count_ones())
     }
   }
 
@@ -63,43 +67,28 @@ pub inline fn BitSet.overlap(self, other: BitSet) -> Int {
   total
 }
 
-pub inline fn BitSet.set_to(edit self, other: BitSet) { @combine(other, other, (x, _) => x) }
+pub inline fn set_to(edit set: [Block], other: [Block]) { update(edit set, other, (_, y) => y) }
 
-pub inline fn BitSet.remove_all(edit self, other: BitSet) {
-  require other.blocks.size == @blocks.size
+pub inline fn keep_only(edit set: [Block], other: [Block]) {
+  update(edit set, other, (x, y) => x & y)
+}
 
-  for at in 0..@blocks.size {
-    var block = [u32(0); lanes]
-    for lane in 0..lanes { block[lane] = @blocks[at][lane] & ~other.blocks[at][lane] }
-    @blocks[at] = block
+pub inline fn remove_all(edit set: [Block], other: [Block]) {
+  update(edit set, other, (x, y) => x & ~y)
+}
+
+inline fn update(edit set: [Block], other: [Block], operation: fn(u32, u32) -> u32) {
+  require other.size == set.size
+
+  for at in 0..set.size {
+    var block = empty_block
+    for lane in 0..lanes { block[lane] = operation(set[at][lane], other[at][lane]) }
+    set[at] = block
   }
 }
 
-// Makes this the set of the numbers that are in both `a` and `b`.
-pub inline fn BitSet.set_to_intersection(edit self, a: BitSet, b: BitSet) {
-  @combine(a, b, (x, y) => x & y)
-}
-
-// Makes this the set of the numbers that are in `a` and not in `b`.
-pub inline fn BitSet.set_to_difference(edit self, a: BitSet, b: BitSet) {
-  @combine(a, b, (x, y) => x & ~y)
-}
-
-inline fn BitSet.combine(edit self, a: BitSet, b: BitSet, operation: fn(u32, u32) -> u32) {
-  require a.blocks.size == @blocks.size, b.blocks.size == @blocks.size
-
-  for at in 0..@blocks.size {
-    var block = [u32(0); lanes]
-    for lane in 0..lanes {
-      block[lane] = operation(a.blocks[at][lane], b.blocks[at][lane])
-    }
-
-    @blocks[at] = block
-  }
-}
-
-pub inline fn BitSet.first(self) -> Size? {
-  for at, block in @blocks {
+pub inline fn first(set: [Block]) -> Size? {
+  for at, block in set {
     occupied = occupied_lanes(block)
     if occupied == 0 { continue }
     lane = occupied.trailing_zeros()
@@ -109,20 +98,9 @@ pub inline fn BitSet.first(self) -> Size? {
   none
 }
 
-pub inline fn BitSet.last(self) -> Size? {
-  for at, block in reverse @blocks {
-    occupied = occupied_lanes(block)
-    if occupied == 0 { continue }
-    lane = occupied.bit_width() - 1
-    return at * block_bits + lane * lane_bits + block[lane].bit_width() - 1
-  }
-
-  none
-}
-
 // Calls `visit` on the members in ascending order, for as long as it returns true.
-pub inline fn BitSet.visit_while(self, visit: fn(Size) -> Bool) {
-  for at, block in @blocks {
+pub inline fn visit_while(set: [Block], visit: fn(Size) -> Bool) {
+  for at, block in set {
     var occupied = occupied_lanes(block)
     while occupied != 0 {
       lane = occupied.trailing_zeros()
@@ -136,22 +114,12 @@ pub inline fn BitSet.visit_while(self, visit: fn(Size) -> Bool) {
   }
 }
 
-pub fn BitSet.members(self) -> List<Size> {
-  var members = List<Size>()
-  @visit_while(number => {
-    members.push(number)
+pub inline fn visit_all(set: [Block], visit: fn(Size)) {
+  visit_while(set, number => {
+    visit(number)
     true
   })
-
-  members
 }
 
 // Returns a bit for each lane that isn't 0, so that the empty parts of a sparse set cost nothing.
-inline fn occupied_lanes(block: Block) -> u16 {
-  var occupied: u16 = 0
-  for lane in 0..lanes {
-    occupied |= if block[lane] != 0 { u16(1) << lane } else { 0 }
-  }
-
-  occupied
-}
+inline fn occupied_lanes(block: Block) -> u16 { masks.bitmask_x16(lane => block[lane] != 0) }

@@ -2,8 +2,16 @@ const capacity = 1025  // The last block has just one number.
 
 type Member = Int where 0 <= it < capacity
 
-fn set_of(members: [Member]) -> BitSet {
-  BitSet.of(capacity, number => members.any(m => m == number))
+fn set_of(members: [Member]) -> List<Block> {
+  var set = List.filled(width_for(capacity), empty_block)
+  fill(edit set, capacity, lane => masks.bitmask_x32(bit => members.any(m => m == lane * 32 + bit)))
+  set
+}
+
+fn members_of(set: [Block]) -> List<Size> {
+  var members = List<Size>()
+  visit_all(set, number => members.push(number))
+  members
 }
 
 fn numbers_where(keep: fn(Member) -> Bool) -> List<Size> {
@@ -23,39 +31,40 @@ test "sets agree with plain lists" (
   (xs, ys) = (only_a + both, only_b + both)
   (a, b) = (set_of(xs), set_of(ys))
   members = numbers_where(n => xs.has(n))
-  expect a.members() == members
-  expect a.count() == members.size
-  expect a.is_empty() == members.is_empty()
-  expect a.first() == members.first()
-  expect a.last() == members.last()
+  expect members_of(a) == members
+  expect count(a) == members.size
+  expect is_empty(a) == members.is_empty()
+  expect first(a) == members.first()
 
-  var result = BitSet.of(capacity, _ => true)
-  result.set_to_intersection(a, b)
-  expect result.members() == numbers_where(n => xs.has(n) and ys.has(n))
-  expect a.overlap(b) == result.members().size
-  result.set_to_difference(a, b)
-  expect result.members() == numbers_where(n => xs.has(n) and not ys.has(n))
-  result.set_to(b)
-  result.remove_all(a)
-  expect result.members() == numbers_where(n => ys.has(n) and not xs.has(n))
+  var result = copy a
+  keep_only(edit result, b)
+  expect members_of(result) == numbers_where(n => xs.has(n) and ys.has(n))
+  expect overlap(a, b) == members_of(result).size
+  set_to(edit result, b)
+  remove_all(edit result, a)
+  expect members_of(result) == numbers_where(n => ys.has(n) and not xs.has(n))
 }
 
 test "every position can be added, found and removed" {
-  var set = BitSet.new(capacity)
+  var set = set_of([])
   for number in 0..capacity {
-    set.add(number)
-    expect set.members() == [number] and set.count() == 1
-    expect set.first() == number and set.last() == number
-    set.remove(number)
-    expect set.is_empty()
+    flip(edit set, number)
+    expect members_of(set) == [number] and count(set) == 1 and first(set) == number
+    flip(edit set, number)
+    expect is_empty(set)
   }
+}
 
-  expect BitSet.of(capacity, _ => true).count() == capacity
+test "a set can be filled up to any number" {
+  var set = set_of([5, 1024])
+  end = each(0, 1, 31, 32, 33, 512, capacity)
+  fill_below(edit set, end)
+  expect members_of(set) == numbers_where(n => n < end)
 }
 
 test "a visit stops when it's told to" {
   var visited = List<Size>()
-  set_of([3, 64, 600, 1024]).visit_while(number => {
+  visit_while(set_of([3, 64, 600, 1024]), number => {
     visited.push(number)
     number < 64
   })

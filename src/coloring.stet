@@ -1,31 +1,28 @@
 // A bound on how large a community can grow. Vertices that all clash with each other share a color,
 // and a community can have only one vertex of each color.
-import ./bit_set { BitSet }
+import ./bit_set { Block }
 import ./graph { Graph }
 
-// It's kept between calls so that they needn't allocate.
-pub type Coloring {
-  pub readonly uncolored: BitSet,
-  // The uncolored vertices that clash with all that have the current color.
-  available: BitSet,
-}
+// Colors vertices greedily until they or the colors run out, removes them from `uncolored`, and
+// returns how many colors it used. Any larger group that gets along has a vertex that's left.
+pub inline fn paint(
+  edit uncolored: [Block],
+  colors: Int,
+  graph: Graph,
+  edit scratch: [Block],
+) -> Int {
+  var used = 0
+  while used < colors and not bit_set.is_empty(uncolored) {
+    used += 1
 
-pub fn Coloring.new(graph: Graph) -> Coloring {
-  Coloring { uncolored: BitSet.new(graph.size()), available: BitSet.new(graph.size()) }
-}
-
-// Colors the vertices greedily until the colors run out. Afterward, any group of more than `colors`
-// of them that gets along has a vertex that's uncolored.
-pub inline fn Coloring.paint(edit self, vertices: BitSet, colors: Int, graph: Graph) {
-  @uncolored.set_to(vertices)
-  for _ in 0..colors {
-    if @uncolored.is_empty() { return }
-
-    @available.set_to(@uncolored)
-    while @available.first() is some(vertex) {
-      @available.remove_all(graph.neighbors[vertex])
-      @available.remove(vertex)
-      @uncolored.remove(vertex)
+    // It holds the uncolored vertices that clash with all that have this color.
+    bit_set.set_to(edit scratch, uncolored)
+    while bit_set.first(scratch) is some(vertex) {
+      bit_set.flip(edit uncolored, vertex)
+      bit_set.keep_only(edit scratch, uncolored)
+      bit_set.remove_all(edit scratch, graph.neighbors(vertex, scratch.size))
     }
   }
+
+  used
 }

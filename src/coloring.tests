@@ -1,8 +1,10 @@
-fn uncolored(colors: Int, gets_along: pure fn(Size, Size) -> Bool) -> Int {
-  graph = Graph.of(List.filled_by(12, at => Size(at)), gets_along)
-  var coloring = Coloring.new(graph)
-  coloring.paint(BitSet.of(12, _ => true), colors, graph)
-  coloring.uncolored.count()
+import ./samples { graph_of }
+
+fn uncolored(colors: Int, gets_along: fn(Size, Size) -> Bool) -> Int {
+  var vertices = [bit_set.empty_block], scratch = [bit_set.empty_block]
+  bit_set.fill_below(edit vertices, 12)
+  expect paint(edit vertices, colors, graph_of(12, gets_along), edit scratch) <= colors
+  bit_set.count(vertices)
 }
 
 test "each color takes one trio of rivals" {

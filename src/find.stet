@@ -15,9 +15,7 @@ pub fn largest(catalog: Catalog, favorites: [Position], top: Top, limits: Limits
   pairs = clashing_pairs(catalog, favorites)
   if not pairs.is_empty() { fail FavoritesClash { pairs } }
 
-  niches = catalog.niches.each
-  var search =
-    Search.new(niches.size, favorites.map(at => Size(at)), top, (a, b) => niches[a].fits(niches[b]))
+  var search = Search.new(catalog.niches, favorites, top)
   cutoff = sockets.receive_signals([:int], signals => {
     run(edit search, limits, () => signals.next(wait: 0s) is not none)
   })

@@ -1,33 +1,43 @@
 // Which species get along, as a bit set for each.
-import parallel
-import ./bit_set { BitSet }
+import ./bit_set { Block }
+import ./catalog { Position }
 
-// A vertex stands for a species. Those with the most neighbors have the lowest numbers.
+// A vertex stands for a species. A graph is filled again for each search, and keeps its memory.
 pub type Graph {
-  // Each vertex's position in the catalog.
-  pub readonly species: List<Size>,
-  // The vertices that each one gets along with, which never include itself.
-  pub readonly neighbors: List<BitSet>,
+  // The vertices that may be added to a community come first, and these are their species. Any
+  // others only rule out the communities that they could join.
+  pub readonly candidates: List<Position> = [],
+  pub readonly size: Size = 0,
+  // How many blocks a set of vertices has.
+  pub readonly width: Size = 0,
+  rows: List<Block> = [],
 }
 
-// `gets_along` takes two of `species`, and has to ignore their order.
-pub fn Graph.of(species: [Size], gets_along: pure fn(Size, Size) -> Bool) -> Graph {
-  rows = parallel.filled_by(species.size, a => {
-    BitSet.of(species.size, b => a != b and gets_along(species[a], species[b]))
-  })
+pub fn Graph.new() -> Graph { Graph {} }
 
-  degrees = rows.map(row => row.count())
-  order = List.filled_by(rows.size, row => Size(row)).sorted_by(row => -degrees[row])
-  var vertex_of = List.filled(order.size, Size(0))
-  for vertex, row in order { vertex_of[row] = vertex }
+// `mates(vertex, lane)` says which of 32 vertices get along with one. It has to be symmetric.
+pub inline fn Graph.fill(
+  edit self,
+  candidates: [Position],
+  size: Size,
+  mates: fn(Size, Size) -> u32,
+) {
+  require candidates.size <= size
 
-  neighbors = parallel.map(order, row => {
-    var renumbered = BitSet.new(order.size)
-    for other in rows[row].members() { renumbered.add(vertex_of[other]) }
-    renumbered
-  })
-
-  Graph { species: order.map(row => species[row]), neighbors }
+  @candidates.clear()
+  @candidates.extend(candidates)
+  (@size, @width) = (size, bit_set.width_for(size))
+  @rows.grow_to(size * @width, bit_set.empty_block)
+  for vertex in 0..size {
+    own_lane = vertex / bit_set.lane_bits
+    bit_set.fill(edit @rows.chunk(vertex, @width), size, lane => {
+      mates(vertex, lane) & ~(u32(lane == own_lane) << (vertex % bit_set.lane_bits))
+    })
+  }
 }
 
-pub fn Graph.size(self) -> Size { @species.size }
+// Returns the vertices that one gets along with, which never include itself. `width` is the
+// graph's, from a caller that may know it as a constant.
+pub inline fn Graph.neighbors(self, vertex: Size, width: Size) -> [Block] {
+  @rows.chunk(vertex, width)
+}

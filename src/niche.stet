@@ -160,6 +160,8 @@ pub inline fn Shoal.fitting(self, niche: Niche) -> u32 {
 // A list of niches, which is kept both ways: to read one, and to compare many.
 pub type Niches { pub readonly each: List<Niche> = [], pub readonly shoals: List<Shoal> = [] }
 
+pub fn Niches.new() -> Niches { Niches {} }
+
 pub fn Niches.of(species: [Profile]) -> Niches {
   var niches = Niches {}
   niches.each.reserve_exact(species.size)

@@ -1,6 +1,10 @@
 // Species and helpers that several modules' tests share.
+import masks
 import random { Rng }
+import /test/plain { Answer, Pairs }
 import ./catalog { Catalog, Position }
+import ./compatibility { gets_along }
+import ./graph { Graph }
 import ./ranking { Largest, each_community }
 import ./species { Diet, Fins, Salinity, Species, Temperament, Tenths, Zone }
 
@@ -71,4 +75,23 @@ pub fn communities_of(largest: Largest) -> List<List<Position>> {
   var all = List<List<Position>>()
   each_community(largest.archives, largest.count, members => all.push(members))
   all
+}
+
+pub fn answer_of(largest: Largest) -> Answer {
+  communities = communities_of(largest).map(members => members.map(member => Size(member)))
+  Answer { communities, unlisted_ties: largest.unlisted_ties }
+}
+
+pub fn pairs_of(catalog: Catalog) -> Pairs {
+  species = catalog.all_species()
+  species.map(a => species.map(b => gets_along(a, b)))
+}
+
+pub fn graph_of(count: Size, are_mates: fn(Size, Size) -> Bool) -> Graph {
+  var graph = Graph.new()
+  graph.fill(List.filled_by(count, at => Position(at)), count, (vertex, lane) => {
+    masks.bitmask_x32(bit => lane * 32 + bit < count and are_mates(vertex, lane * 32 + bit))
+  })
+
+  graph
 }

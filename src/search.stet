@@ -2,6 +2,7 @@
 import ./archive { Trail }
 import ./catalog { Position }
 import ./graph { Graph }
+import ./niche { Niches }
 import ./ranking { Largest, Ranking, Top }
 import ./walker { Walker }
 
@@ -9,29 +10,34 @@ const steps_per_round = 1024
 
 pub type Search { graph: Graph, walker: Walker, ranking: Ranking, pub readonly steps: Int = 0 }
 
-// Species are positions in the catalog. `gets_along` has to ignore the order of its two, and the
-// favorites have to be different species that all get along.
-pub fn Search.new(
-  species_count: Size,
-  favorites: [Size],
-  top: Top,
-  gets_along: pure fn(Size, Size) -> Bool,
-) -> Search {
-  // A species that clashes with a favorite can't join any community, so the graph leaves it out.
-  var companions = List.filled_by(species_count, at => Size(at))
-  companions.retain(
-    other => favorites.all(favorite => other != favorite and gets_along(other, favorite))
-  )
+// The favorites have to be different species that all get along.
+pub simd fn Search.new(catalog: Niches, favorites: [Position], top: Top) -> Search {
+  var shared = niche.vacant
+  for favorite in favorites { shared = shared.joined(catalog.each[favorite]) }
 
-  var ranking = Ranking.new(top, species_count)
-  if companions.is_empty() and not favorites.is_empty() {
-    var trail = Trail.new()
-    for favorite in favorites { trail.push(Position(favorite)) }
-    ranking.offer(edit trail)
+  // A species that clashes with a favorite can't join any community, so the graph leaves it out.
+  var companions = List<Position>(), niches = Niches.new()
+  for at, other in catalog.each {
+    if other.fits(shared) and not favorites.has(Position(at)) {
+      companions.push(Position(at))
+      niches.push(other)
+    }
   }
 
-  graph = Graph.of(companions, gets_along)
-  walker = Walker.at_root(graph, favorites)
+  var graph = Graph.new(), walker = Walker.new(), ranking = Ranking.new(top, catalog.each.size)
+  if companions.is_empty() {
+    var trail = Trail.new()
+    for favorite in favorites { trail.push(favorite) }
+    ranking.offer(edit trail)
+  } else {
+    graph.fill(
+      companions,
+      companions.size,
+      (vertex, lane) => niches.shoals[lane].fitting(niches.each[vertex]),
+    )
+    walker.start(graph, favorites)
+  }
+
   Search { graph, walker, ranking }
 }
 

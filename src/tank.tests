@@ -1,5 +1,5 @@
 import /test/plain
-import ./samples { catalog_of, fish, random_catalog }
+import ./samples { catalog_of, fish, pairs_of, random_catalog }
 import ./species { Species }
 
 const four = catalog_of([
@@ -35,9 +35,7 @@ test "a member can't be listed twice, or out of order" {
 
 test "of all the subsets of a catalog, just the plain search's communities pass" (seed: Int) {
   catalog = random_catalog(seed, 7, variety: 3)
-  species = catalog.all_species()
-  pairs = species.map(a => species.map(b => gets_along(a, b)))
-  expected = plain.all_communities(pairs)
+  expected = plain.all_communities(pairs_of(catalog))
   for subset in 1..1 << 7 {
     group = List.filled_by(7, at => Size(at)).filter(at => ((subset >> at) & 1) == 1)
     expect (Tank.of(catalog, [], group.map(at => Position(at))) is not none) == expected.has(group)

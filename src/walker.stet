@@ -1,130 +1,220 @@
 // Bron-Kerbosch with pivots. It has a stack of its own, so it can pause after any step.
 import ./archive { Trail }
-import ./bit_set { BitSet }
+import ./bit_set { Block, empty_block }
 import ./catalog { Position }
-import ./coloring { Coloring }
+import ./coloring
 import ./graph { Graph }
 import ./ranking { Ranking }
 
-// What's left to try for one partial community.
-type Frame {
-  // The vertices that get along with every member, and may still be added.
-  candidates: BitSet,
-  // Those that get along with every member, but whose communities another branch finds.
-  excluded: BitSet,
-  // The candidates that are still to be tried. Each large enough community has one of them.
-  branches: BitSet,
-}
+// A vertex that's still to be tried in the partial community at some depth, which is the first
+// `member_count` of the trail.
+type Branch { vertex: u32, depth: u32, member_count: u32 }
 
 pub type Walker {
-  // The frames from `depth` on aren't in use, and are kept so that a step needn't allocate.
-  frames: List<Frame>,
-  depth: Size,
-  // The deepest frame's partial community. Each frame but the first added one of its species.
-  trail: Trail,
-  coloring: Coloring,
+  trail: Trail = Trail.new(),
+  // The deepest are last.
+  branches: List<Branch> = [],
+  // Two sets for each depth, of vertices that get along with every member. Candidates may still be
+  // added, and the excluded ones' communities are found elsewhere.
+  candidates: List<Block> = [],
+  excluded: List<Block> = [],
+  is_at_root: Bool = false,
 }
 
-fn Frame.new(graph: Graph) -> Frame {
-  empty = BitSet.new(graph.size())
-  Frame { candidates: empty, excluded: empty, branches: empty }
+pub fn Walker.new() -> Walker { Walker {} }
+
+// Begins a search of the graph, for communities that start with `members`.
+pub fn Walker.start(edit self, graph: Graph, members: [Position]) {
+  @trail.truncate(0)
+  for member in members { @trail.push(member) }
+
+  @candidates.grow_to(graph.width, empty_block)
+  @excluded.grow_to(graph.width, empty_block)
+  bit_set.fill_below(edit @candidates[..graph.width], graph.candidates.size)
+  bit_set.fill_below(edit @excluded[..graph.width], graph.size)
+  bit_set.remove_all(edit @excluded[..graph.width], @candidates[..graph.width])
+  @is_at_root = true
 }
 
-// Returns a walker that has the whole graph to search, and starts each community with `favorites`.
-pub fn Walker.at_root(graph: Graph, favorites: [Size]) -> Walker {
-  all = BitSet.of(graph.size(), _ => true)
-  root = Frame { ..Frame.new(graph), candidates: all, branches: all }
-  var walker = Walker {
-    frames: [root],
-    depth: 1,
-    trail: Trail.new(),
-    coloring: Coloring.new(graph),
-  }
-
-  for favorite in favorites { walker.trail.push(Position(favorite)) }
-  walker.leave_finished_frames()
-  walker
-}
-
-pub fn Walker.is_done(self) -> Bool { @depth == 0 }
+pub fn Walker.is_done(self) -> Bool { @branches.is_empty() and not @is_at_root }
 
 // Offers the communities that it meets to the ranking, and returns how many steps it took. A step
-// tries adding one species to a partial community.
+// looks at one partial community.
 pub simd fn Walker.walk(edit self, graph: Graph, max_steps: Int, edit ranking: Ranking) -> Int {
+  // The usual widths each get a copy of the code, which has no loops over blocks.
+  match graph.width {
+    1 => {
+      var sets = [empty_block; 4]
+      @walk_with(edit sets, graph, max_steps, edit ranking)
+    }
+    2 => {
+      var sets = [empty_block; 8]
+      @walk_with(edit sets, graph, max_steps, edit ranking)
+    }
+    else => {
+      var sets = List.filled(4 * graph.width, empty_block)
+      @walk_with(edit sets, graph, max_steps, edit ranking)
+    }
+  }
+}
+
+// `sets` is room for the four sets that a step works on.
+inline fn Walker.walk_with(
+  edit self,
+  edit sets: [Block],
+  graph: Graph,
+  max_steps: Int,
+  edit ranking: Ranking,
+) -> Int {
+  width = sets.size / 4
   var steps = 0
   while steps < max_steps and not @is_done() {
     steps += 1
-    if @frames.size == @depth { @frames.push(Frame.new(graph)) }
-
-    vertex = branch(edit @frames[@depth - 1], edit @frames[@depth], graph)
-    edit frame = @frames[@depth]
-
-    @trail.push(Position(graph.species[vertex]))
-    if not frame.candidates.is_empty() {
-      frame.choose_branches(graph, ranking.min_size() - @trail.members.size, edit @coloring)
-    } else if frame.excluded.is_empty() {
-      ranking.offer(edit @trail)
-    }
-
-    @depth += 1
-    @leave_finished_frames()
+    sets.edit_split(2 * width, (edit node, edit spare) => {
+      @step(
+        edit node[..width],
+        edit node[width..],
+        edit spare[..width],
+        edit spare[width..],
+        graph,
+        edit ranking,
+      )
+    })
   }
 
   steps
 }
 
-inline fn Walker.leave_finished_frames(edit self) {
-  while @depth > 0 and @frames[@depth - 1].branches.is_empty() {
-    @depth -= 1
-    if @depth > 0 { @trail.truncate(@trail.members.size - 1) }
+inline fn Walker.step(
+  edit self,
+  edit candidates: [Block],
+  edit excluded: [Block],
+  edit choices: [Block],
+  edit scratch: [Block],
+  graph: Graph,
+  edit ranking: Ranking,
+) {
+  depth = @enter_next(edit candidates, edit excluded, graph)
+  count = bit_set.count(candidates)
+  if @trail.members.size + count < ranking.min_size() { return }
+
+  var pivot = @absorb(edit candidates, edit excluded, count, graph, edit scratch)
+  if pivot.branch_count == no_pivot {
+    if bit_set.is_empty(excluded) { ranking.offer(edit @trail) }
+    return
   }
+
+  pivot.improve(excluded, candidates, graph)
+  if pivot.branch_count == 0 { return }
+
+  // There are two sets that every large enough community has a member of, and either will do. One
+  // is what's left uncolored by one color fewer than it needs. The other is the candidates that
+  // aren't the pivot's neighbors, since the pivot could join a community of its neighbors.
+  colors = ranking.min_size() - @trail.members.size - 1
+  bit_set.set_to(edit choices, candidates)
+  if colors > 0 {
+    _ = coloring.paint(edit choices, colors, graph, edit scratch)
+  }
+
+  if colors <= 0 or bit_set.count(choices) >= pivot.branch_count {
+    bit_set.set_to(edit choices, candidates)
+    bit_set.remove_all(edit choices, graph.neighbors(pivot.vertex, candidates.size))
+  }
+
+  @push_branches(depth, candidates, excluded, choices)
 }
 
-// Takes the parent's next branch, narrows its sets into the child's, and returns the new member.
-inline fn branch(edit parent: Frame, edit child: Frame, graph: Graph) -> Size {
-  vertex = parent.branches.last() else panic("the deepest frame always has a branch")
-  child.candidates.set_to_intersection(parent.candidates, graph.neighbors[vertex])
-  child.excluded.set_to_intersection(parent.excluded, graph.neighbors[vertex])
-  parent.branches.remove(vertex)
-  parent.candidates.remove(vertex)
-  parent.excluded.add(vertex)
-  vertex
+// Moves to the next partial community, narrows its parent's sets into these, and returns its depth.
+inline fn Walker.enter_next(
+  edit self,
+  edit candidates: [Block],
+  edit excluded: [Block],
+  graph: Graph,
+) -> Size {
+  width = candidates.size
+  branch = @branches.pop() else {
+    @is_at_root = false
+    bit_set.set_to(edit candidates, @candidates[..width])
+    bit_set.set_to(edit excluded, @excluded[..width])
+    return 0
+  }
+
+  edit parent_candidates = @candidates.chunk(branch.depth, width)
+  edit parent_excluded = @excluded.chunk(branch.depth, width)
+  bit_set.set_to(edit candidates, parent_candidates)
+  bit_set.set_to(edit excluded, parent_excluded)
+  bit_set.keep_only(edit candidates, graph.neighbors(branch.vertex, width))
+  bit_set.keep_only(edit excluded, graph.neighbors(branch.vertex, width))
+  bit_set.flip(edit parent_candidates, branch.vertex)
+  bit_set.flip(edit parent_excluded, branch.vertex)
+
+  @trail.truncate(branch.member_count)
+  @trail.push(graph.candidates[branch.vertex])
+  branch.depth + 1
 }
 
-// Chooses few branches, or none, for a partial community that needs `needed` more members.
-//
-// There are two sets that every such community has a member of, and either will do. One is the
-// candidates that aren't the pivot's neighbors, since the pivot could join a community of its
-// neighbors. The other is what's left uncolored by `needed - 1` colors.
-inline fn Frame.choose_branches(edit self, graph: Graph, needed: Int, edit coloring: Coloring) {
-  if @candidates.count() < needed { return }
+// A candidate that gets along with all the others is in every community from here on, so this adds
+// those at once. It returns the best pivot among the rest.
+inline fn Walker.absorb(
+  edit self,
+  edit candidates: [Block],
+  edit excluded: [Block],
+  count: Size,
+  graph: Graph,
+  edit scratch: [Block],
+) -> Pivot {
+  var pivot = Pivot { vertex: 0, branch_count: no_pivot }
+  bit_set.set_to(edit scratch, candidates)
+  bit_set.visit_all(scratch, vertex => {
+    neighbors = graph.neighbors(vertex, scratch.size)
+    branch_count = count - bit_set.overlap(scratch, neighbors)
+    if branch_count == 1 {
+      @trail.push(graph.candidates[vertex])
+      bit_set.keep_only(edit candidates, neighbors)
+      bit_set.keep_only(edit excluded, neighbors)
+    } else {
+      pivot.consider(vertex, branch_count)
+    }
+  })
 
-  coloring.paint(@candidates, needed - 1, graph)
-  uncolored_count = coloring.uncolored.count()
-  if uncolored_count == 0 { return }
-
-  @branches.set_to_difference(@candidates, graph.neighbors[@pivot(graph)])
-  if uncolored_count < @branches.count() { @branches.set_to(coloring.uncolored) }
+  pivot
 }
 
-// Returns a vertex that gets along with as many of the candidates as any does.
-inline fn Frame.pivot(self, graph: Graph) -> Size {
-  candidate_count = @candidates.count()
-  var best = Pivot { vertex: 0, overlap: -1 }
-  best.improve(@excluded, @candidates, graph, enough: candidate_count)
-  best.improve(@candidates, @candidates, graph, enough: candidate_count - 1)
-  best.vertex
+inline fn Walker.push_branches(
+  edit self,
+  depth: Size,
+  candidates: [Block],
+  excluded: [Block],
+  choices: [Block],
+) {
+  width = candidates.size
+  if @candidates.size < (depth + 1) * width {
+    @candidates.grow_to((depth + 1) * width, empty_block)
+    @excluded.grow_to((depth + 1) * width, empty_block)
+  }
+
+  bit_set.set_to(edit @candidates.chunk(depth, width), candidates)
+  bit_set.set_to(edit @excluded.chunk(depth, width), excluded)
+  member_count = u32(@trail.members.size)
+  bit_set.visit_all(choices, vertex => {
+    @branches.push(Branch { vertex: u32(vertex), depth: u32(depth), member_count })
+  })
 }
 
-type Pivot { vertex: Size, overlap: Int }
+// `branch_count` is how many candidates aren't the vertex's neighbors.
+type Pivot { vertex: Size, branch_count: Int }
 
-// Looks for a better pivot among `choices`, none of which can overlap more than `enough`.
-inline fn Pivot.improve(edit self, choices: BitSet, candidates: BitSet, graph: Graph, enough: Int) {
-  if @overlap >= enough { return }
+const no_pivot = Int.max_value()
 
-  choices.visit_while(vertex => {
-    overlap = candidates.overlap(graph.neighbors[vertex])
-    if overlap > @overlap { self = Pivot { vertex, overlap } }
-    overlap < enough
+inline fn Pivot.consider(edit self, vertex: Size, branch_count: Int) {
+  @vertex = if branch_count < @branch_count { vertex } else { @vertex }
+  @branch_count = min(@branch_count, branch_count)
+}
+
+inline fn Pivot.improve(edit self, excluded: [Block], candidates: [Block], graph: Graph) {
+  count = bit_set.count(candidates)
+  bit_set.visit_while(excluded, vertex => {
+    @consider(vertex, count - bit_set.overlap(candidates, graph.neighbors(vertex, candidates.size)))
+    @branch_count > 0
   })
 }
