@@ -26,3 +26,10 @@ pub inline fn paint(
 
   used
 }
+
+// Returns a number that no group of the graph's candidates that gets along is larger than.
+pub inline fn color_count(graph: Graph) -> Int {
+  var sets = List.filled(2 * graph.width, bit_set.empty_block)
+  bit_set.fill_below(edit sets[..graph.width], graph.candidates.size)
+  paint(edit sets[..graph.width], Int.max_value(), graph, edit sets[graph.width..])
+}

@@ -157,17 +157,38 @@ pub inline fn Shoal.fitting(self, niche: Niche) -> u32 {
   })
 }
 
+pub inline fn Shoal.starting_from(self, range: Size, value: i16) -> u32 {
+  masks.bitmask_x32(k => @low[range][k] >= value)
+}
+
+// This includes the places that have no niche.
+pub inline fn Shoal.ending_before(self, range: Size, value: i16) -> u32 {
+  masks.bitmask_x32(k => @high[range][k] < value)
+}
+
+pub inline fn Shoal.having(self, any_of: u16) -> u32 {
+  masks.bitmask_x32(k => (@traits[k] & any_of) != 0)
+}
+
 // A list of niches, which is kept both ways: to read one, and to compare many.
 pub type Niches { pub readonly each: List<Niche> = [], pub readonly shoals: List<Shoal> = [] }
 
-pub fn Niches.new() -> Niches { Niches {} }
+pub fn Niches.with_room(count: Size) -> Niches {
+  var niches = Niches {}
+  niches.each.reserve_exact(count)
+  niches.shoals.reserve_exact(count.ceil_div(shoal_size))
+  niches
+}
 
 pub fn Niches.of(species: [Profile]) -> Niches {
-  var niches = Niches {}
-  niches.each.reserve_exact(species.size)
-  niches.shoals.reserve_exact(species.size.ceil_div(shoal_size))
+  var niches = Niches.with_room(species.size)
   for one in species { niches.push(Niche.of(one)) }
   niches
+}
+
+pub inline fn Niches.clear(edit self) {
+  @each.clear()
+  @shoals.clear()
 }
 
 pub inline fn Niches.push(edit self, niche: Niche) {

@@ -1,51 +1,49 @@
 // The search for the largest communities, which goes a round at a time.
 import ./archive { Trail }
+import ./atlas { Atlas }
 import ./catalog { Position }
-import ./graph { Graph }
 import ./niche { Niches }
 import ./ranking { Largest, Ranking, Top }
-import ./walker { Walker }
+import ./region { Region }
+import ./worker { Task, Worker }
 
-const steps_per_round = 1024
-
-pub type Search { graph: Graph, walker: Walker, ranking: Ranking, pub readonly steps: Int = 0 }
-
-// The favorites have to be different species that all get along.
-pub simd fn Search.new(catalog: Niches, favorites: [Position], top: Top) -> Search {
-  var shared = niche.vacant
-  for favorite in favorites { shared = shared.joined(catalog.each[favorite]) }
-
-  // A species that clashes with a favorite can't join any community, so the graph leaves it out.
-  var companions = List<Position>(), niches = Niches.new()
-  for at, other in catalog.each {
-    if other.fits(shared) and not favorites.has(Position(at)) {
-      companions.push(Position(at))
-      niches.push(other)
-    }
-  }
-
-  var graph = Graph.new(), walker = Walker.new(), ranking = Ranking.new(top, catalog.each.size)
-  if companions.is_empty() {
-    var trail = Trail.new()
-    for favorite in favorites { trail.push(favorite) }
-    ranking.offer(edit trail)
-  } else {
-    graph.fill(
-      companions,
-      companions.size,
-      (vertex, lane) => niches.shoals[lane].fitting(niches.each[vertex]),
-    )
-    walker.start(graph, favorites)
-  }
-
-  Search { graph, walker, ranking }
+// These change how long a search takes, and never its answer. Tests set them low, so that a small
+// catalog takes the paths that a large one does.
+pub data Tuning {
+  species_per_cut: Size = 16,
+  // A region is halved only if that rules out about this many species.
+  min_gain: Size = 24,
+  steps_per_round: Size = 1024,
 }
 
-pub fn Search.is_complete(self) -> Bool { @walker.is_done() }
+pub type Search { task: Task, tuning: Tuning, worker: Worker, pub readonly steps: Int = 0 }
+
+// The favorites have to be different species that all get along.
+pub fn Search.new(
+  catalog: Niches,
+  favorites: [Position],
+  top: Top,
+  tuning: Tuning = Tuning {},
+) -> Search {
+  atlas = Atlas.of(catalog, favorites, tuning.species_per_cut)
+  task = Task { atlas, favorites, min_gain: tuning.min_gain }
+  var worker = Worker.new(task, Ranking.new(top, catalog.each.size))
+  if task.atlas.species.is_empty() {
+    var trail = Trail.new()
+    for favorite in favorites { trail.push(favorite) }
+    worker.ranking.offer(edit trail)
+  } else {
+    worker.accept(Region.whole(task.atlas))
+  }
+
+  Search { task, tuning, worker }
+}
+
+pub fn Search.is_complete(self) -> Bool { @worker.is_idle() }
 
 // Searches for a short while, and for no more than `max_steps` steps.
 pub fn Search.advance(edit self, max_steps: Int) {
-  @steps += @walker.walk(@graph, min(max_steps, steps_per_round), edit @ranking)
+  @steps += @worker.work(@task, min(max_steps, @tuning.steps_per_round))
 }
 
-pub fn Search.finish(take self) -> Largest { @ranking.finish() }
+pub fn Search.finish(take self) -> Largest { @worker.ranking.finish() }

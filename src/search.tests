@@ -5,10 +5,22 @@ type Small = Int where 0 <= it <= 40
 type SmallTop = Int where 1 <= it <= 20
 type Variety = Int where 1 <= it <= 30
 
+type Few = Int where 1 <= it <= 6
+
+data FineTuning { species_per_cut: Few, min_gain: Few, steps_per_round: Few }
+
+fn FineTuning.tuning(self) -> Tuning {
+  Tuning {
+    species_per_cut: @species_per_cut,
+    min_gain: @min_gain,
+    steps_per_round: @steps_per_round,
+  }
+}
+
 const everything = Int.max_value()
 
 fn complete(take search: Search) -> Answer {
-  while not search.is_complete() { search.advance(max_steps: 3) }
+  while not search.is_complete() { search.advance(max_steps: everything) }
   answer_of(search.finish())
 }
 
@@ -30,11 +42,12 @@ test "the search agrees with the plain one, with and without favorites" (
   variety: Variety,
   small_top: SmallTop,
   wishes: List<Small>,
+  tuning: FineTuning,
 ) {
   catalog = random_catalog(seed, count, variety)
   pairs = pairs_of(catalog)
   favorites = favorites_among(wishes.first_items(each(0, 1, wishes.size)), pairs)
   top = each(small_top, everything)
-  search = Search.new(catalog.niches, favorites.map(at => Position(at)), top)
+  search = Search.new(catalog.niches, favorites.map(at => Position(at)), top, tuning.tuning())
   expect complete(search) == plain.largest(pairs, top, favorites)
 }

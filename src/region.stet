@@ -1,0 +1,150 @@
+// Divides a search into parts, most of which can be ruled out just by counting their species.
+//
+// A community either has a member that's above a cut or it doesn't. If it does, it has none that's
+// below. So each cut parts the communities in two, and leaves each half fewer species to draw on.
+import ./atlas { Atlas, axis_count }
+import ./bit_set { Block, empty_block }
+import ./catalog { Position }
+import ./graph { Graph }
+import ./niche { Niches }
+
+// The communities that, on each axis, have a member above every cut before `start`, and none above
+// any cut from `end` on.
+pub type Region {
+  start: [u16; axis_count],
+  end: [u16; axis_count],
+  // None of them has more species than this, apart from the favorites.
+  pub readonly bound: u32,
+  // It's been divided as far as it will be.
+  pub readonly is_final: Bool = false,
+}
+
+pub fn Region.whole(atlas: Atlas) -> Region {
+  var whole = Region {
+    start: [0; axis_count],
+    end: [0; axis_count],
+    bound: u32(atlas.species.size),
+  }
+
+  for axis in 0..axis_count {
+    (whole.start[axis], whole.end[axis]) =
+      (u16(atlas.first_cut[axis]), u16(atlas.first_cut[axis + 1]))
+  }
+
+  whole
+}
+
+pub fn Region.with_final_bound(self, bound: Size) -> Region {
+  Region { ..self, bound: u32(min(bound, @bound)), is_final: true }
+}
+
+// Looks into one region at a time. It's kept between them so that it needn't allocate.
+pub type Surveyor {
+  // The species that aren't below a cut that the region is above, and those of them that its
+  // communities can have.
+  within_reach: List<Block>,
+  residents: List<Block>,
+  scratch: List<Block>,
+  places: List<u32> = [],
+  candidates: List<Position> = [],
+  vertices: Niches = Niches.with_room(0),
+  // The residents that get along with all the others, and so are in each of its communities.
+  pub readonly settled: List<Position> = [],
+}
+
+pub fn Surveyor.new(atlas: Atlas) -> Surveyor {
+  empty = List.filled(atlas.width, empty_block)
+  Surveyor { within_reach: empty, residents: empty, scratch: empty }
+}
+
+pub inline fn Surveyor.enter(edit self, region: Region, atlas: Atlas) {
+  bit_set.set_to(edit @within_reach, atlas.everyone())
+  for axis, cut in region.start {
+    if cut > atlas.first_cut[axis] { bit_set.remove_all(edit @within_reach, atlas.below(cut - 1)) }
+  }
+
+  bit_set.set_to(edit @residents, @within_reach)
+  for axis, cut in region.end {
+    if cut < atlas.first_cut[axis + 1] { bit_set.remove_all(edit @residents, atlas.above(cut)) }
+  }
+}
+
+// Cuts the region that was entered through the middle of the axis where that rules out the most
+// residents. Returns none if the middles of all its axes together rule out fewer than `min_gain`.
+pub inline fn Surveyor.halves(
+  edit self,
+  region: Region,
+  atlas: Atlas,
+  min_gain: Size,
+) -> [Region; 2]? {
+  // A community has only a few rivals however many there are, so they aren't counted one by one.
+  bit_set.set_to(edit @scratch, @residents)
+  bit_set.remove_all(edit @scratch, atlas.rivals())
+
+  var best = Choice { axis: 0, cut: 0, above: 0, below: 0 }, gain = 0
+  for axis in 0..axis_count {
+    if region.start[axis] == region.end[axis] { continue }
+
+    cut = (Int(region.start[axis]) + region.end[axis]) / 2
+    above = bit_set.overlap(@scratch, atlas.above(cut))
+    below = bit_set.overlap(@scratch, atlas.below(cut))
+    if above + below > best.above + best.below { best = Choice { axis, cut, above, below } }
+    gain += above + below
+  }
+
+  if gain < max(min_gain, 1) { return none }
+
+  bound = bit_set.count(@scratch) + atlas.rivalries_among(@residents)
+  var lower = Region { ..region, bound: u32(bound - best.above) }
+  var upper = Region { ..region, bound: u32(bound - best.below) }
+  lower.end[best.axis] = u16(best.cut)
+  upper.start[best.axis] = u16(best.cut + 1)
+  [lower, upper]
+}
+
+// `above` and `below` count the residents on each side of the cut.
+type Choice { axis: Size, cut: Size, above: Size, below: Size }
+
+// Sets `settled`, and makes a graph whose communities, with those added, are the communities of the
+// region that was entered.
+pub inline fn Surveyor.draw(edit self, region: Region, atlas: Atlas, edit graph: Graph) {
+  @places.clear()
+  bit_set.visit_all(@residents, place => @places.push(u32(place)))
+  var of_residents = niche.vacant, of_settled = niche.vacant
+  for place in @places { of_residents = of_residents.joined(atlas.niches.each[place]) }
+
+  @settled.clear()
+  @candidates.clear()
+  @vertices.clear()
+  for place in @places {
+    own = atlas.niches.each[place]
+    if own.fits(of_residents) {
+      @settled.push(atlas.species[place])
+      of_settled = of_settled.joined(own)
+    } else {
+      @candidates.push(atlas.species[place])
+      @vertices.push(own)
+    }
+  }
+
+  // A group isn't a community if a species from outside the region could join it.
+  bit_set.fill(
+    edit @scratch,
+    atlas.species.size,
+    lane => atlas.niches.shoals[lane].fitting(of_settled),
+  )
+  bit_set.keep_only(edit @scratch, @within_reach)
+  bit_set.remove_all(edit @scratch, @residents)
+  bit_set.visit_all(@scratch, place => @vertices.push(atlas.niches.each[place]))
+
+  // If a cut's phantom could join it, it has no member above the cut, and is another region's.
+  for axis, cut in region.start {
+    if cut > atlas.first_cut[axis] and atlas.phantoms[cut - 1].fits(of_settled) {
+      @vertices.push(atlas.phantoms[cut - 1])
+    }
+  }
+
+  graph.fill(@candidates, @vertices.each.size, (vertex, lane) => {
+    @vertices.shoals[lane].fitting(@vertices.each[vertex])
+  })
+}
