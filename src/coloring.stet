@@ -1,7 +1,7 @@
 // A bound on how large a community can grow. Vertices that all clash with each other share a color,
 // and a community can have only one vertex of each color.
 import ./bit_set { Block }
-import ./graph { Graph }
+import ./graph { Graph, Widths }
 
 // Colors vertices greedily until they or the colors run out, removes them from `uncolored`, and
 // returns how many colors it used. Any larger group that gets along has a vertex that's left.
@@ -9,6 +9,7 @@ pub inline fn paint(
   edit uncolored: [Block],
   colors: Int,
   graph: Graph,
+  widths: Widths,
   edit scratch: [Block],
 ) -> Int {
   var used = 0
@@ -20,7 +21,7 @@ pub inline fn paint(
     while bit_set.first(scratch) is some(vertex) {
       bit_set.flip(edit uncolored, vertex)
       bit_set.keep_only(edit scratch, uncolored)
-      bit_set.remove_all(edit scratch, graph.neighbors(vertex, scratch.size))
+      bit_set.remove_all(edit scratch, graph.neighbors(vertex, widths)[..widths.narrow])
     }
   }
 
@@ -29,7 +30,8 @@ pub inline fn paint(
 
 // Returns a number that no group of the graph's candidates that gets along is larger than.
 pub inline fn color_count(graph: Graph) -> Int {
-  var sets = List.filled(2 * graph.width, bit_set.empty_block)
-  bit_set.fill_below(edit sets[..graph.width], graph.candidates.size)
-  paint(edit sets[..graph.width], Int.max_value(), graph, edit sets[graph.width..])
+  width = graph.widths.narrow
+  var sets = List.filled(2 * width, bit_set.empty_block)
+  bit_set.fill_below(edit sets[..width], graph.candidates.size)
+  paint(edit sets[..width], Int.max_value(), graph, graph.widths, edit sets[width..])
 }

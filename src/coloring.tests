@@ -3,7 +3,8 @@ import ./samples { graph_of }
 fn uncolored(colors: Int, gets_along: fn(Size, Size) -> Bool) -> Int {
   var vertices = [bit_set.empty_block], scratch = [bit_set.empty_block]
   bit_set.fill_below(edit vertices, 12)
-  expect paint(edit vertices, colors, graph_of(12, gets_along), edit scratch) <= colors
+  graph = graph_of(12, gets_along)
+  expect paint(edit vertices, colors, graph, graph.widths, edit scratch) <= colors
   bit_set.count(vertices)
 }
 

@@ -106,6 +106,17 @@ pub inline fn Niche.joined(self, other: Niche) -> Niche {
   both
 }
 
+// Returns a niche that fits whatever fits either of them.
+pub inline fn Niche.widened(self, other: Niche) -> Niche {
+  var either = Niche { ..self, traits: @traits & other.traits, shuns: @shuns & other.shuns }
+  for range in 0..range_count {
+    either.low[range] = min(@low[range], other.low[range])
+    either.high[range] = max(@high[range], other.high[range])
+  }
+
+  either
+}
+
 pub inline fn Niche.range(self, measure: Measure) -> Range {
   Range { low: Tenths.units(@low[Int(measure)]), high: Tenths.units(@high[Int(measure)]) }
 }

@@ -6,7 +6,7 @@ import ./atlas { Atlas, axis_count }
 import ./bit_set { Block, empty_block }
 import ./catalog { Position }
 import ./graph { Graph }
-import ./niche { Niches }
+import ./niche { Niche, Niches }
 
 // The communities that, on each axis, have a member above every cut before `start`, and none above
 // any cut from `end` on.
@@ -46,7 +46,6 @@ pub type Surveyor {
   residents: List<Block>,
   scratch: List<Block>,
   places: List<u32> = [],
-  candidates: List<Position> = [],
   vertices: Niches = Niches.with_room(0),
   // The residents that get along with all the others, and so are in each of its communities.
   pub readonly settled: List<Position> = [],
@@ -105,37 +104,55 @@ pub inline fn Surveyor.halves(
 // `above` and `below` count the residents on each side of the cut.
 type Choice { axis: Size, cut: Size, above: Size, below: Size }
 
-// Sets `settled`, and makes a graph whose communities, with those added, are the communities of the
-// region that was entered.
-pub inline fn Surveyor.draw(edit self, region: Region, atlas: Atlas, edit graph: Graph) {
+// Sets `settled`, and returns a graph whose communities, with those added, are the communities of
+// the region that was entered. That holds for those that have at least `needed` species.
+pub inline fn Surveyor.draw(edit self, region: Region, atlas: Atlas, needed: Int) -> Graph {
   @places.clear()
   bit_set.visit_all(@residents, place => @places.push(u32(place)))
   var of_residents = niche.vacant, of_settled = niche.vacant
   for place in @places { of_residents = of_residents.joined(atlas.niches.each[place]) }
 
   @settled.clear()
-  @candidates.clear()
   @vertices.clear()
+  var candidates = List<Position>()
   for place in @places {
     own = atlas.niches.each[place]
     if own.fits(of_residents) {
       @settled.push(atlas.species[place])
       of_settled = of_settled.joined(own)
     } else {
-      @candidates.push(atlas.species[place])
+      candidates.push(atlas.species[place])
       @vertices.push(own)
     }
   }
 
-  // A group isn't a community if a species from outside the region could join it.
-  bit_set.fill(
-    edit @scratch,
-    atlas.species.size,
-    lane => atlas.niches.shoals[lane].fitting(of_settled),
-  )
+  @add_outsiders(region, atlas, of_settled, max(needed - @settled.size, min(candidates.size, 1)))
+  Graph.of(candidates, @vertices.each.size, (vertex, lane) => {
+    @vertices.shoals[lane].fitting(@vertices.each[vertex])
+  })
+}
+
+// A group isn't a community if a species from outside the region could join it. That takes one that
+// fits the settled species, and at least `min_mates` of the candidates.
+inline fn Surveyor.add_outsiders(
+  edit self,
+  region: Region,
+  atlas: Atlas,
+  of_settled: Niche,
+  min_mates: Int,
+) {
+  var of_any = @vertices.each.first() else niche.vacant
+  for own in @vertices.each { of_any = of_any.widened(own) }
+  sieve = of_settled.joined(of_any)
+  bit_set.fill(edit @scratch, atlas.species.size, lane => atlas.niches.shoals[lane].fitting(sieve))
   bit_set.keep_only(edit @scratch, @within_reach)
   bit_set.remove_all(edit @scratch, @residents)
-  bit_set.visit_all(@scratch, place => @vertices.push(atlas.niches.each[place]))
+  @places.clear()
+  bit_set.visit_all(@scratch, place => {
+    if @vertices.count_fitting(atlas.niches.each[place]) >= min_mates { @places.push(u32(place)) }
+  })
+
+  for place in @places { @vertices.push(atlas.niches.each[place]) }
 
   // If a cut's phantom could join it, it has no member above the cut, and is another region's.
   for axis, cut in region.start {
@@ -143,8 +160,4 @@ pub inline fn Surveyor.draw(edit self, region: Region, atlas: Atlas, edit graph:
       @vertices.push(atlas.phantoms[cut - 1])
     }
   }
-
-  graph.fill(@candidates, @vertices.each.size, (vertex, lane) => {
-    @vertices.shoals[lane].fitting(@vertices.each[vertex])
-  })
 }

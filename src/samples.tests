@@ -87,11 +87,8 @@ pub fn pairs_of(catalog: Catalog) -> Pairs {
   species.map(a => species.map(b => gets_along(a, b)))
 }
 
-pub fn graph_of(count: Size, are_mates: fn(Size, Size) -> Bool) -> Graph {
-  var graph = Graph.new()
-  graph.fill(List.filled_by(count, at => Position(at)), count, (vertex, lane) => {
+pub fn graph_of(count: Size, are_mates: fn(Size, Size) -> Bool, outsiders: Size = 0) -> Graph {
+  Graph.of(List.filled_by(count - outsiders, at => Position(at)), count, (vertex, lane) => {
     masks.bitmask_x32(bit => lane * 32 + bit < count and are_mates(vertex, lane * 32 + bit))
   })
-
-  graph
 }

@@ -3,7 +3,7 @@ import ./archive { Trail }
 import ./bit_set { Block, empty_block }
 import ./catalog { Position }
 import ./coloring
-import ./graph { Graph }
+import ./graph { Graph, Widths }
 import ./ranking { Ranking }
 
 // A vertex that's still to be tried in the partial community at some depth, which is the first
@@ -28,11 +28,12 @@ pub fn Walker.start(edit self, graph: Graph, members: [Position]) {
   @trail.truncate(0)
   for member in members { @trail.push(member) }
 
-  @candidates.grow_to(graph.width, empty_block)
-  @excluded.grow_to(graph.width, empty_block)
-  bit_set.fill_below(edit @candidates[..graph.width], graph.candidates.size)
-  bit_set.fill_below(edit @excluded[..graph.width], graph.size)
-  bit_set.remove_all(edit @excluded[..graph.width], @candidates[..graph.width])
+  Widths { narrow, wide } = graph.widths
+  @candidates.grow_to(narrow, empty_block)
+  @excluded.grow_to(wide, empty_block)
+  bit_set.fill_below(edit @candidates[..narrow], graph.candidates.size)
+  bit_set.fill_below(edit @excluded[..wide], graph.size)
+  bit_set.remove_all(edit @excluded[..narrow], @candidates[..narrow])
   @is_at_root = true
 }
 
@@ -42,19 +43,16 @@ pub fn Walker.is_done(self) -> Bool { @branches.is_empty() and not @is_at_root }
 // looks at one partial community.
 pub simd fn Walker.walk(edit self, graph: Graph, max_steps: Int, edit ranking: Ranking) -> Int {
   // The usual widths each get a copy of the code, which has no loops over blocks.
-  match graph.width {
-    1 => {
-      var sets = [empty_block; 4]
-      @walk_with(edit sets, graph, max_steps, edit ranking)
-    }
-    2 => {
-      var sets = [empty_block; 8]
-      @walk_with(edit sets, graph, max_steps, edit ranking)
-    }
-    else => {
-      var sets = List.filled(4 * graph.width, empty_block)
-      @walk_with(edit sets, graph, max_steps, edit ranking)
-    }
+  widths = graph.widths
+  if widths.wide == 1 {
+    var sets = [empty_block; 4]
+    @walk_with(edit sets, graph, Widths { narrow: 1, wide: 1 }, max_steps, edit ranking)
+  } else if widths.narrow == 1 and widths.wide == 2 {
+    var sets = [empty_block; 5]
+    @walk_with(edit sets, graph, Widths { narrow: 1, wide: 2 }, max_steps, edit ranking)
+  } else {
+    var sets = List.filled(3 * widths.narrow + widths.wide, empty_block)
+    @walk_with(edit sets, graph, widths, max_steps, edit ranking)
   }
 }
 
@@ -63,19 +61,20 @@ inline fn Walker.walk_with(
   edit self,
   edit sets: [Block],
   graph: Graph,
+  widths: Widths,
   max_steps: Int,
   edit ranking: Ranking,
 ) -> Int {
-  width = sets.size / 4
+  narrow = widths.narrow
   var steps = 0
   while steps < max_steps and not @is_done() {
     steps += 1
-    sets.edit_split(2 * width, (edit node, edit spare) => {
+    sets.edit_split(2 * narrow, (edit spare, edit node) => {
       @step(
-        edit node[..width],
-        edit node[width..],
-        edit spare[..width],
-        edit spare[width..],
+        edit node[..narrow],
+        edit node[narrow..],
+        edit spare[..narrow],
+        edit spare[narrow..],
         graph,
         edit ranking,
       )
@@ -94,6 +93,7 @@ inline fn Walker.step(
   graph: Graph,
   edit ranking: Ranking,
 ) {
+  widths = widths_of(candidates, excluded)
   depth = @enter_next(edit candidates, edit excluded, graph)
   count = bit_set.count(candidates)
   if @trail.members.size + count < ranking.min_size() { return }
@@ -113,15 +113,19 @@ inline fn Walker.step(
   colors = ranking.min_size() - @trail.members.size - 1
   bit_set.set_to(edit choices, candidates)
   if colors > 0 {
-    _ = coloring.paint(edit choices, colors, graph, edit scratch)
+    _ = coloring.paint(edit choices, colors, graph, widths, edit scratch)
   }
 
   if colors <= 0 or bit_set.count(choices) >= pivot.branch_count {
     bit_set.set_to(edit choices, candidates)
-    bit_set.remove_all(edit choices, graph.neighbors(pivot.vertex, candidates.size))
+    bit_set.remove_all(edit choices, graph.candidate_neighbors(pivot.vertex, widths))
   }
 
   @push_branches(depth, candidates, excluded, choices)
+}
+
+inline fn widths_of(candidates: [Block], excluded: [Block]) -> Widths {
+  Widths { narrow: candidates.size, wide: excluded.size }
 }
 
 // Moves to the next partial community, narrows its parent's sets into these, and returns its depth.
@@ -131,26 +135,30 @@ inline fn Walker.enter_next(
   edit excluded: [Block],
   graph: Graph,
 ) -> Size {
-  width = candidates.size
+  widths = widths_of(candidates, excluded)
   branch = @branches.pop() else {
     @is_at_root = false
-    bit_set.set_to(edit candidates, @candidates[..width])
-    bit_set.set_to(edit excluded, @excluded[..width])
+    bit_set.set_to(edit candidates, @candidates[..widths.narrow])
+    bit_set.set_to(edit excluded, @excluded[..widths.wide])
     return 0
   }
 
-  edit parent_candidates = @candidates.chunk(branch.depth, width)
-  edit parent_excluded = @excluded.chunk(branch.depth, width)
+  edit parent_candidates = @candidates.chunk(branch.depth, widths.narrow)
+  edit parent_excluded = @excluded.chunk(branch.depth, widths.wide)
   bit_set.set_to(edit candidates, parent_candidates)
   bit_set.set_to(edit excluded, parent_excluded)
-  bit_set.keep_only(edit candidates, graph.neighbors(branch.vertex, width))
-  bit_set.keep_only(edit excluded, graph.neighbors(branch.vertex, width))
+  keep_neighbors(edit candidates, edit excluded, graph.neighbors(branch.vertex, widths))
   bit_set.flip(edit parent_candidates, branch.vertex)
   bit_set.flip(edit parent_excluded, branch.vertex)
 
   @trail.truncate(branch.member_count)
   @trail.push(graph.candidates[branch.vertex])
   branch.depth + 1
+}
+
+inline fn keep_neighbors(edit candidates: [Block], edit excluded: [Block], neighbors: [Block]) {
+  bit_set.keep_only(edit candidates, neighbors[..candidates.size])
+  bit_set.keep_only(edit excluded, neighbors)
 }
 
 // A candidate that gets along with all the others is in every community from here on, so this adds
@@ -166,12 +174,11 @@ inline fn Walker.absorb(
   var pivot = Pivot { vertex: 0, branch_count: no_pivot }
   bit_set.set_to(edit scratch, candidates)
   bit_set.visit_all(scratch, vertex => {
-    neighbors = graph.neighbors(vertex, scratch.size)
-    branch_count = count - bit_set.overlap(scratch, neighbors)
+    neighbors = graph.neighbors(vertex, widths_of(candidates, excluded))
+    branch_count = count - bit_set.overlap(scratch, neighbors[..scratch.size])
     if branch_count == 1 {
       @trail.push(graph.candidates[vertex])
-      bit_set.keep_only(edit candidates, neighbors)
-      bit_set.keep_only(edit excluded, neighbors)
+      keep_neighbors(edit candidates, edit excluded, neighbors)
     } else {
       pivot.consider(vertex, branch_count)
     }
@@ -187,18 +194,17 @@ inline fn Walker.push_branches(
   excluded: [Block],
   choices: [Block],
 ) {
-  width = candidates.size
-  if @candidates.size < (depth + 1) * width {
-    @candidates.grow_to((depth + 1) * width, empty_block)
-    @excluded.grow_to((depth + 1) * width, empty_block)
-  }
-
-  bit_set.set_to(edit @candidates.chunk(depth, width), candidates)
-  bit_set.set_to(edit @excluded.chunk(depth, width), excluded)
+  keep_at(edit @candidates, depth, candidates)
+  keep_at(edit @excluded, depth, excluded)
   member_count = u32(@trail.members.size)
   bit_set.visit_all(choices, vertex => {
     @branches.push(Branch { vertex: u32(vertex), depth: u32(depth), member_count })
   })
+}
+
+inline fn keep_at(edit stack: List<Block>, depth: Size, set: [Block]) {
+  if stack.size < (depth + 1) * set.size { stack.grow_to((depth + 1) * set.size, empty_block) }
+  bit_set.set_to(edit stack.chunk(depth, set.size), set)
 }
 
 // `branch_count` is how many candidates aren't the vertex's neighbors.
@@ -214,7 +220,8 @@ inline fn Pivot.consider(edit self, vertex: Size, branch_count: Int) {
 inline fn Pivot.improve(edit self, excluded: [Block], candidates: [Block], graph: Graph) {
   count = bit_set.count(candidates)
   bit_set.visit_while(excluded, vertex => {
-    @consider(vertex, count - bit_set.overlap(candidates, graph.neighbors(vertex, candidates.size)))
+    neighbors = graph.candidate_neighbors(vertex, widths_of(candidates, excluded))
+    @consider(vertex, count - bit_set.overlap(candidates, neighbors))
     @branch_count > 0
   })
 }

@@ -115,3 +115,29 @@ test "a search that's stopped early has only real communities, each once" (
   expect Set.of(found).size == found.size
   if is_complete { expect found == plain.largest(pairs, everything).communities }
 }
+
+test "outsiders rule out just the communities that they could join, in any block" (
+  seed: Int,
+  count: Small,
+  percent: Percent,
+) {
+  // Of the outsiders, only the last three get along with any candidate.
+  size = count + each(3, 520, 1030)
+  pairs = random_pairs(seed, count + 3, percent)
+  row = List.filled_by(size, at => if at < count {
+    some(at)
+  } else {
+    Size.of(at + 3 - size).map(last => count + last)
+  })
+
+  graph = graph_of(
+    size,
+    (a, b) => row[a] is some(x) and row[b] is some(y) and pairs[x][y],
+    outsiders: size - count,
+  )
+  var walker = Walker.new()
+  walker.start(graph, [])
+  found = complete(Search { graph, walker, ranking: Ranking.new(everything, size) }).communities
+  all = plain.largest(pairs, everything).communities
+  expect found == all.filter(community => community.all(member => member < count))
+}

@@ -13,7 +13,7 @@ pub data Task { atlas: Atlas, favorites: List<Position>, min_gain: Size }
 pub type Worker {
   regions: Heap<Region> = Heap(),
   surveyor: Surveyor,
-  graph: Graph = Graph.new(),
+  graph: Graph = Graph.of([], 0, (_, _) => 0),
   walker: Walker = Walker.new(),
   pub ranking: Ranking,
 }
@@ -58,7 +58,7 @@ simd fn Worker.explore(edit self, task: Task) {
     return
   }
 
-  @surveyor.draw(region, task.atlas, edit @graph)
+  @graph = @surveyor.draw(region, task.atlas, needed)
 
   // Coloring gives a much closer bound. If another region then looks better, it goes first, in case
   // this one has millions of communities that the other's would push off the list.
