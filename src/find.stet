@@ -2,7 +2,7 @@
 import sockets
 import ./catalog { Catalog, Position }
 import ./compatibility { gets_along }
-import ./ranking { Top }
+import ./tally { Top }
 import ./report { Cutoff, Report }
 import ./search { Search }
 
@@ -20,7 +20,7 @@ pub fn largest(catalog: Catalog, favorites: [Position], top: Top, limits: Limits
     run(edit search, limits, () => signals.next(wait: 0s) is not none)
   })
 
-  Report { cutoff, steps: search.steps, favorites, largest: search.finish() }
+  Report { cutoff, steps: search.steps(), favorites, largest: search.finish() }
 }
 
 fn run(edit search: Search, limits: Limits, is_interrupted: fn() -> Bool) -> Cutoff? {
@@ -28,7 +28,7 @@ fn run(edit search: Search, limits: Limits, is_interrupted: fn() -> Bool) -> Cut
 
   start = Clock.monotonic()
   while not search.is_complete() {
-    steps_left = (limits.max_steps else Int.max_value()) - search.steps
+    steps_left = (limits.max_steps else Int.max_value()) - search.steps()
     if steps_left <= 0 { return :step_limit }
     if Clock.monotonic() - start >= limits.time { return :time_limit }
     if is_interrupted() { return :interrupt }

@@ -8,7 +8,7 @@ import ./explanation
 import ./find
 import ./invented
 import ./listing { Listing }
-import ./ranking { Top }
+import ./tally { Top }
 import ./report { Report }
 
 // Finds the largest groups of fish species in which every pair can share an aquarium.

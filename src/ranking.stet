@@ -3,42 +3,25 @@ import hint
 import ./archive { Archive, Trail }
 import ./catalog { Position }
 import ./listing { Listing }
+import ./tally { Tally, Top }
 
 // Weeding has a fixed cost, so it waits for at least this many communities that it can drop.
 const weeding_slack = 2048
 
-pub type Top = Int where it >= 1, "must be at least 1"
-
-// Counts communities by their size.
-type Tally {
-  top: Top,
-  // The smallest size that can still be listed or tie with the last place. It only rises.
-  min_size: Size = 1,
-  // How many communities of at least `min_size` there are, by size and in all.
-  count_by_size: List<Int> = [],
-  count: Int = 0,
-}
-
-inline fn Tally.add(edit self, size: Size, count: Int) {
-  if size < @min_size { return }
-
-  if size >= @count_by_size.size { @count_by_size.grow_to(size + 1, 0) }
-  @count_by_size[size] += count
-  @count += count
-  while @count - @count_by_size[@min_size] >= @top {
-    @count -= @count_by_size[@min_size]
-    @min_size += 1
-  }
-}
-
+// Each worker has its own, for the communities that it finds.
 pub type Ranking {
-  tally: Tally,
+  pub readonly tally: Tally,
   // The best `top` communities, among others that haven't been weeded out yet.
   archive: Archive,
 }
 
 pub fn Ranking.new(top: Top, species_count: Size) -> Ranking {
-  Ranking { tally: Tally { top }, archive: Archive.new(max(species_count.bit_width(), 1)) }
+  Ranking { tally: Tally.new(top), archive: Archive.new(max(species_count.bit_width(), 1)) }
+}
+
+// Returns an empty ranking for the same search.
+pub fn Ranking.sibling(self) -> Ranking {
+  Ranking { tally: Tally.new(@tally.top), archive: Archive.new(@archive.position_bits) }
 }
 
 pub inline fn Ranking.min_size(self) -> Size { @tally.min_size }
@@ -71,14 +54,18 @@ fn Ranking.weed(edit self) {
 // are as large as the last of them, but didn't fit.
 pub data Largest { archives: List<Archive>, count: Int, unlisted_ties: Int, tie_size: Size }
 
-pub fn Ranking.finish(take self) -> Largest {
-  count = min(@tally.count, @tally.top)
-  Largest {
-    count,
-    unlisted_ties: @tally.count - count,
-    tie_size: @min_size(),
-    archives: [take @archive],
+pub fn Ranking.raise_min_size(edit self, size: Size) { @tally.raise_min_size(size) }
+
+// The rankings are of different communities, for the same `top`.
+pub fn Largest.of(take rankings: List<Ranking>) -> Largest {
+  var total = Tally.new(rankings[0].tally.top), archives = List<Archive>()
+  for one in take rankings {
+    total.include(one.tally)
+    archives.push(take one.archive)
   }
+
+  count = min(total.count, total.top)
+  Largest { archives, count, unlisted_ties: total.count - count, tie_size: total.min_size }
 }
 
 pub fn each_community(archives: [Archive], count: Int, visit: fn([Position])) {

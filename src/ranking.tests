@@ -16,7 +16,7 @@ fn rank(communities: [Community], top: Top) -> Ranking {
 }
 
 fn outcome(take ranking: Ranking) -> (List<Community>, Int) {
-  largest = ranking.finish()
+  largest = Largest.of([ranking])
   (communities_of(largest), largest.unlisted_ties)
 }
 
@@ -52,4 +52,14 @@ test "a ranking agrees with sorting everything" (masks: List<u8>, top: SmallTop)
   ranking = rank(offered, top)
   expect ranking.min_size() == if best.size == top { last_size } else { 1 }
   expect outcome(ranking) == (best, unlisted_ties)
+}
+
+test "rankings that share the offers add up to one that had them all" (
+  masks: List<u8>,
+  top: SmallTop,
+) {
+  offered = Set.of(masks.filter(mask => mask != 0)).keys().map(mask => bits_of(mask))
+  half = offered.size / 2
+  joint = Largest.of([rank(offered[..half], top), rank(offered[half..], top)])
+  expect (communities_of(joint), joint.unlisted_ties) == outcome(rank(offered, top))
 }

@@ -1,11 +1,20 @@
-// The search for the largest communities, which goes a round at a time.
+// The search for the largest communities, which goes a round at a time. Workers run side by side in
+// a round, and only hear from each other between rounds, so no result depends on their timing.
 import ./archive { Trail }
 import ./atlas { Atlas }
+import ./budget { Budget }
 import ./catalog { Position }
 import ./niche { Niches }
-import ./ranking { Largest, Ranking, Top }
+import ./ranking { Largest, Ranking }
 import ./region { Region }
-import ./worker { Task, Worker }
+import ./tally { Tally, Top }
+import ./worker { Task, Worker, is_more_promising }
+
+// It doesn't depend on the machine, so that a search takes the same steps on any.
+const worker_count = 8
+
+// How many regions each worker puts up for sharing after a round.
+const regions_shared = 16
 
 // These change how long a search takes, and never its answer. Tests set them low, so that a small
 // catalog takes the paths that a large one does.
@@ -13,10 +22,13 @@ pub data Tuning {
   species_per_cut: Size = 16,
   // A region is halved only if that rules out about this many species.
   min_gain: Size = 24,
-  steps_per_round: Size = 1024,
+  // One worker has the first round to itself, so that a small search starts no threads.
+  first_round: Budget = Budget { steps: 16_384, effort: 500_000 },
+  // This is for each worker.
+  round: Budget = Budget { steps: 4096, effort: 100_000 },
 }
 
-pub type Search { task: Task, tuning: Tuning, worker: Worker, pub readonly steps: Int = 0 }
+pub type Search { task: Task, tuning: Tuning, workers: List<Worker> }
 
 // The favorites have to be different species that all get along.
 pub fn Search.new(
@@ -36,14 +48,71 @@ pub fn Search.new(
     worker.accept(Region.whole(task.atlas))
   }
 
-  Search { task, tuning, worker }
+  Search { task, tuning, workers: [worker] }
 }
 
-pub fn Search.is_complete(self) -> Bool { @worker.is_idle() }
+pub fn Search.is_complete(self) -> Bool { @workers.all(worker => worker.is_idle()) }
+
+pub fn Search.steps(self) -> Int { @workers.sum(worker => worker.steps) }
 
 // Searches for a short while, and for no more than `max_steps` steps.
 pub fn Search.advance(edit self, max_steps: Int) {
-  @steps += @worker.work(@task, min(max_steps, @tuning.steps_per_round))
+  is_first = @steps() == 0
+  if not is_first { @confer() }
+
+  budget = if is_first { @tuning.first_round } else { @tuning.round }
+  if not is_first and max_steps / worker_count >= budget.steps {
+    @workers.parallel_each((_, edit worker) => worker.work(@task, budget))
+    return
+  }
+
+  // They take turns, which comes to the same thing unless the steps run out.
+  var steps_left = max_steps
+  for edit worker in @workers {
+    before = worker.steps
+    worker.work(@task, Budget { ..budget, steps: min(budget.steps, steps_left) })
+    steps_left -= worker.steps - before
+  }
 }
 
-pub fn Search.finish(take self) -> Largest { @worker.ranking.finish() }
+// Tells each worker how large a community now has to be, and evens out their work.
+fn Search.confer(edit self) {
+  while @workers.size < worker_count {
+    @workers.push(Worker.new(@task, @workers[0].ranking.sibling()))
+  }
+
+  var total = Tally.new(@workers[0].ranking.tally.top), pool = List<Region>()
+  for edit worker in @workers {
+    total.include(worker.ranking.tally)
+    worker.hand_over(regions_shared, edit pool)
+  }
+
+  for edit worker in @workers { worker.ranking.raise_min_size(total.min_size) }
+
+  pool.sort_with(is_more_promising)
+  for at, region in pool { @workers[at % worker_count].accept(region) }
+
+  @share_walks()
+}
+
+// Has each idle worker help the next one that has some of a walk to spare.
+fn Search.share_walks(edit self) {
+  var next = 0
+  for helper in 0..worker_count {
+    if not @workers[helper].is_idle() { continue }
+
+    for _ in 0..worker_count {
+      next = (next + 1) % worker_count
+      if @workers[next].can_share_walk() {
+        @workers.edit_two(next, helper, (edit busy, edit idle) => busy.share_walk(edit idle))
+        break
+      }
+    }
+  }
+}
+
+pub fn Search.finish(take self) -> Largest {
+  var rankings = List<Ranking>()
+  for worker in take @workers { rankings.push(take worker.ranking) }
+  Largest.of(rankings)
+}

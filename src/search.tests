@@ -1,4 +1,5 @@
 import /test/plain { Answer, Pairs }
+import ./catalog { Catalog }
 import ./samples { answer_of, pairs_of, random_catalog }
 
 type Small = Int where 0 <= it <= 40
@@ -13,7 +14,8 @@ fn FineTuning.tuning(self) -> Tuning {
   Tuning {
     species_per_cut: @species_per_cut,
     min_gain: @min_gain,
-    steps_per_round: @steps_per_round,
+    round: Budget { steps: @steps_per_round, effort: everything },
+    first_round: Budget { steps: 1, effort: everything },
   }
 }
 
@@ -50,4 +52,33 @@ test "the search agrees with the plain one, with and without favorites" (
   top = each(small_top, everything)
   search = Search.new(catalog.niches, favorites.map(at => Position(at)), top, tuning.tuning())
   expect complete(search) == plain.largest(pairs, top, favorites)
+}
+
+fn within(catalog: Catalog, tuning: FineTuning, limit: Int) -> Search {
+  var search = Search.new(catalog.niches, [], everything, tuning.tuning())
+  while not search.is_complete() and search.steps() < limit {
+    search.advance(limit - search.steps())
+  }
+
+  search
+}
+
+test "workers keep to a step limit, and one that's just enough changes nothing" (
+  seed: Int,
+  count: Small,
+  tuning: FineTuning,
+  shortfall: Few,
+) {
+  catalog = random_catalog(seed, count)
+  all = plain.largest(pairs_of(catalog), everything)
+  needed = within(catalog, tuning, everything).steps()
+  just_enough = within(catalog, tuning, needed)
+  expect just_enough.is_complete() and answer_of(just_enough.finish()) == all
+
+  limit = needed - shortfall
+  if limit < 0 { return }
+  cut_short = within(catalog, tuning, limit)
+  expect cut_short.steps() == limit and not cut_short.is_complete()
+  found = answer_of(cut_short.finish()).communities
+  expect found == all.communities.filter(community => found.has(community))
 }

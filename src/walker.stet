@@ -1,6 +1,7 @@
 // Bron-Kerbosch with pivots. It has a stack of its own, so it can pause after any step.
 import ./archive { Trail }
 import ./bit_set { Block, empty_block }
+import ./budget { Budget }
 import ./catalog { Position }
 import ./coloring
 import ./graph { Graph, Widths }
@@ -39,20 +40,47 @@ pub fn Walker.start(edit self, graph: Graph, members: [Position]) {
 
 pub fn Walker.is_done(self) -> Bool { @branches.is_empty() and not @is_at_root }
 
-// Offers the communities that it meets to the ranking, and returns how many steps it took. A step
-// looks at one partial community.
-pub simd fn Walker.walk(edit self, graph: Graph, max_steps: Int, edit ranking: Ranking) -> Int {
+pub fn Walker.can_share(self) -> Bool { @branches.size >= 2 }
+
+// Hands over half of its shallowest branches, which are likely to be the largest. It carries on as
+// if it had already been through them.
+pub fn Walker.share(edit self, graph: Graph) -> Walker {
+  require @can_share()
+
+  Branch { depth, member_count, .. } = @branches[0]
+  edit candidates = @candidates.chunk(depth, graph.widths.narrow)
+  edit excluded = @excluded.chunk(depth, graph.widths.wide)
+  var other = Walker { candidates: copy candidates[..], excluded: copy excluded[..] }
+  for member in @trail.members[..member_count] { other.trail.push(member) }
+
+  var kept = List<Branch>()
+  for at, branch in @branches {
+    if branch.depth == depth and at % 2 == 0 {
+      other.branches.push(Branch { ..branch, depth: 0 })
+      bit_set.flip(edit candidates, branch.vertex)
+      bit_set.flip(edit excluded, branch.vertex)
+    } else {
+      kept.push(branch)
+    }
+  }
+
+  @branches = kept
+  other
+}
+
+// Offers the communities that it meets to the ranking. A step looks at one partial community.
+pub simd fn Walker.walk(edit self, graph: Graph, edit budget: Budget, edit ranking: Ranking) {
   // The usual widths each get a copy of the code, which has no loops over blocks.
   widths = graph.widths
   if widths.wide == 1 {
     var sets = [empty_block; 4]
-    @walk_with(edit sets, graph, Widths { narrow: 1, wide: 1 }, max_steps, edit ranking)
+    @walk_with(edit sets, graph, Widths { narrow: 1, wide: 1 }, edit budget, edit ranking)
   } else if widths.narrow == 1 and widths.wide == 2 {
     var sets = [empty_block; 5]
-    @walk_with(edit sets, graph, Widths { narrow: 1, wide: 2 }, max_steps, edit ranking)
+    @walk_with(edit sets, graph, Widths { narrow: 1, wide: 2 }, edit budget, edit ranking)
   } else {
     var sets = List.filled(3 * widths.narrow + widths.wide, empty_block)
-    @walk_with(edit sets, graph, widths, max_steps, edit ranking)
+    @walk_with(edit sets, graph, widths, edit budget, edit ranking)
   }
 }
 
@@ -62,14 +90,12 @@ inline fn Walker.walk_with(
   edit sets: [Block],
   graph: Graph,
   widths: Widths,
-  max_steps: Int,
+  edit budget: Budget,
   edit ranking: Ranking,
-) -> Int {
+) {
   narrow = widths.narrow
-  var steps = 0
-  while steps < max_steps and not @is_done() {
-    steps += 1
-    sets.edit_split(2 * narrow, (edit spare, edit node) => {
+  while not budget.is_spent() and not @is_done() {
+    scanned = sets.edit_split(2 * narrow, (edit spare, edit node) => {
       @step(
         edit node[..narrow],
         edit node[narrow..],
@@ -79,11 +105,12 @@ inline fn Walker.walk_with(
         edit ranking,
       )
     })
-  }
 
-  steps
+    budget.take_step(effort: (32 + 12 * scanned) * narrow)
+  }
 }
 
+// Returns how many candidates it looked at.
 inline fn Walker.step(
   edit self,
   edit candidates: [Block],
@@ -92,20 +119,20 @@ inline fn Walker.step(
   edit scratch: [Block],
   graph: Graph,
   edit ranking: Ranking,
-) {
+) -> Size {
   widths = widths_of(candidates, excluded)
   depth = @enter_next(edit candidates, edit excluded, graph)
   count = bit_set.count(candidates)
-  if @trail.members.size + count < ranking.min_size() { return }
+  if @trail.members.size + count < ranking.min_size() { return 0 }
 
   var pivot = @absorb(edit candidates, edit excluded, count, graph, edit scratch)
   if pivot.branch_count == no_pivot {
     if bit_set.is_empty(excluded) { ranking.offer(edit @trail) }
-    return
+    return count
   }
 
   pivot.improve(excluded, candidates, graph)
-  if pivot.branch_count == 0 { return }
+  if pivot.branch_count == 0 { return count }
 
   // There are two sets that every large enough community has a member of, and either will do. One
   // is what's left uncolored by one color fewer than it needs. The other is the candidates that
@@ -122,6 +149,7 @@ inline fn Walker.step(
   }
 
   @push_branches(depth, candidates, excluded, choices)
+  count
 }
 
 inline fn widths_of(candidates: [Block], excluded: [Block]) -> Widths {

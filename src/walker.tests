@@ -1,6 +1,7 @@
 import random
 import /test/plain { Answer, Pairs }
-import ./ranking { Top }
+import ./tally { Top }
+import ./ranking { Largest }
 import ./samples { answer_of, graph_of }
 
 type Percent = Int where 0 <= it <= 100
@@ -29,9 +30,16 @@ fn start(pairs: Pairs, top: Top) -> Search {
   Search { graph, walker, ranking: Ranking.new(top, pairs.size) }
 }
 
+// Returns how many steps it took.
+fn Search.advance(edit self, max_steps: Int) -> Int {
+  var budget = Budget { steps: max_steps, effort: everything }
+  @walker.walk(@graph, edit budget, edit @ranking)
+  max_steps - budget.steps
+}
+
 fn complete(take search: Search) -> Answer {
-  while not search.walker.is_done() { _ = search.walker.walk(search.graph, 3, edit search.ranking) }
-  answer_of(search.ranking.finish())
+  while not search.walker.is_done() { _ = search.advance(max_steps: 3) }
+  answer_of(Largest.of([search.ranking]))
 }
 
 // The spec's words: every pair gets along, and no other species could join.
@@ -107,10 +115,10 @@ test "a search that's stopped early has only real communities, each once" (
 ) {
   pairs = random_pairs(seed, count, percent)
   var search = start(pairs, everything)
-  expect search.walker.walk(search.graph, max_steps, edit search.ranking) <= max_steps
+  expect search.advance(max_steps) <= max_steps
 
   is_complete = search.walker.is_done()
-  found = answer_of(search.ranking.finish()).communities
+  found = answer_of(Largest.of([search.ranking])).communities
   expect found.all(community => is_community(pairs, community))
   expect Set.of(found).size == found.size
   if is_complete { expect found == plain.largest(pairs, everything).communities }

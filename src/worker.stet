@@ -1,5 +1,6 @@
 // Works through regions, always taking next the one that could have the largest communities.
 import ./atlas { Atlas }
+import ./budget { Budget }
 import ./catalog { Position }
 import ./coloring
 import ./graph { Graph }
@@ -13,41 +14,63 @@ pub data Task { atlas: Atlas, favorites: List<Position>, min_gain: Size }
 pub type Worker {
   regions: Heap<Region> = Heap(),
   surveyor: Surveyor,
-  graph: Graph = Graph.of([], 0, (_, _) => 0),
+  // What the walker is searching. Other workers may be helping.
+  graph: Frozen<Graph>,
   walker: Walker = Walker.new(),
   pub ranking: Ranking,
+  pub readonly steps: Int = 0,
 }
 
 pub fn Worker.new(task: Task, take ranking: Ranking) -> Worker {
-  Worker { surveyor: Surveyor.new(task.atlas), ranking }
+  Worker {
+    surveyor: Surveyor.new(task.atlas),
+    graph: Frozen.of(Graph.of([], 0, (_, _) => 0)),
+    ranking,
+  }
 }
 
 pub fn Worker.is_idle(self) -> Bool { @walker.is_done() and @regions.is_empty() }
 
 pub inline fn Worker.accept(edit self, region: Region) { @regions.push(region, is_more_promising) }
 
-fn is_more_promising(a: Region, b: Region) -> Bool { a.bound > b.bound }
+pub fn is_more_promising(a: Region, b: Region) -> Bool { a.bound > b.bound }
 
-// Returns how many steps it took. A step looks at one region, or one partial community.
-pub fn Worker.work(edit self, task: Task, max_steps: Int) -> Int {
-  var steps = 0
-  while steps < max_steps and not @is_idle() {
+// Gives up its `count` most promising regions, or all that it has.
+pub fn Worker.hand_over(edit self, count: Size, edit pool: List<Region>) {
+  for _ in 0..count { pool.push(@regions.pop(is_more_promising) else return) }
+}
+
+pub fn Worker.can_share_walk(self) -> Bool { @walker.can_share() }
+
+pub fn Worker.share_walk(edit self, edit helper: Worker) {
+  require @can_share_walk(), helper.is_idle()
+
+  helper.walker = @walker.share(@graph)
+  helper.graph = @graph
+}
+
+// A step looks at one region, or one partial community.
+pub fn Worker.work(edit self, task: Task, allowance: Budget) {
+  var budget = allowance
+  while not budget.is_spent() and not @is_idle() {
     if @walker.is_done() {
-      @explore(task)
-      steps += 1
+      budget.take_step(effort: @explore(task))
     } else {
-      steps += @walker.walk(@graph, max_steps - steps, edit @ranking)
+      @walker.walk(@graph, edit budget, edit @ranking)
     }
   }
 
-  steps
+  @steps += allowance.steps - budget.steps
 }
 
-// Rules out the next region, or halves it, or starts to walk it.
-simd fn Worker.explore(edit self, task: Task) {
+// Rules out the next region, or halves it, or starts to walk it. Returns the effort that it took.
+simd fn Worker.explore(edit self, task: Task) -> Int {
   needed = @ranking.min_size() - task.favorites.size
   region = @regions.pop(is_more_promising) else panic("a worker that isn't idle has work")
-  if region.bound < needed { return @regions.clear() }
+  if region.bound < needed {
+    @regions.clear()
+    return 0
+  }
 
   @surveyor.enter(region, task.atlas)
   if not region.is_final and @surveyor.halves(region, task.atlas, task.min_gain) is some(halves) {
@@ -55,18 +78,26 @@ simd fn Worker.explore(edit self, task: Task) {
       if half.bound >= needed { @accept(half) }
     }
 
-    return
+    return 150 + 40 * task.atlas.width
   }
 
-  @graph = @surveyor.draw(region, task.atlas, needed)
+  graph = @surveyor.draw(region, task.atlas, needed)
+  effort = 200 * task.atlas.width
+    + 8 * @surveyor.settled.size
+    + graph.size * (40 + graph.candidates.size / 4)
 
   // Coloring gives a much closer bound. If another region then looks better, it goes first, in case
   // this one has millions of communities that the other's would push off the list.
   if not region.is_final {
-    closer = region.with_final_bound(@surveyor.settled.size + coloring.color_count(@graph))
-    if closer.bound < needed { return }
-    if @regions.peek() is some(next) and is_more_promising(next, closer) { return @accept(closer) }
+    closer = region.with_final_bound(@surveyor.settled.size + coloring.color_count(graph))
+    if closer.bound < needed { return effort }
+    if @regions.peek() is some(next) and is_more_promising(next, closer) {
+      @accept(closer)
+      return effort
+    }
   }
 
-  @walker.start(@graph, task.favorites + @surveyor.settled)
+  @walker.start(graph, task.favorites + @surveyor.settled)
+  @graph = Frozen.of(graph)
+  effort
 }
