@@ -82,11 +82,11 @@ inline fn cut_values(niches: [Niche], range: Size, count: Size) -> List<i16> {
   for one in niches { shared = shared.joined(one) }
 
   // `ends[at]` counts those that a cut at `lowest + at` would only just put above or below it.
-  (lowest, highest) = (Int(shared.high[range]) + 1, Int(shared.low[range]))
+  (lowest, highest) = (Int(shared.high(range)) + 1, Int(shared.low(range)))
   var values = List<i16>(), ends = List.filled(max(highest + 1 - lowest, 0), u32(0))
   for one in niches {
-    if one.low[range] >= lowest { ends[one.low[range] - lowest] += 1 }
-    if one.high[range] < highest { ends[one.high[range] + 1 - lowest] += 1 }
+    if one.low(range) >= lowest { ends[one.low(range) - lowest] += 1 }
+    if one.high(range) < highest { ends[one.high(range) + 1 - lowest] += 1 }
   }
 
   total = ends.sum(tally => Int(tally))
@@ -105,7 +105,7 @@ inline fn cut_values(niches: [Niche], range: Size, count: Size) -> List<i16> {
 // Those that need `value` or more are above the cut, and those that can't reach it are below.
 inline fn Atlas.cut_range(edit self, range: Size, value: i16) {
   var phantom = niche.vacant
-  phantom.high[range] = value - 1
+  phantom.ends[range_count + range] = value - 1
   @phantoms.push(phantom)
   add_set(edit @sides, @niches, shoal => shoal.starting_from(range, value))
   add_set(edit @sides, @niches, shoal => shoal.ending_before(range, value))

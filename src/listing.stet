@@ -2,11 +2,10 @@
 // Larger communities come first, and ties go by the catalog's order, which is alphabetical.
 import ./archive { Archive }
 import ./catalog { Position }
+import ./sorting { lanes }
 
 // A batch has about this many members in all, so that its text fits in a core's cache.
 pub const batch_members = 12_288
-
-const lanes = 16
 
 type Reference { key: u32, link: u32, archive: u32 }
 
@@ -82,7 +81,7 @@ fn Listing.load_next_size(edit self, archives: [Archive]) {
 
 fn sort_fully(edit references: [Reference], size: Size, archives: [Archive]) {
   order = Communities.of(references, size, archives).order
-  references.copy_from(order.map(at => references[at]))
+  references.copy_from(order.map(at => references[Int(at)]))
 }
 
 pub fn Batch.unpack(self, archives: [Archive]) -> Communities {
@@ -90,24 +89,20 @@ pub fn Batch.unpack(self, archives: [Archive]) -> Communities {
 }
 
 // Communities of one size, each with its members in ascending order.
-pub type Communities { size: Size, members: List<Position>, order: List<u32> }
+pub type Communities { size: Size, members: List<Position>, order: List<u64> }
 
 fn Communities.of(references: [Reference], size: Size, archives: [Archive]) -> Communities {
   members = members_of(references, size, archives)
-  var order = List.filled_by(references.size, at => u32(at)), start = 0
-  for ties in references.chunks_by(reference => reference.key) {
-    order[start..start + ties.size].sort_with(
-      (a, b) => members.chunk(a, size) < members.chunk(b, size)
-    )
-    start += ties.size
+  Communities {
+    size,
+    members,
+    order: sorting.order_of_rows(members, size, archives[0].position_bits),
   }
-
-  Communities { size, members, order }
 }
 
-pub fn Communities.count(self) -> Size { @order.size }
-
-pub inline fn Communities.get(self, at: Size) -> [Position] { @members.chunk(@order[at], @size) }
+pub fn Communities.in_order(self) -> List<[Position]> {
+  @order.map(at => @members.chunk(Int(at), @size))
+}
 
 // It works on 16 communities side by side, so that their reads overlap and a vector can sort them.
 simd fn members_of(references: [Reference], size: Size, archives: [Archive]) -> List<Position> {
@@ -123,46 +118,11 @@ simd fn members_of(references: [Reference], size: Size, archives: [Archive]) -> 
       }
     }
 
-    sort_lanes(edit columns)
+    sorting.sort_lanes(edit columns)
     for lane in 0..group.size {
       for at, edit member in members.chunk(start + lane, size) { member = columns[at][lane] }
     }
   }
 
   members
-}
-
-// Sorts each lane by Batcher's merge exchange (Knuth's Algorithm 5.2.2M), whose comparisons don't
-// depend on the values.
-inline fn sort_lanes(edit columns: [[Position; lanes]]) {
-  if columns.size < 2 { return }
-
-  widest = 1 << ((columns.size - 1).bit_width() - 1)
-  var run = widest
-  while run > 0 {
-    exchange_runs(edit columns, first: 0, run, distance: run)
-    var span = widest
-    while span > run {
-      exchange_runs(edit columns, first: run, run, distance: span - run)
-      span /= 2
-    }
-
-    run /= 2
-  }
-}
-
-// Orders each column of every other run with the one that's `distance` after it.
-inline fn exchange_runs(edit columns: [[Position; lanes]], first: Size, run: Size, distance: Size) {
-  var at = first
-  while at + distance < columns.size {
-    (a, b) = (columns[at], columns[at + distance])
-    var low = [Position(0); lanes], high = [Position(0); lanes]
-    for lane in 0..lanes {
-      (low[lane], high[lane]) = (min(a[lane], b[lane]), max(a[lane], b[lane]))
-    }
-
-    (columns[at], columns[at + distance]) = (low, high)
-    at += 1
-    at += (at ^ first) & run
-  }
 }

@@ -7,8 +7,7 @@ fn listed(archives: [Archive], count: Int, batch_size: Size) -> List<List<Positi
   var listing = Listing.new(archives, count, batch_size), all = List<List<Position>>()
   while listing.next(archives) is some(batch) {
     expect batch.rank == all.size
-    communities = batch.unpack(archives)
-    for at in 0..communities.count() { all.push(communities.get(at)) }
+    for members in batch.unpack(archives).in_order() { all.push(members) }
   }
 
   all

@@ -6,10 +6,16 @@ import ./species { Measure, Profile, Range, Salinity, Species, Temperament, Tent
 
 // Temperature, pH and hardness, numbered as in `Measure`, and then length.
 pub const range_count = 4
-pub const length_range = 3
+const end_count = 2 * range_count
+const unlimited = i16.max_value()
 
 // Two niches fit if each of their ranges overlap, and neither shuns a trait of the other's.
-pub data Niche { low: [i16; range_count], high: [i16; range_count], traits: u16, shuns: u16 }
+pub data Niche {
+  // The low end of each range and then the high ends, which makes one small vector.
+  ends: [i16; end_count],
+  traits: u16,
+  shuns: u16,
+}
 
 pub const fresh: u16 = 1 << 0
 pub const brackish: u16 = 1 << 1
@@ -25,7 +31,11 @@ pub const holds_middle: u16 = 1 << 10
 pub const holds_bottom: u16 = 1 << 11
 
 // The niche of a group with no members, which every species fits.
-pub const vacant = Niche { low: [0; range_count], high: [32_767; range_count], traits: 0, shuns: 0 }
+pub const vacant = Niche {
+  ends: [0, 0, 0, 0, unlimited, unlimited, unlimited, unlimited],
+  traits: 0,
+  shuns: 0,
+}
 
 // A species fits its own niche unless it would clash with its twin.
 pub fn Niche.of(fish: Profile) -> Niche {
@@ -40,8 +50,16 @@ pub fn Niche.of(fish: Profile) -> Niche {
   ground = if fish.temperament is :territorial | :aggressive { zone_trait(fish.zone) } else { 0 }
   (fins, nippers) = if fish.fins is :long { (long_fins, nippy) } else { (u16(0), u16(0)) }
   Niche {
-    low: [fish.low[0], fish.low[1], fish.low[2], shortest_safe],
-    high: [fish.high[0], fish.high[1], fish.high[2], fish.length],
+    ends: [
+      fish.low[0],
+      fish.low[1],
+      fish.low[2],
+      shortest_safe,
+      fish.high[0],
+      fish.high[1],
+      fish.high[2],
+      fish.length,
+    ],
     traits: water | temperament_trait(fish.temperament) | fins | ground,
     shuns: ((fresh | brackish | marine) ^ water) | shunned_by(fish.temperament) | nippers | ground,
   }
@@ -80,45 +98,49 @@ fn shunned_by(temperament: Temperament) -> u16 {
 
 pub inline fn Niche.shuns_any_of(self, other: Niche) -> Bool { (@shuns & other.traits) != 0 }
 
-pub inline fn Niche.has_empty_range(self) -> Bool {
-  var is_empty = false
-  for range in 0..range_count { is_empty = is_empty | (@low[range] > @high[range]) }
-  is_empty
+pub inline fn Niche.low(self, range: Size) -> i16 { @ends[range] }
+
+pub inline fn Niche.high(self, range: Size) -> i16 { @ends[range_count + range] }
+
+pub inline fn Niche.overlaps(self, other: Niche) -> Bool {
+  var gaps: i16 = 0
+  for end in 0..end_count {
+    opposite = other.ends[end ^ range_count]
+    is_gap = if end < range_count { @ends[end] > opposite } else { opposite > @ends[end] }
+    gaps |= if is_gap { 1 } else { 0 }
+  }
+
+  gaps == 0
 }
 
 pub inline fn Niche.fits(self, other: Niche) -> Bool {
-  var fits = not other.shuns_any_of(self)
-  for range in 0..range_count {
-    fits = fits & (@low[range] <= other.high[range]) & (other.low[range] <= @high[range])
-  }
-
-  fits
+  @overlaps(other) & (not other.shuns_any_of(self))
 }
 
 // Returns the niche of both together.
 pub inline fn Niche.joined(self, other: Niche) -> Niche {
-  var both = Niche { ..self, traits: @traits | other.traits, shuns: @shuns | other.shuns }
-  for range in 0..range_count {
-    both.low[range] = max(@low[range], other.low[range])
-    both.high[range] = min(@high[range], other.high[range])
+  var ends = [i16(0); end_count]
+  for end in 0..end_count {
+    (a, b) = (@ends[end], other.ends[end])
+    ends[end] = if end < range_count { max(a, b) } else { min(a, b) }
   }
 
-  both
+  Niche { ends, traits: @traits | other.traits, shuns: @shuns | other.shuns }
 }
 
 // Returns a niche that fits whatever fits either of them.
 pub inline fn Niche.widened(self, other: Niche) -> Niche {
-  var either = Niche { ..self, traits: @traits & other.traits, shuns: @shuns & other.shuns }
-  for range in 0..range_count {
-    either.low[range] = min(@low[range], other.low[range])
-    either.high[range] = max(@high[range], other.high[range])
+  var ends = [i16(0); end_count]
+  for end in 0..end_count {
+    (a, b) = (@ends[end], other.ends[end])
+    ends[end] = if end < range_count { min(a, b) } else { max(a, b) }
   }
 
-  either
+  Niche { ends, traits: @traits & other.traits, shuns: @shuns & other.shuns }
 }
 
 pub inline fn Niche.range(self, measure: Measure) -> Range {
-  Range { low: Tenths.units(@low[Int(measure)]), high: Tenths.units(@high[Int(measure)]) }
+  Range { low: Tenths.units(@low(Int(measure))), high: Tenths.units(@high(Int(measure))) }
 }
 
 // This is for a group that gets along, and so has just one salinity.
@@ -158,14 +180,17 @@ const empty_shoal = Shoal {
 
 // Returns a bit for each of the 32 that fits.
 pub inline fn Shoal.fitting(self, niche: Niche) -> u32 {
-  masks.bitmask_x32(k => {
-    var fits = (@traits[k] & niche.shuns) == 0
-    for range in 0..range_count {
-      fits = fits & (@low[range][k] <= niche.high[range]) & (niche.low[range] <= @high[range][k])
+  // It's negative wherever there's a gap between two ranges. Subtracting can use more of a
+  // processor's units at once than comparing can.
+  var slack = [i16(0); shoal_size]
+  for range in 0..range_count {
+    (low, high) = (niche.low(range), niche.high(range))
+    for k in 0..shoal_size {
+      slack[k] |= (high -% @low[range][k]) | (@high[range][k] -% low)
     }
+  }
 
-    fits
-  })
+  masks.bitmask_x32(k => (slack[k] >= 0) & ((@traits[k] & niche.shuns) == 0))
 }
 
 pub inline fn Shoal.starting_from(self, range: Size, value: i16) -> u32 {
@@ -209,8 +234,8 @@ pub inline fn Niches.push(edit self, niche: Niche) {
   edit shoal = @shoals[@each.size / shoal_size]
   shoal.traits[k] = niche.traits
   for range in 0..range_count {
-    shoal.low[range][k] = niche.low[range]
-    shoal.high[range][k] = niche.high[range]
+    shoal.low[range][k] = niche.low(range)
+    shoal.high[range][k] = niche.high(range)
   }
 
   @each.push(niche)
@@ -220,4 +245,17 @@ pub inline fn Niches.count_fitting(self, niche: Niche) -> Int {
   var count = 0
   for shoal in @shoals { count += shoal.fitting(niche).count_ones() }
   count
+}
+
+pub inline fn Niches.only_fitting(self, niche: Niche) -> Niches {
+  var kept = Niches.with_room(@count_fitting(niche))
+  for at, shoal in @shoals {
+    var bits = shoal.fitting(niche)
+    while bits != 0 {
+      kept.push(@each[at * shoal_size + bits.trailing_zeros()])
+      bits &= bits - 1
+    }
+  }
+
+  kept
 }

@@ -71,7 +71,6 @@ pub fn Largest.of(take rankings: List<Ranking>) -> Largest {
 pub fn each_community(archives: [Archive], count: Int, visit: fn([Position])) {
   var listing = Listing.new(archives, count)
   while listing.next(archives) is some(batch) {
-    communities = batch.unpack(archives)
-    for at in 0..communities.count() { visit(communities.get(at)) }
+    for members in batch.unpack(archives).in_order() { visit(members) }
   }
 }

@@ -58,33 +58,31 @@ fn count_of(count: Int, one: Str, many: Str) -> Text {
 
 // Checks each community of the batch, and returns their text.
 pub simd fn Report.describe(self, batch: Batch, catalog: Catalog) -> List<u8> {
-  communities = batch.unpack(@largest.archives)
+  unpacked = batch.unpack(@largest.archives)
+  communities = unpacked.in_order()
   size_phrase = ". {batch.size.with_commas()} species in "
   var text = List<u8>()
-  text.reserve(communities.count() * (batch.size * (catalog.names.mean_size() + 5) + line_width))
-  for at in 0..communities.count() {
-    members = communities.get(at)
-    tank = Tank.of(catalog, @favorites, members)
-      else panic("the search found a group that isn't a community")
-
+  text.reserve(communities.size * (batch.size * (catalog.names.mean_size() + 5) + line_width))
+  for at, checked in tank.tanks_for(catalog, @favorites, communities) {
+    water = checked else panic("the search found a group that isn't a community")
     text.push('\n')
     text.extend_number(batch.rank + at + 1, 10)
     text.extend(size_phrase)
-    add_water(edit text, tank)
-    add_names(edit text, catalog.names, members)
+    add_water(edit text, water)
+    add_names(edit text, catalog.names, communities[at])
   }
 
   text
 }
 
-inline fn add_water(edit text: List<u8>, tank: Tank) {
-  text.extend(tank.salinity.name)
+inline fn add_water(edit text: List<u8>, water: Tank) {
+  text.extend(water.salinity.name)
   text.extend(" water at ")
-  tank.temperature.add_to(edit text)
+  water.temperature.add_to(edit text)
   text.extend(" °C, pH ")
-  tank.ph.add_to(edit text)
+  water.ph.add_to(edit text)
   text.extend(", ")
-  tank.hardness.add_to(edit text)
+  water.hardness.add_to(edit text)
   text.extend(" dGH")
 }
 

@@ -2,7 +2,7 @@
 // and works out the water that suits all of it.
 import ./catalog { Catalog, Position }
 import ./compatibility { gets_along }
-import ./niche
+import ./niche { Niche }
 import ./species { Measure, Range, Salinity }
 
 pub type Tank {
@@ -38,52 +38,99 @@ spec fn suits(range: Range, catalog: Catalog, members: [Position], measure: Meas
   }
 }
 
-// Returns none unless the members are a community, in ascending order, that has all the favorites.
-pub inline fn Tank.of(catalog: Catalog, favorites: [Position], members: [Position]) -> Tank? {
-  require members.size > 0, members.all(member => member < catalog.size())
+spec fn is_community(catalog: Catalog, favorites: [Position], members: [Position]) -> Bool {
+  members.size > 0
+    and ascend(members)
+    and all_get_along(catalog, members)
+    and nobody_could_join(catalog, members)
+    and favorites.all(favorite => members.has(favorite))
+}
 
-  tested claim (result is not none)
-    == (ascend(members)
-      and all_get_along(catalog, members)
-      and nobody_could_join(catalog, members)
-      and favorites.all(favorite => members.has(favorite)))
-  tested claim if result is some(tank) {
-    members.all(member => catalog.species(member).salinity == tank.salinity)
-      and suits(tank.temperature, catalog, members, :temperature)
-      and suits(tank.ph, catalog, members, :ph)
-      and suits(tank.hardness, catalog, members, :hardness)
+spec fn is_home(tank: Tank, catalog: Catalog, members: [Position]) -> Bool {
+  members.all(member => catalog.species(member).salinity == tank.salinity)
+    and suits(tank.temperature, catalog, members, :temperature)
+    and suits(tank.ph, catalog, members, :ph)
+    and suits(tank.hardness, catalog, members, :hardness)
+}
+
+// The same from the catalog's columns, in case `Species.range` mixes them up.
+spec fn is_within_limits(tank: Tank, catalog: Catalog, members: [Position]) -> Bool {
+  every member in members {
+    fish = catalog.species(member)
+    fish.min_temp_c <= tank.temperature.low
+      and tank.temperature.high <= fish.max_temp_c
+      and fish.min_ph <= tank.ph.low
+      and tank.ph.high <= fish.max_ph
+      and fish.min_dgh <= tank.hardness.low
+      and tank.hardness.high <= fish.max_dgh
+  }
+}
+
+// Returns a tank for each group that's a community, in ascending order, with all of the favorites.
+// It's quickest if the groups are alike.
+pub simd fn tanks_for(
+  catalog: Catalog,
+  favorites: [Position],
+  groups: [[Position]],
+) -> List<Tank?> {
+  tested claim result.size == groups.size and every at in 0..groups.size {
+    (result[at] is not none) == is_community(catalog, favorites, groups[at])
   }
 
-  // The same from the catalog's columns, in case `Species.range` mixes them up.
-  tested claim if result is some(tank) {
-    every member in members {
-      fish = catalog.species(member)
-      fish.min_temp_c <= tank.temperature.low
-        and tank.temperature.high <= fish.max_temp_c
-        and fish.min_ph <= tank.ph.low
-        and tank.ph.high <= fish.max_ph
-        and fish.min_dgh <= tank.hardness.low
-        and tank.hardness.high <= fish.max_dgh
-    }
+  tested claim every at in 0..groups.size {
+    if result[at] is some(tank) { is_home(tank, catalog, groups[at]) }
   }
 
-  var shared = niche.vacant, is_sound = true, previous = -1, rival_count = 0
+  tested claim every at in 0..groups.size {
+    if result[at] is some(tank) { is_within_limits(tank, catalog, groups[at]) }
+  }
+
+  var summaries = List<Summary>()
+  summaries.reserve_exact(groups.size)
+  for members in groups {
+    summaries.push(summarize(catalog.niches.each, favorites, members))
+  }
+
+  // Most of the catalog fits none of the groups, and one pass shows that for all of them.
+  var of_any = summaries.first()?.shared else niche.vacant
+  for summary in summaries { of_any = of_any.widened(summary.shared) }
+  nearby = catalog.niches.only_fitting(of_any)
+
+  var tanks = List<Tank?>()
+  tanks.reserve_exact(groups.size)
+  for summary in summaries {
+    // Any species that fits the group's niche, and isn't a member, could join.
+    is_full = nearby.count_fitting(summary.shared) == summary.fitting_members
+    tanks.push(if summary.is_sound and is_full { Tank.of(summary.shared) } else { none })
+  }
+
+  tanks
+}
+
+type Summary {
+  shared: Niche,
+  // It's all that a community has to be, except that there may be room for more.
+  is_sound: Bool,
+  // If it's sound, its members fit its niche, apart from those that would clash with a twin.
+  fitting_members: Int,
+}
+
+inline fn summarize(niches: [Niche], favorites: [Position], members: [Position]) -> Summary {
+  var shared = niche.vacant, previous = -1, fitting_members = 0
+  var is_sound = members.size > 0 and favorites.all(favorite => members.has(favorite))
   for member in members {
-    own = catalog.niches.each[member]
+    own = niches[member]
     is_sound = is_sound & (previous < member) & (not own.shuns_any_of(shared))
-    rival_count += Int(own.shuns_any_of(own))
+    fitting_members += Int(not own.shuns_any_of(own))
     (shared, previous) = (shared.joined(own), member)
   }
 
   // Ranges that overlap in pairs all overlap, since the highest low end is one species' and the
   // lowest high end is another's.
-  if not is_sound or shared.has_empty_range() { return none }
-  if not favorites.all(favorite => members.has(favorite)) { return none }
+  Summary { shared, is_sound: is_sound and shared.overlaps(shared), fitting_members }
+}
 
-  // The members fit the group's niche, apart from those that would clash with a twin. Any other
-  // species that fits could join.
-  if catalog.niches.count_fitting(shared) != members.size - rival_count { return none }
-
+inline fn Tank.of(shared: Niche) -> Tank {
   Tank {
     salinity: shared.salinity(),
     temperature: shared.range(:temperature),

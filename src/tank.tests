@@ -9,8 +9,12 @@ const four = catalog_of([
   Species { ..fish("3 Hard"), min_dgh: 12, max_dgh: 20 },
 ])
 
+fn tank(favorites: [Position], members: [Position]) -> Tank? {
+  tanks_for(four, favorites, [members])[0]
+}
+
 test "a community gets the widest ranges that suit all of it" {
-  expect Tank.of(four, [], [0, 1, 3]) == Tank {
+  expect tank([], [0, 1, 3]) == Tank {
     salinity: :fresh,
     temperature: Range { low: 25, high: 26 },
     ph: Range { low: 6, high: 7 },
@@ -19,25 +23,30 @@ test "a community gets the widest ranges that suit all of it" {
 }
 
 test "a group with a clash, or with room for another species, isn't a community" {
-  expect Tank.of(four, [], [0, 1, 2, 3]) is none
-  expect Tank.of(four, [], [0, 1]) is none
+  expect tank([], [0, 1, 2, 3]) is none
+  expect tank([], [0, 1]) is none
 }
 
 test "a community has to have the favorites" {
-  expect Tank.of(four, [3, 1], [0, 1, 3]) is not none
-  expect Tank.of(four, [3, 2], [0, 1, 3]) is none
+  expect tank([3, 1], [0, 1, 3]) is not none
+  expect tank([3, 2], [0, 1, 3]) is none
 }
 
 test "a member can't be listed twice, or out of order" {
-  expect Tank.of(four, [], [0, 1, 1]) is none
-  expect Tank.of(four, [], [1, 0, 3]) is none
+  expect tank([], [0, 1, 1]) is none
+  expect tank([], [1, 0, 3]) is none
 }
 
 test "of all the subsets of a catalog, just the plain search's communities pass" (seed: Int) {
   catalog = random_catalog(seed, 7, variety: 3)
   expected = plain.all_communities(pairs_of(catalog))
-  for subset in 1..1 << 7 {
-    group = List.filled_by(7, at => Size(at)).filter(at => ((subset >> at) & 1) == 1)
-    expect (Tank.of(catalog, [], group.map(at => Position(at))) is not none) == expected.has(group)
+  groups = List.filled_by(1 << 7, subset => {
+    List.filled_by(7, at => Position(at)).filter(at => ((subset >> at) & 1) == 1)
+  })
+
+  for batch in groups.chunks(each(1, 3, groups.size)) {
+    for at, found in tanks_for(catalog, [], batch.map(group => group[..])) {
+      expect (found is not none) == expected.has(batch[at].map(member => Size(member)))
+    }
   }
 }
