@@ -3,6 +3,7 @@ import csv
 import unicode
 import ./names { Names }
 import ./niche { Niches }
+import ./simple_csv
 import ./species { Profile, Species }
 
 // The species are in alphabetical order, and everything else refers to one by its position here.
@@ -20,19 +21,46 @@ pub RepeatedName is Shown {
   fn text(self) -> Text { "more than one species is named \"{@name}\"" }
 }
 
-pub fn Catalog.of(take species: List<Species>) -> Catalog {
-  var keys = Set<Text>()
-  for one in species {
-    if not keys.add(unicode.name_key(one.name)) { fail RepeatedName { name: one.name } }
+pub fn Catalog.of(species: [Species]) -> Catalog {
+  Catalog.of_rows(species.map(one => one.name[..]), species.map(one => one.profile()))
+}
+
+fn Catalog.of_rows(names: [Str], unsorted: [Profile]) -> Catalog {
+  require names.size == unsorted.size
+
+  order = alphabetical_order(names)
+  profiles = order.map(row => unsorted[row])
+  Catalog { names: Names.of(order.map(row => names[row])), profiles, niches: Niches.of(profiles) }
+}
+
+// It fails with the first name that repeats an earlier one.
+fn alphabetical_order(names: [Str]) -> List<Position> {
+  var text = "", starts: List<Size> = [0]
+  text.reserve(names.sum(name => name.size))
+  starts.reserve_exact(names.size)
+  for name in names {
+    add_key(edit text, name)
+    starts.push(text.size)
   }
 
-  species.sort_by(one => unicode.name_key(one.name))
-  profiles = species.map(one => one.profile())
-  Catalog {
-    names: Names.of(species.map(one => one.name[..])),
-    profiles,
-    niches: Niches.of(profiles),
+  keys = List.filled_by(names.size, row => text.bytes[starts[row]..starts[row + 1]])
+  order = List.filled_by(names.size, row => Position(row)).sorted_by(row => keys[row])
+  var first_repeat = names.size
+  for at in 1..order.size {
+    if keys[order[at - 1]] == keys[order[at]] { first_repeat = min(first_repeat, order[at]) }
   }
+
+  if names.get(first_repeat) is some(name) { fail RepeatedName { name } }
+  order
+}
+
+// Adds what `unicode.name_key` would return, without allocating if the name is ASCII.
+fn add_key(edit text: Text, name: Str) {
+  if not name.is_ascii() { return text.add(unicode.name_key(name)) }
+
+  start = text.size
+  text.add(name.trim())
+  text.lower_from(start)
 }
 
 pub fn Catalog.size(self) -> Size { @profiles.size }
@@ -42,6 +70,11 @@ pub fn Catalog.species(self, at: Size) -> Species { @profiles[at].named(@names.g
 pub fn Catalog.all_species(self) -> List<Species> { List.filled_by(@size(), at => @species(at)) }
 
 pub fn Catalog.from_csv(text: Str) -> Catalog {
+  rows = simple_csv.read(text) else return Catalog.from_any_csv(text)
+  Catalog.of_rows(rows.names, rows.profiles)
+}
+
+fn Catalog.from_any_csv(text: Str) -> Catalog {
   var species = csv.decode<Species>(text, ',')
 
   // allow(slow-guard): it reads each name just once more

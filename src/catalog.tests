@@ -1,4 +1,5 @@
-import ./samples { fish }
+import ./samples { fish, random_catalog }
+import ./species { is_printable_name }
 
 const header = "name,length_cm,temperament,diet,fins,zone,salinity,"
   + "min_temp_c,max_temp_c,min_ph,max_ph,min_dgh,max_dgh\n"
@@ -45,4 +46,72 @@ test "a faulty catalog is refused, with the reason" {
   expect problem(row + "Barb,5\n")
     == "a row has a different number of cells than the header, on line 3"
   expect problem(row.replace("peaceful", "grumpy")).starts_with("temperament: must be one of")
+}
+
+test "the first name to repeat is the one that's reported" {
+  rows = ["b", "a", "c", "B", "A", "b "].map(name => row.replace("Tetra", name)).join("")
+  expect problem(rows) == "more than one species is named \"B\""
+}
+
+test "a key is the library's" (name: Text) {
+  var key = ""
+  if is_printable_name(name) {
+    add_key(edit key, name)
+    expect key == unicode.name_key(name)
+  }
+}
+
+fn outcome(text: Str, is_quick: Bool) -> Text {
+  catalog = (if is_quick { Catalog.from_csv(text) } else { Catalog.from_any_csv(text) }) catch e {
+    return "{e}"
+  }
+
+  catalog.to_csv()
+}
+
+const oddities = [
+  "",
+  " ",
+  ",",
+  ".",
+  "\"",
+  "\r",
+  "\n",
+  "\r\n",
+  "\t",
+  "0",
+  "9",
+  "00",
+  "2000",
+  "1000.1",
+  "-",
+  "+",
+  "e1",
+  "é",
+  "\u{a0}",
+  "\u{85}",
+  "\u{feff}",
+  "\u{7f}",
+  "top",
+  "Tetra",
+]
+
+test "usual catalogs are read by the quick reader, as by the full one" (seed: Int) {
+  usual = random_catalog(seed, 8, variety: 200).to_csv().replace("Fish 000003", " Émeraude\u{a0}")
+  text = each(usual, usual.replace("\n", "\r\n"), "{usual.trim_end()}")
+  expect simple_csv.read(text) is not none
+  expect outcome(text, is_quick: true) == outcome(text, is_quick: false)
+}
+
+test "the quick reader and the full one agree, whatever is put in a row or over part of it" {
+  rows = row + row.replace("Tetra,5", "Barb,12.5")
+  oddity = each(oddities)
+  for at in 0..=rows.size {
+    for replaced in [0, 1, 2] {
+      text = "{header}{rows[..at]}{oddity}{rows[min(at + replaced, rows.size)..]}"
+      if simple_csv.read(text) is not none {
+        expect outcome(text, is_quick: true) == outcome(text, is_quick: false)
+      }
+    }
+  }
 }

@@ -37,7 +37,7 @@ pub data Species {
 
 pub Species is csv.Csv
 
-fn is_printable_name(name: Str) -> Bool {
+pub fn is_printable_name(name: Str) -> Bool {
   not unicode.trim(name).is_empty() and not name.chars.any(char => char.is_unsafe_to_print())
 }
 
