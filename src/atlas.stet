@@ -104,9 +104,7 @@ inline fn cut_values(niches: [Niche], range: Size, count: Size) -> List<i16> {
 
 // Those that need `value` or more are above the cut, and those that can't reach it are below.
 inline fn Atlas.cut_range(edit self, range: Size, value: i16) {
-  var phantom = niche.vacant
-  phantom.ends[range_count + range] = value - 1
-  @phantoms.push(phantom)
+  @phantoms.push(Niche.up_to(range, value - 1))
   add_set(edit @sides, @niches, shoal => shoal.starting_from(range, value))
   add_set(edit @sides, @niches, shoal => shoal.ending_before(range, value))
 }
@@ -140,6 +138,12 @@ pub inline fn Atlas.above(self, cut: Size) -> [Block] { @sides.chunk(2 * cut, @w
 
 // This may have numbers past the last species too.
 pub inline fn Atlas.below(self, cut: Size) -> [Block] { @sides.chunk(2 * cut + 1, @width) }
+
+// Makes `set` what's left of `from` without those on some sides of cuts. The side above a cut has
+// twice its number, and the side below has the next.
+pub inline fn Atlas.remove_sides(self, edit set: [Block], from: [Block], sides: [u16]) {
+  bit_set.set_to_remainder(edit set, from, @sides, sides)
+}
 
 pub inline fn Atlas.everyone(self) -> [Block] { @groups.chunk(0, @width) }
 

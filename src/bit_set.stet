@@ -54,17 +54,43 @@ pub inline fn count(set: [Block]) -> Size { overlap(set, set) }
 pub inline fn overlap(a: [Block], b: [Block]) -> Size {
   require a.size == b.size
 
+  count_lanes(a.size, (at, lane) => a[at][lane] & b[at][lane])
+}
+
+// Returns how many numbers are in `set` and in at least one of the others.
+pub inline fn overlap_either(set: [Block], a: [Block], b: [Block]) -> Size {
+  require a.size == set.size, b.size == set.size
+
+  count_lanes(set.size, (at, lane) => set[at][lane] & (a[at][lane] | b[at][lane]))
+}
+
+inline fn count_lanes(width: Size, bits: fn(Size, Size) -> u32) -> Size {
   // These sums could wrap only with 2^32 species, which is more than a `Position` can number.
   var counts = empty_block
-  for at, block in a {
+  for at in 0..width {
     for lane in 0..lanes {
-      counts[lane] = counts[lane] +% u32((block[lane] & b[at][lane]).count_ones())
+      counts[lane] = counts[lane] +% u32(bits(at, lane).count_ones())
     }
   }
 
   var total: u32 = 0
   for lane in 0..lanes { total = total +% counts[lane] }
   total
+}
+
+// Makes `set` what's left of `from` without some of the sets that lie side by side in `sets`.
+pub inline fn set_to_remainder(edit set: [Block], from: [Block], sets: [Block], chosen: [u16]) {
+  require from.size == set.size
+
+  for at in 0..set.size {
+    var block = from[at]
+    for number in chosen {
+      other = sets[number * set.size + at]
+      for lane in 0..lanes { block[lane] &= ~other[lane] }
+    }
+
+    set[at] = block
+  }
 }
 
 pub inline fn set_to(edit set: [Block], other: [Block]) { update(edit set, other, (_, y) => y) }

@@ -11,7 +11,8 @@ const unlimited = i16.max_value()
 
 // Two niches fit if each of their ranges overlap, and neither shuns a trait of the other's.
 pub data Niche {
-  // The low end of each range and then the high ends, which makes one small vector.
+  // The low end of each range, and then the high ends negated. That makes one small vector, in
+  // which the larger of two numbers is always the stricter.
   ends: [i16; end_count],
   traits: u16,
   shuns: u16,
@@ -32,7 +33,7 @@ pub const holds_bottom: u16 = 1 << 11
 
 // The niche of a group with no members, which every species fits.
 pub const vacant = Niche {
-  ends: [0, 0, 0, 0, unlimited, unlimited, unlimited, unlimited],
+  ends: [0, 0, 0, 0, -unlimited, -unlimited, -unlimited, -unlimited],
   traits: 0,
   shuns: 0,
 }
@@ -55,10 +56,10 @@ pub fn Niche.of(fish: Profile) -> Niche {
       fish.low[1],
       fish.low[2],
       shortest_safe,
-      fish.high[0],
-      fish.high[1],
-      fish.high[2],
-      fish.length,
+      -fish.high[0],
+      -fish.high[1],
+      -fish.high[2],
+      -fish.length,
     ],
     traits: water | temperament_trait(fish.temperament) | fins | ground,
     shuns: ((fresh | brackish | marine) ^ water) | shunned_by(fish.temperament) | nippers | ground,
@@ -100,17 +101,21 @@ pub inline fn Niche.shuns_any_of(self, other: Niche) -> Bool { (@shuns & other.t
 
 pub inline fn Niche.low(self, range: Size) -> i16 { @ends[range] }
 
-pub inline fn Niche.high(self, range: Size) -> i16 { @ends[range_count + range] }
+pub inline fn Niche.high(self, range: Size) -> i16 { 0 -% @ends[range_count + range] }
+
+pub fn Niche.up_to(range: Size, high: i16) -> Niche {
+  var niche = vacant
+  niche.ends[range_count + range] = -high
+  niche
+}
 
 pub inline fn Niche.overlaps(self, other: Niche) -> Bool {
-  var gaps: i16 = 0
+  var widest_gap = i16.min_value()
   for end in 0..end_count {
-    opposite = other.ends[end ^ range_count]
-    is_gap = if end < range_count { @ends[end] > opposite } else { opposite > @ends[end] }
-    gaps |= if is_gap { 1 } else { 0 }
+    widest_gap = max(widest_gap, @ends[end] +% other.ends[end ^ range_count])
   }
 
-  gaps == 0
+  widest_gap <= 0
 }
 
 pub inline fn Niche.fits(self, other: Niche) -> Bool {
@@ -120,22 +125,14 @@ pub inline fn Niche.fits(self, other: Niche) -> Bool {
 // Returns the niche of both together.
 pub inline fn Niche.joined(self, other: Niche) -> Niche {
   var ends = [i16(0); end_count]
-  for end in 0..end_count {
-    (a, b) = (@ends[end], other.ends[end])
-    ends[end] = if end < range_count { max(a, b) } else { min(a, b) }
-  }
-
+  for end in 0..end_count { ends[end] = max(@ends[end], other.ends[end]) }
   Niche { ends, traits: @traits | other.traits, shuns: @shuns | other.shuns }
 }
 
 // Returns a niche that fits whatever fits either of them.
 pub inline fn Niche.widened(self, other: Niche) -> Niche {
   var ends = [i16(0); end_count]
-  for end in 0..end_count {
-    (a, b) = (@ends[end], other.ends[end])
-    ends[end] = if end < range_count { min(a, b) } else { max(a, b) }
-  }
-
+  for end in 0..end_count { ends[end] = min(@ends[end], other.ends[end]) }
   Niche { ends, traits: @traits & other.traits, shuns: @shuns & other.shuns }
 }
 

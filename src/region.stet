@@ -57,15 +57,24 @@ pub fn Surveyor.new(atlas: Atlas) -> Surveyor {
 }
 
 pub inline fn Surveyor.enter(edit self, region: Region, atlas: Atlas) {
-  bit_set.set_to(edit @within_reach, atlas.everyone())
+  var sides = [u16(0); axis_count], count = 0
   for axis, cut in region.start {
-    if cut > atlas.first_cut[axis] { bit_set.remove_all(edit @within_reach, atlas.below(cut - 1)) }
+    if cut > atlas.first_cut[axis] {
+      sides[count] = 2 * cut - 1
+      count += 1
+    }
   }
 
-  bit_set.set_to(edit @residents, @within_reach)
+  atlas.remove_sides(edit @within_reach, atlas.everyone(), sides[..count])
+  count = 0
   for axis, cut in region.end {
-    if cut < atlas.first_cut[axis + 1] { bit_set.remove_all(edit @residents, atlas.above(cut)) }
+    if cut < atlas.first_cut[axis + 1] {
+      sides[count] = 2 * cut
+      count += 1
+    }
   }
+
+  atlas.remove_sides(edit @residents, @within_reach, sides[..count])
 }
 
 // Cuts the region that was entered through the middle of the axis where that rules out the most
@@ -80,29 +89,29 @@ pub inline fn Surveyor.halves(
   bit_set.set_to(edit @scratch, @residents)
   bit_set.remove_all(edit @scratch, atlas.rivals())
 
-  var best = Choice { axis: 0, cut: 0, above: 0, below: 0 }, gain = 0
+  var best = Choice { axis: 0, cut: 0, gain: 0 }, gain = 0
   for axis in 0..axis_count {
     if region.start[axis] == region.end[axis] { continue }
 
     cut = (Int(region.start[axis]) + region.end[axis]) / 2
-    above = bit_set.overlap(@scratch, atlas.above(cut))
-    below = bit_set.overlap(@scratch, atlas.below(cut))
-    if above + below > best.above + best.below { best = Choice { axis, cut, above, below } }
-    gain += above + below
+    own_gain = bit_set.overlap_either(@scratch, atlas.above(cut), atlas.below(cut))
+    if own_gain > best.gain { best = Choice { axis, cut, gain: own_gain } }
+    gain += own_gain
   }
 
   if gain < max(min_gain, 1) { return none }
 
   bound = bit_set.count(@scratch) + atlas.rivalries_among(@residents)
-  var lower = Region { ..region, bound: u32(bound - best.above) }
-  var upper = Region { ..region, bound: u32(bound - best.below) }
+  above = bit_set.overlap(@scratch, atlas.above(best.cut))
+  var lower = Region { ..region, bound: u32(bound - above) }
+  var upper = Region { ..region, bound: u32(bound - (best.gain - above)) }
   lower.end[best.axis] = u16(best.cut)
   upper.start[best.axis] = u16(best.cut + 1)
   [lower, upper]
 }
 
-// `above` and `below` count the residents on each side of the cut.
-type Choice { axis: Size, cut: Size, above: Size, below: Size }
+// `gain` counts the residents that are above or below the cut.
+type Choice { axis: Size, cut: Size, gain: Size }
 
 // Sets `settled`, and returns a graph whose communities, with those added, are the communities of
 // the region that was entered. That holds for those that have at least `needed` species.
