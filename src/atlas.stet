@@ -26,7 +26,8 @@ pub const axis_count = range_count + divides.size
 // A community can have only one species that both has and shuns one of these.
 const rivalries = [niche.holds_top, niche.holds_middle, niche.holds_bottom, niche.long_fins]
 
-const max_cuts = 63
+// With this many for each range, a byte can number all the cuts.
+const max_cuts = 62
 
 // Sets here hold places in `species`, and each takes `width` blocks.
 pub type Atlas {

@@ -4,7 +4,7 @@ import ./catalog { Catalog, Position }
 import ./compatibility { gets_along }
 import ./tally { Top }
 import ./report { Cutoff, Report }
-import ./search { Search }
+import ./search { Search, Tuning }
 
 pub data Limits { max_steps: Int?, time: Duration }
 
@@ -15,7 +15,7 @@ pub fn largest(catalog: Catalog, favorites: [Position], top: Top, limits: Limits
   pairs = clashing_pairs(catalog, favorites)
   if not pairs.is_empty() { fail FavoritesClash { pairs } }
 
-  var search = Search.new(catalog.niches, favorites, top)
+  var search = Search.new(catalog.niches, favorites, top, Tuning.usual(catalog.size(), top))
   cutoff = sockets.receive_signals([:int], signals => {
     run(edit search, limits, () => signals.next(wait: 0s) is not none)
   })

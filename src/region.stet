@@ -11,8 +11,8 @@ import ./niche { Niche, Niches }
 // The communities that, on each axis, have a member above every cut before `start`, and none above
 // any cut from `end` on.
 pub type Region {
-  start: [u16; axis_count],
-  end: [u16; axis_count],
+  start: [u8; axis_count],
+  end: [u8; axis_count],
   // None of them has more species than this, apart from the favorites.
   pub readonly bound: u32,
   // It's been divided as far as it will be.
@@ -28,7 +28,7 @@ pub fn Region.whole(atlas: Atlas) -> Region {
 
   for axis in 0..axis_count {
     (whole.start[axis], whole.end[axis]) =
-      (u16(atlas.first_cut[axis]), u16(atlas.first_cut[axis + 1]))
+      (u8(atlas.first_cut[axis]), u8(atlas.first_cut[axis + 1]))
   }
 
   whole
@@ -60,7 +60,7 @@ pub inline fn Surveyor.enter(edit self, region: Region, atlas: Atlas) {
   var sides = [u16(0); axis_count], count = 0
   for axis, cut in region.start {
     if cut > atlas.first_cut[axis] {
-      sides[count] = 2 * cut - 1
+      sides[count] = 2 * u16(cut) - 1
       count += 1
     }
   }
@@ -69,7 +69,7 @@ pub inline fn Surveyor.enter(edit self, region: Region, atlas: Atlas) {
   count = 0
   for axis, cut in region.end {
     if cut < atlas.first_cut[axis + 1] {
-      sides[count] = 2 * cut
+      sides[count] = 2 * u16(cut)
       count += 1
     }
   }
@@ -105,8 +105,8 @@ pub inline fn Surveyor.halves(
   above = bit_set.overlap(@scratch, atlas.above(best.cut))
   var lower = Region { ..region, bound: u32(bound - above) }
   var upper = Region { ..region, bound: u32(bound - (best.gain - above)) }
-  lower.end[best.axis] = u16(best.cut)
-  upper.start[best.axis] = u16(best.cut + 1)
+  lower.end[best.axis] = u8(best.cut)
+  upper.start[best.axis] = u8(best.cut + 1)
   [lower, upper]
 }
 

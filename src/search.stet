@@ -8,35 +8,43 @@ import ./niche { Niches }
 import ./ranking { Largest, Ranking }
 import ./region { Region }
 import ./tally { Tally, Top }
-import ./worker { Task, Worker, is_more_promising }
+import ./worker { Task, Worker }
 
 // It doesn't depend on the machine, so that a search takes the same steps on any.
 const worker_count = 8
 
-// How many regions each worker puts up for sharing after a round.
-const regions_shared = 16
-
 // These change how long a search takes, and never its answer. Tests set them low, so that a small
 // catalog takes the paths that a large one does.
 pub data Tuning {
-  species_per_cut: Size = 16,
+  species_per_cut: Size,
   // A region is halved only if that rules out about this many species.
-  min_gain: Size = 24,
+  min_gain: Size,
   // One worker has the first round to itself, so that a small search starts no threads.
-  first_round: Budget = Budget { steps: 16_384, effort: 500_000 },
+  first_round: Budget,
   // This is for each worker.
-  round: Budget = Budget { steps: 4096, effort: 100_000 },
+  round: Budget,
+}
+
+pub fn Tuning.usual(species_count: Size, top: Top) -> Tuning {
+  round = Budget { steps: 4096, effort: 150_000 }
+  Tuning {
+    species_per_cut: 16,
+    // Small regions pay only if most are ruled out, which fewer are for a long list. They also cost
+    // more in a large catalog.
+    min_gain: 12 + min(top.isqrt() / 8, 100) + species_count / 2048,
+    first_round: if species_count <= 1024 {
+      Budget { steps: 16_384, effort: 600_000 }
+    } else {
+      round
+    },
+    round,
+  }
 }
 
 pub type Search { task: Task, tuning: Tuning, workers: List<Worker> }
 
 // The favorites have to be different species that all get along.
-pub fn Search.new(
-  catalog: Niches,
-  favorites: [Position],
-  top: Top,
-  tuning: Tuning = Tuning {},
-) -> Search {
+pub fn Search.new(catalog: Niches, favorites: [Position], top: Top, tuning: Tuning) -> Search {
   atlas = Atlas.of(catalog, favorites, tuning.species_per_cut)
   task = Task { atlas, favorites, min_gain: tuning.min_gain }
   var worker = Worker.new(task, Ranking.new(top, catalog.each.size))
@@ -45,7 +53,7 @@ pub fn Search.new(
     for favorite in favorites { trail.push(favorite) }
     worker.ranking.offer(edit trail)
   } else {
-    worker.accept(Region.whole(task.atlas))
+    worker.parcel.push(Region.whole(task.atlas))
   }
 
   Search { task, tuning, workers: [worker] }
@@ -81,18 +89,26 @@ fn Search.confer(edit self) {
     @workers.push(Worker.new(@task, @workers[0].ranking.sibling()))
   }
 
-  var total = Tally.new(@workers[0].ranking.tally.top), pool = List<Region>()
-  for edit worker in @workers {
-    total.include(worker.ranking.tally)
-    worker.hand_over(regions_shared, edit pool)
-  }
-
+  var total = Tally.new(@workers[0].ranking.tally.top)
+  for worker in @workers { total.include(worker.ranking.tally) }
   for edit worker in @workers { worker.ranking.raise_min_size(total.min_size) }
 
-  pool.sort_with(is_more_promising)
-  for at, region in pool { @workers[at % worker_count].accept(region) }
-
+  @deal_regions()
   @share_walks()
+}
+
+// Deals each parcel out like cards, so that every worker gets some of its best and some of its
+// worst.
+fn Search.deal_regions(edit self) {
+  var pool = List<Region>()
+  for edit worker in @workers {
+    pool.extend(worker.parcel)
+    worker.parcel.clear()
+  }
+
+  for first, edit worker in @workers {
+    for at in first..pool.size by worker_count { worker.parcel.push(pool[at]) }
+  }
 }
 
 // Has each idle worker help the next one that has some of a walk to spare.

@@ -11,8 +11,14 @@ import ./walker { Walker }
 // What all the workers of a search read.
 pub data Task { atlas: Atlas, favorites: List<Position>, min_gain: Size }
 
+// How many regions a worker puts up for sharing after each round. It's odd, so that dealing out
+// full parcels doesn't give the best of each to the same worker.
+const parcel_size = 257
+
 pub type Worker {
   regions: Heap<Region> = Heap(),
+  // Between rounds, its most promising regions are here, in order, and can be swapped for others.
+  pub parcel: List<Region> = [],
   surveyor: Surveyor,
   // What the walker is searching. Other workers may be helping.
   graph: Frozen<Graph>,
@@ -29,16 +35,13 @@ pub fn Worker.new(task: Task, take ranking: Ranking) -> Worker {
   }
 }
 
-pub fn Worker.is_idle(self) -> Bool { @walker.is_done() and @regions.is_empty() }
-
-pub inline fn Worker.accept(edit self, region: Region) { @regions.push(region, is_more_promising) }
-
-pub fn is_more_promising(a: Region, b: Region) -> Bool { a.bound > b.bound }
-
-// Gives up its `count` most promising regions, or all that it has.
-pub fn Worker.hand_over(edit self, count: Size, edit pool: List<Region>) {
-  for _ in 0..count { pool.push(@regions.pop(is_more_promising) else return) }
+pub fn Worker.is_idle(self) -> Bool {
+  @walker.is_done() and @regions.is_empty() and @parcel.is_empty()
 }
+
+inline fn Worker.accept(edit self, region: Region) { @regions.push(region, is_more_promising) }
+
+fn is_more_promising(a: Region, b: Region) -> Bool { a.bound > b.bound }
 
 pub fn Worker.can_share_walk(self) -> Bool { @walker.can_share() }
 
@@ -51,6 +54,9 @@ pub fn Worker.share_walk(edit self, edit helper: Worker) {
 
 // A step looks at one region, or one partial community.
 pub fn Worker.work(edit self, task: Task, allowance: Budget) {
+  for region in @parcel { @regions.push(region, is_more_promising) }
+  @parcel.clear()
+
   var budget = allowance
   while not budget.is_spent() and not @is_idle() {
     if @walker.is_done() {
@@ -61,6 +67,7 @@ pub fn Worker.work(edit self, task: Task, allowance: Budget) {
   }
 
   @steps += allowance.steps - budget.steps
+  for _ in 0..parcel_size { @parcel.push(@regions.pop(is_more_promising) else break) }
 }
 
 // Rules out the next region, or halves it, or starts to walk it. Returns the effort that it took.
