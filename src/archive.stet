@@ -86,8 +86,13 @@ pub fn Archive.entries(self, size: Size) -> [Entry] {
   if size < @entries_by_size.size { @entries_by_size[size] } else { [] }
 }
 
-// Returns a link's member, and the next link of its chain.
-pub inline fn Archive.follow(self, link: u32) -> (Position, u32) {
-  bits = @links[link]
-  (bits & ((u32(1) << @position_bits) - 1), link - (bits >> @position_bits))
+// Reads a community's members, from the last that was added to the first.
+pub type Chain { links: [u32], at: u32 }
+
+pub inline fn Archive.chain(self, link: u32) -> Chain { Chain { links: @links, at: link } }
+
+pub inline fn Chain.next(edit self, position_bits: PositionBits) -> Position {
+  bits = @links[@at]
+  @at -= bits >> position_bits
+  bits & ((u32(1) << position_bits) - 1)
 }

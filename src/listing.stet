@@ -107,15 +107,18 @@ pub fn Communities.in_order(self) -> List<[Position]> {
 // It works on 16 communities side by side, so that their reads overlap and a vector can sort them.
 simd fn members_of(references: [Reference], size: Size, archives: [Archive]) -> List<Position> {
   var members = List.filled(references.size * size, Position(0))
+  position_bits = archives[0].position_bits
   var columns = List.filled(size, [Position(0); lanes])
   for start in 0..references.size by lanes {
     group = references[start..].first_items(lanes)
-    var links = [u32(0); lanes]
-    for lane, reference in group { links[lane] = reference.link }
+    var chains = [archives[0].chain(0); lanes]
+    for lane in 0..lanes {
+      reference = group[min(lane, group.size - 1)]
+      chains[lane] = archives[reference.archive].chain(reference.link)
+    }
+
     for edit column in columns {
-      for lane, reference in group {
-        (column[lane], links[lane]) = archives[reference.archive].follow(links[lane])
-      }
+      for lane in 0..lanes { column[lane] = chains[lane].next(position_bits) }
     }
 
     sorting.sort_lanes(edit columns)

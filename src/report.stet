@@ -6,8 +6,9 @@ import ./ranking { Largest }
 import ./tank { Tank }
 
 const line_width = 80
-const indent = "   "
-const line_break = "\n" + indent
+
+// With the space before a name, this indents by three.
+const line_break = "\n  "
 
 // What stopped a search that had more to look at.
 pub table Cutoff | cause: Str       | advice: Str {
@@ -61,15 +62,17 @@ pub simd fn Report.describe(self, batch: Batch, catalog: Catalog) -> List<u8> {
   unpacked = batch.unpack(@largest.archives)
   communities = unpacked.in_order()
   size_phrase = ". {batch.size.with_commas()} species in "
-  var text = List<u8>()
-  text.reserve(communities.size * (batch.size * (catalog.names.mean_size() + 5) + line_width))
+  var text = List<u8>(), paragraph = Paragraph {}
+  text.reserve(communities.size * (batch.size * (catalog.names.mean_size() + 2) + line_width))
   for at, checked in tank.tanks_for(catalog, @favorites, communities) {
     water = checked else panic("the search found a group that isn't a community")
     text.push('\n')
     text.extend_number(batch.rank + at + 1, 10)
     text.extend(size_phrase)
     add_water(edit text, water)
-    add_names(edit text, catalog.names, communities[at])
+    kept = if at == 0 { 0 } else { communities[at].common_prefix(communities[at - 1]).size }
+    paragraph.rewrite(catalog.names, communities[at], min(kept, batch.size - 1))
+    text.extend(paragraph.text)
   }
 
   text
@@ -86,22 +89,36 @@ inline fn add_water(edit text: List<u8>, water: Tank) {
   text.extend(" dGH")
 }
 
+// The names of one community after another, wrapped into lines. Each tends to begin as the last
+// did, so that part of the text is kept.
+type Paragraph {
+  text: List<u8> = [],
+  // Where the text stood before each member's name.
+  marks: List<Mark> = [],
+}
+
+type Mark { size: Size, column: Size }
+
+// `kept` of the members, but never all, are the same as the last community's.
+//
 // Lines break only between names, so that a search of the output finds a whole name. A processor
 // can't guess where, so this writes a break before each name, and keeps it only if it's needed.
-inline fn add_names(edit text: List<u8>, names: Names, members: [Position]) {
-  var column = line_width
-  for at, member in members {
-    width = names.width(member) + Int(at + 1 < members.size)
-    fits = column + 1 + width <= line_width
-    column = width + if fits { column + 1 } else { indent.size }
+inline fn Paragraph.rewrite(edit self, names: Names, members: [Position], kept: Size) {
+  start = @marks.get(kept) else Mark { size: 0, column: line_width }
+  @marks.grow_to(members.size, start)
+  @text.truncate(start.size)
+  var column = start.column
+  for at in kept..members.size {
+    @marks[at] = Mark { size: @text.size, column }
+    width = names.width(members[at]) + Int(at + 1 < members.size)
+    is_break = column + 1 + width > line_width
+    column = 1 + width + if is_break { line_break.size - 1 } else { column }
 
-    start = text.size
-    text.extend(line_break)
-    text[start] = if fits { ' ' } else { '\n' }
-    text.truncate(start + if fits { 1 } else { line_break.size })
-    names.add_to(edit text, member)
-    text.push(',')
+    size = @text.size
+    @text.extend(line_break)
+    @text.truncate(size + if is_break { line_break.size } else { 0 })
+    names.add_item_to(edit @text, members[at])
   }
 
-  text[text.size - 1] = '\n'
+  @text[@text.size - 1] = '\n'
 }

@@ -1,9 +1,9 @@
 import ./species { Range, Tenths }
 
 fn wrapped(names: [Str]) -> Text {
-  var text = List<u8>()
-  add_names(edit text, Names.of(names), List.filled_by(names.size, at => Position(at)))
-  text.into_text_lossy()
+  var paragraph = Paragraph {}
+  paragraph.rewrite(Names.of(names), List.filled_by(names.size, at => Position(at)), kept: 0)
+  paragraph.text.utf8_lossy()
 }
 
 test "names are wrapped at 80 columns, and never split" {
@@ -24,4 +24,15 @@ test "a range is worded as in an explanation" (low: u16, extra: u8) {
   var text = List<u8>()
   range.add_to(edit text)
   expect text == "{range}".bytes
+}
+
+test "a paragraph that keeps its start is the same as a new one" (before: [u8; 9], after: [u8; 9]) {
+  names = Names.of(List.filled_by(256, at => "n".repeat(1 + at % 45)).map(name => name[..]))
+  kept = each(0..9)
+  members = List.filled_by(9, at => Position(if at < kept { before[at] } else { after[at] }))
+  var reused = Paragraph {}, fresh = Paragraph {}
+  reused.rewrite(names, before.map(at => Position(at)), kept: 0)
+  reused.rewrite(names, members, kept)
+  fresh.rewrite(names, members, kept: 0)
+  expect reused.text == fresh.text
 }

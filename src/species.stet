@@ -126,6 +126,9 @@ pub inline fn Range.add_to(self, edit text: List<u8>) {
 }
 
 inline fn add_tenths(edit text: List<u8>, number: Tenths) {
-  text.extend_number(number.units / 10, 10)
+  whole = number.units / 10
+  if whole >= 100 { text.extend_number(whole / 100, 10) }
+  if whole >= 10 { text.push('0' + u8(whole / 10 % 10)) }
+  text.push('0' + u8(whole % 10))
   if number.units % 10 != 0 { text.extend(['.', '0' + u8(number.units % 10)]) }
 }
