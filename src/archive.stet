@@ -32,13 +32,27 @@ type Lowest = [Position; 3]
 // A member of the last community that was added, with the lowest of those up to it.
 type Mark { link: u32, lowest: Lowest }
 
+// A list that never moves much, since the memory that it left behind would seldom be used again.
+type Pages { full: List<List<Entry>> = [], last: List<Entry> = [] }
+
+const page_size = 256
+
+inline fn Pages.push(edit self, entry: Entry) {
+  if @last.size == page_size {
+    @full.push(@last.take())
+    @last.reserve_exact(page_size)
+  }
+
+  @last.push(entry)
+}
+
 pub type PositionBits = Int where 1 <= it <= 31
 
 pub type Archive {
   pub readonly position_bits: PositionBits,
   // Each has a member in its low bits, and above those, how far back the link of the one before is.
   links: List<u32> = [],
-  entries_by_size: List<List<Entry>> = [],
+  entries_by_size: List<Pages> = [],
   pub readonly count: Int = 0,
   marks: List<Mark> = [],
 }
@@ -63,7 +77,7 @@ pub inline fn Archive.add(edit self, edit trail: Trail) {
 
   size = trail.members.size
   trail.unchanged = size
-  if size >= @entries_by_size.size { @entries_by_size.grow_to(size + 1, []) }
+  if size >= @entries_by_size.size { @entries_by_size.grow_to(size + 1, Pages {}) }
   @entries_by_size[size].push(Entry { key: @key_of(mark.lowest), link: mark.link })
   @count += 1
 }
@@ -82,8 +96,13 @@ inline fn Archive.key_of(self, lowest: Lowest) -> u32 {
 
 pub fn Archive.largest_size(self) -> Size { max(@entries_by_size.size - 1, 0) }
 
-pub fn Archive.entries(self, size: Size) -> [Entry] {
-  if size < @entries_by_size.size { @entries_by_size[size] } else { [] }
+pub inline fn Archive.visit_entries(self, size: Size, visit: fn(Entry)) {
+  pages = @entries_by_size.get(size) else return
+  for page in pages.full {
+    for entry in page { visit(entry) }
+  }
+
+  for entry in pages.last { visit(entry) }
 }
 
 // Reads a community's members, from the last that was added to the first.

@@ -2,7 +2,7 @@
 // species that's wholly above a cut clashes with every one that's wholly below it.
 import ./bit_set { Block, empty_block }
 import ./catalog { Position }
-import ./niche { Niche, Niches, range_count }
+import ./niche { Niche, Niches, range_count, rivalries }
 
 // An axis that has one cut, with traits on each side. A species that has both counts as above.
 // `shunned` is a trait that's shunned by just the species that are above.
@@ -22,9 +22,6 @@ const divides = [
 
 // The ranges of a niche come first.
 pub const axis_count = range_count + divides.size
-
-// A community can have only one species that both has and shuns one of these.
-const rivalries = [niche.holds_top, niche.holds_middle, niche.holds_bottom, niche.long_fins]
 
 // With this many for each range, a byte can number all the cuts.
 const max_cuts = 62
@@ -120,12 +117,11 @@ inline fn Atlas.find_groups(edit self) {
   add_set(edit @groups, @niches, shoal => shoal.fitting(niche.vacant))
   @groups.grow_by((1 + rivalries.size) * @width, empty_block)
   for at, own in @niches.each {
-    for number, rivalry in rivalries {
-      if (own.traits & own.shuns & rivalry) != 0 {
-        bit_set.flip(edit @groups.chunk(1, @width), at)
-        bit_set.flip(edit @groups.chunk(2 + number, @width), at)
-      }
-    }
+    if own.rivalry() == 0 { continue }
+
+    number = rivalries.find(own.rivalry()) else panic("every rivalry is listed")
+    bit_set.flip(edit @groups.chunk(1, @width), at)
+    bit_set.flip(edit @groups.chunk(2 + number, @width), at)
   }
 }
 

@@ -71,9 +71,9 @@ fn Listing.load_next_size(edit self, archives: [Archive]) {
   (@at, @sorted_end) = (0, 0)
   @references.clear()
   for number, archive in archives {
-    for entry in archive.entries(@size) {
+    archive.visit_entries(@size, entry => {
       @references.push(Reference { key: entry.key, link: entry.link, archive: u32(number) })
-    }
+    })
   }
 
   @references.sort_by_int(reference => reference.key)

@@ -99,6 +99,12 @@ fn shunned_by(temperament: Temperament) -> u16 {
 
 pub inline fn Niche.shuns_any_of(self, other: Niche) -> Bool { (@shuns & other.traits) != 0 }
 
+// A community can have only one species that both has and shuns one of these.
+pub const rivalries = [holds_top, holds_middle, holds_bottom, long_fins]
+
+// Returns the one of those that a species is in, or 0 if it would get along with its twin.
+pub inline fn Niche.rivalry(self) -> u16 { @traits & @shuns & ~nippy }
+
 pub inline fn Niche.low(self, range: Size) -> i16 { @ends[range] }
 
 pub inline fn Niche.high(self, range: Size) -> i16 { 0 -% @ends[range_count + range] }

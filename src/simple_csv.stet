@@ -18,6 +18,9 @@ pub fn read(text: Str) -> Rows? {
   if not text.starts_with(header) { return none }
 
   var cursor = Cursor { text, at: header.size }, rows = Rows { names: [], profiles: [] }
+  line_count = text.count("\n")
+  rows.names.reserve_exact(line_count)
+  rows.profiles.reserve_exact(line_count)
   while cursor.at < text.size {
     _ = cursor.skip('\r')
     if not cursor.skip('\n') { return none }

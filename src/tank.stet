@@ -116,18 +116,23 @@ type Summary {
 }
 
 inline fn summarize(niches: [Niche], favorites: [Position], members: [Position]) -> Summary {
-  var shared = niche.vacant, previous = -1, fitting_members = 0
-  var is_sound = members.size > 0 and favorites.all(favorite => members.has(favorite))
+  var shared = niche.vacant, clashes: u16 = 0, rivalries: u16 = 0, previous = -1, least_rise = 1
   for member in members {
     own = niches[member]
-    is_sound = is_sound & (previous < member) & (not own.shuns_any_of(shared))
-    fitting_members += Int(not own.shuns_any_of(own))
+    clashes |= own.shuns & shared.traits
+    rivalries |= own.rivalry()
+    least_rise = min(least_rise, member - previous)
     (shared, previous) = (shared.joined(own), member)
   }
 
   // Ranges that overlap in pairs all overlap, since the highest low end is one species' and the
   // lowest high end is another's.
-  Summary { shared, is_sound: is_sound and shared.overlaps(shared), fitting_members }
+  is_sound = members.size > 0
+    and least_rise > 0
+    and clashes == 0
+    and shared.overlaps(shared)
+    and favorites.all(favorite => members.has(favorite))
+  Summary { shared, is_sound, fitting_members: members.size - rivalries.count_ones() }
 }
 
 inline fn Tank.of(shared: Niche) -> Tank {
