@@ -1,13 +1,30 @@
 // Reads communities back from archives in the order in which they're listed, a batch at a time.
 // Larger communities come first, and ties go by the catalog's order, which is alphabetical.
-import ./archive { Archive }
+import sorted/numbers
+import ./archive { Archive, Chain, Entry }
 import ./catalog { Position }
 import ./sorting { lanes }
 
 // A batch has about this many members in all, so that its text fits in a core's cache.
 pub const batch_members = 12_288
 
-type Reference { key: u32, link: u32, archive: u32 }
+const archive_bits = 3
+
+pub const max_archives = 1 << archive_bits
+
+// An entry as one number, which vectors can sort. The last bits of its key give way to the number
+// of its archive.
+type Reference = u64
+
+inline fn reference_to(entry: Entry, archive: Size) -> Reference {
+  (u64(entry.key >> archive_bits) << (32 + archive_bits)) | (u64(archive) << 32) | entry.link
+}
+
+inline fn key_of(reference: Reference) -> u64 { reference >> (32 + archive_bits) }
+
+inline fn chain_of(reference: Reference, archives: [Archive]) -> Chain {
+  archives[Int(reference >> 32) % max_archives].chain(u32.wrap(reference))
+}
 
 // Communities of one size that are next to each other in the listing, and are yet to be unpacked.
 pub type Batch {
@@ -31,6 +48,8 @@ pub type Listing {
 
 // The archives have to hold at least `count` communities.
 pub fn Listing.new(archives: [Archive], count: Int, batch_size: Size = batch_members) -> Listing {
+  require archives.size <= max_archives
+
   largest_size = archives.map(archive => archive.largest_size()).max() else 0
   Listing { count, batch_members: batch_size, size: largest_size + 1 }
 }
@@ -49,12 +68,12 @@ pub fn Listing.next(edit self, archives: [Archive]) -> Batch? {
 
   // Those with equal keys go in one batch, unless there are too many, and they're put in order now.
   if end > @sorted_end {
-    key = @references[end - 1].key
-    ties_end = @references.partition_point(other => other.key <= key)
-    if ties_end <= min(end + wanted / 2, limit) {
+    key = key_of(@references[end - 1])
+    ties_end = @references.partition_point(other => key_of(other) <= key)
+    if ties_end <= min(end + wanted / 4, limit) {
       end = ties_end
     } else {
-      ties_start = @references.partition_point(other => other.key < key)
+      ties_start = @references.partition_point(other => key_of(other) < key)
       sort_fully(edit @references[ties_start..ties_end], @size, archives)
       @sorted_end = ties_end
     }
@@ -71,12 +90,10 @@ fn Listing.load_next_size(edit self, archives: [Archive]) {
   (@at, @sorted_end) = (0, 0)
   @references.clear()
   for number, archive in archives {
-    archive.visit_entries(@size, entry => {
-      @references.push(Reference { key: entry.key, link: entry.link, archive: u32(number) })
-    })
+    archive.visit_entries(@size, entry => @references.push(reference_to(entry, number)))
   }
 
-  @references.sort_by_int(reference => reference.key)
+  numbers.sort_u64s(edit @references)
 }
 
 fn sort_fully(edit references: [Reference], size: Size, archives: [Archive]) {
@@ -113,8 +130,7 @@ simd fn members_of(references: [Reference], size: Size, archives: [Archive]) -> 
     group = references[start..].first_items(lanes)
     var chains = [archives[0].chain(0); lanes]
     for lane in 0..lanes {
-      reference = group[min(lane, group.size - 1)]
-      chains[lane] = archives[reference.archive].chain(reference.link)
+      chains[lane] = chain_of(group[min(lane, group.size - 1)], archives)
     }
 
     for edit column in columns {

@@ -22,7 +22,7 @@ test "archives give back what was added, in order" (
   batch_size: u8,
 ) {
   var rng = random.new(seed), added = List<List<Position>>()
-  var archives = List.filled(2, Archive.new(bits))
+  var archives = List.filled(rng.between(1, max_archives), Archive.new(bits))
   for edit archive in archives {
     var trail = Trail.new()
     for _ in 0..count {

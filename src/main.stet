@@ -106,26 +106,52 @@ fn look_up(catalog: Catalog, name: Str) -> Position {
     else fail Failure { exit: :bad_input, message: "the catalog has no species named \"{name}\"" }
 }
 
+// The allocator would keep a freed buffer for the core that printed it, and not one that needs it.
+locked port Spares = SpareBuffers { borrow, give_back }
+
+type SpareBuffers { buffers: List<List<u8>> = [] }
+
+fn SpareBuffers.borrow(edit self) -> List<u8> {
+  var buffer = @buffers.pop() else []
+  buffer.reserve(1 << 20)  // Room that's never written to takes no memory, and saves growing.
+  buffer
+}
+
+fn SpareBuffers.give_back(edit self, take buffer: List<u8>) {
+  buffer.clear()
+  @buffers.push(buffer)
+}
+
 fn print_report(report: Report, catalog: Catalog) {
   archives = report.largest.archives
   var listing = Listing.new(archives, report.largest.count)
   if listing.is_short() {
     var text = report.opening().into_bytes()
-    while listing.next(archives) is some(batch) { text.append(report.describe(batch, catalog)) }
+    while listing.next(archives) is some(batch) { report.describe(batch, catalog, edit text) }
     text.extend(report.ending())
     return print(text)
   }
 
   // Only one core can write at a time, so the others sort, check and word the batches to come.
   print(report.opening())
-  _ = cores.fold_stream(
-    listing,
-    (edit source) => source.next(archives),
-    :in_order,
-    (),
-    batch => report.describe(batch, catalog),
-    (edit _, take text) => print(text),
-  )
+  with Spares = SpareBuffers {} {
+    _ = cores.fold_stream(
+      listing,
+      (edit source) => source.next(archives),
+      :in_order,
+      (),
+      batch => {
+        var text = Spares.borrow()
+        report.describe(batch, catalog, edit text)
+        text
+      },
+      (edit _, take text) => {
+        print(text)
+        Spares.give_back(text)
+      },
+    )
+  }
+
   print(report.ending())
 }
 

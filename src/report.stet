@@ -57,12 +57,12 @@ fn count_of(count: Int, one: Str, many: Str) -> Text {
   "{count.with_commas()} {if count == 1 { one } else { many }}"
 }
 
-// Checks each community of the batch, and returns their text.
-pub simd fn Report.describe(self, batch: Batch, catalog: Catalog) -> List<u8> {
+// Checks each community of the batch, and adds their text.
+pub simd fn Report.describe(self, batch: Batch, catalog: Catalog, edit text: List<u8>) {
   unpacked = batch.unpack(@largest.archives)
   communities = unpacked.in_order()
   size_phrase = ". {batch.size.with_commas()} species in "
-  var text = List<u8>(), paragraph = Paragraph {}
+  var paragraph = Paragraph {}
   text.reserve(communities.size * (batch.size * (catalog.names.mean_size() + 2) + line_width))
   for at, checked in tank.tanks_for(catalog, @favorites, communities) {
     water = checked else panic("the search found a group that isn't a community")
@@ -74,8 +74,6 @@ pub simd fn Report.describe(self, batch: Batch, catalog: Catalog) -> List<u8> {
     paragraph.rewrite(catalog.names, communities[at], min(kept, batch.size - 1))
     text.extend(paragraph.text)
   }
-
-  text
 }
 
 inline fn add_water(edit text: List<u8>, water: Tank) {

@@ -4,14 +4,16 @@ import ./archive { Trail }
 import ./atlas { Atlas }
 import ./budget { Budget }
 import ./catalog { Position }
+import ./listing
 import ./niche { Niches }
 import ./ranking { Largest, Ranking }
 import ./region { Region }
 import ./tally { Tally, Top }
 import ./worker { Task, Worker }
 
-// It doesn't depend on the machine, so that a search takes the same steps on any.
-const worker_count = 8
+// That's eight, each with an archive. It doesn't depend on the machine, so that a search takes the
+// same steps on any.
+const worker_count = listing.max_archives
 
 // These change how long a search takes, and never its answer. Tests set them low, so that a small
 // catalog takes the paths that a large one does.
