@@ -96,6 +96,13 @@ inline fn Archive.key_of(self, lowest: Lowest) -> u32 {
 
 pub fn Archive.largest_size(self) -> Size { max(@entries_by_size.size - 1, 0) }
 
+// Returns how many of its communities have at least this size.
+pub fn Archive.count_from(self, size: Size) -> Int {
+  @entries_by_size[min(size, @entries_by_size.size)..].sum(
+    pages => pages.full.size * page_size + pages.last.size
+  )
+}
+
 pub inline fn Archive.visit_entries(self, size: Size, visit: fn(Entry)) {
   pages = @entries_by_size.get(size) else return
   for page in pages.full {

@@ -5,8 +5,12 @@ import ./catalog { Position }
 import ./listing { Listing }
 import ./tally { Tally, Top }
 
-// Weeding has a fixed cost, so it waits for at least this many communities that it can drop.
-const weeding_slack = 2048
+// Weeding holds up a whole round, so it waits until it can drop this many communities that have
+// become too small, or ties that have this many members in all.
+const outgrown_slack = 32_768
+const tie_slack = 262_144
+
+const offers_between_checks = 256
 
 // Each worker has its own, for the communities that it finds.
 pub type Ranking {
@@ -32,16 +36,22 @@ pub inline fn Ranking.offer(edit self, edit trail: Trail) {
 
   @tally.add(trail.members.size, 1)
   @archive.add(edit trail)
-
-  // Weeding only when the archive has doubled spreads the cost over many offers.
-  if (@archive.count - weeding_slack) / 2 >= @tally.top { @weed() }
+  if @archive.count % offers_between_checks == 0 { @weed_if_crowded() }
 }
 
-fn Ranking.weed(edit self) {
+// Weeding only when the archive has doubled spreads the cost over many offers.
+fn Ranking.weed_if_crowded(edit self) {
   hint.no_inline()
+  large_enough = @archive.count_from(@min_size())
+  has_many_ties = (large_enough - tie_slack / @min_size()) / 2 >= @tally.top
+  has_many_outgrown = (@archive.count - outgrown_slack) / 2 >= large_enough
+  if has_many_ties or has_many_outgrown { @keep_best(min(large_enough, @tally.top)) }
+}
+
+fn Ranking.keep_best(edit self, count: Int) {
   archives = [replace(edit @archive, Archive.new(@archive.position_bits))]
   var trail = Trail.new()
-  each_community(archives, @tally.top, members => {
+  each_community(archives, count, members => {
     trail.truncate(trail.members[..].common_prefix(members).size)
     for member in members[trail.members.size..] { trail.push(member) }
     @archive.add(edit trail)

@@ -5,7 +5,7 @@ type SmallTop = Int where 1 <= it <= 6
 type Community = List<Position>
 
 fn rank(communities: [Community], top: Top) -> Ranking {
-  var ranking = Ranking.new(top, species_count: 16), trail = Trail.new()
+  var ranking = Ranking.new(top, species_count: 64), trail = Trail.new()
   for community in communities {
     trail.truncate(trail.members[..].common_prefix(community).size)
     for member in community[trail.members.size..] { trail.push(member) }
@@ -31,12 +31,29 @@ test "larger communities come first, and ties go by their members" {
   expect outcome(rank(offered, Int.max_value())).0.size == 5
 }
 
+fn subsets_of_size(size: Int) -> List<Community> {
+  List.filled_by(1 << 16, mask => mask).filter(mask => mask.count_ones() == size).map(bits_of)
+}
+
 test "many ties are weeded out, and still counted" {
-  offered =
-    List.filled_by(1 << 15, mask => mask).filter(mask => mask.count_ones() == 7).map(bits_of)
+  // With these, 11,440 communities have more members than the slack.
+  common = List.filled_by(30, at => Position(16 + at))
+  offered = subsets_of_size(7).map(members => common + members)
   ranking = rank(offered, 40)
-  expect ranking.archive.count < 2 * 40 + weeding_slack
-  expect outcome(ranking) == (copy offered.sorted()[..40], 6435 - 40)
+  expect ranking.archive.count < 8000
+  best = copy subsets_of_size(7).sorted()[..40]
+  expect outcome(ranking) == (best.map(members => members + common), 11_440 - 40)
+}
+
+test "communities that have become too small are weeded out" {
+  outgrown = subsets_of_size(5)
+    + subsets_of_size(6)
+    + subsets_of_size(7)
+    + subsets_of_size(8)
+    + subsets_of_size(9)
+  ranking = rank(outgrown + subsets_of_size(10), 3)
+  expect ranking.archive.count < outgrown.size
+  expect outcome(ranking) == (copy subsets_of_size(10).sorted()[..3], 8008 - 3)
 }
 
 test "a ranking agrees with sorting everything" (masks: List<u8>, top: SmallTop) {
