@@ -46,9 +46,11 @@ pub type Surveyor {
   residents: List<Block>,
   scratch: List<Block>,
   places: List<u32> = [],
+  candidates: List<Position> = [],
   vertices: Niches = Niches.with_room(0),
   // The residents that get along with all the others, and so are in each of its communities.
   pub readonly settled: List<Position> = [],
+  of_settled: Niche = niche.vacant,
 }
 
 pub fn Surveyor.new(atlas: Atlas) -> Surveyor {
@@ -113,46 +115,47 @@ pub inline fn Surveyor.halves(
 // `gain` counts the residents that are above or below the cut.
 type Choice { axis: Size, cut: Size, gain: Size }
 
-// Sets `settled`, and returns a graph whose communities, with those added, are the communities of
-// the region that was entered. That holds for those that have at least `needed` species.
-pub inline fn Surveyor.draw(edit self, region: Region, atlas: Atlas, needed: Int) -> Graph {
+// Parts the residents of the region that was entered into `settled` and candidates.
+pub inline fn Surveyor.settle(edit self, atlas: Atlas) {
   @places.clear()
   bit_set.visit_all(@residents, place => @places.push(u32(place)))
-  var of_residents = niche.vacant, of_settled = niche.vacant
+  var of_residents = niche.vacant
   for place in @places { of_residents = of_residents.joined(atlas.niches.each[place]) }
 
+  var of_settled = niche.vacant
   @settled.clear()
   @vertices.clear()
-  var candidates = List<Position>()
+  @candidates.clear()
   for place in @places {
     own = atlas.niches.each[place]
     if own.fits(of_residents) {
       @settled.push(atlas.species[place])
       of_settled = of_settled.joined(own)
     } else {
-      candidates.push(atlas.species[place])
+      @candidates.push(atlas.species[place])
       @vertices.push(own)
     }
   }
 
-  @add_outsiders(region, atlas, of_settled, max(needed - @settled.size, min(candidates.size, 1)))
-  Graph.of(candidates, @vertices.each.size, (vertex, lane) => {
+  @of_settled = of_settled
+}
+
+// Returns a graph of the candidates, and of the outsiders if they've been added.
+pub inline fn Surveyor.graph(self) -> Graph {
+  Graph.of(@candidates, @vertices.each.size, (vertex, lane) => {
     @vertices.shoals[lane].fitting(@vertices.each[vertex])
   })
 }
 
-// A group isn't a community if a species from outside the region could join it. That takes one that
-// fits the settled species, and at least `min_mates` of the candidates.
-inline fn Surveyor.add_outsiders(
-  edit self,
-  region: Region,
-  atlas: Atlas,
-  of_settled: Niche,
-  min_mates: Int,
-) {
+// A group isn't a community if a species from outside the region could join it. After this, the
+// graph's communities with `settled` added are the region's, among those of at least `needed`
+// species.
+pub inline fn Surveyor.add_outsiders(edit self, region: Region, atlas: Atlas, needed: Int) {
+  // An outsider matters only if it fits the settled species, and this many of the candidates.
+  min_mates = max(needed - @settled.size, min(@candidates.size, 1))
   var of_any = @vertices.each.first() else niche.vacant
   for own in @vertices.each { of_any = of_any.widened(own) }
-  sieve = of_settled.joined(of_any)
+  sieve = @of_settled.joined(of_any)
   bit_set.fill(edit @scratch, atlas.species.size, lane => atlas.niches.shoals[lane].fitting(sieve))
   bit_set.keep_only(edit @scratch, @within_reach)
   bit_set.remove_all(edit @scratch, @residents)
@@ -165,7 +168,7 @@ inline fn Surveyor.add_outsiders(
 
   // If a cut's phantom could join it, it has no member above the cut, and is another region's.
   for axis, cut in region.start {
-    if cut > atlas.first_cut[axis] and atlas.phantoms[cut - 1].fits(of_settled) {
+    if cut > atlas.first_cut[axis] and atlas.phantoms[cut - 1].fits(@of_settled) {
       @vertices.push(atlas.phantoms[cut - 1])
     }
   }

@@ -88,15 +88,15 @@ simd fn Worker.explore(edit self, task: Task) -> Int {
     return 150 + 40 * task.atlas.width
   }
 
-  graph = @surveyor.draw(region, task.atlas, needed)
-  effort = 200 * task.atlas.width
-    + 8 * @surveyor.settled.size
-    + graph.size * (40 + graph.candidates.size / 4)
+  @surveyor.settle(task.atlas)
+  var effort = 100 * task.atlas.width + 8 * @surveyor.settled.size
 
   // Coloring gives a much closer bound. If another region then looks better, it goes first, in case
   // this one has millions of communities that the other's would push off the list.
   if not region.is_final {
-    closer = region.with_final_bound(@surveyor.settled.size + coloring.color_count(graph))
+    candidates = @surveyor.graph()
+    effort += effort_to_make(candidates)
+    closer = region.with_final_bound(@surveyor.settled.size + coloring.color_count(candidates))
     if closer.bound < needed { return effort }
     if @regions.peek() is some(next) and is_more_promising(next, closer) {
       @accept(closer)
@@ -104,7 +104,10 @@ simd fn Worker.explore(edit self, task: Task) -> Int {
     }
   }
 
-  @walker.start(graph, task.favorites + @surveyor.settled)
-  @graph = Frozen.of(graph)
-  effort
+  @surveyor.add_outsiders(region, task.atlas, needed)
+  @graph = Frozen.of(@surveyor.graph())
+  @walker.start(@graph, task.favorites + @surveyor.settled)
+  effort + 100 * task.atlas.width + effort_to_make(@graph)
 }
+
+fn effort_to_make(graph: Graph) -> Int { graph.size * (40 + graph.candidates.size / 4) }
