@@ -31,6 +31,12 @@ if [ -w /dev/full ]; then
   expect_text err 'the output is incomplete'
 fi
 
+# A long listing is printed by several cores, and here only its start can be written.
+expect_exit 4 sh -c 'trap "" XFSZ; ulimit -f 2000; "$PROGRAM" find --top 100000 > listing'
+expect_text err 'the output is incomplete'
+{ "$PROGRAM" find --top 100000 || echo $? > code; } | head -n 100000 > listing
+expect_text code 141
+
 expect_exit 0 "$PROGRAM" --help
 expect_text out usage
 
