@@ -6,9 +6,11 @@ import ./listing { Listing }
 import ./tally { Tally, Top }
 
 // Weeding holds up a whole round, so it waits until it can drop this many communities that have
-// become too small, or ties that have this many members in all.
-const outgrown_slack = 32_768
-const tie_slack = 262_144
+// become too small, or this many ties. Ties are unpacked to be compared, so their members count
+// too.
+const spare_outgrown = 32_768
+const spare_ties = 8192
+const spare_tied_members = 262_144
 
 const offers_between_checks = 256
 
@@ -43,8 +45,9 @@ pub inline fn Ranking.offer(edit self, edit trail: Trail) {
 fn Ranking.weed_if_crowded(edit self) {
   hint.no_inline()
   large_enough = @archive.count_from(@min_size())
-  has_many_ties = (large_enough - tie_slack / @min_size()) / 2 >= @tally.top
-  has_many_outgrown = (@archive.count - outgrown_slack) / 2 >= large_enough
+  slack = min(spare_ties, spare_tied_members / @min_size())
+  has_many_ties = (large_enough - slack) / 2 >= @tally.top
+  has_many_outgrown = (@archive.count - spare_outgrown) / 2 >= large_enough
   if has_many_ties or has_many_outgrown { @keep_best(min(large_enough, @tally.top)) }
 }
 

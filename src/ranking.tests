@@ -36,11 +36,10 @@ fn subsets_of_size(size: Int) -> List<Community> {
 }
 
 test "many ties are weeded out, and still counted" {
-  // With these, 11,440 communities have more members than the slack.
-  common = List.filled_by(30, at => Position(16 + at))
+  common = List.filled_by(each(0, 40), at => Position(16 + at))
   offered = subsets_of_size(7).map(members => common + members)
   ranking = rank(offered, 40)
-  expect ranking.archive.count < 8000
+  expect ranking.archive.count < 7000
   best = copy subsets_of_size(7).sorted()[..40]
   expect outcome(ranking) == (best.map(members => members + common), 11_440 - 40)
 }
@@ -51,9 +50,9 @@ test "communities that have become too small are weeded out" {
     + subsets_of_size(7)
     + subsets_of_size(8)
     + subsets_of_size(9)
-  ranking = rank(outgrown + subsets_of_size(10), 3)
+  ranking = rank(outgrown + subsets_of_size(10), 4000)
   expect ranking.archive.count < outgrown.size
-  expect outcome(ranking) == (copy subsets_of_size(10).sorted()[..3], 8008 - 3)
+  expect outcome(ranking) == (copy subsets_of_size(10).sorted()[..4000], 8008 - 4000)
 }
 
 test "a ranking agrees with sorting everything" (masks: List<u8>, top: SmallTop) {
