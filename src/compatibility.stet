@@ -41,7 +41,7 @@ fn leaves_alone(fish: Species, other: Species) -> Bool {
   not Harm.all.any(harm => does_harm(fish, harm, other))
 }
 
-fn does_harm(fish: Species, harm: Harm, other: Species) -> Bool {
+pub fn does_harm(fish: Species, harm: Harm, other: Species) -> Bool {
   match harm {
     :eats => can_swallow(fish, other)
     :bullies => bullies(fish.temperament, other.temperament)
@@ -63,7 +63,7 @@ table bullies(fish: Temperament, other: Temperament) -> Bool {
   _                      | _                   => false
 }
 
-fn are_rivals(a: Species, b: Species) -> Bool {
+pub fn are_rivals(a: Species, b: Species) -> Bool {
   holds_ground(a) and holds_ground(b) and a.zone == b.zone
 }
 

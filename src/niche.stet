@@ -1,7 +1,7 @@
 // The rules of compatibility.stet as a few small numbers, which vectors can compare and which add
 // up: a whole group has one niche, and a species fits it if it gets along with every member.
 import masks
-import ./compatibility { gets_along }
+import ./compatibility { are_rivals, does_harm, gets_along }
 import ./species { Measure, Profile, Range, Salinity, Species, Temperament, Tenths, Zone }
 
 // Temperature, pH and hardness, numbered as in `Measure`, and then length.
@@ -157,11 +157,42 @@ pub inline fn Niche.salinity(self) -> Salinity {
   }
 }
 
+// No range reaches below 0, so adding a low end to a negated high end can't wrap.
+spec fn is_valid(niche: Niche) -> Bool {
+  every range in 0..range_count {
+    niche.ends[range] >= 0 and niche.ends[range_count + range] <= 0
+  }
+}
+
 pub proof fn fitting_is_getting_along(a: Species, b: Species) {
+  claim is_valid(Niche.of(a.profile()))
   claim Niche.of(a.profile()).fits(Niche.of(b.profile())) == gets_along(a, b)
+
+  ranges_tell_water_and_prey(a, b)
+  traits_tell_the_rest(a, b)
+}
+
+proof fn ranges_tell_water_and_prey(a: Species, b: Species) {
+  claim Niche.of(a.profile()).overlaps(Niche.of(b.profile()))
+    == (Measure.all.all(measure => a.range(measure).overlaps(b.range(measure)))
+      and not does_harm(a, :eats, b)
+      and not does_harm(b, :eats, a))
+}
+
+proof fn traits_tell_the_rest(a: Species, b: Species) {
+  claim Niche.of(b.profile()).shuns_any_of(Niche.of(a.profile()))
+    == (a.salinity != b.salinity
+      or are_rivals(a, b)
+      or does_harm(a, :bullies, b)
+      or does_harm(b, :bullies, a)
+      or does_harm(a, :nips_fins, b)
+      or does_harm(b, :nips_fins, a))
 }
 
 pub proof fn joining_keeps_both(a: Niche, b: Niche, other: Niche) {
+  require is_valid(a), is_valid(b), is_valid(other)
+
+  claim is_valid(a.joined(b))
   claim other.fits(a.joined(b)) == (other.fits(a) and other.fits(b))
 }
 
