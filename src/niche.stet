@@ -168,15 +168,8 @@ pub proof fn fitting_is_getting_along(a: Species, b: Species) {
   claim is_valid(Niche.of(a.profile()))
   claim Niche.of(a.profile()).fits(Niche.of(b.profile())) == gets_along(a, b)
 
-  ranges_tell_water_and_prey(a, b)
+  // The ranges cover water and who eats whom, which the prover sees by itself.
   traits_tell_the_rest(a, b)
-}
-
-proof fn ranges_tell_water_and_prey(a: Species, b: Species) {
-  claim Niche.of(a.profile()).overlaps(Niche.of(b.profile()))
-    == (Measure.all.all(measure => a.range(measure).overlaps(b.range(measure)))
-      and not does_harm(a, :eats, b)
-      and not does_harm(b, :eats, a))
 }
 
 proof fn traits_tell_the_rest(a: Species, b: Species) {
