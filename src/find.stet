@@ -2,9 +2,9 @@
 import sockets
 import ./catalog { Catalog, Position }
 import ./compatibility { gets_along }
-import ./tally { Top }
 import ./report { Cutoff, Report }
 import ./search { Search, Tuning }
+import ./tally { Top }
 
 pub data Limits { max_steps: Int?, time: Duration }
 

@@ -8,8 +8,8 @@ import ./explanation
 import ./find
 import ./invented
 import ./listing { Listing }
-import ./tally { Top }
 import ./report { Report }
+import ./tally { Top }
 
 // Finds the largest groups of fish species in which every pair can share an aquarium.
 data Options {

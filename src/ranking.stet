@@ -1,5 +1,4 @@
 // Keeps the largest communities of those that a search finds, in whatever order it finds them.
-import hint
 import ./archive { Archive, Trail }
 import ./catalog { Position }
 import ./listing { Listing }
@@ -32,6 +31,8 @@ pub fn Ranking.sibling(self) -> Ranking {
 
 pub inline fn Ranking.min_size(self) -> Size { @tally.min_size }
 
+pub fn Ranking.raise_min_size(edit self, size: Size) { @tally.raise_min_size(size) }
+
 // Each community may be offered only once, and the trail has to be the last one or a new one.
 pub inline fn Ranking.offer(edit self, edit trail: Trail) {
   if trail.members.size < @min_size() { return }
@@ -43,7 +44,6 @@ pub inline fn Ranking.offer(edit self, edit trail: Trail) {
 
 // Weeding only when the archive has doubled spreads the cost over many offers.
 fn Ranking.weed_if_crowded(edit self) {
-  hint.no_inline()
   large_enough = @archive.count_from(@min_size())
   slack = min(spare_ties, spare_tied_members / @min_size())
   has_many_ties = (large_enough - slack) / 2 >= @tally.top
@@ -66,8 +66,6 @@ fn Ranking.keep_best(edit self, count: Int) {
 // The best `count` communities in the archives are those to list. `unlisted_ties` counts those that
 // are as large as the last of them, but didn't fit.
 pub data Largest { archives: List<Archive>, count: Int, unlisted_ties: Int, tie_size: Size }
-
-pub fn Ranking.raise_min_size(edit self, size: Size) { @tally.raise_min_size(size) }
 
 // The rankings are of different communities, for the same `top`.
 pub fn Largest.of(take rankings: List<Ranking>) -> Largest {

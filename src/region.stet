@@ -46,11 +46,12 @@ pub type Surveyor {
   residents: List<Block>,
   scratch: List<Block>,
   places: List<u32> = [],
-  candidates: List<Position> = [],
-  vertices: Niches = Niches.with_room(0),
   // The residents that get along with all the others, and so are in each of its communities.
   pub readonly settled: List<Position> = [],
   of_settled: Niche = niche.vacant,
+  // The other residents, and the niches of those and then of any outsiders.
+  candidates: List<Position> = [],
+  vertices: Niches = Niches.with_room(0),
 }
 
 pub fn Surveyor.new(atlas: Atlas) -> Surveyor {
@@ -58,6 +59,7 @@ pub fn Surveyor.new(atlas: Atlas) -> Surveyor {
   Surveyor { within_reach: empty, residents: empty, scratch: empty }
 }
 
+// Works out which species the region has. The methods below are about the last region entered.
 pub inline fn Surveyor.enter(edit self, region: Region, atlas: Atlas) {
   var sides = [u16(0); axis_count], count = 0
   for axis, cut in region.start {

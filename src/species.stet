@@ -69,6 +69,7 @@ pub fn Species.profile(self) -> Profile {
 
 pub fn Profile.named(self, name: Str) -> Species {
   Species {
+    // allow(slow-guard): it reads the name just once more than copying it does
     name,
     length_cm: Tenths.units(@length),
     temperament: @temperament,
