@@ -6,6 +6,8 @@
   tie with the last one.
 - Compatibility is judged a pair at a time, as the spec says. Tank volume, and how many fish of a
   species to keep, play no part.
+- The spec says that the search is Bron-Kerbosch. That's taken to allow dividing the search into
+  regions first, and ruling some out by counting. Bron-Kerbosch searches each region that's left.
 
 ## Rules that must always hold
 1. Every pair of species in a listed community gets along.
@@ -24,10 +26,14 @@
 - The order of a catalog's rows changes nothing, and columns that aren't known are ignored.
 - Naming a favorite twice is the same as naming it once. `explain` refuses one species named twice.
 - A species that gets along with no other is a community by itself. An empty catalog has none.
-- A step tries adding one species to a partial community. A step limit gives the same output on
-  every run, and a search that needs exactly that many steps is complete.
-- The time limit covers the search alone, and is looked at every 1,024 steps. It leaves out comparing
-  every pair beforehand, and checking and printing the communities afterward. In those parts Ctrl-C
-  ends the program as it does any other.
-- There's no limit on a catalog's size or on `--top`. The pairs of n species take n²/4 bytes, and the
-  communities to be listed are held in memory.
+- A step looks at one region of the search, or one partial community. A step limit gives the same
+  output on every run, on any number of cores, and a search that needs exactly that many steps is
+  complete. The count isn't comparable between versions of the program.
+- The search narrows down where the largest communities are before it finds any, so one that's cut
+  short very early may list none.
+- The time limit covers the search alone, and is looked at between rounds, which usually take under a
+  millisecond. It leaves out reading and indexing the catalog beforehand, and checking and printing
+  the communities afterward. In those parts Ctrl-C ends the program as it does any other.
+- There's no limit on a catalog's size or on `--top`. The communities to be listed are held in
+  memory, at about 20 bytes each. Pairs are kept only for the regions being searched, and take n²/8
+  bytes for one whose n species can't be divided further, such as n rivals for one zone.
