@@ -78,6 +78,33 @@ pub proof fn tankmates_are_safe(a: Species, b: Species) {
   claim if a.diet is :predator { a.length_cm.units < 2 * b.length_cm.units }
   claim if a.diet is not :herbivore { a.length_cm.units < 4 * b.length_cm.units }
   claim if a.temperament is :timid { b.temperament is :timid | :peaceful }
+  claim if a.temperament is :peaceful { b.temperament is not :aggressive }
+  claim if a.fins is :long { b.temperament is not :nippy }
+  claim if a.temperament is :territorial | :aggressive and a.zone == b.zone {
+    b.temperament is :timid | :peaceful | :nippy
+  }
+
   claim a.salinity == b.salinity
   claim a.min_temp_c <= b.max_temp_c and a.min_ph <= b.max_ph and a.min_dgh <= b.max_dgh
+}
+
+// Rules that kept every pair apart would be safe too, so this says that nothing else parts a pair.
+pub proof fn no_pair_is_parted_needlessly(a: Species, b: Species) {
+  claim gets_along(a, b) or has_cause_to_avoid(a, b) or has_cause_to_avoid(b, a)
+}
+
+// README.md's list of reasons, from one side.
+spec fn has_cause_to_avoid(fish: Species, other: Species) -> Bool {
+  fish.salinity != other.salinity
+    or fish.max_temp_c < other.min_temp_c
+    or fish.max_ph < other.min_ph
+    or fish.max_dgh < other.min_dgh
+    or (other.diet is :predator and other.length_cm.units >= 2 * fish.length_cm.units)
+    or (other.diet is :omnivore and other.length_cm.units >= 4 * fish.length_cm.units)
+    or (fish.temperament is :timid and other.temperament is :nippy | :territorial | :aggressive)
+    or (fish.temperament is :peaceful and other.temperament is :aggressive)
+    or (fish.fins is :long and other.temperament is :nippy)
+    or (fish.temperament is :territorial | :aggressive
+      and other.temperament is :territorial | :aggressive
+      and fish.zone == other.zone)
 }
