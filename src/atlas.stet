@@ -48,7 +48,7 @@ pub simd fn Atlas.of(catalog: Niches, favorites: [Position], species_per_cut: Si
   for favorite in favorites { shared = shared.joined(catalog.each[favorite]) }
 
   var companions = List.filled(bit_set.width_for(catalog.each.size), empty_block)
-  bit_set.fill(edit companions, catalog.each.size, lane => catalog.shoals[lane].fitting(shared))
+  bit_set.fill(edit companions, catalog.each.size, lane => catalog.fitting(lane, shared))
   var species = List<Position>(), niches = Niches.with_room(bit_set.count(companions))
   species.reserve_exact(bit_set.count(companions))
   bit_set.visit_all(companions, at => if not favorites.has(Position(at)) {
@@ -108,7 +108,7 @@ inline fn Atlas.cut_range(edit self, range: Size, value: i16) {
 }
 
 inline fn Atlas.cut_traits(edit self, divide: Divide) {
-  @phantoms.push(Niche { ..niche.vacant, traits: divide.shunned, shuns: divide.above })
+  @phantoms.push(Niche.of_traits(traits: divide.shunned, shuns: divide.above))
   add_set(edit @sides, @niches, shoal => shoal.having(divide.above))
   add_set(edit @sides, @niches, shoal => shoal.having(divide.below) & ~shoal.having(divide.above))
 }

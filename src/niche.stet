@@ -1,6 +1,7 @@
 // The rules of compatibility.stet as a few small numbers, which vectors can compare and which add
 // up: a whole group has one niche, and a species fits it if it gets along with every member.
 import masks
+import ./bits
 import ./compatibility { are_rivals, does_harm, gets_along }
 import ./species { Measure, Profile, Range, Salinity, Species, Temperament, Tenths, Zone }
 
@@ -10,13 +11,17 @@ const end_count = 2 * range_count
 const unlimited = i16.max_value()
 
 // Two niches fit if each of their ranges overlap, and neither shuns a trait of the other's.
-pub data Niche {
+pub type Niche {
   // The low end of each range, and then the high ends negated. That makes one small vector, in
   // which the larger of two numbers is always the stricter.
   ends: [i16; end_count],
-  traits: u16,
-  shuns: u16,
+  pub readonly traits: u16,
+  pub readonly shuns: u16,
 }
+  // No range reaches below 0, so adding a low end to a negated high end can't wrap.
+  claim every range in 0..range_count {
+    @ends[range] >= 0 and -unlimited <= @ends[range_count + range] <= 0
+  }
 
 pub const fresh: u16 = 1 << 0
 pub const brackish: u16 = 1 << 1
@@ -110,12 +115,20 @@ pub inline fn Niche.low(self, range: Size) -> i16 { @ends[range] }
 pub inline fn Niche.high(self, range: Size) -> i16 { 0 -% @ends[range_count + range] }
 
 pub fn Niche.up_to(range: Size, high: i16) -> Niche {
+  require high >= 0
+
   var niche = vacant
   niche.ends[range_count + range] = -high
   niche
 }
 
+pub fn Niche.of_traits(traits: u16, shuns: u16) -> Niche { Niche { ..vacant, traits, shuns } }
+
 pub inline fn Niche.overlaps(self, other: Niche) -> Bool {
+  claim result == every range in 0..range_count {
+    @low(range) <= other.high(range) and other.low(range) <= @high(range)
+  }
+
   var widest_gap = i16.min_value()
   for end in 0..end_count {
     widest_gap = max(widest_gap, @ends[end] +% other.ends[end ^ range_count])
@@ -157,15 +170,7 @@ pub inline fn Niche.salinity(self) -> Salinity {
   }
 }
 
-// No range reaches below 0, so adding a low end to a negated high end can't wrap.
-spec fn is_valid(niche: Niche) -> Bool {
-  every range in 0..range_count {
-    niche.ends[range] >= 0 and niche.ends[range_count + range] <= 0
-  }
-}
-
 pub proof fn fitting_is_getting_along(a: Species, b: Species) {
-  claim is_valid(Niche.of(a.profile()))
   claim Niche.of(a.profile()).fits(Niche.of(b.profile())) == gets_along(a, b)
 
   // The ranges cover water and who eats whom, which the prover sees by itself.
@@ -183,9 +188,6 @@ proof fn traits_tell_the_rest(a: Species, b: Species) {
 }
 
 pub proof fn joining_keeps_both(a: Niche, b: Niche, other: Niche) {
-  require is_valid(a), is_valid(b), is_valid(other)
-
-  claim is_valid(a.joined(b))
   claim other.fits(a.joined(b)) == (other.fits(a) and other.fits(b))
 }
 
@@ -198,6 +200,21 @@ pub type Shoal {
   traits: [u16; shoal_size],
 }
 
+// Place `k` has that niche, or is empty if there's none.
+spec fn Shoal.holds(self, k: Int, niche: Niche?) -> Bool {
+  require 0 <= k < shoal_size
+
+  @traits[k] == (niche?.traits else 0) and every range in 0..range_count {
+    @low[range][k] == (niche?.low(range) else 0) and @high[range][k] == (niche?.high(range) else -1)
+  }
+}
+
+spec fn Shoal.overlaps(self, k: Int, niche: Niche, range: Int) -> Bool {
+  require 0 <= k < shoal_size, 0 <= range < range_count
+
+  niche.high(range) -% @low[range][k] >= 0 and @high[range][k] -% niche.low(range) >= 0
+}
+
 // Its ranges end below 0, so nothing fits them.
 const empty_shoal = Shoal {
   low: [[0; shoal_size]; range_count],
@@ -205,14 +222,46 @@ const empty_shoal = Shoal {
   traits: [0; shoal_size],
 }
 
+inline fn Shoal.put(edit self, k: Size, niche: Niche) {
+  require k < shoal_size
+  claim @holds(k, niche)
+  claim every j in 0..shoal_size {
+    j == k
+      or (@traits[j] == (old self).traits[j] and every range in 0..range_count {
+        @low[range][j] == (old self).low[range][j] and @high[range][j] == (old self).high[range][j]
+      })
+  }
+
+  @traits[k] = niche.traits
+  for range in 0..range_count {
+    @low[range][k] = niche.low(range)
+    @high[range][k] = niche.high(range)
+  }
+}
+
 // Returns a bit for each of the 32 that fits.
 pub inline fn Shoal.fitting(self, niche: Niche) -> u32 {
+  claim every k in 0..shoal_size {
+    has_bit32(result, k)
+      == ((@traits[k] & niche.shuns) == 0
+        and every range in 0..range_count { @overlaps(k, niche, range) })
+  }
+
   // It's negative wherever there's a gap between two ranges. Subtracting can use more of a
   // processor's units at once than comparing can.
   var slack = [i16(0); shoal_size]
   for range in 0..range_count {
+    invariant every k in 0..shoal_size {
+      (slack[k] >= 0) == every done in 0..range { @overlaps(k, niche, done) }
+    }
+
+    spec earlier = slack
     (low, high) = (niche.low(range), niche.high(range))
     for k in 0..shoal_size {
+      invariant every j in 0..shoal_size {
+        (slack[j] >= 0) == (earlier[j] >= 0 and (j >= k or @overlaps(j, niche, range)))
+      }
+
       slack[k] |= (high -% @low[range][k]) | (@high[range][k] -% low)
     }
   }
@@ -235,8 +284,14 @@ pub inline fn Shoal.having(self, any_of: u16) -> u32 {
 
 // A list of niches, which is kept both ways: to read one, and to compare many.
 pub type Niches { pub readonly each: List<Niche> = [], pub readonly shoals: List<Shoal> = [] }
+  claim @shoals.size == @each.size.ceil_div(shoal_size)
+  claim every at, shoal in @shoals {
+    every k in 0..shoal_size { shoal.holds(k, @each.get(at * shoal_size + k)) }
+  }
 
 pub fn Niches.with_room(count: Size) -> Niches {
+  claim result.each.is_empty()
+
   var niches = Niches {}
   niches.each.reserve_exact(count)
   niches.shoals.reserve_exact(count.ceil_div(shoal_size))
@@ -244,6 +299,9 @@ pub fn Niches.with_room(count: Size) -> Niches {
 }
 
 pub fn Niches.of(species: [Profile]) -> Niches {
+  claim result.each.size == species.size
+  claim every at in 0..species.size { result.each[at] == Niche.of(species[at]) }
+
   var niches = Niches.with_room(species.size)
   for one in species { niches.push(Niche.of(one)) }
   niches
@@ -255,34 +313,92 @@ pub inline fn Niches.clear(edit self) {
 }
 
 pub inline fn Niches.push(edit self, niche: Niche) {
+  claim @each == old @each + [niche]
+
   k = @each.size % shoal_size
   if k == 0 { @shoals.push(empty_shoal) }
 
-  edit shoal = @shoals[@each.size / shoal_size]
-  shoal.traits[k] = niche.traits
-  for range in 0..range_count {
-    shoal.low[range][k] = niche.low(range)
-    shoal.high[range][k] = niche.high(range)
-  }
-
+  @shoals[@each.size / shoal_size].put(k, niche)
   @each.push(niche)
 }
 
+// Returns a bit for each niche of a shoal that fits.
+pub inline fn Niches.fitting(self, shoal: Size, niche: Niche) -> u32 {
+  claim every k in 0..shoal_size {
+    has_bit32(result, k) == (@each.get(shoal * shoal_size + k) is some(own) and own.fits(niche))
+  }
+
+  @shoals[shoal].fitting(niche)
+}
+
 pub inline fn Niches.count_fitting(self, niche: Niche) -> Int {
+  claim result == @each.count(own => own.fits(niche))
+
   var count = 0
-  for shoal in @shoals { count += shoal.fitting(niche).count_ones() }
+  for shoal in 0..@shoals.size {
+    invariant count == @each[..min(shoal * shoal_size, @each.size)].count(own => own.fits(niche))
+
+    mask = @fitting(shoal, niche)
+    proof shoal_is_counted(@each, shoal * shoal_size, niche, mask)
+    count += mask.count_ones()
+  }
+
   count
 }
 
+proof fn shoal_is_counted(niches: [Niche], start: Int, niche: Niche, mask: u32) {
+  require 0 <= start < niches.size
+  require every k in 0..shoal_size {
+    has_bit32(mask, k) == (niches.get(start + k) is some(own) and own.fits(niche))
+  }
+
+  claim niches[..min(start + shoal_size, niches.size)].count(own => own.fits(niche))
+    == niches[..start].count(own => own.fits(niche)) + mask.count_ones()
+
+  bits.ones_are_counted(mask)
+  prove every end in 0..=shoal_size {
+    niches[..min(start + end, niches.size)].count(own => own.fits(niche))
+      == niches[..start].count(own => own.fits(niche))
+        + range_list(0, end).count(k => has_bit32(mask, k))
+  }
+}
+
 pub inline fn Niches.only_fitting(self, niche: Niche) -> Niches {
+  claim result.each == @each.filter(own => own.fits(niche))
+
   var kept = Niches.with_room(@count_fitting(niche))
-  for at, shoal in @shoals {
-    var bits = shoal.fitting(niche)
-    while bits != 0 {
-      kept.push(@each[at * shoal_size + bits.trailing_zeros()])
-      bits &= bits - 1
+  for shoal in 0..@shoals.size {
+    invariant kept.each
+      == @each[..min(shoal * shoal_size, @each.size)].filter(own => own.fits(niche))
+
+    start = shoal * shoal_size
+    var left = @fitting(shoal, niche)
+    spec mask = left
+    spec var from = 0
+    while left != 0 {
+      invariant 0 <= from <= shoal_size and start + from <= @each.size
+      invariant every k in 0..shoal_size {
+        has_bit32(left, k) == (k >= from and has_bit32(mask, k))
+      }
+
+      invariant kept.each == @each[..start + from].filter(own => own.fits(niche))
+
+      proof bits.lowest_bit(left)
+      at = start + left.trailing_zeros()
+      proof misfits_add_nothing(@each, start + from, at, niche)
+      kept.push(@each[at])
+      spec from = at + 1 - start
+      left &= left - 1
     }
+
+    proof misfits_add_nothing(@each, start + from, min(start + shoal_size, @each.size), niche)
   }
 
   kept
+}
+
+proof fn misfits_add_nothing(niches: [Niche], start: Int, end: Int, niche: Niche) {
+  require 0 <= start <= end <= niches.size, every at in start..end { not niches[at].fits(niche) }
+  claim niches[..end].filter(own => own.fits(niche))
+    == niches[..start].filter(own => own.fits(niche))
 }

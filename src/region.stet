@@ -145,7 +145,7 @@ pub inline fn Surveyor.settle(edit self, atlas: Atlas) {
 // Returns a graph of the candidates, and of the outsiders if they've been added.
 pub inline fn Surveyor.graph(self) -> Graph {
   Graph.of(@candidates, @vertices.each.size, (vertex, lane) => {
-    @vertices.shoals[lane].fitting(@vertices.each[vertex])
+    @vertices.fitting(lane, @vertices.each[vertex])
   })
 }
 
@@ -158,7 +158,7 @@ pub inline fn Surveyor.add_outsiders(edit self, region: Region, atlas: Atlas, ne
   var of_any = @vertices.each.first() else niche.vacant
   for own in @vertices.each { of_any = of_any.widened(own) }
   sieve = @of_settled.joined(of_any)
-  bit_set.fill(edit @scratch, atlas.species.size, lane => atlas.niches.shoals[lane].fitting(sieve))
+  bit_set.fill(edit @scratch, atlas.species.size, lane => atlas.niches.fitting(lane, sieve))
   bit_set.keep_only(edit @scratch, @within_reach)
   bit_set.remove_all(edit @scratch, @residents)
   @places.clear()

@@ -53,6 +53,10 @@ pub data Profile {
   low: [i16; 3],
   high: [i16; 3],
 }
+  where 1 <= length <= 20_000,
+    0 <= low[0] <= high[0] <= 500,
+    0 <= low[1] <= high[1] <= 140,
+    0 <= low[2] <= high[2] <= 10_000
 
 pub fn Species.profile(self) -> Profile {
   Profile {
