@@ -2,7 +2,7 @@
 import csv
 import unicode
 import ./names { Names }
-import ./niche { Niches }
+import ./niche { Niche, Niches }
 import ./simple_csv
 import ./species { Profile, Species }
 
@@ -11,7 +11,8 @@ import ./species { Profile, Species }
 //
 // No list here has a pointer for each species, so the built-in catalog needs no work at startup.
 pub type Catalog { pub readonly names: Names, profiles: List<Profile>, pub readonly niches: Niches }
-  tested claim @niches == Niches.of(@profiles)
+  claim @niches.each.size == @profiles.size
+  claim every at, profile in @profiles { @niches.each[at] == Niche.of(profile) }
 
 pub type Position = u32
 
@@ -65,7 +66,25 @@ fn add_key(edit text: Text, name: Str) {
 
 pub fn Catalog.size(self) -> Size { @profiles.size }
 
-pub fn Catalog.species(self, at: Size) -> Species { @profiles[at].named(@names.get(at)) }
+pub fn Catalog.species(self, at: Size) -> Species {
+  claim at < @size() and result == Species { ..@fish(at), name: result.name }
+
+  @profiles[at].named(@names.get(at))
+}
+
+// The same species, for claims. It leaves out the name, which no rule reads.
+pub spec fn Catalog.fish(self, at: Int) -> Species {
+  opaque
+
+  require 0 <= at < @size()
+  claim @niches.each[at] == Niche.of(result.profile())
+
+  @profiles[at].named("Fish")
+}
+
+pub proof fn Catalog.niches_are_real(self) {
+  claim every own in @niches.each { own.is_real() }
+}
 
 pub fn Catalog.all_species(self) -> List<Species> { List.filled_by(@size(), at => @species(at)) }
 

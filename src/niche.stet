@@ -10,6 +10,8 @@ pub const range_count = 4
 const end_count = 2 * range_count
 const unlimited = i16.max_value()
 
+pub type RangeNumber = Int where 0 <= it < range_count
+
 // Two niches fit if each of their ranges overlap, and neither shuns a trait of the other's.
 pub type Niche {
   // The low end of each range, and then the high ends negated. That makes one small vector, in
@@ -110,11 +112,11 @@ pub const rivalries = [holds_top, holds_middle, holds_bottom, long_fins]
 // Returns the one of those that a species is in, or 0 if it would get along with its twin.
 pub inline fn Niche.rivalry(self) -> u16 { @traits & @shuns & ~nippy }
 
-pub inline fn Niche.low(self, range: Size) -> i16 { @ends[range] }
+pub inline fn Niche.low(self, range: RangeNumber) -> i16 { @ends[range] }
 
-pub inline fn Niche.high(self, range: Size) -> i16 { 0 -% @ends[range_count + range] }
+pub inline fn Niche.high(self, range: RangeNumber) -> i16 { 0 -% @ends[range_count + range] }
 
-pub fn Niche.up_to(range: Size, high: i16) -> Niche {
+pub fn Niche.up_to(range: RangeNumber, high: i16) -> Niche {
   require high >= 0
 
   var niche = vacant
@@ -150,6 +152,10 @@ pub inline fn Niche.joined(self, other: Niche) -> Niche {
 
 // Returns a niche that fits whatever fits either of them.
 pub inline fn Niche.widened(self, other: Niche) -> Niche {
+  claim every own: Niche {
+    if own.fits(self) or own.fits(other) { own.fits(result) }
+  }
+
   var ends = [i16(0); end_count]
   for end in 0..end_count { ends[end] = min(@ends[end], other.ends[end]) }
   Niche { ends, traits: @traits & other.traits, shuns: @shuns & other.shuns }
@@ -189,6 +195,92 @@ proof fn traits_tell_the_rest(a: Species, b: Species) {
 
 pub proof fn joining_keeps_both(a: Niche, b: Niche, other: Niche) {
   claim other.fits(a.joined(b)) == (other.fits(a) and other.fits(b))
+}
+
+// It's some species' niche, and not a group's or an imaginary one's.
+pub spec fn Niche.is_real(self) -> Bool {
+  opaque
+  any fish: Profile { self == Niche.of(fish) }
+}
+
+pub proof fn species_is_real(fish: Profile) { claim Niche.of(fish).is_real() }
+
+pub proof fn real_niches_are_mutual(a: Niche, b: Niche) {
+  require a.is_real(), b.is_real()
+
+  claim a.shuns_any_of(b) == b.shuns_any_of(a) and a.fits(b) == b.fits(a)
+  claim if (a.rivalry() & b.rivalry()) != 0 { a.shuns_any_of(b) }
+}
+
+pub proof fn real_niche_fits_itself(own: Niche) {
+  require own.is_real()
+
+  claim own.overlaps(own) and own.fits(own) == (own.rivalry() == 0)
+  claim own.rivalry() == 0 or rivalries.has(own.rivalry())
+}
+
+// It's what joining all of those niches gives, in every way that a niche is used.
+pub spec fn Niche.is_joint_of(self, niches: [Niche], members: [u32]) -> Bool {
+  opaque
+  (every member in members { member < niches.size })
+    and (every other: Niche {
+      other.overlaps(self) == every member in members { other.overlaps(niches[member]) }
+    })
+    and (every mask: u16 {
+      ((@traits & mask) == 0) == every member in members { (niches[member].traits & mask) == 0 }
+    })
+    and (every mask: u16 {
+      ((@shuns & mask) == 0) == every member in members { (niches[member].shuns & mask) == 0 }
+    })
+    and every member in members {
+      every range in 0..range_count {
+        niches[member].low(range) <= @low(range) and @high(range) <= niches[member].high(range)
+      }
+    }
+}
+
+pub proof fn vacant_is_joint_of_none(niches: [Niche]) { claim vacant.is_joint_of(niches, []) }
+
+pub proof fn Niche.joins_next(self, niches: [Niche], members: [u32], at: Int) {
+  require 0 <= at < members.size, members[at] < niches.size, @is_joint_of(niches, members[..at])
+  claim @joined(niches[members[at]]).is_joint_of(niches, members[..at + 1])
+
+  own = niches[members[at]]
+  both = @joined(own)
+  prove every other: Niche {
+    other.overlaps(both) == (other.overlaps(self) and other.overlaps(own))
+  }
+
+  prove every mask: u16 {
+    ((both.traits & mask) == 0) == ((@traits & mask) == 0 and (own.traits & mask) == 0)
+  }
+
+  prove every mask: u16 {
+    ((both.shuns & mask) == 0) == ((@shuns & mask) == 0 and (own.shuns & mask) == 0)
+  }
+
+  prove every range in 0..range_count {
+    both.low(range) == max(@low(range), own.low(range))
+      and both.high(range) == min(@high(range), own.high(range))
+  }
+
+  unfold @is_joint_of(niches, members[..at])
+  unfold both.is_joint_of(niches, members[..at + 1])
+}
+
+pub proof fn Niche.joint_fits_all(self, niches: [Niche], members: [u32], other: Niche) {
+  require @is_joint_of(niches, members)
+
+  claim every member in members { member < niches.size }
+  claim other.overlaps(self) == every member in members { other.overlaps(niches[member]) }
+  claim other.shuns_any_of(self) == any member in members { other.shuns_any_of(niches[member]) }
+  claim other.fits(self) == every member in members { other.fits(niches[member]) }
+
+  unfold @is_joint_of(niches, members)
+  prove ((@shuns & other.traits) == 0)
+    == every member in members { (niches[member].shuns & other.traits) == 0 }
+  prove ((@traits & other.shuns) == 0)
+    == every member in members { (niches[member].traits & other.shuns) == 0 }
 }
 
 pub const shoal_size = 32
@@ -269,12 +361,12 @@ pub inline fn Shoal.fitting(self, niche: Niche) -> u32 {
   masks.bitmask_x32(k => (slack[k] >= 0) & ((@traits[k] & niche.shuns) == 0))
 }
 
-pub inline fn Shoal.starting_from(self, range: Size, value: i16) -> u32 {
+pub inline fn Shoal.starting_from(self, range: RangeNumber, value: i16) -> u32 {
   masks.bitmask_x32(k => @low[range][k] >= value)
 }
 
 // This includes the places that have no niche.
-pub inline fn Shoal.ending_before(self, range: Size, value: i16) -> u32 {
+pub inline fn Shoal.ending_before(self, range: RangeNumber, value: i16) -> u32 {
   masks.bitmask_x32(k => @high[range][k] < value)
 }
 

@@ -72,6 +72,8 @@ pub fn Species.profile(self) -> Profile {
 }
 
 pub fn Profile.named(self, name: Str) -> Species {
+  claim result.profile() == self and result.name == name
+
   Species {
     // allow(slow-guard): it reads the name just once more than copying it does
     name,

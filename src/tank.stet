@@ -1,9 +1,11 @@
 // Checks a community against the whole catalog before it's shown, without the search's bit sets,
 // and works out the water that suits all of it.
+part proofs/tank
+
 import ./catalog { Catalog, Position }
 import ./compatibility { gets_along }
 import ./niche { Niche }
-import ./species { Measure, Range, Salinity }
+import ./species { Measure, Range, Salinity, Species }
 
 pub type Tank {
   pub readonly salinity: Salinity,
@@ -18,14 +20,14 @@ spec fn ascend(members: [Position]) -> Bool {
 
 spec fn all_get_along(catalog: Catalog, members: [Position]) -> Bool {
   every a in members {
-    every b in members { a == b or gets_along(catalog.species(a), catalog.species(b)) }
+    every b in members { a == b or gets_along(catalog.fish(a), catalog.fish(b)) }
   }
 }
 
 spec fn nobody_could_join(catalog: Catalog, members: [Position]) -> Bool {
   every other in 0..catalog.size() {
     any member in members {
-      member == other or not gets_along(catalog.species(other), catalog.species(member))
+      member == other or not gets_along(catalog.fish(other), catalog.fish(member))
     }
   }
 }
@@ -33,8 +35,8 @@ spec fn nobody_could_join(catalog: Catalog, members: [Position]) -> Bool {
 // Some water is in the range, and all of it suits every member.
 spec fn suits(range: Range, catalog: Catalog, members: [Position], measure: Measure) -> Bool {
   range.low <= range.high and every member in members {
-    catalog.species(member).range(measure).low <= range.low
-      and range.high <= catalog.species(member).range(measure).high
+    catalog.fish(member).range(measure).low <= range.low
+      and range.high <= catalog.fish(member).range(measure).high
   }
 }
 
@@ -47,7 +49,7 @@ spec fn is_community(catalog: Catalog, favorites: [Position], members: [Position
 }
 
 spec fn is_home(tank: Tank, catalog: Catalog, members: [Position]) -> Bool {
-  members.all(member => catalog.species(member).salinity == tank.salinity)
+  members.all(member => catalog.fish(member).salinity == tank.salinity)
     and suits(tank.temperature, catalog, members, :temperature)
     and suits(tank.ph, catalog, members, :ph)
     and suits(tank.hardness, catalog, members, :hardness)
@@ -56,7 +58,7 @@ spec fn is_home(tank: Tank, catalog: Catalog, members: [Position]) -> Bool {
 // The same from the catalog's columns, in case `Species.range` mixes them up.
 spec fn is_within_limits(tank: Tank, catalog: Catalog, members: [Position]) -> Bool {
   every member in members {
-    fish = catalog.species(member)
+    fish = catalog.fish(member)
     fish.min_temp_c <= tank.temperature.low
       and tank.temperature.high <= fish.max_temp_c
       and fish.min_ph <= tank.ph.low
@@ -73,35 +75,52 @@ pub simd fn tanks_for(
   favorites: [Position],
   groups: [[Position]],
 ) -> List<Tank?> {
-  tested claim result.size == groups.size and every at in 0..groups.size {
+  claim result.size == groups.size and every at in 0..groups.size {
     (result[at] is not none) == is_community(catalog, favorites, groups[at])
   }
 
-  tested claim every at in 0..groups.size {
+  claim every at in 0..groups.size {
     if result[at] is some(tank) { is_home(tank, catalog, groups[at]) }
   }
 
-  tested claim every at in 0..groups.size {
+  claim every at in 0..groups.size {
     if result[at] is some(tank) { is_within_limits(tank, catalog, groups[at]) }
   }
 
   var summaries = List<Summary>()
   summaries.reserve_exact(groups.size)
-  for members in groups {
+  proof catalog.niches_are_real()
+  for done, members in groups {
+    invariant summaries.size == done
+    invariant every at in 0..done {
+      summaries[at].sums_up(catalog.niches.each, favorites, groups[at])
+    }
+
     summaries.push(summarize(catalog.niches.each, favorites, members))
   }
 
   // Most of the catalog fits none of the groups, and one pass shows that for all of them.
   var of_any = summaries.first()?.shared else niche.vacant
-  for summary in summaries { of_any = of_any.widened(summary.shared) }
+  for done, summary in summaries {
+    invariant every at in 0..done { covers(of_any, summaries[at].shared) }
+
+    of_any = of_any.widened(summary.shared)
+  }
+
   nearby = catalog.niches.only_fitting(of_any)
 
   var tanks = List<Tank?>()
   tanks.reserve_exact(groups.size)
-  for summary in summaries {
+  for done, summary in summaries {
+    invariant tanks.size == done
+    invariant every at in 0..done { is_verdict(tanks[at], catalog, favorites, groups[at]) }
+
     // Any species that fits the group's niche, and isn't a member, could join.
     is_full = nearby.count_fitting(summary.shared) == summary.fitting_members
-    tanks.push(if summary.is_sound and is_full { Tank.of(summary.shared) } else { none })
+    verdict: Tank? = if summary.is_sound and is_full { Tank.of(summary.shared) } else { none }
+    proof narrowing_keeps_the_count(catalog.niches.each, of_any, summary.shared)
+    proof summary_decides(summary, catalog, favorites, groups[done], verdict)
+    tanks.push(verdict)
   }
 
   tanks
@@ -116,14 +135,30 @@ type Summary {
 }
 
 inline fn summarize(niches: [Niche], favorites: [Position], members: [Position]) -> Summary {
+  proved require every own in niches { own.is_real() }
+  claim result.sums_up(niches, favorites, members)
+
   var shared = niche.vacant, clashes: u16 = 0, rivalries: u16 = 0, previous = -1, least_rise = 1
-  for member in members {
+  proof niche.vacant_is_joint_of_none(niches)
+  for at, member in members {
+    invariant every done in members[..at] { done < niches.size }
+    invariant shared.is_joint_of(niches, members[..at])
+    invariant previous == if at == 0 { -1 } else { members[at - 1] }
+    invariant (least_rise > 0) == ascend(members[..at])
+    invariant (clashes == 0) == nobody_is_shunned(niches, members[..at])
+    invariant if clashes == 0 { are_rivalries_of(rivalries, niches, members[..at]) }
+
     own = niches[member]
+    proof shared.joins_next(niches, members, at)
+    proof next_member_is_compared(shared, rivalries, niches, members, at)
     clashes |= own.shuns & shared.traits
     rivalries |= own.rivalry()
     least_rise = min(least_rise, member - previous)
     (shared, previous) = (shared.joined(own), member)
   }
+
+  proof if clashes == 0 { ranges_decide(shared, rivalries, niches, members) }
+  proof if clashes != 0 { shunning_is_clashing(niches, members) }
 
   // Ranges that overlap in pairs all overlap, since the highest low end is one species' and the
   // lowest high end is another's.
