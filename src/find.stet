@@ -12,6 +12,10 @@ pub data FavoritesClash { pairs: List<(Position, Position)> }
 
 // The favorites are different positions in the catalog.
 pub fn largest(catalog: Catalog, favorites: [Position], top: Top, limits: Limits) -> Report {
+  claim if succeeds {
+    any Search.finish(search) returned _ { search.is_complete() == (result.cutoff is none) }
+  }
+
   pairs = clashing_pairs(catalog, favorites)
   if not pairs.is_empty() { fail FavoritesClash { pairs } }
 

@@ -45,23 +45,47 @@ table Exit        | code: u8 {
   output_lost     | 4
 }
 
-data Failure { exit: Exit, message: Text }
+data BadInput { message: Text }
+data OutputLost { message: Text }
+
+// After a search, the code is 3 if it was cut short and 0 if not, unless output was lost. Nothing
+// else exits with 3.
+spec fn tells_how_search_ended(code: Int) -> Bool {
+  (code != 3 or find.largest returned _) and every find.largest returned report {
+    code == 4 or code == if report.cutoff is none { 0 } else { 3 }
+  }
+}
 
 fn main() -> u8 {
+  claim tells_how_search_ended(result)
+
   options = cli.read<Options>("aquarium") catch e { return cli.report(e) }
   exit = run(options) catch failure {
-    return io.report(failure.exit.code, "aquarium: {system.unquoted_line(failure.message)}")
+    return match failure {
+      BadInput(problem) => complain(:bad_input, problem.message)
+      OutputLost(problem) => complain(:output_lost, problem.message)
+    }
   }
 
   exit.code
 }
 
+fn complain(exit: Exit, message: Str) -> u8 {
+  io.report(exit.code, "aquarium: {system.unquoted_line(message)}")
+}
+
 fn run(options: Options) -> Exit {
+  claim if succeeds { tells_how_search_ended(result.code) }
+  claim if fails BadInput(_) { find.largest never returned _ }
+
   file = options.catalog else return obey(invented.built_in, options.command)
   obey(read_catalog(file), options.command)
 }
 
 fn obey(catalog: Catalog, command: Command) -> Exit {
+  claim if succeeds { tells_how_search_ended(result.code) }
+  claim if fails BadInput(_) { find.largest never returned _ }
+
   match command {
     :find(request) => return run_find(catalog, request)
     :explain(name, other_name) => run_explain(catalog, name, other_name)
@@ -72,6 +96,18 @@ fn obey(catalog: Catalog, command: Command) -> Exit {
 }
 
 fn run_find(catalog: Catalog, request: Find) -> Exit {
+  claim if succeeds { tells_how_search_ended(result.code) }
+  claim if fails BadInput(_) { find.largest never returned _ }
+
+  // After a search, its own report is printed, and nothing before it.
+  claim before print_report(report, _) {
+    not print called and any find.largest returned found { identical(found, report) }
+  }
+
+  claim if succeeds { print_report returned _ or result is :favorites_clash }
+  claim never uses Stdout except [print]
+  claim never uses Console except [print]
+
   var favorites = List<Position>()
   for name in request.favorites { favorites.push_unique(look_up(catalog, name)) }
 
@@ -89,21 +125,18 @@ fn run_find(catalog: Catalog, request: Find) -> Exit {
 
 fn run_explain(catalog: Catalog, name: Str, other_name: Str) {
   (first, second) = (look_up(catalog, name), look_up(catalog, other_name))
-  if first == second {
-    fail Failure { exit: :bad_input, message: "name two different species" }
-  }
+  if first == second { fail BadInput { message: "name two different species" } }
 
   print(explanation.explain(catalog.species(first), catalog.species(second)))
 }
 
 fn read_catalog(file: cli.File) -> Catalog {
-  text = io.read_text(file.path()) catch e { fail Failure { exit: :bad_input, message: "{e}" } }
-  Catalog.from_csv(text) catch e { fail Failure { exit: :bad_input, message: "{file}: {e}" } }
+  text = io.read_text(file.path()) catch e { fail BadInput { message: "{e}" } }
+  Catalog.from_csv(text) catch e { fail BadInput { message: "{file}: {e}" } }
 }
 
 fn look_up(catalog: Catalog, name: Str) -> Position {
-  catalog.find(name)
-    else fail Failure { exit: :bad_input, message: "the catalog has no species named \"{name}\"" }
+  catalog.find(name) else fail BadInput { message: "the catalog has no species named \"{name}\"" }
 }
 
 // The allocator would keep a freed buffer for the core that printed it, and not one that needs it.
@@ -123,6 +156,12 @@ fn SpareBuffers.give_back(edit self, take buffer: List<u8>) {
 }
 
 fn print_report(report: Report, catalog: Catalog) {
+  // Whether the listing is short or long, the first thing printed says how the search ended.
+  claim before print(text) { report.is_announced_by(text) or print returned _ }
+  claim if succeeds {
+    any print(text) returned _ { report.is_closed_by(text) }
+  }
+
   archives = report.largest.archives
   var listing = Listing.new(archives, report.largest.count)
   if listing.is_short() {
@@ -157,6 +196,6 @@ fn print_report(report: Report, catalog: Catalog) {
 
 fn print(text: [u8]) {
   io.with_stdout(add => add(text)) catch e {
-    fail Failure { exit: :output_lost, message: "the output is incomplete: {e}" }
+    fail OutputLost { message: "the output is incomplete: {e}" }
   }
 }

@@ -116,6 +116,18 @@ test "every step limit that's too low is reported, and one that's just enough is
   })
 }
 
+test "a long listing that's cut short says so at both ends" with scenarios {
+  with_tool(() => {
+    result = run_command("find --top 1000000 --max-steps 3000")
+    expect result.exit_code == 3
+    expect result.stdout.starts_with("Search CUT SHORT by the step limit after 3,000 steps.\n\n1. ")
+    expect result.stdout.ends_with("Raise --max-steps, or narrow the search with --with.\n")
+
+    // That's enough for it to be printed by several cores.
+    expect result.stdout.count(",") > 3 * listing.batch_members
+  })
+}
+
 test "a search that has no time says so" with scenarios {
   with_tool(() => {
     stdout = """

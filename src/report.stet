@@ -10,6 +10,11 @@ const line_width = 80
 // With the space before a name, this indents by three.
 const line_break = "\n  "
 
+const cut_short_warning =
+  "\nThe search was cut short, so it may have missed larger or equal communities.\n"
+
+const other_advice = ", or narrow the search with --with.\n"
+
 // What stopped a search that had more to look at.
 pub table Cutoff | cause: Str       | advice: Str {
   step_limit     | "the step limit" | "Raise --max-steps"
@@ -20,8 +25,13 @@ pub table Cutoff | cause: Str       | advice: Str {
 // Its text is the opening, then each batch of communities, and then the ending.
 pub data Report { cutoff: Cutoff?, steps: Int, favorites: List<Position>, largest: Largest }
 
+// A text that begins like this can't be taken for the other kind of run's.
+pub spec fn Report.is_announced_by(self, text: [u8]) -> Bool {
+  (if @cutoff is none { "Search complete" } else { "Search CUT SHORT" }).bytes.is_prefix_of(text)
+}
+
 pub fn Report.opening(self) -> Text {
-  claim result.starts_with(if @cutoff is none { "Search complete" } else { "Search CUT SHORT" })
+  claim @is_announced_by(result)
 
   var text = "{@heading()}\n"
   if @largest.count == 0 { text.add("No community was found.\n") }
@@ -34,7 +44,16 @@ fn Report.heading(self) -> Text {
   "Search CUT SHORT by {cutoff.cause} after {steps}."
 }
 
+// If the search was cut short, the text ends with the warning.
+pub spec fn Report.is_closed_by(self, text: [u8]) -> Bool {
+  cutoff = @cutoff else return true
+  warning = cut_short_warning.bytes + cutoff.advice.bytes + other_advice.bytes
+  text.size >= warning.size and text[text.size - warning.size..] == warning
+}
+
 pub fn Report.ending(self) -> Text {
+  claim @is_closed_by(result)
+
   var text = ""
   if @largest.unlisted_ties > 0 {
     more = count_of(@largest.unlisted_ties, "more community", "more communities")
@@ -45,10 +64,7 @@ pub fn Report.ending(self) -> Text {
   }
 
   // A long list pushes the heading off the screen, so the warning comes last too.
-  if @cutoff is some(cutoff) {
-    text.add("\nThe search was cut short, so it may have missed larger or equal communities.\n")
-    text.add("{cutoff.advice}, or narrow the search with --with.\n")
-  }
+  if @cutoff is some(cutoff) { text.add("{cut_short_warning}{cutoff.advice}{other_advice}") }
 
   text
 }
@@ -59,6 +75,8 @@ fn count_of(count: Int, one: Str, many: Str) -> Text {
 
 // Checks each community of the batch, and adds their text.
 pub simd fn Report.describe(self, batch: Batch, catalog: Catalog, edit text: List<u8>) {
+  claim (old text).is_prefix_of(text)
+
   unpacked = batch.unpack(@largest.archives)
   communities = unpacked.in_order()
   size_phrase = ". {batch.size.with_commas()} species in "
