@@ -67,6 +67,42 @@ fn random_range(edit rng: Rng, variety: Int) -> (Tenths, Tenths) {
   (Tenths.units(low), Tenths.units(low + rng.between(0, variety)))
 }
 
+// Its numbers are spread over all that the columns allow. `edges` is the share of them that are put
+// at a limit or next to one.
+pub fn spread_catalog(seed: Int, count: Size, edges: F64 = 0.2) -> Catalog {
+  var rng = random.new(seed)
+  catalog_of(List.filled_by(count, at => spread_fish(edit rng, "Fish {at.zero_pad(6)}", edges)))
+}
+
+fn spread_fish(edit rng: Rng, name: Str, edges: F64) -> Species {
+  (min_temp_c, max_temp_c) = spread_range(edit rng, 50, edges)
+  (min_ph, max_ph) = spread_range(edit rng, 14, edges)
+  (min_dgh, max_dgh) = spread_range(edit rng, 1000, edges)
+
+  // The longest fish can only just swallow one of a half or a quarter of its length.
+  longest = Tenths.units((20_000 >> rng.below(3)) + 1)
+  Species {
+    ..random_fish(edit rng, name, variety: 1),
+    length_cm: spread_number(edit rng, longest, edges).clamp(0.1, 2000),
+    min_temp_c,
+    max_temp_c,
+    min_ph,
+    max_ph,
+    min_dgh,
+    max_dgh,
+  }
+}
+
+fn spread_range(edit rng: Rng, limit: Tenths, edges: F64) -> (Tenths, Tenths) {
+  (a, b) = (spread_number(edit rng, limit, edges), spread_number(edit rng, limit, edges))
+  (min(a, b), max(a, b))
+}
+
+fn spread_number(edit rng: Rng, limit: Tenths, edges: F64) -> Tenths {
+  if not rng.chance(edges) { return Tenths.units(rng.below(limit.units)) }
+  Tenths.units([0, 1, limit.units - 1, limit.units][rng.below(4)])
+}
+
 fn mostly<T: Copy + Owned>(edit rng: Rng, usual: T, all: [T]) -> T {
   if rng.chance(0.4) { usual } else { all[rng.below(all.size)] }
 }

@@ -1,6 +1,6 @@
 import /test/plain { Answer, Pairs }
 import ./catalog { Catalog }
-import ./samples { answer_of, pairs_of, random_catalog }
+import ./samples { answer_of, pairs_of, random_catalog, spread_catalog }
 
 type Small = Int where 0 <= it <= 40
 type SmallTop = Int where 1 <= it <= 20
@@ -52,6 +52,37 @@ test "the search agrees with the plain one, with and without favorites" (
   top = each(small_top, everything)
   search = Search.new(catalog.niches, favorites.map(at => Position(at)), top, tuning.tuning())
   expect complete(search) == plain.largest(pairs, top, favorites)
+}
+
+fn expect_plain_answers(catalog: Catalog, top: Top, wishes: [Small], tuning: Tuning) {
+  pairs = pairs_of(catalog)
+  all = plain.all_communities(pairs)
+  for favorites in [List<Size>(), favorites_among(wishes, pairs)] {
+    for wanted in [top, everything] {
+      search = Search.new(catalog.niches, favorites.map(at => Position(at)), wanted, tuning)
+      expect complete(search) == plain.best_of(all, wanted, favorites)
+    }
+  }
+}
+
+test "the search agrees with the plain one on values up to the columns' limits" (
+  seed: Int,
+  count: Small,
+  top: SmallTop,
+  wishes: [Small; 2],
+  tuning: FineTuning,
+) {
+  expect_plain_answers(spread_catalog(seed, 2 * count), top, wishes, tuning.tuning())
+}
+
+test "the search agrees with the plain one when every range has all the cuts that it can" {
+  set_time_limit(120s)
+
+  // With some seeds, so many species tie on one pH that two of its cuts fall together.
+  catalog = spread_catalog(seed: each(1, 3), count: 300, edges: 0.0)
+  tuning = Tuning { ..Tuning.usual(catalog.size(), 10), species_per_cut: 1, min_gain: 3 }
+  expect Atlas.of(catalog.niches, [], tuning.species_per_cut).phantoms.size == 253
+  expect_plain_answers(catalog, 10, [7], tuning)
 }
 
 fn within(catalog: Catalog, tuning: FineTuning, limit: Int) -> Search {
