@@ -51,10 +51,12 @@ pub simd fn Atlas.of(catalog: Niches, favorites: [Position], species_per_cut: Si
   bit_set.fill(edit companions, catalog.each.size, lane => catalog.fitting(lane, shared))
   var species = List<Position>(), niches = Niches.with_room(bit_set.count(companions))
   species.reserve_exact(bit_set.count(companions))
-  bit_set.visit_all(companions, at => if not favorites.has(Position(at)) {
+  for at in bit_set.members(companions) {
+    if favorites.has(Position(at)) { continue }
+
     species.push(Position(at))
     niches.push(catalog.each[at])
-  })
+  }
 
   cut_count = min(species.size / species_per_cut, max_cuts)
   var atlas = Atlas { width: bit_set.width_for(species.size), species, niches }

@@ -9,9 +9,9 @@ fn set_of(members: [Member]) -> List<Block> {
 }
 
 fn members_of(set: [Block]) -> List<Size> {
-  var members = List<Size>()
-  visit_all(set, number => members.push(number))
-  members
+  var found = List<Size>()
+  for number in members(set) { found.push(number) }
+  found
 }
 
 fn numbers_where(keep: fn(Member) -> Bool) -> List<Size> {
@@ -30,11 +30,11 @@ test "sets agree with plain lists" (
 ) {
   (xs, ys) = (only_a + both, only_b + both)
   (a, b) = (set_of(xs), set_of(ys))
-  members = numbers_where(n => xs.has(n))
-  expect members_of(a) == members
-  expect count(a) == members.size
-  expect is_empty(a) == members.is_empty()
-  expect first(a) == members.first()
+  expected = numbers_where(n => xs.has(n))
+  expect members_of(a) == expected
+  expect count(a) == expected.size
+  expect is_empty(a) == expected.is_empty()
+  expect first(a) == expected.first()
 
   var result = copy a
   keep_only(edit result, b)
@@ -64,10 +64,11 @@ test "a set can be filled up to any number" {
 
 test "a visit stops when it's told to" {
   var visited = List<Size>()
-  visit_while(set_of([3, 64, 600, 1024]), number => {
+  set = set_of([3, 64, 600, 1024])
+  for number in members(set) {
     visited.push(number)
-    number < 64
-  })
+    if number >= 64 { break }
+  }
 
   expect visited == [3, 64]
 }

@@ -120,7 +120,7 @@ type Choice { axis: Size, cut: Size, gain: Size }
 // Parts the residents of the region that was entered into `settled` and candidates.
 pub inline fn Surveyor.settle(edit self, atlas: Atlas) {
   @places.clear()
-  bit_set.visit_all(@residents, place => @places.push(u32(place)))
+  for place in bit_set.members(@residents) { @places.push(u32(place)) }
   var of_residents = niche.vacant
   for place in @places { of_residents = of_residents.joined(atlas.niches.each[place]) }
 
@@ -162,9 +162,9 @@ pub inline fn Surveyor.add_outsiders(edit self, region: Region, atlas: Atlas, ne
   bit_set.keep_only(edit @scratch, @within_reach)
   bit_set.remove_all(edit @scratch, @residents)
   @places.clear()
-  bit_set.visit_all(@scratch, place => {
+  for place in bit_set.members(@scratch) {
     if @vertices.count_fitting(atlas.niches.each[place]) >= min_mates { @places.push(u32(place)) }
-  })
+  }
 
   for place in @places { @vertices.push(atlas.niches.each[place]) }
 

@@ -201,7 +201,7 @@ inline fn Walker.absorb(
 ) -> Pivot {
   var pivot = Pivot { vertex: 0, branch_count: no_pivot }
   bit_set.set_to(edit scratch, candidates)
-  bit_set.visit_all(scratch, vertex => {
+  for vertex in bit_set.members(scratch) {
     neighbors = graph.neighbors(vertex, widths_of(candidates, excluded))
     branch_count = count - bit_set.overlap(scratch, neighbors[..scratch.size])
     if branch_count == 1 {
@@ -210,7 +210,7 @@ inline fn Walker.absorb(
     } else {
       pivot.consider(vertex, branch_count)
     }
-  })
+  }
 
   pivot
 }
@@ -225,9 +225,9 @@ inline fn Walker.push_branches(
   keep_at(edit @candidates, depth, candidates)
   keep_at(edit @excluded, depth, excluded)
   member_count = u32(@trail.members.size)
-  bit_set.visit_all(choices, vertex => {
+  for vertex in bit_set.members(choices) {
     @branches.push(Branch { vertex: u32(vertex), depth: u32(depth), member_count })
-  })
+  }
 }
 
 inline fn keep_at(edit stack: List<Block>, depth: Size, set: [Block]) {
@@ -247,9 +247,9 @@ inline fn Pivot.consider(edit self, vertex: Size, branch_count: Int) {
 
 inline fn Pivot.improve(edit self, excluded: [Block], candidates: [Block], graph: Graph) {
   count = bit_set.count(candidates)
-  bit_set.visit_while(excluded, vertex => {
+  for vertex in bit_set.members(excluded) {
     neighbors = graph.candidate_neighbors(vertex, widths_of(candidates, excluded))
     @consider(vertex, count - bit_set.overlap(candidates, neighbors))
-    @branch_count > 0
-  })
+    if @branch_count <= 0 { break }
+  }
 }

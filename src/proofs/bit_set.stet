@@ -1,0 +1,95 @@
+// Why the loops over lanes and bits do what the claims on sets say.
+part of bit_set
+
+// The members from `from` on are those in the word, then the lanes, and then the blocks to come.
+spec fn is_left(set: [Block], from: Int, blocks: Int, occupied: u16, base: Int, word: u32) -> Bool {
+  opaque
+  0 <= blocks <= set.size
+    and 0 <= from <= blocks * block_bits
+    and (blocks > 0 or occupied == 0 and word == 0)
+    and (word == 0 or base % lane_bits == 0 and base / block_bits == blocks - 1 and base >= 0)
+    and (every lane in 0..lanes {
+      not has_bit(occupied, lane)
+        or (word == 0 or base < (blocks - 1) * block_bits + lane * lane_bits)
+          and from <= (blocks - 1) * block_bits + lane * lane_bits
+    })
+    and every number in 0..blocks * block_bits {
+      (number >= from and has(set, number))
+        == (has_bit32(word, number - base)
+          or number / block_bits == blocks - 1
+            and has_bit(occupied, number / lane_bits % lanes)
+            and has(set, number))
+    }
+}
+
+proof fn begins_block(set: [Block], from: Int, blocks: Int, base: Int, occupied: u16) {
+  require is_left(set, from, blocks, 0, base, 0), 0 <= blocks < set.size
+  require every lane in 0..lanes { has_bit(occupied, lane) == (set[blocks][lane] != 0) }
+  claim is_left(set, from, blocks + 1, occupied, base, 0)
+
+  zero_has_no_bits()
+  unfold is_left(set, from, blocks, 0, base, 0)
+  unfold is_left(set, from, blocks + 1, occupied, base, 0)
+}
+
+proof fn begins_lane(set: [Block], from: Int, blocks: Int, occupied: u16, base: Int) {
+  require is_left(set, from, blocks, occupied, base, 0), occupied != 0
+
+  spec lane = occupied.trailing_zeros()
+  claim 0 < blocks <= set.size and lane < lanes
+  claim is_left(
+    set,
+    from,
+    blocks,
+    occupied & (occupied - 1),
+    (blocks - 1) * block_bits + lane * lane_bits,
+    set[blocks - 1][lane],
+  )
+
+  zero_has_no_bits()
+  bits.lowest_lane(occupied)
+  unfold is_left(set, from, blocks, occupied, base, 0)
+  start = (blocks - 1) * block_bits + lane * lane_bits
+  prove every number in 0..blocks * block_bits {
+    has_bit32(set[blocks - 1][lane], number - start)
+      == (number / block_bits == blocks - 1
+        and number / lane_bits % lanes == lane
+        and has(set, number))
+  }
+
+  unfold is_left(set, from, blocks, occupied & (occupied - 1), start, set[blocks - 1][lane])
+}
+
+proof fn takes_bit(set: [Block], from: Int, blocks: Int, occupied: u16, base: Int, word: u32) {
+  require is_left(set, from, blocks, occupied, base, word), word != 0
+
+  spec number = base + word.trailing_zeros()
+  claim from <= number and has(set, number) and has_gap(set, from, number)
+  claim is_left(set, number + 1, blocks, occupied, base, word & (word - 1))
+
+  bits.lowest_bit(word)
+  unfold is_left(set, from, blocks, occupied, base, word)
+  prove has_bit32(word, number - base) and 0 <= number < blocks * block_bits
+  prove from <= number and has(set, number)
+  unfold is_left(set, number + 1, blocks, occupied, base, word & (word - 1))
+}
+
+proof fn empty_lanes_are_gaps(set: [Block]) {
+  claim has_gap(set, 0, room(set)) == every at in 0..set.size {
+    every lane in 0..lanes { set[at][lane] == 0 }
+  }
+
+  zero_has_no_bits()
+  prove every at in 0..set.size {
+    every lane in 0..lanes {
+      set[at][lane] == 0
+        or has(set, at * block_bits + lane * lane_bits + set[at][lane].trailing_zeros())
+    }
+  } by {
+    if set[at][lane] != 0 { bits.lowest_bit(set[at][lane]) }
+  }
+}
+
+spec fn block_has(block: Block, number: Int) -> Bool {
+  0 <= number < block_bits and has_bit32(block[number / lane_bits], number % lane_bits)
+}
