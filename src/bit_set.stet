@@ -93,33 +93,83 @@ pub inline fn is_empty(set: [Block]) -> Bool {
   occupied_lanes(any_of) == 0
 }
 
-pub inline fn count(set: [Block]) -> Size { overlap(set, set) }
+// Counts are exact for sets of up to this many numbers, which is more species than a ranking takes.
+pub const max_room = 1 << 31
+
+pub spec fn size_of(set: [Block]) -> Int {
+  opaque
+
+  claim 0 <= result <= room(set)
+
+  range_list(0, room(set)).count(number => has(set, number))
+}
+
+pub spec fn size_of_both(a: [Block], b: [Block]) -> Int {
+  opaque
+
+  claim 0 <= result <= room(a)
+
+  range_list(0, room(a)).count(number => has(a, number) and has(b, number))
+}
+
+// How many of the numbers below `end` are in `set` and in at least one of the others.
+pub spec fn size_of_either(set: [Block], a: [Block], b: [Block], end: Int) -> Int {
+  opaque
+  range_list(0, end).count(number => has(set, number) and (has(a, number) or has(b, number)))
+}
+
+pub inline fn count(set: [Block]) -> Size {
+  claim if room(set) <= max_room { result == size_of(set) }
+
+  overlap(set, set)
+}
 
 // Returns how many numbers are in both sets.
 pub inline fn overlap(a: [Block], b: [Block]) -> Size {
   require a.size == b.size
+  claim if room(a) <= max_room { result == size_of_both(a, b) }
 
-  count_lanes(a.size, (at, lane) => a[at][lane] & b[at][lane])
+  overlap_either(a, b, b)
 }
 
 // Returns how many numbers are in `set` and in at least one of the others.
 pub inline fn overlap_either(set: [Block], a: [Block], b: [Block]) -> Size {
   require a.size == set.size, b.size == set.size
+  claim if room(set) <= max_room { result == size_of_either(set, a, b, room(set)) }
 
-  count_lanes(set.size, (at, lane) => set[at][lane] & (a[at][lane] | b[at][lane]))
-}
-
-inline fn count_lanes(width: Size, bits: fn(Size, Size) -> u32) -> Size {
-  // These sums could wrap only with 2^32 species, which is more than a `Position` can number.
+  spec is_exact = room(set) <= max_room
   var counts = empty_block
-  for at in 0..width {
+  for at in 0..set.size {
+    invariant if is_exact {
+      every lane in 0..lanes { counts[lane] <= at * lane_bits }
+    }
+
+    invariant if is_exact { counts.sum() == size_of_either(set, a, b, at * block_bits) }
+
     for lane in 0..lanes {
-      counts[lane] = counts[lane] +% u32(bits(at, lane).count_ones())
+      invariant if is_exact {
+        every k in 0..lanes { counts[k] <= (at + Int(k < lane)) * lane_bits }
+      }
+
+      invariant if is_exact {
+        counts.sum() == size_of_either(set, a, b, at * block_bits + lane * lane_bits)
+      }
+
+      proof lane_is_counted(set, a, b, at, lane)
+      word = set[at][lane] & (a[at][lane] | b[at][lane])
+      counts[lane] = counts[lane] +% u32(word.count_ones())
     }
   }
 
   var total: u32 = 0
-  for lane in 0..lanes { total = total +% counts[lane] }
+  for lane in 0..lanes {
+    invariant if is_exact {
+      total == counts[..lane].sum() and total <= lane * set.size * lane_bits
+    }
+
+    total = total +% counts[lane]
+  }
+
   total
 }
 

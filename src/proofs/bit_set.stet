@@ -93,3 +93,35 @@ proof fn empty_lanes_are_gaps(set: [Block]) {
 spec fn block_has(block: Block, number: Int) -> Bool {
   0 <= number < block_bits and has_bit32(block[number / lane_bits], number % lane_bits)
 }
+
+proof fn lane_is_counted(set: [Block], a: [Block], b: [Block], at: Int, lane: Int) {
+  require a.size == set.size, b.size == set.size, 0 <= at < set.size, 0 <= lane < lanes
+
+  spec start = at * block_bits + lane * lane_bits
+  spec word = set[at][lane] & (a[at][lane] | b[at][lane])
+  claim size_of_either(set, a, b, start + lane_bits)
+    == size_of_either(set, a, b, start) + word.count_ones()
+
+  bits.ones_are_counted(word)
+  prove every k in 0..lane_bits {
+    has_bit32(word, k) == (has(set, start + k) and (has(a, start + k) or has(b, start + k)))
+  }
+
+  word_is_counted(set, a, b, word, start, lane_bits)
+}
+
+proof fn word_is_counted(set: [Block], a: [Block], b: [Block], word: u32, start: Int, end: Int) {
+  require 0 <= start, 0 <= end <= lane_bits
+  require every k in 0..lane_bits {
+    has_bit32(word, k) == (has(set, start + k) and (has(a, start + k) or has(b, start + k)))
+  }
+
+  claim size_of_either(set, a, b, start + end)
+    == size_of_either(set, a, b, start) + range_list(0, end).count(k => has_bit32(word, k))
+
+  if end > 0 {
+    word_is_counted(set, a, b, word, start, end - 1)
+    unfold size_of_either(set, a, b, start + end)
+    unfold size_of_either(set, a, b, start + end - 1)
+  }
+}
