@@ -32,6 +32,19 @@ pub spec fn has_gap(set: [Block], start: Int, end: Int) -> Bool {
   every number in start..end { not has(set, number) }
 }
 
+pub spec fn is_below(set: [Block], end: Int) -> Bool { has_gap(set, end, room(set)) }
+
+pub spec fn is_within(set: [Block], other: [Block]) -> Bool {
+  every number in 0..room(set) {
+    if has(set, number) { has(other, number) }
+  }
+}
+
+pub proof fn front_has_the_same(set: [Block], width: Int) {
+  require 0 <= width <= set.size
+  claim every number in 0..width * block_bits { has(set[..width], number) == has(set, number) }
+}
+
 // Returns how many blocks a set needs for the numbers below `capacity`.
 pub fn width_for(capacity: Size) -> Size { capacity.ceil_div(block_bits) }
 
