@@ -1,6 +1,6 @@
 import ./samples { random_catalog }
 
-fn has(set: [Block], number: Size) -> Bool {
+fn is_in(set: [Block], number: Size) -> Bool {
   ((set[number / 512][number / 32 % 16] >> (number % 32)) & 1) == 1
 }
 
@@ -8,10 +8,10 @@ test "those above a cut clash with its phantom, and with all that are below it" 
   atlas = Atlas.of(random_catalog(seed, 20).niches, [], species_per_cut: 4)
   for cut, phantom in atlas.phantoms {
     for a, own in atlas.niches.each {
-      is_above = has(atlas.above(cut), a)
+      is_above = is_in(atlas.above(cut), a)
       expect own.fits(phantom) != is_above and phantom.fits(own) != is_above
       for b, other in atlas.niches.each {
-        if is_above and has(atlas.below(cut), b) { expect a != b and not own.fits(other) }
+        if is_above and is_in(atlas.below(cut), b) { expect a != b and not own.fits(other) }
       }
     }
   }

@@ -40,6 +40,43 @@ pub spec fn is_within(set: [Block], other: [Block]) -> Bool {
   }
 }
 
+// One of the sets that lie side by side in a list.
+pub spec fn nth(sets: [Block], number: Int, width: Int) -> [Block] {
+  opaque
+  start = number * width
+  if 0 <= start <= start + width <= sets.size { sets[start..start + width] } else { [] }
+}
+
+pub proof fn nth_has_its_part(sets: [Block], number: Int, width: Int) {
+  require number >= 0, width >= 0, (number + 1) * width <= sets.size
+  claim nth(sets, number, width).size == width
+  claim every at in 0..width * block_bits {
+    has(nth(sets, number, width), at) == has(sets, number * (width * block_bits) + at)
+  }
+
+  scaling_keeps_order(0, number, width)
+  unfold nth(sets, number, width)
+}
+
+// A write from `start` up to `end` leaves alone the sets that are outside it.
+pub proof fn other_sets_stay(before: [Block], after: [Block], width: Int, start: Int, end: Int) {
+  require 0 <= start <= end, width >= 0, before.size <= after.size
+  require every at in 0..before.size {
+    start * width <= at < end * width or before[at] == after[at]
+  }
+
+  claim every number in 0..1 << 56 {
+    if not (start <= number < end) and (number + 1) * width <= before.size {
+      nth(after, number, width) == nth(before, number, width)
+    }
+  } by {
+    scaling_keeps_order(number, start, width)
+    scaling_keeps_order(number, end, width)
+    unfold nth(after, number, width)
+    unfold nth(before, number, width)
+  }
+}
+
 pub proof fn front_has_the_same(set: [Block], width: Int) {
   require 0 <= width <= set.size
   claim every number in 0..width * block_bits { has(set[..width], number) == has(set, number) }
@@ -90,6 +127,22 @@ pub inline fn flip(edit set: [Block], number: Size) {
   set[number / block_bits] = block
 }
 
+// The same for one of the sets that lie side by side in a list.
+pub inline fn flip_in(edit sets: [Block], which: Size, width: Size, number: Size) {
+  claim nth(sets, which, width).size == width and number < width * block_bits
+  claim every other in 0..width * block_bits {
+    has(nth(sets, which, width), other)
+      == (has(nth(old sets, which, width), other) != (other == number))
+  }
+
+  claim every other in 0..1 << 56 {
+    other == which or nth(sets, other, width) == nth(old sets, other, width)
+  }
+
+  flip(edit sets.chunk(which, width), number)
+  proof other_sets_stay(old sets, sets, width, which, which + 1)
+}
+
 pub inline fn is_empty(set: [Block]) -> Bool {
   claim result == has_gap(set, 0, room(set))
 
@@ -129,6 +182,15 @@ pub spec fn size_of_both(a: [Block], b: [Block]) -> Int {
 pub spec fn size_of_either(set: [Block], a: [Block], b: [Block], end: Int) -> Int {
   opaque
   range_list(0, end).count(number => has(set, number) and (has(a, number) or has(b, number)))
+}
+
+pub proof fn common_member_is_counted(a: [Block], b: [Block], number: Int) {
+  require has(a, number), has(b, number)
+  claim size_of_both(a, b) > 0
+
+  unfold size_of_both(a, b)
+  count_range(range_list(0, room(a)), at => has(a, at) and has(b, at))
+  prove range_list(0, room(a))[number] == number
 }
 
 pub inline fn count(set: [Block]) -> Size {

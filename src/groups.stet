@@ -3,6 +3,7 @@
 // A bit set doesn't hold species, but places in some list of them, which is `species` here.
 import ./bit_set { Block, has, room, size_of }
 import ./catalog { Position }
+import ./niche { Niche }
 
 pub type Group = List<Position>
 
@@ -20,6 +21,20 @@ pub spec fn is_part_of(some_of: [Position], all: [Position]) -> Bool {
 pub spec fn is_same(a: [Position], b: [Position]) -> Bool {
   opaque
   is_part_of(a, b) and is_part_of(b, a)
+}
+
+// Every pair fits, nobody else could join, and it has the favorites.
+pub spec fn is_community(niches: [Niche], favorites: [Position], group: [Position]) -> Bool {
+  opaque
+  is_distinct(group)
+    and is_part_of(favorites, group)
+    and (every member in group { member < niches.size })
+    and (every a in group {
+      every b in group { a == b or niches[a].fits(niches[b]) }
+    })
+    and every other in 0..niches.size {
+      any member in group { member == other or not niches[other].fits(niches[member]) }
+    }
 }
 
 // It's -1 if the list doesn't have it.

@@ -118,13 +118,23 @@ pub inline fn Niche.high(self, range: RangeNumber) -> i16 { 0 -% @ends[range_cou
 
 pub fn Niche.up_to(range: RangeNumber, high: i16) -> Niche {
   require high >= 0
+  claim every own: Niche {
+    own.fits(result) == (own.low(range) <= high) and result.fits(own) == own.fits(result)
+  }
 
   var niche = vacant
   niche.ends[range_count + range] = -high
   niche
 }
 
-pub fn Niche.of_traits(traits: u16, shuns: u16) -> Niche { Niche { ..vacant, traits, shuns } }
+pub fn Niche.of_traits(traits: u16, shuns: u16) -> Niche {
+  claim every own: Niche {
+    own.fits(result) == ((own.traits & shuns) == 0)
+      and result.fits(own) == ((own.shuns & traits) == 0)
+  }
+
+  Niche { ..vacant, traits, shuns }
+}
 
 pub inline fn Niche.overlaps(self, other: Niche) -> Bool {
   claim result == every range in 0..range_count {
@@ -201,6 +211,10 @@ pub proof fn joining_keeps_both(a: Niche, b: Niche, other: Niche) {
 pub spec fn Niche.is_real(self) -> Bool {
   opaque
   any fish: Profile { self == Niche.of(fish) }
+}
+
+pub proof fn vacant_fits_all() {
+  claim every own: Niche { own.fits(vacant) and vacant.fits(own) }
 }
 
 pub proof fn species_is_real(fish: Profile) { claim Niche.of(fish).is_real() }
@@ -286,7 +300,7 @@ pub proof fn Niche.joint_fits_all(self, niches: [Niche], members: [u32], other: 
 pub const shoal_size = 32
 
 // 32 niches, with each of their numbers side by side in a vector.
-pub type Shoal {
+type Shoal {
   low: [[i16; shoal_size]; range_count],
   high: [[i16; shoal_size]; range_count],
   traits: [u16; shoal_size],
@@ -332,7 +346,7 @@ inline fn Shoal.put(edit self, k: Size, niche: Niche) {
 }
 
 // Returns a bit for each of the 32 that fits.
-pub inline fn Shoal.fitting(self, niche: Niche) -> u32 {
+inline fn Shoal.fitting(self, niche: Niche) -> u32 {
   claim every k in 0..shoal_size {
     has_bit32(result, k)
       == ((@traits[k] & niche.shuns) == 0
@@ -361,21 +375,8 @@ pub inline fn Shoal.fitting(self, niche: Niche) -> u32 {
   masks.bitmask_x32(k => (slack[k] >= 0) & ((@traits[k] & niche.shuns) == 0))
 }
 
-pub inline fn Shoal.starting_from(self, range: RangeNumber, value: i16) -> u32 {
-  masks.bitmask_x32(k => @low[range][k] >= value)
-}
-
-// This includes the places that have no niche.
-pub inline fn Shoal.ending_before(self, range: RangeNumber, value: i16) -> u32 {
-  masks.bitmask_x32(k => @high[range][k] < value)
-}
-
-pub inline fn Shoal.having(self, any_of: u16) -> u32 {
-  masks.bitmask_x32(k => (@traits[k] & any_of) != 0)
-}
-
 // A list of niches, which is kept both ways: to read one, and to compare many.
-pub type Niches { pub readonly each: List<Niche> = [], pub readonly shoals: List<Shoal> = [] }
+pub type Niches { pub readonly each: List<Niche> = [], shoals: List<Shoal> = [] }
   claim @shoals.size == @each.size.ceil_div(shoal_size)
   claim every at, shoal in @shoals {
     every k in 0..shoal_size { shoal.holds(k, @each.get(at * shoal_size + k)) }
@@ -421,6 +422,41 @@ pub inline fn Niches.fitting(self, shoal: Size, niche: Niche) -> u32 {
   }
 
   @shoals[shoal].fitting(niche)
+}
+
+pub inline fn Niches.starting_from(self, shoal: Size, range: RangeNumber, value: i16) -> u32 {
+  claim every k in 0..shoal_size {
+    if @each.get(shoal * shoal_size + k) is some(own) {
+      has_bit32(result, k) == (own.low(range) >= value)
+    }
+  }
+
+  lows = @shoals[shoal].low[range]
+  masks.bitmask_x32(k => lows[k] >= value)
+}
+
+// This includes the places that have no niche.
+pub inline fn Niches.ending_before(self, shoal: Size, range: RangeNumber, value: i16) -> u32 {
+  claim every k in 0..shoal_size {
+    if @each.get(shoal * shoal_size + k) is some(own) {
+      has_bit32(result, k) == (own.high(range) < value)
+    }
+  }
+
+  highs = @shoals[shoal].high[range]
+  masks.bitmask_x32(k => highs[k] < value)
+}
+
+// Returns a bit for each niche of a shoal that has one of some traits, and none of some others.
+pub inline fn Niches.having(self, shoal: Size, any_of: u16, none_of: u16 = 0) -> u32 {
+  claim every k in 0..shoal_size {
+    if @each.get(shoal * shoal_size + k) is some(own) {
+      has_bit32(result, k) == ((own.traits & any_of) != 0 and (own.traits & none_of) == 0)
+    }
+  }
+
+  traits = @shoals[shoal].traits
+  masks.bitmask_x32(k => ((traits[k] & any_of) != 0) & ((traits[k] & none_of) == 0))
 }
 
 pub inline fn Niches.count_fitting(self, niche: Niche) -> Int {

@@ -8,8 +8,7 @@ test "niches fit exactly when their species get along, one at a time and in shoa
     for b, other in niches.each {
       expected = gets_along(species[a], species[b])
       expect niche.fits(other) == expected
-      expect ((niches.shoals[b / shoal_size].fitting(niche) >> (b % shoal_size)) & 1)
-        == u32(expected)
+      expect ((niches.fitting(b / shoal_size, niche) >> (b % shoal_size)) & 1) == u32(expected)
     }
   }
 }

@@ -47,6 +47,8 @@ pub type Search { task: Task, tuning: Tuning, workers: List<Worker> }
 
 // The favorites have to be different species that all get along.
 pub fn Search.new(catalog: Niches, favorites: [Position], top: Top, tuning: Tuning) -> Search {
+  proved require every own in catalog.each { own.is_real() }
+
   atlas = Atlas.of(catalog, favorites, tuning.species_per_cut)
   task = Task { atlas, favorites, min_gain: tuning.min_gain }
   var worker = Worker.new(task, Ranking.new(top, catalog.each.size))
