@@ -71,6 +71,39 @@ pub proof fn share_is_at_most_all(group: [Position], species: [Position], set: [
     <= range_list(0, room(set)).count(at => has(set, at))
 }
 
+// The same for a group that has nobody in `a`, or nobody in `b`.
+pub proof fn share_is_at_most_rest(
+  group: [Position],
+  species: [Position],
+  set: [Block],
+  a: [Block],
+  b: [Block],
+) {
+  require is_distinct(group)
+
+  spec in_a = bit_set.size_of_both(set, a)
+  spec only_in_b = bit_set.size_of_either(set, a, b, room(set)) - in_a
+  claim if share(group, species, a) == 0 { share(group, species, set) <= size_of(set) - in_a }
+  claim if share(group, species, b) == 0 { share(group, species, set) <= size_of(set) - only_in_b }
+
+  share_counts_places(group, species, set)
+  unfold size_of(set)
+  unfold bit_set.size_of_both(set, a)
+  unfold bit_set.size_of_either(set, a, b, room(set))
+  places = range_list(0, room(set))
+  if share(group, species, a) == 0 {
+    prove places.count(at => has(set, at) and is_taken(group, species, at))
+        + places.count(at => has(set, at) and has(a, at))
+      <= places.count(at => has(set, at))
+  }
+
+  if share(group, species, b) == 0 {
+    prove places.count(at => has(set, at) and is_taken(group, species, at))
+        + places.count(at => has(set, at) and (has(a, at) or has(b, at)))
+      <= places.count(at => has(set, at)) + places.count(at => has(set, at) and has(a, at))
+  }
+}
+
 spec fn is_taken(group: [Position], species: [Position], at: Int) -> Bool {
   any member in group { place_in(species, member) == at }
 }
@@ -130,6 +163,29 @@ pub proof fn listed_are_few(group: [Position], members: [Position]) {
   prove group.all_distinct(member => member)
   prove listed.all_distinct(member => member)
   pigeonhole(listed, member => member, members)
+}
+
+pub proof fn part_is_no_larger(group: [Position], all: [Position]) {
+  require is_distinct(group), is_part_of(group, all)
+  claim group.size <= all.size
+
+  listed_are_few(group, all)
+  prove group.count(member => all.has(member)) == group.size
+}
+
+pub proof fn share_is_split(
+  group: [Position],
+  species: [Position],
+  set: [Block],
+  a: [Block],
+  b: [Block],
+) {
+  require every at in 0..room(set) { not has(set, at) or has(a, at) or has(b, at) }
+  claim share(group, species, set) <= share(group, species, a) + share(group, species, b)
+
+  unfold share(group, species, set)
+  unfold share(group, species, a)
+  unfold share(group, species, b)
 }
 
 // Taking one place out of a set takes at most that species out of its share.

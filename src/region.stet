@@ -2,10 +2,13 @@
 //
 // A community either has a member that's above a cut or it doesn't. If it does, it has none that's
 // below. So each cut parts the communities in two, and leaves each half fewer species to draw on.
+part proofs/region
+
 import ./atlas { Atlas, axis_count }
-import ./bit_set { Block, empty_block }
+import ./bit_set { Block, empty_block, has }
 import ./catalog { Position }
 import ./graph { Graph }
+import ./groups { Group, share }
 import ./niche { Niche, Niches }
 
 // The communities that, on each axis, have a member above every cut before `start`, and none above
@@ -19,7 +22,31 @@ pub type Region {
   pub readonly is_final: Bool = false,
 }
 
+pub spec fn Region.has(self, group: [Position], atlas: Atlas) -> Bool {
+  opaque
+  every axis in 0..axis_count {
+    (every cut in atlas.first_cut[axis]..Int(@start[axis]) { atlas.is_above(group, cut) })
+      and every cut in Int(@end[axis])..atlas.first_cut[axis + 1] { not atlas.is_above(group, cut) }
+  }
+}
+
+// Its cuts are the atlas's, and its bound isn't too low for any of its communities.
+pub spec fn Region.is_sound(self, atlas: Atlas) -> Bool {
+  opaque
+  @is_on_the_axes(atlas) and @is_bounded_by(@bound, atlas)
+}
+
+pub spec fn Region.is_bounded_by(self, bound: Int, atlas: Atlas) -> Bool {
+  every group: Group {
+    if atlas.is_community(group) and @has(group, atlas) {
+      group.size <= atlas.favorites.size + bound
+    }
+  }
+}
+
 pub fn Region.whole(atlas: Atlas) -> Region {
+  claim result.is_sound(atlas) and every group: Group { result.has(group, atlas) }
+
   var whole = Region {
     start: [0; axis_count],
     end: [0; axis_count],
@@ -27,10 +54,15 @@ pub fn Region.whole(atlas: Atlas) -> Region {
   }
 
   for axis in 0..axis_count {
+    invariant whole.bound == atlas.species.size and every done in 0..axis {
+      whole.start[done] == atlas.first_cut[done] and whole.end[done] == atlas.first_cut[done + 1]
+    }
+
     (whole.start[axis], whole.end[axis]) =
       (u8(atlas.first_cut[axis]), u8(atlas.first_cut[axis + 1]))
   }
 
+  proof whole_has_all(whole, atlas)
   whole
 }
 
@@ -54,6 +86,11 @@ pub type Surveyor {
   vertices: Niches = Niches.with_room(0),
 }
 
+// Each of the region's communities is drawn from the residents.
+pub spec fn Surveyor.has_entered(self, region: Region, atlas: Atlas) -> Bool {
+  are_residents(@residents, region, atlas)
+}
+
 pub fn Surveyor.new(atlas: Atlas) -> Surveyor {
   empty = List.filled(atlas.width, empty_block)
   Surveyor { within_reach: empty, residents: empty, scratch: empty }
@@ -61,24 +98,47 @@ pub fn Surveyor.new(atlas: Atlas) -> Surveyor {
 
 // Works out which species the region has. The methods below are about the last region entered.
 pub inline fn Surveyor.enter(edit self, region: Region, atlas: Atlas) {
+  claim if region.is_sound(atlas) { @has_entered(region, atlas) }
+
   var sides = [u16(0); axis_count], count = 0
   for axis, cut in region.start {
+    invariant 0 <= count <= axis
+    invariant every side in sides[..count] {
+      any done in 0..axis { region.is_below_start(side, done, atlas) }
+    }
+
     if cut > atlas.first_cut[axis] {
       sides[count] = 2 * u16(cut) - 1
+      prove region.is_below_start(sides[count], axis, atlas)
       count += 1
     }
   }
 
+  spec starts = sides[..count]
   atlas.remove_sides(edit @within_reach, atlas.everyone(), sides[..count])
   count = 0
   for axis, cut in region.end {
+    invariant 0 <= count <= axis
+    invariant every side in sides[..count] {
+      any done in 0..axis { region.is_above_end(side, done, atlas) }
+    }
+
+    invariant every done in 0..axis {
+      region.end[done] >= atlas.first_cut[done + 1] or sides[..count].has(2 * u16(region.end[done]))
+    }
+
     if cut < atlas.first_cut[axis + 1] {
       sides[count] = 2 * u16(cut)
+      prove region.is_above_end(sides[count], axis, atlas)
       count += 1
     }
   }
 
   atlas.remove_sides(edit @residents, @within_reach, sides[..count])
+  proof if region.is_sound(atlas) {
+    sides_are_the_atlases(region, atlas)
+    remainder_is_residents(@residents, region, atlas, starts, sides[..count])
+  }
 }
 
 // Cuts the region that was entered through the middle of the axis where that rules out the most
@@ -89,12 +149,26 @@ pub inline fn Surveyor.halves(
   atlas: Atlas,
   min_gain: Size,
 ) -> [Region; 2]? {
+  // Each of its communities is in exactly one half, and neither half's bound is too low.
+  claim if region.is_sound(atlas)
+      and (old self).has_entered(region, atlas)
+      and result is some([lower, upper]) {
+    lower.is_sound(atlas) and upper.is_sound(atlas) and every group: Group {
+      Int(lower.has(group, atlas)) + Int(upper.has(group, atlas)) == Int(region.has(group, atlas))
+    }
+  }
+
   // A community has only a few rivals however many there are, so they aren't counted one by one.
   bit_set.set_to(edit @scratch, @residents)
   bit_set.remove_all(edit @scratch, atlas.rivals())
 
   var best = Choice { axis: 0, cut: 0, gain: 0 }, gain = 0
   for axis in 0..axis_count {
+    invariant best.gain > 0 or gain == 0
+    invariant if best.gain > 0 and region.is_on_the_axes(atlas) and @scratch.size == atlas.width {
+      best.is_in(region, @scratch, atlas)
+    }
+
     if region.start[axis] == region.end[axis] { continue }
 
     cut = (Int(region.start[axis]) + region.end[axis]) / 2
@@ -105,12 +179,20 @@ pub inline fn Surveyor.halves(
 
   if gain < max(min_gain, 1) { return none }
 
-  bound = bit_set.count(@scratch) + atlas.rivalries_among(@residents)
+  rivals = atlas.rivalries_among(@residents)
+  bound = bit_set.count(@scratch) + rivals
   above = bit_set.overlap(@scratch, atlas.above(best.cut))
   var lower = Region { ..region, bound: u32(bound - above) }
   var upper = Region { ..region, bound: u32(bound - (best.gain - above)) }
   lower.end[best.axis] = u8(best.cut)
   upper.start[best.axis] = u8(best.cut + 1)
+  proof if region.is_sound(atlas) and @has_entered(region, atlas) {
+    unfold region.is_sound(atlas)
+    unfold are_residents(@residents, region, atlas)
+    cut_parts_the_region(region, lower, upper, best.axis, best.cut, atlas)
+    halves_are_bounded(region, lower, upper, best, @residents, @scratch, rivals, atlas)
+  }
+
   [lower, upper]
 }
 
