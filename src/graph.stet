@@ -1,7 +1,7 @@
 // Which species get along, as a bit set for each.
 import ./bit_set { Block, block_bits, has, lane_bits }
 import ./catalog { Position }
-import ./groups { is_distinct, place_in }
+import ./groups { is_distinct, is_part_of, place_in }
 
 // A vertex stands for a species. The candidates for a community come first. The rest are outsiders,
 // which only rule out the groups that they could join, so how they get along with each other isn't
@@ -15,7 +15,7 @@ pub type Graph {
 }
   claim 1 <= @widths.narrow <= @widths.wide and @candidates.size <= @size
   claim @candidates.size <= @widths.narrow * block_bits and @size <= @widths.wide * block_bits
-  claim @widths.wide * block_bits <= @size + block_bits
+  claim @widths.wide * block_bits <= bit_set.max_room
   claim @rows.size == row_start(@size, @candidates.size, @widths)
 
 // How many blocks there are in a set of candidates, and in a set of any vertices.
@@ -44,8 +44,7 @@ pub spec fn Graph.vertex_of(self, member: Position) -> Int { place_in(@candidate
 // What a search needs of a graph.
 pub spec fn Graph.is_sound(self) -> Bool {
   opaque
-  @size < bit_set.max_room - block_bits
-    and is_distinct(@candidates)
+  is_distinct(@candidates)
     and (every a in 0..@candidates.size { not @are_mates(a, a) })
     and every a in 0..@candidates.size {
       every b in 0..@size { @are_mates(a, b) == @are_mates(b, a) }
@@ -64,13 +63,33 @@ pub spec fn Graph.is_peaceful(self, group: [Position]) -> Bool {
   }
 }
 
+// It gets along with those of the members that are candidates, and so isn't one of them.
+pub spec fn Graph.could_join(self, vertex: Int, members: [Position]) -> Bool {
+  0 <= vertex < @size and every member in members {
+    @vertex_of(member) < 0 or @are_mates(@vertex_of(member), vertex)
+  }
+}
+
+pub spec fn Graph.is_full(self, group: [Position]) -> Bool {
+  opaque
+  every vertex in 0..@size { not @could_join(vertex, group) }
+}
+
+// The group is those members and some candidates, and has no room for another vertex.
+pub spec fn Graph.completes(self, members: [Position], group: [Position]) -> Bool {
+  opaque
+  is_part_of(members, group)
+    and (every member in group { members.has(member) or @vertex_of(member) >= 0 })
+    and @is_full(group)
+}
+
 // `mates(vertex, lane)` says which of 32 vertices get along with one. It has to be symmetric.
 pub inline fn Graph.of(
   take candidates: List<Position>,
   size: Size,
   mates: fn(Size, Size) -> u32,
 ) -> Graph {
-  require candidates.size <= size
+  require candidates.size <= size <= bit_set.max_room
   claim result.candidates == candidates and result.size == size
   claim every a in 0..size {
     every b in 0..if a < candidates.size { size } else { candidates.size } {

@@ -401,6 +401,8 @@ pub fn Niches.of(species: [Profile]) -> Niches {
 }
 
 pub inline fn Niches.clear(edit self) {
+  claim @each.is_empty()
+
   @each.clear()
   @shoals.clear()
 }

@@ -2,7 +2,7 @@
 //
 // A community either has a member that's above a cut or it doesn't. If it does, it has none that's
 // below. So each cut parts the communities in two, and leaves each half fewer species to draw on.
-part proofs/region
+part proofs/region, proofs/surveyor
 
 import ./atlas { Atlas, axis_count }
 import ./bit_set { Block, empty_block, has }
@@ -89,6 +89,26 @@ pub type Surveyor {
 // Each of the region's communities is drawn from the residents.
 pub spec fn Surveyor.has_entered(self, region: Region, atlas: Atlas) -> Bool {
   are_residents(@residents, region, atlas)
+}
+
+// The residents have been parted into `settled` and candidates.
+pub spec fn Surveyor.has_settled(self, atlas: Atlas) -> Bool {
+  @candidates.size <= @vertices.each.size
+    and are_parted(
+      @residents,
+      @settled,
+      @of_settled,
+      @candidates,
+      @vertices.each[..@candidates.size],
+      atlas,
+    )
+}
+
+pub spec fn Surveyor.has_no_outsiders(self) -> Bool { @vertices.each.size == @candidates.size }
+
+pub spec fn Surveyor.has_outsiders(self, region: Region, atlas: Atlas) -> Bool {
+  @candidates.size <= @vertices.each.size
+    and are_outsiders(@vertices.each[@candidates.size..], @of_settled, region, atlas)
 }
 
 pub fn Surveyor.new(atlas: Atlas) -> Surveyor {
@@ -201,17 +221,41 @@ type Choice { axis: Size, cut: Size, gain: Size }
 
 // Parts the residents of the region that was entered into `settled` and candidates.
 pub inline fn Surveyor.settle(edit self, atlas: Atlas) {
+  claim @has_settled(atlas) and @has_no_outsiders() and @residents == old @residents
+
   @places.clear()
-  for place in bit_set.members(@residents) { @places.push(u32(place)) }
+  for place in bit_set.members(@residents) {
+    invariant _rest.set == @residents and are_members(@places, @residents, _rest.from)
+
+    @places.push(u32(place))
+  }
+
+  spec niches = atlas.niches.each
   var of_residents = niche.vacant
-  for place in @places { of_residents = of_residents.joined(atlas.niches.each[place]) }
+  proof niche.vacant_is_joint_of_none(niches)
+  for at, place in @places {
+    invariant of_residents.is_joint_of(niches, @places[..at])
+
+    own = atlas.niches.each[place]
+    proof of_residents.joins_next(niches, @places, at)
+    of_residents = of_residents.joined(own)
+  }
 
   var of_settled = niche.vacant
   @settled.clear()
   @vertices.clear()
   @candidates.clear()
-  for place in @places {
+  proof none_are_parted_yet(@residents, @places, atlas)
+  for at, place in @places {
+    invariant are_parted_up_to(
+      at, @places, @residents, @settled, of_settled, @candidates, @vertices.each, atlas,
+    )
+
     own = atlas.niches.each[place]
+    proof next_is_parted(
+      at, @places, @residents, of_residents, @settled, of_settled, @candidates, @vertices.each,
+      atlas,
+    )
     if own.fits(of_residents) {
       @settled.push(atlas.species[place])
       of_settled = of_settled.joined(own)
@@ -222,10 +266,15 @@ pub inline fn Surveyor.settle(edit self, atlas: Atlas) {
   }
 
   @of_settled = of_settled
+  proof all_are_parted(
+    @places, @residents, @settled, of_settled, @candidates, @vertices.each, atlas,
+  )
 }
 
 // Returns a graph of the candidates, and of the outsiders if they've been added.
 pub inline fn Surveyor.graph(self) -> Graph {
+  claim @is_shown_by(result)
+
   Graph.of(@candidates, @vertices.each.size, (vertex, lane) => {
     @vertices.fitting(lane, @vertices.each[vertex])
   })
@@ -235,25 +284,122 @@ pub inline fn Surveyor.graph(self) -> Graph {
 // graph's communities with `settled` added are the region's, among those of at least `needed`
 // species.
 pub inline fn Surveyor.add_outsiders(edit self, region: Region, atlas: Atlas, needed: Int) {
+  claim @settled == old @settled
+  claim if region.is_sound(atlas)
+      and (old self).has_entered(region, atlas)
+      and (old self).has_settled(atlas)
+      and (old self).has_no_outsiders() {
+    @has_entered(region, atlas) and @has_settled(atlas) and @has_outsiders(region, atlas)
+  }
+
   // An outsider matters only if it fits the settled species, and this many of the candidates.
   min_mates = max(needed - @settled.size, min(@candidates.size, 1))
   var of_any = @vertices.each.first() else niche.vacant
   for own in @vertices.each { of_any = of_any.widened(own) }
   sieve = @of_settled.joined(of_any)
   bit_set.fill(edit @scratch, atlas.species.size, lane => atlas.niches.fitting(lane, sieve))
+  prove every at in 0..bit_set.room(@scratch) {
+    if has(@scratch, at) { atlas.niches.each.get(at) is some(own) and own.fits(sieve) }
+  }
+
+  prove every own: Niche {
+    if own.fits(sieve) { own.fits(@of_settled) }
+  } by {
+    niche.joining_keeps_both(@of_settled, of_any, own)
+  }
+
   bit_set.keep_only(edit @scratch, @within_reach)
   bit_set.remove_all(edit @scratch, @residents)
   @places.clear()
   for place in bit_set.members(@scratch) {
+    invariant _rest.set == @scratch and every one in @places { has(@scratch, one) }
+
     if @vertices.count_fitting(atlas.niches.each[place]) >= min_mates { @places.push(u32(place)) }
   }
 
-  for place in @places { @vertices.push(atlas.niches.each[place]) }
+  spec count = @vertices.each.size
+  for place in @places {
+    invariant (old @vertices.each).is_prefix_of(@vertices.each)
+    invariant every own in @vertices.each[count..] {
+      is_stranger(own, @residents, @of_settled, atlas)
+    }
+
+    prove is_stranger(atlas.niches.each[place], @residents, @of_settled, atlas)
+    @vertices.push(atlas.niches.each[place])
+  }
 
   // If a cut's phantom could join it, it has no member above the cut, and is another region's.
   for axis, cut in region.start {
-    if cut > atlas.first_cut[axis] and atlas.phantoms[cut - 1].fits(@of_settled) {
-      @vertices.push(atlas.phantoms[cut - 1])
+    invariant (old @vertices.each).is_prefix_of(@vertices.each)
+    invariant every own in @vertices.each[count..] {
+      is_stranger(own, @residents, @of_settled, atlas)
+        or any done in 0..axis { region.phantom_at(done, @of_settled, atlas) == own }
     }
+
+    invariant every done in 0..axis {
+      if region.phantom_at(done, @of_settled, atlas) is some(phantom) {
+        @vertices.each[count..].has(phantom)
+      }
+    }
+
+    if cut > atlas.first_cut[axis] and atlas.phantoms[cut - 1].fits(@of_settled) {
+      prove region.phantom_at(axis, @of_settled, atlas) == atlas.phantoms[cut - 1]
+      @vertices.push(atlas.phantoms[cut - 1])
+    } else {
+      prove region.phantom_at(axis, @of_settled, atlas) is none
+    }
+  }
+
+  prove @vertices.each[..count] == old @vertices.each
+  proof if region.is_sound(atlas) and @has_entered(region, atlas) {
+    outsiders_are_added(@vertices.each[count..], @residents, @of_settled, region, atlas)
+  }
+}
+
+// The graph has a vertex for each candidate and outsider, and those whose niches fit are mates.
+pub spec fn Surveyor.is_shown_by(self, graph: Graph) -> Bool {
+  graph.candidates == @candidates
+    and graph.size == @vertices.each.size
+    and is_graph_of(graph, @vertices.each)
+}
+
+// So a bound on the graph's groups, with `settled` added, is a bound on the region's communities.
+pub proof fn Surveyor.graph_has_the_rest(self, graph: Graph, region: Region, atlas: Atlas) {
+  require @has_entered(region, atlas), @has_settled(atlas), @is_shown_by(graph)
+
+  claim every group: Group {
+    if atlas.is_community(group) { graph.is_peaceful(group) }
+  } by {
+    community_is_peaceful(group, self, graph, atlas)
+  }
+
+  claim every group: Group {
+    if atlas.is_community(group) and region.has(group, atlas) {
+      group.size
+        <= atlas.favorites.size
+          + @settled.size
+          + group.count(member => graph.candidates.has(member))
+    }
+  } by {
+    community_is_counted(group, self, region, atlas)
+  }
+}
+
+// Of all the communities, a search of the graph is to find just the region's.
+pub proof fn Surveyor.graph_has_the_region(self, graph: Graph, region: Region, atlas: Atlas) {
+  require region.is_sound(atlas), @has_entered(region, atlas), @has_settled(atlas)
+  require @has_outsiders(region, atlas), @is_shown_by(graph)
+
+  spec members = atlas.favorites + @settled
+
+  claim graph.is_sound() and every member in members { graph.vertex_of(member) < 0 } by {
+    graph_is_sound(self, graph, region, atlas)
+  }
+
+  claim every group: Group {
+    if atlas.is_community(group) { graph.completes(members, group) == region.has(group, atlas) }
+  } by {
+    if region.has(group, atlas) { own_community_is_full(group, self, graph, region, atlas) }
+    if graph.completes(members, group) { full_group_is_own(group, self, graph, region, atlas) }
   }
 }

@@ -46,6 +46,15 @@ pub proof fn Atlas.places_are_sound(self) {
   groups.places_are_unique(@species)
 }
 
+pub proof fn Atlas.niches_are_mutual(self) {
+  claim every a in @niches.each {
+    every b in @niches.each { a.fits(b) == b.fits(a) }
+  } by {
+    @places_are_sound()
+    niche.real_niches_are_mutual(a, b)
+  }
+}
+
 proof fn communities_carry_over(catalog: [Niche], atlas: Atlas) {
   require are_companions(atlas.species, atlas.niches.each, atlas.favorites, catalog, catalog.size)
   claim every group: Group {
