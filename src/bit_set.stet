@@ -184,6 +184,37 @@ pub spec fn size_of_either(set: [Block], a: [Block], b: [Block], end: Int) -> In
   range_list(0, end).count(number => has(set, number) and (has(a, number) or has(b, number)))
 }
 
+// What's left of a set's size after its overlap counts the members that the other lacks.
+pub proof fn overlap_leaves_the_rest(a: [Block], b: [Block]) {
+  spec rest = size_of(a) - size_of_both(a, b)
+  claim rest >= 0 and (rest == 0) == is_within(a, b)
+  claim if rest == 1 {
+    every j in 0..room(a) {
+      every i in 0..j { not has(a, i) or has(b, i) or not has(a, j) or has(b, j) }
+    }
+  }
+
+  numbers = range_list(0, room(a))
+  unfold size_of(a)
+  unfold size_of_both(a, b)
+  prove rest == numbers.count(at => has(a, at) and not has(b, at))
+  prove every at in 0..room(a) { numbers[at] == at }
+  count_range(numbers, at => has(a, at) and not has(b, at))
+  if rest == 1 {
+    prove every j in 0..room(a) {
+      every i in 0..j { not has(a, i) or has(b, i) or not has(a, j) or has(b, j) }
+    } by {
+      count_differs_at(
+        numbers,
+        j,
+        at => has(a, at) and not has(b, at),
+        at => at != j and has(a, at) and not has(b, at),
+      )
+      count_range(numbers, at => at != j and has(a, at) and not has(b, at))
+    }
+  }
+}
+
 pub proof fn common_member_is_counted(a: [Block], b: [Block], number: Int) {
   require has(a, number), has(b, number)
   claim size_of_both(a, b) > 0

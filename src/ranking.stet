@@ -1,6 +1,7 @@
 // Keeps the largest communities of those that a search finds, in whatever order it finds them.
 import ./archive { Archive, Trail }
 import ./catalog { Position }
+import ./groups { Group, is_distinct, is_same }
 import ./listing { Listing }
 import ./tally { Tally, Top }
 
@@ -18,6 +19,18 @@ pub type Ranking {
   pub readonly tally: Tally,
   // The best `top` communities, among others that haven't been weeded out yet.
   archive: Archive,
+  // All that have been counted in the tally and added to the archive.
+  pub readonly found: ProofOnly<List<Group>> = proof_only([]),
+}
+
+pub spec fn Ranking.times_found(self, group: [Position]) -> Int { times_in(@found, group) }
+
+spec fn times_in(found: [List<Position>], group: [Position]) -> Int {
+  opaque
+
+  claim 0 <= result <= found.size
+
+  found.count(members => is_same(members, group))
 }
 
 pub fn Ranking.new(top: Top, species_count: Size) -> Ranking {
@@ -35,8 +48,22 @@ pub fn Ranking.raise_min_size(edit self, size: Size) { @tally.raise_min_size(siz
 
 // Each community may be offered only once, and the trail has to be the last one or a new one.
 pub inline fn Ranking.offer(edit self, edit trail: Trail) {
+  claim trail.members == old trail.members and @min_size() >= (old self).min_size()
+  claim every group: Group {
+    if is_distinct(group) and group.size >= @min_size() {
+      @times_found(group) == (old self).times_found(group) + Int(is_same(trail.members, group))
+    }
+  }
+
+  prove every group: Group {
+    if is_distinct(group) and is_same(trail.members, group) { group.size <= trail.members.size }
+  } by {
+    groups.part_is_no_larger(group, trail.members)
+  }
+
   if trail.members.size < @min_size() { return }
 
+  @found = proof_only(@found + [trail.members])
   @tally.add(trail.members.size, 1)
   @archive.add(edit trail)
   if @archive.count % offers_between_checks == 0 { @weed_if_crowded() }

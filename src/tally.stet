@@ -14,6 +14,8 @@ pub type Tally {
 pub fn Tally.new(top: Top) -> Tally { Tally { top } }
 
 pub inline fn Tally.add(edit self, size: Size, count: Int) {
+  claim @min_size >= old @min_size
+
   if size < @min_size { return }
 
   if size >= @count_by_size.size { @count_by_size.grow_to(size + 1, 0) }
@@ -27,6 +29,8 @@ pub inline fn Tally.add(edit self, size: Size, count: Int) {
 
 // This is for when enough communities of that size have been counted elsewhere.
 pub fn Tally.raise_min_size(edit self, size: Size) {
+  claim @min_size == max(old @min_size, size)
+
   for dropped in @min_size..min(size, @count_by_size.size) { @count -= @count_by_size[dropped] }
   @min_size = max(@min_size, size)
 }
