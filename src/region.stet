@@ -44,6 +44,14 @@ pub spec fn Region.is_bounded_by(self, bound: Int, atlas: Atlas) -> Bool {
   }
 }
 
+pub spec fn are_sound(regions: [Region], atlas: Atlas) -> Bool {
+  every region in regions { region.is_sound(atlas) }
+}
+
+pub spec fn count_having(regions: [Region], group: [Position], atlas: Atlas) -> Int {
+  regions.count(region => region.has(group, atlas))
+}
+
 pub fn Region.whole(atlas: Atlas) -> Region {
   claim result.is_sound(atlas) and every group: Group { result.has(group, atlas) }
 

@@ -1,13 +1,16 @@
 // The search for the largest communities, which goes a round at a time. Workers run side by side in
 // a round, and only hear from each other between rounds, so no result depends on their timing.
+part proofs/search
+
 import ./archive { Trail }
 import ./atlas { Atlas }
 import ./budget { Budget }
 import ./catalog { Position }
+import ./groups { Group }
 import ./listing
 import ./niche { Niches }
 import ./ranking { Largest, Ranking }
-import ./region { Region }
+import ./region { Region, are_sound, count_having }
 import ./tally { Tally, Top }
 import ./worker { Task, Worker }
 
@@ -44,6 +47,30 @@ pub fn Tuning.usual(species_count: Size, top: Top) -> Tuning {
 }
 
 pub type Search { task: Task, tuning: Tuning, workers: List<Worker> }
+  claim @task.favorites == @task.atlas.favorites and 1 <= @workers.size <= worker_count
+  claim every worker in @workers { worker.is_sound(@task.atlas) }
+
+  // No community is dropped or done twice: it's in just one region or walk, or was found just once.
+  claim every group: Group {
+    if @is_seeking(group) { holdings(@workers, group, @task.atlas) == 1 }
+  }
+
+// It's a community that no worker has ruled out as too small.
+pub spec fn Search.is_seeking(self, group: [Position]) -> Bool {
+  @task.atlas.is_community(group) and is_large_enough(group, @workers)
+}
+
+pub spec fn Search.times_found(self, group: [Position]) -> Int {
+  @workers.sum(worker => worker.ranking.times_found(group))
+}
+
+pub proof fn Search.finds_each_once(self) {
+  claim every group: Group {
+    if @is_seeking(group) {
+      @times_found(group) <= 1 and (@times_found(group) == 1 or not @is_complete())
+    }
+  }
+}
 
 // The favorites have to be different species that all get along.
 pub fn Search.new(catalog: Niches, favorites: [Position], top: Top, tuning: Tuning) -> Search {
@@ -55,6 +82,7 @@ pub fn Search.new(catalog: Niches, favorites: [Position], top: Top, tuning: Tuni
   if task.atlas.species.is_empty() {
     var trail = Trail.new()
     for favorite in favorites { trail.push(favorite) }
+    proof favorites_are_all(task.atlas)
     worker.ranking.offer(edit trail)
   } else {
     worker.parcel.push(Region.whole(task.atlas))
@@ -72,31 +100,56 @@ pub fn Search.advance(edit self, max_steps: Int) {
   is_first = @steps() == 0
   if not is_first { @confer() }
 
+  spec conferred = @workers
   budget = if is_first { @tuning.first_round } else { @tuning.round }
   if not is_first and max_steps / worker_count >= budget.steps {
-    @workers.parallel_each((_, edit worker) => worker.work(@task, budget))
+    @workers.parallel_each((done, edit worker) => {
+      invariant have_worked(@workers, conferred, done, @task.atlas)
+
+      worker.work(@task, budget)
+    })
+
+    proof work_keeps_holdings(@workers, conferred, @task.atlas)
     return
   }
 
   // They take turns, which comes to the same thing unless the steps run out.
   var steps_left = max_steps
-  for edit worker in @workers {
+  for done, edit worker in @workers {
+    invariant have_worked(@workers, conferred, done, @task.atlas)
+
     before = worker.steps
     worker.work(@task, Budget { ..budget, steps: min(budget.steps, steps_left) })
     steps_left -= worker.steps - before
   }
+
+  proof work_keeps_holdings(@workers, conferred, @task.atlas)
 }
 
 // Tells each worker how large a community now has to be, and evens out their work.
 fn Search.confer(edit self) {
+  spec atlas = @task.atlas
   while @workers.size < worker_count {
-    @workers.push(Worker.new(@task, @workers[0].ranking.sibling()))
+    invariant @workers.size >= 1
+      and @workers.size <= worker_count
+      and are_accountable(@workers, atlas)
+
+    helper = Worker.new(@task, @workers[0].ranking.sibling())
+    proof newcomer_holds_nothing(@workers, helper, atlas)
+    @workers.push(helper)
   }
 
   var total = Tally.new(@workers[0].ranking.tally.top)
   for worker in @workers { total.include(worker.ranking.tally) }
-  for edit worker in @workers { worker.ranking.raise_min_size(total.min_size) }
 
+  spec before = @workers
+  for done, edit worker in @workers {
+    invariant have_worked(@workers, before, done, atlas)
+
+    worker.ranking.raise_min_size(total.min_size)
+  }
+
+  proof work_keeps_holdings(@workers, before, atlas)
   @deal_regions()
   @share_walks()
 }
@@ -104,27 +157,80 @@ fn Search.confer(edit self) {
 // Deals each parcel out like cards, so that every worker gets some of its best and some of its
 // worst.
 fn Search.deal_regions(edit self) {
+  proved require @workers.size == worker_count
+
+  spec atlas = @task.atlas
   var pool = List<Region>()
   for edit worker in @workers {
+    invariant are_as_choosy(@workers, old @workers, atlas) and are_sound(pool, atlas)
+    invariant every group: Group {
+      holdings(@workers, group, atlas) + count_having(pool, group, atlas)
+        == holdings(old @workers, group, atlas)
+    }
+
     pool.extend(worker.parcel)
     worker.parcel.clear()
   }
 
+  proof all_are_undealt(pool, atlas)
   for first, edit worker in @workers {
-    for at in first..pool.size by worker_count { worker.parcel.push(pool[at]) }
+    invariant are_as_choosy(@workers, old @workers, atlas)
+    invariant every group: Group {
+      holdings(@workers, group, atlas) + count_undealt(pool, first, 0, group, atlas)
+        == holdings(old @workers, group, atlas)
+    }
+
+    deal_hand(edit worker.parcel, pool, first, proof_only(atlas))
   }
+}
+
+inline fn deal_hand(
+  edit parcel: List<Region>,
+  pool: [Region],
+  first: Size,
+  atlas: ProofOnly<Atlas>,
+) {
+  proved require first < worker_count, are_sound(parcel, atlas), are_sound(pool, atlas)
+  claim are_sound(parcel, atlas)
+  claim every group: Group {
+    count_having(parcel, group, atlas) + count_undealt(pool, first + 1, 0, group, atlas)
+      == count_having(old parcel, group, atlas) + count_undealt(pool, first, 0, group, atlas)
+  }
+
+  var at = first
+  proof hand_is_the_same(pool, first, 0, first, at, atlas)
+  while at < pool.size {
+    invariant at >= 0 and at % worker_count == first and are_sound(parcel, atlas)
+    invariant every group: Group {
+      count_having(parcel, group, atlas) + count_undealt(pool, first, at, group, atlas)
+        == count_having(old parcel, group, atlas) + count_undealt(pool, first, 0, group, atlas)
+    }
+
+    proof one_is_dealt(pool, first, at, atlas)
+    parcel.push(pool[at])
+    at += worker_count
+  }
+
+  proof hand_is_the_same(pool, first, at, first + 1, 0, atlas)
 }
 
 // Has each idle worker help the next one that has some of a walk to spare.
 fn Search.share_walks(edit self) {
+  atlas: ProofOnly<Atlas> = proof_only(@task.atlas)
   var next = 0
   for helper in 0..worker_count {
+    invariant hold_the_same(@workers, old @workers, atlas)
+
     if not @workers[helper].is_idle() { continue }
 
     for _ in 0..worker_count {
+      invariant hold_the_same(@workers, old @workers, atlas)
+
       next = (next + 1) % worker_count
       if @workers[next].can_share_walk() {
-        @workers.edit_two(next, helper, (edit busy, edit idle) => busy.share_walk(edit idle))
+        spec before = @workers
+        @workers.edit_two(next, helper, (edit busy, edit idle) => busy.share_walk(edit idle, atlas))
+        proof two_have_traded(@workers, before, next, helper, atlas)
         break
       }
     }

@@ -54,7 +54,7 @@ pub spec fn Walker.owes(self, group: [Position], graph: Graph) -> Bool {
 
 // No community that's large enough has been dropped or found twice: any that it no longer owes has
 // been found once, and no other has been found.
-spec fn is_accounted_for(
+pub spec fn is_accounted_for(
   graph: Graph,
   before: Walker,
   ranking_before: Ranking,
