@@ -2,9 +2,11 @@
 import sockets
 import ./catalog { Catalog, Position }
 import ./compatibility { gets_along }
+import ./groups { Group }
 import ./report { Cutoff, Report }
 import ./search { Search, Tuning }
 import ./tally { Top }
+import ./tank
 
 pub data Limits { max_steps: Int?, time: Duration }
 
@@ -16,6 +18,8 @@ pub fn largest(catalog: Catalog, favorites: [Position], top: Top, limits: Limits
     any Search.finish(search) returned _ { search.is_complete() == (result.cutoff is none) }
   }
 
+  claim before Search.finish(search) { has_missed_nothing(search, catalog, favorites, top) }
+
   pairs = clashing_pairs(catalog, favorites)
   if not pairs.is_empty() { fail FavoritesClash { pairs } }
 
@@ -25,7 +29,51 @@ pub fn largest(catalog: Catalog, favorites: [Position], top: Top, limits: Limits
     run(edit search, limits, () => signals.next(wait: 0s) is not none)
   })
 
+  proof search_misses_nothing(search, catalog, favorites, top)
   Report { cutoff, steps: search.steps(), favorites, largest: search.finish() }
+}
+
+// Unless it has found `top` groups that are larger, a search has found no community twice, and one
+// that's complete has found each once.
+spec fn has_missed_nothing(
+  search: Search,
+  catalog: Catalog,
+  favorites: [Position],
+  top: Top,
+) -> Bool {
+  every group: Group {
+    if group.all(member => member < catalog.size())
+        and tank.is_community(catalog, favorites, group)
+        and search.count_above(group.size) < top {
+      if search.is_complete() {
+        search.times_found(group) == 1
+      } else {
+        search.times_found(group) <= 1
+      }
+    }
+  }
+}
+
+proof fn search_misses_nothing(search: Search, catalog: Catalog, favorites: [Position], top: Top) {
+  require search.is_for(catalog.niches.each, favorites, top)
+  claim has_missed_nothing(search, catalog, favorites, top)
+
+  tank.fitting_is_getting_along(catalog)
+  prove every group: Group {
+    if group.all(member => member < catalog.size())
+        and tank.is_community(catalog, favorites, group)
+        and search.count_above(group.size) < top {
+      if search.is_complete() {
+        search.times_found(group) == 1
+      } else {
+        search.times_found(group) <= 1
+      }
+    }
+  } by {
+    tank.ascending_members_differ(group)
+    unfold groups.is_community(catalog.niches.each, favorites, group)
+    search.finds_each_once(catalog.niches.each, favorites, top, group)
+  }
 }
 
 fn run(edit search: Search, limits: Limits, is_interrupted: fn() -> Bool) -> Cutoff? {

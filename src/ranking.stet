@@ -22,6 +22,26 @@ pub type Ranking {
   // All that have been counted in the tally and added to the archive.
   pub readonly found: ProofOnly<List<Group>> = proof_only([]),
 }
+  claim every size: Size { @tally.count_from(size) == found_from(@found, size) }
+
+// How many of those that it has found have at least this size.
+pub spec fn Ranking.count_from(self, size: Int) -> Int { found_from(@found, size) }
+
+spec fn found_from(found: [List<Position>], size: Int) -> Int {
+  opaque
+
+  claim 0 <= result <= found.size
+
+  found.count(members => members.size >= size)
+}
+
+// It has forgotten nothing, and has ruled out more sizes only if it found enough that are larger.
+pub spec fn Ranking.follows(self, before: Ranking) -> Bool {
+  @tally.top == before.tally.top
+    and (every size: Size { @count_from(size) >= before.count_from(size) })
+    and @min_size() >= before.min_size()
+    and (@min_size() == before.min_size() or @count_from(@min_size()) >= @tally.top)
+}
 
 pub spec fn Ranking.times_found(self, group: [Position]) -> Int { times_in(@found, group) }
 
@@ -44,11 +64,16 @@ pub fn Ranking.sibling(self) -> Ranking {
 
 pub inline fn Ranking.min_size(self) -> Size { @tally.min_size }
 
-pub fn Ranking.raise_min_size(edit self, size: Size) { @tally.raise_min_size(size) }
+pub fn Ranking.raise_min_size(edit self, size: Size) {
+  claim @min_size() == max((old self).min_size(), size)
+  claim @tally.top == old @tally.top and @found == old @found
+
+  @tally.raise_min_size(size)
+}
 
 // Each community may be offered only once, and the trail has to be the last one or a new one.
 pub inline fn Ranking.offer(edit self, edit trail: Trail) {
-  claim trail.members == old trail.members and @min_size() >= (old self).min_size()
+  claim trail.members == old trail.members and @follows(old self)
   claim every group: Group {
     if is_distinct(group) and group.size >= @min_size() {
       @times_found(group) == (old self).times_found(group) + Int(is_same(trail.members, group))

@@ -8,7 +8,7 @@ import ./budget { Budget }
 import ./catalog { Position }
 import ./groups { Group }
 import ./listing
-import ./niche { Niches }
+import ./niche { Niche, Niches }
 import ./ranking { Largest, Ranking }
 import ./region { Region, are_sound, count_having }
 import ./tally { Tally, Top }
@@ -46,35 +46,56 @@ pub fn Tuning.usual(species_count: Size, top: Top) -> Tuning {
   }
 }
 
-pub type Search { task: Task, tuning: Tuning, workers: List<Worker> }
+pub type Search { task: Task, top: Top, tuning: Tuning, workers: List<Worker> }
   claim @task.favorites == @task.atlas.favorites and 1 <= @workers.size <= worker_count
   claim every worker in @workers { worker.is_sound(@task.atlas) }
 
   // No community is dropped or done twice: it's in just one region or walk, or was found just once.
   claim every group: Group {
-    if @is_seeking(group) { holdings(@workers, group, @task.atlas) == 1 }
+    if @task.atlas.is_community(group) and is_large_enough(group, @workers) {
+      holdings(@workers, group, @task.atlas) == 1
+    }
   }
 
-// It's a community that no worker has ruled out as too small.
-pub spec fn Search.is_seeking(self, group: [Position]) -> Bool {
-  @task.atlas.is_community(group) and is_large_enough(group, @workers)
+  // A size is ruled out only once enough that are larger have been found to fill the list.
+  claim are_rightly_choosy(@workers, @top)
+
+pub spec fn Search.is_for(self, catalog: [Niche], favorites: [Position], top: Top) -> Bool {
+  @top == top and has_communities_of(@task.atlas, catalog, favorites)
 }
 
 pub spec fn Search.times_found(self, group: [Position]) -> Int {
   @workers.sum(worker => worker.ranking.times_found(group))
 }
 
-pub proof fn Search.finds_each_once(self) {
-  claim every group: Group {
-    if @is_seeking(group) {
-      @times_found(group) <= 1 and (@times_found(group) == 1 or not @is_complete())
-    }
+// How many of the groups that it has found have more species than this.
+pub spec fn Search.count_above(self, size: Int) -> Int { count_from(@workers, size + 1) }
+
+pub proof fn Search.finds_each_once(
+  self,
+  catalog: [Niche],
+  favorites: [Position],
+  top: Top,
+  group: Group,
+) {
+  require @is_for(catalog, favorites, top),
+    groups.is_community(catalog, favorites, group),
+    group.size > 0
+
+  claim @count_above(group.size) >= top or @times_found(group) <= 1
+  claim @count_above(group.size) >= top or @times_found(group) == 1 or not @is_complete()
+
+  prove every worker in @workers {
+    group.size >= worker.ranking.min_size() or @count_above(group.size) >= top
+  } by {
+    fewer_are_larger(@workers, group.size + 1, worker.ranking.min_size())
   }
 }
 
 // The favorites have to be different species that all get along.
 pub fn Search.new(catalog: Niches, favorites: [Position], top: Top, tuning: Tuning) -> Search {
   proved require every own in catalog.each { own.is_real() }
+  claim result.is_for(catalog.each, favorites, top)
 
   atlas = Atlas.of(catalog, favorites, tuning.species_per_cut)
   task = Task { atlas, favorites, min_gain: tuning.min_gain }
@@ -88,7 +109,7 @@ pub fn Search.new(catalog: Niches, favorites: [Position], top: Top, tuning: Tuni
     worker.parcel.push(Region.whole(task.atlas))
   }
 
-  Search { task, tuning, workers: [worker] }
+  Search { task, top, tuning, workers: [worker] }
 }
 
 pub fn Search.is_complete(self) -> Bool { @workers.all(worker => worker.is_idle()) }
@@ -97,6 +118,8 @@ pub fn Search.steps(self) -> Int { @workers.sum(worker => worker.steps) }
 
 // Searches for a short while, and for no more than `max_steps` steps.
 pub fn Search.advance(edit self, max_steps: Int) {
+  claim @task == old @task and @top == old @top
+
   is_first = @steps() == 0
   if not is_first { @confer() }
 
@@ -105,11 +128,13 @@ pub fn Search.advance(edit self, max_steps: Int) {
   if not is_first and max_steps / worker_count >= budget.steps {
     @workers.parallel_each((done, edit worker) => {
       invariant have_worked(@workers, conferred, done, @task.atlas)
+      invariant every at in 0..done { @workers[at].ranking.follows(conferred[at].ranking) }
 
       worker.work(@task, budget)
     })
 
     proof work_keeps_holdings(@workers, conferred, @task.atlas)
+    proof work_keeps_them_right(@workers, conferred, @top)
     return
   }
 
@@ -117,6 +142,7 @@ pub fn Search.advance(edit self, max_steps: Int) {
   var steps_left = max_steps
   for done, edit worker in @workers {
     invariant have_worked(@workers, conferred, done, @task.atlas)
+    invariant every at in 0..done { @workers[at].ranking.follows(conferred[at].ranking) }
 
     before = worker.steps
     worker.work(@task, Budget { ..budget, steps: min(budget.steps, steps_left) })
@@ -124,6 +150,7 @@ pub fn Search.advance(edit self, max_steps: Int) {
   }
 
   proof work_keeps_holdings(@workers, conferred, @task.atlas)
+  proof work_keeps_them_right(@workers, conferred, @top)
 }
 
 // Tells each worker how large a community now has to be, and evens out their work.
@@ -133,23 +160,34 @@ fn Search.confer(edit self) {
     invariant @workers.size >= 1
       and @workers.size <= worker_count
       and are_accountable(@workers, atlas)
+    invariant are_rightly_choosy(@workers, @top)
 
     helper = Worker.new(@task, @workers[0].ranking.sibling())
     proof newcomer_holds_nothing(@workers, helper, atlas)
     @workers.push(helper)
   }
 
-  var total = Tally.new(@workers[0].ranking.tally.top)
-  for worker in @workers { total.include(worker.ranking.tally) }
+  var total = Tally.new(@top)
+  for done, worker in @workers {
+    invariant total.top == @top and is_earned(total.min_size, @workers, @top)
+    invariant every size: Size { total.count_from(size) <= count_from(@workers[..done], size) }
+
+    total.include(worker.ranking.tally)
+    proof some_have_found_fewer(@workers, done)
+  }
 
   spec before = @workers
   for done, edit worker in @workers {
     invariant have_worked(@workers, before, done, atlas)
+    invariant every at in 0..done {
+      is_raised(@workers[at].ranking, before[at].ranking, total.min_size)
+    }
 
     worker.ranking.raise_min_size(total.min_size)
   }
 
   proof work_keeps_holdings(@workers, before, atlas)
+  proof same_finds_count_the_same(@workers, before)
   @deal_regions()
   @share_walks()
 }
@@ -182,6 +220,8 @@ fn Search.deal_regions(edit self) {
 
     deal_hand(edit worker.parcel, pool, first, proof_only(atlas))
   }
+
+  proof same_finds_count_the_same(@workers, old @workers)
 }
 
 inline fn deal_hand(
@@ -235,6 +275,8 @@ fn Search.share_walks(edit self) {
       }
     }
   }
+
+  proof same_finds_count_the_same(@workers, old @workers)
 }
 
 pub fn Search.finish(take self) -> Largest {

@@ -10,18 +10,44 @@ pub type Tally {
   pub readonly count: Int = 0,
   count_by_size: List<Int> = [],
 }
+  claim @min_size >= 1 and every count in @count_by_size { count >= 0 }
+  claim @count == total_from(@count_by_size, @min_size)
 
-pub fn Tally.new(top: Top) -> Tally { Tally { top } }
+// How many it has counted that have at least this size.
+pub spec fn Tally.count_from(self, size: Int) -> Int { total_from(@count_by_size, size) }
+
+spec fn total_from(counts: [Int], size: Int) -> Int {
+  opaque
+  counts[min(max(size, 0), counts.size)..].sum()
+}
+
+pub fn Tally.new(top: Top) -> Tally {
+  claim result.top == top and result.min_size == 1
+  claim every size: Size { result.count_from(size) == 0 }
+
+  Tally { top }
+}
 
 pub inline fn Tally.add(edit self, size: Size, count: Int) {
-  claim @min_size >= old @min_size
+  proved require count >= 0
+  claim @top == old @top and @min_size >= old @min_size
+  claim @min_size == old @min_size or @count_from(@min_size) >= @top
+  claim every least: Size {
+    @count_from(least)
+      == (old self).count_from(least) + if size >= max(least, old @min_size) { count } else { 0 }
+  }
 
   if size < @min_size { return }
 
   if size >= @count_by_size.size { @count_by_size.grow_to(size + 1, 0) }
   @count_by_size[size] += count
   @count += count
+  proof totals_rise(old @count_by_size, @count_by_size, size, count)
   while @count - @count_by_size[@min_size] >= @top {
+    invariant @min_size >= old @min_size and @count == total_from(@count_by_size, @min_size)
+    invariant @min_size == old @min_size or @count >= @top
+
+    proof total_has_its_first(@count_by_size, @min_size)
     @count -= @count_by_size[@min_size]
     @min_size += 1
   }
@@ -29,14 +55,82 @@ pub inline fn Tally.add(edit self, size: Size, count: Int) {
 
 // This is for when enough communities of that size have been counted elsewhere.
 pub fn Tally.raise_min_size(edit self, size: Size) {
-  claim @min_size == max(old @min_size, size)
+  claim @min_size == max(old @min_size, size) and @top == old @top
+  claim every least: Size { @count_from(least) == (old self).count_from(least) }
 
-  for dropped in @min_size..min(size, @count_by_size.size) { @count -= @count_by_size[dropped] }
+  for dropped in @min_size..min(size, @count_by_size.size) {
+    invariant @count == total_from(@count_by_size, dropped)
+
+    proof total_has_its_first(@count_by_size, dropped)
+    @count -= @count_by_size[dropped]
+  }
+
   @min_size = max(@min_size, size)
 }
 
 // Adds a tally of other communities, for the same `top`.
 pub fn Tally.include(edit self, other: Tally) {
+  claim @top == old @top
+  claim @min_size == max(old @min_size, other.min_size) or @count_from(@min_size) >= @top
+  claim every least: Size {
+    @count_from(least) <= (old self).count_from(least) + other.count_from(least)
+  }
+
   @raise_min_size(other.min_size)
-  for size in @min_size..other.count_by_size.size { @add(size, other.count_by_size[size]) }
+  proof totals_fall(other.count_by_size)
+  for size in @min_size..other.count_by_size.size {
+    invariant @top == old @top
+    invariant @min_size == max(old @min_size, other.min_size) or @count_from(@min_size) >= @top
+    invariant every least: Size {
+      @count_from(least) + other.count_from(max(least, size))
+        <= (old self).count_from(least) + other.count_from(least)
+    }
+
+    proof total_has_its_first(other.count_by_size, size)
+    @add(size, other.count_by_size[size])
+  }
+}
+
+proof fn total_has_its_first(counts: [Int], size: Int) {
+  require 0 <= size < counts.size
+  claim total_from(counts, size) == counts[size] + total_from(counts, size + 1)
+}
+
+proof fn totals_rise(before: [Int], after: [Int], size: Int, count: Int) {
+  require 0 <= size < after.size, before.size <= after.size
+  require every at, total in after {
+    total == (before.get(at) else 0) + if at == size { count } else { 0 }
+  }
+
+  claim every least: Size {
+    total_from(after, least) == total_from(before, least) + if size >= least { count } else { 0 }
+  } by {
+    total_rises(before, after, size, count, least)
+  }
+}
+
+proof fn total_rises(before: [Int], after: [Int], size: Int, count: Int, least: Int) {
+  require 0 <= size < after.size, before.size <= after.size, least >= 0
+  require every at, total in after {
+    total == (before.get(at) else 0) + if at == size { count } else { 0 }
+  }
+
+  decreases max(after.size - least, 0)
+  claim total_from(after, least)
+    == total_from(before, least) + if size >= least { count } else { 0 }
+
+  if least < after.size {
+    total_rises(before, after, size, count, least + 1)
+    total_has_its_first(after, least)
+    if least < before.size { total_has_its_first(before, least) }
+  }
+}
+
+proof fn totals_fall(counts: [Int]) {
+  require every count in counts { count >= 0 }
+  claim every least: Size {
+    every size: Size {
+      0 <= total_from(counts, max(least, size)) <= total_from(counts, least)
+    }
+  }
 }

@@ -40,7 +40,7 @@ spec fn suits(range: Range, catalog: Catalog, members: [Position], measure: Meas
   }
 }
 
-spec fn is_community(catalog: Catalog, favorites: [Position], members: [Position]) -> Bool {
+pub spec fn is_community(catalog: Catalog, favorites: [Position], members: [Position]) -> Bool {
   members.size > 0
     and ascend(members)
     and all_get_along(catalog, members)

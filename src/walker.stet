@@ -61,7 +61,7 @@ pub spec fn is_accounted_for(
   after: Walker,
   ranking: Ranking,
 ) -> Bool {
-  ranking.min_size() >= ranking_before.min_size() and every group: Group {
+  ranking.follows(ranking_before) and every group: Group {
     if graph.is_peaceful(group) and group.size >= ranking.min_size() {
       Int(after.owes(group, graph)) + ranking.times_found(group)
         == Int(before.owes(group, graph)) + ranking_before.times_found(group)

@@ -121,6 +121,7 @@ pub fn Worker.share_walk(edit self, edit helper: Worker, atlas: ProofOnly<Atlas>
 pub fn Worker.work(edit self, task: Task, allowance: Budget) {
   proved require task.favorites == task.atlas.favorites, @is_sound(task.atlas)
   claim @is_sound(task.atlas) and @keeps_holdings_of(old self, task.atlas)
+  claim @ranking.follows(old @ranking)
 
   atlas: ProofOnly<Atlas> = proof_only(task.atlas)
   for at, region in @parcel {
@@ -139,6 +140,7 @@ pub fn Worker.work(edit self, task: Task, allowance: Budget) {
   var budget = allowance
   while not budget.is_spent() and not @is_idle() {
     invariant @is_sound(atlas) and @keeps_holdings_of(old self, atlas)
+    invariant @ranking.follows(old @ranking)
 
     if @walker.is_done() {
       budget.take_step(effort: @explore(task))
@@ -150,6 +152,7 @@ pub fn Worker.work(edit self, task: Task, allowance: Budget) {
   @steps += allowance.steps - budget.steps
   for _ in 0..parcel_size {
     invariant @is_sound(atlas) and @keeps_holdings_of(old self, atlas)
+    invariant @ranking.follows(old @ranking)
 
     @parcel.push(take_best(edit @regions, atlas) else break)
   }
@@ -159,6 +162,7 @@ pub fn Worker.work(edit self, task: Task, allowance: Budget) {
 simd fn Worker.explore(edit self, task: Task) -> Int {
   proved require task.favorites == task.atlas.favorites, @is_sound(task.atlas), @walker.is_done()
   claim @is_sound(task.atlas) and @keeps_holdings_of(old self, task.atlas)
+  claim @ranking.follows(old @ranking)
 
   atlas: ProofOnly<Atlas> = proof_only(task.atlas)
   needed = @ranking.min_size() - task.favorites.size

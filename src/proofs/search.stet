@@ -18,6 +18,72 @@ spec fn are_accountable(workers: [Worker], atlas: Atlas) -> Bool {
   }
 }
 
+spec fn has_communities_of(atlas: Atlas, catalog: [Niche], favorites: [Position]) -> Bool {
+  every group: Group {
+    if groups.is_community(catalog, favorites, group) { atlas.is_community(group) }
+  }
+}
+
+spec fn count_from(workers: [Worker], size: Int) -> Int {
+  workers.sum(worker => worker.ranking.count_from(size))
+}
+
+spec fn is_earned(min_size: Int, workers: [Worker], top: Top) -> Bool {
+  min_size == 1 or count_from(workers, min_size) >= top
+}
+
+spec fn are_rightly_choosy(workers: [Worker], top: Top) -> Bool {
+  every worker in workers {
+    worker.ranking.tally.top == top and is_earned(worker.ranking.min_size(), workers, top)
+  }
+}
+
+spec fn is_raised(ranking: Ranking, before: Ranking, size: Size) -> Bool {
+  ranking.found == before.found
+    and ranking.tally.top == before.tally.top
+    and ranking.min_size() == max(before.min_size(), size)
+}
+
+proof fn fewer_are_larger(workers: [Worker], size: Int, larger: Int) {
+  claim if size <= larger { count_from(workers, larger) <= count_from(workers, size) }
+}
+
+proof fn some_have_found_fewer(workers: [Worker], done: Int) {
+  require 0 <= done < workers.size
+  claim every size: Size {
+    count_from(workers[..done + 1], size)
+        == count_from(workers[..done], size) + workers[done].ranking.count_from(size)
+      and count_from(workers[..done + 1], size) <= count_from(workers, size)
+  }
+}
+
+proof fn same_finds_count_the_same(workers: [Worker], before: [Worker]) {
+  require workers.size == before.size,
+    every at, worker in workers { worker.ranking.found == before[at].ranking.found }
+  claim every size: Size { count_from(workers, size) == count_from(before, size) } by {
+    prove every end in 0..=workers.size {
+      count_from(workers[..end], size) == count_from(before[..end], size)
+    }
+  }
+}
+
+proof fn work_keeps_them_right(workers: [Worker], before: [Worker], top: Top) {
+  require are_rightly_choosy(before, top), workers.size == before.size
+  require every at, worker in workers { worker.ranking.follows(before[at].ranking) }
+  claim are_rightly_choosy(workers, top)
+
+  prove every size: Size { count_from(workers, size) >= count_from(before, size) } by {
+    prove every end in 0..=workers.size {
+      count_from(workers[..end], size) >= count_from(before[..end], size)
+    }
+  }
+
+  prove every worker in workers {
+    worker.ranking.count_from(worker.ranking.min_size())
+      <= count_from(workers, worker.ranking.min_size())
+  }
+}
+
 proof fn favorites_are_all(atlas: Atlas) {
   require atlas.species.is_empty()
   claim every group: Group {

@@ -166,7 +166,7 @@ proof fn narrowing_keeps_the_count(niches: [Niche], wide: Niche, narrow: Niche) 
     == niches.count(own => own.fits(narrow))
 }
 
-proof fn ascending_members_differ(members: [Position]) {
+pub proof fn ascending_members_differ(members: [Position]) {
   require ascend(members)
   claim every j in 0..members.size {
     every i in 0..j { members[i] < members[j] }
@@ -221,14 +221,7 @@ proof fn summary_decides(
 
   (niches, shared) = (catalog.niches.each, summary.shared)
   unfold summary.sums_up(catalog.niches.each, favorites, members)
-  prove every a in 0..catalog.size() {
-    every b in 0..catalog.size() {
-      niches[a].fits(niches[b]) == gets_along(catalog.fish(a), catalog.fish(b))
-    }
-  } by {
-    niche.fitting_is_getting_along(catalog.fish(a), catalog.fish(b))
-  }
-
+  fitting_is_getting_along(catalog)
   if ascend(members) {
     ascending_members_differ(members)
     prove all_fit(niches, members) == all_get_along(catalog, members)
@@ -281,3 +274,13 @@ spec fn shows_water(own: Niche, fish: Species) -> Bool {
 }
 
 proof fn niche_shows_water(fish: Species) { claim shows_water(Niche.of(fish.profile()), fish) }
+
+pub proof fn fitting_is_getting_along(catalog: Catalog) {
+  claim every a, own in catalog.niches.each {
+    every b, other in catalog.niches.each {
+      own.fits(other) == gets_along(catalog.fish(a), catalog.fish(b))
+    }
+  } by {
+    niche.fitting_is_getting_along(catalog.fish(a), catalog.fish(b))
+  }
+}
