@@ -1,13 +1,25 @@
 // Says in words why a pair of species gets along or clashes.
-import ./compatibility { Clash, Harm, clashes }
+import ./compatibility { Clash, Harm, clashes, gets_along }
 import ./species { Measure, Species }
 
 pub fn explain(a: Species, b: Species) -> Text {
+  claim if gets_along(a, b) {
+    result == "{a.name} and {b.name} get along.\n"
+  } else {
+    "{a.name} and {b.name} clash:\n- ".bytes.is_prefix_of(result)
+  }
+
   reasons = clashes(a, b)
   if reasons.is_empty() { return "{a.name} and {b.name} get along.\n" }
 
   var text = "{a.name} and {b.name} clash:\n"
-  for clash in reasons { text.add("- {describe(clash, a, b)}.\n") }
+  for at, clash in reasons {
+    invariant at > 0 or text == "{a.name} and {b.name} clash:\n"
+    invariant at == 0 or "{a.name} and {b.name} clash:\n- ".bytes.is_prefix_of(text)
+
+    text.add("- {describe(clash, a, b)}.\n")
+  }
+
   text
 }
 

@@ -58,6 +58,7 @@ spec fn tells_how_search_ended(code: Int) -> Bool {
 
 fn main() -> u8 {
   claim tells_how_search_ended(result)
+  claim before run_find(_, _) { not print called }
 
   options = cli.read<Options>("aquarium") catch e { return cli.report(e) }
   exit = run(options) catch failure {
