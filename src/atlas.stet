@@ -105,11 +105,9 @@ pub simd fn Atlas.of(catalog: Niches, favorites: [Position], species_per_cut: Si
   var cuts = Cuts {}, first_cut = [Size(0); axis_count + 1]
   cuts.sides.reserve_exact(2 * (range_count * cut_count + divides.size) * width)
   for axis in 0..axis_count {
-    invariant are_cuts(cuts.phantoms, cuts.sides, niches.each, width)
     invariant first_cut[0] == 0 and first_cut[axis] == cuts.phantoms.size
     invariant are_axes(first_cut[..axis + 1], cuts.phantoms)
 
-    spec (earlier, earlier_phantoms) = (first_cut[..axis + 1], cuts.phantoms)
     if axis < range_count {
       cuts.cut_range(niches, axis, cut_count)
     } else {
@@ -117,7 +115,6 @@ pub simd fn Atlas.of(catalog: Niches, favorites: [Position], species_per_cut: Si
     }
 
     first_cut[axis + 1] = cuts.phantoms.size
-    proof axis_is_added(earlier, earlier_phantoms, first_cut[..axis + 2], cuts.phantoms)
   }
 
   sets = groups_of(niches)
@@ -143,7 +140,6 @@ inline fn companions_of(favorites: [Position], catalog: Niches) -> (List<Positio
   claim result.0.size <= catalog.each.size
 
   var shared = niche.vacant
-  proof niche.vacant_is_joint_of_none(catalog.each)
   for at, favorite in favorites {
     invariant shared.is_joint_of(catalog.each, favorites[..at])
 
@@ -160,8 +156,6 @@ inline fn companions_of(favorites: [Position], catalog: Niches) -> (List<Positio
 
   prove every at, own in catalog.each {
     has(companions, at) == fits_all(own, favorites, catalog.each)
-  } by {
-    shared.joint_fits_all(catalog.each, favorites, own)
   }
 
   var species = List<Position>(), niches = Niches.with_room(bit_set.count(companions))
@@ -201,9 +195,6 @@ inline fn cut_values(niches: [Niche], range: RangeNumber, count: Size) -> List<i
   var passed = 0, share = 0
   for at, tally in ends {
     invariant every value in values { value < lowest + at }
-    invariant every j in 0..values.size {
-      every i in 0..j { values[i] < values[j] }
-    }
 
     passed += tally
     if passed * count > share * total {
@@ -234,7 +225,6 @@ inline fn Cuts.cut_range(edit self, niches: Niches, range: RangeNumber, count: S
 
   values = cut_values(niches.each, range, count)
   for at, value in values {
-    invariant are_cuts(@phantoms, @sides, niches.each, width)
     invariant (old @phantoms).is_prefix_of(@phantoms) and @phantoms.size == old @phantoms.size + at
     invariant every cut in old @phantoms.size..@phantoms.size {
       every own: Niche {
@@ -288,7 +278,6 @@ inline fn groups_of(niches: Niches) -> List<Block> {
   width = bit_set.width_for(niches.each.size)
   var sets = List.filled((2 + rivalries.size) * width, empty_block)
   bit_set.fill_below(edit sets[..width], niches.each.size)
-  proof groups_begin(sets, niches.each, width)
   for at, own in niches.each {
     invariant are_groups_up_to(at, sets, niches.each, width)
 
@@ -328,10 +317,6 @@ pub inline fn Atlas.remove_sides(self, edit set: [Block], from: [Block], sides: 
     every at in 0..@width * block_bits {
       has(@side(side), at) == has(@sides, side * (@width * block_bits) + at)
     }
-  } by {
-    unfold are_cuts(@phantoms, @sides, @niches.each, @width)
-    scaling_keeps_order(side, 2 * @phantoms.size, @width)
-    bit_set.nth_has_its_part(@sides, side, @width)
   }
 
   bit_set.set_to_remainder(edit set, from, @sides, sides)
@@ -362,7 +347,6 @@ pub inline fn Atlas.rivalries_among(self, species: [Block]) -> Size {
 
   var count = 0
   for number in 0..rivalries.size {
-    invariant 0 <= count <= number
     invariant every group: Group {
       if @is_community(group) and @is_drawn_from(group, species) {
         @rivals_in(group, number) <= count
@@ -370,7 +354,6 @@ pub inline fn Atlas.rivalries_among(self, species: [Block]) -> Size {
     }
 
     shared = bit_set.overlap(species, @groups.chunk(2 + number, @width))
-    prove shared == bit_set.size_of_both(species, nth(@groups, 2 + number, @width))
     proof @rivalry_has_one_member(number, species)
     count += Int(shared > 0)
   }

@@ -47,17 +47,6 @@ pub spec fn nth(sets: [Block], number: Int, width: Int) -> [Block] {
   if 0 <= start <= start + width <= sets.size { sets[start..start + width] } else { [] }
 }
 
-pub proof fn nth_has_its_part(sets: [Block], number: Int, width: Int) {
-  require number >= 0, width >= 0, (number + 1) * width <= sets.size
-  claim nth(sets, number, width).size == width
-  claim every at in 0..width * block_bits {
-    has(nth(sets, number, width), at) == has(sets, number * (width * block_bits) + at)
-  }
-
-  scaling_keeps_order(0, number, width)
-  unfold nth(sets, number, width)
-}
-
 // A write from `start` up to `end` leaves alone the sets that are outside it.
 pub proof fn other_sets_stay(before: [Block], after: [Block], width: Int, start: Int, end: Int) {
   require 0 <= start <= end, width >= 0, before.size <= after.size
@@ -69,11 +58,6 @@ pub proof fn other_sets_stay(before: [Block], after: [Block], width: Int, start:
     if not (start <= number < end) and (number + 1) * width <= before.size {
       nth(after, number, width) == nth(before, number, width)
     }
-  } by {
-    scaling_keeps_order(number, start, width)
-    scaling_keeps_order(number, end, width)
-    unfold nth(after, number, width)
-    unfold nth(before, number, width)
   }
 }
 
@@ -140,7 +124,6 @@ pub inline fn flip_in(edit sets: [Block], which: Size, width: Size, number: Size
   }
 
   flip(edit sets.chunk(which, width), number)
-  proof other_sets_stay(old sets, sets, width, which, which + 1)
 }
 
 pub inline fn is_empty(set: [Block]) -> Bool {
@@ -195,21 +178,12 @@ pub proof fn overlap_leaves_the_rest(a: [Block], b: [Block]) {
   }
 
   numbers = range_list(0, room(a))
-  unfold size_of(a)
-  unfold size_of_both(a, b)
   prove rest == numbers.count(at => has(a, at) and not has(b, at))
   prove every at in 0..room(a) { numbers[at] == at }
-  count_range(numbers, at => has(a, at) and not has(b, at))
   if rest == 1 {
     prove every j in 0..room(a) {
       every i in 0..j { not has(a, i) or has(b, i) or not has(a, j) or has(b, j) }
     } by {
-      count_differs_at(
-        numbers,
-        j,
-        at => has(a, at) and not has(b, at),
-        at => at != j and has(a, at) and not has(b, at),
-      )
       count_range(numbers, at => at != j and has(a, at) and not has(b, at))
     }
   }
@@ -219,8 +193,6 @@ pub proof fn common_member_is_counted(a: [Block], b: [Block], number: Int) {
   require has(a, number), has(b, number)
   claim size_of_both(a, b) > 0
 
-  unfold size_of_both(a, b)
-  count_range(range_list(0, room(a)), at => has(a, at) and has(b, at))
   prove range_list(0, room(a))[number] == number
 }
 
@@ -250,13 +222,7 @@ pub inline fn overlap_either(set: [Block], a: [Block], b: [Block]) -> Size {
       every lane in 0..lanes { counts[lane] <= at * lane_bits }
     }
 
-    invariant if is_exact { counts.sum() == size_of_either(set, a, b, at * block_bits) }
-
     for lane in 0..lanes {
-      invariant if is_exact {
-        every k in 0..lanes { counts[k] <= (at + Int(k < lane)) * lane_bits }
-      }
-
       invariant if is_exact {
         counts.sum() == size_of_either(set, a, b, at * block_bits + lane * lane_bits)
       }
@@ -355,9 +321,7 @@ pub inline fn first(set: [Block]) -> Size? {
   for at, block in set {
     occupied = occupied_lanes(block)
     if occupied == 0 { continue }
-    proof bits.lowest_lane(occupied)
     lane = occupied.trailing_zeros()
-    proof bits.lowest_bit(block[lane])
     return at * block_bits + lane * lane_bits + block[lane].trailing_zeros()
   }
 
@@ -398,11 +362,7 @@ pub Members is Iterator {
     }
 
     while @word == 0 {
-      invariant is_left(@set, @from, @blocks, @occupied, @base, @word)
-
       while @occupied == 0 {
-        invariant is_left(@set, @from, @blocks, @occupied, @base, @word)
-
         if @blocks >= @set.size { return none }
         @occupied = occupied_lanes(@set[@blocks])
         proof begins_block(@set, @from, @blocks, @base, @occupied)

@@ -13,17 +13,3 @@ pub proof fn lowest_bit(mask: u32) {
     has_bit32(mask & (mask - 1), k) == (has_bit32(mask, k) and k != mask.trailing_zeros())
   }
 }
-
-pub proof fn zero_is_empty(mask: u32) {
-  claim (mask == 0) == every k in 0..32 { not has_bit32(mask, k) }
-}
-
-pub proof fn lowest_lane(mask: u16) {
-  require mask != 0
-
-  claim mask.trailing_zeros() < 16 and has_bit(mask, mask.trailing_zeros())
-  claim every k in 0..mask.trailing_zeros() { not has_bit(mask, k) }
-  claim every k in 0..16 {
-    has_bit(mask & (mask - 1), k) == (has_bit(mask, k) and k != mask.trailing_zeros())
-  }
-}

@@ -82,10 +82,6 @@ pub spec fn Catalog.fish(self, at: Int) -> Species {
   @profiles[at].named("Fish")
 }
 
-pub proof fn Catalog.niches_are_real(self) {
-  claim every own in @niches.each { own.is_real() }
-}
-
 pub fn Catalog.all_species(self) -> List<Species> { List.filled_by(@size(), at => @species(at)) }
 
 pub fn Catalog.from_csv(text: Str) -> Catalog {

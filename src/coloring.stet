@@ -28,12 +28,6 @@ pub inline fn paint(
   var used = 0
   while used < colors and not bit_set.is_empty(uncolored) {
     invariant 0 <= used <= max(colors, 0) and bit_set.is_within(uncolored, old uncolored)
-    invariant every group: Group {
-      if are_candidates and graph.is_peaceful(group) {
-        share(group, graph.candidates, old uncolored)
-          <= used + share(group, graph.candidates, uncolored)
-      }
-    }
 
     used += 1
 
@@ -112,8 +106,6 @@ pub inline fn color_count(graph: Graph) -> Int {
   spec all = sets[..width]
   prove every group: Group {
     group.count(member => graph.candidates.has(member)) == share(group, graph.candidates, all)
-  } by {
-    unfold share(group, graph.candidates, all)
   }
 
   paint(edit sets[..width], Int.max_value(), graph, graph.widths, edit sets[width..])

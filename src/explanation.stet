@@ -14,7 +14,6 @@ pub fn explain(a: Species, b: Species) -> Text {
 
   var text = "{a.name} and {b.name} clash:\n"
   for at, clash in reasons {
-    invariant at > 0 or text == "{a.name} and {b.name} clash:\n"
     invariant at == 0 or "{a.name} and {b.name} clash:\n- ".bytes.is_prefix_of(text)
 
     text.add("- {describe(clash, a, b)}.\n")

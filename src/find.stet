@@ -24,7 +24,6 @@ pub fn largest(catalog: Catalog, favorites: [Position], top: Top, limits: Limits
   pairs = clashing_pairs(catalog, favorites)
   if not pairs.is_empty() { fail FavoritesClash { pairs } }
 
-  proof catalog.niches_are_real()
   var search = Search.new(catalog.niches, favorites, top, Tuning.usual(catalog.size(), top))
   cutoff = sockets.receive_signals([:int], signals => {
     run(edit search, limits, () => signals.next(wait: 0s) is not none)

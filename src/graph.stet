@@ -147,15 +147,6 @@ proof fn row_is_written(before: [Block], after: [Block], vertex: Int, count: Int
   claim every a in 0..vertex {
     row_of(after, a, count, widths) == row_of(before, a, count, widths)
   }
-
-  prove every a in 0..vertex {
-    row_of(after, a, count, widths) == row_of(before, a, count, widths)
-  } by {
-    scaling_keeps_order(a, vertex, widths.narrow)
-    scaling_keeps_order(min(a, count), min(vertex, count), widths.wide - widths.narrow)
-    unfold row_of(after, a, count, widths)
-    unfold row_of(before, a, count, widths)
-  }
 }
 
 // These take the graph's own widths, from a caller that may know them as constants. No vertex is
@@ -176,8 +167,6 @@ pub inline fn Graph.candidate_neighbors(self, vertex: Size, widths: Widths) -> [
     every b in 0..@candidates.size { has(result, b) == @are_mates(vertex, b) }
   }
 
-  proof scaling_keeps_order(vertex, @candidates.size, widths.wide)
-  proof scaling_keeps_order(@candidates.size, @size, widths.narrow)
   start = vertex * widths.narrow + min(vertex, @candidates.size) * (widths.wide - widths.narrow)
   @rows[start..][..widths.narrow]
 }

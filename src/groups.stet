@@ -57,18 +57,11 @@ pub spec fn share(group: [Position], species: [Position], set: [Block]) -> Int {
   group.count(member => has(set, place_in(species, member)))
 }
 
-pub proof fn places_are_unique(species: [Position]) {
-  require is_distinct(species)
-  claim every at, member in species { place_in(species, member) == at }
-}
-
 pub proof fn share_is_at_most_all(group: [Position], species: [Position], set: [Block]) {
   require is_distinct(group)
   claim share(group, species, set) <= size_of(set)
 
   share_counts_places(group, species, set)
-  prove range_list(0, room(set)).count(at => has(set, at) and is_taken(group, species, at))
-    <= range_list(0, room(set)).count(at => has(set, at))
 }
 
 // The same for a group that has nobody in `a`, or nobody in `b`.
@@ -87,21 +80,7 @@ pub proof fn share_is_at_most_rest(
   claim if share(group, species, b) == 0 { share(group, species, set) <= size_of(set) - only_in_b }
 
   share_counts_places(group, species, set)
-  unfold size_of(set)
-  unfold bit_set.size_of_both(set, a)
   unfold bit_set.size_of_either(set, a, b, room(set))
-  places = range_list(0, room(set))
-  if share(group, species, a) == 0 {
-    prove places.count(at => has(set, at) and is_taken(group, species, at))
-        + places.count(at => has(set, at) and has(a, at))
-      <= places.count(at => has(set, at))
-  }
-
-  if share(group, species, b) == 0 {
-    prove places.count(at => has(set, at) and is_taken(group, species, at))
-        + places.count(at => has(set, at) and (has(a, at) or has(b, at)))
-      <= places.count(at => has(set, at)) + places.count(at => has(set, at) and has(a, at))
-  }
 }
 
 spec fn is_taken(group: [Position], species: [Position], at: Int) -> Bool {
@@ -126,12 +105,6 @@ proof fn share_counts_places(group: [Position], species: [Position], set: [Block
         at => has(set, at) and is_taken(group, species, at),
         at => has(set, at) and is_taken(rest, species, at),
       )
-    } else {
-      count_same(
-        range_list(0, room(set)),
-        at => has(set, at) and is_taken(group, species, at),
-        at => has(set, at) and is_taken(rest, species, at),
-      )
     }
   }
 }
@@ -148,10 +121,6 @@ pub proof fn size_is_bounded(
   claim group.size <= members.size + share(group, species, set)
 
   listed_are_few(group, members)
-  unfold share(group, species, set)
-  prove group.size
-    <= group.count(member => members.has(member))
-      + group.count(member => has(set, place_in(species, member)))
 }
 
 pub proof fn listed_are_few(group: [Position], members: [Position]) {
@@ -159,9 +128,6 @@ pub proof fn listed_are_few(group: [Position], members: [Position]) {
   claim group.count(member => members.has(member)) <= members.size
 
   listed = group.filter(member => members.has(member))
-  filter_is(group, member => members.has(member))
-  prove group.all_distinct(member => member)
-  prove listed.all_distinct(member => member)
   pigeonhole(listed, member => member, members)
 }
 
@@ -170,7 +136,6 @@ pub proof fn part_is_no_larger(group: [Position], all: [Position]) {
   claim group.size <= all.size
 
   listed_are_few(group, all)
-  prove group.count(member => all.has(member)) == group.size
 }
 
 pub proof fn share_is_split(
@@ -182,10 +147,6 @@ pub proof fn share_is_split(
 ) {
   require every at in 0..room(set) { not has(set, at) or has(a, at) or has(b, at) }
   claim share(group, species, set) <= share(group, species, a) + share(group, species, b)
-
-  unfold share(group, species, set)
-  unfold share(group, species, a)
-  unfold share(group, species, b)
 }
 
 // Taking one place out of a set takes at most that species out of its share.
@@ -205,9 +166,5 @@ pub proof fn share_loses_one(
   if group.size > 0 {
     rest = group[..group.size - 1]
     share_loses_one(rest, species, before, after, place)
-    unfold share(group, species, before)
-    unfold share(group, species, after)
-    unfold share(rest, species, before)
-    unfold share(rest, species, after)
   }
 }

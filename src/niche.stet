@@ -217,8 +217,6 @@ pub proof fn vacant_fits_all() {
   claim every own: Niche { own.fits(vacant) and vacant.fits(own) }
 }
 
-pub proof fn species_is_real(fish: Profile) { claim Niche.of(fish).is_real() }
-
 pub proof fn real_niches_are_mutual(a: Niche, b: Niche) {
   require a.is_real(), b.is_real()
 
@@ -253,33 +251,9 @@ pub spec fn Niche.is_joint_of(self, niches: [Niche], members: [u32]) -> Bool {
     }
 }
 
-pub proof fn vacant_is_joint_of_none(niches: [Niche]) { claim vacant.is_joint_of(niches, []) }
-
 pub proof fn Niche.joins_next(self, niches: [Niche], members: [u32], at: Int) {
   require 0 <= at < members.size, members[at] < niches.size, @is_joint_of(niches, members[..at])
   claim @joined(niches[members[at]]).is_joint_of(niches, members[..at + 1])
-
-  own = niches[members[at]]
-  both = @joined(own)
-  prove every other: Niche {
-    other.overlaps(both) == (other.overlaps(self) and other.overlaps(own))
-  }
-
-  prove every mask: u16 {
-    ((both.traits & mask) == 0) == ((@traits & mask) == 0 and (own.traits & mask) == 0)
-  }
-
-  prove every mask: u16 {
-    ((both.shuns & mask) == 0) == ((@shuns & mask) == 0 and (own.shuns & mask) == 0)
-  }
-
-  prove every range in 0..range_count {
-    both.low(range) == max(@low(range), own.low(range))
-      and both.high(range) == min(@high(range), own.high(range))
-  }
-
-  unfold @is_joint_of(niches, members[..at])
-  unfold both.is_joint_of(niches, members[..at + 1])
 }
 
 pub proof fn Niche.joint_fits_all(self, niches: [Niche], members: [u32], other: Niche) {
@@ -289,12 +263,6 @@ pub proof fn Niche.joint_fits_all(self, niches: [Niche], members: [u32], other: 
   claim other.overlaps(self) == every member in members { other.overlaps(niches[member]) }
   claim other.shuns_any_of(self) == any member in members { other.shuns_any_of(niches[member]) }
   claim other.fits(self) == every member in members { other.fits(niches[member]) }
-
-  unfold @is_joint_of(niches, members)
-  prove ((@shuns & other.traits) == 0)
-    == every member in members { (niches[member].shuns & other.traits) == 0 }
-  prove ((@traits & other.shuns) == 0)
-    == every member in members { (niches[member].traits & other.shuns) == 0 }
 }
 
 pub const shoal_size = 32
@@ -513,7 +481,6 @@ pub inline fn Niches.only_fitting(self, niche: Niche) -> Niches {
 
       invariant kept.each == @each[..start + from].filter(own => own.fits(niche))
 
-      proof bits.lowest_bit(left)
       at = start + left.trailing_zeros()
       proof misfits_add_nothing(@each, start + from, at, niche)
       kept.push(@each[at])

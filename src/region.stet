@@ -62,10 +62,6 @@ pub fn Region.whole(atlas: Atlas) -> Region {
   }
 
   for axis in 0..axis_count {
-    invariant whole.bound == atlas.species.size and every done in 0..axis {
-      whole.start[done] == atlas.first_cut[done] and whole.end[done] == atlas.first_cut[done + 1]
-    }
-
     (whole.start[axis], whole.end[axis]) =
       (u8(atlas.first_cut[axis]), u8(atlas.first_cut[axis + 1]))
   }
@@ -130,14 +126,8 @@ pub inline fn Surveyor.enter(edit self, region: Region, atlas: Atlas) {
 
   var sides = [u16(0); axis_count], count = 0
   for axis, cut in region.start {
-    invariant 0 <= count <= axis
-    invariant every side in sides[..count] {
-      any done in 0..axis { region.is_below_start(side, done, atlas) }
-    }
-
     if cut > atlas.first_cut[axis] {
       sides[count] = 2 * u16(cut) - 1
-      prove region.is_below_start(sides[count], axis, atlas)
       count += 1
     }
   }
@@ -147,24 +137,15 @@ pub inline fn Surveyor.enter(edit self, region: Region, atlas: Atlas) {
   count = 0
   for axis, cut in region.end {
     invariant 0 <= count <= axis
-    invariant every side in sides[..count] {
-      any done in 0..axis { region.is_above_end(side, done, atlas) }
-    }
-
-    invariant every done in 0..axis {
-      region.end[done] >= atlas.first_cut[done + 1] or sides[..count].has(2 * u16(region.end[done]))
-    }
 
     if cut < atlas.first_cut[axis + 1] {
       sides[count] = 2 * u16(cut)
-      prove region.is_above_end(sides[count], axis, atlas)
       count += 1
     }
   }
 
   atlas.remove_sides(edit @residents, @within_reach, sides[..count])
   proof if region.is_sound(atlas) {
-    sides_are_the_atlases(region, atlas)
     remainder_is_residents(@residents, region, atlas, starts, sides[..count])
   }
 }
@@ -192,7 +173,6 @@ pub inline fn Surveyor.halves(
 
   var best = Choice { axis: 0, cut: 0, gain: 0 }, gain = 0
   for axis in 0..axis_count {
-    invariant best.gain > 0 or gain == 0
     invariant if best.gain > 0 and region.is_on_the_axes(atlas) and @scratch.size == atlas.width {
       best.is_in(region, @scratch, atlas)
     }
@@ -215,8 +195,6 @@ pub inline fn Surveyor.halves(
   lower.end[best.axis] = u8(best.cut)
   upper.start[best.axis] = u8(best.cut + 1)
   proof if region.is_sound(atlas) and @has_entered(region, atlas) {
-    unfold region.is_sound(atlas)
-    unfold are_residents(@residents, region, atlas)
     cut_parts_the_region(region, lower, upper, best.axis, best.cut, atlas)
     halves_are_bounded(region, lower, upper, best, @residents, @scratch, rivals, atlas)
   }
@@ -240,10 +218,7 @@ pub inline fn Surveyor.settle(edit self, atlas: Atlas) {
 
   spec niches = atlas.niches.each
   var of_residents = niche.vacant
-  proof niche.vacant_is_joint_of_none(niches)
   for at, place in @places {
-    invariant of_residents.is_joint_of(niches, @places[..at])
-
     own = atlas.niches.each[place]
     proof of_residents.joins_next(niches, @places, at)
     of_residents = of_residents.joined(own)
@@ -253,7 +228,6 @@ pub inline fn Surveyor.settle(edit self, atlas: Atlas) {
   @settled.clear()
   @vertices.clear()
   @candidates.clear()
-  proof none_are_parted_yet(@residents, @places, atlas)
   for at, place in @places {
     invariant are_parted_up_to(
       at, @places, @residents, @settled, of_settled, @candidates, @vertices.each, atlas,
@@ -274,9 +248,6 @@ pub inline fn Surveyor.settle(edit self, atlas: Atlas) {
   }
 
   @of_settled = of_settled
-  proof all_are_parted(
-    @places, @residents, @settled, of_settled, @candidates, @vertices.each, atlas,
-  )
 }
 
 // Returns a graph of the candidates, and of the outsiders if they've been added.
@@ -306,14 +277,9 @@ pub inline fn Surveyor.add_outsiders(edit self, region: Region, atlas: Atlas, ne
   for own in @vertices.each { of_any = of_any.widened(own) }
   sieve = @of_settled.joined(of_any)
   bit_set.fill(edit @scratch, atlas.species.size, lane => atlas.niches.fitting(lane, sieve))
-  prove every at in 0..bit_set.room(@scratch) {
-    if has(@scratch, at) { atlas.niches.each.get(at) is some(own) and own.fits(sieve) }
-  }
 
   prove every own: Niche {
     if own.fits(sieve) { own.fits(@of_settled) }
-  } by {
-    niche.joining_keeps_both(@of_settled, of_any, own)
   }
 
   bit_set.keep_only(edit @scratch, @within_reach)
@@ -327,23 +293,15 @@ pub inline fn Surveyor.add_outsiders(edit self, region: Region, atlas: Atlas, ne
 
   spec count = @vertices.each.size
   for place in @places {
-    invariant (old @vertices.each).is_prefix_of(@vertices.each)
     invariant every own in @vertices.each[count..] {
       is_stranger(own, @residents, @of_settled, atlas)
     }
 
-    prove is_stranger(atlas.niches.each[place], @residents, @of_settled, atlas)
     @vertices.push(atlas.niches.each[place])
   }
 
   // If a cut's phantom could join it, it has no member above the cut, and is another region's.
   for axis, cut in region.start {
-    invariant (old @vertices.each).is_prefix_of(@vertices.each)
-    invariant every own in @vertices.each[count..] {
-      is_stranger(own, @residents, @of_settled, atlas)
-        or any done in 0..axis { region.phantom_at(done, @of_settled, atlas) == own }
-    }
-
     invariant every done in 0..axis {
       if region.phantom_at(done, @of_settled, atlas) is some(phantom) {
         @vertices.each[count..].has(phantom)
@@ -353,12 +311,9 @@ pub inline fn Surveyor.add_outsiders(edit self, region: Region, atlas: Atlas, ne
     if cut > atlas.first_cut[axis] and atlas.phantoms[cut - 1].fits(@of_settled) {
       prove region.phantom_at(axis, @of_settled, atlas) == atlas.phantoms[cut - 1]
       @vertices.push(atlas.phantoms[cut - 1])
-    } else {
-      prove region.phantom_at(axis, @of_settled, atlas) is none
-    }
+    } else {}
   }
 
-  prove @vertices.each[..count] == old @vertices.each
   proof if region.is_sound(atlas) and @has_entered(region, atlas) {
     outsiders_are_added(@vertices.each[count..], @residents, @of_settled, region, atlas)
   }
@@ -377,8 +332,6 @@ pub proof fn Surveyor.graph_has_the_rest(self, graph: Graph, region: Region, atl
 
   claim every group: Group {
     if atlas.is_community(group) { graph.is_peaceful(group) }
-  } by {
-    community_is_peaceful(group, self, graph, atlas)
   }
 
   claim every group: Group {

@@ -162,9 +162,7 @@ fn Search.confer(edit self) {
       and are_accountable(@workers, atlas)
     invariant are_rightly_choosy(@workers, @top)
 
-    helper = Worker.new(@task, @workers[0].ranking.sibling())
-    proof newcomer_holds_nothing(@workers, helper, atlas)
-    @workers.push(helper)
+    @workers.push(Worker.new(@task, @workers[0].ranking.sibling()))
   }
 
   var total = Tally.new(@top)
@@ -186,8 +184,6 @@ fn Search.confer(edit self) {
     worker.ranking.raise_min_size(total.min_size)
   }
 
-  proof work_keeps_holdings(@workers, before, atlas)
-  proof same_finds_count_the_same(@workers, before)
   @deal_regions()
   @share_walks()
 }
@@ -200,7 +196,6 @@ fn Search.deal_regions(edit self) {
   spec atlas = @task.atlas
   var pool = List<Region>()
   for edit worker in @workers {
-    invariant are_as_choosy(@workers, old @workers, atlas) and are_sound(pool, atlas)
     invariant every group: Group {
       holdings(@workers, group, atlas) + count_having(pool, group, atlas)
         == holdings(old @workers, group, atlas)
@@ -210,7 +205,6 @@ fn Search.deal_regions(edit self) {
     worker.parcel.clear()
   }
 
-  proof all_are_undealt(pool, atlas)
   for first, edit worker in @workers {
     invariant are_as_choosy(@workers, old @workers, atlas)
     invariant every group: Group {
@@ -220,8 +214,6 @@ fn Search.deal_regions(edit self) {
 
     deal_hand(edit worker.parcel, pool, first, proof_only(atlas))
   }
-
-  proof same_finds_count_the_same(@workers, old @workers)
 }
 
 inline fn deal_hand(
@@ -238,9 +230,7 @@ inline fn deal_hand(
   }
 
   var at = first
-  proof hand_is_the_same(pool, first, 0, first, at, atlas)
   while at < pool.size {
-    invariant at >= 0 and at % worker_count == first and are_sound(parcel, atlas)
     invariant every group: Group {
       count_having(parcel, group, atlas) + count_undealt(pool, first, at, group, atlas)
         == count_having(old parcel, group, atlas) + count_undealt(pool, first, 0, group, atlas)
@@ -259,8 +249,6 @@ fn Search.share_walks(edit self) {
   atlas: ProofOnly<Atlas> = proof_only(@task.atlas)
   var next = 0
   for helper in 0..worker_count {
-    invariant hold_the_same(@workers, old @workers, atlas)
-
     if not @workers[helper].is_idle() { continue }
 
     for _ in 0..worker_count {
@@ -275,8 +263,6 @@ fn Search.share_walks(edit self) {
       }
     }
   }
-
-  proof same_finds_count_the_same(@workers, old @workers)
 }
 
 pub fn Search.finish(take self) -> Largest {

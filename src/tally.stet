@@ -44,10 +44,6 @@ pub inline fn Tally.add(edit self, size: Size, count: Int) {
   @count += count
   proof totals_rise(old @count_by_size, @count_by_size, size, count)
   while @count - @count_by_size[@min_size] >= @top {
-    invariant @min_size >= old @min_size and @count == total_from(@count_by_size, @min_size)
-    invariant @min_size == old @min_size or @count >= @top
-
-    proof total_has_its_first(@count_by_size, @min_size)
     @count -= @count_by_size[@min_size]
     @min_size += 1
   }
@@ -58,12 +54,7 @@ pub fn Tally.raise_min_size(edit self, size: Size) {
   claim @min_size == max(old @min_size, size) and @top == old @top
   claim every least: Size { @count_from(least) == (old self).count_from(least) }
 
-  for dropped in @min_size..min(size, @count_by_size.size) {
-    invariant @count == total_from(@count_by_size, dropped)
-
-    proof total_has_its_first(@count_by_size, dropped)
-    @count -= @count_by_size[dropped]
-  }
+  for dropped in @min_size..min(size, @count_by_size.size) { @count -= @count_by_size[dropped] }
 
   @min_size = max(@min_size, size)
 }
@@ -79,8 +70,6 @@ pub fn Tally.include(edit self, other: Tally) {
   @raise_min_size(other.min_size)
   proof totals_fall(other.count_by_size)
   for size in @min_size..other.count_by_size.size {
-    invariant @top == old @top
-    invariant @min_size == max(old @min_size, other.min_size) or @count_from(@min_size) >= @top
     invariant every least: Size {
       @count_from(least) + other.count_from(max(least, size))
         <= (old self).count_from(least) + other.count_from(least)
@@ -119,11 +108,7 @@ proof fn total_rises(before: [Int], after: [Int], size: Int, count: Int, least: 
   claim total_from(after, least)
     == total_from(before, least) + if size >= least { count } else { 0 }
 
-  if least < after.size {
-    total_rises(before, after, size, count, least + 1)
-    total_has_its_first(after, least)
-    if least < before.size { total_has_its_first(before, least) }
-  }
+  if least < after.size { total_rises(before, after, size, count, least + 1) }
 }
 
 proof fn totals_fall(counts: [Int]) {

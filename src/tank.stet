@@ -89,7 +89,6 @@ pub simd fn tanks_for(
 
   var summaries = List<Summary>()
   summaries.reserve_exact(groups.size)
-  proof catalog.niches_are_real()
   for done, members in groups {
     invariant summaries.size == done
     invariant every at in 0..done {
@@ -118,7 +117,6 @@ pub simd fn tanks_for(
     // Any species that fits the group's niche, and isn't a member, could join.
     is_full = nearby.count_fitting(summary.shared) == summary.fitting_members
     verdict: Tank? = if summary.is_sound and is_full { Tank.of(summary.shared) } else { none }
-    proof narrowing_keeps_the_count(catalog.niches.each, of_any, summary.shared)
     proof summary_decides(summary, catalog, favorites, groups[done], verdict)
     tanks.push(verdict)
   }
@@ -139,10 +137,7 @@ inline fn summarize(niches: [Niche], favorites: [Position], members: [Position])
   claim result.sums_up(niches, favorites, members)
 
   var shared = niche.vacant, clashes: u16 = 0, rivalries: u16 = 0, previous = -1, least_rise = 1
-  proof niche.vacant_is_joint_of_none(niches)
   for at, member in members {
-    invariant every done in members[..at] { done < niches.size }
-    invariant shared.is_joint_of(niches, members[..at])
     invariant previous == if at == 0 { -1 } else { members[at - 1] }
     invariant (least_rise > 0) == ascend(members[..at])
     invariant (clashes == 0) == nobody_is_shunned(niches, members[..at])

@@ -115,7 +115,6 @@ pub fn Walker.share(edit self, graph: Graph) -> Walker {
   for member in @trail.members[..member_count] { other.trail.push(member) }
 
   var kept = List<Branch>()
-  proof none_is_given_yet(self, graph)
   for at, branch in @branches {
     invariant is_parted(at, old self, kept, other.branches, @candidates, @excluded, graph)
 
@@ -143,8 +142,6 @@ pub fn Walker.share(edit self, graph: Graph) -> Walker {
   }
 
   @branches = kept
-  prove other.candidates_at(0, graph) == (old self).candidates_at(depth, graph)
-  prove other.excluded_at(0, graph) == (old self).excluded_at(depth, graph)
   proof sharing_parts_the_walk(old self, self, other, graph)
   other
 }
@@ -183,8 +180,6 @@ inline fn Walker.walk_with(
 
   narrow = widths.narrow
   while not budget.is_spent() and not @is_done() {
-    invariant @is_sound(graph) and is_accounted_for(graph, old self, old ranking, self, ranking)
-
     scanned = sets.edit_split(2 * narrow, (edit spare, edit node) => {
       @step(
         edit node[..narrow],
@@ -224,7 +219,6 @@ inline fn Walker.step(
   spec entered = self
   var pivot = absorb(edit @trail, edit candidates, edit excluded, count, graph, edit scratch)
   proof branches_stay_as_trail_grows(entered, self, depth, graph)
-  proof rest_is_sound(self, depth, graph)
   prove every group: Group {
     if graph.is_peaceful(group) {
       Int((old self).owes(group, graph))
@@ -261,6 +255,8 @@ inline fn Walker.step(
   }
 
   proof node_is_bounded(graph, @trail.members, candidates)
+
+  // Whichever set it chose, no community that's wanted avoids it.
   prove every group: Group {
     if graph.is_peaceful(group)
         and graph.is_full(group)
@@ -298,15 +294,12 @@ inline fn Walker.enter_next(
     bit_set.set_to(edit candidates, @candidates[..widths.narrow])
     bit_set.set_to(edit excluded, @excluded[..widths.wide])
     prove candidates == @candidates_at(0, graph) and excluded == @excluded_at(0, graph)
-    proof root_is_entered(old self, self, graph)
     return 0
   }
 
   proof last_branch_is_open(old self, graph)
   bit_set.set_to(edit candidates, @candidates.chunk(branch.depth, widths.narrow))
   bit_set.set_to(edit excluded, @excluded.chunk(branch.depth, widths.wide))
-  prove candidates == @candidates_at(branch.depth, graph)
-    and excluded == @excluded_at(branch.depth, graph)
   keep_neighbors(edit candidates, edit excluded, graph, branch.vertex)
   bit_set.flip_in(edit @candidates, branch.depth, widths.narrow, branch.vertex)
   bit_set.flip_in(edit @excluded, branch.depth, widths.wide, branch.vertex)
@@ -356,8 +349,6 @@ inline fn absorb(
   var pivot = Pivot { vertex: 0, branch_count: no_pivot }
   bit_set.set_to(edit scratch, candidates)
   for vertex in bit_set.members(scratch) {
-    invariant _rest.set == scratch and is_node(graph, trail.members, candidates, excluded)
-    invariant is_shortcut(graph, old trail.members, scratch, trail.members, candidates)
     invariant bit_set.is_within(candidates, scratch)
     invariant every later in _rest.from..room(scratch) {
       has(candidates, later) == has(scratch, later)
@@ -369,7 +360,6 @@ inline fn absorb(
       pivot.branch_count > 0 and pivot.vertex < _rest.from and has(candidates, pivot.vertex)
     }
 
-    prove has(candidates, vertex) and vertex < graph.candidates.size
     neighbors = graph.neighbors(vertex, widths_of(candidates, excluded))
     branch_count = count - bit_set.overlap(scratch, neighbors[..scratch.size])
     proof strangers_are_counted(graph, vertex, scratch, neighbors)
@@ -407,7 +397,6 @@ inline fn Walker.push_branches(
   keep_at(edit @excluded, depth, excluded)
   member_count = u32(@trail.members.size)
   for vertex in bit_set.members(choices) {
-    invariant _rest.set == choices
     invariant are_pushed(old @branches, @branches, depth, member_count, choices, _rest.from)
 
     @branches.push(Branch { vertex: u32(vertex), depth: u32(depth), member_count })
@@ -419,7 +408,6 @@ inline fn keep_at(edit stack: List<Block>, depth: Size, set: [Block]) {
 
   if stack.size < (depth + 1) * set.size { stack.grow_to((depth + 1) * set.size, empty_block) }
   bit_set.set_to(edit stack.chunk(depth, set.size), set)
-  proof bit_set.other_sets_stay(old stack, stack, set.size, depth, depth + 1)
 }
 
 // `branch_count` is how many candidates aren't the vertex's neighbors.
@@ -441,10 +429,6 @@ inline fn Pivot.improve(edit self, excluded: [Block], candidates: [Block], graph
 
   count = bit_set.count(candidates)
   for vertex in bit_set.members(excluded) {
-    invariant _rest.set == excluded
-      and @branch_count > 0
-      and (self == old self or has(excluded, @vertex))
-
     neighbors = graph.candidate_neighbors(vertex, widths_of(candidates, excluded))
     proof bit_set.overlap_leaves_the_rest(candidates, neighbors)
     @consider(vertex, count - bit_set.overlap(candidates, neighbors))

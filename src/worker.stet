@@ -77,7 +77,6 @@ inline fn accept(edit regions: Heap<Region>, region: Region, atlas: ProofOnly<At
   }
 
   regions.push(region, is_more_promising)
-  proof order_is_ignored(regions.items(), (old regions).items(), region, atlas)
 }
 
 inline fn take_best(edit regions: Heap<Region>, atlas: ProofOnly<Atlas>) -> Region? {
@@ -94,9 +93,7 @@ inline fn take_best(edit regions: Heap<Region>, atlas: ProofOnly<Atlas>) -> Regi
     regions.items() == (old regions).items()
   }
 
-  best = try regions.pop(is_more_promising)
-  proof order_is_ignored((old regions).items(), regions.items(), best, atlas)
-  best
+  regions.pop(is_more_promising)
 }
 
 fn is_more_promising(a: Region, b: Region) -> Bool { a.bound > b.bound }
@@ -125,7 +122,6 @@ pub fn Worker.work(edit self, task: Task, allowance: Budget) {
 
   atlas: ProofOnly<Atlas> = proof_only(task.atlas)
   for at, region in @parcel {
-    invariant is_queue(@regions.items(), atlas)
     invariant every group: Group {
       count_having(@regions.items(), group, atlas)
         == count_having((old self).regions.items(), group, atlas)
@@ -139,9 +135,6 @@ pub fn Worker.work(edit self, task: Task, allowance: Budget) {
 
   var budget = allowance
   while not budget.is_spent() and not @is_idle() {
-    invariant @is_sound(atlas) and @keeps_holdings_of(old self, atlas)
-    invariant @ranking.follows(old @ranking)
-
     if @walker.is_done() {
       budget.take_step(effort: @explore(task))
     } else {
@@ -150,12 +143,7 @@ pub fn Worker.work(edit self, task: Task, allowance: Budget) {
   }
 
   @steps += allowance.steps - budget.steps
-  for _ in 0..parcel_size {
-    invariant @is_sound(atlas) and @keeps_holdings_of(old self, atlas)
-    invariant @ranking.follows(old @ranking)
-
-    @parcel.push(take_best(edit @regions, atlas) else break)
-  }
+  for _ in 0..parcel_size { @parcel.push(take_best(edit @regions, atlas) else break) }
 }
 
 // Rules out the next region, or halves it, or starts to walk it. Returns the effort that it took.

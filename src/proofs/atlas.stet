@@ -41,16 +41,12 @@ spec fn lists_companions(species: [Position], niches: [Niche], favorites: [Posit
 pub proof fn Atlas.places_are_sound(self) {
   claim every place, one in @species { @place_of(one) == place and not @favorites.has(one) }
   claim every own in @niches.each { own.is_real() }
-
-  unfold lists_companions(@species, @niches.each, @favorites)
-  groups.places_are_unique(@species)
 }
 
 pub proof fn Atlas.niches_are_mutual(self) {
   claim every a in @niches.each {
     every b in @niches.each { a.fits(b) == b.fits(a) }
   } by {
-    @places_are_sound()
     niche.real_niches_are_mutual(a, b)
   }
 }
@@ -60,15 +56,7 @@ proof fn communities_carry_over(catalog: [Niche], atlas: Atlas) {
   claim every group: Group {
     if groups.is_community(catalog, atlas.favorites, group) { atlas.is_community(group) }
   } by {
-    unfold groups.is_community(catalog, atlas.favorites, group)
-    niche.vacant_fits_all()
     prove every member in group { atlas.favorites.has(member) or atlas.species.has(member) }
-    prove every member in group {
-      atlas.niche_of(member)
-        == if atlas.favorites.has(member) { niche.vacant } else { catalog[member] }
-    }
-
-    unfold atlas.is_community(group)
   }
 }
 
@@ -108,21 +96,6 @@ spec fn are_axes(first_cut: [Size], phantoms: [Niche]) -> Bool {
   every axis in 0..first_cut.size - 1 { is_axis(phantoms, first_cut[axis], first_cut[axis + 1]) }
 }
 
-proof fn axis_is_added(
-  earlier: [Size],
-  earlier_phantoms: [Niche],
-  first_cut: [Size],
-  phantoms: [Niche],
-) {
-  require are_axes(earlier, earlier_phantoms), earlier_phantoms.is_prefix_of(phantoms)
-  require earlier.size > 0, first_cut.size == earlier.size + 1, earlier.is_prefix_of(first_cut)
-  require is_axis(phantoms, first_cut[earlier.size - 1], first_cut[earlier.size])
-  claim are_axes(first_cut, phantoms)
-
-  unfold are_axes(earlier, earlier_phantoms)
-  unfold are_axes(first_cut, phantoms)
-}
-
 proof fn cut_is_added(
   before: Cuts,
   after: Cuts,
@@ -139,17 +112,7 @@ proof fn cut_is_added(
   claim are_cuts(after.phantoms, after.sides, niches, width)
 
   count = before.phantoms.size
-  unfold are_cuts(before.phantoms, before.sides, niches, width)
   bit_set.other_sets_stay(before.sides, after.sides, width, 2 * count, 2 * count + 2)
-  prove every side in 0..2 * count {
-    nth(after.sides, side, width) == nth(before.sides, side, width)
-  } by {
-    scaling_keeps_order(side, 2 * count, width)
-  }
-
-  prove nth(after.sides, 2 * count, width) == above
-  prove nth(after.sides, 2 * count + 1, width) == below
-  unfold are_cuts(after.phantoms, after.sides, niches, width)
 }
 
 proof fn range_is_cut(
@@ -169,10 +132,6 @@ proof fn range_is_cut(
   }
 
   claim is_cut(niches, phantom, above, below)
-
-  prove every own in niches { own.overlaps(own) } by { niche.real_niche_fits_itself(own) }
-
-  unfold is_cut(niches, phantom, above, below)
 }
 
 proof fn traits_are_cut(
@@ -197,8 +156,6 @@ proof fn traits_are_cut(
   } by {
     divide_parts_real_niches(divide, own, other)
   }
-
-  unfold is_cut(niches, phantom, above, below)
 }
 
 spec fn Divide.parts(self, own: Niche, other: Niche) -> Bool {
@@ -219,7 +176,7 @@ proof fn divide_parts_real_niches(divide: Divide, own: Niche, other: Niche) {
 
 proof fn divide_parts_species(divide: Divide, a: Profile, b: Profile) {
   require divides.has(divide)
-  claim divide.parts(Niche.of(a), Niche.of(b)) by { cases a.temperament }
+  claim divide.parts(Niche.of(a), Niche.of(b))
 }
 
 // Everyone is in the first set, and those before `end` are in their rivalries' sets.
@@ -236,22 +193,6 @@ spec fn are_groups_up_to(end: Int, sets: [Block], niches: [Niche], width: Int) -
 spec fn are_groups(sets: [Block], niches: [Niche], width: Int) -> Bool {
   opaque
   are_groups_up_to(niches.size, sets, niches, width)
-}
-
-proof fn groups_begin(sets: [Block], niches: [Niche], width: Int) {
-  require width >= 0, sets.size == (2 + rivalries.size) * width
-  require every at in 0..width * block_bits { has(sets[..width], at) == (at < niches.size) }
-  require every at in width..sets.size { sets[at] == empty_block }
-  claim are_groups_up_to(0, sets, niches, width)
-
-  zero_has_no_bits()
-  prove nth(sets, 0, width) == sets[..width]
-  prove every number in 1..2 + rivalries.size {
-    every at in 0..niches.size { not has(nth(sets, number, width), at) }
-  } by {
-    cases number
-    unfold nth(sets, number, width)
-  }
 }
 
 spec fn Atlas.is_rival(self, member: Position, number: Int) -> Bool {
@@ -273,35 +214,18 @@ proof fn Atlas.rivalry_has_one_member(self, number: Int, species: [Block]) {
     }
   } by {
     unfold @is_community(group)
-    unfold are_groups(@groups, @niches.each, @width)
     @places_are_sound()
     if group.find_where(member => @is_rival(member, number)) is some(at) {
       rival = group[at]
       prove rivalries[number] != 0 and @place_of(rival) >= 0
-      prove has(species, @place_of(rival))
-        and has(nth(@groups, 2 + number, @width), @place_of(rival))
       bit_set.common_member_is_counted(species, nth(@groups, 2 + number, @width), @place_of(rival))
       prove every member in group { member == rival or not @is_rival(member, number) } by {
         if member != rival and @is_rival(member, number) {
           prove @place_of(member) >= 0
-          prove (@niche_of(member).rivalry() & @niche_of(rival).rivalry()) != 0 by { cases number }
+          prove (@niche_of(member).rivalry() & @niche_of(rival).rivalry()) != 0
           niche.real_niches_are_mutual(@niche_of(rival), @niche_of(member))
-          prove @niche_of(member).fits(@niche_of(rival))
         }
       }
-
-      count_differs_at(
-        group,
-        at,
-        member => any one in 0..number + 1 { @is_rival(member, one) },
-        member => any one in 0..number { @is_rival(member, one) },
-      )
-    } else {
-      count_same(
-        group,
-        member => any one in 0..number + 1 { @is_rival(member, one) },
-        member => any one in 0..number { @is_rival(member, one) },
-      )
     }
   }
 }
@@ -310,9 +234,6 @@ proof fn Atlas.rivals_are_all_counted(self) {
   claim every group: Group {
     groups.share(group, @species, @rival_set()) <= @rivals_in(group, rivalries.size)
   } by {
-    unfold are_groups(@groups, @niches.each, @width)
-    unfold groups.share(group, @species, @rival_set())
-    @places_are_sound()
     prove every member in group {
       not has(@rival_set(), @place_of(member))
         or any number in 0..rivalries.size { @is_rival(member, number) }
@@ -330,12 +251,6 @@ pub proof fn Atlas.cut_parts_communities(self, group: [Position], cut: Int) {
   claim if @is_community(group) and @is_above(group, cut) {
     every member in group { not has(@side(2 * cut + 1), @place_of(member)) }
   }
-
-  niche.vacant_fits_all()
-  unfold are_cuts(@phantoms, @sides, @niches.each, @width)
-  unfold is_cut(@niches.each, @phantoms[cut], @side(2 * cut), @side(2 * cut + 1))
-  unfold @is_above(group, cut)
-  unfold @is_community(group)
 }
 
 pub proof fn Atlas.cuts_are_in_order(self, axis: Int) {
@@ -349,15 +264,9 @@ pub proof fn Atlas.cuts_are_in_order(self, axis: Int) {
       }
     }
   }
-
-  unfold are_axes(@first_cut, @phantoms)
-  prove is_axis(@phantoms, @first_cut[axis], @first_cut[axis + 1])
 }
 
 pub proof fn Atlas.phantom_is_mutual(self, cut: Int) {
   require 0 <= cut < @phantoms.size
   claim every own in @niches.each { @phantoms[cut].fits(own) == own.fits(@phantoms[cut]) }
-
-  unfold are_cuts(@phantoms, @sides, @niches.each, @width)
-  unfold is_cut(@niches.each, @phantoms[cut], @side(2 * cut), @side(2 * cut + 1))
 }

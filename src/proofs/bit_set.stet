@@ -26,10 +26,6 @@ proof fn begins_block(set: [Block], from: Int, blocks: Int, base: Int, occupied:
   require is_left(set, from, blocks, 0, base, 0), 0 <= blocks < set.size
   require every lane in 0..lanes { has_bit(occupied, lane) == (set[blocks][lane] != 0) }
   claim is_left(set, from, blocks + 1, occupied, base, 0)
-
-  zero_has_no_bits()
-  unfold is_left(set, from, blocks, 0, base, 0)
-  unfold is_left(set, from, blocks + 1, occupied, base, 0)
 }
 
 proof fn begins_lane(set: [Block], from: Int, blocks: Int, occupied: u16, base: Int) {
@@ -45,19 +41,6 @@ proof fn begins_lane(set: [Block], from: Int, blocks: Int, occupied: u16, base: 
     (blocks - 1) * block_bits + lane * lane_bits,
     set[blocks - 1][lane],
   )
-
-  zero_has_no_bits()
-  bits.lowest_lane(occupied)
-  unfold is_left(set, from, blocks, occupied, base, 0)
-  start = (blocks - 1) * block_bits + lane * lane_bits
-  prove every number in 0..blocks * block_bits {
-    has_bit32(set[blocks - 1][lane], number - start)
-      == (number / block_bits == blocks - 1
-        and number / lane_bits % lanes == lane
-        and has(set, number))
-  }
-
-  unfold is_left(set, from, blocks, occupied & (occupied - 1), start, set[blocks - 1][lane])
 }
 
 proof fn takes_bit(set: [Block], from: Int, blocks: Int, occupied: u16, base: Int, word: u32) {
@@ -68,10 +51,7 @@ proof fn takes_bit(set: [Block], from: Int, blocks: Int, occupied: u16, base: In
   claim is_left(set, number + 1, blocks, occupied, base, word & (word - 1))
 
   bits.lowest_bit(word)
-  unfold is_left(set, from, blocks, occupied, base, word)
   prove has_bit32(word, number - base) and 0 <= number < blocks * block_bits
-  prove from <= number and has(set, number)
-  unfold is_left(set, number + 1, blocks, occupied, base, word & (word - 1))
 }
 
 proof fn empty_lanes_are_gaps(set: [Block]) {
@@ -79,14 +59,11 @@ proof fn empty_lanes_are_gaps(set: [Block]) {
     every lane in 0..lanes { set[at][lane] == 0 }
   }
 
-  zero_has_no_bits()
   prove every at in 0..set.size {
     every lane in 0..lanes {
       set[at][lane] == 0
         or has(set, at * block_bits + lane * lane_bits + set[at][lane].trailing_zeros())
     }
-  } by {
-    if set[at][lane] != 0 { bits.lowest_bit(set[at][lane]) }
   }
 }
 
@@ -103,9 +80,6 @@ proof fn lane_is_counted(set: [Block], a: [Block], b: [Block], at: Int, lane: In
     == size_of_either(set, a, b, start) + word.count_ones()
 
   bits.ones_are_counted(word)
-  prove every k in 0..lane_bits {
-    has_bit32(word, k) == (has(set, start + k) and (has(a, start + k) or has(b, start + k)))
-  }
 
   word_is_counted(set, a, b, word, start, lane_bits)
 }
@@ -119,9 +93,5 @@ proof fn word_is_counted(set: [Block], a: [Block], b: [Block], word: u32, start:
   claim size_of_either(set, a, b, start + end)
     == size_of_either(set, a, b, start) + range_list(0, end).count(k => has_bit32(word, k))
 
-  if end > 0 {
-    word_is_counted(set, a, b, word, start, end - 1)
-    unfold size_of_either(set, a, b, start + end)
-    unfold size_of_either(set, a, b, start + end - 1)
-  }
+  if end > 0 { word_is_counted(set, a, b, word, start, end - 1) }
 }

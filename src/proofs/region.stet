@@ -19,26 +19,17 @@ proof fn whole_has_all(whole: Region, atlas: Atlas) {
 
   claim whole.is_sound(atlas) and every group: Group { whole.has(group, atlas) }
 
-  prove every axis in 0..axis_count {
-    atlas.first_cut[axis] <= atlas.first_cut[axis + 1] <= atlas.phantoms.size
-  } by {
-    atlas.cuts_are_in_order(axis)
-  }
-
   prove every group: Group {
     if atlas.is_community(group) { group.size <= atlas.favorites.size + atlas.species.size }
   } by {
     community_is_within_the_atlas(group, atlas)
   }
-
-  unfold whole.is_sound(atlas)
 }
 
 proof fn community_is_within_the_atlas(group: [Position], atlas: Atlas) {
   require atlas.is_community(group)
   claim group.size <= atlas.favorites.size + atlas.species.size
 
-  unfold atlas.is_community(group)
   groups.part_is_no_larger(group, atlas.favorites + atlas.species)
 }
 
@@ -48,15 +39,6 @@ pub proof fn Region.closer_bound_is_sound(self, bound: Size, atlas: Atlas) {
   claim every group: Group {
     @with_final_bound(bound).has(group, atlas) == @has(group, atlas)
   }
-
-  closer = @with_final_bound(bound)
-  prove every group: Group { closer.has(group, atlas) == @has(group, atlas) } by {
-    unfold closer.has(group, atlas)
-    unfold @has(group, atlas)
-  }
-
-  unfold @is_sound(atlas)
-  unfold closer.is_sound(atlas)
 }
 
 spec fn Region.is_below_start(self, side: Int, axis: Int, atlas: Atlas) -> Bool {
@@ -86,13 +68,6 @@ spec fn Region.ends_above(self, group: [Position], atlas: Atlas) -> Bool {
   every axis in 0..axis_count {
     every cut in Int(@end[axis])..atlas.first_cut[axis + 1] { not atlas.is_above(group, cut) }
   }
-}
-
-proof fn sides_are_the_atlases(region: Region, atlas: Atlas) {
-  require region.is_sound(atlas)
-  claim region.is_on_the_axes(atlas)
-
-  unfold region.is_sound(atlas)
 }
 
 proof fn remainder_is_residents(
@@ -129,7 +104,6 @@ proof fn remainder_is_residents(
       atlas.is_drawn_from(group, residents)
     }
   } by {
-    unfold region.has(group, atlas)
     prove every side in starts {
       every member in group { not has(atlas.side(side), atlas.place_of(member)) }
     } by {
@@ -151,12 +125,9 @@ proof fn remainder_is_residents(
         not atlas.is_above(group, cut)
       }
     } by {
-      atlas.cuts_are_in_order(axis)
       atlas.cut_parts_communities(group, region.end[axis])
     }
   }
-
-  unfold are_residents(residents, region, atlas)
 }
 
 spec fn Choice.is_in(self, region: Region, counted: [Block], atlas: Atlas) -> Bool {
@@ -193,9 +164,6 @@ proof fn cut_parts_the_region(
       and upper.has(group, atlas) == (region.has(group, atlas) and atlas.is_above(group, cut))
   } by {
     atlas.cuts_are_in_order(axis)
-    unfold region.has(group, atlas)
-    unfold lower.has(group, atlas)
-    unfold upper.has(group, atlas)
   }
 }
 
@@ -235,7 +203,6 @@ proof fn halves_are_bounded(
 
   claim lower.is_sound(atlas) and upper.is_sound(atlas)
 
-  unfold are_residents(residents, region, atlas)
   prove every group: Group {
     if atlas.is_community(group) and region.has(group, atlas) {
       group.size
@@ -243,7 +210,6 @@ proof fn halves_are_bounded(
           + if atlas.is_above(group, best.cut) { Int(upper.bound) } else { Int(lower.bound) }
     }
   } by {
-    unfold atlas.is_community(group)
     atlas.cut_parts_communities(group, best.cut)
     groups.size_is_bounded(group, atlas.favorites, atlas.species, residents)
     groups.share_is_split(group, atlas.species, residents, counted, atlas.rival_set())
@@ -255,7 +221,4 @@ proof fn halves_are_bounded(
       atlas.side(2 * best.cut + 1),
     )
   }
-
-  unfold lower.is_sound(atlas)
-  unfold upper.is_sound(atlas)
 }

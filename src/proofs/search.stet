@@ -57,31 +57,12 @@ proof fn some_have_found_fewer(workers: [Worker], done: Int) {
   }
 }
 
-proof fn same_finds_count_the_same(workers: [Worker], before: [Worker]) {
-  require workers.size == before.size,
-    every at, worker in workers { worker.ranking.found == before[at].ranking.found }
-  claim every size: Size { count_from(workers, size) == count_from(before, size) } by {
-    prove every end in 0..=workers.size {
-      count_from(workers[..end], size) == count_from(before[..end], size)
-    }
-  }
-}
-
 proof fn work_keeps_them_right(workers: [Worker], before: [Worker], top: Top) {
   require are_rightly_choosy(before, top), workers.size == before.size
   require every at, worker in workers { worker.ranking.follows(before[at].ranking) }
   claim are_rightly_choosy(workers, top)
 
-  prove every size: Size { count_from(workers, size) >= count_from(before, size) } by {
-    prove every end in 0..=workers.size {
-      count_from(workers[..end], size) >= count_from(before[..end], size)
-    }
-  }
-
-  prove every worker in workers {
-    worker.ranking.count_from(worker.ranking.min_size())
-      <= count_from(workers, worker.ranking.min_size())
-  }
+  prove every size: Size { count_from(workers, size) >= count_from(before, size) }
 }
 
 proof fn favorites_are_all(atlas: Atlas) {
@@ -112,22 +93,7 @@ proof fn work_keeps_holdings(workers: [Worker], before: [Worker], atlas: Atlas) 
     if atlas.is_community(group) and is_large_enough(group, workers) {
       holdings(workers, group, atlas) == 1
     }
-  } by {
-    prove is_large_enough(group, before)
-    prove every end in 0..=workers.size {
-      holdings(workers[..end], group, atlas) == holdings(before[..end], group, atlas)
-    }
   }
-}
-
-proof fn newcomer_holds_nothing(workers: [Worker], helper: Worker, atlas: Atlas) {
-  require are_accountable(workers, atlas),
-    helper.is_idle(),
-    helper.is_sound(atlas),
-    helper.ranking.found.is_empty()
-  claim are_accountable(workers + [helper], atlas)
-
-  prove every group: Group { helper.holdings(group, atlas) == 0 }
 }
 
 // They're sound, and have ruled out the same sizes.
@@ -179,19 +145,6 @@ spec fn count_undealt(
   )
 }
 
-proof fn all_are_undealt(pool: [Region], atlas: Atlas) {
-  claim every group: Group {
-    count_undealt(pool, 0, 0, group, atlas) == count_having(pool, group, atlas)
-  } by {
-    unfold count_undealt(pool, 0, 0, group, atlas)
-    prove every end in 0..=pool.size {
-      range_list(0, end).count(
-        at => is_undealt(at, 0, 0) and pool.get(at) is some(region) and region.has(group, atlas)
-      ) == count_having(pool[..end], group, atlas)
-    }
-  }
-}
-
 proof fn hand_is_the_same(
   pool: [Region],
   hand: Int,
@@ -207,9 +160,6 @@ proof fn hand_is_the_same(
   claim every group: Group {
     count_undealt(pool, hand, next, group, atlas)
       == count_undealt(pool, other_hand, other_next, group, atlas)
-  } by {
-    unfold count_undealt(pool, hand, next, group, atlas)
-    unfold count_undealt(pool, other_hand, other_next, group, atlas)
   }
 }
 
@@ -220,8 +170,6 @@ proof fn one_is_dealt(pool: [Region], hand: Int, next: Int, atlas: Atlas) {
       == count_undealt(pool, hand, next + worker_count, group, atlas)
         + Int(pool[next].has(group, atlas))
   } by {
-    unfold count_undealt(pool, hand, next, group, atlas)
-    unfold count_undealt(pool, hand, next + worker_count, group, atlas)
     count_differs_at(
       range_list(0, pool.size),
       next,

@@ -57,13 +57,6 @@ spec fn are_flipped(
     }
 }
 
-proof fn none_is_given_yet(walker: Walker, graph: Graph) {
-  require walker.branches.size > 0
-  claim is_parted(0, walker, [], [], walker.candidates, walker.excluded, graph)
-
-  unfold is_parted(0, walker, [], [], walker.candidates, walker.excluded, graph)
-}
-
 proof fn branch_is_kept(
   at: Int,
   before: Walker,
@@ -76,35 +69,6 @@ proof fn branch_is_kept(
   require before.is_sound(graph), 0 <= at < before.branches.size
   require is_parted(at, before, kept, given, candidates, excluded, graph)
   claim is_parted(at + 1, before, kept + [before.branches[at]], given, candidates, excluded, graph)
-
-  branch = before.branches[at]
-  unfold before.is_sound(graph)
-  unfold is_parted(at, before, kept, given, candidates, excluded, graph)
-  prove every other in kept { other.may_precede(branch) }
-  prove not (branch.depth == before.branches[0].depth and has_vertex(given, branch.vertex))
-  unfold is_parted(at + 1, before, kept + [branch], given, candidates, excluded, graph)
-}
-
-proof fn one_more_is_flipped(
-  first: [Block],
-  before: [Block],
-  after: [Block],
-  depth: Int,
-  width: Int,
-  given: [Branch],
-  branch: Branch,
-) {
-  require are_flipped(first, before, depth, width, given),
-    is_flipped(before, after, depth, width, branch.vertex)
-  require nth(first, depth, width).size == width, not has_vertex(given, branch.vertex)
-  claim are_flipped(first, after, depth, width, given + [branch])
-
-  prove every vertex in 0..width * bit_set.block_bits {
-    has_vertex(given + [branch], vertex) == (has_vertex(given, vertex) or vertex == branch.vertex)
-  }
-
-  unfold are_flipped(first, before, depth, width, given)
-  unfold are_flipped(first, after, depth, width, given + [branch])
 }
 
 proof fn branch_is_given(
@@ -138,28 +102,11 @@ proof fn branch_is_given(
   )
 
   gift = Branch { ..branch, depth: 0 }
-  unfold before.is_sound(graph)
-  unfold branch.is_open(
-    before.trail.members,
-    before.candidates_at(branch.depth, graph),
-    before.excluded_at(branch.depth, graph),
-    graph,
-  )
-  unfold is_parted(at, before, kept, given, were_candidates, were_excluded, graph)
   prove branch.member_count == before.branches[0].member_count
     and not has_vertex(given, branch.vertex)
-  prove every other in kept { other.may_precede(branch) }
   prove every vertex: u32 {
     has_vertex(given + [gift], vertex) == (has_vertex(given, vertex) or vertex == gift.vertex)
   }
-
-  one_more_is_flipped(
-    before.candidates, were_candidates, candidates, branch.depth, graph.widths.narrow, given, gift,
-  )
-  one_more_is_flipped(
-    before.excluded, were_excluded, excluded, branch.depth, graph.widths.wide, given, gift,
-  )
-  unfold is_parted(at + 1, before, kept, given + [gift], candidates, excluded, graph)
 }
 
 // `other` starts at the shallowest node, with the branches that were given.
@@ -201,25 +148,8 @@ proof fn given_branches_are_open(before: Walker, after: Walker, other: Walker, g
 
   (members, excluded) = (other.trail.members, other.excluded_at(0, graph))
   unfold before.is_sound(graph)
-  unfold is_parted(
-    before.branches.size, before, after.branches, other.branches, after.candidates, after.excluded,
-    graph,
-  )
   unfold before.branches[0].is_open(before.trail.members, candidates, excluded, graph)
-  prove every branch in before.branches {
-    branch.depth != before.branches[0].depth or has(candidates, branch.vertex)
-  } by {
-    unfold branch.is_open(before.trail.members, candidates, excluded, graph)
-  }
 
-  prove members[..members.size] == members
-  prove every branch in other.branches {
-    has(candidates, branch.vertex) and other.is_open(branch, graph)
-  } by {
-    unfold branch.is_open(members, candidates, excluded, graph)
-  }
-
-  unfold other.is_sound(graph)
   vertices_are_sound(graph)
   prove every group: Group {
     other.has_branch_to(group, graph)
@@ -230,11 +160,7 @@ proof fn given_branches_are_open(before: Walker, after: Walker, other: Walker, g
       other.goes_to(group, branch, graph)
         == (leads_to(graph, members, candidates, group)
           and group.has(graph.candidates[branch.vertex]))
-    } by {
-      unfold branch.goes_to(group, members, candidates, graph)
     }
-
-    unfold meets_branch(group, other.branches, graph)
   }
 }
 
@@ -274,13 +200,6 @@ proof fn shallowest_node_sheds_the_given(
     before.branches.size, before, after.branches, other.branches, after.candidates, after.excluded,
     graph,
   )
-  unfold are_flipped(
-    before.candidates, after.candidates, depth, graph.widths.narrow, other.branches,
-  )
-  unfold are_flipped(before.excluded, after.excluded, depth, graph.widths.wide, other.branches)
-  prove every branch in other.branches { not has(were_excluded, branch.vertex) } by {
-    candidate_is_new(graph, members, were_candidates, were_excluded, branch.vertex)
-  }
 
   node_sheds_candidates(
     graph,
@@ -290,13 +209,6 @@ proof fn shallowest_node_sheds_the_given(
     candidates,
     after.excluded_at(depth, graph),
   )
-  prove every group: Group {
-    leads_to(graph, members, candidates, group)
-      == (leads_to(graph, members, were_candidates, group)
-        and not meets_branch(group, other.branches, graph))
-  } by {
-    unfold meets_branch(group, other.branches, graph)
-  }
 }
 
 // A branch that's kept goes where it did, unless the other walker does. One that's given is the
@@ -325,41 +237,19 @@ proof fn branch_is_one_walkers(
   }
 
   (first, trail) = (before.branches[0], before.trail.members)
-  (were_candidates, were_excluded) =
-    (before.candidates_at(branch.depth, graph), before.excluded_at(branch.depth, graph))
   (candidates, excluded) =
     (after.candidates_at(branch.depth, graph), after.excluded_at(branch.depth, graph))
-  unfold before.is_sound(graph)
   prove (at == 0 or first.may_precede(branch))
     and before.is_open(branch, graph)
     and before.is_open(first, graph)
   given_branches_are_open(before, after, other, graph)
   shallowest_node_sheds_the_given(before, after, other, graph)
-  unfold branch.is_open(trail, were_candidates, were_excluded, graph)
   if branch.depth > first.depth {
-    prove candidates == were_candidates and excluded == were_excluded
     prove every group: Group {
       not before.goes_to(group, branch, graph) or not other.has_branch_to(group, graph)
     } by {
       unfold branch.goes_to(group, trail, candidates, graph)
-      unfold leads_to(graph, trail[..branch.member_count], candidates, group)
-      prove trail[..branch.member_count][first.member_count] == trail[first.member_count]
       branch_leads_elsewhere(before, first, group, graph)
-    }
-  } else {
-    candidate_is_new(graph, other.trail.members, were_candidates, were_excluded, branch.vertex)
-    unfold branch.is_open(trail, candidates, excluded, graph)
-    prove every group: Group {
-      if is_given {
-        not before.goes_to(group, branch, graph) or other.has_branch_to(group, graph)
-      } else {
-        after.goes_to(group, branch, graph)
-          == (before.goes_to(group, branch, graph) and not other.has_branch_to(group, graph))
-      }
-    } by {
-      unfold branch.goes_to(group, trail, were_candidates, graph)
-      unfold branch.goes_to(group, trail, candidates, graph)
-      unfold meets_branch(group, other.branches, graph)
     }
   }
 }
@@ -374,27 +264,6 @@ proof fn given_branch_went_there(
 ) {
   require is_shared(before, after, other, graph), other.has_branch_to(group, graph)
   claim before.has_branch_to(group, graph)
-
-  (members, candidates) = (other.trail.members, other.candidates_at(0, graph))
-  unfold before.is_sound(graph)
-  unfold is_parted(
-    before.branches.size, before, after.branches, other.branches, after.candidates, after.excluded,
-    graph,
-  )
-  prove members[..members.size] == members
-  prove every gift in other.branches {
-    every at, branch in before.branches {
-      if other.goes_to(group, gift, graph)
-          and branch.depth == before.branches[0].depth
-          and branch.vertex == gift.vertex {
-        before.goes_to(group, branch, graph)
-      }
-    }
-  } by {
-    prove at == 0 or before.branches[0].may_precede(branch)
-    unfold gift.goes_to(group, members, candidates, graph)
-    unfold branch.goes_to(group, before.trail.members, candidates, graph)
-  }
 }
 
 proof fn sharing_parts_the_walk(before: Walker, after: Walker, other: Walker, graph: Graph) {
@@ -405,12 +274,6 @@ proof fn sharing_parts_the_walk(before: Walker, after: Walker, other: Walker, gr
   }
 
   depth = before.branches[0].depth
-  prove other.is_sound(graph) by { given_branches_are_open(before, after, other, graph) }
-  prove not before.is_at_root by { unfold before.is_sound(graph) }
-  unfold is_parted(
-    before.branches.size, before, after.branches, other.branches, after.candidates, after.excluded,
-    graph,
-  )
   prove every at, branch in before.branches {
     branch.depth == depth and has_vertex(other.branches, branch.vertex)
       or after.is_open(branch, graph)
@@ -418,7 +281,6 @@ proof fn sharing_parts_the_walk(before: Walker, after: Walker, other: Walker, gr
     branch_is_one_walkers(at, before, after, other, graph)
   }
 
-  unfold after.is_sound(graph)
   prove every group: Group {
     Int(after.owes(group, graph)) + Int(other.owes(group, graph)) == Int(before.owes(group, graph))
   } by {
@@ -436,9 +298,5 @@ proof fn sharing_parts_the_walk(before: Walker, after: Walker, other: Walker, gr
     } by {
       branch_is_one_walkers(at, before, after, other, graph)
     }
-
-    unfold before.owes(group, graph)
-    unfold after.owes(group, graph)
-    unfold other.owes(group, graph)
   }
 }

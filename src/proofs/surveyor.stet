@@ -85,14 +85,6 @@ spec fn are_parted_up_to(
     and stands_for(of_settled, settled, atlas)
 }
 
-proof fn none_are_parted_yet(residents: [Block], places: [u32], atlas: Atlas) {
-  claim are_parted_up_to(0, places, residents, [], niche.vacant, [], [], atlas)
-
-  niche.vacant_fits_all()
-  unfold stands_for(niche.vacant, [], atlas)
-  unfold are_parted_up_to(0, places, residents, [], niche.vacant, [], [], atlas)
-}
-
 proof fn next_is_parted(
   at: Int,
   places: [u32],
@@ -136,35 +128,9 @@ proof fn next_is_parted(
     )
   }
 
-  atlas.places_are_sound()
   prove atlas.place_of(member) == places[at] and atlas.niche_of(member) == own
-  unfold are_parted_up_to(at, places, residents, settled, of_settled, candidates, niches, atlas)
-  prove not settled.has(member) and not candidates.has(member)
   if own.fits(of_residents) {
-    of_residents.joint_fits_all(atlas.niches.each, places, own)
-    prove gets_along_with_all(member, residents, atlas)
     joining_stands_for_one_more(of_settled, settled, member, atlas)
-    unfold are_parted_up_to(
-      at + 1,
-      places,
-      residents,
-      settled + [member],
-      of_settled.joined(own),
-      candidates,
-      niches,
-      atlas,
-    )
-  } else {
-    unfold are_parted_up_to(
-      at + 1,
-      places,
-      residents,
-      settled,
-      of_settled,
-      candidates + [member],
-      niches + [own],
-      atlas,
-    )
   }
 }
 
@@ -182,33 +148,7 @@ proof fn joining_stands_for_one_more(
 
   prove every other: Niche {
     other.fits(of_settled.joined(own)) == (other.fits(of_settled) and other.fits(own))
-  } by {
-    niche.joining_keeps_both(of_settled, own, other)
   }
-
-  unfold stands_for(of_settled, settled, atlas)
-  unfold stands_for(of_settled.joined(own), settled + [member], atlas)
-}
-
-proof fn all_are_parted(
-  places: [u32],
-  residents: [Block],
-  settled: [Position],
-  of_settled: Niche,
-  candidates: [Position],
-  niches: [Niche],
-  atlas: Atlas,
-) {
-  require are_members(places, residents, bit_set.room(residents))
-  require are_parted_up_to(
-    places.size, places, residents, settled, of_settled, candidates, niches, atlas,
-  )
-  claim are_parted(residents, settled, of_settled, candidates, niches, atlas)
-
-  unfold are_parted_up_to(
-    places.size, places, residents, settled, of_settled, candidates, niches, atlas,
-  )
-  unfold are_parted(residents, settled, of_settled, candidates, niches, atlas)
 }
 
 // A species from outside the region that fits the settled ones.
@@ -285,12 +225,6 @@ proof fn outsiders_are_added(
   } by {
     phantom_is_outsider(axis, of_settled, region, atlas)
   }
-
-  prove every own in niches { is_outsider(own, of_settled, region, atlas) } by {
-    unfold is_stranger(own, residents, of_settled, atlas)
-  }
-
-  unfold are_outsiders(niches, of_settled, region, atlas)
 }
 
 proof fn stranger_is_outsider(
@@ -309,17 +243,6 @@ proof fn stranger_is_outsider(
 
   atlas.places_are_sound()
   atlas.niches_are_mutual()
-  unfold are_residents(residents, region, atlas)
-  prove every group: Group {
-    if atlas.is_community(group) and region.has(group, atlas) {
-      any member in group { not own.fits(atlas.niche_of(member)) }
-    }
-  } by {
-    unfold atlas.is_community(group)
-    prove not group.has(atlas.species[place])
-  }
-
-  unfold is_outsider(own, of_settled, region, atlas)
 }
 
 proof fn phantom_is_outsider(axis: Int, of_settled: Niche, region: Region, atlas: Atlas) {
@@ -327,22 +250,12 @@ proof fn phantom_is_outsider(axis: Int, of_settled: Niche, region: Region, atlas
     is_outsider(phantom, of_settled, region, atlas)
   }
 
-  unfold region.phantom_at(axis, of_settled, atlas)
   if region.phantom_at(axis, of_settled, atlas) is some(phantom) {
-    cut = region.start[axis] - 1
-    atlas.phantom_is_mutual(cut)
-    niche.vacant_fits_all()
     prove every group: Group {
       if region.has(group, atlas) {
         any member in group { not phantom.fits(atlas.niche_of(member)) }
       }
-    } by {
-      unfold region.has(group, atlas)
-      prove atlas.is_above(group, cut)
-      unfold atlas.is_above(group, cut)
     }
-
-    unfold is_outsider(phantom, of_settled, region, atlas)
   }
 }
 
@@ -374,17 +287,6 @@ proof fn candidates_are_vertices(surveyor: Surveyor, graph: Graph, atlas: Atlas)
       graph.are_mates(a, b) == (a != b and niches[b].fits(atlas.niche_of(member)))
     }
   }
-
-  unfold are_parted(
-    surveyor.residents,
-    surveyor.settled,
-    surveyor.of_settled,
-    surveyor.candidates,
-    niches[..surveyor.candidates.size],
-    atlas,
-  )
-  unfold is_graph_of(graph, niches)
-  groups.places_are_unique(graph.candidates)
 }
 
 proof fn settled_fit_all(surveyor: Surveyor, atlas: Atlas) {
@@ -404,25 +306,6 @@ proof fn settled_fit_all(surveyor: Surveyor, atlas: Atlas) {
     other.fits(surveyor.of_settled)
       == every member in surveyor.settled { other.fits(atlas.niche_of(member)) }
   }
-
-  unfold are_parted(
-    surveyor.residents,
-    surveyor.settled,
-    surveyor.of_settled,
-    surveyor.candidates,
-    surveyor.vertices.each[..surveyor.candidates.size],
-    atlas,
-  )
-  unfold stands_for(surveyor.of_settled, surveyor.settled, atlas)
-}
-
-proof fn community_is_peaceful(group: [Position], surveyor: Surveyor, graph: Graph, atlas: Atlas) {
-  require surveyor.has_settled(atlas), surveyor.is_shown_by(graph), atlas.is_community(group)
-  claim graph.is_peaceful(group)
-
-  candidates_are_vertices(surveyor, graph, atlas)
-  unfold atlas.is_community(group)
-  unfold graph.is_peaceful(group)
 }
 
 proof fn community_is_made_of_residents(
@@ -440,15 +323,8 @@ proof fn community_is_made_of_residents(
     (atlas.favorites + surveyor.settled).has(member) or surveyor.candidates.has(member)
   }
 
-  unfold are_residents(surveyor.residents, region, atlas)
   unfold atlas.is_community(group)
   settled_fit_all(surveyor, atlas)
-  niche.vacant_fits_all()
-  prove atlas.is_drawn_from(group, surveyor.residents)
-  prove every one in surveyor.settled { group.has(one) } by {
-    prove every member in group { atlas.niche_of(one).fits(atlas.niche_of(member)) }
-    prove atlas.species[atlas.place_of(one)] == one
-  }
 }
 
 proof fn community_is_counted(group: Group, surveyor: Surveyor, region: Region, atlas: Atlas) {
@@ -462,9 +338,6 @@ proof fn community_is_counted(group: Group, surveyor: Surveyor, region: Region, 
   members = atlas.favorites + surveyor.settled
   community_is_made_of_residents(group, surveyor, region, atlas)
   groups.listed_are_few(group, members)
-  prove group.size
-    <= group.count(member => members.has(member))
-      + group.count(member => surveyor.candidates.has(member))
 }
 
 proof fn outsiders_are_vertices(surveyor: Surveyor, region: Region, atlas: Atlas) {
@@ -481,14 +354,6 @@ proof fn outsiders_are_vertices(surveyor: Surveyor, region: Region, atlas: Atlas
       any vertex in surveyor.candidates.size..niches.size { niches[vertex] == phantom }
     }
   }
-
-  outsiders = niches[surveyor.candidates.size..]
-  unfold are_outsiders(outsiders, surveyor.of_settled, region, atlas)
-  prove every vertex in surveyor.candidates.size..niches.size {
-    niches[vertex] == outsiders[vertex - surveyor.candidates.size]
-  }
-
-  prove every at, own in outsiders { own == niches[surveyor.candidates.size + at] }
 }
 
 proof fn graph_is_sound(surveyor: Surveyor, graph: Graph, region: Region, atlas: Atlas) {
@@ -506,16 +371,7 @@ proof fn graph_is_sound(surveyor: Surveyor, graph: Graph, region: Region, atlas:
   unfold is_graph_of(graph, niches)
   prove every a in 0..graph.candidates.size {
     every b in 0..graph.size { niches[a].fits(niches[b]) == niches[b].fits(niches[a]) }
-  } by {
-    prove niches[a] == atlas.niches.each[atlas.place_of(graph.candidates[a])]
-    if b >= graph.candidates.size {
-      unfold is_outsider(niches[b], surveyor.of_settled, region, atlas)
-    } else {
-      prove niches[b] == atlas.niches.each[atlas.place_of(graph.candidates[b])]
-    }
   }
-
-  unfold graph.is_sound()
 }
 
 proof fn own_community_is_full(
@@ -534,9 +390,6 @@ proof fn own_community_is_full(
   prove every vertex in 0..graph.size { not graph.could_join(vertex, group) } by {
     vertex_is_kept_out(vertex, group, surveyor, graph, region, atlas)
   }
-
-  unfold graph.is_full(group)
-  unfold graph.completes(atlas.favorites + surveyor.settled, group)
 }
 
 proof fn vertex_is_kept_out(
@@ -593,21 +446,15 @@ proof fn full_group_is_own(
   require graph.completes(atlas.favorites + surveyor.settled, group)
   claim region.has(group, atlas)
 
-  unfold graph.completes(atlas.favorites + surveyor.settled, group)
   unfold are_residents(surveyor.residents, region, atlas)
   settled_fit_all(surveyor, atlas)
-  atlas.places_are_sound()
   prove atlas.is_drawn_from(group, surveyor.residents)
   prove region.ends_above(group, atlas)
   prove every axis in 0..axis_count {
     every cut in atlas.first_cut[axis]..Int(region.start[axis]) { atlas.is_above(group, cut) }
   } by {
-    sides_are_the_atlases(region, atlas)
     phantom_is_kept_out(axis, group, surveyor, graph, region, atlas)
-    atlas.cuts_are_in_order(axis)
   }
-
-  unfold region.has(group, atlas)
 }
 
 proof fn phantom_is_kept_out(
@@ -629,18 +476,9 @@ proof fn phantom_is_kept_out(
   phantom = atlas.phantoms[cut]
   if atlas.is_above(group, cut) { return }
 
-  unfold atlas.is_above(group, cut)
   atlas.phantom_is_mutual(cut)
   niche.vacant_fits_all()
-  prove every member in group { phantom.fits(atlas.niche_of(member)) }
-  settled_fit_all(surveyor, atlas)
   prove phantom.fits(surveyor.of_settled)
-  unfold region.phantom_at(axis, surveyor.of_settled, atlas)
   outsiders_are_vertices(surveyor, region, atlas)
   candidates_are_vertices(surveyor, graph, atlas)
-  prove every vertex in graph.candidates.size..graph.size {
-    if surveyor.vertices.each[vertex] == phantom { graph.could_join(vertex, group) }
-  }
-
-  unfold graph.is_full(group)
 }

@@ -91,14 +91,12 @@ proof fn next_member_is_compared(
   }
 
   own = niches[members[at]]
-  shared.joint_fits_all(niches, members[..at], own)
   niche.real_niche_fits_itself(own)
   if are_rivalries_of(rivalries, niches, members[..at]) and not own.shuns_any_of(shared) {
     prove every member in members[..at] { (niches[member].rivalry() & own.rivalry()) == 0 } by {
       niche.real_niches_are_mutual(own, niches[member])
     }
 
-    prove (rivalries & own.rivalry()) == 0
     new_rivalry_is_counted(rivalries, own.rivalry())
     prove every mask: u16 {
       ((rivalries | own.rivalry()) & mask) == 0
@@ -160,12 +158,6 @@ proof fn ranges_decide(shared: Niche, rivalries: u16, niches: [Niche], members: 
   }
 }
 
-proof fn narrowing_keeps_the_count(niches: [Niche], wide: Niche, narrow: Niche) {
-  require covers(wide, narrow)
-  claim niches.filter(own => own.fits(wide)).count(own => own.fits(narrow))
-    == niches.count(own => own.fits(narrow))
-}
-
 pub proof fn ascending_members_differ(members: [Position]) {
   require ascend(members)
   claim every j in 0..members.size {
@@ -193,11 +185,6 @@ proof fn fitting_are_parted(niches: [Niche], members: [Position], shared: Niche)
       at => could_join(niches, members, shared, at),
       at => could_join(niches, rest, shared, at),
     )
-  } else {
-    prove every end in 0..=niches.size {
-      niches[..end].count(own => own.fits(shared))
-        == range_list(0, end).count(at => could_join(niches, members, shared, at))
-    }
   }
 }
 

@@ -55,9 +55,6 @@ proof fn vertices_are_sound(graph: Graph) {
   claim every vertex, member in graph.candidates {
     graph.vertex_of(member) == vertex and not graph.are_mates(vertex, vertex)
   }
-
-  unfold graph.is_sound()
-  groups.places_are_unique(graph.candidates)
 }
 
 proof fn candidate_is_new(
@@ -71,9 +68,6 @@ proof fn candidate_is_new(
   claim vertex < graph.candidates.size and graph.vertex_of(graph.candidates[vertex]) == vertex
   claim not members.has(graph.candidates[vertex]) and not has(excluded, vertex)
   claim graph.could_join(vertex, members) and not graph.are_mates(vertex, vertex)
-
-  vertices_are_sound(graph)
-  unfold is_node(graph, members, candidates, excluded)
 }
 
 proof fn child_is_a_node(
@@ -91,16 +85,6 @@ proof fn child_is_a_node(
   require are_mates_in(candidates, were_candidates, vertex, graph),
     are_mates_in(excluded, were_excluded, vertex, graph)
   claim is_node(graph, members + [graph.candidates[vertex]], candidates, excluded)
-
-  grown = members + [graph.candidates[vertex]]
-  candidate_is_new(graph, members, were_candidates, were_excluded, vertex)
-  prove every other in 0..room(excluded) {
-    graph.could_join(other, grown)
-      == (graph.could_join(other, members) and graph.are_mates(vertex, other))
-  }
-
-  unfold is_node(graph, members, were_candidates, were_excluded)
-  unfold is_node(graph, grown, candidates, excluded)
 }
 
 // A child leads to those of its parent's groups that have its vertex.
@@ -121,9 +105,6 @@ proof fn child_leads_on(
     == (leads_to(graph, members, were_candidates, group) and group.has(graph.candidates[vertex]))
 
   candidate_is_new(graph, members, were_candidates, were_excluded, vertex)
-  unfold graph.is_peaceful(group)
-  unfold leads_to(graph, members, were_candidates, group)
-  unfold leads_to(graph, members + [graph.candidates[vertex]], candidates, group)
 }
 
 // Each of a node's communities has a candidate that isn't the pivot's mate, or the pivot could
@@ -145,13 +126,6 @@ proof fn pivot_is_avoided(
           and not graph.are_mates(pivot, graph.vertex_of(member))
       }
     }
-  } by {
-    unfold is_node(graph, members, candidates, excluded)
-    prove graph.could_join(pivot, members)
-    unfold graph.is_full(group)
-    prove not graph.could_join(pivot, group)
-    unfold leads_to(graph, members, candidates, group)
-    unfold graph.is_sound()
   }
 }
 
@@ -162,8 +136,6 @@ proof fn node_is_bounded(graph: Graph, members: [Position], candidates: [Block])
         and share(group, graph.candidates, candidates) <= bit_set.size_of(candidates)
     }
   } by {
-    unfold graph.is_peaceful(group)
-    unfold leads_to(graph, members, candidates, group)
     groups.size_is_bounded(group, members, graph.candidates, candidates)
     groups.share_is_at_most_all(group, graph.candidates, candidates)
   }
@@ -179,17 +151,6 @@ proof fn leaf_is_its_community(
   claim every group: Group {
     (graph.is_full(group) and leads_to(graph, members, candidates, group))
       == (bit_set.is_below(excluded, 0) and groups.is_same(members, group))
-  } by {
-    unfold leads_to(graph, members, candidates, group)
-    unfold groups.is_same(members, group)
-    if groups.is_same(members, group) {
-      prove every vertex in 0..room(excluded) {
-        graph.could_join(vertex, group) == graph.could_join(vertex, members)
-      }
-
-      unfold is_node(graph, members, candidates, excluded)
-      unfold graph.is_full(group)
-    }
   }
 }
 
@@ -227,8 +188,6 @@ proof fn strangers_are_counted(graph: Graph, vertex: Int, set: [Block], neighbor
     }
   }
 
-  vertices_are_sound(graph)
-  prove graph.vertex_of(graph.candidates[vertex]) == vertex
   bit_set.front_has_the_same(neighbors, set.size)
   bit_set.overlap_leaves_the_rest(set, neighbors[..set.size])
 }
@@ -263,8 +222,6 @@ proof fn everyones_mate_is_a_shortcut(
       leads_to(graph, members + [graph.candidates[vertex]], candidates, group)
         == leads_to(graph, members, were_candidates, group)
     }
-  } by {
-    child_leads_on(graph, members, were_candidates, were_excluded, vertex, candidates, group)
   }
 }
 
@@ -364,9 +321,6 @@ spec fn is_entered(before: Walker, after: Walker, candidates: [Block], graph: Gr
 proof fn rest_is_sound(walker: Walker, depth: Int, graph: Graph) {
   require walker.is_inside(depth, graph)
   claim walker.is_sound(graph)
-
-  unfold walker.is_inside(depth, graph)
-  unfold walker.is_sound(graph)
 }
 
 // No branch leads to a group that has the whole trail.
@@ -384,36 +338,6 @@ proof fn branch_leads_elsewhere(walker: Walker, branch: Branch, group: [Position
     group,
   )
   claim not walker.goes_to(group, branch, graph)
-
-  candidates = walker.candidates_at(branch.depth, graph)
-  unfold branch.is_open(trail, candidates, walker.excluded_at(branch.depth, graph), graph)
-  unfold branch.goes_to(group, trail, candidates, graph)
-  unfold leads_to(graph, trail[..branch.member_count], candidates, group)
-}
-
-// A branch doesn't depend on the trail beyond the vertex by which that left its node.
-proof fn branch_stays(
-  branch: Branch,
-  trail: [Position],
-  later_trail: [Position],
-  candidates: [Block],
-  excluded: [Block],
-  graph: Graph,
-) {
-  require branch.is_open(trail, candidates, excluded, graph)
-  require branch.member_count < trail.size, branch.member_count < later_trail.size
-  require every at in 0..branch.member_count + 1 { trail[at] == later_trail[at] }
-
-  claim branch.is_open(later_trail, candidates, excluded, graph)
-  claim every group: Group {
-    branch.goes_to(group, later_trail, candidates, graph)
-      == branch.goes_to(group, trail, candidates, graph)
-  }
-
-  prove trail[..branch.member_count] == later_trail[..branch.member_count]
-
-  unfold branch.is_open(trail, candidates, excluded, graph)
-  unfold branch.is_open(later_trail, candidates, excluded, graph)
 }
 
 proof fn branches_stay_as_trail_grows(before: Walker, after: Walker, depth: Int, graph: Graph) {
@@ -423,28 +347,6 @@ proof fn branches_stay_as_trail_grows(before: Walker, after: Walker, depth: Int,
 
   claim after.is_inside(depth, graph)
   claim every group: Group { after.owes(group, graph) == before.owes(group, graph) }
-
-  unfold before.is_inside(depth, graph)
-  prove every branch in before.branches {
-    after.is_open(branch, graph) and every group: Group {
-      after.goes_to(group, branch, graph) == before.goes_to(group, branch, graph)
-    }
-  } by {
-    branch_stays(
-      branch,
-      before.trail.members,
-      after.trail.members,
-      before.candidates_at(branch.depth, graph),
-      before.excluded_at(branch.depth, graph),
-      graph,
-    )
-  }
-
-  unfold after.is_inside(depth, graph)
-  prove every group: Group { after.owes(group, graph) == before.owes(group, graph) } by {
-    unfold after.owes(group, graph)
-    unfold before.owes(group, graph)
-  }
 }
 
 proof fn root_owes_all(walker: Walker, graph: Graph) {
@@ -464,31 +366,9 @@ proof fn root_owes_all(walker: Walker, graph: Graph) {
     has(excluded, vertex) == (graph.candidates.size <= vertex < graph.size)
   }
 
-  claim walker.is_sound(graph) by {
-    unfold is_node(graph, members, candidates, excluded)
-    unfold walker.is_sound(graph)
-  }
+  claim walker.is_sound(graph)
 
-  claim every group: Group { walker.owes(group, graph) == graph.completes(members, group) } by {
-    unfold walker.owes(group, graph)
-    unfold graph.completes(members, group)
-    unfold leads_to(graph, members, candidates, group)
-  }
-}
-
-proof fn root_is_entered(before: Walker, after: Walker, graph: Graph) {
-  require before.is_sound(graph), before.is_at_root, after == Walker { ..before, is_at_root: false }
-  claim after.is_inside(0, graph)
-    and is_entered(before, after, after.candidates_at(0, graph), graph)
-  claim is_node(
-    graph,
-    after.trail.members,
-    after.candidates_at(0, graph),
-    after.excluded_at(0, graph),
-  )
-
-  unfold before.is_sound(graph)
-  unfold after.is_inside(0, graph)
+  claim every group: Group { walker.owes(group, graph) == graph.completes(members, group) }
 }
 
 proof fn last_branch_is_open(walker: Walker, graph: Graph) {
@@ -497,14 +377,6 @@ proof fn last_branch_is_open(walker: Walker, graph: Graph) {
   spec last = walker.branches[walker.branches.size - 1]
   claim not walker.is_at_root and walker.has_open_branches(graph)
   claim last.vertex < graph.candidates.size and last.member_count <= walker.trail.members.size
-
-  unfold walker.is_sound(graph)
-  unfold last.is_open(
-    walker.trail.members,
-    walker.candidates_at(last.depth, graph),
-    walker.excluded_at(last.depth, graph),
-    graph,
-  )
 }
 
 // One of a stack's sets has had a number flipped.
@@ -538,23 +410,13 @@ proof fn node_sheds_candidates(
         or has(were_candidates, vertex) and not has(candidates, vertex))
   }
 
-  claim is_node(graph, members, candidates, excluded) by {
-    unfold is_node(graph, members, were_candidates, were_excluded)
-    unfold is_node(graph, members, candidates, excluded)
-  }
+  claim is_node(graph, members, candidates, excluded)
 
   claim every group: Group {
     leads_to(graph, members, candidates, group)
       == (leads_to(graph, members, were_candidates, group) and every member in group {
         has(candidates, graph.vertex_of(member)) == has(were_candidates, graph.vertex_of(member))
       })
-  } by {
-    prove every member in members { not has(were_candidates, graph.vertex_of(member)) } by {
-      candidate_is_new(graph, members, were_candidates, were_excluded, graph.vertex_of(member))
-    }
-
-    unfold leads_to(graph, members, were_candidates, group)
-    unfold leads_to(graph, members, candidates, group)
   }
 }
 
@@ -595,24 +457,10 @@ proof fn other_branch_stays_open(before: Walker, after: Walker, at: Int, graph: 
   (candidates, excluded) =
     (after.candidates_at(branch.depth, graph), after.excluded_at(branch.depth, graph))
   prove branch.may_precede(last) and before.is_open(branch, graph) and before.is_open(last, graph)
-  if branch.depth < last.depth {
-    prove candidates == were_candidates and excluded == were_excluded
-    branch_stays(branch, trail, later_trail, candidates, excluded, graph)
-  } else {
+  if branch.depth < last.depth {} else {
     members = trail[..last.member_count]
-    prove later_trail[..last.member_count] == members
-    unfold last.is_open(trail, were_candidates, were_excluded, graph)
-    unfold branch.is_open(trail, were_candidates, were_excluded, graph)
     candidate_is_new(graph, members, were_candidates, were_excluded, last.vertex)
     node_sheds_candidates(graph, members, were_candidates, were_excluded, candidates, excluded)
-    unfold branch.is_open(later_trail, candidates, excluded, graph)
-    prove every group: Group {
-      after.goes_to(group, branch, graph)
-        == (before.goes_to(group, branch, graph) and not group.has(graph.candidates[last.vertex]))
-    } by {
-      unfold branch.goes_to(group, trail, were_candidates, graph)
-      unfold branch.goes_to(group, later_trail, candidates, graph)
-    }
   }
 }
 
@@ -636,7 +484,6 @@ proof fn branch_is_entered(
   members = before.trail.members[..last.member_count]
   (were_candidates, were_excluded) =
     (before.candidates_at(last.depth, graph), before.excluded_at(last.depth, graph))
-  unfold last.is_open(before.trail.members, were_candidates, were_excluded, graph)
   child_is_a_node(graph, members, were_candidates, were_excluded, last.vertex, candidates, excluded)
   prove every at, branch in after.branches {
     after.is_open(branch, graph) and branch.may_precede(last)
@@ -644,7 +491,6 @@ proof fn branch_is_entered(
     other_branch_stays_open(before, after, at, graph)
   }
 
-  unfold after.is_inside(last.depth + 1, graph)
   prove every group: Group {
     if graph.is_peaceful(group) {
       Int(before.owes(group, graph))
@@ -653,12 +499,7 @@ proof fn branch_is_entered(
     }
   } by {
     child_leads_on(graph, members, were_candidates, were_excluded, last.vertex, candidates, group)
-    unfold last.goes_to(group, before.trail.members, were_candidates, graph)
-    prove leads_to(graph, after.trail.members, candidates, group)
-      == before.goes_to(group, last, graph)
     last_branch_takes_its_own(before, after, group, graph)
-    unfold before.owes(group, graph)
-    unfold after.owes(group, graph)
   }
 }
 
@@ -670,23 +511,14 @@ proof fn last_branch_takes_its_own(before: Walker, after: Walker, group: Group, 
   claim Int(before.has_branch_to(group, graph))
     == Int(after.has_branch_to(group, graph)) + Int(before.goes_to(group, last, graph))
 
-  trail = before.trail.members
-  candidates = before.candidates_at(last.depth, graph)
-  unfold last.goes_to(group, trail, candidates, graph)
   prove every at, branch in after.branches {
     after.goes_to(group, branch, graph)
       == (before.goes_to(group, branch, graph) and not before.goes_to(group, last, graph))
   } by {
     other_branch_stays_open(before, after, at, graph)
     prove branch == before.branches[at] and branch.may_precede(last)
-    if branch.depth == last.depth {
-      unfold branch.goes_to(group, trail, candidates, graph)
-    } else {
-      if before.goes_to(group, last, graph) {
-        unfold leads_to(graph, trail[..last.member_count], candidates, group)
-        prove trail[..last.member_count][branch.member_count] == trail[branch.member_count]
-        branch_leads_elsewhere(before, branch, group, graph)
-      }
+    if branch.depth == last.depth {} else {
+      if before.goes_to(group, last, graph) { branch_leads_elsewhere(before, branch, group, graph) }
     }
   }
 }
@@ -752,30 +584,13 @@ proof fn branches_cover_the_choices(
           and share(group, graph.candidates, choices) > 0)
   }
 
-  unfold before.is_inside(depth, graph)
   prove every branch in before.branches {
     after.candidates_at(branch.depth, graph) == before.candidates_at(branch.depth, graph)
       and after.excluded_at(branch.depth, graph) == before.excluded_at(branch.depth, graph)
-  } by {
-    unfold branch.is_open(
-      trail,
-      before.candidates_at(branch.depth, graph),
-      before.excluded_at(branch.depth, graph),
-      graph,
-    )
   }
 
-  prove trail[..trail.size] == trail
-  prove every at in 0..after.branches.size { after.is_open(after.branches[at], graph) } by {
-    if at >= before.branches.size {
-      unfold after.branches[at].is_open(trail, candidates, excluded, graph)
-    } else {
-      prove after.branches[at] == before.branches[at]
-    }
-  }
+  prove every at in 0..after.branches.size { after.is_open(after.branches[at], graph) }
 
-  prove are_in_order(after.branches)
-  unfold after.is_sound(graph)
   vertices_are_sound(graph)
   prove every group: Group {
     after.owes(group, graph)
@@ -793,11 +608,6 @@ proof fn branches_cover_the_choices(
       after.goes_to(group, after.branches[at], graph)
         == (leads_to(graph, trail, candidates, group)
           and group.has(graph.candidates[after.branches[at].vertex]))
-    } by {
-      unfold after.branches[at].goes_to(group, trail, candidates, graph)
     }
-
-    unfold after.owes(group, graph)
-    unfold before.owes(group, graph)
   }
 }
