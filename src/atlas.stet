@@ -62,6 +62,7 @@ pub spec fn Atlas.niche_of(self, member: Position) -> Niche {
   @niches.each.get(@place_of(member)) else niche.vacant
 }
 
+// What being a community of the whole catalog comes to, among the species here.
 pub spec fn Atlas.is_community(self, group: [Position]) -> Bool {
   opaque
   is_distinct(group)

@@ -47,25 +47,6 @@ pub spec fn nth(sets: [Block], number: Int, width: Int) -> [Block] {
   if 0 <= start <= start + width <= sets.size { sets[start..start + width] } else { [] }
 }
 
-// A write from `start` up to `end` leaves alone the sets that are outside it.
-pub proof fn other_sets_stay(before: [Block], after: [Block], width: Int, start: Int, end: Int) {
-  require 0 <= start <= end, width >= 0, before.size <= after.size
-  require every at in 0..before.size {
-    start * width <= at < end * width or before[at] == after[at]
-  }
-
-  claim every number in 0..1 << 56 {
-    if not (start <= number < end) and (number + 1) * width <= before.size {
-      nth(after, number, width) == nth(before, number, width)
-    }
-  }
-}
-
-pub proof fn front_has_the_same(set: [Block], width: Int) {
-  require 0 <= width <= set.size
-  claim every number in 0..width * block_bits { has(set[..width], number) == has(set, number) }
-}
-
 // Returns how many blocks a set needs for the numbers below `capacity`.
 pub fn width_for(capacity: Size) -> Size { capacity.ceil_div(block_bits) }
 
@@ -165,35 +146,6 @@ pub spec fn size_of_both(a: [Block], b: [Block]) -> Int {
 pub spec fn size_of_either(set: [Block], a: [Block], b: [Block], end: Int) -> Int {
   opaque
   range_list(0, end).count(number => has(set, number) and (has(a, number) or has(b, number)))
-}
-
-// What's left of a set's size after its overlap counts the members that the other lacks.
-pub proof fn overlap_leaves_the_rest(a: [Block], b: [Block]) {
-  spec rest = size_of(a) - size_of_both(a, b)
-  claim rest >= 0 and (rest == 0) == is_within(a, b)
-  claim if rest == 1 {
-    every j in 0..room(a) {
-      every i in 0..j { not has(a, i) or has(b, i) or not has(a, j) or has(b, j) }
-    }
-  }
-
-  numbers = range_list(0, room(a))
-  prove rest == numbers.count(at => has(a, at) and not has(b, at))
-  prove every at in 0..room(a) { numbers[at] == at }
-  if rest == 1 {
-    prove every j in 0..room(a) {
-      every i in 0..j { not has(a, i) or has(b, i) or not has(a, j) or has(b, j) }
-    } by {
-      count_range(numbers, at => at != j and has(a, at) and not has(b, at))
-    }
-  }
-}
-
-pub proof fn common_member_is_counted(a: [Block], b: [Block], number: Int) {
-  require has(a, number), has(b, number)
-  claim size_of_both(a, b) > 0
-
-  prove range_list(0, room(a))[number] == number
 }
 
 pub inline fn count(set: [Block]) -> Size {

@@ -15,6 +15,8 @@ pub data FavoritesClash { pairs: List<(Position, Position)> }
 // The favorites are different positions in the catalog.
 pub fn largest(catalog: Catalog, favorites: [Position], top: Top, limits: Limits) -> Report {
   claim if succeeds { result.favorites == favorites }
+
+  // The report has a cutoff exactly if the search had work left.
   claim if succeeds {
     any Search.finish(search) returned _ { search.is_complete() == (result.cutoff is none) }
   }

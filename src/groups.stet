@@ -5,6 +5,7 @@ import ./bit_set { Block, has, room, size_of }
 import ./catalog { Position }
 import ./niche { Niche }
 
+// A claim about `every group: Group` is about any list of species at all.
 pub type Group = List<Position>
 
 pub spec fn is_distinct(species: [Position]) -> Bool {

@@ -1,5 +1,7 @@
 // The rules of compatibility.stet as a few small numbers, which vectors can compare and which add
 // up: a whole group has one niche, and a species fits it if it gets along with every member.
+part proofs/niche
+
 import masks
 import ./bits
 import ./compatibility { are_rivals, does_harm, gets_along }
@@ -193,16 +195,6 @@ pub proof fn fitting_is_getting_along(a: Species, b: Species) {
   traits_tell_the_rest(a, b)
 }
 
-proof fn traits_tell_the_rest(a: Species, b: Species) {
-  claim Niche.of(b.profile()).shuns_any_of(Niche.of(a.profile()))
-    == (a.salinity != b.salinity
-      or are_rivals(a, b)
-      or does_harm(a, :bullies, b)
-      or does_harm(b, :bullies, a)
-      or does_harm(a, :nips_fins, b)
-      or does_harm(b, :nips_fins, a))
-}
-
 pub proof fn joining_keeps_both(a: Niche, b: Niche, other: Niche) {
   claim other.fits(a.joined(b)) == (other.fits(a) and other.fits(b))
 }
@@ -211,24 +203,6 @@ pub proof fn joining_keeps_both(a: Niche, b: Niche, other: Niche) {
 pub spec fn Niche.is_real(self) -> Bool {
   opaque
   any fish: Profile { self == Niche.of(fish) }
-}
-
-pub proof fn vacant_fits_all() {
-  claim every own: Niche { own.fits(vacant) and vacant.fits(own) }
-}
-
-pub proof fn real_niches_are_mutual(a: Niche, b: Niche) {
-  require a.is_real(), b.is_real()
-
-  claim a.shuns_any_of(b) == b.shuns_any_of(a) and a.fits(b) == b.fits(a)
-  claim if (a.rivalry() & b.rivalry()) != 0 { a.shuns_any_of(b) }
-}
-
-pub proof fn real_niche_fits_itself(own: Niche) {
-  require own.is_real()
-
-  claim own.overlaps(own) and own.fits(own) == (own.rivalry() == 0)
-  claim own.rivalry() == 0 or rivalries.has(own.rivalry())
 }
 
 // It's what joining all of those niches gives, in every way that a niche is used.
@@ -249,20 +223,6 @@ pub spec fn Niche.is_joint_of(self, niches: [Niche], members: [u32]) -> Bool {
         niches[member].low(range) <= @low(range) and @high(range) <= niches[member].high(range)
       }
     }
-}
-
-pub proof fn Niche.joins_next(self, niches: [Niche], members: [u32], at: Int) {
-  require 0 <= at < members.size, members[at] < niches.size, @is_joint_of(niches, members[..at])
-  claim @joined(niches[members[at]]).is_joint_of(niches, members[..at + 1])
-}
-
-pub proof fn Niche.joint_fits_all(self, niches: [Niche], members: [u32], other: Niche) {
-  require @is_joint_of(niches, members)
-
-  claim every member in members { member < niches.size }
-  claim other.overlaps(self) == every member in members { other.overlaps(niches[member]) }
-  claim other.shuns_any_of(self) == any member in members { other.shuns_any_of(niches[member]) }
-  claim other.fits(self) == every member in members { other.fits(niches[member]) }
 }
 
 pub const shoal_size = 32
@@ -444,23 +404,6 @@ pub inline fn Niches.count_fitting(self, niche: Niche) -> Int {
   count
 }
 
-proof fn shoal_is_counted(niches: [Niche], start: Int, niche: Niche, mask: u32) {
-  require 0 <= start < niches.size
-  require every k in 0..shoal_size {
-    has_bit32(mask, k) == (niches.get(start + k) is some(own) and own.fits(niche))
-  }
-
-  claim niches[..min(start + shoal_size, niches.size)].count(own => own.fits(niche))
-    == niches[..start].count(own => own.fits(niche)) + mask.count_ones()
-
-  bits.ones_are_counted(mask)
-  prove every end in 0..=shoal_size {
-    niches[..min(start + end, niches.size)].count(own => own.fits(niche))
-      == niches[..start].count(own => own.fits(niche))
-        + range_list(0, end).count(k => has_bit32(mask, k))
-  }
-}
-
 pub inline fn Niches.only_fitting(self, niche: Niche) -> Niches {
   claim result.each == @each.filter(own => own.fits(niche))
 
@@ -492,10 +435,4 @@ pub inline fn Niches.only_fitting(self, niche: Niche) -> Niches {
   }
 
   kept
-}
-
-proof fn misfits_add_nothing(niches: [Niche], start: Int, end: Int, niche: Niche) {
-  require 0 <= start <= end <= niches.size, every at in start..end { not niches[at].fits(niche) }
-  claim niches[..end].filter(own => own.fits(niche))
-    == niches[..start].filter(own => own.fits(niche))
 }

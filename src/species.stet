@@ -41,7 +41,8 @@ pub fn is_printable_name(name: Str) -> Bool {
   not unicode.trim(name).is_empty() and not name.chars.any(char => char.is_unsafe_to_print())
 }
 
-// All of a species but its name, packed small. Its numbers are in tenths.
+// All of a species but its name, packed small. Its numbers are in tenths, and within the same
+// limits as a species'.
 pub data Profile {
   length: i16,
   temperament: Temperament,

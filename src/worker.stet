@@ -68,6 +68,7 @@ pub fn Worker.is_idle(self) -> Bool {
   @walker.is_done() and @regions.is_empty() and @parcel.is_empty()
 }
 
+// Here and below, a `ProofOnly` atlas is just for the claims, and a build drops it.
 inline fn accept(edit regions: Heap<Region>, region: Region, atlas: ProofOnly<Atlas>) {
   proved require is_queue(regions.items(), atlas), region.is_sound(atlas)
   claim is_queue(regions.items(), atlas)
