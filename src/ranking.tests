@@ -1,3 +1,4 @@
+import tasks
 import ./samples { communities_of }
 
 type SmallTop = Int where 1 <= it <= 6
@@ -53,6 +54,35 @@ test "communities that have become too small are weeded out" {
   ranking = rank(outgrown + subsets_of_size(10), 4000)
   expect ranking.archive.count < outgrown.size
   expect outcome(ranking) == (copy subsets_of_size(10).sorted()[..4000], 8008 - 4000)
+}
+
+// Each has 200 easygoing species, and one rival for each of two zones. Unpacked, they'd take 18 MB.
+test "large communities that tie and begin alike are weeded and listed in little memory" {
+  rivals = tasks.isolated(limits: tasks.Limits { memory: 6 << 20 }, () => {
+    var ranking = Ranking.new(top: 10_000, species_count: 500), trail = Trail.new()
+    for at in 0..200 {
+      trail.push(Position(if at < 3 { at } else { 300 + at }))
+    }
+
+    for first in reverse 3..153 {
+      for second in reverse 153..303 {
+        trail.truncate(200)
+        trail.push(Position(first))
+        trail.push(Position(second))
+        ranking.offer(edit trail)
+      }
+    }
+
+    largest = Largest.of([ranking])
+    var listed = List<(Int, Int)>()
+    each_community(largest.archives, largest.count, members => {
+      listed.push((Int(members[3]), Int(members[4])))
+    })
+
+    listed
+  })
+
+  expect rivals == List.filled_by(10_000, at => (3 + at / 150, 153 + at % 150))
 }
 
 test "a ranking agrees with sorting everything" (masks: List<u8>, top: SmallTop) {
