@@ -94,6 +94,9 @@ inline fn Archive.key_of(self, lowest: Lowest) -> u32 {
   key
 }
 
+// Most of its memory is in its links.
+pub spec fn Archive.link_count(self) -> Int { @links.size }
+
 pub fn Archive.largest_size(self) -> Size { max(@entries_by_size.size - 1, 0) }
 
 // Returns how many of its communities have at least this size.

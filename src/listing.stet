@@ -8,6 +8,11 @@ import ./sorting { lanes }
 // A batch has about this many members in all, so that its text fits in a core's cache.
 pub const batch_members = 12_288
 
+// However many communities tie, no more members than this are unpacked together, unless the
+// communities are so large that `min_unpacked` of them have more.
+const max_unpacked_members = 262_144
+const min_unpacked = 2 * lanes
+
 const archive_bits = 3
 
 pub const max_archives = 1 << archive_bits
@@ -123,6 +128,8 @@ pub fn Communities.in_order(self) -> List<[Position]> {
 
 // It works on 16 communities side by side, so that their reads overlap and a vector can sort them.
 simd fn members_of(references: [Reference], size: Size, archives: [Archive]) -> List<Position> {
+  require references.size <= min_unpacked or references.size * size <= max_unpacked_members
+
   var members = List.filled(references.size * size, Position(0))
   position_bits = archives[0].position_bits
   var columns = List.filled(size, [Position(0); lanes])

@@ -104,6 +104,9 @@ fn Ranking.weed_if_crowded(edit self) {
 }
 
 fn Ranking.keep_best(edit self, count: Int) {
+  // Weeding is there to save memory, so it never leaves the archive larger.
+  claim @archive.link_count() <= (old self).archive.link_count()
+
   archives = [replace(edit @archive, Archive.new(@archive.position_bits))]
   var trail = Trail.new()
   each_community(archives, count, members => {
