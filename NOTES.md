@@ -34,6 +34,8 @@
 - The time limit covers the search alone, and is looked at between rounds, which usually take under a
   millisecond. It leaves out reading and indexing the catalog beforehand, and checking and printing
   the communities afterward. In those parts Ctrl-C ends the program as it does any other.
-- There's no limit on a catalog's size or on `--top`. The communities to be listed are held in
-  memory, at about 20 bytes each. Pairs are kept only for the regions being searched, and take n²/8
-  bytes for one whose n species can't be divided further, such as n rivals for one zone.
+- There's no limit on a catalog's size or on `--top`. Communities that may yet be listed are held in
+  memory, usually at 20 to 40 bytes each, however many members they have. Where many tie for the last
+  place, each of the eight workers may hold twice `--top`. Pairs are kept only for the regions being
+  searched, and take n²/8 bytes for one whose n species can't be divided further, such as n rivals
+  for one zone.

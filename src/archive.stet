@@ -82,8 +82,42 @@ pub inline fn Archive.add(edit self, edit trail: Trail) {
   @count += 1
 }
 
-// Lets the next trail be any trail.
-pub fn Archive.forget_trail(edit self) { @marks.clear() }
+// Drops all but the communities whose chains start at these links. Those go on sharing the members
+// that they did, and links only come closer together, so each can still reach the one before.
+pub fn Archive.keep_only(edit self, starts: [u32]) {
+  claim @link_count() <= (old self).link_count()
+
+  var is_start = List.filled(@links.size, false)
+  for link in starts { is_start[link] = true }
+
+  var is_used = copy is_start
+  for at, bits in reverse @links {
+    if is_used[at] { is_used[at - (bits >> @position_bits)] = true }
+  }
+
+  var moved_to = List.filled(@links.size, u32(0)), link_count = 0
+  for at in 0..@links.size {
+    if not is_used[at] { continue }
+
+    (before, member) = (at - (@links[at] >> @position_bits), member_of(@links[at], @position_bits))
+    moved_to[at] = u32(link_count)
+    @links[link_count] = ((moved_to[at] - moved_to[before]) << @position_bits) | member
+    link_count += 1
+  }
+
+  @links.truncate(link_count)
+  for size in 0..@entries_by_size.size {
+    var kept = Pages {}
+    @visit_entries(size, entry => {
+      if is_start[entry.link] { kept.push(Entry { ..entry, link: moved_to[entry.link] }) }
+    })
+
+    @entries_by_size[size] = kept
+  }
+
+  @count = starts.size
+  @marks.clear()
+}
 
 inline fn Archive.key_of(self, lowest: Lowest) -> u32 {
   var key: u32 = 0
@@ -123,5 +157,9 @@ pub inline fn Archive.chain(self, link: u32) -> Chain { Chain { links: @links, a
 pub inline fn Chain.next(edit self, position_bits: PositionBits) -> Position {
   bits = @links[@at]
   @at -= bits >> position_bits
+  member_of(bits, position_bits)
+}
+
+inline fn member_of(bits: u32, position_bits: PositionBits) -> Position {
   bits & ((u32(1) << position_bits) - 1)
 }

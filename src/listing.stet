@@ -21,11 +21,17 @@ pub const max_archives = 1 << archive_bits
 // of its archive.
 type Reference = u64
 
+const key_shift = 32 + archive_bits
+
 inline fn reference_to(entry: Entry, archive: Size) -> Reference {
-  (u64(entry.key >> archive_bits) << (32 + archive_bits)) | (u64(archive) << 32) | entry.link
+  (u64(entry.key >> archive_bits) << key_shift) | (u64(archive) << 32) | entry.link
 }
 
-inline fn key_of(reference: Reference) -> u64 { reference >> (32 + archive_bits) }
+inline fn key_of(reference: Reference) -> u64 { reference >> key_shift }
+
+inline fn with_key(reference: Reference, key: Size) -> Reference {
+  (u64(key) << key_shift) | (reference & ((1 << key_shift) - 1))
+}
 
 inline fn chain_of(reference: Reference, archives: [Archive]) -> Chain {
   archives[Int(reference >> 32) % max_archives].chain(u32.wrap(reference))
@@ -42,21 +48,28 @@ pub type Batch {
 pub type Listing {
   count: Int,
   batch_members: Size,
+  sample_members: Size,
   rank: Int = 0,
   // The communities of the size that's being listed, by their keys. Those before `at` are done.
   size: Size,
   references: List<Reference> = [],
   at: Size = 0,
-  // Up to here they're in their final order, so a batch can end anywhere.
-  sorted_end: Size = 0,
+  // The ends of the runs around `at` that have been given new keys, with the innermost last. Keys
+  // can be compared only within one run.
+  run_ends: List<Size> = [],
 }
 
-// The archives have to hold at least `count` communities.
-pub fn Listing.new(archives: [Archive], count: Int, batch_size: Size = batch_members) -> Listing {
+// The archives have to hold at least `count` communities. The sizes don't change what's listed.
+pub fn Listing.new(
+  archives: [Archive],
+  count: Int,
+  batch_size: Size = batch_members,
+  sample_members: Size = max_unpacked_members,
+) -> Listing {
   require archives.size <= max_archives
 
   largest_size = archives.map(archive => archive.largest_size()).max() else 0
-  Listing { count, batch_members: batch_size, size: largest_size + 1 }
+  Listing { count, batch_members: batch_size, sample_members, size: largest_size + 1 }
 }
 
 // Says whether it's too short to be worth starting threads for.
@@ -67,32 +80,39 @@ pub fn Listing.next(edit self, archives: [Archive]) -> Batch? {
   if @rank == @count { return none }
   while @at == @references.size { @load_next_size(archives) }
 
-  wanted = max(@batch_members / @size / lanes, 1) * lanes
-  limit = @at + min(@count - @rank, @references.size - @at)
-  var end = min(@at + wanted, limit)
-
-  // Those with equal keys go in one batch, unless there are too many, and they're put in order now.
-  if end > @sorted_end {
-    key = key_of(@references[end - 1])
-    ties_end = @references.partition_point(other => key_of(other) <= key)
-    if ties_end <= min(end + wanted / 4, limit) {
-      end = ties_end
-    } else {
-      ties_start = @references.partition_point(other => key_of(other) < key)
-      sort_fully(edit @references[ties_start..ties_end], @size, archives)
-      @sorted_end = ties_end
-    }
-  }
-
-  batch = Batch { rank: @rank, size: @size, references: copy @references[@at..end] }
-  @rank += end - @at
-  @at = end
+  count = @prepare_batch(archives)
+  batch = Batch { rank: @rank, size: @size, references: copy @references[@at..@at + count] }
+  @rank += count
+  @at += count
   batch
+}
+
+// Returns how many communities go in the next batch. Those with equal keys go in the same one, so
+// if there are too many of them, they're given keys that tell them apart.
+fn Listing.prepare_batch(edit self, archives: [Archive]) -> Size {
+  left = @count - @rank
+  wanted = min(max(@batch_members / @size / lanes, 1) * lanes, left)
+  while @run_ends.last() == @at { _ = @run_ends.pop() }
+
+  loop {
+    edit run = @references[@at..@run_ends.last() else @references.size]
+    key = key_of(run[min(wanted, run.size) - 1])
+    ties_end = run.partition_point(other => key_of(other) <= key)
+    if ties_end <= min(wanted + wanted / 4, left) { return ties_end }
+
+    ties_start = run.partition_point(other => key_of(other) < key)
+    if ties_start > 0 { return ties_start }
+
+    sample_size = max(@sample_members / @size, min_unpacked)
+    sort_by_sample(edit run[..ties_end], @size, archives, sample_size)
+    @run_ends.push(@at + ties_end)
+  }
 }
 
 fn Listing.load_next_size(edit self, archives: [Archive]) {
   @size -= 1
-  (@at, @sorted_end) = (0, 0)
+  @at = 0
+  @run_ends.clear()
   @references.clear()
   for number, archive in archives {
     archive.visit_entries(@size, entry => @references.push(reference_to(entry, number)))
@@ -101,9 +121,38 @@ fn Listing.load_next_size(edit self, archives: [Archive]) {
   numbers.sort_u64s(edit @references)
 }
 
-fn sort_fully(edit references: [Reference], size: Size, archives: [Archive]) {
-  order = Communities.of(references, size, archives).order
-  references.copy_from(order.map(at => references[Int(at)]))
+// Gives communities new keys, and sorts them by those. There may be too many to unpack together, so
+// a key is a place in a sorted sample of them: odd for one of the sample, and even for the gaps.
+fn sort_by_sample(edit run: [Reference], size: Size, archives: [Archive], sample_size: Size) {
+  count = min(sample_size, run.size)
+  for at in 0..count { run.swap(at, at * run.size / count) }
+
+  sample = Communities.of(run[..count], size, archives)
+  for place, at in sample.order { run[Int(at)] = with_key(run[Int(at)], 2 * place + 1) }
+
+  landmarks = sample.in_order()
+  for start in count..run.size by count {
+    edit part = run[start..min(start + count, run.size)]
+    members = members_of(part, size, archives)
+    for at, edit reference in part {
+      community = members.chunk(at, size)
+      reference = with_key(reference, 2 * landmarks.partition_point(other => other < community))
+    }
+  }
+
+  numbers.sort_u64s(edit run)
+}
+
+// Returns the links of an archive's first `count` communities, in no order. With no limit on a
+// batch, only the ties for the last place have to be unpacked.
+pub fn best_links(archives: [Archive; 1], count: Int) -> List<u32> {
+  var listing = Listing.new(archives, count, batch_size: Size.max_items()), links = List<u32>()
+  links.reserve_exact(count)
+  while listing.next(archives) is some(batch) {
+    for reference in batch.references { links.push(u32.wrap(reference)) }
+  }
+
+  links
 }
 
 pub fn Batch.unpack(self, archives: [Archive]) -> Communities {

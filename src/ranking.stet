@@ -2,7 +2,7 @@
 import ./archive { Archive, Trail }
 import ./catalog { Position }
 import ./groups { Group, is_distinct, is_same }
-import ./listing { Listing }
+import ./listing
 import ./tally { Tally, Top }
 
 // Weeding holds up a whole round, so it waits until it can drop this many communities that have
@@ -107,15 +107,11 @@ fn Ranking.keep_best(edit self, count: Int) {
   // Weeding is there to save memory, so it never leaves the archive larger.
   claim @archive.link_count() <= (old self).archive.link_count()
 
-  archives = [replace(edit @archive, Archive.new(@archive.position_bits))]
-  var trail = Trail.new()
-  each_community(archives, count, members => {
-    trail.truncate(trail.members[..].common_prefix(members).size)
-    for member in members[trail.members.size..] { trail.push(member) }
-    @archive.add(edit trail)
-  })
-
-  @archive.forget_trail()
+  var archives = [Archive.new(@archive.position_bits)]
+  swap(edit @archive, edit archives[0])
+  links = listing.best_links(archives, count)
+  swap(edit @archive, edit archives[0])
+  @archive.keep_only(links)
 }
 
 // The best `count` communities in the archives are those to list. `unlisted_ties` counts those that
@@ -132,11 +128,4 @@ pub fn Largest.of(take rankings: List<Ranking>) -> Largest {
 
   count = min(total.count, total.top)
   Largest { archives, count, unlisted_ties: total.count - count, tie_size: total.min_size }
-}
-
-pub fn each_community(archives: [Archive], count: Int, visit: fn([Position])) {
-  var listing = Listing.new(archives, count)
-  while listing.next(archives) is some(batch) {
-    for members in batch.unpack(archives).in_order() { visit(members) }
-  }
 }

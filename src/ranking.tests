@@ -1,5 +1,5 @@
 import tasks
-import ./samples { communities_of }
+import ./samples { communities_of, each_community }
 
 type SmallTop = Int where 1 <= it <= 6
 
@@ -73,9 +73,8 @@ test "large communities that tie and begin alike are weeded and listed in little
       }
     }
 
-    largest = Largest.of([ranking])
     var listed = List<(Int, Int)>()
-    each_community(largest.archives, largest.count, members => {
+    each_community(Largest.of([ranking]), members => {
       listed.push((Int(members[3]), Int(members[4])))
     })
 

@@ -5,7 +5,8 @@ import /test/plain { Answer, Pairs }
 import ./catalog { Catalog, Position }
 import ./compatibility { gets_along }
 import ./graph { Graph }
-import ./ranking { Largest, each_community }
+import ./listing { Listing }
+import ./ranking { Largest }
 import ./species { Diet, Fins, Salinity, Species, Temperament, Tenths, Zone }
 
 // An easygoing fish. Tests change the fields that they're about.
@@ -107,9 +108,16 @@ fn mostly<T: Copy + Owned>(edit rng: Rng, usual: T, all: [T]) -> T {
   if rng.chance(0.4) { usual } else { all[rng.below(all.size)] }
 }
 
+pub fn each_community(largest: Largest, visit: fn([Position])) {
+  var listing = Listing.new(largest.archives, largest.count)
+  while listing.next(largest.archives) is some(batch) {
+    for members in batch.unpack(largest.archives).in_order() { visit(members) }
+  }
+}
+
 pub fn communities_of(largest: Largest) -> List<List<Position>> {
   var all = List<List<Position>>()
-  each_community(largest.archives, largest.count, members => all.push(members))
+  each_community(largest, members => all.push(members))
   all
 }
 
