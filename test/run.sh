@@ -37,6 +37,14 @@ expect_text err 'the output is incomplete'
 { "$PROGRAM" find --top 100000 || echo $? > code; } | head -n 100000 > listing
 expect_text code 141
 
+# Ctrl-C comes once the search is complete, while the listing waits for its reader.
+mkfifo pipe
+env --default-signal "$PROGRAM" find --top 100000 > pipe &
+{ head -c 100000; kill -INT $!; sleep 0.2; cat; } < pipe > listing
+expect_exit 130 wait $!
+tail -n 1 listing > out
+expect_text out 'The list was CUT SHORT'
+
 expect_exit 0 "$PROGRAM" --help
 expect_text out usage
 
