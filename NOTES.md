@@ -33,7 +33,10 @@
   short very early may list none.
 - The time limit covers the search alone, and is looked at between rounds, which usually take under a
   millisecond. It leaves out reading and indexing the catalog beforehand, and checking and printing
-  the communities afterward. In those parts Ctrl-C ends the program as it does any other.
+  the communities afterward.
+- Ctrl-C before the search, and SIGTERM or SIGHUP before or during it, end the program with nothing
+  printed. Once it's printing, any of the three gives it 5 s to close the list, and a second Ctrl-C
+  ends it at once.
 - There's no limit on a catalog's size or on `--top`. Communities that may yet be listed are held in
   memory, usually at 20 to 40 bytes each, however many members they have. Where many tie for the last
   place, each of the eight workers may hold twice `--top`. Pairs are kept only for the regions being

@@ -2,7 +2,9 @@
 import cli
 import cores
 import io
+import sockets
 import system
+import tasks
 import ./catalog { Catalog, Position }
 import ./explanation
 import ./find
@@ -120,7 +122,10 @@ fn run_find(catalog: Catalog, request: Find) -> Exit {
     return :favorites_clash
   }
 
-  print_report(report, catalog)
+  // A signal still ends the program, but first the report has a while to say that it's cut short.
+  (_, received) = sockets.until_signal([:int, :term, :hup], 5s, () => print_report(report, catalog))
+  if received is some(signal) { Signals.exit_with_signal(signal) }
+
   if report.cutoff is none { :done } else { :cut_short }
 }
 
@@ -183,9 +188,15 @@ fn print_report(report: Report, catalog: Catalog) {
       batch => {
         var text = Spares.borrow()
         report.describe(batch, catalog, edit text)
-        text
+        (batch.rank, text)
       },
-      (edit _, take text) => {
+      (edit _, take described) => {
+        (rank, text) = take described
+        if not tasks.yield_now() {
+          print(report.broken_off(listed: rank))
+          fail OutputLost { message: "the output is incomplete: a signal stopped it" }
+        }
+
         print(text)
         Spares.give_back(text)
       },
@@ -197,6 +208,12 @@ fn print_report(report: Report, catalog: Catalog) {
 
 fn print(text: [u8]) {
   io.with_stdout(add => add(text)) catch e {
+    // A reader such as `head` has had enough. While signals are caught, that isn't fatal by itself.
+    if e.reason is :closed {
+      Signals.exit_with_signal(:pipe)
+      tasks.quit(Exit.output_lost.code)
+    }
+
     fail OutputLost { message: "the output is incomplete: {e}" }
   }
 }

@@ -69,6 +69,12 @@ pub fn Report.ending(self) -> Text {
   text
 }
 
+// This takes the place of the ending if the run is stopped before all its batches are printed.
+pub fn Report.broken_off(self, listed: Int) -> Text {
+  total = count_of(@largest.count, "community", "communities")
+  "\nThe list was CUT SHORT after {listed.with_commas()} of {total}.\n"
+}
+
 fn count_of(count: Int, one: Str, many: Str) -> Text {
   "{count.with_commas()} {if count == 1 { one } else { many }}"
 }

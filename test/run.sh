@@ -37,6 +37,13 @@ expect_text err 'the output is incomplete'
 { "$PROGRAM" find --top 100000 || echo $? > code; } | head -n 100000 > listing
 expect_text code 141
 
+# A reader that has had enough ends it quietly, whether the listing is short or long.
+for top in 500 100000; do
+  { sleep 0.2; "$PROGRAM" find --top $top 2> err || echo $? > code-$top; } | true
+  expect_text code-$top 141
+  diff /dev/null err
+done
+
 # Ctrl-C comes once the search is complete, while the listing waits for its reader.
 mkfifo pipe
 env --default-signal "$PROGRAM" find --top 100000 > pipe &
