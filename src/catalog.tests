@@ -17,6 +17,11 @@ test "a row is read as a species" {
   expect Catalog.from_csv(header).all_species().is_empty()
 }
 
+test "two columns of notes with the same heading are ignored" {
+  text = header.replace("\n", ",notes,notes\n") + row.replace("\n", ",hardy,cheap\n")
+  expect Catalog.from_csv(text).all_species() == [fish("Tetra")]
+}
+
 test "species are sorted and found by name, whatever its case" {
   catalog = Catalog.of([fish("Zebra"), fish("Émeraude"), fish("angel"), fish("Barb")])
   expect catalog.all_species().map(one => "{one.name}") == ["angel", "Barb", "Zebra", "Émeraude"]
