@@ -22,6 +22,34 @@ test "two columns of notes with the same heading are ignored" {
   expect Catalog.from_csv(text).all_species() == [fish("Tetra")]
 }
 
+// Each extra column is a heading and a place among the others. Its cell would do for a name or
+// zone.
+fn with_columns(extras: [(Text, u8)]) -> Text {
+  var headings = header.trim().split(',').map(cell => "{cell}")
+  var cells = row.trim().split(',').map(cell => "{cell}")
+  for (heading, place) in extras {
+    at = Int(place) % (cells.size + 1)
+    headings.insert(at, heading)
+    cells.insert(at, "top")
+  }
+
+  "{headings.join(",")}\n{cells.join(",")}\n"
+}
+
+test "unknown columns are ignored wherever they are, and a known one can't be repeated" (
+  drawn: List<(u8, u8)>,
+  repeat: (u8, u8),
+) {
+  unknown = ["notes", "source", "", "Name"]
+  var extras = drawn.map(((which, place)) => ("{unknown[Int(which) % unknown.size]}", place))
+  expect Catalog.from_csv(with_columns(extras)).all_species() == [fish("Tetra")]
+
+  known = header.trim().split(',').list()
+  extras.push(("{known[Int(repeat.0) % known.size]}", repeat.1))
+  expect outcome(with_columns(extras), is_quick: true)
+    == "two columns have the same name, on line 1"
+}
+
 test "species are sorted and found by name, whatever its case" {
   catalog = Catalog.of([fish("Zebra"), fish("Émeraude"), fish("angel"), fish("Barb")])
   expect catalog.all_species().map(one => "{one.name}") == ["angel", "Barb", "Zebra", "Émeraude"]
