@@ -90,11 +90,21 @@ pub fn Catalog.from_csv(text: Str) -> Catalog {
 }
 
 fn Catalog.from_any_csv(text: Str) -> Catalog {
-  var species = csv.decode<Species>(text, ',')
+  // Columns that aren't known are ignored, so it doesn't matter if those share a heading.
+  rules = csv.HeaderRules { duplicate_names: if repeats_a_column(text) { :reject } else { :first } }
+  options = csv.Options { header_rules: rules, max_row_bytes: text.size }
+  var species = csv.decode_with<Species>(text, options)
 
   // allow(slow-guard): it reads each name just once more
   for edit one in species { one.name = unicode.trim(one.name) }
   Catalog.of(species)
+}
+
+// Says whether the header has one of a species' columns more than once.
+fn repeats_a_column(text: Str) -> Bool {
+  var header = csv.reader(text, ',')
+  header.next()
+    and csv.column_names<Species>().any(name => header.row.count(cell => cell == name) > 1)
 }
 
 pub fn Catalog.to_csv(self) -> Text {
