@@ -1,4 +1,9 @@
-import ./species { Range, Tenths }
+import sim
+import tasks
+import ./archive { Archive, Trail }
+import ./listing { Listing }
+import ./samples { catalog_of, fish }
+import ./species { Range, Species, Tenths }
 
 fn wrapped(names: [Str]) -> Text {
   var paragraph = Paragraph {}
@@ -35,4 +40,38 @@ test "a paragraph that keeps its start is the same as a new one" (before: [u8; 9
   reused.rewrite(names, members, kept)
   fresh.rewrite(names, members, kept: 0)
   expect reused.text == fresh.text
+}
+
+const three = catalog_of([
+  fish("Any"),
+  Species { ..fish("Cool"), max_temp_c: 23 },
+  Species { ..fish("Warm"), min_temp_c: 25 },
+])
+
+// Returns none if describing the group panics.
+fn described(members: [Position], favorites: [Position]) -> Text? {
+  var archive = Archive.new(2), trail = Trail.new()
+  for member in members { trail.push(member) }
+  archive.add(edit trail)
+  largest = Largest { archives: [archive], count: 1, unlisted_ties: 0, tie_size: members.size }
+  report = Report { cutoff: none, steps: 1, favorites, largest }
+  tasks.isolated(() => {
+    var listing = Listing.new(report.largest.archives, 1), text = List<u8>()
+    while listing.next(report.largest.archives) is some(batch) {
+      report.describe(batch, three, edit text)
+    }
+
+    text.utf8_lossy()
+  }) catch tasks.StopReport(_) {
+    return none
+  }
+}
+
+test "a group with a clash, with room for more or without a favorite is never printed" {
+  sim.allow_panics(3)
+  expect described([0, 1], favorites: [1])
+    == "\n1. 2 species in fresh water at 22 to 23 °C, pH 6 to 7.5, 4 to 12 dGH\n   Any, Cool\n"
+  expect described([0, 1, 2], favorites: []) is none
+  expect described([1], favorites: []) is none
+  expect described([0, 1], favorites: [2]) is none
 }
