@@ -8,6 +8,18 @@
   species to keep, play no part.
 - The spec says that the search is Bron-Kerbosch. That's taken to allow dividing the search into
   regions first, and ruling some out by counting. Bron-Kerbosch searches each region that's left.
+- Should a name with a comma be quoted in a list? It's printed as it is, so "Tetra, ember" and
+  "Tetra, neon" read as four species: `Tetra, ember, Tetra, neon`.
+- Should `--time-limit` bound the whole run, or `--top` have a limit? Neither is so. On test/run.sh's
+  easygoing catalog, `--top 3000000 --time-limit 2s` prints 6 GB for 20 s more, and
+  `--top 1000000000` holds another 270 MB for each second of the search.
+- Should one step of the search be able to stop partway? It can't, so 100,000 rivals for one zone
+  overrun any time limit, or a Ctrl-C, by 10 s, and take 1.2 GB. With 30,000 it's under a second.
+- Should SIGTERM, as from `timeout`, cut a search short as Ctrl-C does? It ends the program with
+  nothing printed, since printing the best so far can take long.
+- Should a whole list end with a line that says so? It doesn't, so only the exit code shows that one
+  was stopped by SIGKILL or a full disk, or couldn't be closed within 5 s of a signal. That happens
+  if nobody is reading it, or while hundreds of millions of ties are being sorted.
 
 ## Rules that must always hold
 1. Every pair of species in a listed community gets along.
