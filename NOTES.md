@@ -10,14 +10,14 @@
   regions first, and ruling some out by counting. Bron-Kerbosch searches each region that's left.
 - Should a name with a comma be quoted in a list? It's printed as it is, so "Tetra, ember" and
   "Tetra, neon" read as four species: `Tetra, ember, Tetra, neon`.
-- Should `--time-limit` bound the whole run, or `--top` have a limit? Neither is so. On test/run.sh's
-  easygoing catalog, `--top 3000000 --time-limit 2s` prints 6 GB for 20 s more, and
+- Should `--time-limit` bound the whole run, or `--top` have a limit? Neither is so. On
+  test/run.sh's easygoing catalog, `--top 3000000 --time-limit 2s` prints 6 GB for 20 s more, and
   `--top 1000000000` holds another 270 MB for each second of the search.
 - Should one step of the search be able to stop partway? It can't, so 100,000 rivals for one zone
   overrun any time limit, or a Ctrl-C, by 10 s, and take 1.2 GB. With 30,000 it's under a second.
 - Should SIGTERM, as from `timeout`, cut a search short as Ctrl-C does? It ends the program with
   nothing printed, since printing the best so far can take long.
-- Should a whole list end with a line that says so? It doesn't, so only the exit code shows that one
+- Should a whole list end with a line that says so? It doesn't, so nothing in a list shows that it
   was stopped by SIGKILL or a full disk, or couldn't be closed within 5 s of a signal. That happens
   if nobody is reading it, or while hundreds of millions of ties are being sorted.
 
@@ -43,14 +43,14 @@
   complete. The count isn't comparable between versions of the program.
 - The search narrows down where the largest communities are before it finds any, so one that's cut
   short very early may list none.
-- The time limit covers the search alone, and is looked at between rounds, which usually take under a
-  millisecond. It leaves out reading and indexing the catalog beforehand, and checking and printing
-  the communities afterward.
+- The time limit covers the search alone, and is looked at between rounds, which usually take under
+  a millisecond. It leaves out reading and indexing the catalog beforehand, and checking and
+  printing the communities afterward.
 - Ctrl-C before the search, and SIGTERM or SIGHUP before or during it, end the program with nothing
   printed. Once it's printing, any of the three gives it 5 s to close the list, and a second Ctrl-C
   ends it at once.
 - There's no limit on a catalog's size or on `--top`. Communities that may yet be listed are held in
-  memory, usually at 20 to 40 bytes each, however many members they have. Where many tie for the last
-  place, each of the eight workers may hold twice `--top`. Pairs are kept only for the regions being
-  searched, and take n²/8 bytes for one whose n species can't be divided further, such as n rivals
-  for one zone.
+  memory, usually at 20 to 40 bytes each, however many members they have. Where many tie for the
+  last place, each of the eight workers may hold twice `--top`. Pairs are kept only for the regions
+  being searched, and take n²/8 bytes for one whose n species can't be divided further, such as n
+  rivals for one zone.
