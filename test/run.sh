@@ -82,3 +82,7 @@ diff first-run out
 expect_exit 3 timeout --preserve-status --signal INT 3 "$PROGRAM" find --catalog easygoing.csv
 expect_text out 'Search CUT SHORT by Ctrl-C'
 expect_text out '10. 203 species'
+
+expect_exit 3 timeout --preserve-status 1 "$PROGRAM" find --catalog easygoing.csv
+expect_text out 'Search CUT SHORT by a signal'
+expect_text out '10. 203 species'
