@@ -86,3 +86,18 @@ expect_text out '10. 203 species'
 expect_exit 3 timeout --preserve-status 1 "$PROGRAM" find --catalog easygoing.csv
 expect_text out 'Search CUT SHORT by a signal'
 expect_text out '10. 203 species'
+
+# The signal that stopped the search doesn't stop a long list as well.
+for signal in HUP INT TERM; do
+  expect_exit 3 timeout --preserve-status --signal $signal 1 \
+    "$PROGRAM" find --catalog easygoing.csv --top 2000
+  expect_text out '2000. 203 species'
+  sed -n '1p;$p' out > ends
+  expect_text ends 'Search CUT SHORT by '
+  expect_text ends 'Let it run longer, or narrow the search with --with.'
+done
+
+# Under nohup, a hangup isn't a request to stop.
+expect_exit 3 timeout --preserve-status --signal HUP 1 \
+  nohup "$PROGRAM" find --catalog easygoing.csv --time-limit 2s
+expect_text out 'Search CUT SHORT by the time limit'
