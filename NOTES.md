@@ -15,8 +15,6 @@
   `--top 1000000000` holds another 270 MB for each second of the search.
 - Should one step of the search be able to stop partway? It can't, so 100,000 rivals for one zone
   overrun any time limit, or a Ctrl-C, by 10 s, and take 1.2 GB. With 30,000 it's under a second.
-- Should SIGTERM, as from `timeout`, cut a search short as Ctrl-C does? It ends the program with
-  nothing printed, since printing the best so far can take long.
 - Should a whole list end with a line that says so? It doesn't, so nothing in a list shows that it
   was stopped by SIGKILL or a full disk, or couldn't be closed within 5 s of a signal. That happens
   if nobody is reading it, or while hundreds of millions of ties are being sorted.
@@ -27,7 +25,8 @@
 3. Every listed community has all of my favorites in it.
 4. A search that completes lists exactly the communities that a plain search, which checks species
    one by one, would list, in the same order.
-5. A run that was cut short says so, and never passes for a complete one.
+5. A run that was cut short says so, and never passes for a complete one. However a search is cut
+   short, whatever it prints says so.
 6. When I ask about a pair, I'm given a reason exactly when the search would keep the two apart,
    whichever I name first.
 7. No community has a fish that would eat another, and there's always water that suits all of it.
@@ -46,9 +45,11 @@
 - The time limit covers the search alone, and is looked at between rounds, which usually take under
   a millisecond. It leaves out reading and indexing the catalog beforehand, and checking and
   printing the communities afterward.
-- Ctrl-C before the search, and SIGTERM or SIGHUP before or during it, end the program with nothing
-  printed. Once it's printing, any of the three gives it 5 s to close the list, and a second Ctrl-C
-  ends it at once.
+- Ctrl-C, SIGTERM or SIGHUP before the search ends the program with nothing printed. Once it's
+  printing, any of the three gives it 5 s to close the list, and a second Ctrl-C ends it at once.
+- Signals that come within 0.1 s of the one that cuts a search short count as that one, since
+  `timeout` sends two. A signal in the search's last round changes nothing, since the search stops
+  there anyway. Nor does SIGHUP under `nohup`.
 - There's no limit on a catalog's size or on `--top`. Communities that may yet be listed are held in
   memory, usually at 20 to 40 bytes each, however many members they have. Where many tie for the
   last place, each of the eight workers may hold twice `--top`. Pairs are kept only for the regions

@@ -1,5 +1,6 @@
 // The `find` command: runs the search on a catalog.
 import sockets
+import tasks
 import ./catalog { Catalog, Position }
 import ./compatibility { gets_along }
 import ./groups { Group }
@@ -7,6 +8,10 @@ import ./report { Cutoff, Report }
 import ./search { Search, Tuning }
 import ./tally { Top }
 import ./tank
+
+// `timeout` and a closing terminal send their signal more than once. The search goes on catching
+// signals for this long after the first, so that a repeat doesn't stop the printing too.
+const echo_time = 100ms
 
 pub data Limits { max_steps: Int?, time: Duration }
 
@@ -27,9 +32,8 @@ pub fn largest(catalog: Catalog, favorites: [Position], top: Top, limits: Limits
   if not pairs.is_empty() { fail FavoritesClash { pairs } }
 
   var search = Search.new(catalog.niches, favorites, top, Tuning.usual(catalog.size(), top))
-  cutoff = sockets.receive_signals([:int], signals => {
-    run(edit search, limits, () => signals.next(wait: 0s) is not none)
-  })
+  cutoff =
+    sockets.receive_signals([:int, :term, :hup], signals => run(edit search, limits, signals))
 
   proof search_misses_nothing(search, catalog, favorites, top)
   Report { cutoff, steps: search.steps(), favorites, largest: search.finish() }
@@ -78,7 +82,7 @@ proof fn search_misses_nothing(search: Search, catalog: Catalog, favorites: [Pos
   }
 }
 
-fn run(edit search: Search, limits: Limits, is_interrupted: fn() -> Bool) -> Cutoff? {
+fn run(edit search: Search, limits: Limits, signals: sockets.SignalQueue) -> Cutoff? {
   claim (result is none) == search.is_complete()
 
   start = Clock.monotonic()
@@ -86,7 +90,11 @@ fn run(edit search: Search, limits: Limits, is_interrupted: fn() -> Bool) -> Cut
     steps_left = (limits.max_steps else Int.max_value()) - search.steps()
     if steps_left <= 0 { return :step_limit }
     if Clock.monotonic() - start >= limits.time { return :time_limit }
-    if is_interrupted() { return :interrupt }
+    if signals.next(wait: 0s) is some(signal) {
+      _ = tasks.sleep(echo_time)
+      return if signal is :int { :interrupt } else { :signal }
+    }
+
     search.advance(steps_left)
   }
 

@@ -20,6 +20,7 @@ pub table Cutoff | cause: Str       | advice: Str {
   step_limit     | "the step limit" | "Raise --max-steps"
   time_limit     | "the time limit" | "Raise --time-limit"
   interrupt      | "Ctrl-C"         | "Let it run longer"
+  signal         | "a signal"       | "Let it run longer"
 }
 
 // Its text is the opening, then each batch of communities, and then the ending.
