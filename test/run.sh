@@ -34,6 +34,10 @@ fi
 # A long listing is printed by several cores, and here only its start can be written.
 expect_exit 4 sh -c 'trap "" XFSZ; ulimit -f 2000; "$PROGRAM" find --top 100000 > listing'
 expect_text err 'the output is incomplete'
+expect_exit 1 grep 'End of list' listing
+"$PROGRAM" find --top 100000 | tail -n 1 > out
+expect_text out 'End of list: 100,000 communities.'
+
 { "$PROGRAM" find --top 100000 || echo $? > code; } | head -n 100000 > listing
 expect_text code 141
 
