@@ -168,6 +168,11 @@ fn print_report(report: Report, catalog: Catalog) {
     any print(text) returned _ { report.is_closed_by(text) }
   }
 
+  // A list gets its ending only once it has no batch left, and never after output was lost.
+  claim before Report.ending(_) {
+    Listing.next returned none and print never failed and Report.broken_off never called
+  }
+
   archives = report.largest.archives
   var listing = Listing.new(archives, report.largest.count)
   if listing.is_short() {

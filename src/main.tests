@@ -1,5 +1,6 @@
 // These tests run the real main on a simulated machine.
 import server/scenarios { CommandResult, run_command, start_command, write_file }
+import ./samples { random_catalog }
 
 const small: Str = embed "../examples/small.csv"
 
@@ -113,6 +114,27 @@ test "every step limit that's too low is reported, and one that's just enough is
       expect result.stdout.starts_with("Search CUT SHORT by the step limit after {steps} step")
       expect result.stdout.ends_with("Raise --max-steps, or narrow the search with --with.\n")
     }
+  })
+}
+
+type Few = Int where 0 <= it <= 30
+
+test "a list ends with its count exactly when the search completed" (
+  seed: Int,
+  size: Few,
+  top: Few,
+  max_steps: Few?,
+) with scenarios {
+  with_tool(() => {
+    write_file("fish.csv", random_catalog(seed, size).to_csv())
+    limit = if max_steps is some(steps) { "--max-steps {steps}" } else { "" }
+    result = run_command("find -c fish.csv --top {top + 1} {limit}")
+    is_complete = result.stdout.starts_with("Search complete")
+    expect result.exit_code == if is_complete { 0 } else { 3 }
+    expect result.stdout.count("End of list") == Int(is_complete)
+
+    listed = result.stdout.count(" species in ").with_noun("community", "communities")
+    expect result.stdout.ends_with("\n\nEnd of list: {listed}.\n") == is_complete
   })
 }
 

@@ -45,11 +45,16 @@ fn Report.heading(self) -> Text {
   "Search CUT SHORT by {cutoff.cause} after {steps}."
 }
 
-// If the search was cut short, the text ends with the warning.
+// The text ends with the warning if the search was cut short, and otherwise with the list's count.
 pub spec fn Report.is_closed_by(self, text: [u8]) -> Bool {
-  cutoff = @cutoff else return true
-  warning = cut_short_warning.bytes + cutoff.advice.bytes + other_advice.bytes
-  text.size >= warning.size and text[text.size - warning.size..] == warning
+  close = if @cutoff is some(cutoff) {
+    cut_short_warning.bytes + cutoff.advice.bytes + other_advice.bytes
+  } else {
+    noun = if @largest.count == 1 { " community.\n" } else { " communities.\n" }
+    "\nEnd of list: ".bytes + decimal_with_commas(@largest.count) + noun.bytes
+  }
+
+  text.size >= close.size and text[text.size - close.size..] == close
 }
 
 pub fn Report.ending(self) -> Text {
