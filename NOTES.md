@@ -15,9 +15,6 @@
   `--top 1000000000` holds another 270 MB for each second of the search.
 - Should one step of the search be able to stop partway? It can't, so 100,000 rivals for one zone
   overrun any time limit, or a Ctrl-C, by 10 s, and take 1.2 GB. With 30,000 it's under a second.
-- Should a whole list end with a line that says so? It doesn't, so nothing in a list shows that it
-  was stopped by SIGKILL or a full disk, or couldn't be closed within 5 s of a signal. That happens
-  if nobody is reading it, or while hundreds of millions of ties are being sorted.
 
 ## Rules that must always hold
 1. Every pair of species in a listed community gets along.
@@ -30,6 +27,8 @@
 6. When I ask about a pair, I'm given a reason exactly when the search would keep the two apart,
    whichever I name first.
 7. No community has a fish that would eat another, and there's always water that suits all of it.
+8. A list ends with "End of list" exactly when its search completed and all of it was printed, and
+   the count there is the number of communities above it.
 
 ## Other rules
 - Names match whatever their case and any spaces around them. A name can't be blank or have control

@@ -55,16 +55,31 @@ test "find lists the communities from the largest down" with scenarios {
 
       5. 1 species in fresh water at 27 to 30 °C, pH 6 to 7.5, 4 to 15 dGH
          Gulpmaw
+
+      End of list: 5 communities.
       """
   })
 }
 
 test "find says when --top leaves out a tie" with scenarios {
   with_tool(() => {
-    expect completed_listing("find -c small.csv --top 2").ends_with(
-      "Sunskipper, Whiskerling\n\nNot listed: 1 more community of 3 species. Raise --top to see more."
-    )
-    expect completed_listing("find -c small.csv --top 3").ends_with("Tigerjib, Whiskerling")
+    stdout = """
+      Search complete after 11 steps.
+
+      1. 4 species in fresh water at 23 to 24 °C, pH 6.5 to 7, 8 to 10 dGH
+         Glimmerfin, Stoneclinger, Sunskipper, Whiskerling
+
+      2. 3 species in fresh water at 23 to 27 °C, pH 6.5 to 7.5, 6 to 15 dGH
+         Barkrasper, Sunskipper, Whiskerling
+
+      Not listed: 1 more community of 3 species. Raise --top to see more.
+
+      End of list: 2 communities.
+
+      """
+    expect run_command("find -c small.csv --top 2") == CommandResult { stdout }
+    expect completed_listing("find -c small.csv --top 3")
+      .ends_with("Tigerjib, Whiskerling\n\nEnd of list: 3 communities.")
     expect run_command("find --top 0").exit_code == 2
   })
 }
@@ -74,10 +89,14 @@ test "every community has the favorites" with scenarios {
     expect completed_listing("find -c small.csv -w tigerjib -w Whiskerling -w TIGERJIB") == """
       1. 3 species in fresh water at 23 to 27 °C, pH 6 to 7.5, 4 to 12 dGH
          Barkrasper, Tigerjib, Whiskerling
+
+      End of list: 1 community.
       """
     expect completed_listing("find -c small.csv --with Gulpmaw") == """
       1. 1 species in fresh water at 27 to 30 °C, pH 6 to 7.5, 4 to 15 dGH
          Gulpmaw
+
+      End of list: 1 community.
       """
     expect run_command("find -c small.csv --with Nemo")
       == refusal("the catalog has no species named \"Nemo\"")
@@ -150,17 +169,18 @@ test "a long listing that's cut short says so at both ends" with scenarios {
   })
 }
 
-test "a search that has no time says so" with scenarios {
+test "a search that has no time or no steps says so" with scenarios {
+  (limit, option, zero) = each(("time", "--time-limit", "0s"), ("step", "--max-steps", "0"))
   with_tool(() => {
     stdout = """
-      Search CUT SHORT by the time limit after 0 steps.
+      Search CUT SHORT by the {limit} limit after 0 steps.
       No community was found.
 
       The search was cut short, so it may have missed larger or equal communities.
-      Raise --time-limit, or narrow the search with --with.
+      Raise {option}, or narrow the search with --with.
 
       """
-    expect run_command("find -c small.csv --time-limit 0s")
+    expect run_command("find -c small.csv {option} {zero}")
       == CommandResult { exit_code: 3, stdout }
   })
 }
@@ -176,7 +196,14 @@ test "the order of a catalog's rows makes no difference" with scenarios {
 test "an empty catalog has no community" with scenarios {
   with_tool(() => {
     write_file("empty.csv", small.lines()[0])
-    expect completed_listing("find -c empty.csv") == "No community was found."
+    stdout = """
+      Search complete after 0 steps.
+      No community was found.
+
+      End of list: 0 communities.
+
+      """
+    expect run_command("find -c empty.csv") == CommandResult { stdout }
   })
 }
 

@@ -69,8 +69,12 @@ pub fn Report.ending(self) -> Text {
     )
   }
 
-  // A long list pushes the heading off the screen, so the warning comes last too.
-  if @cutoff is some(cutoff) { text.add("{cut_short_warning}{cutoff.advice}{other_advice}") }
+  if @cutoff is some(cutoff) {
+    // A long list pushes the heading off the screen, so the warning comes last too.
+    text.add("{cut_short_warning}{cutoff.advice}{other_advice}")
+  } else {
+    text.add("\nEnd of list: {count_of(@largest.count, "community", "communities")}.\n")
+  }
 
   text
 }

@@ -1,6 +1,7 @@
 #!/bin/sh
 # Runs the built program, $PROGRAM, on inputs that are too large for the plain search. The checksums
 # are of what the first, untuned search printed, without the first line, which counts its steps.
+# That had no "End of list", so the last two lines are checked by themselves.
 set -eu
 
 # Prints five variants of each built-in species, with each range widened by $1 times 2 °C, 0.4 pH and
@@ -34,11 +35,14 @@ expect_listing() {
   expected=$1
   shift
   "$PROGRAM" find "$@" > out
-  actual=$(tail -n +2 out | cksum)
+  actual=$(tail -n +2 out | head -n -2 | cksum)
   if [ "$actual" != "$expected" ]; then
     echo "find $*: expected the checksum $expected, but got $actual"
     exit 1
   fi
+
+  printf '\nEnd of list: %d communities.\n' "$(grep -c ' species in ' out)" > ending
+  tail -n 2 out | tr -d , | diff ending -
 
   # Even the count of steps is the same on one core.
   STET_CORES=1 "$PROGRAM" find "$@" | cmp - out
