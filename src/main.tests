@@ -1,6 +1,6 @@
 // These tests run the real main on a simulated machine.
 import server/scenarios { CommandResult, run_command, start_command, write_file }
-import ./samples { random_catalog }
+import ./samples { catalog_of, fish, random_catalog }
 
 const small: Str = embed "../examples/small.csv"
 
@@ -100,6 +100,45 @@ test "every community has the favorites" with scenarios {
       """
     expect run_command("find -c small.csv --with Nemo")
       == refusal("the catalog has no species named \"Nemo\"")
+  })
+}
+
+// These all get along, so they make one community.
+fn write_friends(names: [Str]) { write_file("fish.csv", catalog_of(names.map(fish)).to_csv()) }
+
+fn lines_of_names(arguments: Str) -> List<Text> {
+  completed_listing(arguments).lines().filter_map(line => "{try line.strip_prefix("   ")}")
+}
+
+test "a name with a comma is quoted in a list, and nowhere else" with scenarios {
+  with_tool(() => {
+    write_friends(["Tetra, neon", "Tetra, ember", `Pleco "L46"`])
+    expect lines_of_names("find -c fish.csv --top 1000000 --with 'tetra, NEON'")
+      == [`Pleco "L46", "Tetra, ember", "Tetra, neon"`]
+    expect run_command("explain -c fish.csv 'Tetra, ember' 'Tetra, neon'")
+      == CommandResult { stdout: "Tetra, ember and Tetra, neon get along.\n" }
+    expect run_command(`find -c fish.csv --with '"Tetra, neon"'`)
+      == refusal(`the catalog has no species named ""Tetra, neon""`)
+  })
+}
+
+test "a name that begins with a quote is quoted, and its own quotes are doubled" with scenarios {
+  with_tool(() => {
+    write_friends([`Ram, "gold"`, `"Blue" Dart`, "Angel"])
+    expect lines_of_names("find -c fish.csv") == [`"""Blue"" Dart", Angel, "Ram, ""gold"""`]
+  })
+}
+
+test "quotes count toward a line's width" with scenarios {
+  with_tool(() => {
+    write_friends([
+      "Tetra, black phantom",
+      "Tetra, ember",
+      "Tetra, green neon",
+      "Tetra, rummy-nose",
+    ])
+    expect lines_of_names("find -c fish.csv")
+      == [`"Tetra, black phantom", "Tetra, ember", "Tetra, green neon",`, `"Tetra, rummy-nose"`]
   })
 }
 
