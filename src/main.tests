@@ -1,4 +1,5 @@
 // These tests run the real main on a simulated machine.
+import random
 import server/scenarios { CommandResult, run_command, start_command, write_file }
 import ./samples { catalog_of, fish, random_catalog }
 
@@ -139,6 +140,46 @@ test "quotes count toward a line's width" with scenarios {
     ])
     expect lines_of_names("find -c fish.csv")
       == [`"Tetra, black phantom", "Tetra, ember", "Tetra, green neon",`, `"Tetra, rummy-nose"`]
+  })
+}
+
+// Reads a line of names as a user would, with no catalog to go by.
+fn read_names(line: Str) -> List<Text> {
+  var names = List<Text>(), item = ""
+  for part in line.trim_suffix(",").split(',') {
+    item.add(if item.is_empty() { part.trim_prefix(" ") } else { part })
+    if not item.starts_with(`"`) {
+      names.push(item)
+    } else if item.count(`"`) % 2 == 0 {
+      expect item.ends_with(`"`)
+      names.push(item[1..item.size - 1].replace(`""`, `"`))
+    } else {
+      item.add(",")  // The quotes are still open.
+      continue
+    }
+
+    item.clear()
+  }
+
+  names
+}
+
+test "whatever its species are called, a community can be read back, in order" (
+  seed: Int,
+  size: Few,
+) with scenarios {
+  pieces = [",", ", ", `"`, `""`, " ", "'", "a", "é", "black phantom"]
+  var rng = random.new(seed), names = List<Text>()
+  for _ in 0..size {
+    name = List.filled_by(rng.between(1, 7), _ => pieces[rng.below(pieces.size)]).join("")
+    if not name.is_blank() { names.push_unique(name.trim()) }
+  }
+
+  with_tool(() => {
+    write_friends(names.map(name => name[..]))
+    lines = lines_of_names("find -c fish.csv")
+    expect lines.flat_map(line => read_names(line)) == names.sorted()
+    expect lines.all(line => 3 + line.char_count() <= 80 or read_names(line).size == 1)
   })
 }
 

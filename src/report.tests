@@ -24,6 +24,12 @@ test "a column is a character, and the last name needs none for a comma" {
   expect wrapped([a, b, c, "d"]) == "\n   {a}, {b},\n   {c}, d\n"
 }
 
+test "each added quote takes a column" {
+  (a, name, quoted) = ("a".repeat(69), `é,"`, `"é,"""`)
+  expect wrapped([a, name]) == "\n   {a}, {quoted}\n"
+  expect wrapped(["a{a}", name]) == "\n   a{a},\n   {quoted}\n"
+}
+
 test "a range is worded as in an explanation" (low: u16, extra: u8) {
   range = Range { low: Tenths.units(low), high: Tenths.units(Int(low) + extra) }
   var text = List<u8>()
