@@ -8,8 +8,6 @@
   species to keep, play no part.
 - The spec says that the search is Bron-Kerbosch. That's taken to allow dividing the search into
   regions first, and ruling some out by counting. Bron-Kerbosch searches each region that's left.
-- Should a name with a comma be quoted in a list? It's printed as it is, so "Tetra, ember" and
-  "Tetra, neon" read as four species: `Tetra, ember, Tetra, neon`.
 - Should `--time-limit` bound the whole run, or `--top` have a limit? Neither is so. On
   test/run.sh's easygoing catalog, `--top 3000000 --time-limit 2s` prints 6 GB for 20 s more, and
   `--top 1000000000` holds another 270 MB for each second of the search.
@@ -29,6 +27,7 @@
 7. No community has a fish that would eat another, and there's always water that suits all of it.
 8. A list ends with "End of list" exactly when its search completed and all of it was printed, and
    the count there is the number of communities above it.
+9. From a listed community I can always read back exactly which species are in it.
 
 ## Other rules
 - Names match whatever their case and any spaces around them. A name can't be blank or have control

@@ -4,26 +4,45 @@
 const window = 32
 
 // Each name is kept as an item of a list, with a space before it and a comma after. `size` counts
-// the item's bytes, and `width` the name's characters.
+// the item's bytes, and `width` the name's characters, with any quotes that were added.
 type Span { start: Size, size: Size, width: Size }
 
-pub type Names { text: Text, spans: List<Span> }
+pub type Names {
+  text: Text,
+  spans: List<Span>,
+  // The names that are quoted in `text`, as they were given, by their positions.
+  originals: Map<Size, Text>,
+}
 
 pub fn Names.of(names: [Str]) -> Names {
-  var text = ""
+  var text = "", originals = Map<Size, Text>()
   text.reserve(names.sum(name => name.size + 2) + window)
-  spans = names.map(name => {
-    start = text.size
-    text.add(" {name},")
-    width = if name.is_ascii() { name.size } else { name.char_count() }
-    Span { start, size: name.size + 2, width }
+  spans = List.filled_by(names.size, at => {
+    name = names[at]
+    if not needs_quotes(name) { return add_item(edit text, name) }
+
+    originals[at] = name
+    add_item(edit text, "\"{name.replace(`"`, `""`)}\"")
   })
 
   text.add(" ".repeat(window))  // The last item's window mustn't pass the end.
-  Names { text, spans }
+  Names { text, spans, originals }
 }
 
+// In a list, such a name would pass for two, or for a quoted one.
+fn needs_quotes(name: Str) -> Bool { name.has(',') or name.starts_with(`"`) }
+
+fn add_item(edit text: Text, shown: Str) -> Span {
+  start = text.size
+  text.add(" {shown},")
+  width = if shown.is_ascii() { shown.size } else { shown.char_count() }
+  Span { start, size: shown.size + 2, width }
+}
+
+// Returns the name as it was given.
 pub fn Names.get(self, at: Size) -> Str {
+  if @originals.get(at) is some(name) { return name }
+
   span = @spans[at]
   @text[span.start + 1..span.start + span.size - 1]
 }
