@@ -105,3 +105,8 @@ done
 expect_exit 3 timeout --preserve-status --signal HUP 1 \
   nohup "$PROGRAM" find --catalog easygoing.csv --time-limit 2s
 expect_text out 'Search CUT SHORT by the time limit'
+
+# If this were searched, it would take hundreds of megabytes for each second.
+expect_exit 2 "$PROGRAM" find --catalog easygoing.csv --top 1000000000 --max-steps 1000
+expect_text err 'must be at most 1,000,000'
+diff /dev/null out
