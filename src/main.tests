@@ -85,6 +85,27 @@ test "find says when --top leaves out a tie" with scenarios {
   })
 }
 
+test "any --top over a million is refused, however many digits it has" (excess: u32)
+    with scenarios {
+  with_tool(() => {
+    for zeros in [0, 3, 13, 50] {
+      top = "{1_000_001 + Int(excess)}{"0".repeat(zeros)}"
+      result = run_command("find -c small.csv --top {top}")
+      expect result.exit_code == 2 and result.stdout == ""
+      expect result.stderr.contains("must be at most 1,000,000")
+    }
+  })
+}
+
+test "a --top of a million is allowed, and the help gives that limit" with scenarios {
+  with_tool(() => {
+    expect completed_listing("find -c small.csv --top 1000000").ends_with("5 communities.")
+    expect run_command("find -c small.csv --top 1000001")
+      == refusal("--top: must be at most 1,000,000 (see --help)")
+    expect run_command("find --help").stdout.contains("1,000,000")
+  })
+}
+
 test "every community has the favorites" with scenarios {
   with_tool(() => {
     expect completed_listing("find -c small.csv -w tigerjib -w Whiskerling -w TIGERJIB") == """
