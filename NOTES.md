@@ -8,9 +8,7 @@
   species to keep, play no part.
 - The spec says that the search is Bron-Kerbosch. That's taken to allow dividing the search into
   regions first, and ruling some out by counting. Bron-Kerbosch searches each region that's left.
-- Should `--time-limit` bound the whole run, or `--top` have a limit? Neither is so. On
-  test/run.sh's easygoing catalog, `--top 3000000 --time-limit 2s` prints 6 GB for 20 s more, and
-  `--top 1000000000` holds another 270 MB for each second of the search.
+- Should `--time-limit` bound the whole run? It covers the search alone.
 - Should one step of the search be able to stop partway? It can't, so 100,000 rivals for one zone
   overrun any time limit, or a Ctrl-C, by 10 s, and take 1.2 GB. With 30,000 it's under a second.
 
@@ -48,8 +46,9 @@
 - Signals that come within 0.1 s of the one that cuts a search short count as that one, since
   `timeout` sends two. A signal in the search's last round changes nothing, since the search stops
   there anyway. Nor does SIGHUP under `nohup`.
-- There's no limit on a catalog's size or on `--top`. Communities that may yet be listed are held in
-  memory, usually at 20 to 40 bytes each, however many members they have. Where many tie for the
-  last place, each of the eight workers may hold twice `--top`. Pairs are kept only for the regions
-  being searched, and take n²/8 bytes for one whose n species can't be divided further, such as n
-  rivals for one zone.
+- With `--top 1000000`, a "Not listed" line advises `--with`, since `--top` can't be raised.
+- There's no limit on a catalog's size. Communities that may yet be listed are held in memory,
+  usually at 20 to 40 bytes each, however many members they have. Where many tie for the last place,
+  each of the eight workers may hold twice `--top`. Pairs are kept only for the regions being
+  searched, and take n²/8 bytes for one whose n species can't be divided further, such as n rivals
+  for one zone.

@@ -26,7 +26,7 @@ type Command =
 
 data Find {
   favorites: List<Text>,       // a species that every community has to have
-  top: Top = 10,               // how many communities to list
+  top: Top = 10,               // how many communities to list, up to 1,000,000
   time_limit: Duration = 30s,  // cut the search short after this long
   max_steps: Steps?,           // cut it short after this many steps, which is repeatable
 }
@@ -62,7 +62,7 @@ fn main() -> u8 {
   claim tells_how_search_ended(result)
   claim before run_find(_, _) { not print called }
 
-  options = cli.read<Options>("aquarium") catch e { return cli.report(e) }
+  options = cli.read<Options>("aquarium") catch e { return cli.report(with_top_limit(e)) }
   exit = run(options) catch failure {
     return match failure {
       BadInput(problem) => complain(:bad_input, problem.message)
@@ -71,6 +71,12 @@ fn main() -> u8 {
   }
 
   exit.code
+}
+
+// A number that's too long for an Int is refused before Top's own rule can word it.
+fn with_top_limit(take refusal: cli.Error) -> cli.Error {
+  if refusal.text().unquoted() != "--top is out of range" { return refusal }
+  cli.invalid("aquarium", "--top: must be at most 1,000,000, and at least 1")
 }
 
 fn complain(exit: Exit, message: Str) -> u8 {

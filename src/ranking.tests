@@ -29,7 +29,7 @@ test "larger communities come first, and ties go by their members" {
   offered: List<Community> = [[5], [2, 3], [1, 9], [4, 6, 7], [1, 8]]
   expect outcome(rank(offered, 3)) == ([[4, 6, 7], [1, 8], [1, 9]], 1)
   expect outcome(rank(offered, 1)) == ([[4, 6, 7]], 0)
-  expect outcome(rank(offered, Int.max_value())).0.size == 5
+  expect outcome(rank(offered, tally.max_top)).0.size == 5
 }
 
 fn subsets_of_size(size: Int) -> List<Community> {

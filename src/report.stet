@@ -3,6 +3,7 @@ import ./catalog { Catalog, Position }
 import ./listing { Batch }
 import ./names { Names }
 import ./ranking { Largest }
+import ./tally { max_top }
 import ./tank { Tank }
 
 const line_width = 80
@@ -64,9 +65,13 @@ pub fn Report.ending(self) -> Text {
   if @largest.unlisted_ties > 0 {
     more = count_of(@largest.unlisted_ties, "more community", "more communities")
     bound = if @cutoff is none { "" } else { "at least " }
-    text.add(
-      "\nNot listed: {bound}{more} of {@largest.tie_size} species. Raise --top to see more.\n"
-    )
+    advice = if @largest.count < max_top {
+      "Raise --top to see more."
+    } else {
+      "Narrow the search with --with to see others."
+    }
+
+    text.add("\nNot listed: {bound}{more} of {@largest.tie_size} species. {advice}\n")
   }
 
   if @cutoff is some(cutoff) {

@@ -48,6 +48,17 @@ test "a paragraph that keeps its start is the same as a new one" (before: [u8; 9
   expect reused.text == fresh.text
 }
 
+test "a list doesn't advise raising a --top that's at its limit" {
+  (cutoff, bound) = each((none, ""), (some(Cutoff.time_limit), "at least "))
+  (count, advice) = each(
+    (999_999, "Raise --top to see more."),
+    (1_000_000, "Narrow the search with --with to see others."),
+  )
+  largest = Largest { archives: [], count, unlisted_ties: 2, tie_size: 3 }
+  ending = Report { cutoff, steps: 1, favorites: [], largest }.ending()
+  expect ending.lines()[1] == "Not listed: {bound}2 more communities of 3 species. {advice}"
+}
+
 const three = catalog_of([
   fish("Any"),
   Species { ..fish("Cool"), max_temp_c: 23 },

@@ -14,15 +14,16 @@ fn FineTuning.tuning(self) -> Tuning {
   Tuning {
     species_per_cut: @species_per_cut,
     min_gain: @min_gain,
-    round: Budget { steps: @steps_per_round, effort: everything },
-    first_round: Budget { steps: 1, effort: everything },
+    round: Budget { steps: @steps_per_round, effort: unlimited },
+    first_round: Budget { steps: 1, effort: unlimited },
   }
 }
 
-const everything = Int.max_value()
+const everything = tally.max_top
+const unlimited = Int.max_value()
 
 fn complete(take search: Search) -> Answer {
-  while not search.is_complete() { search.advance(max_steps: everything) }
+  while not search.is_complete() { search.advance(max_steps: unlimited) }
   answer_of(search.finish())
 }
 
@@ -102,7 +103,7 @@ test "workers keep to a step limit, and one that's just enough changes nothing" 
 ) {
   catalog = random_catalog(seed, count)
   all = plain.largest(pairs_of(catalog), everything)
-  needed = within(catalog, tuning, everything).steps()
+  needed = within(catalog, tuning, unlimited).steps()
   just_enough = within(catalog, tuning, needed)
   expect just_enough.is_complete() and answer_of(just_enough.finish()) == all
 

@@ -1,7 +1,10 @@
 // Counts communities by their size, to know how large one has to be to get on the list.
 part proofs/tally
 
-pub type Top = Int where it >= 1, "must be at least 1"
+// All that may be listed is held in memory until the search ends.
+pub const max_top = 1_000_000
+
+pub type Top = Int where it >= 1, "must be at least 1", it <= max_top, "must be at most 1,000,000"
 
 pub type Tally {
   pub readonly top: Top,

@@ -9,7 +9,8 @@ type Tiny = Int where 0 <= it <= 9
 type Small = Int where 0 <= it <= 32
 type SmallTop = Int where 1 <= it <= 20
 
-const everything = Int.max_value()
+const everything = tally.max_top
+const unlimited = Int.max_value()
 
 fn pairs_where(count: Size, gets_along: fn(Int, Int) -> Bool) -> Pairs {
   List.filled_by(count, a => List.filled_by(count, b => gets_along(a, b)))
@@ -32,7 +33,7 @@ fn start(pairs: Pairs, top: Top) -> Search {
 
 // Returns how many steps it took.
 fn Search.advance(edit self, max_steps: Int) -> Int {
-  var budget = Budget { steps: max_steps, effort: everything }
+  var budget = Budget { steps: max_steps, effort: unlimited }
   @walker.walk(@graph, edit budget, edit @ranking)
   max_steps - budget.steps
 }

@@ -110,3 +110,10 @@ expect_text out 'Search CUT SHORT by the time limit'
 expect_exit 2 "$PROGRAM" find --catalog easygoing.csv --top 1000000000 --max-steps 1000
 expect_text err 'must be at most 1,000,000'
 diff /dev/null out
+
+# With 101 of the rivals for each zone and no others, there are just over a million communities.
+grep -E '^(name|(top|middle|bottom) ([0-9]?[0-9]|100)),' easygoing.csv > rivals.csv
+"$PROGRAM" find --catalog rivals.csv --top 1000000 | tail -n 6 > out
+expect_text out '1000000. 3 species'
+expect_text out '30,301 more communities of 3 species. Narrow the search with --with to see others.'
+expect_text out 'End of list: 1,000,000 communities.'
