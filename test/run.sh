@@ -29,6 +29,8 @@ expect_text err 'no such file or folder'
 if [ -w /dev/full ]; then
   expect_exit 4 sh -c '"$PROGRAM" find > /dev/full'
   expect_text err 'the output is incomplete'
+  expect_exit 4 sh -c '"$PROGRAM" --help > /dev/full'
+  expect_text err 'the output is incomplete'
 fi
 
 # A long listing is printed by several cores, and here only its start can be written.
