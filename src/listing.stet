@@ -49,7 +49,8 @@ pub type Listing {
   count: Int,
   batch_members: Size,
   sample_members: Size,
-  rank: Int = 0,
+  // How many communities have been put in batches.
+  pub readonly rank: Int = 0,
   // The communities of the size that's being listed, by their keys. Those before `at` are done.
   size: Size,
   references: List<Reference> = [],

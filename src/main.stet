@@ -174,24 +174,23 @@ fn print_report(report: Report, catalog: Catalog) {
     any print(text) returned _ { report.is_closed_by(text) }
   }
 
-  // A list gets its ending only once it has no batch left, and never after output was lost.
-  claim before Report.ending(_) {
-    Listing.next returned none and print never failed and Report.broken_off never called
-  }
+  // A list never gets its ending after output was lost, or after a signal broke it off.
+  claim before Report.ending(_) { print never failed and Report.broken_off never called }
+  claim never uses Report.ending except [ending_after]
 
   archives = report.largest.archives
   var listing = Listing.new(archives, report.largest.count)
   if listing.is_short() {
     var text = report.opening().into_bytes()
     while listing.next(archives) is some(batch) { report.describe(batch, catalog, edit text) }
-    text.extend(report.ending())
+    text.extend(ending_after(listing, report))
     return print(text)
   }
 
   // Only one core can write at a time, so the others sort, check and word the batches to come.
   print(report.opening())
   with Spares = SpareBuffers {} {
-    _ = cores.fold_stream(
+    (_, finished) = cores.fold_stream(
       listing,
       (edit source) => source.next(archives),
       :in_order,
@@ -212,9 +211,14 @@ fn print_report(report: Report, catalog: Catalog) {
         Spares.give_back(text)
       },
     )
+    print(ending_after(finished, report))
   }
+}
 
-  print(report.ending())
+fn ending_after(listing: Listing, report: Report) -> Text {
+  proved require listing.rank == report.largest.count
+
+  report.ending()
 }
 
 fn print(text: [u8]) {
