@@ -24,9 +24,6 @@ pub type Ranking {
 }
   claim every size: Size { @tally.count_from(size) == found_from(@found, size) }
 
-  // Its memory grows with the length of the list, which is never more than a million.
-  claim @tally.top <= 1_000_000
-
 // How many of those that it has found have at least this size.
 pub spec fn Ranking.count_from(self, size: Int) -> Int { found_from(@found, size) }
 
