@@ -58,6 +58,12 @@ spec fn tells_how_search_ended(code: Int) -> Bool {
   }
 }
 
+// All output goes through `print`, which notices if it's lost. cli would print only the help.
+claim never uses Stdout except [print, cli.read, cli.report]
+claim never uses Console except [print, cli.read, cli.report]
+claim before cli.read<Options>(_, _, _, _, prints_help) { not prints_help }
+claim before cli.report(refusal) { refusal.reason is not :help }
+
 fn main() -> u8 {
   claim tells_how_search_ended(result)
   claim before run_find(_, _) { not print called }

@@ -33,6 +33,14 @@ if [ -w /dev/full ]; then
   expect_text err 'the output is incomplete'
 fi
 
+# Whatever a command prints, it exits with 4 if that's lost.
+for arguments in --help -h help 'help find' 'find --help' 'explain -h' 'catalog --help' \
+    find 'find --max-steps 0' 'find -w "Neon Inkdart" -w "Ruby Gulpmaw"' \
+    'explain "Neon Inkdart" "Ruby Gulpmaw"' catalog; do
+  expect_exit 4 sh -c "\"\$PROGRAM\" $arguments >&-"
+  expect_text err 'the output is incomplete'
+done
+
 # A long listing is printed by several cores, and here only its start can be written.
 expect_exit 4 sh -c 'trap "" XFSZ; ulimit -f 2000; "$PROGRAM" find --top 100000 > listing'
 expect_text err 'the output is incomplete'
