@@ -68,7 +68,10 @@ fn main() -> u8 {
   claim tells_how_search_ended(result)
   claim before run_find(_, _) { not print called }
 
-  options = cli.read<Options>("aquarium") catch e { return cli.report(with_top_limit(e)) }
+  options = cli.read<Options>("aquarium", prints_help: false) catch e {
+    return if e.reason is :help { print_help(e.help) } else { refuse(e) }
+  }
+
   exit = run(options) catch failure {
     return match failure {
       BadInput(problem) => complain(:bad_input, problem.message)
@@ -79,10 +82,19 @@ fn main() -> u8 {
   exit.code
 }
 
-// A number that's too long for an Int is refused before Top's own rule can word it.
-fn with_top_limit(take refusal: cli.Error) -> cli.Error {
-  if refusal.text().unquoted() != "--top is out of range" { return refusal }
-  cli.invalid("aquarium", "--top: must be at most 1,000,000, and at least 1")
+fn print_help(lines: [LogLine]) -> u8 {
+  text = lines.map(line => "{line}\n").join("")
+  print(text) catch problem { return complain(:output_lost, problem.message) }
+  Exit.done.code
+}
+
+fn refuse(mistake: cli.Error) -> u8 {
+  // A number that's too long for an Int is refused before Top's own rule can word it.
+  if "{mistake}" == "--top is out of range" {
+    return complain(:bad_input, "--top: must be at most 1,000,000, and at least 1 (see --help)")
+  }
+
+  cli.report(mistake)
 }
 
 fn complain(exit: Exit, message: Str) -> u8 {
