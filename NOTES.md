@@ -1,16 +1,7 @@
 # Notes
 
 ## Open questions
-- The spec asks for "the largest" communities without saying how many. The command lists the ten
-  largest unless it's told otherwise, even if they aren't all the same size, and says how many more
-  tie with the last one.
-- Compatibility is judged a pair at a time, as the spec says. Tank volume, and how many fish of a
-  species to keep, play no part.
-- The spec says that the search is Bron-Kerbosch. That's taken to allow dividing the search into
-  regions first, and ruling some out by counting. Bron-Kerbosch searches each region that's left.
-- Should `--time-limit` bound the whole run? It covers the search alone.
-- Should one step of the search be able to stop partway? It can't, so 100,000 rivals for one zone
-  overrun any time limit, or a Ctrl-C, by 10 s, and take 1.2 GB. With 30,000 it's under a second.
+None.
 
 ## Rules that must always hold
 1. Every pair of species in a listed community gets along.
@@ -28,6 +19,11 @@
 9. From a listed community I can always read back exactly which species are in it.
 
 ## Other rules
+- "The largest" means the first `--top` by size, even if they aren't all the same size, with a count
+  of those that tie with the last.
+- Compatibility is judged a pair at a time. Tank volume and head counts play no part.
+- Dividing the search into regions, and ruling some out by counting, is within the spec.
+  Bron-Kerbosch searches each region that's left.
 - Names match whatever their case and any spaces around them. A name can't be blank or have control
   characters. "Alphabetical" means by the code points of the name in lower case, so É comes after Z.
 - The order of a catalog's rows changes nothing, and columns that aren't known are ignored.
@@ -41,11 +37,13 @@
 - The time limit covers the search alone, and is looked at between rounds, which usually take under
   a millisecond. It leaves out reading and indexing the catalog beforehand, and checking and
   printing the communities afterward.
+- A step needn't stop partway, for the time limit or for a signal.
 - Ctrl-C, SIGTERM or SIGHUP before the search ends the program with nothing printed. Once it's
   printing, any of the three gives it 5 s to close the list, and a second Ctrl-C ends it at once.
 - Signals that come within 0.1 s of the one that cuts a search short count as that one, since
   `timeout` sends two. A signal in the search's last round changes nothing, since the search stops
-  there anyway. Nor does SIGHUP under `nohup`.
+  there anyway. Nor does SIGHUP under `nohup`, but Ctrl-C and SIGTERM cut a search short even if the
+  program was started with them ignored.
 - With `--top 1000000`, a "Not listed" line advises `--with`, since `--top` can't be raised.
 - There's no limit on a catalog's size. Communities that may yet be listed are held in memory,
   usually at 20 to 40 bytes each, however many members they have. Where many tie for the last place,
