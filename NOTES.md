@@ -1,22 +1,29 @@
 # Notes
 
 ## Open questions
-None.
+- If all the favorites suit the tank but two of them clash, should `find` print "Species that suit
+  this tank"? It doesn't. That line goes with a search, and it's also left out when a favorite
+  doesn't suit.
 
 ## Rules that must always hold
+With no tank option, every species in the catalog suits my tank.
+
 1. Every pair of species in a listed community gets along.
-2. No other species in the catalog could join a listed community.
+2. No other species that suits my tank could join a listed community.
 3. Every listed community has all of my favorites in it.
-4. A search that completes lists exactly the communities that a plain search, which checks species
-   one by one, would list, in the same order.
+4. A search that completes lists exactly the communities that a plain search, which checks the
+   suitable species one by one, would list, in the same order.
 5. A run that was cut short says so, and never passes for a complete one. However a search is cut
    short, whatever it prints says so.
 6. When I ask about a pair, I'm given a reason exactly when the search would keep the two apart,
-   whichever I name first.
+   whichever I name first. That one of them doesn't suit my tank is such a reason.
 7. No community has a fish that would eat another, and there's always water that suits all of it.
 8. A list ends with "End of list" exactly when its search completed and all of it was printed, and
    the count there is the number of communities above it.
 9. From a listed community I can always read back exactly which species are in it.
+10. Every fish in a listed community suits my tank: it can live in any water within my ranges, it
+    isn't too long, and I didn't leave it out.
+11. `find`, `explain` and `catalog` always agree on which species suit.
 
 ## Other rules
 - "The largest" means the first `--top` by size, even if they aren't all the same size, with a count
@@ -28,6 +35,10 @@ None.
   characters. "Alphabetical" means by the code points of the name in lower case, so É comes after Z.
 - The order of a catalog's rows changes nothing, and columns that aren't known are ignored.
 - Naming a favorite twice is the same as naming it once. `explain` refuses one species named twice.
+- Tank options can come before the command or after it, like `--catalog`. If one other than
+  `--without` is given twice, the last counts, as with `--top`.
+- A mistake in the command line, such as a backward range, is refused before the catalog is read.
+  Next comes an unknown name, with those of `--without` last, and then anything else.
 - A species that gets along with no other is a community by itself. An empty catalog has none.
 - A step looks at one region of the search, or one partial community. A step limit gives the same
   output on every run, on any number of cores, and a search that needs exactly that many steps is
@@ -35,8 +46,8 @@ None.
 - The search narrows down where the largest communities are before it finds any, so one that's cut
   short very early may list none.
 - The time limit covers the search alone, and is looked at between rounds, which usually take under
-  a millisecond. It leaves out reading and indexing the catalog beforehand, and checking and
-  printing the communities afterward.
+  a millisecond. It leaves out reading and indexing the catalog and picking the species that suit
+  beforehand, and checking and printing the communities afterward.
 - A step needn't stop partway, for the time limit or for a signal.
 - Ctrl-C, SIGTERM or SIGHUP before the search ends the program with nothing printed. Once it's
   printing, any of the three gives it 5 s to close the list, and a second Ctrl-C ends it at once.
