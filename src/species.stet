@@ -101,6 +101,8 @@ pub data Range { low: Tenths, high: Tenths }
 
 pub fn Range.overlaps(self, other: Range) -> Bool { @low <= other.high and other.low <= @high }
 
+pub fn Range.covers(self, other: Range) -> Bool { @low <= other.low and other.high <= @high }
+
 pub fn Species.range(self, measure: Measure) -> Range {
   match measure {
     :temperature => Range { low: @min_temp_c, high: @max_temp_c }
