@@ -64,6 +64,12 @@ fn add_key(edit text: Text, name: Str) {
   text.lower_from(start)
 }
 
+// Returns a catalog of just these species. Their positions ascend, so it's still alphabetical.
+pub fn Catalog.only(self, kept: [Position]) -> Catalog {
+  profiles = kept.map(at => @profiles[at])
+  Catalog { names: Names.of(kept.map(at => @names.get(at))), profiles, niches: Niches.of(profiles) }
+}
+
 pub fn Catalog.size(self) -> Size { @profiles.size }
 
 pub fn Catalog.species(self, at: Size) -> Species {

@@ -64,6 +64,13 @@ test "a catalog that's written reads back the same" {
   expect Catalog.from_csv(catalog.to_csv()).all_species() == catalog.all_species()
 }
 
+test "part of a catalog is the same as a catalog of just those species" {
+  barb = Species { ..fish("Barb, \"golden\""), length_cm: 9 }
+  catalog = Catalog.of([fish("Angel, marble"), barb, fish("Cory"), fish("Danio")])
+  expect catalog.only([1, 3]) == Catalog.of([fish("Danio"), barb])
+  expect catalog.only([]) == Catalog.of([])
+}
+
 test "a faulty catalog is refused, with the reason" {
   expect problem(row + row.replace("Tetra", "TETRA ")) == "more than one species is named \"TETRA\""
   expect problem(row.replace("Tetra", each(" ", "Te\u{1b}tra")))

@@ -11,11 +11,14 @@ import ./find
 import ./invented
 import ./listing { Listing }
 import ./report { Report }
+import ./suitability { MyTank }
 import ./tally { Top }
+import ./tank_options { TankOptions }
 
 // Finds the largest groups of fish species in which every pair can share an aquarium.
 data Options {
   catalog: cli.File?,  // read the species from this CSV file, and not the built-in catalog
+  tank: TankOptions,
   command: Command,
 }
 
@@ -105,18 +108,18 @@ fn run(options: Options) -> Exit {
   claim if succeeds { tells_how_search_ended(result.code) }
   claim if fails BadInput(_) { find.largest never returned _ }
 
-  file = options.catalog else return obey(invented.built_in, options.command)
-  obey(read_catalog(file), options.command)
+  file = options.catalog else return obey(invented.built_in, options)
+  obey(read_catalog(file), options)
 }
 
-fn obey(catalog: Catalog, command: Command) -> Exit {
+fn obey(catalog: Catalog, options: Options) -> Exit {
   claim if succeeds { tells_how_search_ended(result.code) }
   claim if fails BadInput(_) { find.largest never returned _ }
 
-  match command {
+  match options.command {
     :find(request) => return run_find(catalog, request)
     :explain(name, other_name) => run_explain(catalog, name, other_name)
-    :catalog => print(catalog.to_csv())
+    :catalog => run_catalog(catalog, options.tank)
   }
 
   :done
@@ -158,6 +161,25 @@ fn run_explain(catalog: Catalog, name: Str, other_name: Str) {
   if first == second { fail BadInput { message: "name two different species" } }
 
   print(explanation.explain(catalog.species(first), catalog.species(second)))
+}
+
+fn run_catalog(catalog: Catalog, options: TankOptions) {
+  tank = my_tank(catalog, options) else return print(catalog.to_csv())
+  print(catalog.only(tank.suitable(catalog)).to_csv())
+}
+
+// Returns none if there's no tank option.
+fn my_tank(catalog: Catalog, options: TankOptions) -> MyTank? {
+  tank = MyTank {
+    salinity: options.salinity,
+    temperature: options.temp?.range,
+    ph: options.ph?.range,
+    hardness: options.dgh?.range,
+    max_length: options.max_length,
+    left_out: Set.of(options.without.map(name => look_up(catalog, name))),
+  }
+
+  if tank == (MyTank {}) { none } else { tank }
 }
 
 fn read_catalog(file: cli.File) -> Catalog {

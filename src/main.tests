@@ -22,6 +22,35 @@ test "the built-in catalog is printed in a form that can be read back" with scen
   })
 }
 
+test "catalog prints its header and only the species that suit" with scenarios {
+  with_tool(() => {
+    header = small.lines()[0]
+    stdout = """
+      {header}
+      Sunskipper,4.0,peaceful,omnivore,long,top,fresh,23.0,28.0,6.5,8.0,6.0,18.0
+      Tigerjib,7.0,nippy,omnivore,short,middle,fresh,23.0,27.0,6.0,7.5,4.0,12.0
+      Whiskerling,6.0,peaceful,omnivore,short,bottom,fresh,21.0,27.0,6.0,7.5,2.0,15.0
+
+      """
+    expect run_command("catalog -c small.csv --temp 23-27 --max-length 15.9")
+      == CommandResult { stdout }
+    expect run_command("--temp 23-27 catalog -c small.csv --max-length 1 --max-length 15.9")
+      == CommandResult { stdout }
+    expect run_command("catalog -c small.csv --salinity brackish")
+      == CommandResult { stdout: "{header}\n" }
+    expect run_command("catalog -c small.csv --without Nemo")
+      == refusal("the catalog has no species named \"Nemo\"")
+  })
+}
+
+test "every command refuses a backward range" with scenarios {
+  command = each("find", "explain Tigerjib Gulpmaw", "catalog")
+  with_tool(() => {
+    result = run_command("{command} -c small.csv --temp 26-24")
+    expect result.exit_code == 2 and result.stdout == "" and result.stderr.contains("--temp")
+  })
+}
+
 test "a catalog that's missing or faulty is refused" with scenarios {
   with_tool(() => {
     expect run_command("catalog -c x") == refusal("\"x\": no such file or folder")
