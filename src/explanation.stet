@@ -1,6 +1,8 @@
-// Says in words why a pair of species gets along or clashes.
+// Says in words why a pair of species gets along or clashes, and why one doesn't suit a tank.
+import ./catalog { Catalog, Position }
 import ./compatibility { Clash, Harm, clashes, gets_along }
-import ./species { Measure, Species }
+import ./species { Length, Measure, Species }
+import ./suitability { Misfit, MyTank }
 
 pub fn explain(a: Species, b: Species) -> Text {
   claim if gets_along(a, b) {
@@ -47,4 +49,31 @@ fn describe_harm(fish: Species, harm: Harm, victim: Species) -> Text {
   }
 }
 
-fn length(fish: Species) -> Text { "{fish.length_cm.text().without_trailing_zeros()} cm" }
+pub fn explain_fit(tank: MyTank, catalog: Catalog, at: Position) -> Text {
+  fish = catalog.species(at)
+  reasons = tank.misfits(catalog, at)
+  if reasons.is_empty() { return "{fish.name} suits this tank.\n" }
+
+  var text = "{fish.name} doesn't suit this tank:\n"
+  for misfit in reasons { text.add("- {describe_misfit(fish, misfit)}.\n") }
+  text
+}
+
+// Returns a block of text for each of the group that doesn't suit, in the group's order.
+pub fn explain_unsuited(tank: MyTank, catalog: Catalog, group: [Position]) -> List<Text> {
+  group.filter(at => not tank.suits(catalog, at)).map(at => explain_fit(tank, catalog, at))
+}
+
+fn describe_misfit(fish: Species, misfit: Misfit) -> Text {
+  match misfit {
+    :salinity(kind) =>
+      "{fish.name} needs {fish.salinity.name} water, but the tank has {kind.name} water"
+    :water(measure, range) => "{need(fish, measure)}, but the tank has {measure.describe(range)}"
+    :length(limit) => "{fish.name} grows to {length(fish)}, but the limit is {in_cm(limit)}"
+    :left_out => "{fish.name} is left out by --without"
+  }
+}
+
+fn length(fish: Species) -> Text { in_cm(fish.length_cm) }
+
+fn in_cm(size: Length) -> Text { "{size.text().without_trailing_zeros()} cm" }

@@ -21,11 +21,13 @@ data Options {
   tank: TankOptions,
   command: Command,
 }
+  where command is not :explain(_, none) or tank.has_any(),
+    "too few arguments for SPECIES OTHER: expected 2, unless there's a tank option"
 
 type Command =
-  | find(Find)                           // list the largest communities
-  | explain(species: Text, other: Text)  // say why two species clash, if they do
-  | catalog                              // print the catalog as CSV
+  | find(Find)                            // list the largest communities
+  | explain(species: Text, other: Text?)  // say whether one suits the tank, or two get along
+  | catalog                               // print the catalog as CSV
 
 data Find {
   favorites: List<Text>,       // a species that every community has to have
@@ -118,7 +120,7 @@ fn obey(catalog: Catalog, options: Options) -> Exit {
 
   match options.command {
     :find(request) => return run_find(catalog, request)
-    :explain(name, other_name) => run_explain(catalog, name, other_name)
+    :explain(name, other_name) => run_explain(catalog, name, other_name, options.tank)
     :catalog => run_catalog(catalog, options.tank)
   }
 
@@ -156,21 +158,26 @@ fn run_find(catalog: Catalog, request: Find) -> Exit {
   if report.cutoff is none { :done } else { :cut_short }
 }
 
-fn run_explain(catalog: Catalog, name: Str, other_name: Str) {
-  (first, second) = (look_up(catalog, name), look_up(catalog, other_name))
+fn run_explain(catalog: Catalog, name: Str, other_name: Text?, options: TankOptions) {
+  first = look_up(catalog, name)
+  other = other_name.map(given => look_up(catalog, given))
+  tank = my_tank(catalog, options)
+  second = other else return print(explanation.explain_fit(tank, catalog, first))
   if first == second { fail BadInput { message: "name two different species" } }
 
-  print(explanation.explain(catalog.species(first), catalog.species(second)))
+  var blocks = explanation.explain_unsuited(tank, catalog, [first, second])
+  blocks.push(explanation.explain(catalog.species(first), catalog.species(second)))
+  print(blocks.join("\n"))
 }
 
 fn run_catalog(catalog: Catalog, options: TankOptions) {
-  tank = my_tank(catalog, options) else return print(catalog.to_csv())
-  print(catalog.only(tank.suitable(catalog)).to_csv())
+  if not options.has_any() { return print(catalog.to_csv()) }
+
+  print(catalog.only(my_tank(catalog, options).suitable(catalog)).to_csv())
 }
 
-// Returns none if there's no tank option.
-fn my_tank(catalog: Catalog, options: TankOptions) -> MyTank? {
-  tank = MyTank {
+fn my_tank(catalog: Catalog, options: TankOptions) -> MyTank {
+  MyTank {
     salinity: options.salinity,
     temperature: options.temp?.range,
     ph: options.ph?.range,
@@ -178,8 +185,6 @@ fn my_tank(catalog: Catalog, options: TankOptions) -> MyTank? {
     max_length: options.max_length,
     left_out: Set.of(options.without.map(name => look_up(catalog, name))),
   }
-
-  if tank == (MyTank {}) { none } else { tank }
 }
 
 fn read_catalog(file: cli.File) -> Catalog {

@@ -20,6 +20,15 @@ pub TankOptions is cli.Cli {
   without as "--without SPECIES"
 }
 
+pub fn TankOptions.has_any(self) -> Bool {
+  @salinity is not none
+    or @temp is not none
+    or @ph is not none
+    or @dgh is not none
+    or @max_length is not none
+    or not @without.is_empty()
+}
+
 // These have the limits of the catalog's columns.
 pub type Temperatures = TypedRange where it.is_within(0, 50), "must be from 0 to 50"
 pub type Phs = TypedRange where it.is_within(0, 14), "must be from 0 to 14"
