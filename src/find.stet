@@ -101,7 +101,7 @@ fn run(edit search: Search, limits: Limits, signals: sockets.SignalQueue) -> Cut
   none
 }
 
-fn clashing_pairs(catalog: Catalog, group: [Position]) -> List<(Position, Position)> {
+pub fn clashing_pairs(catalog: Catalog, group: [Position]) -> List<(Position, Position)> {
   var pairs = List<(Position, Position)>()
   for at, a in group {
     for b in group[at + 1..] {

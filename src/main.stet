@@ -10,7 +10,7 @@ import ./explanation
 import ./find
 import ./invented
 import ./listing { Listing }
-import ./report { Report }
+import ./report { Census, Report }
 import ./suitability { MyTank }
 import ./tally { Top }
 import ./tank_options { TankOptions }
@@ -44,12 +44,12 @@ Find is cli.Cli {
 
 Options is cli.Cli { catalog as "-c --catalog FILE", command as "COMMAND" }
 
-table Exit        | code: u8 {
-  done            | 0
-  favorites_clash | 1
-  bad_input       | 2
-  cut_short       | 3
-  output_lost     | 4
+table Exit      | code: u8 {
+  done          | 0
+  bad_favorites | 1
+  bad_input     | 2
+  cut_short     | 3
+  output_lost   | 4
 }
 
 data BadInput { message: Text }
@@ -71,7 +71,7 @@ claim before cli.report(refusal) { refusal.reason is not :help }
 
 fn main() -> u8 {
   claim tells_how_search_ended(result)
-  claim before run_find(_, _) { not print called }
+  claim before run_search(_, _, _, _) { not print called }
 
   options = cli.read<Options>("aquarium", prints_help: false) catch e {
     return if e.reason is :help { print_help(e.help) } else { refuse(e) }
@@ -119,7 +119,7 @@ fn obey(catalog: Catalog, options: Options) -> Exit {
   claim if fails BadInput(_) { find.largest never returned _ }
 
   match options.command {
-    :find(request) => return run_find(catalog, request)
+    :find(request) => return run_find(catalog, request, options.tank)
     :explain(name, other_name) => run_explain(catalog, name, other_name, options.tank)
     :catalog => run_catalog(catalog, options.tank)
   }
@@ -127,35 +127,56 @@ fn obey(catalog: Catalog, options: Options) -> Exit {
   :done
 }
 
-fn run_find(catalog: Catalog, request: Find) -> Exit {
+fn run_find(catalog: Catalog, request: Find, options: TankOptions) -> Exit {
   claim if succeeds { tells_how_search_ended(result.code) }
   claim if fails BadInput(_) { find.largest never returned _ }
 
+  var favorites = List<Position>()
+  for name in request.favorites { favorites.push_unique(look_up(catalog, name)) }
+  if not options.has_any() { return run_search(catalog, favorites, request, census: none) }
+
+  tank = my_tank(catalog, options)
+  unsuited = explanation.explain_unsuited(tank, catalog, favorites)
+  if not unsuited.is_empty() {
+    return refuse_favorites(catalog, unsuited, find.clashing_pairs(catalog, favorites))
+  }
+
+  // The suitable species are searched as a catalog of their own, where they have new positions.
+  kept = tank.suitable(catalog)
+  renumbered = favorites.map(at => Position(kept.find(at) else panic("every favorite suits")))
+  census = Census { suitable: kept.size, total: catalog.size() }
+  run_search(catalog.only(kept), renumbered, request, census)
+}
+
+fn run_search(catalog: Catalog, favorites: [Position], request: Find, census: Census?) -> Exit {
+  claim if succeeds { tells_how_search_ended(result.code) }
+
   // After a search, its own report is printed, and nothing before it.
-  claim before print_report(report, _) {
+  claim before print_report(report, _, _) {
     not print called and any find.largest returned found { identical(found, report) }
   }
 
-  claim if succeeds { print_report returned _ or result is :favorites_clash }
+  claim if succeeds { print_report returned _ or result is :bad_favorites }
   claim never uses Stdout except [print]
   claim never uses Console except [print]
 
-  var favorites = List<Position>()
-  for name in request.favorites { favorites.push_unique(look_up(catalog, name)) }
-
   limits = find.Limits { max_steps: request.max_steps, time: request.time_limit }
   report = find.largest(catalog, favorites, request.top, limits) catch clash {
-    reasons =
-      clash.pairs.map(((a, b)) => explanation.explain(catalog.species(a), catalog.species(b)))
-    print("No community can have all of these favorites.\n\n{reasons.join("\n")}")
-    return :favorites_clash
+    return refuse_favorites(catalog, unsuited: [], pairs: clash.pairs)
   }
 
   // A signal still ends the program, but first the report has a while to say that it's cut short.
-  (_, received) = sockets.until_signal([:int, :term, :hup], 5s, () => print_report(report, catalog))
+  (_, received) =
+    sockets.until_signal([:int, :term, :hup], 5s, () => print_report(report, catalog, census))
   if received is some(signal) { Signals.exit_with_signal(signal) }
 
   if report.cutoff is none { :done } else { :cut_short }
+}
+
+fn refuse_favorites(catalog: Catalog, unsuited: [Text], pairs: [(Position, Position)]) -> Exit {
+  clashes = pairs.map(((a, b)) => explanation.explain(catalog.species(a), catalog.species(b)))
+  print("No community can have all of these favorites.\n\n{(unsuited + clashes).join("\n")}")
+  :bad_favorites
 }
 
 fn run_explain(catalog: Catalog, name: Str, other_name: Text?, options: TankOptions) {
@@ -212,7 +233,7 @@ fn SpareBuffers.give_back(edit self, take buffer: List<u8>) {
   @buffers.push(buffer)
 }
 
-fn print_report(report: Report, catalog: Catalog) {
+fn print_report(report: Report, catalog: Catalog, census: Census?) {
   // Whether the listing is short or long, the first thing printed says how the search ended.
   claim before print(text) { report.is_announced_by(text) or print returned _ }
   claim if succeeds {
@@ -226,14 +247,14 @@ fn print_report(report: Report, catalog: Catalog) {
   archives = report.largest.archives
   var listing = Listing.new(archives, report.largest.count)
   if listing.is_short() {
-    var text = report.opening().into_bytes()
+    var text = report.opening(census).into_bytes()
     while listing.next(archives) is some(batch) { report.describe(batch, catalog, edit text) }
     text.extend(ending_after(listing, report))
     return print(text)
   }
 
   // Only one core can write at a time, so the others sort, check and word the batches to come.
-  print(report.opening())
+  print(report.opening(census))
   with Spares = SpareBuffers {} {
     (_, finished) = cores.fold_stream(
       listing,

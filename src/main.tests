@@ -337,6 +337,121 @@ test "an empty catalog has no community" with scenarios {
   })
 }
 
+test "find lists the communities among the species that suit the tank" with scenarios {
+  with_tool(() => {
+    stdout = """
+      Search complete after 8 steps.
+      Species that suit this tank: 5 of 8.
+
+      1. 3 species in fresh water at 23 to 27 °C, pH 6.5 to 7.5, 6 to 15 dGH
+         Barkrasper, Sunskipper, Whiskerling
+
+      2. 3 species in fresh water at 23 to 27 °C, pH 6 to 7.5, 4 to 12 dGH
+         Barkrasper, Tigerjib, Whiskerling
+
+      3. 3 species in fresh water at 23 to 26 °C, pH 6.5 to 7, 6 to 10 dGH
+         Glimmerfin, Sunskipper, Whiskerling
+
+      End of list: 3 communities.
+
+      """
+    expect run_command("find -c small.csv --salinity fresh --temp 24-26 --ph 6.8-7 --dgh 8")
+      == CommandResult { stdout }
+  })
+}
+
+test "a favorite is kept when others are left out" with scenarios {
+  with_tool(() => {
+    stdout = """
+      Search complete after 7 steps.
+      Species that suit this tank: 5 of 8.
+
+      1. 3 species in fresh water at 22 to 24 °C, pH 6.5 to 7, 8 to 10 dGH
+         Glimmerfin, Stoneclinger, Whiskerling
+
+      2. 2 species in fresh water at 23 to 27 °C, pH 6 to 7.5, 4 to 12 dGH
+         Tigerjib, Whiskerling
+
+      End of list: 2 communities.
+
+      """
+    tank = "--max-length 7 --without ' sunskipper' --without SUNSKIPPER"
+    expect run_command("find -c small.csv --with Whiskerling {tank}") == CommandResult { stdout }
+  })
+}
+
+test "a tank that no species suits has no community" with scenarios {
+  with_tool(() => {
+    stdout = """
+      Search complete after 0 steps.
+      Species that suit this tank: 0 of 8.
+      No community was found.
+
+      End of list: 0 communities.
+
+      """
+    expect run_command("find -c small.csv --salinity brackish") == CommandResult { stdout }
+  })
+}
+
+fn with_census(result: CommandResult, share: Str) -> CommandResult {
+  (heading, some(rest)) = result.stdout.cut('\n') else panic("a search prints a heading")
+  CommandResult { ..result, stdout: "{heading}\nSpecies that suit this tank: {share}.\n{rest}" }
+}
+
+test "a tank that every species suits only adds a line, even to a long list that's cut short"
+    with scenarios {
+  command = each("find", "find --max-steps 0", "find --top 1000000 --max-steps 3000")
+  with_tool(() => {
+    expect run_command("{command} --max-length 2000")
+      == with_census(run_command(command), "1,000 of 1,000")
+  })
+}
+
+test "favorites that don't suit are explained once each, and then those that clash" with scenarios {
+  with_tool(() => {
+    stdout = """
+      No community can have all of these favorites.
+
+      Tigerjib doesn't suit this tank:
+      - Tigerjib is left out by --without.
+
+      Stoneclinger doesn't suit this tank:
+      - Stoneclinger needs 18 to 24 °C, but the tank has 24 to 26 °C.
+
+      Tigerjib and Stoneclinger clash:
+      - Tigerjib (nippy) would bully Stoneclinger (timid).
+
+      """
+    favorites = "--with tigerjib --with Whiskerling --with Stoneclinger --with Tigerjib"
+    expect run_command("find -c small.csv {favorites} --temp 24-26 --without Tigerjib")
+      == CommandResult { exit_code: 1, stdout }
+  })
+}
+
+test "one favorite that doesn't suit is enough, but an unknown name comes first" with scenarios {
+  with_tool(() => {
+    stdout = """
+      No community can have all of these favorites.
+
+      Gulpmaw doesn't suit this tank:
+      - Gulpmaw grows to 45 cm, but the limit is 44.9 cm.
+
+      """
+    command = "find -c small.csv --with Gulpmaw --max-length 44.9"
+    expect run_command(command) == CommandResult { exit_code: 1, stdout }
+    expect run_command("{command} {each("--with", "--without")} Nemo")
+      == refusal("the catalog has no species named \"Nemo\"")
+  })
+}
+
+test "favorites that suit the tank but clash are refused as if there were no tank" with scenarios {
+  with_tool(() => {
+    command = "find -c small.csv -w Tigerjib -w Sunskipper"
+    expect run_command("{command} --max-length 7") == run_command(command)
+  })
+}
+
 test "explain says whether a pair gets along, and why not" with scenarios {
   with_tool(() => {
     expect run_command("explain -c small.csv glimmerfin SUNSKIPPER")

@@ -27,15 +27,23 @@ pub table Cutoff | cause: Str       | advice: Str {
 // Its text is the opening, then each batch of communities, and then the ending.
 pub data Report { cutoff: Cutoff?, steps: Int, favorites: List<Position>, largest: Largest }
 
+// How many of the whole catalog's species suit the tank, if one was described.
+pub data Census { suitable: Int, total: Int }
+
 // A text that begins like this can't be taken for the other kind of run's.
 pub spec fn Report.is_announced_by(self, text: [u8]) -> Bool {
   (if @cutoff is none { "Search complete" } else { "Search CUT SHORT" }).bytes.is_prefix_of(text)
 }
 
-pub fn Report.opening(self) -> Text {
+pub fn Report.opening(self, census: Census? = none) -> Text {
   claim @is_announced_by(result)
 
   var text = "{@heading()}\n"
+  if census is some(counts) {
+    share = "{counts.suitable.with_commas()} of {counts.total.with_commas()}"
+    text.add("Species that suit this tank: {share}.\n")
+  }
+
   if @largest.count == 0 { text.add("No community was found.\n") }
   text
 }
