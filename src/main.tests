@@ -2,6 +2,7 @@
 import random
 import server/scenarios { CommandResult, run_command, start_command, write_file }
 import ./samples { catalog_of, fish, random_catalog }
+import ./species { Salinity, Species, Tenths }
 
 const small: Str = embed "../examples/small.csv"
 
@@ -535,6 +536,74 @@ test "explain refuses an unknown name before anything else" with scenarios {
   with_tool(() => {
     expect run_command("explain -c small.csv {arguments}")
       == refusal("the catalog has no species named \"Nemo\"")
+  })
+}
+
+// Draws at least one tank option, and strikes out the species that each rules out. That's worked
+// out from the catalog's columns, and should share no code with the real rules.
+fn draw_tank(seed: Int, edit kept: List<Species>) -> Text {
+  var rng = random.new(seed), options = List<Text>()
+  everyone = kept.map(one => "{one.name}")
+  var kinds = ["salinity", "temp", "ph", "dgh", "max-length", "without", "without"]
+  rng.shuffle(edit kinds)
+  for kind in kinds[..1 + rng.below(3)] {
+    low = Tenths.units(2 + rng.below(5))
+    high = low + Tenths.units(rng.below(2))
+    salinity = Salinity.all[rng.below(2) * rng.below(3)]
+    name = everyone[rng.below(everyone.size)]
+    options.push(match kind {
+      "salinity" => "--salinity {salinity.name}"
+      "max-length" => "--max-length {high}"
+      "without" => "--without '{name}'"
+      else => "--{kind} {low}-{high}"
+    })
+
+    kept.retain(one => match kind {
+      "salinity" => one.salinity == salinity
+      "temp" => one.min_temp_c <= low and high <= one.max_temp_c
+      "ph" => one.min_ph <= low and high <= one.max_ph
+      "dgh" => one.min_dgh <= low and high <= one.max_dgh
+      "max-length" => one.length_cm <= high
+      else => one.name != name
+    })
+  }
+
+  options.join(" ")
+}
+
+test "every command agrees with a catalog of just the species that suit" (
+  seeds: (Int, Int),
+  size: Few,
+  top: Few,
+  max_steps: Few?,
+  favorite: Few?,
+) with scenarios {
+  all = random_catalog(seeds.0, size + 1).all_species()
+  var kept = copy all
+  tank = "-c all.csv {draw_tank(seeds.1, edit kept)}"
+  with_tool(() => {
+    write_file("all.csv", catalog_of(all).to_csv())
+    write_file("kept.csv", catalog_of(kept).to_csv())
+    expect run_command("catalog {tank}") == run_command("catalog -c kept.csv")
+    for one in all {
+      verdict = if kept.has(one) { "suits this tank.\n" } else { "doesn't suit this tank:\n- " }
+      expect run_command("explain '{one.name}' {tank}").stdout.starts_with("{one.name} {verdict}")
+    }
+
+    wanted = favorite.map(at => all[at % all.size])
+    var search = "find --top {top + 1}"
+    if max_steps is some(steps) { search.add(" --max-steps {steps}") }
+    if wanted is some(one) { search.add(" --with '{one.name}'") }
+
+    result = run_command("{search} {tank}")
+    if wanted is some(one) and not kept.has(one) {
+      block = run_command("explain '{one.name}' {tank}").stdout
+      stdout = "No community can have all of these favorites.\n\n{block}"
+      expect result == CommandResult { exit_code: 1, stdout }
+    } else {
+      alone = run_command("{search} -c kept.csv")
+      expect result == with_census(alone, "{kept.size} of {all.size}")
+    }
   })
 }
 
