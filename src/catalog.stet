@@ -66,8 +66,16 @@ fn add_key(edit text: Text, name: Str) {
 
 // Returns a catalog of just these species. Their positions ascend, so it's still alphabetical.
 pub fn Catalog.only(self, kept: [Position]) -> Catalog {
+  claim result.is_part_of(self, kept)
+
   profiles = kept.map(at => @profiles[at])
   Catalog { names: Names.of(kept.map(at => @names.get(at))), profiles, niches: Niches.of(profiles) }
+}
+
+pub spec fn Catalog.is_part_of(self, whole: Catalog, kept: [Position]) -> Bool {
+  @size() == kept.size and every at in 0..kept.size {
+    kept[at] < whole.size() and @fish(at) == whole.fish(kept[at])
+  }
 }
 
 pub fn Catalog.size(self) -> Size { @profiles.size }

@@ -50,6 +50,12 @@ fn describe_harm(fish: Species, harm: Harm, victim: Species) -> Text {
 }
 
 pub fn explain_fit(tank: MyTank, catalog: Catalog, at: Position) -> Text {
+  claim if tank.is_suited_by(catalog, at) {
+    result == "{catalog.species(at).name} suits this tank.\n"
+  } else {
+    "{catalog.species(at).name} doesn't suit this tank:\n".bytes.is_prefix_of(result)
+  }
+
   fish = catalog.species(at)
   reasons = tank.misfits(catalog, at)
   if reasons.is_empty() { return "{fish.name} suits this tank.\n" }
@@ -61,6 +67,8 @@ pub fn explain_fit(tank: MyTank, catalog: Catalog, at: Position) -> Text {
 
 // Returns a block of text for each of the group that doesn't suit, in the group's order.
 pub fn explain_unsuited(tank: MyTank, catalog: Catalog, group: [Position]) -> List<Text> {
+  claim result.is_empty() == group.all(at => tank.is_suited_by(catalog, at))
+
   group.filter(at => not tank.suits(catalog, at)).map(at => explain_fit(tank, catalog, at))
 }
 

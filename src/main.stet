@@ -130,6 +130,15 @@ fn obey(catalog: Catalog, options: Options) -> Exit {
 fn run_find(catalog: Catalog, request: Find, options: TankOptions) -> Exit {
   claim if succeeds { tells_how_search_ended(result.code) }
   claim if fails BadInput(_) { find.largest never returned _ }
+  claim if succeeds { print_report returned _ or result is :bad_favorites }
+
+  // With a tank, the search is given just the species that suit it.
+  claim before run_search(searched, _, _, _) {
+    not options.has_any()
+      or any MyTank.suitable(mine, _) returned positions {
+        mine.is_suited_by_just(catalog, positions) and searched.is_part_of(catalog, positions)
+      }
+  }
 
   var favorites = List<Position>()
   for name in request.favorites { favorites.push_unique(look_up(catalog, name)) }

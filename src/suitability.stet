@@ -1,6 +1,8 @@
 // The rules for whether a species suits the tank that a hobbyist has.
 import ./catalog { Catalog, Position }
-import ./species { Length, Measure, Range, Salinity }
+import ./compatibility { gets_along }
+import ./species { Length, Measure, Range, Salinity, Tenths }
+import ./tank { is_community }
 
 // What isn't given rules out no species.
 pub data MyTank {
@@ -22,11 +24,15 @@ pub fn MyTank.suits(self, catalog: Catalog, at: Position) -> Bool {
 
 // Returns the positions of the species that suit, in ascending order.
 pub fn MyTank.suitable(self, catalog: Catalog) -> List<Position> {
+  claim @is_suited_by_just(catalog, result)
+
   List.filled_by(catalog.size(), at => Position(at)).filter(at => @suits(catalog, at))
 }
 
 // Returns every reason why the species doesn't suit.
 pub fn MyTank.misfits(self, catalog: Catalog, at: Position) -> List<Misfit> {
+  claim result.is_empty() == @is_suited_by(catalog, at)
+
   fish = catalog.species(at)
   var found = List<Misfit>()
   if @salinity is some(kind) and fish.salinity != kind { found.push(:salinity(kind)) }
@@ -46,5 +52,68 @@ fn MyTank.range(self, measure: Measure) -> Range? {
     :temperature => @temperature
     :ph => @ph
     :hardness => @hardness
+  }
+}
+
+// README.md's rules, from the catalog's columns and without the helpers above.
+pub spec fn MyTank.is_suited_by(self, catalog: Catalog, at: Position) -> Bool {
+  if at >= catalog.size() { return false }
+
+  fish = catalog.fish(at)
+  (@salinity is none or @salinity == fish.salinity)
+    and is_between(@temperature, fish.min_temp_c, fish.max_temp_c)
+    and is_between(@ph, fish.min_ph, fish.max_ph)
+    and is_between(@hardness, fish.min_dgh, fish.max_dgh)
+    and fish.length_cm <= (@max_length else fish.length_cm)
+    and not @left_out.has(at)
+}
+
+spec fn is_between(given: Range?, low: Tenths, high: Tenths) -> Bool {
+  mine = given else return true
+  low <= mine.low and mine.high <= high
+}
+
+// `kept` has each species that suits, once and in order, and no other.
+pub spec fn MyTank.is_suited_by_just(self, catalog: Catalog, kept: [Position]) -> Bool {
+  (every at: Position { kept.has(at) == @is_suited_by(catalog, at) })
+    and every at in 1..kept.size { kept[at - 1] < kept[at] }
+}
+
+// What a hobbyist fears is that the water drifts to where a fish can't live.
+pub proof fn drifting_is_safe(mine: MyTank, catalog: Catalog, at: Position, reading: Tenths) {
+  require mine.is_suited_by(catalog, at)
+
+  claim if mine.temperature is some(drift) and drift.low <= reading <= drift.high {
+    catalog.fish(at).min_temp_c <= reading <= catalog.fish(at).max_temp_c
+  }
+
+  claim if mine.ph is some(drift) and drift.low <= reading <= drift.high {
+    catalog.fish(at).min_ph <= reading <= catalog.fish(at).max_ph
+  }
+
+  claim if mine.hardness is some(drift) and drift.low <= reading <= drift.high {
+    catalog.fish(at).min_dgh <= reading <= catalog.fish(at).max_dgh
+  }
+}
+
+// The search and its check see only the suitable species. This says what one of their communities
+// is in the whole catalog: all of it suits, and no species that suits could join it.
+pub proof fn community_fills_my_tank(
+  mine: MyTank,
+  whole: Catalog,
+  kept: [Position],
+  searched: Catalog,
+  members: [Position],
+) {
+  require mine.is_suited_by_just(whole, kept), searched.is_part_of(whole, kept)
+  require members.all(member => member < searched.size()), is_community(searched, [], members)
+
+  claim every member in members { mine.is_suited_by(whole, kept[member]) }
+  claim every other: Position {
+    if mine.is_suited_by(whole, other) {
+      any member in members {
+        kept[member] == other or not gets_along(whole.fish(other), whole.fish(kept[member]))
+      }
+    }
   }
 }
