@@ -16,6 +16,10 @@ import ./tally { Top }
 import ./tank_options { TankOptions }
 
 // Finds the largest groups of fish species in which every pair can share an aquarium.
+// The tank options, from --salinity to --without, describe the tank that you have. For example:
+//
+// aquarium find --temp 24-26 --ph 6.8-7.2 --dgh 8-10
+//
 data Options {
   catalog: cli.File?,  // read the species from this CSV file, and not the built-in catalog
   tank: TankOptions,

@@ -136,6 +136,21 @@ test "a --top of a million is allowed, and the help gives that limit" with scena
   })
 }
 
+test "every command's help gives the tank options, and the main help's example works"
+    with scenarios {
+  with_tool(() => {
+    help = run_command("{each("", "find", "explain", "catalog")} --help").stdout
+    for option in ["salinity", "temp", "ph", "dgh", "max-length", "without"] {
+      expect help.contains("\n  --{option} ")
+    }
+
+    example = "find --temp 24-26 --ph 6.8-7.2 --dgh 8-10"
+    expect run_command("--help").stdout.contains("aquarium {example}\n")
+    expect completed_listing(example)
+      .starts_with("Species that suit this tank: 48 of 1,000.\n\n1. 18 species in ")
+  })
+}
+
 test "every community has the favorites" with scenarios {
   with_tool(() => {
     expect completed_listing("find -c small.csv -w tigerjib -w Whiskerling -w TIGERJIB") == """
