@@ -134,7 +134,15 @@ fn obey(catalog: Catalog, options: Options) -> Exit {
 fn run_find(catalog: Catalog, request: Find, options: TankOptions) -> Exit {
   claim if succeeds { tells_how_search_ended(result.code) }
   claim if fails BadInput(_) { find.largest never returned _ }
+
+  // After a search, its own report is printed, and nothing before it.
+  claim before print_report(report, _, _) {
+    not print called and any find.largest returned found { identical(found, report) }
+  }
+
   claim if succeeds { print_report returned _ or result is :bad_favorites }
+  claim never uses Stdout except [print]
+  claim never uses Console except [print]
 
   // With a tank, the search is given just the species that suit it.
   claim before run_search(searched, _, _, _) {
@@ -163,15 +171,6 @@ fn run_find(catalog: Catalog, request: Find, options: TankOptions) -> Exit {
 
 fn run_search(catalog: Catalog, favorites: [Position], request: Find, census: Census?) -> Exit {
   claim if succeeds { tells_how_search_ended(result.code) }
-
-  // After a search, its own report is printed, and nothing before it.
-  claim before print_report(report, _, _) {
-    not print called and any find.largest returned found { identical(found, report) }
-  }
-
-  claim if succeeds { print_report returned _ or result is :bad_favorites }
-  claim never uses Stdout except [print]
-  claim never uses Console except [print]
 
   limits = find.Limits { max_steps: request.max_steps, time: request.time_limit }
   report = find.largest(catalog, favorites, request.top, limits) catch clash {
