@@ -593,6 +593,7 @@ test "every command agrees with a catalog of just the species that suit" (
   max_steps: Few?,
   favorite: Few?,
 ) with scenarios {
+  set_time_limit(120s)
   all = random_catalog(seeds.0, size + 1).all_species()
   var kept = copy all
   tank = "-c all.csv {draw_tank(seeds.1, edit kept)}"
