@@ -1,9 +1,9 @@
 # Notes
 
 ## Open questions
-- If all the favorites suit the tank but two of them clash, should `find` print "Species that suit
-  this tank"? It doesn't. That line goes with a search, and it's also left out when a favorite
-  doesn't suit.
+- How should a `--brief` sentence write a name like `Black and Gold`? The ticket doesn't say. Left
+  bare it reads as two species, which breaks rule 9. So there a name is quoted if it has the words
+  "and" or "in place of", in lower case, or if a list would quote it.
 
 ## Rules that must always hold
 With no tank option, every species in the catalog suits my tank.
@@ -24,6 +24,7 @@ With no tank option, every species in the catalog suits my tank.
 10. Every fish in a listed community suits my tank: it can live in any water within my ranges, it
     isn't too long, and I didn't leave it out.
 11. `find`, `explain` and `catalog` always agree on which species suit.
+12. With `--brief` I get the same communities, in the same order, under the same headings.
 
 ## Other rules
 - "The largest" means the first `--top` by size, even if they aren't all the same size, with a count
@@ -35,6 +36,7 @@ With no tank option, every species in the catalog suits my tank.
   characters. "Alphabetical" means by the code points of the name in lower case, so É comes after Z.
 - The order of a catalog's rows changes nothing, and columns that aren't known are ignored.
 - Naming a favorite twice is the same as naming it once. `explain` refuses one species named twice.
+- When favorites clash or don't suit, there's no "Species that suit this tank" line.
 - Tank options can come before the command or after it, like `--catalog`. If one other than
   `--without` is given twice, the last counts, as with `--top`.
 - A mistake in the command line, such as a backward range, is refused before the catalog is read.
