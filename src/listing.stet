@@ -43,7 +43,11 @@ pub type Batch {
   pub readonly rank: Int,
   pub readonly size: Size,
   references: List<Reference>,
+  previous: Tail,
 }
+
+// The communities that share a batch's last key. Only unpacking them tells which is listed last.
+type Tail { size: Size, references: List<Reference> }
 
 pub type Listing {
   count: Int,
@@ -55,6 +59,8 @@ pub type Listing {
   size: Size,
   references: List<Reference> = [],
   at: Size = 0,
+  // How many of those just before `at` are the last batch's tail.
+  tail_count: Size = 0,
   // The ends of the runs around `at` that have been given new keys, with the innermost last. Keys
   // can be compared only within one run.
   run_ends: List<Size> = [],
@@ -79,10 +85,16 @@ pub fn Listing.is_short(self) -> Bool { @count <= 2 * @batch_members / @size }
 // This leaves most of the sorting to `Batch.unpack`, which other cores can do.
 pub fn Listing.next(edit self, archives: [Archive]) -> Batch? {
   if @rank == @count { return none }
+
+  previous = Tail { size: @size, references: copy @references[@at - @tail_count..@at] }
   while @at == @references.size { @load_next_size(archives) }
 
   count = @prepare_batch(archives)
-  batch = Batch { rank: @rank, size: @size, references: copy @references[@at..@at + count] }
+  references = copy @references[@at..@at + count]
+  last_key = key_of(references[count - 1])
+  @tail_count = count - references.partition_point(other => key_of(other) < last_key)
+
+  batch = Batch { rank: @rank, size: @size, references, previous }
   @rank += count
   @at += count
   batch
@@ -158,6 +170,14 @@ pub fn best_links(archives: [Archive; 1], count: Int) -> List<u32> {
 
 pub fn Batch.unpack(self, archives: [Archive]) -> Communities {
   Communities.of(@references, @size, archives)
+}
+
+// Returns the members of the community that's listed directly above the batch, if there is one.
+pub fn Batch.members_above(self, archives: [Archive]) -> List<Position> {
+  if @rank == 0 { return [] }
+
+  tail = Communities.of(@previous.references, @previous.size, archives)
+  tail.in_order().last() else panic("no batch is empty")
 }
 
 // Communities of one size, each with its members in ascending order.

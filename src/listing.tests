@@ -8,6 +8,7 @@ fn listed(archives: [Archive], count: Int, batch_size: Size) -> List<List<Positi
   var all = List<List<Position>>()
   while listing.next(archives) is some(batch) {
     expect batch.rank == all.size
+    expect batch.members_above(archives) == (all.last() else [])
     for members in batch.unpack(archives).in_order() { all.push(members) }
   }
 
