@@ -22,7 +22,7 @@ pub fn Names.of(names: [Str]) -> Names {
     if not needs_quotes(name) { return add_item(edit text, name) }
 
     originals[at] = name
-    add_item(edit text, "\"{name.replace(`"`, `""`)}\"")
+    add_item(edit text, quoted(name))
   })
 
   text.add(" ".repeat(window))  // The last item's window mustn't pass the end.
@@ -31,6 +31,8 @@ pub fn Names.of(names: [Str]) -> Names {
 
 // In a list, such a name would pass for two, or for a quoted one.
 fn needs_quotes(name: Str) -> Bool { name.has(',') or name.starts_with(`"`) }
+
+fn quoted(name: Str) -> Text { "\"{name.replace(`"`, `""`)}\"" }
 
 fn add_item(edit text: Text, shown: Str) -> Span {
   start = text.size
@@ -45,6 +47,15 @@ pub fn Names.get(self, at: Size) -> Str {
 
   span = @spans[at]
   @text[span.start + 1..span.start + span.size - 1]
+}
+
+// A near copy's sentence has words between its names, so a name that has those words is quoted too.
+// That goes for its ends as well: "Salt and" with "Pepper" would read as "Salt" with "and Pepper".
+pub fn Names.in_sentence(self, at: Size) -> Text {
+  name = @get(at)
+  spaced = " {name} "
+  has_separator = spaced.contains(" and ") or spaced.contains(" in place of ")
+  if has_separator or needs_quotes(name) { quoted(name) } else { name }
 }
 
 pub inline fn Names.width(self, at: Size) -> Size { @spans[at].width }
