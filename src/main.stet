@@ -38,6 +38,7 @@ data Find {
   top: Top = 10,               // how many communities to list, up to 1,000,000
   time_limit: Duration = 30s,  // cut the search short after this long
   max_steps: Steps?,           // cut it short after this many steps, which is repeatable
+  brief: Bool,                 // for a near copy of the community above, say only what differs
 }
 
 type Steps = Int where it >= 0, "can't be negative"
@@ -136,7 +137,7 @@ fn run_find(catalog: Catalog, request: Find, options: TankOptions) -> Exit {
   claim if fails BadInput(_) { find.largest never returned _ }
 
   // After a search, its own report is printed, and nothing before it.
-  claim before print_report(report, _, _) {
+  claim before print_report(report, _, _, _) {
     not print called and any find.largest returned found { identical(found, report) }
   }
 
@@ -178,8 +179,10 @@ fn run_search(catalog: Catalog, favorites: [Position], request: Find, census: Ce
   }
 
   // A signal still ends the program, but first the report has a while to say that it's cut short.
-  (_, received) =
-    sockets.until_signal([:int, :term, :hup], 5s, () => print_report(report, catalog, census))
+  (_, received) = sockets.until_signal([:int, :term, :hup], 5s, () => {
+    print_report(report, catalog, census, request.brief)
+  })
+
   if received is some(signal) { Signals.exit_with_signal(signal) }
 
   if report.cutoff is none { :done } else { :cut_short }
@@ -245,7 +248,7 @@ fn SpareBuffers.give_back(edit self, take buffer: List<u8>) {
   @buffers.push(buffer)
 }
 
-fn print_report(report: Report, catalog: Catalog, census: Census?) {
+fn print_report(report: Report, catalog: Catalog, census: Census?, is_brief: Bool) {
   // Whether the listing is short or long, the first thing printed says how the search ended.
   claim before print(text) { report.is_announced_by(text) or print returned _ }
   claim if succeeds {
@@ -260,7 +263,10 @@ fn print_report(report: Report, catalog: Catalog, census: Census?) {
   var listing = Listing.new(archives, report.largest.count)
   if listing.is_short() {
     var text = report.opening(census).into_bytes()
-    while listing.next(archives) is some(batch) { report.describe(batch, catalog, edit text) }
+    while listing.next(archives) is some(batch) {
+      report.describe(batch, catalog, is_brief, edit text)
+    }
+
     text.extend(ending_after(listing, report))
     return print(text)
   }
@@ -275,7 +281,7 @@ fn print_report(report: Report, catalog: Catalog, census: Census?) {
       (),
       batch => {
         var text = Spares.borrow()
-        report.describe(batch, catalog, edit text)
+        report.describe(batch, catalog, is_brief, edit text)
         (batch.rank, text)
       },
       (edit _, take described) => {

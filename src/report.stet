@@ -2,6 +2,7 @@
 import ./catalog { Catalog, Position }
 import ./listing { Batch }
 import ./names { Names }
+import ./near_copy { Difference }
 import ./ranking { Largest }
 import ./tally { max_top }
 import ./tank { Tank }
@@ -102,14 +103,22 @@ fn count_of(count: Int, one: Str, many: Str) -> Text {
   "{count.with_commas()} {if count == 1 { one } else { many }}"
 }
 
-// Checks each community of the batch, and adds their text.
-pub simd fn Report.describe(self, batch: Batch, catalog: Catalog, edit text: List<u8>) {
+// Checks each community of the batch, and adds their text. With `is_brief`, a near copy has a
+// sentence in place of its names.
+pub simd fn Report.describe(
+  self,
+  batch: Batch,
+  catalog: Catalog,
+  is_brief: Bool,
+  edit text: List<u8>,
+) {
   claim (old text).is_prefix_of(text)
 
   unpacked = batch.unpack(@largest.archives)
   communities = unpacked.in_order()
   size_phrase = ". {batch.size.with_commas()} species in "
-  var paragraph = Paragraph {}
+  above_batch = if is_brief { batch.members_above(@largest.archives) } else { [] }
+  var paragraph = Paragraph {}, last_in_full: [Position] = []
   text.reserve(communities.size * (batch.size * (catalog.names.mean_size() + 2) + line_width))
   for at, checked in tank.tanks_for(catalog, @favorites, communities) {
     water = checked else panic("the search found a group that isn't a community")
@@ -117,10 +126,25 @@ pub simd fn Report.describe(self, batch: Batch, catalog: Catalog, edit text: Lis
     text.extend_number(batch.rank + at + 1, 10)
     text.extend(size_phrase)
     add_water(edit text, water)
-    kept = if at == 0 { 0 } else { communities[at].common_prefix(communities[at - 1]).size }
-    paragraph.rewrite(catalog.names, communities[at], min(kept, batch.size - 1))
+
+    members = communities[at]
+    above = if at == 0 { above_batch[..] } else { communities[at - 1] }
+    if is_brief and near_copy.difference(members, above) is some(difference) {
+      add_sentence(edit text, catalog.names, batch.rank + at, difference)
+      continue
+    }
+
+    kept = members.common_prefix(last_in_full).size
+    paragraph.rewrite(catalog.names, members, min(kept, batch.size - 1))
     text.extend(paragraph.text)
+    last_in_full = members
   }
+}
+
+fn add_sentence(edit text: List<u8>, names: Names, number_above: Int, difference: Difference) {
+  added = difference.added.map(at => names.in_sentence(at)).join(" and ")
+  dropped = difference.dropped.map(at => names.in_sentence(at)).join(" and ")
+  text.extend("{line_break} Like {number_above}, with {added} in place of {dropped}.\n")
 }
 
 inline fn add_water(edit text: List<u8>, water: Tank) {

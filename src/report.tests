@@ -75,7 +75,7 @@ fn described(members: [Position], favorites: [Position]) -> Text? {
   tasks.isolated(() => {
     var listing = Listing.new(report.largest.archives, 1), text = List<u8>()
     while listing.next(report.largest.archives) is some(batch) {
-      report.describe(batch, three, edit text)
+      report.describe(batch, three, is_brief: false, edit text)
     }
 
     text.utf8_lossy()
