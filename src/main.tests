@@ -830,6 +830,78 @@ test "only find takes --brief, and its help says so" with scenarios {
   })
 }
 
+// Reads the names on each side of "in place of" as a user would, with no catalog to go by.
+fn read_sides(words: Str) -> List<List<Text>> {
+  var sides: List<List<Text>> = [[]], item = ""
+  for char in "{words} and ".chars {
+    item.push_char(char)
+    if item.starts_with(`"`) and item.count(`"`) % 2 == 1 { continue }
+
+    name = item.strip_suffix(" and ") else item.strip_suffix(" in place of ") else continue
+    sides[sides.size - 1].append(read_names(name))
+    if item.ends_with(" in place of ") { sides.push([]) }
+    item.clear()
+  }
+
+  sides
+}
+
+// Works out the near copies from the full output alone, and should share no code with the real
+// rule.
+fn expect_brief_form(full: Str, brief: Str) {
+  (blocks, brief_blocks) = (full.split_text("\n\n").list(), brief.split_text("\n\n").list())
+  expect brief_blocks.size == blocks.size
+
+  var above = List<Text>()
+  for number, block in blocks {
+    names = block.lines().filter_map(line => line.strip_prefix("   ")).flat_map(read_names)
+    added = names.filter(name => not above.has(name))
+    dropped = above.filter(name => not names.has(name))
+    if names.count(name => above.has(name)) >= 3 and added.size <= 2 and dropped.size <= 2 {
+      start = "{block.lines()[0]}\n   Like {number - 1}, with "
+      words = brief_blocks[number].strip_prefix(start)?.strip_suffix(".")
+      expect words.map(read_sides) == [added, dropped]
+    } else {
+      expect brief_blocks[number] == block
+    }
+
+    above = names
+  }
+}
+
+test "whatever the species are called, --brief reads back as the full list" (
+  seed: Int,
+  size: Few,
+  top: Few,
+  max_steps: Few?,
+) with scenarios {
+  pieces = ["and", "in place of", "in", "place of", "with", "a", "é.", ",", `"`]
+  var rng = random.new(seed), species = List<Species>()
+  for one in random_catalog(seed, size + 10, variety: 3).all_species() {
+    name = List.filled_by(rng.between(1, 4), _ => pieces[rng.below(pieces.size)]).join(" ")
+    if species.all(other => other.name != name) { species.push(Species { ..one, name }) }
+  }
+
+  var command = "find -c fish.csv --top {top + 1}"
+  if max_steps is some(steps) { command.add(" --max-steps {steps}") }
+  with_tool(() => {
+    write_file("fish.csv", catalog_of(species).to_csv())
+    (full, brief) = (run_command(command), run_command("{command} --brief"))
+    expect brief.exit_code == full.exit_code and brief.stderr == ""
+    expect_brief_form(full.stdout, brief.stdout)
+  })
+}
+
+test "a name that has \"and\" is quoted in a sentence, but not in a list" with scenarios {
+  with_tool(() => {
+    write_choices([fish_at("Black and Gold", 20, 21), fish_at("Tetra, neon", 22, 23)])
+    expect lines_of_names("find -c fish.csv --brief") == [
+      "Black and Gold, Glimmerfin, Sunskipper, Whiskerling",
+      `Like 1, with "Tetra, neon" in place of "Black and Gold".`,
+    ]
+  })
+}
+
 test "a reader that goes away ends the tool with 141" with scenarios {
   with_tool(() => {
     process = start_command("catalog -c small.csv")

@@ -31,8 +31,9 @@ check() {
 # With long names, even a list that's short enough to be printed at once overfills the pipe.
 "$PROGRAM" catalog | sed "2,\$s/,/ $(printf '%0200d' 0),/" > wordy.csv
 
-# These are a short list, a long one, and a long one from a search that's cut short.
-for options in '--top 500 -c wordy.csv' '--top 20000' '--top 20000 --max-steps 10000'; do
+# These are a short list, a long one, a long one from a search that's cut short, and a brief one.
+for options in '--top 500 -c wordy.csv' '--top 20000' '--top 20000 --max-steps 10000' \
+    '--top 20000 --brief'; do
   "$PROGRAM" find $options > whole || [ $? = 3 ]
   size=$(wc -c < whole)
   for signal in 1 2 15; do
