@@ -42,3 +42,43 @@ All of these were seen. Each is a gap that README.md or NOTES.md names, or could
 6. **Names that look the same can be different species.** `Neon Tetra` with a space and with a
    no-break space are both accepted, and so is a name that's just a zero-width space. In a list, the
    first two look alike and the last looks blank.
+
+## 2027-01-07, a second review, at 80a62c4
+No bug was found in the program. It looked where the first review didn't, whose six points stand.
+
+### What was tried
+- 610 generated catalogs of 1,023 to 8,000 species against a separate plain search, with `--top` up
+  to 20,000, a favorite, `--ph` and `--brief`. The lists, the counts of ties and a sample of the
+  headings matched. Another 111 were too slow or had too many ties to compare.
+- 691 searches stopped by `--max-steps` in their second half. Each said so, was in order with no
+  repeats, and was the same on two cores as on four.
+- Speed, on 1,500 varied catalogs of up to 3,000 species. Nine took over a second, and each of those
+  had over a million ties. Then 618 catalogs made mostly of rivals, under two sets of names (see 7).
+- Every reason that `explain` gives for 3,000 pairs, against README.md's rules and against `find`
+  with the two as favorites. Also 1,448 favorites at once.
+- Seven runs under Valgrind, which hides AVX-512. They printed the same bytes as without it.
+- Options on both sides of the command, empty values, and odd spellings of numbers and times. Odd
+  names through both CSV readers, repeated columns, old Mac line ends, UTF-16 and Latin-1. A catalog
+  through a link or a slow pipe, closed standard output, and limits on file size and open files.
+
+### For the owner to decide
+All of these were seen. They're numbered on from the first review's.
+
+7. **Among many rivals, the names can decide whether a search finishes.** Give every species the
+   same water and diet, herbivore. Take 500 territorial, short-finned ones for each zone and 500
+   nippy, long-finned ones, all with names that begin with M. Add five timid ones, which make the
+   one largest community. If those are `Z 0` to `Z 4`, `find --top 1` takes 0.01 s. If they're `A 0`
+   to `A 4`, it needs 48 s, so by default it's cut short and lists a community of four. With 250 of
+   each kind, it's 0.01 s against 5 s. It isn't counted as a bug, since the run says that it was cut
+   short, SPEC.md allows for enormous searches, and few real catalogs are nearly all rivals. But
+   README.md warns only of tens of thousands of rivals.
+8. **Counting the ties can take the whole time limit.** With 250 of each kind and no timid ones,
+   that catalog has just 1,000 species. `find` is cut short at 30 s, and needs 61 s to finish with
+   "Not listed: 3,906,249,990 more communities". Is an exact count worth that wait?
+9. **A misplaced `--with` is told to become its opposite.** `aquarium --with Tigerjib find` is
+   rightly refused, but with "unknown option --with. Did you mean --without?". Tank options may come
+   before the command, so it's an easy slip, and taking the advice leaves the favorite out.
+10. **A decimal comma can shift a row without a word.** With a last column `notes`, the row
+    `A,3,timid,omnivore,short,middle,fresh,22,26,5,5,7,8,10` was meant as pH 5.5 to 7 and 8 to 10
+    dGH, with no note. It's read as pH 5 and 7 to 8 dGH, with the note "10". That's legal CSV, as in
+    point 3, and it takes two slips that cancel out.
