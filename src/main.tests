@@ -60,6 +60,41 @@ test "a catalog that's missing or faulty is refused" with scenarios {
   })
 }
 
+// Writes four of the small catalog's species, which all get along, with a last column of notes.
+fn write_notes(notes: [Str; 4]) {
+  lines = small.lines()
+  rows = List.filled_by(4, at => "{lines[[1, 2, 3, 7][at]]},{notes[at]}\n")
+  write_file("fish.csv", "{lines[0]},notes\n{rows.join("")}")
+}
+
+test "two ditto marks that swallow a row are refused" with scenarios {
+  command = each("find", "catalog", "explain Glimmerfin Sunskipper")
+  with_tool(() => {
+    write_notes(["from the club auction", `"`, `"`, "shy"])
+    expect run_command("{command} -c fish.csv") == refusal(
+      "fish.csv: a stray quote may have swallowed a row: "
+        + "a cell with a line break and 13 or more commas begins on line 3"
+    )
+  })
+}
+
+test "a note can have a line break and 12 commas, or more on one line" with scenarios {
+  with_tool(() => {
+    letters = "a, b, c, d, e, f, g, h, i, j, k, l, m"
+    write_notes(["\"Plants:\n{letters}\"", "\"{letters}, n, o, p\"", `""""`, "shy"])
+    stdout = """
+      Search complete after 3 steps.
+
+      1. 4 species in fresh water at 23 to 24 °C, pH 6.5 to 7, 8 to 10 dGH
+         Glimmerfin, Stoneclinger, Sunskipper, Whiskerling
+
+      End of list: 1 community.
+
+      """
+    expect run_command("find -c fish.csv") == CommandResult { stdout }
+  })
+}
+
 // The number of steps depends on how the search is tuned, so most tests leave out the first line.
 fn completed_listing(arguments: Str) -> Text {
   result = run_command(arguments)
