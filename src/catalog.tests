@@ -1,3 +1,4 @@
+import random
 import ./samples { fish, random_catalog }
 import ./species { is_printable_name }
 
@@ -48,6 +49,54 @@ test "unknown columns are ignored wherever they are, and a known one can't be re
   extras.push(("{known[Int(repeat.0) % known.size]}", repeat.1))
   expect outcome(with_columns(extras), is_quick: true)
     == "two columns have the same name, on line 1"
+}
+
+// Each row has its note in the same place, and the first note is the heading.
+fn with_notes(notes: [Text], place: u8, line_end: Str) -> Text {
+  var text = ""
+  for at, note in notes {
+    line = if at == 0 { header } else { row.replace("Tetra", "Tetra {at}") }
+    var cells = line.trim().split(',').map(cell => "{cell}")
+    cells.insert(Int(place) % (cells.size + 1), note)
+    text.add("{cells.join(",")}{line_end}")
+  }
+
+  text
+}
+
+test "whatever quotes are typed in its notes, a catalog that's accepted has all of its species" (
+  drawn: [u8; 5],
+  place: u8,
+) {
+  typed = ["", "shy", `"`, `""`, `"shy`, `grows to 5"`, `"shy"`, "\"shy,\nhardy\""]
+  notes = drawn.map(which => "{typed[Int(which) % typed.size]}")
+  catalog = Catalog.from_csv(with_notes(notes, place, each("\n", "\r\n"))) catch _ { return }
+  expect catalog.size() == 4
+}
+
+test "a catalog is refused just if a cell has a line break and 13 commas, and is told where" (
+  seed: Int,
+  place: u8,
+) {
+  var rng = random.new(seed), notes = List<Text>(), line = 1, first_bad: Int? = none
+  pieces = [",", ",,,,", ",,,,,,", ", shy", `""`, "é", "\n", "\r\n", "\r"]
+  for _ in 0..4 {
+    note = List.filled_by(rng.below(9), _ => pieces[rng.below(pieces.size)]).join("")
+    if (note.has('\n') or note.has('\r')) and note.count(",") >= 13 {
+      first_bad = first_bad else line
+    }
+
+    notes.push("\"{note}\"")
+    line += 1 + note.count("\n")
+  }
+
+  text = "{each("", "\u{feff}")}{with_notes(notes, place, each("\n", "\r\n"))}"
+  answer = outcome(text, is_quick: true)
+  if first_bad is some(number) {
+    expect answer.starts_with("a stray quote") and answer.ends_with(" on line {number}")
+  } else {
+    expect answer.lines().size == 4
+  }
 }
 
 test "species are sorted and found by name, whatever its case" {
