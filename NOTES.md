@@ -25,6 +25,7 @@ With no tank option, every species in the catalog suits my tank.
     isn't too long, and I didn't leave it out.
 11. `find`, `explain` and `catalog` always agree on which species suit.
 12. With `--brief` I get the same communities, in the same order, under the same headings.
+13. A stray quote in a column of notes never makes a species vanish from a catalog that's accepted.
 
 ## Other rules
 - "The largest" means the first `--top` by size, even if they aren't all the same size, with a count
@@ -35,6 +36,8 @@ With no tank option, every species in the catalog suits my tank.
 - Names match whatever their case and any spaces around them. A name can't be blank or have control
   characters. "Alphabetical" means by the code points of the name in lower case, so É comes after Z.
 - The order of a catalog's rows changes nothing, and columns that aren't known are ignored.
+- A cell that may have swallowed a row is reported before any other mistake in the catalog, except a
+  quote that CSV doesn't allow, in that cell or before it. A lone CR in a cell is a line break too.
 - Naming a favorite twice is the same as naming it once. `explain` refuses one species named twice.
 - When favorites clash or don't suit, there's no "Species that suit this tank" line.
 - Tank options can come before the command or after it, like `--catalog`. If one other than

@@ -5,6 +5,7 @@ import ./names { Names }
 import ./niche { Niche, Niches }
 import ./simple_csv
 import ./species { Profile, Species }
+import ./stray_quotes
 
 // The species are in alphabetical order, and everything else refers to one by its position here.
 // That makes every result independent of the order of the file's rows.
@@ -104,6 +105,8 @@ pub fn Catalog.from_csv(text: Str) -> Catalog {
 }
 
 fn Catalog.from_any_csv(text: Str) -> Catalog {
+  stray_quotes.check(text)
+
   // Columns that aren't known are ignored, so it doesn't matter if those share a heading.
   rules = csv.HeaderRules { duplicate_names: if repeats_a_column(text) { :reject } else { :first } }
   options = csv.Options { header_rules: rules, max_row_bytes: text.size }

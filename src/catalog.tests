@@ -99,6 +99,16 @@ test "a catalog is refused just if a cell has a line break and 13 commas, and is
   }
 }
 
+test "a quote that CSV doesn't allow is still refused as that" {
+  (first, second, kind, line) = each(
+    (`grows to 5"`, `"`, csv.ErrorKind.bare_quote, 2),
+    (`"`, `"shy"`, csv.ErrorKind.text_after_quote, 3),
+    (`"`, "shy", csv.ErrorKind.unclosed_quote, 2),
+  )
+  expect outcome(with_notes(["notes", first, second], 13, "\n"), is_quick: true)
+    == "{csv.ParseError { line, kind }}"
+}
+
 test "species are sorted and found by name, whatever its case" {
   catalog = Catalog.of([fish("Zebra"), fish("Émeraude"), fish("angel"), fish("Barb")])
   expect catalog.all_species().map(one => "{one.name}") == ["angel", "Barb", "Zebra", "Émeraude"]
