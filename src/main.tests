@@ -284,6 +284,44 @@ test "whatever its species are called, a community can be read back, in order" (
   })
 }
 
+// Writes the small catalog with other names in place of its first ones, exactly as they're given.
+fn write_renamed(names: [Text]) {
+  var lines = small.lines().map(line => "{line}")
+  for at, name in names {
+    lines[at + 1] = name + lines[at + 1][lines[at + 1].find_or_end(',')..]
+  }
+
+  write_file("fish.csv", lines.join("\n"))
+}
+
+test "in a name, a no-break space is a space and a zero-width one is nothing" with scenarios {
+  with_tool(() => {
+    write_renamed(["Neon\u{a0}Tetra", "Neon Zebra", "\u{200b} Whisker\u{200b}ling"])
+    stdout = """
+      Search complete after 2 steps.
+
+      1. 4 species in fresh water at 23 to 24 °C, pH 6.5 to 7, 8 to 10 dGH
+         Neon Tetra, Neon Zebra, Stoneclinger, Whiskerling
+
+      End of list: 1 community.
+
+      """
+    expect run_command("find -c fish.csv --with 'Neon Tetra' --with 'neon\u{a0}zebra\u{200b}'")
+      == CommandResult { stdout }
+  })
+}
+
+test "a name that only looks new, or only looks like a name, is refused" with scenarios {
+  with_tool(() => {
+    write_renamed(["Neon Tetra", "Neon\u{a0}Tetra"])
+    expect run_command("catalog -c fish.csv")
+      == refusal("fish.csv: more than one species is named \"Neon Tetra\"")
+    write_renamed(["Glimmerfin", "\u{200b}"])
+    expect run_command("find -c fish.csv")
+      == refusal("fish.csv: name: can't be blank or have control characters, on line 3")
+  })
+}
+
 test "favorites that clash are explained" with scenarios {
   with_tool(() => {
     stdout = """
