@@ -322,6 +322,45 @@ test "a name that only looks new, or only looks like a name, is refused" with sc
   })
 }
 
+// Returns a name that looks the same.
+fn disguised(name: Str, edit rng: random.Rng) -> Text {
+  var text = "\u{200b}".repeat(rng.below(2))
+  for char in name.chars {
+    text.push_char(if char == ' ' and rng.chance(0.5) { '\u{a0}' } else { char })
+    text.add("\u{200b}".repeat(rng.below(2) * rng.below(3)))
+  }
+
+  text
+}
+
+fn answers_about(names: [Text], asked: [Text]) -> List<CommandResult> {
+  write_renamed(names)
+  [
+    "catalog --without '{asked[0]}'",
+    "find --with '{asked[1]}'",
+    "explain '{asked[0]}' '{asked[2]}'",
+  ].map(command => run_command("{command} -c fish.csv"))
+}
+
+test "no answer or refusal changes if names are swapped for ones that look the same" (seed: Int)
+    with scenarios {
+  // These make some twins and blanks. A name in quotes takes the file to the full CSV reader.
+  pieces = [" ", "a b", "A B", "Neon Tetra", " and ", "e\u{301}", "é"]
+  quote = each("", `"`)
+  var rng = random.new(seed)
+  names = List.filled_by(4, _ => {
+    List.filled_by(rng.between(1, 4), _ => pieces[rng.below(pieces.size)]).join("")
+  })
+
+  // The first name that's asked about isn't always in the catalog.
+  asked = [names[3 * rng.below(2)], names[1], names[2]]
+  cells = names[..3].map(name => "{quote}{disguised(name, edit rng)}{quote}")
+  typed = asked.map(name => disguised(name, edit rng))
+  with_tool(() => {
+    expect answers_about(cells, typed) == answers_about(names[..3], asked)
+  })
+}
+
 test "favorites that clash are explained" with scenarios {
   with_tool(() => {
     stdout = """
