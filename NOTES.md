@@ -26,6 +26,8 @@ With no tank option, every species in the catalog suits my tank.
 11. `find`, `explain` and `catalog` always agree on which species suit.
 12. With `--brief` I get the same communities, in the same order, under the same headings.
 13. A stray quote in a column of notes never makes a species vanish from a catalog that's accepted.
+14. No two species in an accepted catalog differ only by no-break or zero-width spaces: that is, by
+    a no-break space in place of an ordinary one, or by a zero-width space anywhere.
 
 ## Other rules
 - "The largest" means the first `--top` by size, even if they aren't all the same size, with a count

@@ -4,7 +4,7 @@ import unicode
 import ./names { Names }
 import ./niche { Niche, Niches }
 import ./simple_csv
-import ./species { Profile, Species }
+import ./species { Profile, Species, has_odd_spaces, with_plain_spaces }
 import ./stray_quotes
 
 // The species are in alphabetical order, and everything else refers to one by its position here.
@@ -28,6 +28,15 @@ pub fn Catalog.of(species: [Species]) -> Catalog {
 }
 
 fn Catalog.of_rows(names: [Str], unsorted: [Profile]) -> Catalog {
+  require names.size == unsorted.size
+
+  if not names.any(has_odd_spaces) { return Catalog.of_plain_rows(names, unsorted) }
+
+  plain = names.map(with_plain_spaces)
+  Catalog.of_plain_rows(plain.map(name => unicode.trim(name)), unsorted)
+}
+
+fn Catalog.of_plain_rows(names: [Str], unsorted: [Profile]) -> Catalog {
   require names.size == unsorted.size
 
   order = alphabetical_order(names)

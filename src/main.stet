@@ -11,6 +11,7 @@ import ./find
 import ./invented
 import ./listing { Listing }
 import ./report { Census, Report }
+import ./species
 import ./suitability { MyTank }
 import ./tally { Top }
 import ./tank_options { TankOptions }
@@ -228,7 +229,8 @@ fn read_catalog(file: cli.File) -> Catalog {
   Catalog.from_csv(text) catch e { fail BadInput { message: "{file}: {e}" } }
 }
 
-fn look_up(catalog: Catalog, name: Str) -> Position {
+fn look_up(catalog: Catalog, typed: Str) -> Position {
+  name = species.with_plain_spaces(typed)
   catalog.find(name) else fail BadInput { message: "the catalog has no species named \"{name}\"" }
 }
 

@@ -1,6 +1,5 @@
 // What a catalog knows about one species of fish.
 import csv
-import unicode
 
 pub type Name = Text where is_printable_name(it), "can't be blank or have control characters"
 
@@ -38,8 +37,17 @@ pub data Species {
 pub Species is csv.Csv
 
 pub fn is_printable_name(name: Str) -> Bool {
-  not unicode.trim(name).is_empty() and not name.chars.any(char => char.is_unsafe_to_print())
+  name.chars.any(char => not char.is_space() and char != '\u{200b}')
+    and not name.chars.any(char => char.is_unsafe_to_print())
 }
+
+// A name that's pasted from a web page may have no-break spaces (U+00A0) or zero-width ones
+// (U+200B), which nobody can see or would type.
+pub fn has_odd_spaces(name: Str) -> Bool {
+  not name.is_ascii() and (name.contains("\u{a0}") or name.contains("\u{200b}"))
+}
+
+pub fn with_plain_spaces(name: Str) -> Text { name.replace("\u{a0}", " ").replace("\u{200b}", "") }
 
 // All of a species but its name, packed small. Its numbers are in tenths, and within the same
 // limits as a species'.
