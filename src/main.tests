@@ -186,6 +186,13 @@ test "every command's help gives the tank options, and the main help's example w
   })
 }
 
+test "--with before the command is told where it goes, and not to become --without" with scenarios {
+  with_tool(() => {
+    expect run_command("--with Tigerjib find -c small.csv")
+      == refusal(`--with is an option of find, and goes after "find" (see --help)`)
+  })
+}
+
 test "every community has the favorites" with scenarios {
   with_tool(() => {
     expect completed_listing("find -c small.csv -w tigerjib -w Whiskerling -w TIGERJIB") == """
@@ -938,7 +945,7 @@ test "only find takes --brief, and its help says so" with scenarios {
   with_tool(() => {
     expect run_command("find --help").stdout.contains("\n  --brief ")
     expect run_command("{each("catalog", "explain Tigerjib Gulpmaw")} -c small.csv --brief")
-      == refusal("unknown option --brief (see --help)")
+      == refusal(`--brief is an option of find, and goes after "find" (see --help)`)
   })
 }
 
