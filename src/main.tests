@@ -193,6 +193,40 @@ test "--with before the command is told where it goes, and not to become --witho
   })
 }
 
+fn options_in_help(command: Str) -> List<Text> {
+  help = run_command("{command} --help").stdout
+  rows = help.lines().filter(line => line.starts_with("  -"))
+  rows
+    .flat_map(line => line.trim().cut_text("  ").0.words().map(word => "{word.trim_suffix(",")}"))
+    .filter(word => word.starts_with("-"))
+}
+
+test "each option that only find's help gives is told where it goes, wherever else it's put"
+    with scenarios {
+  place = each("_", "_ find", "--temp 25 _ find", "_ catalog", "catalog _", "explain A _ B")
+  with_tool(() => {
+    common = options_in_help("")
+    own = options_in_help("find").filter(option => not common.has(option))
+    expect own.has("--with") and own.has("-w")
+    for option in own {
+      for value in ["", " 5", if option.starts_with("--") { "=5" } else { "5" }] {
+        expect run_command(place.replace("_", "{option}{value}"))
+          == refusal("{option} is an option of find, and goes after \"find\" (see --help)")
+      }
+    }
+  })
+}
+
+test "an option that no command has is still unknown" with scenarios {
+  with_tool(() => {
+    expect run_command("-x find") == refusal("unknown option -x (see --help)")
+    expect run_command("catalog --favorites A")
+      == refusal("unknown option --favorites (see --help)")
+    expect run_command("find --wit A")
+      == refusal("unknown option --wit. Did you mean --with? (see --help)")
+  })
+}
+
 test "every community has the favorites" with scenarios {
   with_tool(() => {
     expect completed_listing("find -c small.csv -w tigerjib -w Whiskerling -w TIGERJIB") == """
