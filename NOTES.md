@@ -44,6 +44,8 @@ With no tank option, every species in the catalog suits my tank.
 - When favorites clash or don't suit, there's no "Species that suit this tank" line.
 - Tank options can come before the command or after it, like `--catalog`. If one other than
   `--without` is given twice, the last counts, as with `--top`.
+- One of `find`'s own options is refused before the command or with another. The message names it as
+  it was typed, long or short, says that it goes after "find", and suggests no other option.
 - A mistake in the command line, such as a backward range, is refused before the catalog is read.
   Next comes an unknown name, with those of `--without` last, and then anything else.
 - A species that gets along with no other is a community by itself. An empty catalog has none.

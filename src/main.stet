@@ -105,7 +105,21 @@ fn refuse(mistake: cli.Error) -> u8 {
     return complain(:bad_input, "--top: must be at most 1,000,000, and at least 1 (see --help)")
   }
 
+  // cli would suggest the nearest name that's allowed here, which for --with is its opposite.
+  option = "{mistake.name}"
+  if mistake.reason is :unknown_option and is_option_of_find(option) {
+    return complain(
+      :bad_input,
+      "{option} is an option of find, and goes after \"find\" (see --help)",
+    )
+  }
+
   cli.report(mistake)
+}
+
+fn is_option_of_find(name: Str) -> Bool {
+  _ = cli.parse<Find>("aquarium", [name]) catch e { return e.reason is :missing_value }
+  name != "--"  // That's the unknown name in --=x, and by itself it just ends the options.
 }
 
 fn complain(exit: Exit, message: Str) -> u8 {

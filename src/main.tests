@@ -219,6 +219,7 @@ test "each option that only find's help gives is told where it goes, wherever el
 
 test "an option that no command has is still unknown" with scenarios {
   with_tool(() => {
+    expect run_command("--=x find") == refusal("unknown option -- (see --help)")
     expect run_command("-x find") == refusal("unknown option -x (see --help)")
     expect run_command("catalog --favorites A")
       == refusal("unknown option --favorites (see --help)")
