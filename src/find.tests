@@ -14,7 +14,8 @@ test "every request to stop cuts a search short, and its report says so at both 
   report = search_built_in()
 
   cause = if signal is :int { "Ctrl-C" } else { "a signal" }
-  expect report.opening() == "Search CUT SHORT by {cause} after 0 steps.\nNo community was found.\n"
+  expect report.opening() == "Search CUT SHORT by {cause} after 0 steps.\n"
+  expect report.largest.count == 1
   expect report.ending() == """
 
     The search was cut short, so it may have missed larger or equal communities.

@@ -469,12 +469,14 @@ test "a long listing that's cut short says so at both ends" with scenarios {
   })
 }
 
-test "a search that has no time or no steps says so" with scenarios {
+test "a search that has no time or no steps says so, and still lists a community" with scenarios {
   (limit, option, zero) = each(("time", "--time-limit", "0s"), ("step", "--max-steps", "0"))
   with_tool(() => {
     stdout = """
       Search CUT SHORT by the {limit} limit after 0 steps.
-      No community was found.
+
+      1. 3 species in fresh water at 23 to 27 °C, pH 6.5 to 7.5, 6 to 15 dGH
+         Barkrasper, Sunskipper, Whiskerling
 
       The search was cut short, so it may have missed larger or equal communities.
       Raise {option}, or narrow the search with --with.
@@ -482,6 +484,44 @@ test "a search that has no time or no steps says so" with scenarios {
       """
     expect run_command("find -c small.csv {option} {zero}")
       == CommandResult { exit_code: 3, stdout }
+  })
+}
+
+test "a search that's nearly done, but has found nothing, lists a community" with scenarios {
+  with_tool(() => {
+    stdout = """
+      Search CUT SHORT by the step limit after 1,400 steps.
+
+      1. 20 species in fresh water at 22 °C, pH 7.2, 11 dGH
+         Amber Barkrasper, Amber Tigerjib, Amber Torrentbarb, Azure Bubblewright,
+         Dappled Tigerjib, Dappled Torrentbarb, Ghost Torrentbarb, Gilded Tigerjib,
+         Gilded Torrentbarb, Indigo Tigerjib, Ivory Bubblewright, Ivory Tigerjib,
+         Marbled Tigerjib, Painted Tigerjib, Saffron Rillminnow, Scarlet Tigerjib,
+         Silver Shellsitter, Silver Tigerjib, Twilight Tigerjib, Velvet Torrentbarb
+
+      The search was cut short, so it may have missed larger or equal communities.
+      Raise --max-steps, or narrow the search with --with.
+
+      """
+    expect run_command("find --max-steps 1400") == CommandResult { exit_code: 3, stdout }
+  })
+}
+
+test "that community has the favorites, and only species that suit" with scenarios {
+  with_tool(() => {
+    stdout = """
+      Search CUT SHORT by the step limit after 1 step.
+      Species that suit this tank: 6 of 8.
+
+      1. 2 species in fresh water at 23 to 27 °C, pH 6 to 7.5, 4 to 12 dGH
+         Tigerjib, Whiskerling
+
+      The search was cut short, so it may have missed larger or equal communities.
+      Raise --max-steps, or narrow the search with --with.
+
+      """
+    options = "--with Tigerjib --max-steps 1 --temp 24 --without Barkrasper"
+    expect run_command("find -c small.csv {options}") == CommandResult { exit_code: 3, stdout }
   })
 }
 
