@@ -26,6 +26,11 @@ pub fn largest(catalog: Catalog, favorites: [Position], top: Top, limits: Limits
     any Search.finish(search) returned _ { search.is_complete() == (result.cutoff is none) }
   }
 
+  // However soon it's cut short, there's something to list.
+  claim if succeeds {
+    result.cutoff is none or catalog.size() == 0 or result.largest.count > 0
+  }
+
   claim before Search.finish(search) { has_missed_nothing(search, catalog, favorites, top) }
 
   pairs = clashing_pairs(catalog, favorites)

@@ -1,6 +1,8 @@
 import tasks
 import unix
+import /test/plain
 import ./invented
+import ./samples { answer_of, pairs_of, random_catalog }
 
 with Signals = sockets.FakeSignals.new()
 
@@ -33,4 +35,31 @@ test "a signal that's sent twice at once stops only the search, and a later one 
 
   (_, received) = sockets.until_signal([signal], 5s, () => tasks.sleep(1s))
   expect (received is not none) == (gap == 300ms)
+}
+
+type Few = Int where 0 <= it <= 30
+
+test "wherever a search is cut short, it lists real communities, and at first the alphabetical one" (
+  seed: Int,
+  size: Few,
+  wishes: [Few?; 3],
+) {
+  catalog = random_catalog(seed, size + 1)
+  pairs = pairs_of(catalog)
+  favorites = plain.add_each_that_fits(pairs, [], wishes.filter_map(at => (try at) % pairs.size))
+  real = plain.largest(pairs, top: Int.max_value(), favorites).communities
+  first = plain.add_each_that_fits(pairs, favorites, List.filled_by(pairs.size, at => Size(at)))
+
+  for steps in 0..Int.max_value() {
+    limits = Limits { max_steps: steps, time: 30s }
+    report = largest(catalog, favorites.map(at => Position(at)), top: 3, limits)
+    if report.cutoff is none { break }
+
+    answer = answer_of(report.largest)
+    expect report.steps == steps and not answer.communities.is_empty()
+    expect answer.communities.all(community => real.has(community))
+    if steps == 0 {
+      expect answer == plain.Answer { communities: [first.sorted()], unlisted_ties: 0 }
+    }
+  }
 }

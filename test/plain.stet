@@ -56,4 +56,14 @@ fn grow(
   }
 }
 
+// Goes through the others in order, and adds each that gets along with all so far.
+pub fn add_each_that_fits(pairs: Pairs, start: [Size], others: [Size]) -> List<Size> {
+  var group = copy start
+  for other in others {
+    if group.all(member => are_mates(pairs, member, other)) { group.push(other) }
+  }
+
+  group
+}
+
 fn are_mates(pairs: Pairs, a: Size, b: Size) -> Bool { a != b and pairs[a][b] }
