@@ -28,6 +28,8 @@ With no tank option, every species in the catalog suits my tank.
 13. A stray quote in a column of notes never makes a species vanish from a catalog that's accepted.
 14. No two species in an accepted catalog differ only by no-break or zero-width spaces: that is, by
     a no-break space in place of an ordinary one, or by a zero-width space anywhere.
+15. A search that's cut short lists at least one real community, whenever there is one with my
+    favorites.
 
 ## Other rules
 - "The largest" means the first `--top` by size, even if they aren't all the same size, with a count
@@ -52,8 +54,9 @@ With no tank option, every species in the catalog suits my tank.
 - A step looks at one region of the search, or one partial community. A step limit gives the same
   output on every run, on any number of cores, and a search that needs exactly that many steps is
   complete. The count isn't comparable between versions of the program.
-- The search narrows down where the largest communities are before it finds any, so one that's cut
-  short very early may list none.
+- The search narrows down where the largest communities are before it finds any, so even one
+  that's nearly done may have found none. The community that's listed then takes no steps, has no
+  "Not listed" line, and may be larger than those that a few more steps would find.
 - The time limit covers the search alone, and is looked at between rounds, which usually take under
   a millisecond. It leaves out reading and indexing the catalog and picking the species that suit
   beforehand, and checking and printing the communities afterward.

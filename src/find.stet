@@ -4,6 +4,8 @@ import tasks
 import ./catalog { Catalog, Position }
 import ./compatibility { gets_along }
 import ./groups { Group }
+import ./niche
+import ./ranking { Largest }
 import ./report { Cutoff, Report }
 import ./search { Search, Tuning }
 import ./tally { Top }
@@ -41,7 +43,30 @@ pub fn largest(catalog: Catalog, favorites: [Position], top: Top, limits: Limits
     sockets.receive_signals([:int, :term, :hup], signals => run(edit search, limits, signals))
 
   proof search_misses_nothing(search, catalog, favorites, top)
-  Report { cutoff, steps: search.steps(), favorites, largest: search.finish() }
+  steps = search.steps()
+  var best = search.finish()
+  if cutoff is not none and best.count == 0 and catalog.size() > 0 {
+    best = Largest.only(first_community(catalog, favorites), catalog.size())
+  }
+
+  Report { cutoff, steps, favorites, largest: best }
+}
+
+// Begins with the favorites, and adds in alphabetical order each species that gets along with all
+// so far. The members come out in that order too.
+fn first_community(catalog: Catalog, favorites: [Position]) -> List<Position> {
+  niches = catalog.niches.each
+  var shared = niche.vacant, members = List<Position>()
+  for favorite in favorites { shared = shared.joined(niches[favorite]) }
+
+  for at, own in niches {
+    if own.fits(shared) or favorites.has(Position(at)) {
+      members.push(Position(at))
+      shared = shared.joined(own)
+    }
+  }
+
+  members
 }
 
 // Unless it has found `top` groups that are larger, a search has found no community twice, and one

@@ -129,3 +129,10 @@ pub fn Largest.of(take rankings: List<Ranking>) -> Largest {
   count = min(total.count, total.top)
   Largest { archives, count, unlisted_ties: total.count - count, tie_size: total.min_size }
 }
+
+pub fn Largest.only(members: [Position], species_count: Size) -> Largest {
+  var ranking = Ranking.new(1, species_count), trail = Trail.new()
+  for member in members { trail.push(member) }
+  ranking.offer(edit trail)
+  Largest { archives: [take ranking.archive], count: 1, unlisted_ties: 0, tie_size: members.size }
+}
