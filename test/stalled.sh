@@ -1,6 +1,6 @@
 #!/bin/sh
-# Stops the built program, $PROGRAM, when it can't close its list. It ends by that signal within 5 s,
-# with at most one line on standard error.
+# Stops the built program, $PROGRAM, when it can't close its list, since its reader has stalled or
+# it's busy. It ends by that signal after about 5 s at most, with at most one line on standard error.
 set -eu
 
 fail() {
@@ -28,5 +28,59 @@ check() {
   [ $took -le 5300 ] || fail "it took $took ms"
 }
 
-name=pager options='--top 100000' signal=2
-check
+# A reader that comes back after 3 s still gets the list's last line.
+check_late_reader() {
+  mkfifo late.pipe
+  "$PROGRAM" find $options > late.pipe 2> /dev/null &
+  { head -c 1; sleep 0.5; kill -$signal $!; sleep 3; cat; } < late.pipe > late.out
+  tail -n 1 late.out | grep -q '^The list was CUT SHORT' || fail "the list wasn't closed"
+}
+
+# A second Ctrl-C ends it at once, and one that was ignored from the start changes nothing.
+check_other_interrupts() {
+  mkfifo twice.pipe
+  env --default-signal "$PROGRAM" find $options > twice.pipe 2> twice.err &
+  { head -c 1; kill -INT $!; sleep 1; kill -INT $!; sleep 1; cat; } < twice.pipe > twice.out
+  if grep -q 'CUT SHORT' twice.out || [ -s twice.err ]; then fail "a second one didn't end it"; fi
+
+  mkfifo ignored.pipe
+  env --ignore-signal=INT "$PROGRAM" find $options > ignored.pipe &
+  { head -c 1; kill -INT $!; sleep 1; cat; } < ignored.pipe > ignored.out
+  tail -n 1 ignored.out | grep -q '^End of list' || fail "it wasn't ignored"
+}
+
+# With long names, even a list that's short enough to be printed at once overfills the pipe.
+"$PROGRAM" catalog | sed "2,\$s/,/ $(printf '%0200d' 0),/" > wordy.csv
+
+# A million communities of 5,003 species tie, so it's busy sorting them long after its first line.
+head -n 1 wordy.csv > ties.csv
+awk 'BEGIN {
+  split("top middle bottom", zones)
+  row = "%s %d,5,%s,herbivore,short,%s,fresh,22,26,6,8,4,12\n"
+  for (i = 0; i < 5000; i++) printf row, "any", i, "peaceful", "top"
+  for (i = 0; i < 300; i++) printf row, "rival", i, "territorial", zones[i % 3 + 1]
+}' >> ties.csv
+
+# They mostly wait, so they run side by side. On one core, any work or write holds up all the rest.
+checks= name=0
+start_check() {
+  name=$((name + 1))
+  "$@" &
+  checks="$checks $!"
+}
+
+for options in '--top 100000' '--top 500 -c wordy.csv' '--top 20000 --max-steps 10000'; do
+  for signal in 1 2 15; do start_check check; done
+done
+
+options='--top 100000' signal=15
+start_check check_late_reader
+signal=2
+start_check check_other_interrupts
+
+export STET_CORES=1
+for options in '--top 100000' '--top 1000000 -c ties.csv'; do start_check check; done
+
+failures=0
+for pid in $checks; do wait $pid || failures=$((failures + 1)); done
+[ $failures = 0 ]
