@@ -62,7 +62,7 @@ With no tank option, every species in the catalog suits my tank.
   beforehand, and checking and printing the communities afterward.
 - A step needn't stop partway, for the time limit or for a signal.
 - Ctrl-C, SIGTERM or SIGHUP before the search ends the program with nothing printed. Once it's
-  printing, any of the three gives it 5 s to close the list, and a second Ctrl-C ends it at once.
+  printing, any of the three gives it 4.5 s to close the list, and a second Ctrl-C ends it at once.
 - Signals that come within 0.1 s of the one that cuts a search short count as that one, since
   `timeout` sends two. A signal in the search's last round changes nothing, since the search stops
   there anyway. Nor does SIGHUP under `nohup`, but Ctrl-C and SIGTERM cut a search short even if the

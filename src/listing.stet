@@ -82,14 +82,15 @@ pub fn Listing.new(
 // Says whether it's too short to be worth starting threads for.
 pub fn Listing.is_short(self) -> Bool { @count <= 2 * @batch_members / @size }
 
-// This leaves most of the sorting to `Batch.unpack`, which other cores can do.
-pub fn Listing.next(edit self, archives: [Archive]) -> Batch? {
+// This leaves most of the sorting to `Batch.unpack`, which other cores can do. But many large ties
+// can still take minutes, so it calls `pause` every few milliseconds while it sorts those.
+pub fn Listing.next(edit self, archives: [Archive], pause: fn() = carry_on) -> Batch? {
   if @rank == @count { return none }
 
   previous = Tail { size: @size, references: copy @references[@at - @tail_count..@at] }
   while @at == @references.size { @load_next_size(archives) }
 
-  count = @prepare_batch(archives)
+  count = @prepare_batch(archives, pause)
   references = copy @references[@at..@at + count]
   last_key = key_of(references[count - 1])
   @tail_count = count - references.partition_point(other => key_of(other) < last_key)
@@ -100,9 +101,11 @@ pub fn Listing.next(edit self, archives: [Archive]) -> Batch? {
   batch
 }
 
+pub fn carry_on() {}
+
 // Returns how many communities go in the next batch. Those with equal keys go in the same one, so
 // if there are too many of them, they're given keys that tell them apart.
-fn Listing.prepare_batch(edit self, archives: [Archive]) -> Size {
+fn Listing.prepare_batch(edit self, archives: [Archive], pause: fn()) -> Size {
   left = @count - @rank
   wanted = min(max(@batch_members / @size / lanes, 1) * lanes, left)
   while @run_ends.last() == @at { _ = @run_ends.pop() }
@@ -117,7 +120,7 @@ fn Listing.prepare_batch(edit self, archives: [Archive]) -> Size {
     if ties_start > 0 { return ties_start }
 
     sample_size = max(@sample_members / @size, min_unpacked)
-    sort_by_sample(edit run[..ties_end], @size, archives, sample_size)
+    sort_by_sample(edit run[..ties_end], @size, archives, sample_size, pause)
     @run_ends.push(@at + ties_end)
   }
 }
@@ -136,7 +139,13 @@ fn Listing.load_next_size(edit self, archives: [Archive]) {
 
 // Gives communities new keys, and sorts them by those. There may be too many to unpack together, so
 // a key is a place in a sorted sample of them: odd for one of the sample, and even for the gaps.
-fn sort_by_sample(edit run: [Reference], size: Size, archives: [Archive], sample_size: Size) {
+fn sort_by_sample(
+  edit run: [Reference],
+  size: Size,
+  archives: [Archive],
+  sample_size: Size,
+  pause: fn(),
+) {
   count = min(sample_size, run.size)
   for at in 0..count { run.swap(at, at * run.size / count) }
 
@@ -145,6 +154,7 @@ fn sort_by_sample(edit run: [Reference], size: Size, archives: [Archive], sample
 
   landmarks = sample.in_order()
   for start in count..run.size by count {
+    pause()
     edit part = run[start..min(start + count, run.size)]
     members = members_of(part, size, archives)
     for at, edit reference in part {

@@ -6,6 +6,7 @@ import sockets
 import system
 import tasks
 import ./catalog { Catalog, Position }
+import ./closing { Watch }
 import ./explanation
 import ./find
 import ./invented
@@ -152,7 +153,7 @@ fn run_find(catalog: Catalog, request: Find, options: TankOptions) -> Exit {
   claim if fails BadInput(_) { find.largest never returned _ }
 
   // After a search, its own report is printed, and nothing before it.
-  claim before print_report(report, _, _, _) {
+  claim before print_report(report, _, _, _, _) {
     not print called and any find.largest returned found { identical(found, report) }
   }
 
@@ -194,11 +195,7 @@ fn run_search(catalog: Catalog, favorites: [Position], request: Find, census: Ce
   }
 
   // A signal still ends the program, but first the report has a while to say that it's cut short.
-  (_, received) = sockets.until_signal([:int, :term, :hup], 5s, () => {
-    print_report(report, catalog, census, request.brief)
-  })
-
-  if received is some(signal) { Signals.exit_with_signal(signal) }
+  closing.with_time_to_close(watch => print_report(report, catalog, census, request.brief, watch))
 
   if report.cutoff is none { :done } else { :cut_short }
 }
@@ -264,7 +261,7 @@ fn SpareBuffers.give_back(edit self, take buffer: List<u8>) {
   @buffers.push(buffer)
 }
 
-fn print_report(report: Report, catalog: Catalog, census: Census?, is_brief: Bool) {
+fn print_report(report: Report, catalog: Catalog, census: Census?, is_brief: Bool, watch: Watch) {
   // Whether the listing is short or long, the first thing printed says how the search ended.
   claim before print(text) { report.is_announced_by(text) or print returned _ }
   claim if succeeds {
@@ -292,7 +289,7 @@ fn print_report(report: Report, catalog: Catalog, census: Census?, is_brief: Boo
   with Spares = SpareBuffers {} {
     (_, finished) = cores.fold_stream(
       listing,
-      (edit source) => source.next(archives),
+      (edit source) => source.next(archives, pause: () => { _ = tasks.yield_now() }),
       :in_order,
       (),
       batch => {
@@ -302,7 +299,7 @@ fn print_report(report: Report, catalog: Catalog, census: Census?, is_brief: Boo
       },
       (edit _, take described) => {
         (rank, text) = take described
-        if not tasks.yield_now() {
+        if watch.has_seen_signal() {
           print(report.broken_off(listed: rank))
           fail OutputLost { message: "the output is incomplete: a signal stopped it" }
         }
@@ -321,8 +318,9 @@ fn ending_after(listing: Listing, report: Report) -> Text {
   report.ending()
 }
 
+// It waits for a slow reader without blocking, so that a signal can still end the program cleanly.
 fn print(text: [u8]) {
-  io.with_stdout(add => add(text)) catch e {
+  io.write_stdout(text) catch e {
     // A reader such as `head` has had enough. While signals are caught, that isn't fatal by itself.
     if e.reason is :closed {
       Signals.exit_with_signal(:pipe)
