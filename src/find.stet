@@ -1,10 +1,12 @@
 // The `find` command: runs the search on a catalog.
+part proofs/find
+
 import sockets
 import tasks
 import ./catalog { Catalog, Position }
 import ./compatibility { gets_along }
 import ./groups { Group }
-import ./niche
+import ./niche { Niche }
 import ./ranking { Largest }
 import ./report { Cutoff, Report }
 import ./search { Search, Tuning }
@@ -55,17 +57,34 @@ pub fn largest(catalog: Catalog, favorites: [Position], top: Top, limits: Limits
 // Begins with the favorites, and adds in alphabetical order each species that gets along with all
 // so far. The members come out in that order too.
 fn first_community(catalog: Catalog, favorites: [Position]) -> List<Position> {
+  proved require catalog.size() > 0, are_at_peace(catalog, favorites)
+  claim tank.is_community(catalog, favorites, result)
+  claim skips_only_clashes(catalog, favorites, result, catalog.size())
+
   niches = catalog.niches.each
   var shared = niche.vacant, members = List<Position>()
-  for favorite in favorites { shared = shared.joined(niches[favorite]) }
+  for done, favorite in favorites {
+    invariant shared.is_joint_of(niches, favorites[..done])
 
+    own = niches[favorite]
+    proof shared.joins_next(niches, favorites, done)
+    shared = shared.joined(own)
+  }
+
+  proof favorites_make_niche(shared, catalog, favorites)
   for at, own in niches {
-    if own.fits(shared) or favorites.has(Position(at)) {
-      members.push(Position(at))
+    invariant is_niche_of(shared, catalog, favorites, members)
+    invariant is_chosen_up_to(catalog, favorites, members, at)
+
+    position = Position(at)
+    proof next_is_judged(shared, catalog, favorites, members, position)
+    if own.fits(shared) or favorites.has(position) {
+      members.push(position)
       shared = shared.joined(own)
     }
   }
 
+  proof all_are_judged(catalog, favorites, members)
   members
 }
 
@@ -132,9 +151,27 @@ fn run(edit search: Search, limits: Limits, signals: sockets.SignalQueue) -> Cut
 }
 
 pub fn clashing_pairs(catalog: Catalog, group: [Position]) -> List<(Position, Position)> {
+  claim if result.is_empty() { are_at_peace(catalog, group) }
+
   var pairs = List<(Position, Position)>()
   for at, a in group {
-    for b in group[at + 1..] {
+    invariant if pairs.is_empty() {
+      every i in 0..at {
+        every j in i + 1..group.size {
+          are_friends(catalog, group[i], group[j]) and are_friends(catalog, group[j], group[i])
+        }
+      }
+    }
+
+    spec before = pairs.size
+    for done, b in group[at + 1..] {
+      invariant pairs.size >= before
+      invariant if pairs.is_empty() {
+        every j in at + 1..at + 1 + done {
+          are_friends(catalog, a, group[j]) and are_friends(catalog, group[j], a)
+        }
+      }
+
       if not gets_along(catalog.species(a), catalog.species(b)) { pairs.push((a, b)) }
     }
   }

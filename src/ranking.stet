@@ -120,6 +120,8 @@ pub data Largest { archives: List<Archive>, count: Int, unlisted_ties: Int, tie_
 
 // The rankings are of different communities, for the same `top`.
 pub fn Largest.of(take rankings: List<Ranking>) -> Largest {
+  claim result.count >= 0
+
   var total = Tally.new(rankings[0].tally.top), archives = List<Archive>()
   for one in take rankings {
     total.include(one.tally)
@@ -131,6 +133,8 @@ pub fn Largest.of(take rankings: List<Ranking>) -> Largest {
 }
 
 pub fn Largest.only(members: [Position], species_count: Size) -> Largest {
+  claim result.count == 1
+
   var ranking = Ranking.new(1, species_count), trail = Trail.new()
   for member in members { trail.push(member) }
   ranking.offer(edit trail)

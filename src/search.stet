@@ -266,6 +266,8 @@ fn Search.share_walks(edit self) {
 }
 
 pub fn Search.finish(take self) -> Largest {
+  claim result.count >= 0
+
   var rankings = List<Ranking>()
   for worker in take @workers { rankings.push(take worker.ranking) }
   Largest.of(rankings)
