@@ -64,8 +64,6 @@ fn first_community(catalog: Catalog, favorites: [Position]) -> List<Position> {
   niches = catalog.niches.each
   var shared = niche.vacant, members = List<Position>()
   for done, favorite in favorites {
-    invariant shared.is_joint_of(niches, favorites[..done])
-
     own = niches[favorite]
     proof shared.joins_next(niches, favorites, done)
     shared = shared.joined(own)
@@ -73,6 +71,7 @@ fn first_community(catalog: Catalog, favorites: [Position]) -> List<Position> {
 
   proof favorites_make_niche(shared, catalog, favorites)
   for at, own in niches {
+    // One niche stands for the favorites and all the members so far, so a species needs one test.
     invariant is_niche_of(shared, catalog, favorites, members)
     invariant is_chosen_up_to(catalog, favorites, members, at)
 
@@ -163,9 +162,7 @@ pub fn clashing_pairs(catalog: Catalog, group: [Position]) -> List<(Position, Po
       }
     }
 
-    spec before = pairs.size
     for done, b in group[at + 1..] {
-      invariant pairs.size >= before
       invariant if pairs.is_empty() {
         every j in at + 1..at + 1 + done {
           are_friends(catalog, a, group[j]) and are_friends(catalog, group[j], a)

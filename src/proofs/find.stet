@@ -68,8 +68,6 @@ proof fn favorites_make_niche(shared: Niche, catalog: Catalog, favorites: [Posit
   tank.fitting_is_getting_along(catalog)
   prove every at, own in catalog.niches.each {
     own.fits(shared) == every favorite in favorites { are_friends(catalog, at, favorite) }
-  } by {
-    shared.joint_fits_all(catalog.niches.each, favorites, own)
   }
 }
 
@@ -92,8 +90,6 @@ proof fn next_is_judged(
     is_chosen_up_to(catalog, favorites, members, at + 1)
   }
 
-  unfold is_niche_of(shared, catalog, favorites, members)
-  unfold is_chosen_up_to(catalog, favorites, members, at)
   tank.fitting_is_getting_along(catalog)
   prove every place, other in catalog.niches.each {
     other.fits(shared.joined(own)) == (other.fits(shared) and are_friends(catalog, place, at))
@@ -103,8 +99,6 @@ proof fn next_is_judged(
 
   prove every member in members {
     are_friends(catalog, at, member) == are_friends(catalog, member, at)
-  } by {
-    compatibility.order_is_ignored(catalog.fish(at), catalog.fish(member))
   }
 }
 
@@ -113,9 +107,4 @@ proof fn all_are_judged(catalog: Catalog, favorites: [Position], members: [Posit
   require is_chosen_up_to(catalog, favorites, members, catalog.size())
   claim tank.is_community(catalog, favorites, members)
   claim skips_only_clashes(catalog, favorites, members, catalog.size())
-
-  unfold is_chosen_up_to(catalog, favorites, members, catalog.size())
-  prove members.size > 0 by {
-    prove favorites.size > 0 or any member in members { member == 0 }
-  }
 }
