@@ -1,9 +1,7 @@
 # Notes
 
 ## Open questions
-- How should a `--brief` sentence write a name like `Black and Gold`? The ticket doesn't say. Left
-  bare it reads as two species, which breaks rule 9. So there a name is quoted if it has the words
-  "and" or "in place of", in lower case, or if a list would quote it.
+None.
 
 ## Rules that must always hold
 With no tank option, every species in the catalog suits my tank.
@@ -39,6 +37,9 @@ With no tank option, every species in the catalog suits my tank.
   Bron-Kerbosch searches each region that's left.
 - Names match whatever their case and any spaces around them. A name can't be blank or have control
   characters. "Alphabetical" means by the code points of the name in lower case, so É comes after Z.
+  But ß matches and sorts as ss, which the owner has chosen to keep.
+- The owner has also chosen to keep how a `--brief` sentence quotes names, and that ties are counted
+  exactly, however long that takes. README.md gives both.
 - The order of a catalog's rows changes nothing, and columns that aren't known are ignored.
 - A cell that may have swallowed a row is reported before any other mistake in the catalog, except a
   quote that CSV doesn't allow, in that cell or before it. A lone CR in a cell is a line break too.

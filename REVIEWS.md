@@ -82,3 +82,6 @@ All of these were seen. They're numbered on from the first review's.
     `A,3,timid,omnivore,short,middle,fresh,22,26,5,5,7,8,10` was meant as pH 5.5 to 7 and 8 to 10
     dGH, with no note. It's read as pH 5 and 7 to 8 dGH, with the note "10". That's legal CSV, as in
     point 3, and it takes two slips that cancel out.
+
+## 2027-01-07, the owner's decisions
+Points 1, 3, 4, 6 and 9 have been fixed. The rest stay as they are, and README.md describes them.

@@ -118,6 +118,11 @@ test "species are sorted and found by name, whatever its case" {
   expect catalog.find(each("", "Bar", "Barbs", "Ünknown")) is none
 }
 
+test "ß matches and sorts as ss" {
+  catalog = Catalog.of([fish("Weitfisch"), fish("Weißfisch")])
+  expect catalog.find("WEISSFISCH") == 0
+}
+
 test "a catalog that's written reads back the same" {
   catalog = Catalog.of([fish("Plain"), fish("Barb, \"golden\"")])
   expect Catalog.from_csv(catalog.to_csv()).all_species() == catalog.all_species()

@@ -1,6 +1,6 @@
 #!/bin/sh
 # Stops the built program, $PROGRAM, when it can't close its list, since its reader has stalled or
-# it's busy. It ends by that signal after about 5 s at most, with at most one line on standard error.
+# it's busy. It ends by that signal in about 5 s, with at most one line on standard error.
 set -eu
 
 fail() {
