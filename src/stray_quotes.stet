@@ -15,6 +15,9 @@ pub SwallowedRow is Shown {
 // Fails at the first cell that could hold a row. It goes from quote to quote, which is much quicker
 // than reading the file twice, and stops at a misplaced one, which the CSV reader will refuse.
 pub fn check(text: Str) {
+  // Some programs quote every cell, so it pays to see first whether any has a line break.
+  if text.lines().all(line => line.count(`"`) % 2 == 0 and not line.has('\r')) { return }
+
   bytes = text.trim_prefix("\u{feff}").bytes
   var at = 0
   while bytes[at..].find('"') is some(offset) {
