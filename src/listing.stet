@@ -83,7 +83,7 @@ pub fn Listing.new(
 pub fn Listing.is_short(self) -> Bool { @count <= 2 * @batch_members / @size }
 
 // This leaves most of the sorting to `Batch.unpack`, which other cores can do. But many large ties
-// can still take minutes, so it calls `pause` every few milliseconds while it sorts those.
+// can still take many seconds, so it calls `pause` often while it sorts those.
 pub fn Listing.next(edit self, archives: [Archive], pause: fn() = carry_on) -> Batch? {
   if @rank == @count { return none }
 
