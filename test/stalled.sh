@@ -37,11 +37,12 @@ check_late_reader() {
 }
 
 # A second Ctrl-C ends it at once, and one that was ignored from the start changes nothing.
+# The short list is one write, so it can't be closed between its first byte and the pipe's filling.
 check_other_interrupts() {
   mkfifo twice.pipe
-  env --default-signal "$PROGRAM" find $options > twice.pipe 2> twice.err &
+  env --default-signal "$PROGRAM" find --top 500 -c wordy.csv > twice.pipe 2> twice.err &
   { head -c 1; kill -INT $!; sleep 1; kill -INT $!; sleep 1; cat; } < twice.pipe > twice.out
-  if grep -q 'CUT SHORT' twice.out || [ -s twice.err ]; then fail "a second one didn't end it"; fi
+  if grep -q 'End of list' twice.out || [ -s twice.err ]; then fail "a second one didn't end it"; fi
 
   mkfifo ignored.pipe
   env --ignore-signal=INT "$PROGRAM" find $options > ignored.pipe &
