@@ -162,6 +162,23 @@ test "any --top over a million is refused, however many digits it has" (excess: 
   })
 }
 
+test "a --top that's too long to be a number is told both of its limits" with scenarios {
+  top = each("--top ", "-n ", "--top=-") + "9".repeat(20)
+  with_tool(() => {
+    expect run_command("find -c small.csv {top}")
+      == refusal("--top: must be at most 1,000,000, and at least 1 (see --help)")
+  })
+}
+
+test "other bad numbers aren't taken for a --top that's too long" with scenarios {
+  with_tool(() => {
+    expect run_command("find --top 0") == refusal("--top: must be at least 1 (see --help)")
+    expect run_command("find --top many") == refusal("--top has to be an integer (see --help)")
+    expect run_command("find --max-steps {"9".repeat(20)}")
+      == refusal("--max-steps is out of range (see --help)")
+  })
+}
+
 test "a --top of a million is allowed, and the help gives that limit" with scenarios {
   with_tool(() => {
     expect completed_listing("find -c small.csv --top 1000000").ends_with("5 communities.")
@@ -353,6 +370,42 @@ test "in a name, a no-break space is a space and a zero-width one is nothing" wi
   })
 }
 
+test "a typed name is cleaned too, and a refusal keeps only the spaces around it" with scenarios {
+  with_tool(() => {
+    expect run_command("explain -c small.csv Tigerjib '\u{a0}TIGER\u{200b}JIB'")
+      == refusal("name two different species")
+    expect run_command("catalog -c small.csv --without 'Neon\u{a0}Tet\u{200b}ra'")
+      == refusal(`the catalog has no species named "Neon Tetra"`)
+    expect run_command("catalog -c small.csv --without '\u{a0}Nemo '")
+      == refusal(`the catalog has no species named " Nemo "`)
+  })
+}
+
+test "a spreadsheet's catalog is printed with clean names, in alphabetical order" with scenarios {
+  header = small.lines()[0]
+  needs = "5,peaceful,herbivore,short,top,fresh,22,26.5,6,7.5,4,12"
+  lines = [
+    "\u{feff}{header.trim_prefix("name,")},notes,name",
+    "{needs},,Weitfisch",
+    "{needs},\"shy,\r\nhardy\", Émeraude ",
+    "{needs},,Weißfisch",
+    "{needs},ok,\"\u{200b} angel,\u{a0}marble\u{a0}\"",
+  ]
+  printed = "5.0,peaceful,herbivore,short,top,fresh,22.0,26.5,6.0,7.5,4.0,12.0"
+  stdout = """
+    {header}
+    "angel, marble",{printed}
+    Weißfisch,{printed}
+    Weitfisch,{printed}
+    Émeraude,{printed}
+
+    """
+  with_tool(() => {
+    write_file("fish.csv", "{lines.join("\r\n")}\r\n")
+    expect run_command("catalog -c fish.csv") == CommandResult { stdout }
+  })
+}
+
 test "a name that only looks new, or only looks like a name, is refused" with scenarios {
   with_tool(() => {
     write_renamed(["Neon Tetra", "Neon\u{a0}Tetra"])
@@ -416,6 +469,21 @@ test "favorites that clash are explained" with scenarios {
 
       """
     expect run_command("find -c small.csv -w Sunskipper -w Tigerjib -w Glimmerfin")
+      == CommandResult { exit_code: 1, stdout }
+  })
+}
+
+test "a pair of favorites that clash is explained once, even if one is named twice" with scenarios {
+  with_tool(() => {
+    stdout = """
+      No community can have all of these favorites.
+
+      Barkrasper and Gulpmaw clash:
+      - Gulpmaw (predator, 45 cm) would eat Barkrasper (16 cm).
+      - Both would fight for the bottom of the tank.
+
+      """
+    expect run_command("find -c small.csv -w Barkrasper -w Gulpmaw -w barkrasper")
       == CommandResult { exit_code: 1, stdout }
   })
 }
@@ -507,6 +575,23 @@ test "a search that's nearly done, but has found nothing, lists a community" wit
   })
 }
 
+test "a search that has no time lists a community around its favorite" with scenarios {
+  with_tool(() => {
+    stdout = """
+      Search CUT SHORT by the time limit after 0 steps.
+
+      1. 4 species in fresh water at 23 to 24 °C, pH 6.5 to 7, 8 to 10 dGH
+         Glimmerfin, Stoneclinger, Sunskipper, Whiskerling
+
+      The search was cut short, so it may have missed larger or equal communities.
+      Raise --time-limit, or narrow the search with --with.
+
+      """
+    expect run_command("find -c small.csv --with Stoneclinger --time-limit 0s")
+      == CommandResult { exit_code: 3, stdout }
+  })
+}
+
 test "that community has the favorites, and only species that suit" with scenarios {
   with_tool(() => {
     stdout = """
@@ -587,6 +672,21 @@ test "a favorite is kept when others are left out" with scenarios {
       """
     tank = "--max-length 7 --without ' sunskipper' --without SUNSKIPPER"
     expect run_command("find -c small.csv --with Whiskerling {tank}") == CommandResult { stdout }
+  })
+}
+
+test "an empty catalog has no species that suit" with scenarios {
+  with_tool(() => {
+    write_file("empty.csv", "{small.lines()[0]}\n")
+    stdout = """
+      Search complete after 0 steps.
+      Species that suit this tank: 0 of 0.
+      No community was found.
+
+      End of list: 0 communities.
+
+      """
+    expect run_command("find -c empty.csv --max-length 10") == CommandResult { stdout }
   })
 }
 
@@ -674,6 +774,19 @@ test "explain says whether a pair gets along, and why not" with scenarios {
       == refusal("the catalog has no species named \"Nemo\"")
     expect run_command("explain -c small.csv Tigerjib tigerjib")
       == refusal("name two different species")
+  })
+}
+
+test "explain gives a pair's reasons about water before those about harm" with scenarios {
+  with_tool(() => {
+    stdout = """
+      Glimmerfin and Gulpmaw clash:
+      - Glimmerfin needs 22 to 26 °C, but Gulpmaw needs 27 to 30 °C.
+      - Gulpmaw (predator, 45 cm) would eat Glimmerfin (3 cm).
+      - Gulpmaw (aggressive) would bully Glimmerfin (timid).
+
+      """
+    expect run_command("explain -c small.csv glimmerfin Gulpmaw") == CommandResult { stdout }
   })
 }
 
