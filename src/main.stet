@@ -7,6 +7,7 @@ import system
 import tasks
 import ./catalog { Catalog, Position }
 import ./closing { Watch }
+import ./command_line { Find, Options }
 import ./explanation
 import ./find
 import ./invented
@@ -14,42 +15,7 @@ import ./listing { Listing }
 import ./report { Census, Report }
 import ./species
 import ./suitability { MyTank }
-import ./tally { Top }
 import ./tank_options { TankOptions }
-
-// Finds the largest groups of fish species in which every pair can share an aquarium.
-// The tank options, from --salinity to --without, describe the tank that you have. For example:
-//
-// aquarium find --temp 24-26 --ph 6.8-7.2 --dgh 8-10
-//
-data Options {
-  catalog: cli.File?,  // read the species from this CSV file, and not the built-in catalog
-  tank: TankOptions,
-  command: Command,
-}
-  where command is not :explain(_, none) or tank.has_any(),
-    "too few arguments for SPECIES OTHER: expected 2, unless there's a tank option"
-
-type Command =
-  | find(Find)                            // list the largest communities
-  | explain(species: Text, other: Text?)  // say whether one suits the tank, or two get along
-  | catalog                               // print the catalog as CSV
-
-data Find {
-  favorites: List<Text>,       // a species that every community has to have
-  top: Top = 10,               // how many communities to list, up to 1,000,000
-  time_limit: Duration = 30s,  // cut the search short after this long
-  max_steps: Steps?,           // cut it short after this many steps, which is repeatable
-  brief: Bool,                 // for a near copy of the community above, say only what differs
-}
-
-type Steps = Int where it >= 0, "can't be negative"
-
-Find is cli.Cli {
-  favorites as "-w --with SPECIES", top as "-n --top N", max_steps as "--max-steps N"
-}
-
-Options is cli.Cli { catalog as "-c --catalog FILE", command as "COMMAND" }
 
 table Exit      | code: u8 {
   done          | 0
@@ -101,26 +67,8 @@ fn print_help(lines: [LogLine]) -> u8 {
 }
 
 fn refuse(mistake: cli.Error) -> u8 {
-  // A number that's too long for an Int is refused before Top's own rule can word it.
-  if "{mistake}" == "--top is out of range" {
-    return complain(:bad_input, "--top: must be at most 1,000,000, and at least 1 (see --help)")
-  }
-
-  // cli would suggest the nearest name that's allowed here, which for --with is its opposite.
-  option = "{mistake.name}"
-  if mistake.reason is :unknown_option and is_option_of_find(option) {
-    return complain(
-      :bad_input,
-      "{option} is an option of find, and goes after \"find\" (see --help)",
-    )
-  }
-
-  cli.report(mistake)
-}
-
-fn is_option_of_find(name: Str) -> Bool {
-  _ = cli.parse<Find>("aquarium", [name]) catch e { return e.reason is :missing_value }
-  name != "--"  // That's the unknown name in --=x, and by itself it just ends the options.
+  message = command_line.reworded(mistake) else return cli.report(mistake)
+  complain(:bad_input, "{message} (see --help)")
 }
 
 fn complain(exit: Exit, message: Str) -> u8 {

@@ -6,6 +6,9 @@ pub const max_top = 1_000_000
 
 pub type Top = Int where it >= 1, "must be at least 1", it <= max_top, "must be at most 1,000,000"
 
+// Both rules at once, for a number that's too long to be compared with either limit.
+pub const top_range = "must be at most {max_top.with_commas()}, and at least 1"
+
 pub type Tally {
   pub readonly top: Top,
   // The smallest size that can still be listed or tie with the last place. It only rises.
