@@ -50,7 +50,7 @@ pub type Batch {
 type Tail { size: Size, references: List<Reference> }
 
 pub type Listing {
-  count: Int,
+  pub readonly count: Int,
   batch_members: Size,
   sample_members: Size,
   // How many communities have been put in batches.

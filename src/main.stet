@@ -1,32 +1,18 @@
 // The command line: reads the arguments and the catalog, and prints the answer.
 import cli
-import cores
 import io
-import sockets
-import system
-import tasks
 import ./catalog { Catalog, Position }
-import ./closing { Watch }
+import ./closing
 import ./command_line { Find, Options }
 import ./explanation
 import ./find
 import ./invented
-import ./listing { Listing }
-import ./report { Census, Report }
+import ./output { BadInput, Exit, OutputLost, complain, print }
+import ./printer { print_report }
+import ./report { Census }
 import ./species
 import ./suitability { MyTank }
 import ./tank_options { TankOptions }
-
-table Exit      | code: u8 {
-  done          | 0
-  bad_favorites | 1
-  bad_input     | 2
-  cut_short     | 3
-  output_lost   | 4
-}
-
-data BadInput { message: Text }
-data OutputLost { message: Text }
 
 // After a search, the code is 3 if it was cut short and 0 if not, unless output was lost. Nothing
 // else exits with 3.
@@ -69,10 +55,6 @@ fn print_help(lines: [LogLine]) -> u8 {
 fn refuse(mistake: cli.Error) -> u8 {
   message = command_line.reworded(mistake) else return cli.report(mistake)
   complain(:bad_input, "{message} (see --help)")
-}
-
-fn complain(exit: Exit, message: Str) -> u8 {
-  io.report(exit.code, "aquarium: {system.unquoted_line(message)}")
 }
 
 fn run(options: Options) -> Exit {
@@ -191,90 +173,4 @@ fn read_catalog(file: cli.File) -> Catalog {
 fn look_up(catalog: Catalog, typed: Str) -> Position {
   name = species.with_plain_spaces(typed)
   catalog.find(name) else fail BadInput { message: "the catalog has no species named \"{name}\"" }
-}
-
-// The allocator would keep a freed buffer for the core that printed it, and not one that needs it.
-locked port Spares = SpareBuffers { borrow, give_back }
-
-type SpareBuffers { buffers: List<List<u8>> = [] }
-
-fn SpareBuffers.borrow(edit self) -> List<u8> {
-  var buffer = @buffers.pop() else []
-  buffer.reserve(1 << 20)  // Room that's never written to takes no memory, and saves growing.
-  buffer
-}
-
-fn SpareBuffers.give_back(edit self, take buffer: List<u8>) {
-  buffer.clear()
-  @buffers.push(buffer)
-}
-
-fn print_report(report: Report, catalog: Catalog, census: Census?, is_brief: Bool, watch: Watch) {
-  // Whether the listing is short or long, the first thing printed says how the search ended.
-  claim before print(text) { report.is_announced_by(text) or print returned _ }
-  claim if succeeds {
-    any print(text) returned _ { report.is_closed_by(text) }
-  }
-
-  // A list never gets its ending after output was lost, or after a signal broke it off.
-  claim before Report.ending(_) { print never failed and Report.broken_off never called }
-  claim never uses Report.ending except [ending_after]
-
-  archives = report.largest.archives
-  var listing = Listing.new(archives, report.largest.count)
-  if listing.is_short() {
-    var text = report.opening(census).into_bytes()
-    while listing.next(archives) is some(batch) {
-      report.describe(batch, catalog, is_brief, edit text)
-    }
-
-    text.extend(ending_after(listing, report))
-    return print(text)
-  }
-
-  // Only one core can write at a time, so the others sort, check and word the batches to come.
-  print(report.opening(census))
-  with Spares = SpareBuffers {} {
-    (_, finished) = cores.fold_stream(
-      listing,
-      (edit source) => source.next(archives, pause: () => { _ = tasks.yield_now() }),
-      :in_order,
-      (),
-      batch => {
-        var text = Spares.borrow()
-        report.describe(batch, catalog, is_brief, edit text)
-        (batch.rank, text)
-      },
-      (edit _, take described) => {
-        (rank, text) = take described
-        if watch.has_seen_signal() {
-          print(report.broken_off(listed: rank))
-          fail OutputLost { message: "the output is incomplete: a signal stopped it" }
-        }
-
-        print(text)
-        Spares.give_back(text)
-      },
-    )
-    print(ending_after(finished, report))
-  }
-}
-
-fn ending_after(listing: Listing, report: Report) -> Text {
-  proved require listing.rank == report.largest.count
-
-  report.ending()
-}
-
-// It waits for a slow reader without blocking, so that a signal can still end the program cleanly.
-fn print(text: [u8]) {
-  io.write_stdout(text) catch e {
-    // A reader such as `head` has had enough. While signals are caught, that isn't fatal by itself.
-    if e.reason is :closed {
-      Signals.exit_with_signal(:pipe)
-      tasks.quit(Exit.output_lost.code)
-    }
-
-    fail OutputLost { message: "the output is incomplete: {e}" }
-  }
 }

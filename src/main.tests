@@ -3,6 +3,7 @@ import random
 import server/scenarios { CommandResult, run_command, start_command, write_file }
 import ./samples { catalog_of, fish, random_catalog }
 import ./species { Salinity, Species, Tenths }
+import ./listing
 
 const small: Str = embed "../examples/small.csv"
 
