@@ -1,4 +1,4 @@
-// The `find` command: runs the search on a catalog.
+// Runs the search on a catalog, until it completes or a limit or a signal cuts it short.
 part proofs/find
 
 import sockets
