@@ -10,10 +10,10 @@ import ./tank_options { TankOptions }
 //
 pub data Options {
   catalog: cli.File?,  // read the species from this CSV file, and not the built-in catalog
-  tank: TankOptions,
+  tank_options: TankOptions,
   command: Command,
 }
-  where command is not :explain(_, none) or tank.has_any(),
+  where command is not :explain(_, none) or tank_options.has_any(),
     "too few arguments for SPECIES OTHER: expected 2, unless there's a tank option"
 
 pub type Command =

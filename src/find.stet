@@ -11,7 +11,7 @@ import ./ranking { Largest }
 import ./report { Cutoff, Report }
 import ./search { Search, Tuning }
 import ./tally { Top }
-import ./tank
+import ./community_check
 
 // `timeout` and a closing terminal send their signal more than once. The search goes on catching
 // signals for this long after the first, so that a repeat doesn't stop the printing too.
@@ -58,7 +58,7 @@ pub fn largest(catalog: Catalog, favorites: [Position], top: Top, limits: Limits
 // so far. The members come out in that order too.
 fn first_community(catalog: Catalog, favorites: [Position]) -> List<Position> {
   proved require catalog.size() > 0, are_at_peace(catalog, favorites)
-  claim tank.is_community(catalog, favorites, result)
+  claim community_check.is_community(catalog, favorites, result)
   claim skips_only_clashes(catalog, favorites, result, catalog.size())
 
   niches = catalog.niches.each
@@ -97,7 +97,7 @@ spec fn has_missed_nothing(
 ) -> Bool {
   every group: Group {
     if group.all(member => member < catalog.size())
-        and tank.is_community(catalog, favorites, group)
+        and community_check.is_community(catalog, favorites, group)
         and search.count_above(group.size) < top {
       if search.is_complete() {
         search.times_found(group) == 1
@@ -112,10 +112,10 @@ proof fn search_misses_nothing(search: Search, catalog: Catalog, favorites: [Pos
   require search.is_for(catalog.niches.each, favorites, top)
   claim has_missed_nothing(search, catalog, favorites, top)
 
-  tank.fitting_is_getting_along(catalog)
+  community_check.fitting_is_getting_along(catalog)
   prove every group: Group {
     if group.all(member => member < catalog.size())
-        and tank.is_community(catalog, favorites, group)
+        and community_check.is_community(catalog, favorites, group)
         and search.count_above(group.size) < top {
       if search.is_complete() {
         search.times_found(group) == 1
@@ -124,7 +124,7 @@ proof fn search_misses_nothing(search: Search, catalog: Catalog, favorites: [Pos
       }
     }
   } by {
-    tank.ascending_members_differ(group)
+    community_check.ascending_members_differ(group)
     unfold groups.is_community(catalog.niches.each, favorites, group)
     search.finds_each_once(catalog.niches.each, favorites, top, group)
   }

@@ -4,7 +4,7 @@ import ./closing
 import ./command_line { Find }
 import ./explanation
 import ./find
-import ./lookup { look_up, my_tank }
+import ./lookup { look_up, look_up_tank }
 import ./output { BadInput, Exit, print }
 import ./printer { print_report }
 import ./report { Census }
@@ -35,8 +35,8 @@ pub fn run_find(catalog: Catalog, request: Find, options: TankOptions) -> Exit {
   // With a tank, the search is given just the species that suit it.
   claim before run_search(searched, _, _, _) {
     not options.has_any()
-      or any MyTank.suitable(mine, _) returned positions {
-        mine.is_suited_by_just(catalog, positions) and searched.is_part_of(catalog, positions)
+      or any MyTank.suitable(tank, _) returned positions {
+        tank.is_suited_by_just(catalog, positions) and searched.is_part_of(catalog, positions)
       }
   }
 
@@ -44,7 +44,7 @@ pub fn run_find(catalog: Catalog, request: Find, options: TankOptions) -> Exit {
   for name in request.favorites { favorites.push_unique(look_up(catalog, name)) }
   if not options.has_any() { return run_search(catalog, favorites, request, census: none) }
 
-  tank = my_tank(catalog, options)
+  tank = look_up_tank(catalog, options)
   unsuited = explanation.explain_unsuited(tank, catalog, favorites)
   if not unsuited.is_empty() {
     return refuse_favorites(catalog, unsuited, find.clashing_pairs(catalog, favorites))

@@ -10,7 +10,7 @@ pub fn look_up(catalog: Catalog, typed: Str) -> Position {
   catalog.find(name) else fail BadInput { message: "the catalog has no species named \"{name}\"" }
 }
 
-pub fn my_tank(catalog: Catalog, options: TankOptions) -> MyTank {
+pub fn look_up_tank(catalog: Catalog, options: TankOptions) -> MyTank {
   MyTank {
     salinity: options.salinity,
     temperature: options.temp?.range,

@@ -58,9 +58,9 @@ fn obey(catalog: Catalog, options: Options) -> Exit {
   claim if fails BadInput(_) { find.largest never returned _ }
 
   match options.command {
-    :find(request) => return run_find(catalog, request, options.tank)
-    :explain(name, other_name) => run_explain(catalog, name, other_name, options.tank)
-    :catalog => run_catalog(catalog, options.tank)
+    :find(request) => return run_find(catalog, request, options.tank_options)
+    :explain(name, other_name) => run_explain(catalog, name, other_name, options.tank_options)
+    :catalog => run_catalog(catalog, options.tank_options)
   }
 
   :done

@@ -671,8 +671,8 @@ test "a favorite is kept when others are left out" with scenarios {
       End of list: 2 communities.
 
       """
-    tank = "--max-length 7 --without ' sunskipper' --without SUNSKIPPER"
-    expect run_command("find -c small.csv --with Whiskerling {tank}") == CommandResult { stdout }
+    options = "--max-length 7 --without ' sunskipper' --without SUNSKIPPER"
+    expect run_command("find -c small.csv --with Whiskerling {options}") == CommandResult { stdout }
   })
 }
 
@@ -806,8 +806,9 @@ test "explain says that one species suits the tank, or gives every reason why no
       - Coralsprite is left out by --without.
 
       """
-    tank = "--salinity fresh --temp 22-25 --ph 7 --dgh 8-10 --max-length 5.5 --without Coralsprite"
-    expect run_command("explain -c small.csv coralsprite {tank}") == CommandResult { stdout }
+    options =
+      "--salinity fresh --temp 22-25 --ph 7 --dgh 8-10 --max-length 5.5 --without Coralsprite"
+    expect run_command("explain -c small.csv coralsprite {options}") == CommandResult { stdout }
   })
 }
 
@@ -904,14 +905,15 @@ test "every command agrees with a catalog of just the species that suit" (
   set_time_limit(120s)
   all = random_catalog(seeds.0, size + 1).all_species()
   var kept = copy all
-  tank = "-c all.csv {draw_tank(seeds.1, edit kept)}"
+  options = "-c all.csv {draw_tank(seeds.1, edit kept)}"
   with_tool(() => {
     write_file("all.csv", catalog_of(all).to_csv())
     write_file("kept.csv", catalog_of(kept).to_csv())
-    expect run_command("catalog {tank}") == run_command("catalog -c kept.csv")
+    expect run_command("catalog {options}") == run_command("catalog -c kept.csv")
     for one in all {
       verdict = if kept.has(one) { "suits this tank.\n" } else { "doesn't suit this tank:\n- " }
-      expect run_command("explain '{one.name}' {tank}").stdout.starts_with("{one.name} {verdict}")
+      expect run_command("explain '{one.name}' {options}").stdout
+        .starts_with("{one.name} {verdict}")
     }
 
     wanted = favorite.map(at => all[at % all.size])
@@ -919,9 +921,9 @@ test "every command agrees with a catalog of just the species that suit" (
     if max_steps is some(steps) { search.add(" --max-steps {steps}") }
     if wanted is some(one) { search.add(" --with '{one.name}'") }
 
-    result = run_command("{search} {tank}")
+    result = run_command("{search} {options}")
     if wanted is some(one) and not kept.has(one) {
-      block = run_command("explain '{one.name}' {tank}").stdout
+      block = run_command("explain '{one.name}' {options}").stdout
       stdout = "No community can have all of these favorites.\n\n{block}"
       expect result == CommandResult { exit_code: 1, stdout }
     } else {

@@ -5,7 +5,7 @@ import ./names { Names }
 import ./near_copy { Difference }
 import ./ranking { Largest }
 import ./tally { max_top }
-import ./tank { Tank }
+import ./community_check { SharedWater }
 
 const line_width = 80
 
@@ -120,7 +120,7 @@ pub simd fn Report.describe(
   above_batch = if is_brief { batch.members_above(@largest.archives) } else { [] }
   var paragraph = Paragraph {}, last_in_full: [Position] = []
   text.reserve(communities.size * (batch.size * (catalog.names.mean_size() + 2) + line_width))
-  for at, checked in tank.tanks_for(catalog, @favorites, communities) {
+  for at, checked in community_check.waters_for(catalog, @favorites, communities) {
     water = checked else panic("the search found a group that isn't a community")
     text.push('\n')
     text.extend_number(batch.rank + at + 1, 10)
@@ -147,7 +147,7 @@ fn add_sentence(edit text: List<u8>, names: Names, number_above: Int, difference
   text.extend("{line_break} Like {number_above}, with {added} in place of {dropped}.\n")
 }
 
-inline fn add_water(edit text: List<u8>, water: Tank) {
+inline fn add_water(edit text: List<u8>, water: SharedWater) {
   text.extend(water.salinity.name)
   text.extend(" water at ")
   water.temperature.add_to(edit text)

@@ -2,7 +2,7 @@
 import ./catalog { Catalog, Position }
 import ./compatibility { gets_along }
 import ./species { Length, Measure, Range, Salinity, Tenths }
-import ./tank { is_community }
+import ./community_check { is_community }
 
 // What isn't given rules out no species.
 pub data MyTank {
@@ -37,8 +37,8 @@ pub fn MyTank.misfits(self, catalog: Catalog, at: Position) -> List<Misfit> {
   var found = List<Misfit>()
   if @salinity is some(kind) and fish.salinity != kind { found.push(:salinity(kind)) }
   for measure in Measure.all {
-    if @range(measure) is some(mine) and not fish.range(measure).covers(mine) {
-      found.push(:water(measure, mine))
+    if @range(measure) is some(drift) and not fish.range(measure).covers(drift) {
+      found.push(:water(measure, drift))
     }
   }
 
@@ -69,8 +69,8 @@ pub spec fn MyTank.is_suited_by(self, catalog: Catalog, at: Position) -> Bool {
 }
 
 spec fn is_between(given: Range?, low: Tenths, high: Tenths) -> Bool {
-  mine = given else return true
-  low <= mine.low and mine.high <= high
+  drift = given else return true
+  low <= drift.low and drift.high <= high
 }
 
 // `kept` has each species that suits, once and in order, and no other.
@@ -80,18 +80,18 @@ pub spec fn MyTank.is_suited_by_just(self, catalog: Catalog, kept: [Position]) -
 }
 
 // What a hobbyist fears is that the water drifts to where a fish can't live.
-pub proof fn drifting_is_safe(mine: MyTank, catalog: Catalog, at: Position, reading: Tenths) {
-  require mine.is_suited_by(catalog, at)
+pub proof fn drifting_is_safe(tank: MyTank, catalog: Catalog, at: Position, reading: Tenths) {
+  require tank.is_suited_by(catalog, at)
 
-  claim if mine.temperature is some(drift) and drift.low <= reading <= drift.high {
+  claim if tank.temperature is some(drift) and drift.low <= reading <= drift.high {
     catalog.fish(at).min_temp_c <= reading <= catalog.fish(at).max_temp_c
   }
 
-  claim if mine.ph is some(drift) and drift.low <= reading <= drift.high {
+  claim if tank.ph is some(drift) and drift.low <= reading <= drift.high {
     catalog.fish(at).min_ph <= reading <= catalog.fish(at).max_ph
   }
 
-  claim if mine.hardness is some(drift) and drift.low <= reading <= drift.high {
+  claim if tank.hardness is some(drift) and drift.low <= reading <= drift.high {
     catalog.fish(at).min_dgh <= reading <= catalog.fish(at).max_dgh
   }
 }
@@ -99,18 +99,18 @@ pub proof fn drifting_is_safe(mine: MyTank, catalog: Catalog, at: Position, read
 // The search and its check see only the suitable species. This says what one of their communities
 // is in the whole catalog: all of it suits, and no species that suits could join it.
 pub proof fn community_fills_my_tank(
-  mine: MyTank,
+  tank: MyTank,
   whole: Catalog,
   kept: [Position],
   searched: Catalog,
   members: [Position],
 ) {
-  require mine.is_suited_by_just(whole, kept), searched.is_part_of(whole, kept)
+  require tank.is_suited_by_just(whole, kept), searched.is_part_of(whole, kept)
   require members.all(member => member < searched.size()), is_community(searched, [], members)
 
-  claim every member in members { mine.is_suited_by(whole, kept[member]) }
+  claim every member in members { tank.is_suited_by(whole, kept[member]) }
   claim every other: Position {
-    if mine.is_suited_by(whole, other) {
+    if tank.is_suited_by(whole, other) {
       any member in members {
         kept[member] == other or not gets_along(whole.fish(other), whole.fish(kept[member]))
       }

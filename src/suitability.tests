@@ -6,7 +6,7 @@ const one = catalog_of([fish("Tetra")])
 test "a species' range has to cover all of the tank's, ends included" {
   measure = each(Measure.all)
   own = fish("Tetra").range(measure)
-  (mine, is_covered) = each(
+  (drift, is_covered) = each(
     (own, true),
     (Range { low: own.low, high: own.low }, true),
     (Range { low: own.high, high: own.high }, true),
@@ -15,9 +15,9 @@ test "a species' range has to cover all of the tank's, ends included" {
     (Range { low: own.high + 0.1, high: own.high + 0.1 }, false),
   )
   tank = match measure {
-    :temperature => MyTank { temperature: mine }
-    :ph => MyTank { ph: mine }
-    :hardness => MyTank { hardness: mine }
+    :temperature => MyTank { temperature: drift }
+    :ph => MyTank { ph: drift }
+    :hardness => MyTank { hardness: drift }
   }
 
   expect tank.suits(one, 0) == is_covered

@@ -65,7 +65,7 @@ proof fn favorites_make_niche(shared: Niche, catalog: Catalog, favorites: [Posit
   require shared.is_joint_of(catalog.niches.each, favorites)
   claim is_niche_of(shared, catalog, favorites, [])
 
-  tank.fitting_is_getting_along(catalog)
+  community_check.fitting_is_getting_along(catalog)
   prove every at, own in catalog.niches.each {
     own.fits(shared) == every favorite in favorites { are_friends(catalog, at, favorite) }
   }
@@ -90,7 +90,7 @@ proof fn next_is_judged(
     is_chosen_up_to(catalog, favorites, members, at + 1)
   }
 
-  tank.fitting_is_getting_along(catalog)
+  community_check.fitting_is_getting_along(catalog)
   prove every place, other in catalog.niches.each {
     other.fits(shared.joined(own)) == (other.fits(shared) and are_friends(catalog, place, at))
   } by {
@@ -105,6 +105,6 @@ proof fn next_is_judged(
 proof fn all_are_judged(catalog: Catalog, favorites: [Position], members: [Position]) {
   require catalog.size() > 0, every favorite in favorites { favorite < catalog.size() }
   require is_chosen_up_to(catalog, favorites, members, catalog.size())
-  claim tank.is_community(catalog, favorites, members)
+  claim community_check.is_community(catalog, favorites, members)
   claim skips_only_clashes(catalog, favorites, members, catalog.size())
 }

@@ -1,16 +1,16 @@
 // Why a summary of a group's niches decides whether it's a community.
-part of tank
+part of community_check
 
 spec fn is_verdict(
-  verdict: Tank?,
+  verdict: SharedWater?,
   catalog: Catalog,
   favorites: [Position],
   members: [Position],
 ) -> Bool {
   (every member in members { member < catalog.size() })
     and (verdict is not none) == is_community(catalog, favorites, members)
-    and if verdict is some(tank) {
-      is_home(tank, catalog, members) and is_within_limits(tank, catalog, members)
+    and if verdict is some(water) {
+      is_home(water, catalog, members) and is_within_limits(water, catalog, members)
     } else {
       true
     }
@@ -197,13 +197,13 @@ proof fn summary_decides(
   catalog: Catalog,
   favorites: [Position],
   members: [Position],
-  verdict: Tank?,
+  verdict: SharedWater?,
 ) {
   require summary.sums_up(catalog.niches.each, favorites, members)
   require (verdict is not none)
     == (summary.is_sound
       and catalog.niches.each.count(own => own.fits(summary.shared)) == summary.fitting_members)
-  require verdict is none or verdict == Tank.of(summary.shared)
+  require verdict is none or verdict == SharedWater.of(summary.shared)
   claim is_verdict(verdict, catalog, favorites, members)
 
   (niches, shared) = (catalog.niches.each, summary.shared)
@@ -233,8 +233,8 @@ proof fn summary_decides(
 proof fn water_suits_all(shared: Niche, catalog: Catalog, members: [Position]) {
   require every member in members { member < catalog.size() }, all_get_along(catalog, members)
   require shared.is_joint_of(catalog.niches.each, members), shared.overlaps(shared)
-  claim is_home(Tank.of(shared), catalog, members)
-  claim is_within_limits(Tank.of(shared), catalog, members)
+  claim is_home(SharedWater.of(shared), catalog, members)
+  claim is_within_limits(SharedWater.of(shared), catalog, members)
 
   unfold shared.is_joint_of(catalog.niches.each, members)
   prove every member in members {

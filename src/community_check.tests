@@ -9,12 +9,12 @@ const four = catalog_of([
   Species { ..fish("3 Hard"), min_dgh: 12, max_dgh: 20 },
 ])
 
-fn tank(favorites: [Position], members: [Position]) -> Tank? {
-  tanks_for(four, favorites, [members])[0]
+fn water_for(favorites: [Position], members: [Position]) -> SharedWater? {
+  waters_for(four, favorites, [members])[0]
 }
 
 test "a community gets the widest ranges that suit all of it" {
-  expect tank([], [0, 1, 3]) == Tank {
+  expect water_for([], [0, 1, 3]) == SharedWater {
     salinity: :fresh,
     temperature: Range { low: 25, high: 26 },
     ph: Range { low: 6, high: 7 },
@@ -23,18 +23,18 @@ test "a community gets the widest ranges that suit all of it" {
 }
 
 test "a group with a clash, or with room for another species, isn't a community" {
-  expect tank([], [0, 1, 2, 3]) is none
-  expect tank([], [0, 1]) is none
+  expect water_for([], [0, 1, 2, 3]) is none
+  expect water_for([], [0, 1]) is none
 }
 
 test "a community has to have the favorites" {
-  expect tank([3, 1], [0, 1, 3]) is not none
-  expect tank([3, 2], [0, 1, 3]) is none
+  expect water_for([3, 1], [0, 1, 3]) is not none
+  expect water_for([3, 2], [0, 1, 3]) is none
 }
 
 test "a member can't be listed twice, or out of order" {
-  expect tank([], [0, 1, 1]) is none
-  expect tank([], [1, 0, 3]) is none
+  expect water_for([], [0, 1, 1]) is none
+  expect water_for([], [1, 0, 3]) is none
 }
 
 test "of all the subsets of a catalog, just the plain search's communities pass" (seed: Int) {
@@ -45,7 +45,7 @@ test "of all the subsets of a catalog, just the plain search's communities pass"
   })
 
   for batch in groups.chunks(each(1, 3, groups.size)) {
-    for at, found in tanks_for(catalog, [], batch.map(group => group[..])) {
+    for at, found in waters_for(catalog, [], batch.map(group => group[..])) {
       expect (found is not none) == expected.has(batch[at].map(member => Size(member)))
     }
   }

@@ -1,13 +1,14 @@
 // Checks a community against the whole catalog before it's shown, without the search's bit sets,
 // and works out the water that suits all of it.
-part proofs/tank
+part proofs/community_check
 
 import ./catalog { Catalog, Position }
 import ./compatibility { gets_along }
 import ./niche { Niche }
 import ./species { Measure, Range, Salinity, Species }
 
-pub type Tank {
+// The water that every member of a community can live in.
+pub type SharedWater {
   pub readonly salinity: Salinity,
   pub readonly temperature: Range,
   pub readonly ph: Range,
@@ -33,7 +34,7 @@ spec fn nobody_could_join(catalog: Catalog, members: [Position]) -> Bool {
 }
 
 // Some water is in the range, and all of it suits every member.
-spec fn suits(range: Range, catalog: Catalog, members: [Position], measure: Measure) -> Bool {
+spec fn is_livable(range: Range, catalog: Catalog, members: [Position], measure: Measure) -> Bool {
   range.low <= range.high and every member in members {
     catalog.fish(member).range(measure).low <= range.low
       and range.high <= catalog.fish(member).range(measure).high
@@ -48,43 +49,43 @@ pub spec fn is_community(catalog: Catalog, favorites: [Position], members: [Posi
     and favorites.all(favorite => members.has(favorite))
 }
 
-spec fn is_home(tank: Tank, catalog: Catalog, members: [Position]) -> Bool {
-  members.all(member => catalog.fish(member).salinity == tank.salinity)
-    and suits(tank.temperature, catalog, members, :temperature)
-    and suits(tank.ph, catalog, members, :ph)
-    and suits(tank.hardness, catalog, members, :hardness)
+spec fn is_home(water: SharedWater, catalog: Catalog, members: [Position]) -> Bool {
+  members.all(member => catalog.fish(member).salinity == water.salinity)
+    and is_livable(water.temperature, catalog, members, :temperature)
+    and is_livable(water.ph, catalog, members, :ph)
+    and is_livable(water.hardness, catalog, members, :hardness)
 }
 
 // The same from the catalog's columns, in case `Species.range` mixes them up.
-spec fn is_within_limits(tank: Tank, catalog: Catalog, members: [Position]) -> Bool {
+spec fn is_within_limits(water: SharedWater, catalog: Catalog, members: [Position]) -> Bool {
   every member in members {
     fish = catalog.fish(member)
-    fish.min_temp_c <= tank.temperature.low
-      and tank.temperature.high <= fish.max_temp_c
-      and fish.min_ph <= tank.ph.low
-      and tank.ph.high <= fish.max_ph
-      and fish.min_dgh <= tank.hardness.low
-      and tank.hardness.high <= fish.max_dgh
+    fish.min_temp_c <= water.temperature.low
+      and water.temperature.high <= fish.max_temp_c
+      and fish.min_ph <= water.ph.low
+      and water.ph.high <= fish.max_ph
+      and fish.min_dgh <= water.hardness.low
+      and water.hardness.high <= fish.max_dgh
   }
 }
 
-// Returns a tank for each group that's a community, in ascending order, with all of the favorites.
-// It's quickest if the groups are alike.
-pub simd fn tanks_for(
+// Returns the shared water of each group that's a community, in ascending order, with all of the
+// favorites, and none for any other. It's quickest if the groups are alike.
+pub simd fn waters_for(
   catalog: Catalog,
   favorites: [Position],
   groups: [[Position]],
-) -> List<Tank?> {
+) -> List<SharedWater?> {
   claim result.size == groups.size and every at in 0..groups.size {
     (result[at] is not none) == is_community(catalog, favorites, groups[at])
   }
 
   claim every at in 0..groups.size {
-    if result[at] is some(tank) { is_home(tank, catalog, groups[at]) }
+    if result[at] is some(water) { is_home(water, catalog, groups[at]) }
   }
 
   claim every at in 0..groups.size {
-    if result[at] is some(tank) { is_within_limits(tank, catalog, groups[at]) }
+    if result[at] is some(water) { is_within_limits(water, catalog, groups[at]) }
   }
 
   var summaries = List<Summary>()
@@ -108,20 +109,25 @@ pub simd fn tanks_for(
 
   nearby = catalog.niches.only_fitting(of_any)
 
-  var tanks = List<Tank?>()
-  tanks.reserve_exact(groups.size)
+  var verdicts = List<SharedWater?>()
+  verdicts.reserve_exact(groups.size)
   for done, summary in summaries {
-    invariant tanks.size == done
-    invariant every at in 0..done { is_verdict(tanks[at], catalog, favorites, groups[at]) }
+    invariant verdicts.size == done
+    invariant every at in 0..done { is_verdict(verdicts[at], catalog, favorites, groups[at]) }
 
     // Any species that fits the group's niche, and isn't a member, could join.
     is_full = nearby.count_fitting(summary.shared) == summary.fitting_members
-    verdict: Tank? = if summary.is_sound and is_full { Tank.of(summary.shared) } else { none }
+    verdict: SharedWater? = if summary.is_sound and is_full {
+      SharedWater.of(summary.shared)
+    } else {
+      none
+    }
+
     proof summary_decides(summary, catalog, favorites, groups[done], verdict)
-    tanks.push(verdict)
+    verdicts.push(verdict)
   }
 
-  tanks
+  verdicts
 }
 
 type Summary {
@@ -165,8 +171,8 @@ inline fn summarize(niches: [Niche], favorites: [Position], members: [Position])
   Summary { shared, is_sound, fitting_members: members.size - rivalries.count_ones() }
 }
 
-inline fn Tank.of(shared: Niche) -> Tank {
-  Tank {
+inline fn SharedWater.of(shared: Niche) -> SharedWater {
+  SharedWater {
     salinity: shared.salinity(),
     temperature: shared.range(:temperature),
     ph: shared.range(:ph),
