@@ -1,10 +1,10 @@
 // A catalog of species, and its CSV form.
 import csv
-import unicode
 import ./names { Names }
+import ./naming
 import ./niche { Niche, Niches }
 import ./simple_csv
-import ./species { Profile, Species, has_odd_spaces, with_plain_spaces }
+import ./species { Profile, Species }
 import ./stray_quotes
 
 // The species are in alphabetical order, and everything else refers to one by its position here.
@@ -27,21 +27,14 @@ pub fn Catalog.of(species: [Species]) -> Catalog {
   Catalog.of_rows(species.map(one => one.name[..]), species.map(one => one.profile()))
 }
 
-fn Catalog.of_rows(names: [Str], unsorted: [Profile]) -> Catalog {
-  require names.size == unsorted.size
+fn Catalog.of_rows(take written: List<Str>, unsorted: [Profile]) -> Catalog {
+  require written.size == unsorted.size
 
-  if not names.any(has_odd_spaces) { return Catalog.of_plain_rows(names, unsorted) }
-
-  plain = names.map(with_plain_spaces)
-  Catalog.of_plain_rows(plain.map(name => unicode.trim(name)), unsorted)
-}
-
-fn Catalog.of_plain_rows(names: [Str], unsorted: [Profile]) -> Catalog {
-  require names.size == unsorted.size
-
-  order = alphabetical_order(names)
-  profiles = order.map(row => unsorted[row])
-  Catalog { names: Names.of(order.map(row => names[row])), profiles, niches: Niches.of(profiles) }
+  naming.with_cleaned(written, names => {
+    order = alphabetical_order(names)
+    profiles = order.map(row => unsorted[row])
+    Catalog { names: Names.of(order.map(row => names[row])), profiles, niches: Niches.of(profiles) }
+  })
 }
 
 // It fails with the first name that repeats an earlier one.
@@ -50,7 +43,7 @@ fn alphabetical_order(names: [Str]) -> List<Position> {
   text.reserve(names.sum(name => name.size))
   starts.reserve_exact(names.size)
   for name in names {
-    add_key(edit text, name)
+    naming.add_key(edit text, name)
     starts.push(text.size)
   }
 
@@ -63,15 +56,6 @@ fn alphabetical_order(names: [Str]) -> List<Position> {
 
   if names.get(first_repeat) is some(name) { fail RepeatedName { name } }
   order
-}
-
-// Adds what `unicode.name_key` would return, without allocating if the name is ASCII.
-fn add_key(edit text: Text, name: Str) {
-  if not name.is_ascii() { return text.add(unicode.name_key(name)) }
-
-  start = text.size
-  text.add(name.trim())
-  text.lower_from(start)
 }
 
 // Returns a catalog of just these species. Their positions ascend, so it's still alphabetical.
@@ -110,7 +94,7 @@ pub fn Catalog.all_species(self) -> List<Species> { List.filled_by(@size(), at =
 
 pub fn Catalog.from_csv(text: Str) -> Catalog {
   rows = simple_csv.read(text) else return Catalog.from_any_csv(text)
-  Catalog.of_rows(rows.names, rows.profiles)
+  Catalog.of_rows(take rows.names, rows.profiles)
 }
 
 fn Catalog.from_any_csv(text: Str) -> Catalog {
@@ -119,11 +103,7 @@ fn Catalog.from_any_csv(text: Str) -> Catalog {
   // Columns that aren't known are ignored, so it doesn't matter if those share a heading.
   rules = csv.HeaderRules { duplicate_names: if repeats_a_column(text) { :reject } else { :first } }
   options = csv.Options { header_rules: rules, max_row_bytes: text.size }
-  var species = csv.decode_with<Species>(text, options)
-
-  // allow(slow-guard): it reads each name just once more
-  for edit one in species { one.name = unicode.trim(one.name) }
-  Catalog.of(species)
+  Catalog.of(csv.decode_with<Species>(text, options))
 }
 
 // Says whether the header has one of a species' columns more than once.
@@ -143,13 +123,13 @@ pub fn Catalog.to_csv(self) -> Text {
   writer.take_text()
 }
 
-// Returns the position of the species with this name, in any mix of cases.
-pub fn Catalog.find(self, name: Str) -> Position? {
-  key = unicode.name_key(name)
+// Returns the position of the species with this name, however it's written.
+pub fn Catalog.find(self, written: Str) -> Position? {
+  key = naming.key(naming.cleaned(written))
   var low = 0, high = @size()
   while low < high {
     middle = (low + high) / 2
-    middle_key = unicode.name_key(@names.get(middle))
+    middle_key = naming.key(@names.get(middle))
     if middle_key == key { return Position(middle) }
     if middle_key < key { low = middle + 1 } else { high = middle }
   }

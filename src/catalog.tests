@@ -1,6 +1,5 @@
 import random
 import ./samples { fish, random_catalog }
-import ./species { is_printable_name }
 
 const header = "name,length_cm,temperament,diet,fins,zone,salinity,"
   + "min_temp_c,max_temp_c,min_ph,max_ph,min_dgh,max_dgh\n"
@@ -118,6 +117,11 @@ test "species are sorted and found by name, whatever its case" {
   expect catalog.find(each("", "Bar", "Barbs", "Ünknown")) is none
 }
 
+test "a name is found even if it's written with odd spaces" {
+  catalog = Catalog.of([fish("Angel"), fish("Neon Tetra")])
+  expect catalog.find(each("Neon\u{a0}Tetra", "\u{200b} neon tet\u{200b}ra\u{a0}")) == 1
+}
+
 test "ß matches and sorts as ss" {
   catalog = Catalog.of([fish("Weitfisch"), fish("Weißfisch")])
   expect catalog.find("WEISSFISCH") == 0
@@ -155,14 +159,6 @@ test "a faulty catalog is refused, with the reason" {
 test "the first name to repeat is the one that's reported" {
   rows = ["b", "a", "c", "B", "A", "b "].map(name => row.replace("Tetra", name)).join("")
   expect problem(rows) == "more than one species is named \"B\""
-}
-
-test "a key is the library's" (name: Text) {
-  var key = ""
-  if is_printable_name(name) {
-    add_key(edit key, name)
-    expect key == unicode.name_key(name)
-  }
 }
 
 fn outcome(text: Str, is_quick: Bool) -> Text {

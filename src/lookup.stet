@@ -1,13 +1,13 @@
 // Finds the species that the command line names, and refuses a name that the catalog lacks.
 import ./catalog { Catalog, Position }
+import ./naming { with_plain_spaces }
 import ./output { BadInput }
-import ./species
 import ./suitability { MyTank }
 import ./tank_options { TankOptions }
 
 pub fn look_up(catalog: Catalog, typed: Str) -> Position {
-  name = species.with_plain_spaces(typed)
-  catalog.find(name) else fail BadInput { message: "the catalog has no species named \"{name}\"" }
+  if catalog.find(typed) is some(position) { return position }
+  fail BadInput { message: "the catalog has no species named \"{with_plain_spaces(typed)}\"" }
 }
 
 pub fn look_up_tank(catalog: Catalog, options: TankOptions) -> MyTank {

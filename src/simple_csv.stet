@@ -1,7 +1,7 @@
 // Reads a catalog quickly if it's written in the usual way: with just the usual columns in the
 // usual order, no quotes, and no spaces or signs around its numbers. It gives up on anything else,
 // and on any mistake, which are left to the full CSV reader.
-import unicode
+import ./naming { is_printable_name }
 import ./species {
   Diet, Fins, Hardness, Length, Ph, Profile, Salinity, Temperament, Temperature, Tenths, Zone,
 }
@@ -11,7 +11,7 @@ const header = "name,length_cm,temperament,diet,fins,zone,salinity,"
 
 const plain_name_bytes = ascii_set_where(byte => byte is ' '..='~' and byte is not ',' | '"')
 
-// These are in the file's order.
+// These are in the file's order, and the names are as they were written.
 pub data Rows { names: List<Str>, profiles: List<Profile> }
 
 pub fn read(text: Str) -> Rows? {
@@ -45,17 +45,17 @@ inline fn Cursor.name(edit self) -> Str? {
   start = @at
   @at = @text.bytes.skip(start, plain_name_bytes)
   if @text.bytes.get(@at) == ',' {
-    name = @text[start..@at].trim()
-    return if name.is_empty() { none } else { name }
+    name = @text[start..@at]
+    return if name.is_blank() { none } else { name }
   }
 
   name = @text[start..].cut(',').0
   @at = start + name.size
-  if name.has('"') or name.has('\r') or name.has('\n') or not species.is_printable_name(name) {
+  if name.has('"') or name.has('\r') or name.has('\n') or not is_printable_name(name) {
     return none
   }
 
-  unicode.trim(name)
+  name
 }
 
 inline fn Cursor.profile(edit self) -> Profile? {

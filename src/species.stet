@@ -1,7 +1,6 @@
 // What a catalog knows about one species of fish.
 import csv
-
-pub type Name = Text where is_printable_name(it), "can't be blank or have control characters"
+import ./naming { Name }
 
 pub type Tenths = Decimal(1)
 pub type Length = Tenths where 0.1 <= it <= 2000, "must be from 0.1 to 2000"
@@ -35,19 +34,6 @@ pub data Species {
     min_dgh <= max_dgh, "min_dgh is above max_dgh"
 
 pub Species is csv.Csv
-
-pub fn is_printable_name(name: Str) -> Bool {
-  name.chars.any(char => not char.is_space() and char != '\u{200b}')
-    and not name.chars.any(char => char.is_unsafe_to_print())
-}
-
-// A name that's pasted from a web page may have no-break spaces (U+00A0) or zero-width ones
-// (U+200B), which nobody can see or would type.
-pub fn has_odd_spaces(name: Str) -> Bool {
-  not name.is_ascii() and (name.contains("\u{a0}") or name.contains("\u{200b}"))
-}
-
-pub fn with_plain_spaces(name: Str) -> Text { name.replace("\u{a0}", " ").replace("\u{200b}", "") }
 
 // All of a species but its name, packed small. Its numbers are in tenths, and within the same
 // limits as a species'.
