@@ -2,7 +2,7 @@ import tasks
 import unix
 import /test/plain
 import ./invented
-import ./samples { answer_of, pairs_of, random_catalog }
+import ./samples { Few, answer_of, pairs_of, random_catalog }
 
 with Signals = sockets.FakeSignals.new()
 
@@ -36,8 +36,6 @@ test "a signal that's sent twice at once stops only the search, and a later one 
   (_, received) = sockets.until_signal([signal], 5s, () => tasks.sleep(1s))
   expect (received is not none) == (gap == 300ms)
 }
-
-type Few = Int where 0 <= it <= 30
 
 test "wherever a search is cut short, it lists real communities, and at first the alphabetical one" (
   seed: Int,

@@ -1,19 +1,13 @@
 // These tests run the real main on a simulated machine.
 import random
 import server/scenarios { CommandResult, run_command, start_command, write_file }
-import ./samples { catalog_of, fish, random_catalog }
+import ./end_to_end/helpers {
+  completed_listing, lines_of_names, read_names, refusal, small, with_tool, write_cells,
+  write_species,
+}
+import ./samples { Few, catalog_of, fish, random_catalog }
 import ./species { Salinity, Species, Tenths }
 import ./listing
-
-const small: Str = embed "../examples/small.csv"
-
-fn with_tool(scene: fn()) {
-  scenarios.run(main, autostart: false, files: [("small.csv", small)], scene)
-}
-
-fn refusal(message: Str) -> CommandResult {
-  CommandResult { exit_code: 2, stderr: "aquarium: {message}\n" }
-}
 
 test "the built-in catalog is printed in a form that can be read back" with scenarios {
   with_tool(() => {
@@ -61,17 +55,13 @@ test "a catalog that's missing or faulty is refused" with scenarios {
   })
 }
 
-// Writes four of the small catalog's species, which all get along, with a last column of notes.
-fn write_notes(notes: [Str; 4]) {
-  lines = small.lines()
-  rows = List.filled_by(4, at => "{lines[[1, 2, 3, 7][at]]},{notes[at]}\n")
-  write_file("fish.csv", "{lines[0]},notes\n{rows.join("")}")
-}
+// The header, and four of the small catalog's species that all get along.
+const friends: List<Str> = [0, 1, 2, 3, 7].map(at => small.lines()[at])
 
 test "two ditto marks that swallow a row are refused" with scenarios {
   command = each("find", "catalog", "explain Glimmerfin Sunskipper")
   with_tool(() => {
-    write_notes(["from the club auction", `"`, `"`, "shy"])
+    write_cells(friends, "notes", ["from the club auction", `"`, `"`, "shy"])
     expect run_command("{command} -c fish.csv") == refusal(
       "fish.csv: a stray quote may have swallowed a row: "
         + "a cell with a line break and 13 or more commas begins on line 3"
@@ -82,7 +72,12 @@ test "two ditto marks that swallow a row are refused" with scenarios {
 test "a note can have a line break and 12 commas, or more on one line" with scenarios {
   with_tool(() => {
     letters = "a, b, c, d, e, f, g, h, i, j, k, l, m"
-    write_notes(["\"Plants:\n{letters}\"", "\"{letters}, n, o, p\"", `""""`, "shy"])
+    write_cells(friends, "notes", [
+      "\"Plants:\n{letters}\"",
+      "\"{letters}, n, o, p\"",
+      `""""`,
+      "shy",
+    ])
     stdout = """
       Search complete after 3 steps.
 
@@ -94,15 +89,6 @@ test "a note can have a line break and 12 commas, or more on one line" with scen
       """
     expect run_command("find -c fish.csv") == CommandResult { stdout }
   })
-}
-
-// The number of steps depends on how the search is tuned, so most tests leave out the first line.
-fn completed_listing(arguments: Str) -> Text {
-  result = run_command(arguments)
-  expect result.exit_code == 0 and result.stderr == ""
-  (heading, listing) = result.stdout.cut('\n')
-  expect heading.starts_with("Search complete after ")
-  (listing else "").trim()
 }
 
 test "find lists the communities from the largest down" with scenarios {
@@ -265,16 +251,9 @@ test "every community has the favorites" with scenarios {
   })
 }
 
-// These all get along, so they make one community.
-fn write_friends(names: [Str]) { write_file("fish.csv", catalog_of(names.map(fish)).to_csv()) }
-
-fn lines_of_names(arguments: Str) -> List<Text> {
-  completed_listing(arguments).lines().filter_map(line => "{try line.strip_prefix("   ")}")
-}
-
 test "a name with a comma is quoted in a list, and nowhere else" with scenarios {
   with_tool(() => {
-    write_friends(["Tetra, neon", "Tetra, ember", `Pleco "L46"`])
+    write_species(["Tetra, neon", "Tetra, ember", `Pleco "L46"`].map(fish))
     expect lines_of_names("find -c fish.csv --top 1000000 --with 'tetra, NEON'")
       == [`Pleco "L46", "Tetra, ember", "Tetra, neon"`]
     expect run_command("explain -c fish.csv 'Tetra, ember' 'Tetra, neon'")
@@ -286,43 +265,19 @@ test "a name with a comma is quoted in a list, and nowhere else" with scenarios 
 
 test "a name that begins with a quote is quoted, and its own quotes are doubled" with scenarios {
   with_tool(() => {
-    write_friends([`Ram, "gold"`, `"Blue" Dart`, "Angel"])
+    write_species([`Ram, "gold"`, `"Blue" Dart`, "Angel"].map(fish))
     expect lines_of_names("find -c fish.csv") == [`"""Blue"" Dart", Angel, "Ram, ""gold"""`]
   })
 }
 
 test "quotes count toward a line's width" with scenarios {
   with_tool(() => {
-    write_friends([
-      "Tetra, black phantom",
-      "Tetra, ember",
-      "Tetra, green neon",
-      "Tetra, rummy-nose",
-    ])
+    write_species(
+      ["Tetra, black phantom", "Tetra, ember", "Tetra, green neon", "Tetra, rummy-nose"].map(fish)
+    )
     expect lines_of_names("find -c fish.csv")
       == [`"Tetra, black phantom", "Tetra, ember", "Tetra, green neon",`, `"Tetra, rummy-nose"`]
   })
-}
-
-// Reads a line of names as a user would, with no catalog to go by.
-fn read_names(line: Str) -> List<Text> {
-  var names = List<Text>(), item = ""
-  for part in line.trim_suffix(",").split(',') {
-    item.add(if item.is_empty() { part.trim_prefix(" ") } else { part })
-    if not item.starts_with(`"`) {
-      names.push(item)
-    } else if item.count(`"`) % 2 == 0 {
-      expect item.ends_with(`"`)
-      names.push(item[1..item.size - 1].replace(`""`, `"`))
-    } else {
-      item.add(",")  // The quotes are still open.
-      continue
-    }
-
-    item.clear()
-  }
-
-  names
 }
 
 test "whatever its species are called, a community can be read back, in order" (
@@ -337,26 +292,20 @@ test "whatever its species are called, a community can be read back, in order" (
   }
 
   with_tool(() => {
-    write_friends(names.map(name => name[..]))
+    write_species(names.map(name => fish(name)))
     lines = lines_of_names("find -c fish.csv")
     expect lines.flat_map(line => read_names(line)) == names.sorted()
     expect lines.all(line => 3 + line.char_count() <= 80 or read_names(line).size == 1)
   })
 }
 
-// Writes the small catalog with other names in place of its first ones, exactly as they're given.
-fn write_renamed(names: [Text]) {
-  var lines = small.lines().map(line => "{line}")
-  for at, name in names {
-    lines[at + 1] = name + lines[at + 1][lines[at + 1].find_or_end(',')..]
-  }
-
-  write_file("fish.csv", lines.join("\n"))
-}
-
 test "in a name, a no-break space is a space and a zero-width one is nothing" with scenarios {
   with_tool(() => {
-    write_renamed(["Neon\u{a0}Tetra", "Neon Zebra", "\u{200b} Whisker\u{200b}ling"])
+    write_cells(small.lines(), "name", [
+      "Neon\u{a0}Tetra",
+      "Neon Zebra",
+      "\u{200b} Whisker\u{200b}ling",
+    ])
     stdout = """
       Search complete after 2 steps.
 
@@ -409,10 +358,10 @@ test "a spreadsheet's catalog is printed with clean names, in alphabetical order
 
 test "a name that only looks new, or only looks like a name, is refused" with scenarios {
   with_tool(() => {
-    write_renamed(["Neon Tetra", "Neon\u{a0}Tetra"])
+    write_cells(small.lines(), "name", ["Neon Tetra", "Neon\u{a0}Tetra"])
     expect run_command("catalog -c fish.csv")
       == refusal("fish.csv: more than one species is named \"Neon Tetra\"")
-    write_renamed(["Glimmerfin", "\u{200b}"])
+    write_cells(small.lines(), "name", ["Glimmerfin", "\u{200b}"])
     expect run_command("find -c fish.csv")
       == refusal("fish.csv: name: can't be blank or have control characters, on line 3")
   })
@@ -430,7 +379,7 @@ fn disguised(name: Str, edit rng: random.Rng) -> Text {
 }
 
 fn answers_about(names: [Text], asked: [Text]) -> List<CommandResult> {
-  write_renamed(names)
+  write_cells(small.lines(), "name", names)
   [
     "catalog --without '{asked[0]}'",
     "find --with '{asked[1]}'",
@@ -505,8 +454,6 @@ test "every step limit that's too low is reported, and one that's just enough is
   })
 }
 
-type Few = Int where 0 <= it <= 30
-
 test "a list ends with its count exactly when the search completed" (
   seed: Int,
   size: Few,
@@ -514,7 +461,7 @@ test "a list ends with its count exactly when the search completed" (
   max_steps: Few?,
 ) with scenarios {
   with_tool(() => {
-    write_file("fish.csv", random_catalog(seed, size).to_csv())
+    write_species(random_catalog(seed, size).all_species())
     limit = if max_steps is some(steps) { "--max-steps {steps}" } else { "" }
     result = run_command("find -c fish.csv --top {top + 1} {limit}")
     is_complete = result.stdout.starts_with("Search complete")
@@ -991,30 +938,28 @@ test "--brief says what differs among the built-in species" with scenarios {
   })
 }
 
-// Three more species get along with all of these, and so are in every community of fresh water.
-fn write_choices(choices: [Species]) {
-  regulars = ["Whiskerling", "Glimmerfin", "Sunskipper"].map(name => fish_at(name, 20, 30))
-  write_file("fish.csv", catalog_of(regulars + choices).to_csv())
-}
-
 fn fish_at(name: Str, min_temp_c: Tenths, max_temp_c: Tenths) -> Species {
   Species { ..fish(name), min_temp_c, max_temp_c, min_dgh: 5, max_dgh: 15 }
 }
 
-fn write_rivals() {
-  rivals = [
-    fish_at("Rusty Barkrasper", 20, 30),
-    fish_at("copper Barkrasper", 23, 27),
-    fish_at("Azure Rootkeeper", 20, 30),
-    fish_at("Lemon Barkrasper", 24, 26),
-    fish_at("Smoky Barkrasper", 20, 22),
-  ]
-  write_choices(rivals.map(one => Species { ..one, temperament: :territorial, zone: :bottom }))
-}
+// These get along with each test's other species, and so are in every community of fresh water.
+const regulars: List<Species> = [
+  fish_at("Whiskerling", 20, 30),
+  fish_at("Glimmerfin", 20, 30),
+  fish_at("Sunskipper", 20, 30),
+]
+
+const rivals: List<Species> = [
+  fish_at("Rusty Barkrasper", 20, 30),
+  fish_at("copper Barkrasper", 23, 27),
+  fish_at("Azure Rootkeeper", 20, 30),
+  fish_at("Lemon Barkrasper", 24, 26),
+  fish_at("Smoky Barkrasper", 20, 22),
+].map(one => Species { ..one, temperament: :territorial, zone: :bottom })
 
 test "a near copy is compared with the one directly above, even if that's one too" with scenarios {
   with_tool(() => {
-    write_rivals()
+    write_species(regulars + rivals)
     stdout = """
       Search complete after 7 steps.
 
@@ -1042,17 +987,19 @@ test "a near copy is compared with the one directly above, even if that's one to
 
 test "a near copy can differ by two species, but not by three" with scenarios {
   with_tool(() => {
-    write_choices([
-      fish_at("Stoneclinger", 20, 21),
-      fish_at("Frost Minnow", 20, 21),
-      fish_at("Pebble Loach", 20, 21),
-      fish_at("Banded Bubblewright", 22, 23),
-      fish_at("Twilight Rootkeeper", 22, 23),
-      fish_at("Scarlet Wispling", 24, 25),
-      fish_at("harlequin Inkdart", 24, 25),
-      fish_at("Tigerjib", 28, 30),
-      Species { ..fish_at("Coralsprite", 20, 30), salinity: :marine },
-    ])
+    write_species(
+      regulars + [
+        fish_at("Stoneclinger", 20, 21),
+        fish_at("Frost Minnow", 20, 21),
+        fish_at("Pebble Loach", 20, 21),
+        fish_at("Banded Bubblewright", 22, 23),
+        fish_at("Twilight Rootkeeper", 22, 23),
+        fish_at("Scarlet Wispling", 24, 25),
+        fish_at("harlequin Inkdart", 24, 25),
+        fish_at("Tigerjib", 28, 30),
+        Species { ..fish_at("Coralsprite", 20, 30), salinity: :marine },
+      ]
+    )
     stdout = """
       Search complete after 12 steps.
 
@@ -1080,7 +1027,7 @@ test "a near copy can differ by two species, but not by three" with scenarios {
 
 test "--brief works with favorites, a tank and --top" with scenarios {
   with_tool(() => {
-    write_rivals()
+    write_species(regulars + rivals)
     stdout = """
       Search complete after 5 steps.
       Species that suit this tank: 6 of 8.
@@ -1103,7 +1050,7 @@ test "--brief works with favorites, a tank and --top" with scenarios {
 
 test "--brief works in a search that's cut short" with scenarios {
   with_tool(() => {
-    write_rivals()
+    write_species(regulars + rivals)
     stdout = """
       Search CUT SHORT by the step limit after 5 steps.
 
@@ -1195,7 +1142,7 @@ test "whatever the species are called, --brief reads back as the full list" (
   var command = "find -c fish.csv --top {top + 1}"
   if max_steps is some(steps) { command.add(" --max-steps {steps}") }
   with_tool(() => {
-    write_file("fish.csv", catalog_of(species).to_csv())
+    write_species(species)
     (full, brief) = (run_command(command), run_command("{command} --brief"))
     expect brief.exit_code == full.exit_code and brief.stderr == ""
     expect_brief_form(full.stdout, brief.stdout)
@@ -1204,7 +1151,7 @@ test "whatever the species are called, --brief reads back as the full list" (
 
 test "a name that has \"and\" is quoted in a sentence, but not in a list" with scenarios {
   with_tool(() => {
-    write_choices([fish_at("Black and Gold", 20, 21), fish_at("Tetra, neon", 22, 23)])
+    write_species(regulars + [fish_at("Black and Gold", 20, 21), fish_at("Tetra, neon", 22, 23)])
     expect lines_of_names("find -c fish.csv --brief") == [
       "Black and Gold, Glimmerfin, Sunskipper, Whiskerling",
       `Like 1, with "Tetra, neon" in place of "Black and Gold".`,

@@ -9,6 +9,9 @@ import ./listing { Listing }
 import ./ranking { Largest }
 import ./species { Diet, Fins, Salinity, Species, Temperament, Tenths, Zone }
 
+// A generated count or position, for a catalog that the plain search gets through quickly.
+pub type Few = Int where 0 <= it <= 30
+
 // An easygoing fish. Tests change the fields that they're about.
 pub fn fish(name: Str) -> Species {
   Species {

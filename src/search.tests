@@ -5,10 +5,9 @@ import ./samples { answer_of, pairs_of, random_catalog, spread_catalog }
 type Small = Int where 0 <= it <= 40
 type SmallTop = Int where 1 <= it <= 20
 type Variety = Int where 1 <= it <= 30
+type Tiny = Int where 1 <= it <= 6
 
-type Few = Int where 1 <= it <= 6
-
-data FineTuning { species_per_cut: Few, min_gain: Few, steps_per_round: Few }
+data FineTuning { species_per_cut: Tiny, min_gain: Tiny, steps_per_round: Tiny }
 
 fn FineTuning.tuning(self) -> Tuning {
   Tuning {
@@ -99,7 +98,7 @@ test "workers keep to a step limit, and one that's just enough changes nothing" 
   seed: Int,
   count: Small,
   tuning: FineTuning,
-  shortfall: Few,
+  shortfall: Tiny,
 ) {
   catalog = random_catalog(seed, count)
   all = plain.largest(pairs_of(catalog), everything)
