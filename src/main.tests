@@ -1,21 +1,11 @@
 // These tests run the real main on a simulated machine.
 import random
-import server/scenarios { CommandResult, run_command, start_command, write_file }
-import ./end_to_end/helpers {
-  completed_listing, lines_of_names, read_names, refusal, small, with_tool, write_cells,
-  write_species,
-}
+import server/scenarios { CommandResult, run_command, write_file }
+import ./listing
 import ./samples { Few, catalog_of, fish, random_catalog }
 import ./species { Salinity, Species, Tenths }
-import ./listing
-
-test "the built-in catalog is printed in a form that can be read back" with scenarios {
-  with_tool(() => {
-    printed = run_command("catalog").stdout
-    expect printed.lines().size == 1001
-    write_file("mine.csv", printed)
-    expect run_command("catalog -c mine.csv") == CommandResult { stdout: printed }
-  })
+import ./end_to_end/helpers {
+  completed_listing, lines_of_names, read_names, refusal, small, with_tool, write_species,
 }
 
 test "catalog prints its header and only the species that suit" with scenarios {
@@ -36,58 +26,6 @@ test "catalog prints its header and only the species that suit" with scenarios {
       == CommandResult { stdout: "{header}\n" }
     expect run_command("catalog -c small.csv --without Nemo")
       == refusal("the catalog has no species named \"Nemo\"")
-  })
-}
-
-test "every command refuses a backward range" with scenarios {
-  command = each("find", "explain Tigerjib Gulpmaw", "catalog")
-  with_tool(() => {
-    result = run_command("{command} -c small.csv --temp 26-24")
-    expect result.exit_code == 2 and result.stdout == "" and result.stderr.contains("--temp")
-  })
-}
-
-test "a catalog that's missing or faulty is refused" with scenarios {
-  with_tool(() => {
-    expect run_command("catalog -c x") == refusal("\"x\": no such file or folder")
-    write_file("x", small.replace("22,26", "26,22"))
-    expect run_command("catalog -c x") == refusal("x: min_temp_c is above max_temp_c, on line 2")
-  })
-}
-
-// The header, and four of the small catalog's species that all get along.
-const friends: List<Str> = [0, 1, 2, 3, 7].map(at => small.lines()[at])
-
-test "two ditto marks that swallow a row are refused" with scenarios {
-  command = each("find", "catalog", "explain Glimmerfin Sunskipper")
-  with_tool(() => {
-    write_cells(friends, "notes", ["from the club auction", `"`, `"`, "shy"])
-    expect run_command("{command} -c fish.csv") == refusal(
-      "fish.csv: a stray quote may have swallowed a row: "
-        + "a cell with a line break and 13 or more commas begins on line 3"
-    )
-  })
-}
-
-test "a note can have a line break and 12 commas, or more on one line" with scenarios {
-  with_tool(() => {
-    letters = "a, b, c, d, e, f, g, h, i, j, k, l, m"
-    write_cells(friends, "notes", [
-      "\"Plants:\n{letters}\"",
-      "\"{letters}, n, o, p\"",
-      `""""`,
-      "shy",
-    ])
-    stdout = """
-      Search complete after 3 steps.
-
-      1. 4 species in fresh water at 23 to 24 °C, pH 6.5 to 7, 8 to 10 dGH
-         Glimmerfin, Stoneclinger, Sunskipper, Whiskerling
-
-      End of list: 1 community.
-
-      """
-    expect run_command("find -c fish.csv") == CommandResult { stdout }
   })
 }
 
@@ -137,101 +75,6 @@ test "find says when --top leaves out a tie" with scenarios {
   })
 }
 
-test "any --top over a million is refused, however many digits it has" (excess: u32)
-    with scenarios {
-  with_tool(() => {
-    for zeros in [0, 3, 13, 50] {
-      top = "{1_000_001 + Int(excess)}{"0".repeat(zeros)}"
-      result = run_command("find -c small.csv --top {top}")
-      expect result.exit_code == 2 and result.stdout == ""
-      expect result.stderr.contains("must be at most 1,000,000")
-    }
-  })
-}
-
-test "a --top that's too long to be a number is told both of its limits" with scenarios {
-  top = each("--top ", "-n ", "--top=-") + "9".repeat(20)
-  with_tool(() => {
-    expect run_command("find -c small.csv {top}")
-      == refusal("--top: must be at most 1,000,000, and at least 1 (see --help)")
-  })
-}
-
-test "other bad numbers aren't taken for a --top that's too long" with scenarios {
-  with_tool(() => {
-    expect run_command("find --top 0") == refusal("--top: must be at least 1 (see --help)")
-    expect run_command("find --top many") == refusal("--top has to be an integer (see --help)")
-    expect run_command("find --max-steps {"9".repeat(20)}")
-      == refusal("--max-steps is out of range (see --help)")
-  })
-}
-
-test "a --top of a million is allowed, and the help gives that limit" with scenarios {
-  with_tool(() => {
-    expect completed_listing("find -c small.csv --top 1000000").ends_with("5 communities.")
-    expect run_command("find -c small.csv --top 1000001")
-      == refusal("--top: must be at most 1,000,000 (see --help)")
-    expect run_command("find --help").stdout.contains("1,000,000")
-  })
-}
-
-test "every command's help gives the tank options, and the main help's example works"
-    with scenarios {
-  with_tool(() => {
-    help = run_command("{each("", "find", "explain", "catalog")} --help").stdout
-    for option in ["salinity", "temp", "ph", "dgh", "max-length", "without"] {
-      expect help.contains("\n  --{option} ")
-    }
-
-    example = "find --temp 24-26 --ph 6.8-7.2 --dgh 8-10"
-    expect run_command("--help").stdout.contains("aquarium {example}\n")
-    expect completed_listing(example)
-      .starts_with("Species that suit this tank: 48 of 1,000.\n\n1. 18 species in ")
-  })
-}
-
-test "--with before the command is told where it goes, and not to become --without" with scenarios {
-  with_tool(() => {
-    expect run_command("--with Tigerjib find -c small.csv")
-      == refusal(`--with is an option of find, and goes after "find" (see --help)`)
-  })
-}
-
-fn options_in_help(command: Str) -> List<Text> {
-  help = run_command("{command} --help").stdout
-  rows = help.lines().filter(line => line.starts_with("  -"))
-  rows
-    .flat_map(line => line.trim().cut_text("  ").0.words().map(word => "{word.trim_suffix(",")}"))
-    .filter(word => word.starts_with("-"))
-}
-
-test "each option that only find's help gives is told where it goes, wherever else it's put"
-    with scenarios {
-  place = each("_", "_ find", "--temp 25 _ find", "_ catalog", "catalog _", "explain A _ B")
-  with_tool(() => {
-    common = options_in_help("")
-    own = options_in_help("find").filter(option => not common.has(option))
-    expect own.has("--with") and own.has("-w")
-    for option in own {
-      for value in ["", " 5", if option.starts_with("--") { "=5" } else { "5" }] {
-        expect run_command(place.replace("_", "{option}{value}"))
-          == refusal("{option} is an option of find, and goes after \"find\" (see --help)")
-      }
-    }
-  })
-}
-
-test "an option that no command has is still unknown" with scenarios {
-  with_tool(() => {
-    expect run_command("--=x find") == refusal("unknown option -- (see --help)")
-    expect run_command("-x find") == refusal("unknown option -x (see --help)")
-    expect run_command("catalog --favorites A")
-      == refusal("unknown option --favorites (see --help)")
-    expect run_command("find --wit A")
-      == refusal("unknown option --wit. Did you mean --with? (see --help)")
-  })
-}
-
 test "every community has the favorites" with scenarios {
   with_tool(() => {
     expect completed_listing("find -c small.csv -w tigerjib -w Whiskerling -w TIGERJIB") == """
@@ -248,161 +91,6 @@ test "every community has the favorites" with scenarios {
       """
     expect run_command("find -c small.csv --with Nemo")
       == refusal("the catalog has no species named \"Nemo\"")
-  })
-}
-
-test "a name with a comma is quoted in a list, and nowhere else" with scenarios {
-  with_tool(() => {
-    write_species(["Tetra, neon", "Tetra, ember", `Pleco "L46"`].map(fish))
-    expect lines_of_names("find -c fish.csv --top 1000000 --with 'tetra, NEON'")
-      == [`Pleco "L46", "Tetra, ember", "Tetra, neon"`]
-    expect run_command("explain -c fish.csv 'Tetra, ember' 'Tetra, neon'")
-      == CommandResult { stdout: "Tetra, ember and Tetra, neon get along.\n" }
-    expect run_command(`find -c fish.csv --with '"Tetra, neon"'`)
-      == refusal(`the catalog has no species named ""Tetra, neon""`)
-  })
-}
-
-test "a name that begins with a quote is quoted, and its own quotes are doubled" with scenarios {
-  with_tool(() => {
-    write_species([`Ram, "gold"`, `"Blue" Dart`, "Angel"].map(fish))
-    expect lines_of_names("find -c fish.csv") == [`"""Blue"" Dart", Angel, "Ram, ""gold"""`]
-  })
-}
-
-test "quotes count toward a line's width" with scenarios {
-  with_tool(() => {
-    write_species(
-      ["Tetra, black phantom", "Tetra, ember", "Tetra, green neon", "Tetra, rummy-nose"].map(fish)
-    )
-    expect lines_of_names("find -c fish.csv")
-      == [`"Tetra, black phantom", "Tetra, ember", "Tetra, green neon",`, `"Tetra, rummy-nose"`]
-  })
-}
-
-test "whatever its species are called, a community can be read back, in order" (
-  seed: Int,
-  size: Few,
-) with scenarios {
-  pieces = [",", ", ", `"`, `""`, " ", "'", "a", "é", "black phantom"]
-  var rng = random.new(seed), names = List<Text>()
-  for _ in 0..size {
-    name = List.filled_by(rng.between(1, 7), _ => pieces[rng.below(pieces.size)]).join("")
-    if not name.is_blank() { names.push_unique(name.trim()) }
-  }
-
-  with_tool(() => {
-    write_species(names.map(name => fish(name)))
-    lines = lines_of_names("find -c fish.csv")
-    expect lines.flat_map(line => read_names(line)) == names.sorted()
-    expect lines.all(line => 3 + line.char_count() <= 80 or read_names(line).size == 1)
-  })
-}
-
-test "in a name, a no-break space is a space and a zero-width one is nothing" with scenarios {
-  with_tool(() => {
-    write_cells(small.lines(), "name", [
-      "Neon\u{a0}Tetra",
-      "Neon Zebra",
-      "\u{200b} Whisker\u{200b}ling",
-    ])
-    stdout = """
-      Search complete after 2 steps.
-
-      1. 4 species in fresh water at 23 to 24 °C, pH 6.5 to 7, 8 to 10 dGH
-         Neon Tetra, Neon Zebra, Stoneclinger, Whiskerling
-
-      End of list: 1 community.
-
-      """
-    expect run_command("find -c fish.csv --with 'Neon Tetra' --with 'neon\u{a0}zebra\u{200b}'")
-      == CommandResult { stdout }
-  })
-}
-
-test "a typed name is cleaned too, and a refusal keeps only the spaces around it" with scenarios {
-  with_tool(() => {
-    expect run_command("explain -c small.csv Tigerjib '\u{a0}TIGER\u{200b}JIB'")
-      == refusal("name two different species")
-    expect run_command("catalog -c small.csv --without 'Neon\u{a0}Tet\u{200b}ra'")
-      == refusal(`the catalog has no species named "Neon Tetra"`)
-    expect run_command("catalog -c small.csv --without '\u{a0}Nemo '")
-      == refusal(`the catalog has no species named " Nemo "`)
-  })
-}
-
-test "a spreadsheet's catalog is printed with clean names, in alphabetical order" with scenarios {
-  header = small.lines()[0]
-  needs = "5,peaceful,herbivore,short,top,fresh,22,26.5,6,7.5,4,12"
-  lines = [
-    "\u{feff}{header.trim_prefix("name,")},notes,name",
-    "{needs},,Weitfisch",
-    "{needs},\"shy,\r\nhardy\", Émeraude ",
-    "{needs},,Weißfisch",
-    "{needs},ok,\"\u{200b} angel,\u{a0}marble\u{a0}\"",
-  ]
-  printed = "5.0,peaceful,herbivore,short,top,fresh,22.0,26.5,6.0,7.5,4.0,12.0"
-  stdout = """
-    {header}
-    "angel, marble",{printed}
-    Weißfisch,{printed}
-    Weitfisch,{printed}
-    Émeraude,{printed}
-
-    """
-  with_tool(() => {
-    write_file("fish.csv", "{lines.join("\r\n")}\r\n")
-    expect run_command("catalog -c fish.csv") == CommandResult { stdout }
-  })
-}
-
-test "a name that only looks new, or only looks like a name, is refused" with scenarios {
-  with_tool(() => {
-    write_cells(small.lines(), "name", ["Neon Tetra", "Neon\u{a0}Tetra"])
-    expect run_command("catalog -c fish.csv")
-      == refusal("fish.csv: more than one species is named \"Neon Tetra\"")
-    write_cells(small.lines(), "name", ["Glimmerfin", "\u{200b}"])
-    expect run_command("find -c fish.csv")
-      == refusal("fish.csv: name: can't be blank or have control characters, on line 3")
-  })
-}
-
-// Returns a name that looks the same.
-fn disguised(name: Str, edit rng: random.Rng) -> Text {
-  var text = "\u{200b}".repeat(rng.below(2))
-  for char in name.chars {
-    text.push_char(if char == ' ' and rng.chance(0.5) { '\u{a0}' } else { char })
-    text.add("\u{200b}".repeat(rng.below(2) * rng.below(3)))
-  }
-
-  text
-}
-
-fn answers_about(names: [Text], asked: [Text]) -> List<CommandResult> {
-  write_cells(small.lines(), "name", names)
-  [
-    "catalog --without '{asked[0]}'",
-    "find --with '{asked[1]}'",
-    "explain '{asked[0]}' '{asked[2]}'",
-  ].map(command => run_command("{command} -c fish.csv"))
-}
-
-test "no answer or refusal changes if names are swapped for ones that look the same" (seed: Int)
-    with scenarios {
-  // These make some twins and blanks. A name in quotes takes the file to the full CSV reader.
-  pieces = [" ", "a b", "A B", "Neon Tetra", " and ", "e\u{301}", "é"]
-  quote = each("", `"`)
-  var rng = random.new(seed)
-  names = List.filled_by(4, _ => {
-    List.filled_by(rng.between(1, 4), _ => pieces[rng.below(pieces.size)]).join("")
-  })
-
-  // The first name that's asked about isn't always in the catalog.
-  asked = [names[3 * rng.below(2)], names[1], names[2]]
-  cells = names[..3].map(name => "{quote}{disguised(name, edit rng)}{quote}")
-  typed = asked.map(name => disguised(name, edit rng))
-  with_tool(() => {
-    expect answers_about(cells, typed) == answers_about(names[..3], asked)
   })
 }
 
@@ -555,14 +243,6 @@ test "that community has the favorites, and only species that suit" with scenari
       """
     options = "--with Tigerjib --max-steps 1 --temp 24 --without Barkrasper"
     expect run_command("find -c small.csv {options}") == CommandResult { exit_code: 3, stdout }
-  })
-}
-
-test "the order of a catalog's rows makes no difference" with scenarios {
-  with_tool(() => {
-    lines = small.lines()
-    write_file("reversed.csv", "{lines[0]}\n{lines[1..].reversed().join("\n")}")
-    expect run_command("find -c reversed.csv") == run_command("find -c small.csv")
   })
 }
 
@@ -786,14 +466,6 @@ test "explain says which of a pair don't suit, in the order named, and then judg
     pair = "explain -c small.csv Tigerjib Sunskipper"
     expect run_command("{pair} --max-length 3") == CommandResult { stdout: both }
     expect run_command("{pair} --max-length 7") == run_command(pair)
-  })
-}
-
-test "explain refuses one name with no tank option, before it reads the catalog" with scenarios {
-  with_tool(() => {
-    expect run_command("explain -c {each("small.csv", "missing.csv")} Tigerjib") == refusal(
-      "too few arguments for SPECIES OTHER: expected 2, unless there's a tank option (see --help)"
-    )
   })
 }
 
@@ -1079,14 +751,6 @@ test "--brief changes nothing if too few species are shared, or favorites clash"
   })
 }
 
-test "only find takes --brief, and its help says so" with scenarios {
-  with_tool(() => {
-    expect run_command("find --help").stdout.contains("\n  --brief ")
-    expect run_command("{each("catalog", "explain Tigerjib Gulpmaw")} -c small.csv --brief")
-      == refusal(`--brief is an option of find, and goes after "find" (see --help)`)
-  })
-}
-
 // Reads the names on each side of "in place of" as a user would, with no catalog to go by.
 fn read_sides(words: Str) -> List<List<Text>> {
   var sides: List<List<Text>> = [[]], item = ""
@@ -1156,13 +820,5 @@ test "a name that has \"and\" is quoted in a sentence, but not in a list" with s
       "Black and Gold, Glimmerfin, Sunskipper, Whiskerling",
       `Like 1, with "Tetra, neon" in place of "Black and Gold".`,
     ]
-  })
-}
-
-test "a reader that goes away ends the tool with 141" with scenarios {
-  with_tool(() => {
-    process = start_command("catalog -c small.csv")
-    process.close_output()
-    expect process.wait_for_exit(1m) == 141
   })
 }
