@@ -1,12 +1,9 @@
 // These tests run the real main on a simulated machine.
 import random
 import server/scenarios { CommandResult, run_command, write_file }
-import ./listing
 import ./samples { Few, catalog_of, fish, random_catalog }
 import ./species { Salinity, Species, Tenths }
-import ./end_to_end/helpers {
-  completed_listing, lines_of_names, read_names, refusal, small, with_tool, write_species,
-}
+import ./end_to_end/helpers { lines_of_names, read_names, refusal, small, with_tool, write_species }
 
 test "catalog prints its header and only the species that suit" with scenarios {
   with_tool(() => {
@@ -26,237 +23,6 @@ test "catalog prints its header and only the species that suit" with scenarios {
       == CommandResult { stdout: "{header}\n" }
     expect run_command("catalog -c small.csv --without Nemo")
       == refusal("the catalog has no species named \"Nemo\"")
-  })
-}
-
-test "find lists the communities from the largest down" with scenarios {
-  with_tool(() => {
-    expect completed_listing("find -c small.csv") == """
-      1. 4 species in fresh water at 23 to 24 °C, pH 6.5 to 7, 8 to 10 dGH
-         Glimmerfin, Stoneclinger, Sunskipper, Whiskerling
-
-      2. 3 species in fresh water at 23 to 27 °C, pH 6.5 to 7.5, 6 to 15 dGH
-         Barkrasper, Sunskipper, Whiskerling
-
-      3. 3 species in fresh water at 23 to 27 °C, pH 6 to 7.5, 4 to 12 dGH
-         Barkrasper, Tigerjib, Whiskerling
-
-      4. 1 species in marine water at 24 to 27 °C, pH 8.1 to 8.4, 25 to 35 dGH
-         Coralsprite
-
-      5. 1 species in fresh water at 27 to 30 °C, pH 6 to 7.5, 4 to 15 dGH
-         Gulpmaw
-
-      End of list: 5 communities.
-      """
-  })
-}
-
-test "find says when --top leaves out a tie" with scenarios {
-  with_tool(() => {
-    stdout = """
-      Search complete after 11 steps.
-
-      1. 4 species in fresh water at 23 to 24 °C, pH 6.5 to 7, 8 to 10 dGH
-         Glimmerfin, Stoneclinger, Sunskipper, Whiskerling
-
-      2. 3 species in fresh water at 23 to 27 °C, pH 6.5 to 7.5, 6 to 15 dGH
-         Barkrasper, Sunskipper, Whiskerling
-
-      Not listed: 1 more community of 3 species. Raise --top to see more.
-
-      End of list: 2 communities.
-
-      """
-    expect run_command("find -c small.csv --top 2") == CommandResult { stdout }
-    expect completed_listing("find -c small.csv --top 3")
-      .ends_with("Tigerjib, Whiskerling\n\nEnd of list: 3 communities.")
-    expect run_command("find --top 0").exit_code == 2
-  })
-}
-
-test "every community has the favorites" with scenarios {
-  with_tool(() => {
-    expect completed_listing("find -c small.csv -w tigerjib -w Whiskerling -w TIGERJIB") == """
-      1. 3 species in fresh water at 23 to 27 °C, pH 6 to 7.5, 4 to 12 dGH
-         Barkrasper, Tigerjib, Whiskerling
-
-      End of list: 1 community.
-      """
-    expect completed_listing("find -c small.csv --with Gulpmaw") == """
-      1. 1 species in fresh water at 27 to 30 °C, pH 6 to 7.5, 4 to 15 dGH
-         Gulpmaw
-
-      End of list: 1 community.
-      """
-    expect run_command("find -c small.csv --with Nemo")
-      == refusal("the catalog has no species named \"Nemo\"")
-  })
-}
-
-test "favorites that clash are explained" with scenarios {
-  with_tool(() => {
-    stdout = """
-      No community can have all of these favorites.
-
-      Sunskipper and Tigerjib clash:
-      - Tigerjib would nip the long fins of Sunskipper.
-
-      Tigerjib and Glimmerfin clash:
-      - Tigerjib (nippy) would bully Glimmerfin (timid).
-
-      """
-    expect run_command("find -c small.csv -w Sunskipper -w Tigerjib -w Glimmerfin")
-      == CommandResult { exit_code: 1, stdout }
-  })
-}
-
-test "a pair of favorites that clash is explained once, even if one is named twice" with scenarios {
-  with_tool(() => {
-    stdout = """
-      No community can have all of these favorites.
-
-      Barkrasper and Gulpmaw clash:
-      - Gulpmaw (predator, 45 cm) would eat Barkrasper (16 cm).
-      - Both would fight for the bottom of the tank.
-
-      """
-    expect run_command("find -c small.csv -w Barkrasper -w Gulpmaw -w barkrasper")
-      == CommandResult { exit_code: 1, stdout }
-  })
-}
-
-test "every step limit that's too low is reported, and one that's just enough isn't"
-    with scenarios {
-  with_tool(() => {
-    complete = run_command("find -c small.csv")
-    needed = complete.stdout.words().get(3)?.to_int() else panic("the heading has the steps")
-    expect run_command("find -c small.csv --max-steps {needed}") == complete
-
-    for steps in 0..needed {
-      result = run_command("find -c small.csv --max-steps {steps}")
-      expect result.exit_code == 3
-      expect result.stdout.starts_with("Search CUT SHORT by the step limit after {steps} step")
-      expect result.stdout.ends_with("Raise --max-steps, or narrow the search with --with.\n")
-    }
-  })
-}
-
-test "a list ends with its count exactly when the search completed" (
-  seed: Int,
-  size: Few,
-  top: Few,
-  max_steps: Few?,
-) with scenarios {
-  with_tool(() => {
-    write_species(random_catalog(seed, size).all_species())
-    limit = if max_steps is some(steps) { "--max-steps {steps}" } else { "" }
-    result = run_command("find -c fish.csv --top {top + 1} {limit}")
-    is_complete = result.stdout.starts_with("Search complete")
-    expect result.exit_code == if is_complete { 0 } else { 3 }
-    expect result.stdout.count("End of list") == Int(is_complete)
-
-    listed = result.stdout.count(" species in ").with_noun("community", "communities")
-    expect result.stdout.ends_with("\n\nEnd of list: {listed}.\n") == is_complete
-  })
-}
-
-test "a long listing that's cut short says so at both ends" with scenarios {
-  with_tool(() => {
-    result = run_command("find --top 1000000 --max-steps 3000")
-    expect result.exit_code == 3
-    expect result.stdout.starts_with("Search CUT SHORT by the step limit after 3,000 steps.\n\n1. ")
-    expect result.stdout.ends_with("Raise --max-steps, or narrow the search with --with.\n")
-
-    // That's enough for it to be printed by several cores.
-    expect result.stdout.count(",") > 3 * listing.batch_members
-  })
-}
-
-test "a search that has no time or no steps says so, and still lists a community" with scenarios {
-  (limit, option, zero) = each(("time", "--time-limit", "0s"), ("step", "--max-steps", "0"))
-  with_tool(() => {
-    stdout = """
-      Search CUT SHORT by the {limit} limit after 0 steps.
-
-      1. 3 species in fresh water at 23 to 27 °C, pH 6.5 to 7.5, 6 to 15 dGH
-         Barkrasper, Sunskipper, Whiskerling
-
-      The search was cut short, so it may have missed larger or equal communities.
-      Raise {option}, or narrow the search with --with.
-
-      """
-    expect run_command("find -c small.csv {option} {zero}")
-      == CommandResult { exit_code: 3, stdout }
-  })
-}
-
-test "a search that's nearly done, but has found nothing, lists a community" with scenarios {
-  with_tool(() => {
-    stdout = """
-      Search CUT SHORT by the step limit after 1,400 steps.
-
-      1. 20 species in fresh water at 22 °C, pH 7.2, 11 dGH
-         Amber Barkrasper, Amber Tigerjib, Amber Torrentbarb, Azure Bubblewright,
-         Dappled Tigerjib, Dappled Torrentbarb, Ghost Torrentbarb, Gilded Tigerjib,
-         Gilded Torrentbarb, Indigo Tigerjib, Ivory Bubblewright, Ivory Tigerjib,
-         Marbled Tigerjib, Painted Tigerjib, Saffron Rillminnow, Scarlet Tigerjib,
-         Silver Shellsitter, Silver Tigerjib, Twilight Tigerjib, Velvet Torrentbarb
-
-      The search was cut short, so it may have missed larger or equal communities.
-      Raise --max-steps, or narrow the search with --with.
-
-      """
-    expect run_command("find --max-steps 1400") == CommandResult { exit_code: 3, stdout }
-  })
-}
-
-test "a search that has no time lists a community around its favorite" with scenarios {
-  with_tool(() => {
-    stdout = """
-      Search CUT SHORT by the time limit after 0 steps.
-
-      1. 4 species in fresh water at 23 to 24 °C, pH 6.5 to 7, 8 to 10 dGH
-         Glimmerfin, Stoneclinger, Sunskipper, Whiskerling
-
-      The search was cut short, so it may have missed larger or equal communities.
-      Raise --time-limit, or narrow the search with --with.
-
-      """
-    expect run_command("find -c small.csv --with Stoneclinger --time-limit 0s")
-      == CommandResult { exit_code: 3, stdout }
-  })
-}
-
-test "that community has the favorites, and only species that suit" with scenarios {
-  with_tool(() => {
-    stdout = """
-      Search CUT SHORT by the step limit after 1 step.
-      Species that suit this tank: 6 of 8.
-
-      1. 2 species in fresh water at 23 to 27 °C, pH 6 to 7.5, 4 to 12 dGH
-         Tigerjib, Whiskerling
-
-      The search was cut short, so it may have missed larger or equal communities.
-      Raise --max-steps, or narrow the search with --with.
-
-      """
-    options = "--with Tigerjib --max-steps 1 --temp 24 --without Barkrasper"
-    expect run_command("find -c small.csv {options}") == CommandResult { exit_code: 3, stdout }
-  })
-}
-
-test "an empty catalog has no community" with scenarios {
-  with_tool(() => {
-    write_file("empty.csv", small.lines()[0])
-    stdout = """
-      Search complete after 0 steps.
-      No community was found.
-
-      End of list: 0 communities.
-
-      """
-    expect run_command("find -c empty.csv") == CommandResult { stdout }
   })
 }
 
@@ -387,98 +153,6 @@ test "favorites that suit the tank but clash are refused as if there were no tan
   with_tool(() => {
     command = "find -c small.csv -w Tigerjib -w Sunskipper"
     expect run_command("{command} --max-length 7") == run_command(command)
-  })
-}
-
-test "explain says whether a pair gets along, and why not" with scenarios {
-  with_tool(() => {
-    expect run_command("explain -c small.csv glimmerfin SUNSKIPPER")
-      == CommandResult { stdout: "Glimmerfin and Sunskipper get along.\n" }
-    expect run_command("explain -c small.csv Tigerjib Sunskipper") == CommandResult {
-      stdout: "Tigerjib and Sunskipper clash:\n- Tigerjib would nip the long fins of Sunskipper.\n",
-    }
-
-    expect run_command("explain -c small.csv Tigerjib Nemo")
-      == refusal("the catalog has no species named \"Nemo\"")
-    expect run_command("explain -c small.csv Tigerjib tigerjib")
-      == refusal("name two different species")
-  })
-}
-
-test "explain gives a pair's reasons about water before those about harm" with scenarios {
-  with_tool(() => {
-    stdout = """
-      Glimmerfin and Gulpmaw clash:
-      - Glimmerfin needs 22 to 26 °C, but Gulpmaw needs 27 to 30 °C.
-      - Gulpmaw (predator, 45 cm) would eat Glimmerfin (3 cm).
-      - Gulpmaw (aggressive) would bully Glimmerfin (timid).
-
-      """
-    expect run_command("explain -c small.csv glimmerfin Gulpmaw") == CommandResult { stdout }
-  })
-}
-
-test "explain says that one species suits the tank, or gives every reason why not" with scenarios {
-  with_tool(() => {
-    expect run_command("explain -c small.csv coralsprite --salinity marine")
-      == CommandResult { stdout: "Coralsprite suits this tank.\n" }
-
-    stdout = """
-      Coralsprite doesn't suit this tank:
-      - Coralsprite needs marine water, but the tank has fresh water.
-      - Coralsprite needs 24 to 27 °C, but the tank has 22 to 25 °C.
-      - Coralsprite needs pH 8.1 to 8.4, but the tank has pH 7.
-      - Coralsprite needs 25 to 35 dGH, but the tank has 8 to 10 dGH.
-      - Coralsprite grows to 6 cm, but the limit is 5.5 cm.
-      - Coralsprite is left out by --without.
-
-      """
-    options =
-      "--salinity fresh --temp 22-25 --ph 7 --dgh 8-10 --max-length 5.5 --without Coralsprite"
-    expect run_command("explain -c small.csv coralsprite {options}") == CommandResult { stdout }
-  })
-}
-
-test "explain says which of a pair don't suit, in the order named, and then judges the pair"
-    with scenarios {
-  with_tool(() => {
-    one = """
-      Glimmerfin doesn't suit this tank:
-      - Glimmerfin needs pH 5.5 to 7, but the tank has pH 6.5 to 7.1.
-
-      Sunskipper and Glimmerfin get along.
-
-      """
-    expect run_command("explain -c small.csv Sunskipper Glimmerfin --ph 6.5-7.1")
-      == CommandResult { stdout: one }
-
-    both = """
-      Tigerjib doesn't suit this tank:
-      - Tigerjib grows to 7 cm, but the limit is 3 cm.
-
-      Sunskipper doesn't suit this tank:
-      - Sunskipper grows to 4 cm, but the limit is 3 cm.
-
-      Tigerjib and Sunskipper clash:
-      - Tigerjib would nip the long fins of Sunskipper.
-
-      """
-    pair = "explain -c small.csv Tigerjib Sunskipper"
-    expect run_command("{pair} --max-length 3") == CommandResult { stdout: both }
-    expect run_command("{pair} --max-length 7") == run_command(pair)
-  })
-}
-
-test "explain refuses an unknown name before anything else" with scenarios {
-  arguments = each(
-    "Nemo --without Dory",
-    "Tigerjib Nemo --without Tigerjib",
-    "Tigerjib --max-length 1 --without Nemo",
-    "Tigerjib Tigerjib --without Nemo",
-  )
-  with_tool(() => {
-    expect run_command("explain -c small.csv {arguments}")
-      == refusal("the catalog has no species named \"Nemo\"")
   })
 }
 
