@@ -6,9 +6,17 @@ const header = "name,length_cm,temperament,diet,fins,zone,salinity,"
 
 const row = "Tetra,5,peaceful,herbivore,short,middle,fresh,22,26,6,7.5,4,12\n"
 
-fn problem(rows: Str) -> Text {
-  _ = Catalog.from_csv(header + rows) catch e { return "{e}" }
-  "no problem"
+// Returns the catalog as it would be printed, or else why it's refused.
+fn outcome(text: Str, skips_quick_reader: Bool = false) -> Text {
+  catalog = (if skips_quick_reader {
+    Catalog.from_any_csv(text)
+  } else {
+    Catalog.from_csv(text)
+  }) catch e {
+    return "{e}"
+  }
+
+  catalog.to_csv()
 }
 
 test "a row is read as a species" {
@@ -46,8 +54,7 @@ test "unknown columns are ignored wherever they are, and a known one can't be re
 
   known = header.trim().split(',').list()
   extras.push(("{known[Int(repeat.0) % known.size]}", repeat.1))
-  expect outcome(with_columns(extras), is_quick: true)
-    == "two columns have the same name, on line 1"
+  expect outcome(with_columns(extras)) == "two columns have the same name, on line 1"
 }
 
 // Each row has its note in the same place, and the first note is the heading.
@@ -90,7 +97,7 @@ test "a catalog is refused just if a cell has a line break and 13 commas, and is
   }
 
   text = "{each("", "\u{feff}")}{with_notes(notes, place, each("\n", "\r\n"))}"
-  answer = outcome(text, is_quick: true)
+  answer = outcome(text)
   if first_bad is some(number) {
     expect answer.starts_with("a stray quote") and answer.ends_with(" on line {number}")
   } else {
@@ -104,7 +111,7 @@ test "a quote that CSV doesn't allow is still refused as that" {
     (`"`, `"shy"`, csv.ErrorKind.text_after_quote, 3),
     (`"`, "shy", csv.ErrorKind.unclosed_quote, 2),
   )
-  expect outcome(with_notes(["notes", first, second], 13, "\n"), is_quick: true)
+  expect outcome(with_notes(["notes", first, second], 13, "\n"))
     == "{csv.ParseError { line, kind }}"
 }
 
@@ -140,33 +147,28 @@ test "part of a catalog is the same as a catalog of just those species" {
 }
 
 test "a faulty catalog is refused, with the reason" {
-  expect problem(row + row.replace("Tetra", "TETRA ")) == "more than one species is named \"TETRA\""
-  expect problem(row.replace("Tetra", each(" ", "Te\u{1b}tra")))
+  expect outcome(header + row + row.replace("Tetra", "TETRA "))
+    == "more than one species is named \"TETRA\""
+  expect outcome(header + row.replace("Tetra", each(" ", "Te\u{1b}tra")))
     == "name: can't be blank or have control characters, on line 2"
-  expect problem(row.replace("Tetra,5", "Tetra,0"))
+  expect outcome(header + row.replace("Tetra,5", "Tetra,0"))
     == "length_cm: must be from 0.1 to 2000, on line 2"
-  expect problem(row.replace("22,26", "26,22")) == "min_temp_c is above max_temp_c, on line 2"
-  expect problem(row.replace("6,7.5", "8,7.5")) == "min_ph is above max_ph, on line 2"
-  expect problem(row.replace("4,12", "13,12")) == "min_dgh is above max_dgh, on line 2"
-  expect problem(row.replace("7.5", "14.1")) == "max_ph: must be from 0 to 14, on line 2"
-  expect problem(row.replace("7.5", "7.55"))
+  expect outcome(header + row.replace("22,26", "26,22"))
+    == "min_temp_c is above max_temp_c, on line 2"
+  expect outcome(header + row.replace("6,7.5", "8,7.5")) == "min_ph is above max_ph, on line 2"
+  expect outcome(header + row.replace("4,12", "13,12")) == "min_dgh is above max_dgh, on line 2"
+  expect outcome(header + row.replace("7.5", "14.1")) == "max_ph: must be from 0 to 14, on line 2"
+  expect outcome(header + row.replace("7.5", "7.55"))
     == "max_ph: must be a number with at most 1 decimal places, on line 2"
-  expect problem(row + "Barb,5\n")
+  expect outcome(header + row + "Barb,5\n")
     == "a row has a different number of cells than the header, on line 3"
-  expect problem(row.replace("peaceful", "grumpy")).starts_with("temperament: must be one of")
+  expect outcome(header + row.replace("peaceful", "grumpy"))
+    .starts_with("temperament: must be one of")
 }
 
 test "the first name to repeat is the one that's reported" {
   rows = ["b", "a", "c", "B", "A", "b "].map(name => row.replace("Tetra", name)).join("")
-  expect problem(rows) == "more than one species is named \"B\""
-}
-
-fn outcome(text: Str, is_quick: Bool) -> Text {
-  catalog = (if is_quick { Catalog.from_csv(text) } else { Catalog.from_any_csv(text) }) catch e {
-    return "{e}"
-  }
-
-  catalog.to_csv()
+  expect outcome(header + rows) == "more than one species is named \"B\""
 }
 
 const oddities = [
@@ -200,7 +202,7 @@ test "usual catalogs are read by the quick reader, as by the full one" (seed: In
   usual = random_catalog(seed, 8, variety: 200).to_csv().replace("Fish 000003", " Émeraude\u{a0}")
   text = each(usual, usual.replace("\n", "\r\n"), "{usual.trim_end()}")
   expect simple_csv.read(text) is not none
-  expect outcome(text, is_quick: true) == outcome(text, is_quick: false)
+  expect outcome(text) == outcome(text, skips_quick_reader: true)
 }
 
 test "the quick reader and the full one agree, whatever is put in a row or over part of it" {
@@ -210,7 +212,7 @@ test "the quick reader and the full one agree, whatever is put in a row or over 
     for replaced in [0, 1, 2] {
       text = "{header}{rows[..at]}{oddity}{rows[min(at + replaced, rows.size)..]}"
       if simple_csv.read(text) is not none {
-        expect outcome(text, is_quick: true) == outcome(text, is_quick: false)
+        expect outcome(text) == outcome(text, skips_quick_reader: true)
       }
     }
   }

@@ -2,7 +2,6 @@
 import server/scenarios { CommandResult, run_command }
 import /src/listing
 import /src/samples { Few, random_catalog }
-import /src/species { Species }
 import ./helpers { with_tool, write_species }
 
 test "every step limit that's too low is reported, and one that's just enough isn't"
