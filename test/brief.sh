@@ -2,6 +2,7 @@
 # Compares what the built program, $PROGRAM, prints with --brief with what awk makes of its full
 # list. These lists are long, so they're worded in many batches, by several cores.
 set -eu
+. "$(dirname "$0")/helpers.sh"
 
 # It only handles names that need no quotes.
 abridge() {
@@ -48,14 +49,6 @@ compare 3 --top 20000 --max-steps 10000
 
 # There are over a million communities, which all begin with the same three species, and have one of
 # the 101 rivals for each zone.
-"$PROGRAM" catalog | sed -n 1p > rivals.csv
-awk 'BEGIN {
-  split("top middle bottom", zones)
-  row = "%s %d,5,%s,herbivore,short,%s,fresh,20,30,6,8,4,12\n"
-  for (z = 1; z <= 3; z++) {
-    printf row, "always", z, "peaceful", zones[z]
-    for (i = 0; i <= 100; i++) printf row, zones[z], i, "territorial", zones[z]
-  }
-}' >> rivals.csv
+{ rivals_catalog 101; species_rows always 3 peaceful top; } > rivals.csv
 compare 0 --catalog rivals.csv --top 1000000
 grep -q '^   Like 999999, with ' brief

@@ -2,6 +2,7 @@
 # Stops the output of the built program, $PROGRAM, in ways that leave it no chance to say so. Only a
 # whole list has "End of list", which is its last line and counts the communities above it.
 set -eu
+. "$(dirname "$0")/helpers.sh"
 
 mkfifo pipe
 
@@ -16,8 +17,7 @@ expect_part() {
   if grep -q 'End of list' out; then fail "$2, it passes for the whole list"; fi
 }
 
-# With long names, even a list that's short enough to be printed at once overfills a pipe's 1 MiB.
-"$PROGRAM" catalog | sed "2,\$s/,/ $(printf '%0200d' 0),/" > wordy.csv
+wordy_catalog > wordy.csv
 
 for top in 500 3000; do
   set -- "$PROGRAM" find --catalog wordy.csv --top $top

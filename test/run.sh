@@ -1,22 +1,7 @@
 #!/bin/sh
 # Tests the output and exit codes of the built program, $PROGRAM. It runs in an empty folder.
 set -eu
-
-# Runs a command, saves what it prints in the files out and err, and checks its exit code.
-expect_exit() {
-  expected_code=$1
-  shift
-  code=0
-  "$@" > out 2> err || code=$?
-  if [ "$code" != "$expected_code" ]; then
-    echo "$*: expected exit code $expected_code, but got $code: $(cat err)"
-    exit 1
-  fi
-}
-
-expect_text() {
-  grep -qF -- "$2" "$1" || { echo "expected '$2' in $1, but got: $(cat "$1")"; exit 1; }
-}
+. "$(dirname "$0")/helpers.sh"
 
 expect_exit 0 "$PROGRAM" catalog
 mv out built-in.csv
@@ -69,18 +54,7 @@ expect_text out 'The list was CUT SHORT'
 expect_exit 0 "$PROGRAM" --help
 expect_text out usage
 
-# An easygoing catalog of 1,000 species, with 1.6 billion communities that all tie for largest. Each
-# has one of the 200 rivals for each zone, and the 200 others that like one of 201 temperatures.
-head -n 1 built-in.csv > easygoing.csv
-awk 'BEGIN {
-  split("top middle bottom", zones)
-  row = "%s %d,5,%s,herbivore,short,%s,fresh,%d.%d,%d.%d,6,8,4,12\n"
-  for (i = 0; i < 200; i++) {
-    for (z = 1; z <= 3; z++) printf row, zones[z], i, "territorial", zones[z], 0, 0, 50, 0
-    printf row, "cool", i, "peaceful", "top", 0, 0, i / 10, i % 10
-    printf row, "warm", i, "peaceful", "top", (i + 1) / 10, (i + 1) % 10, 50, 0
-  }
-}' >> easygoing.csv
+easygoing_catalog > easygoing.csv
 
 expect_exit 3 "$PROGRAM" find --catalog easygoing.csv --time-limit 2s
 expect_text out 'Search CUT SHORT by the time limit'
@@ -121,8 +95,8 @@ expect_exit 2 "$PROGRAM" find --catalog easygoing.csv --top 1000000000 --max-ste
 expect_text err 'must be at most 1,000,000'
 diff /dev/null out
 
-# With 101 of the rivals for each zone and no others, there are just over a million communities.
-grep -E '^(name|(top|middle|bottom) ([0-9]?[0-9]|100)),' easygoing.csv > rivals.csv
+# There are just over a million communities.
+rivals_catalog 101 > rivals.csv
 "$PROGRAM" find --catalog rivals.csv --top 1000000 | tail -n 6 > out
 expect_text out '1000000. 3 species'
 expect_text out '30,301 more communities of 3 species. Narrow the search with --with to see others.'

@@ -2,6 +2,7 @@
 # Stops the built program, $PROGRAM, while it's printing. Whatever the signal and whenever it comes,
 # the output is either all there, or is whole communities and a last line that says how many.
 set -eu
+. "$(dirname "$0")/helpers.sh"
 
 mkfifo pipe
 
@@ -28,8 +29,7 @@ check() {
   sed '$d' out | cmp -s - expected || fail "it isn't the start of the whole list"
 }
 
-# With long names, even a list that's short enough to be printed at once overfills the pipe.
-"$PROGRAM" catalog | sed "2,\$s/,/ $(printf '%0200d' 0),/" > wordy.csv
+wordy_catalog > wordy.csv
 
 # These are a short list, a long one, a long one from a search that's cut short, and a brief one.
 for options in '--top 500 -c wordy.csv' '--top 20000' '--top 20000 --max-steps 10000' \

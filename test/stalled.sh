@@ -2,6 +2,7 @@
 # Stops the built program, $PROGRAM, when it can't close its list, since its reader has stalled or
 # it's busy. It ends by that signal in about 5 s, with at most one line on standard error.
 set -eu
+. "$(dirname "$0")/helpers.sh"
 
 fail() {
   echo "find $options, with signal $signal: $1"
@@ -50,17 +51,10 @@ check_other_interrupts() {
   tail -n 1 ignored.out | grep -q '^End of list' || fail "it wasn't ignored"
 }
 
-# With long names, even a list that's short enough to be printed at once overfills the pipe.
-"$PROGRAM" catalog | sed "2,\$s/,/ $(printf '%0200d' 0),/" > wordy.csv
+wordy_catalog > wordy.csv
 
 # A million communities of 5,003 species tie, so it's busy sorting them long after its first line.
-head -n 1 wordy.csv > ties.csv
-awk 'BEGIN {
-  split("top middle bottom", zones)
-  row = "%s %d,5,%s,herbivore,short,%s,fresh,22,26,6,8,4,12\n"
-  for (i = 0; i < 5000; i++) printf row, "any", i, "peaceful", "top"
-  for (i = 0; i < 300; i++) printf row, "rival", i, "territorial", zones[i % 3 + 1]
-}' >> ties.csv
+{ rivals_catalog 100; species_rows any 5000 peaceful top; } > ties.csv
 
 # They mostly wait, so they run side by side. On one core, any work or write holds up all the rest.
 checks= name=0
