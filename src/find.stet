@@ -3,15 +3,15 @@ part proofs/find
 
 import sockets
 import tasks
+import ./alphabetical { alphabetical_community }
 import ./catalog { Catalog, Position }
+import ./community_check
 import ./compatibility { gets_along }
-import ./groups { Group }
-import ./niche { Niche }
+import ./groups { Group, are_at_peace, are_friends }
 import ./ranking { Largest }
 import ./report { Cutoff, Report }
 import ./search { Search, Tuning }
 import ./tally { Top }
-import ./community_check
 
 // `timeout` and a closing terminal send their signal more than once. The search goes on catching
 // signals for this long after the first, so that a repeat doesn't stop the printing too.
@@ -46,88 +46,21 @@ pub fn largest(catalog: Catalog, favorites: [Position], top: Top, limits: Limits
 
   proof search_misses_nothing(search, catalog, favorites, top)
   steps = search.steps()
-  var best = search.finish()
-  if cutoff is not none and best.count == 0 and catalog.size() > 0 {
-    best = Largest.only(first_community(catalog, favorites), catalog.size())
-  }
-
-  Report { cutoff, steps, favorites, largest: best }
+  found = search.finish()
+  Report { cutoff, steps, favorites, largest: to_list(found, cutoff, catalog, favorites) }
 }
 
-// Begins with the favorites, and adds in alphabetical order each species that gets along with all
-// so far. The members come out in that order too.
-fn first_community(catalog: Catalog, favorites: [Position]) -> List<Position> {
-  proved require catalog.size() > 0, are_at_peace(catalog, favorites)
-  claim community_check.is_community(catalog, favorites, result)
-  claim skips_only_clashes(catalog, favorites, result, catalog.size())
-
-  niches = catalog.niches.each
-  var shared = niche.vacant, members = List<Position>()
-  for done, favorite in favorites {
-    own = niches[favorite]
-    proof shared.joins_next(niches, favorites, done)
-    shared = shared.joined(own)
-  }
-
-  proof favorites_make_niche(shared, catalog, favorites)
-  for at, own in niches {
-    // One niche stands for the favorites and all the members so far, so a species needs one test.
-    invariant is_niche_of(shared, catalog, favorites, members)
-    invariant is_chosen_up_to(catalog, favorites, members, at)
-
-    position = Position(at)
-    proof next_is_judged(shared, catalog, favorites, members, position)
-    if own.fits(shared) or favorites.has(position) {
-      members.push(position)
-      shared = shared.joined(own)
-    }
-  }
-
-  proof all_are_judged(catalog, favorites, members)
-  members
-}
-
-// Unless it has found `top` groups that are larger, a search has found no community twice, and one
-// that's complete has found each once.
-spec fn has_missed_nothing(
-  search: Search,
+// A search that's cut short before it finds a community lists the alphabetical one.
+fn to_list(
+  take found: Largest,
+  cutoff: Cutoff?,
   catalog: Catalog,
   favorites: [Position],
-  top: Top,
-) -> Bool {
-  every group: Group {
-    if group.all(member => member < catalog.size())
-        and community_check.is_community(catalog, favorites, group)
-        and search.count_above(group.size) < top {
-      if search.is_complete() {
-        search.times_found(group) == 1
-      } else {
-        search.times_found(group) <= 1
-      }
-    }
-  }
-}
+) -> Largest {
+  proved require are_at_peace(catalog, favorites)
 
-proof fn search_misses_nothing(search: Search, catalog: Catalog, favorites: [Position], top: Top) {
-  require search.is_for(catalog.niches.each, favorites, top)
-  claim has_missed_nothing(search, catalog, favorites, top)
-
-  community_check.fitting_is_getting_along(catalog)
-  prove every group: Group {
-    if group.all(member => member < catalog.size())
-        and community_check.is_community(catalog, favorites, group)
-        and search.count_above(group.size) < top {
-      if search.is_complete() {
-        search.times_found(group) == 1
-      } else {
-        search.times_found(group) <= 1
-      }
-    }
-  } by {
-    community_check.ascending_members_differ(group)
-    unfold groups.is_community(catalog.niches.each, favorites, group)
-    search.finds_each_once(catalog.niches.each, favorites, top, group)
-  }
+  if cutoff is none or found.count != 0 or catalog.size() == 0 { return found }
+  Largest.only(alphabetical_community(catalog, favorites), catalog.size())
 }
 
 fn run(edit search: Search, limits: Limits, signals: sockets.SignalQueue) -> Cutoff? {

@@ -2,7 +2,8 @@
 //
 // A bit set doesn't hold species, but places in some list of them, which is `species` here.
 import ./bit_set { Block, has, room, size_of }
-import ./catalog { Position }
+import ./catalog { Catalog, Position }
+import ./compatibility { gets_along }
 import ./niche { Niche }
 
 // A claim about `every group: Group` is about any list of species at all.
@@ -22,6 +23,18 @@ pub spec fn is_part_of(some_of: [Position], all: [Position]) -> Bool {
 pub spec fn is_same(a: [Position], b: [Position]) -> Bool {
   opaque
   is_part_of(a, b) and is_part_of(b, a)
+}
+
+pub spec fn are_at_peace(catalog: Catalog, group: [Position]) -> Bool {
+  every a in group {
+    every b in group { a == b or are_friends(catalog, a, b) }
+  }
+}
+
+pub spec fn are_friends(catalog: Catalog, a: Int, b: Int) -> Bool {
+  0 <= a < catalog.size()
+    and 0 <= b < catalog.size()
+    and gets_along(catalog.fish(a), catalog.fish(b))
 }
 
 // Every pair fits, nobody else could join, and it has the favorites.

@@ -1,110 +1,45 @@
-// Why adding each species that fits gives a community.
+// What it means for a search to miss no community, and why it misses none.
 part of find
 
-spec fn are_at_peace(catalog: Catalog, group: [Position]) -> Bool {
-  every a in group {
-    every b in group { a == b or are_friends(catalog, a, b) }
+// Unless it has found `top` groups that are larger, a search has found no community twice, and one
+// that's complete has found each once.
+spec fn has_missed_nothing(
+  search: Search,
+  catalog: Catalog,
+  favorites: [Position],
+  top: Top,
+) -> Bool {
+  every group: Group {
+    if group.all(member => member < catalog.size())
+        and community_check.is_community(catalog, favorites, group)
+        and search.count_above(group.size) < top {
+      if search.is_complete() {
+        search.times_found(group) == 1
+      } else {
+        search.times_found(group) <= 1
+      }
+    }
   }
 }
 
-spec fn are_friends(catalog: Catalog, a: Int, b: Int) -> Bool {
-  0 <= a < catalog.size()
-    and 0 <= b < catalog.size()
-    and gets_along(catalog.fish(a), catalog.fish(b))
-}
-
-// Each species before `end` that's left out clashes with a favorite, or with an earlier member.
-spec fn skips_only_clashes(
-  catalog: Catalog,
-  favorites: [Position],
-  members: [Position],
-  end: Int,
-) -> Bool {
-  every other in 0..end {
-    (any member in members { member == other })
-      or (any favorite in favorites {
-        favorite != other and not are_friends(catalog, other, favorite)
-      })
-      or any member in members { member < other and not are_friends(catalog, other, member) }
-  }
-}
-
-spec fn is_chosen_up_to(
-  catalog: Catalog,
-  favorites: [Position],
-  members: [Position],
-  end: Int,
-) -> Bool {
-  opaque
-  (every member in members { member < end })
-    and (every at in 1..members.size { members[at - 1] < members[at] })
-    and (every favorite in favorites { favorite >= end or members.has(favorite) })
-    and are_at_peace(catalog, members)
-    and (every member in members {
-      every favorite in favorites { member == favorite or are_friends(catalog, member, favorite) }
-    })
-    and skips_only_clashes(catalog, favorites, members, end)
-}
-
-// A species fits the niche exactly if it gets along with all of both groups.
-spec fn is_niche_of(
-  shared: Niche,
-  catalog: Catalog,
-  favorites: [Position],
-  members: [Position],
-) -> Bool {
-  opaque
-  every at, own in catalog.niches.each {
-    own.fits(shared)
-      == ((every favorite in favorites { are_friends(catalog, at, favorite) })
-        and every member in members { are_friends(catalog, at, member) })
-  }
-}
-
-proof fn favorites_make_niche(shared: Niche, catalog: Catalog, favorites: [Position]) {
-  require shared.is_joint_of(catalog.niches.each, favorites)
-  claim is_niche_of(shared, catalog, favorites, [])
+proof fn search_misses_nothing(search: Search, catalog: Catalog, favorites: [Position], top: Top) {
+  require search.is_for(catalog.niches.each, favorites, top)
+  claim has_missed_nothing(search, catalog, favorites, top)
 
   community_check.fitting_is_getting_along(catalog)
-  prove every at, own in catalog.niches.each {
-    own.fits(shared) == every favorite in favorites { are_friends(catalog, at, favorite) }
-  }
-}
-
-proof fn next_is_judged(
-  shared: Niche,
-  catalog: Catalog,
-  favorites: [Position],
-  members: [Position],
-  at: Position,
-) {
-  require at < catalog.size(), are_at_peace(catalog, favorites)
-  require is_niche_of(shared, catalog, favorites, members),
-    is_chosen_up_to(catalog, favorites, members, at)
-
-  spec own = catalog.niches.each[at]
-  claim is_niche_of(shared.joined(own), catalog, favorites, members + [at])
-  claim if own.fits(shared) or favorites.has(at) {
-    is_chosen_up_to(catalog, favorites, members + [at], at + 1)
-  } else {
-    is_chosen_up_to(catalog, favorites, members, at + 1)
-  }
-
-  community_check.fitting_is_getting_along(catalog)
-  prove every place, other in catalog.niches.each {
-    other.fits(shared.joined(own)) == (other.fits(shared) and are_friends(catalog, place, at))
+  prove every group: Group {
+    if group.all(member => member < catalog.size())
+        and community_check.is_community(catalog, favorites, group)
+        and search.count_above(group.size) < top {
+      if search.is_complete() {
+        search.times_found(group) == 1
+      } else {
+        search.times_found(group) <= 1
+      }
+    }
   } by {
-    niche.joining_keeps_both(shared, own, other)
+    community_check.ascending_members_differ(group)
+    unfold groups.is_community(catalog.niches.each, favorites, group)
+    search.finds_each_once(catalog.niches.each, favorites, top, group)
   }
-
-  prove every member in members {
-    are_friends(catalog, at, member) == are_friends(catalog, member, at)
-  }
-}
-
-proof fn all_are_judged(catalog: Catalog, favorites: [Position], members: [Position]) {
-  require catalog.size() > 0, every favorite in favorites { favorite < catalog.size() }
-  require is_chosen_up_to(catalog, favorites, members, catalog.size())
-  claim community_check.is_community(catalog, favorites, members)
-  claim skips_only_clashes(catalog, favorites, members, catalog.size())
 }
