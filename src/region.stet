@@ -311,7 +311,7 @@ pub inline fn Surveyor.add_outsiders(edit self, region: Region, atlas: Atlas, ne
     if cut > atlas.first_cut[axis] and atlas.phantoms[cut - 1].fits(@of_settled) {
       prove region.phantom_at(axis, @of_settled, atlas) == atlas.phantoms[cut - 1]
       @vertices.push(atlas.phantoms[cut - 1])
-    } else {}
+    }
   }
 
   proof if region.is_sound(atlas) and @has_entered(region, atlas) {

@@ -3,7 +3,7 @@ part proofs/walker, proofs/sharing
 
 import ./archive { Trail }
 import ./bit_set { Block, empty_block, has, nth, room }
-import ./budget { Budget }
+import ./budget { Budget, effort_to_step }
 import ./catalog { Position }
 import ./coloring
 import ./graph { Graph, Widths }
@@ -165,7 +165,8 @@ pub simd fn Walker.walk(edit self, graph: Graph, edit budget: Budget, edit ranki
   }
 }
 
-// `sets` is room for the four sets that a step works on.
+// `sets` is room for the four sets that a step works on. Its choices, its scratch set and its
+// candidates are narrow, and come first. The rest is for the excluded vertices, which is wide.
 inline fn Walker.walk_with(
   edit self,
   edit sets: [Block],
@@ -191,7 +192,7 @@ inline fn Walker.walk_with(
       )
     })
 
-    budget.take_step(effort: (32 + 12 * scanned) * narrow)
+    budget.take_step(effort: effort_to_step(narrow, scanned))
   }
 }
 

@@ -2,7 +2,9 @@
 part proofs/worker
 
 import ./atlas { Atlas }
-import ./budget { Budget }
+import ./budget {
+  Budget, effort_to_add_outsiders, effort_to_halve, effort_to_make_graph, effort_to_settle,
+}
 import ./catalog { Position }
 import ./coloring
 import ./graph { Graph }
@@ -170,17 +172,17 @@ simd fn Worker.explore(edit self, task: Task) -> Int {
     proof small_region_has_none(upper, atlas)
     if lower.bound >= needed { accept(edit @regions, lower, atlas) }
     if upper.bound >= needed { accept(edit @regions, upper, atlas) }
-    return 150 + 40 * task.atlas.width
+    return effort_to_halve(task.atlas.width)
   }
 
   @surveyor.settle(task.atlas)
-  var effort = 100 * task.atlas.width + 8 * @surveyor.settled.size
+  var effort = effort_to_settle(task.atlas.width, @surveyor.settled.size)
 
   // Coloring gives a much closer bound. If another region then looks better, it goes first, in case
   // this one has millions of communities that the other's would push off the list.
   if not region.is_final {
     candidates = @surveyor.graph()
-    effort += effort_to_make(candidates)
+    effort += effort_to_make_graph(candidates)
     bound = @surveyor.settled.size + coloring.color_count(candidates)
     closer = region.with_final_bound(bound)
     proof @surveyor.graph_has_the_rest(candidates, region, atlas)
@@ -198,7 +200,5 @@ simd fn Worker.explore(edit self, task: Task) -> Int {
   proof @surveyor.graph_has_the_rest(@graph, region, atlas)
   proof @surveyor.graph_has_the_region(@graph, region, atlas)
   @walker.start(@graph, task.favorites + @surveyor.settled)
-  effort + 100 * task.atlas.width + effort_to_make(@graph)
+  effort + effort_to_add_outsiders(task.atlas.width) + effort_to_make_graph(@graph)
 }
-
-fn effort_to_make(graph: Graph) -> Int { graph.size * (40 + graph.candidates.size / 4) }
